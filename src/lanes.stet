@@ -15,6 +15,8 @@ pub type BoxBlock {
   filled: u16 = 0,  // A bit for each lane that holds a box.
 }
 
+pub fn BoxBlock.new() -> BoxBlock { BoxBlock {} }
+
 pub fn BoxBlock.put(edit self, lane: Lane16, box: Bounds) {
   @west[lane] = box.west
   @south[lane] = box.south
@@ -43,6 +45,8 @@ pub type EdgeBlock {
   to_y: Row = [0; width],
   filled: u16 = 0,  // A bit for each lane that holds an edge.
 }
+
+pub fn EdgeBlock.new() -> EdgeBlock { EdgeBlock {} }
 
 pub fn EdgeBlock.put(edit self, lane: Lane16, edge: Edge) {
   @from_x[lane] = edge.from.x

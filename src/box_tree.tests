@@ -1,0 +1,38 @@
+import random
+import ./geometry { Edge, Point }
+
+simd fn search(tree: BoxTree, box: Bounds) -> List<Int> {
+  var found = List<Int>()
+  tree.each_meeting(box, index => found.push(index))
+  found
+}
+
+fn plain_search(boxes: [Bounds], box: Bounds) -> List<Int> {
+  List.filled_by(boxes.size, index => index).filter(index => {
+    other = boxes[index]
+    max(box.west, other.west) <= min(box.east, other.east)
+      and max(box.south, other.south) <= min(box.north, other.north)
+  })
+}
+
+fn random_box(edit rng: random.Rng) -> Bounds {
+  from = Point { x: i32(rng.between(-20, 20)), y: i32(rng.between(-20, 20)) }
+  Edge { from, to: Point { x: from.x + i32(rng.below(5)), y: from.y + i32(rng.below(5)) } }.bounds()
+}
+
+test "finds what a plain search does, on both sides of each new level" {
+  var rng = random.new(1)
+  boxes = List.filled_by(each(0, 1, 16, 17, 256, 257, 4096, 4097), _ => random_box(edit rng))
+  tree = BoxTree(boxes)
+  for _ in 0..20 {
+    box = random_box(edit rng)
+    expect search(tree, box) == plain_search(boxes, box)
+  }
+
+  expect search(tree, Bounds { west: -99, south: -99, east: 99, north: 99 }).size == boxes.size
+}
+
+test "finds what a plain search does, anywhere on the grid" (edges: List<Edge>, wanted: Edge) {
+  boxes = edges.map(edge => edge.bounds())
+  expect search(BoxTree(boxes), wanted.bounds()) == plain_search(boxes, wanted.bounds())
+}
