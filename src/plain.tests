@@ -1,0 +1,37 @@
+// The plain geometric check that the program has to match. It tries every edge against every
+// other, in 128 bits. It uses the program's data types, and must call none of its functions.
+import ./geometry { Edge, Point }
+import ./outline { Place }
+
+// A point in half units, so that the middle of two grid points is exact.
+data Spot { x: i128, y: i128 }
+
+fn spot(point: Point) -> Spot { Spot { x: 2 * i128(point.x), y: 2 * i128(point.y) } }
+
+fn edges(corners: [Point]) -> List<Edge> {
+  List.filled_by(corners.size, i => Edge { from: corners[i], to: corners[(i + 1) % corners.size] })
+}
+
+// 1 if the edge passes the spot counterclockwise, -1 if clockwise, and 0 if they're in line.
+fn turn(edge: Edge, at: Spot) -> i128 {
+  (a, b) = (spot(edge.from), spot(edge.to))
+  ((a.x - at.x) * (b.y - at.y) - (a.y - at.y) * (b.x - at.x)).sign()
+}
+
+fn is_on(edge: Edge, at: Spot) -> Bool {
+  (a, b) = (spot(edge.from), spot(edge.to))
+  turn(edge, at) == 0 and (a.x - at.x) * (b.x - at.x) + (a.y - at.y) * (b.y - at.y) <= 0
+}
+
+// Casts its ray north, where the program's goes east.
+fn place_of(boundary: [Edge], at: Spot) -> Place {
+  if boundary.any(edge => is_on(edge, at)) { return :border }
+  above = boundary.count(edge => {
+    (a, b) = (spot(edge.from), spot(edge.to))
+    (a.x <= at.x < b.x and turn(edge, at) < 0) or (b.x <= at.x < a.x and turn(edge, at) > 0)
+  })
+
+  if above % 2 == 1 { :inside } else { :outside }
+}
+
+pub fn locate(corners: [Point], point: Point) -> Place { place_of(edges(corners), spot(point)) }

@@ -1,0 +1,30 @@
+// Outlines for the tests to try.
+import random { Rng }
+import ./geometry { Point }
+import ./outline { Outline }
+
+pub fn point(x: Int, y: Int) -> Point { Point { x: i32(x), y: i32(y) } }
+
+// Reads points such as "0,0 4,0 0,4".
+pub fn points(text: Str) -> List<Point> {
+  text.words().map(word => {
+    [x, y] = word.split(',').filter_map(number => number.to_int()) else panic("not a point")
+    point(x, y)
+  })
+}
+
+pub fn joined(corners: [Point]) -> Outline { Outline.of(corners) else panic("too few corners") }
+
+pub fn drawn(text: Str) -> Outline { joined(points(text)) }
+
+pub fn random_point(edit rng: Rng, reach: Int) -> Point {
+  point(rng.between(-reach, reach), rng.between(-reach, reach))
+}
+
+// Joins random points, so it may cross itself.
+pub fn scribble(edit rng: Rng, corners: Size, reach: Int) -> Outline {
+  loop {
+    scattered = List.filled_by(corners, _ => random_point(edit rng, reach))
+    if Outline.of(scattered) is some(shape) { return shape }
+  }
+}
