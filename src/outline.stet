@@ -1,7 +1,7 @@
 // An area's boundary, with its edges packed for the vector kernels.
 import ./box_tree { BoxTree }
 import ./geometry { Bounds, Edge, Point, max_coordinate }
-import ./lanes { EdgeBlock, width }
+import ./lanes { EdgeBlock, take_first, width }
 
 pub type Place = inside | border | outside
 
@@ -47,4 +47,43 @@ pub simd fn Outline.locate(self, point: Point) -> Place {
   })
 
   if touched != 0 { :border } else if crossed.count_ones() % 2 == 1 { :inside } else { :outside }
+}
+
+pub fn Outline.edge(self, index: Size) -> Edge { edge_from(@corners, index) }
+
+// Visits the number of each edge that meets this one, in rising order. Call it from a `simd fn`.
+pub inline fn Outline.each_meeting(self, edge: Edge, visit: fn(Size)) {
+  @block_tree.each_meeting(edge.bounds(), block => {
+    var hits = @blocks[block].meeting(edge)
+    while hits != 0 { visit(block * width + take_first(edit hits)) }
+  })
+}
+
+// Two edges of one outline that meet somewhere other than the corner between them.
+pub data Tangle { first: Edge, second: Edge }
+
+// Returns the first place where the outline crosses or touches itself.
+pub simd fn Outline.tangle(self) -> Tangle? {
+  for index in 0..@corners.size {
+    var found: Tangle? = none
+    @each_meeting(@edge(index), other => {
+      if other > index and found is none and not @only_join(index, other) {
+        found = Tangle { first: @edge(index), second: @edge(other) }
+      }
+    })
+
+    if found is not none { return found }
+  }
+
+  none
+}
+
+// Whether one of these edges follows the other, without turning straight back along it.
+fn Outline.only_join(self, earlier: Size, later: Size) -> Bool {
+  if later == earlier + 1 { return not turns_back(@edge(earlier), @edge(later)) }
+  earlier == 0 and later == @corners.size - 1 and not turns_back(@edge(later), @edge(earlier))
+}
+
+fn turns_back(arriving: Edge, leaving: Edge) -> Bool {
+  arriving.has(leaving.to) or leaving.has(arriving.from)
 }

@@ -29,3 +29,28 @@ test "locates buildings at the ends of the grid" (corners: List<Point>, building
   shape = Outline.of(corners) else return
   expect shape.locate(building) == plain.locate(corners, building)
 }
+
+test "a bow tie's tangle names the edges that cross" {
+  expect drawn("0,0 4,4 4,0 0,4").tangle() is some(tangle)
+    and "{tangle.first}, {tangle.second}" == "0,0 to 4,4, 4,0 to 0,4"
+}
+
+test "a pinch, a spike, a flat outline and one that's drawn twice are tangled" {
+  pinch = "0,0 4,0 2,2 4,4 0,4 2,2"
+  spike = "0,0 4,0 4,8 4,4 0,4"
+  expect drawn(each(pinch, spike, "0,0 2,0 4,0", "0,0 4,0 0,4 0,0 4,0 0,4")).tangle() is not none
+}
+
+test "a corner in the middle of a straight side isn't a tangle" {
+  expect drawn(each("0,0 2,0 4,0 0,4", "2,0 4,0 0,4 0,0")).tangle() is none
+}
+
+test "finds the tangle that the plain check does" (seed: u32) {
+  var rng = random.new(seed)
+  for reach in [2, max_coordinate] {
+    for corners in [3, 4, 5, 6, 40] {
+      shape = scribble(edit rng, corners, reach)
+      expect shape.tangle() == plain.tangle(shape.corners)
+    }
+  }
+}

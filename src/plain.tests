@@ -1,7 +1,7 @@
 // The plain geometric check that the program has to match. It tries every edge against every
 // other, in 128 bits. It uses the program's data types, and must call none of its functions.
 import ./geometry { Edge, Point }
-import ./outline { Place }
+import ./outline { Place, Tangle }
 
 // A point in half units, so that the middle of two grid points is exact.
 data Spot { x: i128, y: i128 }
@@ -35,3 +35,31 @@ fn place_of(boundary: [Edge], at: Spot) -> Place {
 }
 
 pub fn locate(corners: [Point], point: Point) -> Place { place_of(edges(corners), spot(point)) }
+
+// Whether the edges cross like an X, away from their ends.
+fn cross(a: Edge, b: Edge) -> Bool {
+  turn(a, spot(b.from)) * turn(a, spot(b.to)) < 0
+    and turn(b, spot(a.from)) * turn(b, spot(a.to)) < 0
+}
+
+// How many different ends of the two edges lie on both.
+fn common_ends(a: Edge, b: Edge) -> Int {
+  Set.of(
+    [a.from, a.to, b.from, b.to].filter(end => is_on(a, spot(end)) and is_on(b, spot(end)))
+  ).size
+}
+
+pub fn tangle(corners: [Point]) -> Tangle? {
+  boundary = edges(corners)
+  for i, first in boundary {
+    for j in i + 1..boundary.size {
+      second = boundary[j]
+      allowed = if j - i == 1 or j - i == boundary.size - 1 { 1 } else { 0 }
+      if cross(first, second) or common_ends(first, second) > allowed {
+        return Tangle { first, second }
+      }
+    }
+  }
+
+  none
+}
