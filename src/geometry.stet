@@ -32,7 +32,9 @@ pub fn Bounds.union(self, other: Bounds) -> Bounds {
   }
 }
 
-// The tests from here on run in vector lanes too, so they use `&` and `|`, which don't branch.
+pub fn Bounds.contains(self, other: Bounds) -> Bool { @union(other) == self }
+
+// The inline tests run in vector lanes too, so they use `&` and `|`, which don't branch.
 pub inline fn Bounds.meets(self, other: Bounds) -> Bool {
   (@west <= other.east) & (other.west <= @east) & (@south <= other.north) & (other.south <= @north)
 }
@@ -71,6 +73,19 @@ inline fn Edge.passes_by(self, other: Edge) -> Bool {
 pub inline fn Edge.meets(self, other: Edge) -> Bool {
   @bounds().meets(other.bounds()) & (not @passes_by(other)) & (not other.passes_by(self))
 }
+
+// Whether the other edge has an end on each side of this edge's line.
+fn Edge.splits(self, other: Edge) -> Bool { @side(other.from).sign() * @side(other.to).sign() < 0 }
+
+// Whether the edges cross like an X, away from their ends.
+pub fn Edge.crosses(self, other: Edge) -> Bool {
+  // Edges that only touch, or that run along each other, are never said to cross.
+  claim if @has(other.from) or @has(other.to) or other.has(@from) or other.has(@to) { not result }
+
+  @splits(other) and other.splits(self)
+}
+
+pub fn Edge.reversed(self) -> Edge { Edge { from: @to, to: @from } }
 
 // Whether a ray that runs east from the point crosses this edge. The edge's northern end is left
 // out, so a ray that passes through an outline at a corner crosses it once.

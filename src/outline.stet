@@ -9,6 +9,7 @@ pub type Place = inside | border | outside
 pub type Outline {
   pub readonly corners: List<Point>,
   pub readonly bounds: Bounds,
+  pub readonly is_clockwise: Bool,  // This means nothing if the outline is tangled.
   blocks: List<EdgeBlock>,
   block_tree: BoxTree,
 }
@@ -30,11 +31,22 @@ pub fn Outline.of(take corners: List<Point>) -> Outline? {
     bounds = bounds.union(edge.to.bounds())
   }
 
-  Outline { corners, bounds, blocks, block_tree: BoxTree(boxes) }
+  is_clockwise = runs_clockwise(corners)
+  Outline { corners, bounds, is_clockwise, blocks, block_tree: BoxTree(boxes) }
 }
 
 fn edge_from(corners: [Point], index: Size) -> Edge {
   Edge { from: corners[index], to: corners[if index + 1 == corners.size { 0 } else { index + 1 }] }
+}
+
+fn edge_into(corners: [Point], index: Size) -> Edge {
+  edge_from(corners, if index == 0 { corners.size - 1 } else { index - 1 })
+}
+
+// The westernmost corner points outward, so the outline turns there the way that it runs.
+fn runs_clockwise(corners: [Point]) -> Bool {
+  tip = corners.find_min_by(corner => (corner.x, corner.y)) else panic("an outline has corners")
+  edge_into(corners, tip).side(edge_from(corners, tip).to) < 0
 }
 
 // A point off the border is inside if a ray from it crosses the outline an odd number of times.
@@ -50,6 +62,8 @@ pub simd fn Outline.locate(self, point: Point) -> Place {
 }
 
 pub fn Outline.edge(self, index: Size) -> Edge { edge_from(@corners, index) }
+
+pub fn Outline.edge_before(self, index: Size) -> Edge { edge_into(@corners, index) }
 
 // Visits the number of each edge that meets this one, in rising order. Call it from a `simd fn`.
 pub inline fn Outline.each_meeting(self, edge: Edge, visit: fn(Size)) {

@@ -2,6 +2,7 @@
 // other, in 128 bits. It uses the program's data types, and must call none of its functions.
 import ./geometry { Edge, Point }
 import ./outline { Place, Tangle }
+import ./relation { Relation }
 
 // A point in half units, so that the middle of two grid points is exact.
 data Spot { x: i128, y: i128 }
@@ -62,4 +63,45 @@ pub fn tangle(corners: [Point]) -> Tangle? {
   }
 
   none
+}
+
+// A part of an edge that's all in one place, as seen from another area.
+data Piece { edge: Edge, place: Place, starts_on_border: Bool }
+
+// Cuts each edge of the path at the boundary's corners, and locates the middle of each piece.
+fn pieces(path: [Edge], boundary: [Edge]) -> List<Piece> {
+  var found = List<Piece>()
+  for edge in path {
+    if boundary.any(wall => cross(edge, wall)) {
+      found.push(Piece { edge, place: :inside, starts_on_border: true })
+      found.push(Piece { edge, place: :outside, starts_on_border: true })
+      continue
+    }
+
+    var cuts = boundary.map(wall => wall.from).filter(corner => is_on(edge, spot(corner)))
+    cuts.extend([edge.from, edge.to])
+    cuts.sort_by(cut => (Int(cut.x) - edge.from.x).abs() + (Int(cut.y) - edge.from.y).abs())
+    cuts.dedup()
+    for i in 1..cuts.size {
+      (start, end) = (spot(cuts[i - 1]), spot(cuts[i]))
+      place = place_of(boundary, Spot { x: (start.x + end.x) / 2, y: (start.y + end.y) / 2 })
+      found.push(Piece { edge, place, starts_on_border: place_of(boundary, start) is :border })
+    }
+  }
+
+  found
+}
+
+pub fn relate(first: [Point], second: [Point]) -> Relation {
+  ours = pieces(edges(first), edges(second))
+  first_is_covered = ours.all(piece => piece.place is not :outside)
+  second_is_covered = pieces(edges(second), edges(first)).all(piece => piece.place is not :outside)
+  if first_is_covered and second_is_covered { return :same_ground }
+  if first_is_covered { return :first_inside }
+  if second_is_covered { return :second_inside }
+  if ours.first_where(piece => piece.place is :inside and piece.starts_on_border) is some(entry) {
+    return :crossing(entry.edge)
+  }
+
+  if ours.any(piece => piece.place is :border) { :neighbors } else { :apart }
 }

@@ -28,3 +28,19 @@ pub fn scribble(edit rng: Rng, corners: Size, reach: Int) -> Outline {
     if Outline.of(scattered) is some(shape) { return shape }
   }
 }
+
+pub fn untangled(edit rng: Rng, reach: Int) -> Outline {
+  corners = rng.between(3, 6)
+  loop {
+    shape = scribble(edit rng, corners, reach)
+    if shape.tangle() is none { return shape }
+  }
+}
+
+pub fn moved(shape: Outline, step: Point) -> Outline {
+  joined(shape.corners.map(corner => point(corner.x + step.x, corner.y + step.y)))
+}
+
+pub fn scaled(shape: Outline, factor: Int) -> Outline {
+  joined(shape.corners.map(corner => point(corner.x * factor, corner.y * factor)))
+}
