@@ -75,3 +75,60 @@ test "relates huge outlines as the plain check does" (seed: u32) {
   (a, b) = (untangled(edit rng, max_coordinate), untangled(edit rng, max_coordinate))
   expect relate(a, b) == plain.relate(a.corners, b.corners)
 }
+
+// The plain check follows outlines too, so it could share a wrong idea with the program. The test
+// below follows none: it cuts the ground into tiles, and sees which tiles each area covers.
+
+const cell = 4
+
+// A closed walk along the sides and diagonals of a board of 3 by 3 cells.
+fn kings_walk(edit rng: random.Rng) -> Outline {
+  loop {
+    var walk: List<Point> = [point(rng.below(4), rng.below(4))]
+    while not walk[..walk.size - 1].has(walk[walk.size - 1]) {
+      here = walk[walk.size - 1]
+      next = point(here.x + rng.between(-1, 1), here.y + rng.between(-1, 1))
+      is_on_board = 0 <= next.x <= 3 and 0 <= next.y <= 3
+      if is_on_board and (not walk.has(next) or rng.below(12) == 0) { walk.push(next) }
+    }
+
+    start = walk.find(walk[walk.size - 1]) else panic("the walk ends where it has been")
+    shape = Outline.of(walk[start..]) else continue
+    if shape.tangle() is none { return scaled(shape, cell) }
+  }
+}
+
+// A cell's diagonals cut it into four tiles, and a walk covers all of a tile or none of it.
+const tile_middles = [(2, 1), (3, 2), (2, 3), (1, 2)]
+const tile_side_middles = [(2, 0), (0, 2), (1, 1), (3, 1), (1, 3), (3, 3)]
+
+fn probes_in(shape: Outline, offsets: [(Int, Int)]) -> Set<Point> {
+  var found = Set<Point>()
+  for index in 0..16 {
+    for (x, y) in offsets {
+      probe = point(index % 4 * cell + x, index / 4 * cell + y)
+      if plain.locate(shape.corners, probe) is not :outside { found.add(probe) }
+    }
+  }
+
+  found
+}
+
+test "areas overlap only if they cover the same tile, and are neighbors only along a tile's side" (
+  seed: u32,
+) {
+  var rng = random.new(seed)
+  walks = List.filled_by(6, _ => kings_walk(edit rng))
+  tiles = walks.map(walk => probes_in(walk, tile_middles))
+  sides = walks.map(walk => probes_in(walk, tile_side_middles))
+  for a in 0..walks.size {
+    for b in 0..walks.size {
+      relation = relate(walks[a], walks[b])
+      overlap = tiles[a].has_any(tiles[b])
+      expect (relation is :apart | :neighbors) == not overlap
+      expect (relation is :neighbors) == (not overlap and sides[a].has_any(sides[b]))
+      expect (relation is :first_inside | :same_ground) == tiles[b].has_all(tiles[a])
+      expect (relation is :second_inside | :same_ground) == tiles[a].has_all(tiles[b])
+    }
+  }
+}
