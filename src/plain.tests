@@ -1,5 +1,7 @@
 // The plain geometric check that the program has to match. It tries every edge against every
 // other, in 128 bits. It uses the program's data types, and must call none of its functions.
+import ./boundaries { Boundaries, Pair }
+import ./district { Area }
 import ./geometry { Edge, Point }
 import ./outline { Place, Tangle }
 import ./relation { Relation }
@@ -104,4 +106,18 @@ pub fn relate(first: [Point], second: [Point]) -> Relation {
   }
 
   if ours.any(piece => piece.place is :border) { :neighbors } else { :apart }
+}
+
+pub fn check_boundaries(areas: [Area]) -> Boundaries {
+  tangles = areas.map(area => tangle(area.outline.corners))
+  var pairs = List<Pair>()
+  for first in 0..areas.size {
+    for second in first + 1..areas.size {
+      if tangles[first] is not none or tangles[second] is not none { continue }
+      found = relate(areas[first].outline.corners, areas[second].outline.corners)
+      if found is not :apart { pairs.push(Pair { first, second, relation: found }) }
+    }
+  }
+
+  Boundaries { tangles, pairs }
 }

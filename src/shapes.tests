@@ -1,5 +1,6 @@
 // Outlines for the tests to try.
 import random { Rng }
+import ./district { Area }
 import ./geometry { Point }
 import ./outline { Outline }
 
@@ -43,4 +44,21 @@ pub fn moved(shape: Outline, step: Point) -> Outline {
 
 pub fn scaled(shape: Outline, factor: Int) -> Outline {
   joined(shape.corners.map(corner => point(corner.x * factor, corner.y * factor)))
+}
+
+pub fn areas_drawn(texts: [Str]) -> List<Area> {
+  texts.map(text => Area { name: "area", outline: drawn(text) })
+}
+
+// Small areas that are dropped close together, of which a few are tangled.
+pub fn strewn_areas(edit rng: Rng, count: Size, reach: Int) -> List<Area> {
+  List.filled_by(count, _ => {
+    shape = if rng.below(8) == 0 {
+      scribble(edit rng, 5, 2)
+    } else {
+      untangled(edit rng, rng.between(1, 2))
+    }
+
+    Area { name: "area", outline: moved(shape, random_point(edit rng, reach)) }
+  })
 }

@@ -1,0 +1,36 @@
+// An index of the areas' bounding boxes.
+import parallel
+import ./box_tree { BoxTree }
+import ./district { Area }
+import ./geometry { Bounds, max_coordinate }
+
+// The tree's box number i belongs to area number order[i].
+pub type Atlas { tree: BoxTree, order: List<Int> }
+
+pub fn Atlas.new(areas: [Area]) -> Atlas {
+  distances = parallel.map(areas, area => hilbert_distance(area.outline.bounds))
+  var order = List.filled_by(areas.size, area => area)
+  order.sort_by_int(area => distances[area])
+  Atlas { tree: BoxTree(order.map(area => areas[area].outline.bounds)), order }
+}
+
+// Visits each area whose box meets this one, in no set order. Call it from a `simd fn`.
+pub inline fn Atlas.each_near(self, box: Bounds, visit: fn(Size)) {
+  @tree.each_meeting(box, position => visit(@order[position]))
+}
+
+// How far the box's center is along a Hilbert curve, which visits nearby places one after another.
+fn hilbert_distance(box: Bounds) -> Int {
+  var x = (Int(box.west) + box.east) / 2 + max_coordinate
+  var y = (Int(box.south) + box.north) / 2 + max_coordinate
+  var distance = 0
+  for bit in reverse 0..31 {
+    (east, north) = ((x >> bit) & 1, (y >> bit) & 1)
+    distance = 4 * distance + ((3 * east) ^ north)
+    if north == 0 {
+      (x, y) = if east == 1 { (~y, ~x) } else { (y, x) }
+    }
+  }
+
+  distance
+}
