@@ -1,10 +1,11 @@
 // The plain geometric check that the program has to match. It tries every edge against every
 // other, in 128 bits. It uses the program's data types, and must call none of its functions.
 import ./boundaries { Boundaries, Pair }
-import ./district { Area }
+import ./district { Area, Building }
 import ./geometry { Edge, Point }
 import ./outline { Place, Tangle }
 import ./relation { Relation }
+import ./tally { Miscount, Tally }
 
 // A point in half units, so that the middle of two grid points is exact.
 data Spot { x: i128, y: i128 }
@@ -120,4 +121,22 @@ pub fn check_boundaries(areas: [Area]) -> Boundaries {
   }
 
   Boundaries { tangles, pairs }
+}
+
+pub fn count(areas: [Area], buildings: [Building]) -> Tally {
+  var total = Tally { workloads: List.filled(areas.size, 0) }
+  for number, building in buildings {
+    places = areas.map(area => locate(area.outline.corners, building.at))
+    var claimants = List<Size>()
+    for area, place in places {
+      if place is :inside or places.find(:border) == area { claimants.push(area) }
+    }
+
+    for area in claimants { total.workloads[area] += 1 }
+    if claimants.size != 1 {
+      total.miscounts.push(Miscount { building: number, claimants })
+    }
+  }
+
+  total
 }

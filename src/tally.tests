@@ -1,0 +1,46 @@
+import random
+import ./geometry { Point }
+import ./plain
+import ./shapes { areas_drawn, point, points, random_point, strewn_areas }
+
+fn buildings_at(places: [Point]) -> List<Building> {
+  places.map(at => Building { name: "building", at })
+}
+
+test "lists buildings that are claimed twice or never" {
+  areas = areas_drawn(["0,0 4,0 4,4 0,4", "2,0 6,0 6,4 2,4"])
+  total = count(areas, Atlas(areas), buildings_at(points("1,1 3,1 9,9 5,1 5,2")))
+  expect total.workloads == [2, 3]
+  expect total.miscounts
+    == [Miscount { building: 1, claimants: [0, 1] }, Miscount { building: 2, claimants: [] }]
+}
+
+test "a building on a shared border goes to the first area, on whichever side that is" {
+  (west, east) = ("0,0 4,0 4,4 0,4", "4,0 8,0 8,4 4,4")
+  areas = areas_drawn(each([west, east], [east, west]))
+  expect count(areas, Atlas(areas), buildings_at(points("4,0 4,2 4,4")))
+    == Tally { workloads: [3, 0] }
+}
+
+test "a building on a nested area's outline is claimed twice" {
+  areas = areas_drawn(["0,0 9,0 0,9", "1,1 3,1 1,3"])
+  expect count(areas, Atlas(areas), buildings_at(points("2,1"))).workloads == [1, 1]
+}
+
+test "where areas fill a district, every point is counted once, on borders and at corners too" (
+  seed: u32,
+) {
+  var areas =
+    areas_drawn(["0,0 8,0 4,4", "4,4 8,8 8,0", "0,0 2,2 0,4", "2,2 6,6 0,4", "0,4 0,8 8,8 6,6"])
+  var rng = random.new(seed)
+  rng.shuffle(edit areas)
+  total = count(areas, Atlas(areas), buildings_at(List.filled_by(81, i => point(i % 9, i / 9))))
+  expect total.miscounts == [] and total.workloads.sum() == 81
+}
+
+test "counts as the plain check does" (seed: u32) {
+  var rng = random.new(seed)
+  areas = strewn_areas(edit rng, rng.below(24), 4)
+  buildings = buildings_at(List.filled_by(rng.below(50), _ => random_point(edit rng, 6)))
+  expect count(areas, Atlas(areas), buildings) == plain.count(areas, buildings)
+}
