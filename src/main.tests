@@ -1,0 +1,95 @@
+// These tests run the real main on a simulated machine.
+import server/scenarios { CommandResult, run_command, write_file }
+
+const ward: [u8] = embed "../examples/ward.txt"
+const two_squares = "area b 0,0 4,0 4,4 0,4\narea a 4,0 8,0 8,4 4,4\n"
+
+fn with_tool(scene: fn()) {
+  scenarios.run(main, autostart: false, files: [("areas", two_squares)], scene)
+}
+
+fn printed(exit_code: u8, lines: Str) -> CommandResult {
+  CommandResult { exit_code, stdout: "{lines}\n" }
+}
+
+fn refused(message: Str) -> CommandResult {
+  CommandResult { exit_code: 2, stderr: "counted: {message}\n" }
+}
+
+test "the example ward" with scenarios {
+  expected = """
+    nested: Clinic lies inside River
+    crossing: Mosque enters School on its edge 80,30 to 40,30
+    claimed twice: B8 at 68,28 by Mosque, School
+    never claimed: B10 at 90,15
+    overloaded: Market has 6 buildings, 3 over the limit of 3
+      transfer: River could take 2 buildings from Market
+      transfer: Mosque could take 1 building from Market
+    summary: 5 areas, 8 of 10 buildings counted once, 5 problems
+    """
+  with_tool(() => {
+    write_file("ward.txt", ward)
+    expect run_command("check ward.txt --limit 3") == printed(1, expected)
+  })
+}
+
+test "a sound map in two files, with a building on the border" with scenarios {
+  expected = """
+    workload: a has 1 building
+    workload: b has 0 buildings
+    summary: 2 areas, 1 of 1 building counted once, 0 problems
+    """
+  with_tool(() => {
+    expect run_command("check areas - --workloads --limit 1", input: "building h 4,2")
+      == printed(0, expected)
+  })
+}
+
+test "no transfer goes across a corner, or to a tangled area" with scenarios {
+  input = """
+    area busy 0,0 4,0 4,4 0,4
+    area corner 4,4 8,4 8,8 4,8
+    area copy 8,8 8,4 4,4 4,8
+    area inner 5,5 6,5 5,6
+    area knot 4,0 4,4 8,0 8,3
+    building h1 1,1
+    building h2 1,1
+    """
+  expected = """
+    tangled: knot isn't compared with other areas, as its edge 4,4 to 8,0 meets its edge 8,3 to 4,0
+    nested: copy covers the same ground as corner
+    nested: inner lies inside copy
+    nested: inner lies inside corner
+    overloaded: busy has 2 buildings, 1 over the limit of 1
+      no room: busy would still have 1 building too many
+    summary: 5 areas, 2 of 2 buildings counted once, 5 problems
+    """
+  with_tool(() => {
+    expect run_command("check - --limit 1", input: input) == printed(1, expected)
+  })
+}
+
+test "a map with no areas" with scenarios {
+  with_tool(() => {
+    expect run_command("check -")
+      == printed(0, "summary: 0 areas, 0 of 0 buildings counted once, 0 problems")
+    expect run_command("check -", input: "building h 0,0") == printed(
+      1,
+      "never claimed: h at 0,0\nsummary: 0 areas, 0 of 1 building counted once, 1 problem",
+    )
+  })
+}
+
+test "bad input is refused, with no report" with scenarios {
+  with_tool(() => {
+    expect run_command("check lost") == refused("\"lost\": no such file or folder")
+    expect run_command("check areas areas") == refused("two areas are named a")
+    expect run_command("check -", input: "building h 1,1\nbuilding h 2,2")
+      == refused("two buildings are named h")
+    expect run_command("check areas -", input: "\nbuilding h")
+      == refused("-:2: a building needs exactly one point")
+    for arguments in ["", "check", "check areas --limit=-1"] {
+      expect run_command(arguments).exit_code == 2
+    }
+  })
+}

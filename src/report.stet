@@ -1,0 +1,111 @@
+// Runs the checks on a district, and words what they find.
+import ./atlas { Atlas }
+import ./boundaries { Pair }
+import ./district { Area, District }
+import ./outline { Tangle }
+import ./tally { Miscount }
+import ./transfers { Transfer }
+
+// A line for each finding, which starts with its kind, and then a summary.
+pub type Report { pub readonly text: Text = "", pub readonly problems: Int = 0 }
+
+pub data Settings { limit: Size, lists_workloads: Bool = false }
+
+pub fn Report.new(map: District, settings: Settings) -> Report {
+  index = Atlas(map.areas)
+  outlines = boundaries.check(map.areas, index)
+  total = tally.count(map.areas, index, map.buildings)
+  moves = transfers.suggest(total.workloads, outlines.pairs, settings.limit)
+
+  var report = Report {}
+  report.list_tangles(map.areas, outlines.tangles)
+  report.list_overlaps(map.areas, outlines.pairs)
+  report.list_miscounts(map, total.miscounts)
+  report.list_overloads(map.areas, total.workloads, moves, settings.limit)
+  if settings.lists_workloads { report.list_workloads(map.areas, total.workloads) }
+  report.sum_up(map, total.miscounts)
+  report
+}
+
+// Numbers have no commas in them, which would make them look like points.
+fn quantity(count: Int, noun: Str) -> Text {
+  if count == 1 { "1 {noun}" } else { "{count} {noun}s" }
+}
+
+fn buildings(count: Int) -> Text { quantity(count, "building") }
+
+fn Report.add_problem(edit self, line: Str) {
+  @text.add("{line}\n")
+  @problems += 1
+}
+
+fn Report.list_tangles(edit self, areas: [Area], tangles: [Tangle?]) {
+  for area, found in tangles {
+    tangle = found else continue
+    edges = "edge {tangle.first} meets its edge {tangle.second}"
+    @add_problem("tangled: {areas[area].name} isn't compared with other areas, as its {edges}")
+  }
+}
+
+fn Report.list_overlaps(edit self, areas: [Area], pairs: [Pair]) {
+  for pair in pairs {
+    (first, second) = (areas[pair.first].name, areas[pair.second].name)
+    match pair.relation {
+      :apart | :neighbors => {}
+      :crossing(edge) => @add_problem("crossing: {first} enters {second} on its edge {edge}")
+      :first_inside => @add_problem("nested: {first} lies inside {second}")
+      :second_inside => @add_problem("nested: {second} lies inside {first}")
+      :same_ground => @add_problem("nested: {first} covers the same ground as {second}")
+    }
+  }
+}
+
+fn Report.list_miscounts(edit self, map: District, miscounts: [Miscount]) {
+  for miscount in miscounts {
+    building = map.buildings[miscount.building]
+    if miscount.claimants.is_empty() {
+      @add_problem("never claimed: {building.name} at {building.at}")
+    } else {
+      names = miscount.claimants.map(area => map.areas[area].name).join(", ")
+      @add_problem("claimed twice: {building.name} at {building.at} by {names}")
+    }
+  }
+}
+
+fn Report.list_overloads(
+  edit self,
+  areas: [Area],
+  workloads: [Size],
+  moves: [Transfer],
+  limit: Size,
+) {
+  var next = 0  // The moves are in order of giver.
+  for area, workload in workloads {
+    if workload <= limit { continue }
+    name = areas[area].name
+    var excess = workload - limit
+    @add_problem("overloaded: {name} has {buildings(workload)}, {excess} over the limit of {limit}")
+    while moves.get(next) is some(move) and move.giver == area {
+      taker = areas[move.taker].name
+      @text.add("  transfer: {taker} could take {buildings(move.buildings)} from {name}\n")
+      excess -= move.buildings
+      next += 1
+    }
+
+    if excess > 0 {
+      @text.add("  no room: {name} would still have {buildings(excess)} too many\n")
+    }
+  }
+}
+
+fn Report.list_workloads(edit self, areas: [Area], workloads: [Size]) {
+  for area, workload in workloads {
+    @text.add("workload: {areas[area].name} has {buildings(workload)}\n")
+  }
+}
+
+fn Report.sum_up(edit self, map: District, miscounts: [Miscount]) {
+  counted = "{map.buildings.size - miscounts.size} of {buildings(map.buildings.size)} counted once"
+  areas = quantity(map.areas.size, "area")
+  @text.add("summary: {areas}, {counted}, {quantity(@problems, "problem")}\n")
+}
