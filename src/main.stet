@@ -5,6 +5,7 @@ import system
 import ./district { District }
 import ./map_file { Entries }
 import ./report { Report, Settings }
+import ./sample { Recipe }
 
 const exit_clean: u8 = 0
 const exit_problems_found: u8 = 1
@@ -13,6 +14,7 @@ const exit_trouble: u8 = 2
 // Checks census areas against each other and against buildings.
 type Command =
   | check(files: Files, CheckOptions)  // list overlaps, miscounted buildings and overloaded areas
+  | sample(Recipe)                     // print a made-up district
 
 type Files = List<cli.FileOrDash> where it.size > 0, "name a map file, or - for standard input"
 
@@ -50,6 +52,10 @@ fn check(files: [cli.FileOrDash], options: CheckOptions) -> u8 {
 fn run(command: Command) -> u8 {
   match command {
     :check(files, options) => check(files, options)
+    :sample(recipe) => {
+      io.with_stdout(add => sample.write(recipe, add))
+      exit_clean
+    }
   }
 }
 

@@ -1,0 +1,47 @@
+import ./atlas { Atlas }
+import ./boundaries
+import ./district { District }
+import ./map_file
+import ./plain
+import ./report { Report, Settings }
+import ./tally
+
+fn made_up(recipe: Recipe) -> List<u8> {
+  var file = List<u8>()
+  write(recipe, lines => file.extend(lines))
+  file
+}
+
+fn district_in(file: [u8]) -> District {
+  entries = map_file.parse(file)
+  District(entries.areas, entries.buildings)
+}
+
+test "a district with no mistakes has no problems, for all its shared borders" (seed: Int) {
+  file = made_up(Recipe { areas: 10, buildings: 10, mistakes: 0, seed })
+  expect Report(district_in(file), Settings { limit: 15 }).problems == 0
+}
+
+test "the mistakes bring out every kind of finding" {
+  file = made_up(Recipe { areas: 36, mistakes: 60 })
+  text = Report(district_in(file), Settings { limit: 150 }).text
+  for kind in [
+    "tangled", "crossing", "nested", "claimed twice", "never claimed", "overloaded", "transfer",
+  ] {
+    expect text.contains("{kind}: ")
+  }
+}
+
+test "a faulty district's findings match the plain check" (seed: Int) {
+  file = made_up(Recipe { areas: 4, buildings: 20, mistakes: 70, seed })
+  map = district_in(file)
+  index = Atlas(map.areas)
+  expect boundaries.check(map.areas, index) == plain.check_boundaries(map.areas)
+  expect tally.count(map.areas, index, map.buildings) == plain.count(map.areas, map.buildings)
+}
+
+test "the seed decides the district" {
+  expect made_up(Recipe { areas: 2 }) == made_up(Recipe { areas: 2 })
+  expect made_up(Recipe { areas: 2 }) != made_up(Recipe { areas: 2, seed: 2 })
+  expect made_up(Recipe { areas: 0 }) == []
+}
