@@ -65,6 +65,13 @@ pub fn Outline.edge(self, index: Size) -> Edge { edge_from(@corners, index) }
 
 pub fn Outline.edge_before(self, index: Size) -> Edge { edge_into(@corners, index) }
 
+// Visits each edge that reaches the box, and some near it, in order. Call it from a `simd fn`.
+pub inline fn Outline.each_near(self, box: Bounds, visit: fn(Edge)) {
+  @block_tree.each_meeting(box, block => {
+    for index in block * width..min((block + 1) * width, @corners.size) { visit(@edge(index)) }
+  })
+}
+
 // Visits the number of each edge that meets this one, in rising order. Call it from a `simd fn`.
 pub inline fn Outline.each_meeting(self, edge: Edge, visit: fn(Size)) {
   @block_tree.each_meeting(edge.bounds(), block => {

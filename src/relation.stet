@@ -48,10 +48,9 @@ fn Route.note(edit self, edge: Edge, place: Place) {
 
 simd fn follow(path: Outline, area: Outline) -> Route {
   var route = Route {}
-  for index in 0..path.corners.size {
-    edge = path.edge(index)
+  path.each_near(area.bounds, edge => {
     area.each_meeting(edge, met => route.note_meeting(edge, area, met))
-  }
+  })
 
   // If the outlines never meet, any corner stands for the whole path.
   if route == Route {} { route.note(path.edge(0), area.locate(path.corners[0])) }
