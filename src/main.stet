@@ -45,7 +45,7 @@ fn check(files: [cli.FileOrDash], options: CheckOptions) -> u8 {
   }
 
   findings = Report(map, Settings { limit: options.limit, lists_workloads: options.workloads })
-  io.write_stdout(findings.text)
+  io.with_stdout(add => add(findings.text))
   if findings.problems == 0 { exit_clean } else { exit_problems_found }
 }
 

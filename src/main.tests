@@ -1,5 +1,5 @@
 // These tests run the real main on a simulated machine.
-import server/scenarios { CommandResult, run_command, write_file }
+import server/scenarios { CommandResult, run_command, start_command, write_file }
 
 const ward: [u8] = embed "../examples/ward.txt"
 const two_squares = "area b 0,0 4,0 4,4 0,4\narea a 4,0 8,0 8,4 4,4\n"
@@ -100,5 +100,13 @@ test "a sample can be piped into a check" with scenarios {
     expect made_up.exit_code == 0
     expect run_command("check -", input: made_up.stdout)
       == printed(0, "summary: 7 areas, 0 of 0 buildings counted once, 0 problems")
+  })
+}
+
+test "a reader that goes away, as head does, ends the check with 141" with scenarios {
+  with_tool(() => {
+    process = start_command("check areas")
+    process.close_output()
+    expect process.wait_for_exit(1m) == 141
   })
 }
