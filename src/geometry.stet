@@ -100,3 +100,24 @@ pub proof fn direction_is_ignored(a: Point, b: Point, building: Point) {
   claim Edge { from: a, to: b }.has(building) == Edge { from: b, to: a }.has(building)
   claim Edge { from: a, to: b }.is_east_of(building) == Edge { from: b, to: a }.is_east_of(building)
 }
+
+// The search for edges that meet can't pass over a corner or a border that two outlines share.
+pub proof fn edges_with_a_common_point_meet(a: Edge, b: Edge, point: Point) {
+  require a.has(point) and b.has(point)
+
+  claim a.meets(b)
+
+  reaches_the_line(a, b, point)
+  reaches_the_line(b, a, point)
+}
+
+proof fn reaches_the_line(line: Edge, edge: Edge, point: Point) {
+  require line.side(point) == 0 and edge.has(point)
+
+  claim not line.passes_by(edge)
+
+  // The point is a weighted mean of the edge's ends, so its side, 0, is the same mean of theirs.
+  (start, end) = (line.side(edge.from), line.side(edge.to))
+  prove (edge.to.x - point.x) * start + (point.x - edge.from.x) * end == 0
+  prove (edge.to.y - point.y) * start + (point.y - edge.from.y) * end == 0
+}
