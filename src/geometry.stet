@@ -108,7 +108,7 @@ pub proof fn edges_with_a_common_point_meet(a: Edge, b: Edge, point: Point) {
   claim a.meets(b)
 
   reaches_the_line(a, b, point)
-  reaches_the_line(b, a, point)
+  reaches_the_line(b, a, point)  // The same argument, with the edges swapped.
 }
 
 proof fn reaches_the_line(line: Edge, edge: Edge, point: Point) {
