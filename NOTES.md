@@ -17,3 +17,21 @@
 3. A building on a border belongs to exactly one of the areas that have that border.
 4. A transfer is suggested only between areas that share an edge. A corner isn't enough.
 5. Following every suggestion never takes an area over the limit.
+
+## Other rules that a user would notice
+- A building on the district's outer border belongs to the area there, and isn't missed.
+- A building that's on one area's border and strictly inside another is claimed twice. One that's on
+  the borders of two overlapping areas, and inside neither, is counted once.
+- "Claimed twice" covers three or more claims too, and the building adds to each area's workload.
+- An area is nested even if it touches the outer one's border, or covers the very same ground.
+- Each crossing pair is listed once, with one edge to look at, however often they cross.
+- A tangled area still claims buildings, by the even-odd rule, but gives and takes no transfers.
+- Areas that overlap aren't neighbors, even if they share an edge too.
+- A transfer says how many buildings, and leaves the choice of which to the cartographer. A full
+  neighbor isn't asked to pass its own buildings on to make room.
+- The neighbor with the most room is asked first. Where room is short, overloaded areas are served
+  in order of name.
+- Findings about areas are in order of name, and those about buildings are in the input's order.
+- A corner that's repeated straight away, or a last corner that repeats the first, counts once.
+- Two areas can't have one name, and nor can two buildings. Two buildings may stand on one point.
+- The first bad line stops the check, with its file and line number, and no report is printed.
