@@ -27,7 +27,10 @@ data Site { area: u32, number: u16, at: Point }
 type Part = junction | south_border | west_border | mistake | buildings
 
 fn cell_of(area: Int) -> Cell { Cell { column: area % columns, row: area / columns } }
-fn name_of(area: Int) -> Text { "{states[area * states.size / area_count]}{area.zero_pad(6)}" }
+
+fn name_of(area: Int) -> Text {
+  "{states[area * states.size / area_count]}{area.zero_pad(6)}"
+}
 
 fn Cell.rng(self, part: Part) -> Rng {
   random.stream(1, ((@row << 32) + @column) * Part.all.size + Int(part))

@@ -2,7 +2,7 @@
 import parallel
 import ./atlas { Atlas }
 import ./district { Area }
-import ./outline { Tangle }
+import ./tangles { Tangle, first_tangle }
 import ./relation { Relation, relate }
 
 pub data Pair { first: Size, second: Size, relation: Relation }
@@ -13,7 +13,7 @@ pub data Boundaries {
 }
 
 pub fn check(areas: [Area], index: Atlas) -> Boundaries {
-  tangles = parallel.map(areas, area => area.outline.tangle())
+  tangles = parallel.map(areas, area => first_tangle(area.outline))
   pairs = parallel.filled_by(areas.size, first => pairs_from(first, areas, index, tangles))
   Boundaries { tangles, pairs: pairs.flatten() }
 }

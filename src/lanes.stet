@@ -5,7 +5,24 @@ import ./geometry { Bounds, Coordinate, Edge, Point }
 
 pub const width = 16
 
-type Row = [Coordinate; width]
+pub type Row = [Coordinate; width]
+
+pub inline fn row_at(numbers: [Coordinate], start: Int) -> Row {
+  window = numbers[start..start + width]
+  var row: Row = [0; width]
+  for lane in 0..width { row[lane] = window[lane] }
+  row
+}
+
+pub inline fn row_back_from(numbers: [Coordinate], start: Int) -> Row {
+  forward = row_at(numbers, start + 1 - width)
+  var row: Row = [0; width]
+  for lane in 0..width { row[lane] = forward[width - 1 - lane] }
+  row
+}
+
+// A mask of that many lanes, or of them all.
+pub inline fn first_lanes(count: Size) -> u16 { u16((1 << min(count, width)) - 1) }
 
 pub type BoxBlock {
   west: Row = [0; width],
@@ -16,6 +33,22 @@ pub type BoxBlock {
 }
 
 pub fn BoxBlock.new() -> BoxBlock { BoxBlock {} }
+
+// Reads `count` boxes from a table of wests, souths, easts and norths, which are `stride` apart.
+pub inline fn BoxBlock.load(
+  table: [Coordinate],
+  start: Size,
+  stride: Size,
+  count: Size,
+) -> BoxBlock {
+  BoxBlock {
+    west: row_at(table, start),
+    south: row_at(table, start + stride),
+    east: row_at(table, start + 2 * stride),
+    north: row_at(table, start + 3 * stride),
+    filled: first_lanes(count),
+  }
+}
 
 pub fn BoxBlock.put(edit self, lane: Lane16, box: Bounds) {
   @west[lane] = box.west
@@ -39,21 +72,22 @@ pub inline fn BoxBlock.meeting(self, box: Bounds) -> u16 {
 }
 
 pub type EdgeBlock {
-  from_x: Row = [0; width],
-  from_y: Row = [0; width],
-  to_x: Row = [0; width],
-  to_y: Row = [0; width],
-  filled: u16 = 0,  // A bit for each lane that holds an edge.
+  from_x: Row,
+  from_y: Row,
+  to_x: Row,
+  to_y: Row,
+  filled: u16,  // A bit for each lane that holds an edge.
 }
 
-pub fn EdgeBlock.new() -> EdgeBlock { EdgeBlock {} }
-
-pub fn EdgeBlock.put(edit self, lane: Lane16, edge: Edge) {
-  @from_x[lane] = edge.from.x
-  @from_y[lane] = edge.from.y
-  @to_x[lane] = edge.to.x
-  @to_y[lane] = edge.to.y
-  @filled |= u16(1) << lane
+// Reads a chain of `count` edges from a table that has a run of their corners' xs, and one of ys.
+pub inline fn EdgeBlock.load(table: [Coordinate], xs: Size, ys: Size, count: Size) -> EdgeBlock {
+  EdgeBlock {
+    from_x: row_at(table, xs),
+    from_y: row_at(table, ys),
+    to_x: row_at(table, xs + 1),
+    to_y: row_at(table, ys + 1),
+    filled: first_lanes(count),
+  }
 }
 
 inline fn EdgeBlock.edge(self, lane: Lane16) -> Edge {
@@ -61,6 +95,64 @@ inline fn EdgeBlock.edge(self, lane: Lane16) -> Edge {
     from: Point { x: @from_x[lane], y: @from_y[lane] },
     to: Point { x: @to_x[lane], y: @to_y[lane] },
   }
+}
+
+pub inline fn EdgeBlock.emptied(self) -> EdgeBlock { EdgeBlock { ..self, filled: 0 } }
+
+// The box around a chain of at least one edge.
+pub inline fn EdgeBlock.bounds(self) -> Bounds {
+  (start_x, start_y, count) = (@from_x[0], @from_y[0], i32(@filled.count_ones()))
+  var west = start_x, south = start_y, east = start_x, north = start_y
+  for lane in 0..width {
+    x = if i32(lane) < count { @to_x[lane] } else { start_x }
+    y = if i32(lane) < count { @to_y[lane] } else { start_y }
+    (west, south, east, north) = (min(west, x), min(south, y), max(east, x), max(north, y))
+  }
+
+  Bounds { west, south, east, north }
+}
+
+pub inline fn EdgeBlock.without_length(self) -> u16 {
+  @filled & bitmask_x16(lane => (@from_x[lane] == @to_x[lane]) & (@from_y[lane] == @to_y[lane]))
+}
+
+// A box against the boxes of edges.
+pub inline fn EdgeBlock.near(self, box: Bounds) -> u16 {
+  tested claim every lane in 0..width {
+    has_bit(result, lane) == (has_bit(@filled, lane) and @edge(lane).bounds().meets(box))
+  }
+
+  @filled & bitmask_x16(lane => @edge(lane).bounds().meets(box))
+}
+
+// Boxes against boxes, along a chain that goes on in the next block. Finds each edge whose box
+// meets that of an edge from 2 to 16 places after it.
+pub inline fn EdgeBlock.curling(self, next: EdgeBlock) -> u16 {
+  var west = [i32(0); 2 * width], south = copy west, east = copy west, north = copy west
+  for lane in 0..width {
+    box = @edge(lane).bounds()
+    (south[lane], east[lane], north[lane]) = (box.south, box.east, box.north)
+    west[lane] = if i32(lane) < i32(@filled.count_ones()) { box.west } else { i32.max_value() }
+  }
+
+  for lane in 0..width {
+    (box, at) = (next.edge(lane).bounds(), width + lane)
+    (south[at], east[at], north[at]) = (box.south, box.east, box.north)
+    west[at] = if i32(lane) < i32(next.filled.count_ones()) { box.west } else { i32.max_value() }
+  }
+
+  var found: u16 = 0
+  for ahead in 2..=width {
+    found |= bitmask_x16(lane => {
+      other = lane + ahead
+      (west[other] <= east[lane])
+        & (west[lane] <= east[other])
+        & (south[other] <= north[lane])
+        & (south[lane] <= north[other])
+    })
+  }
+
+  found
 }
 
 // An edge against edges.

@@ -6,7 +6,7 @@ test "reads areas and buildings, however the file is cut into jobs" {
   file = concat([each("", "\u{feff}"), ward])
   entries = parse(file, each(0..100))
   expect entries.areas.size == 1 and entries.areas[0].name == "Ọ̀yọ́-1"
-  expect entries.areas[0].outline.corners == points("0,0 4,0 0,-4")
+  expect entries.areas[0].outline.corners() == points("0,0 4,0 0,-4")
   expect entries.buildings
     == [Building { name: "b1", at: point(1, -1) }, Building { name: "b2", at: point(9, 9) }]
 }

@@ -3,7 +3,7 @@ import ./plain
 import ./shapes { drawn, point, points, random_point, scribble }
 
 test "repeated corners count once" {
-  expect drawn("0,0 4,0 4,0 0,4 0,0 0,0").corners == points("0,0 4,0 0,4")
+  expect drawn("0,0 4,0 4,0 0,4 0,0 0,0").corners() == points("0,0 4,0 0,4")
   expect Outline.of(points(each("", "1,1 1,1 1,1", "0,0 4,0", "0,0 4,0 0,0"))) is none
 }
 
@@ -19,8 +19,8 @@ test "locates buildings as the plain check does" (seed: u32) {
   var rng = random.new(seed)
   for reach in [3, 40, max_coordinate] {
     shape = scribble(edit rng, rng.between(3, 40), reach)
-    for building in List.filled_by(20, _ => random_point(edit rng, reach)) + shape.corners {
-      expect shape.locate(building) == plain.locate(shape.corners, building)
+    for building in List.filled_by(20, _ => random_point(edit rng, reach)) + shape.corners() {
+      expect shape.locate(building) == plain.locate(shape.corners(), building)
     }
   }
 }
@@ -28,29 +28,4 @@ test "locates buildings as the plain check does" (seed: u32) {
 test "locates buildings at the ends of the grid" (corners: List<Point>, building: Point) {
   shape = Outline.of(corners) else return
   expect shape.locate(building) == plain.locate(corners, building)
-}
-
-test "a bow tie's tangle names the edges that cross" {
-  expect drawn("0,0 4,4 4,0 0,4").tangle() is some(tangle)
-    and "{tangle.first}, {tangle.second}" == "0,0 to 4,4, 4,0 to 0,4"
-}
-
-test "a pinch, a spike, a flat outline and one that's drawn twice are tangled" {
-  pinch = "0,0 4,0 2,2 4,4 0,4 2,2"
-  spike = "0,0 4,0 4,8 4,4 0,4"
-  expect drawn(each(pinch, spike, "0,0 2,0 4,0", "0,0 4,0 0,4 0,0 4,0 0,4")).tangle() is not none
-}
-
-test "a corner in the middle of a straight side isn't a tangle" {
-  expect drawn(each("0,0 2,0 4,0 0,4", "2,0 4,0 0,4 0,0")).tangle() is none
-}
-
-test "finds the tangle that the plain check does" (seed: u32) {
-  var rng = random.new(seed)
-  for reach in [2, max_coordinate] {
-    for corners in [3, 4, 5, 6, 40] {
-      shape = scribble(edit rng, corners, reach)
-      expect shape.tangle() == plain.tangle(shape.corners)
-    }
-  }
 }

@@ -3,7 +3,8 @@
 import ./boundaries { Boundaries, Pair }
 import ./district { Area, Building }
 import ./geometry { Edge, Point }
-import ./outline { Place, Tangle }
+import ./outline { Place }
+import ./tangles { Tangle }
 import ./relation { Relation }
 import ./tally { Miscount, Tally }
 
@@ -110,12 +111,12 @@ pub fn relate(first: [Point], second: [Point]) -> Relation {
 }
 
 pub fn check_boundaries(areas: [Area]) -> Boundaries {
-  tangles = areas.map(area => tangle(area.outline.corners))
+  tangles = areas.map(area => tangle(area.outline.corners()))
   var pairs = List<Pair>()
   for first in 0..areas.size {
     for second in first + 1..areas.size {
       if tangles[first] is not none or tangles[second] is not none { continue }
-      found = relate(areas[first].outline.corners, areas[second].outline.corners)
+      found = relate(areas[first].outline.corners(), areas[second].outline.corners())
       if found is not :apart { pairs.push(Pair { first, second, relation: found }) }
     }
   }
@@ -126,7 +127,7 @@ pub fn check_boundaries(areas: [Area]) -> Boundaries {
 pub fn count(areas: [Area], buildings: [Building]) -> Tally {
   var total = Tally { workloads: List.filled(areas.size, 0) }
   for number, building in buildings {
-    places = areas.map(area => locate(area.outline.corners, building.at))
+    places = areas.map(area => locate(area.outline.corners(), building.at))
     var claimants = List<Size>()
     for area, place in places {
       if place is :inside or places.find(:border) == area { claimants.push(area) }

@@ -4,6 +4,7 @@
 // inside the other area, outside it, or on its border. So it's enough to see which way an outline
 // heads as it leaves each such point. That takes only signs, and never a crossing's coordinates.
 import ./geometry { Edge, Point }
+import ./lanes { take_first, width }
 import ./outline { Outline, Place }
 
 pub type Relation =
@@ -46,15 +47,40 @@ fn Route.note(edit self, edge: Edge, place: Place) {
   }
 }
 
+// Whether the areas cross, wherever else the outline goes.
+fn Route.is_settled(self) -> Bool { @goes_outside and @entry is not none }
+
 simd fn follow(path: Outline, area: Outline) -> Route {
-  var route = Route {}
-  path.each_near(area.bounds, edge => {
-    area.each_meeting(edge, met => route.note_meeting(edge, area, met))
+  var route = Route {}, next = 0
+  path.each_block(area.bounds, block => {
+    if (block + 1) * width <= next or route.is_settled() { return }
+    edges = path.block(block)
+    var near: u16 = 0
+    area.each_block(path.box(block), other => { near |= edges.near(area.box(other)) })
+    while near != 0 {
+      index = block * width + take_first(edit near)
+      if index >= next { next = route.note_edge(path, index, area) }
+    }
   })
 
   // If the outlines never meet, any corner stands for the whole path.
-  if route == Route {} { route.note(path.edge(0), area.locate(path.corners[0])) }
+  if route == Route {} { route.note(path.edge(0), area.locate(path.corner(0))) }
   route
+}
+
+// Notes where an edge goes, and returns the number of the next one that could go anywhere else. An
+// edge that both outlines have can only follow the border, so a run of those is passed over.
+simd fn Route.note_edge(edit self, path: Outline, index: Size, area: Outline) -> Size {
+  edge = path.edge(index)
+  var run = 1
+  area.each_meeting(edge, met => {
+    @note_meeting(edge, area, met)
+    wall = area.edge(met)
+    if wall == edge { run = path.run_along(index, area, met) }
+    if wall == edge.reversed() { run = path.run_against(index, area, met) }
+  })
+
+  index + run
 }
 
 // Notes where an edge heads after it meets the area's edge number `met`. A point where either of

@@ -2,6 +2,7 @@ import random
 import ./geometry { max_coordinate }
 import ./plain
 import ./shapes { drawn, joined, moved, point, points, random_point, scaled, untangled }
+import ./tangles { first_tangle }
 
 const square = "0,0 4,0 4,4 0,4"
 const horseshoe = "-2,-2 6,-2 6,4 4,4 4,0 0,0 0,4 -2,4"  // The square fills its notch.
@@ -65,15 +66,15 @@ test "relates crowded outlines as the plain check does" (seed: u32) {
   for _ in 0..20 {
     a = scaled(untangled(edit rng, rng.between(1, 2)), rng.between(1, 3))
     b = moved(untangled(edit rng, rng.between(1, 2)), random_point(edit rng, rng.below(3)))
-    expect relate(a, b) == plain.relate(a.corners, b.corners)
-    expect relate(b, a) == plain.relate(b.corners, a.corners)
+    expect relate(a, b) == plain.relate(a.corners(), b.corners())
+    expect relate(b, a) == plain.relate(b.corners(), a.corners())
   }
 }
 
 test "relates huge outlines as the plain check does" (seed: u32) {
   var rng = random.new(seed)
   (a, b) = (untangled(edit rng, max_coordinate), untangled(edit rng, max_coordinate))
-  expect relate(a, b) == plain.relate(a.corners, b.corners)
+  expect relate(a, b) == plain.relate(a.corners(), b.corners())
 }
 
 // The plain check follows outlines too, so it could share a wrong idea with the program. The test
@@ -94,7 +95,7 @@ fn kings_walk(edit rng: random.Rng) -> Outline {
 
     start = walk.find(walk[walk.size - 1]) else panic("the walk ends where it has been")
     shape = Outline.of(walk[start..]) else continue
-    if shape.tangle() is none { return scaled(shape, cell) }
+    if first_tangle(shape) is none { return scaled(shape, cell) }
   }
 }
 
@@ -107,7 +108,7 @@ fn probes_in(shape: Outline, offsets: [(Int, Int)]) -> Set<Point> {
   for index in 0..16 {
     for (x, y) in offsets {
       probe = point(index % 4 * cell + x, index / 4 * cell + y)
-      if plain.locate(shape.corners, probe) is not :outside { found.add(probe) }
+      if plain.locate(shape.corners(), probe) is not :outside { found.add(probe) }
     }
   }
 

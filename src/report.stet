@@ -2,7 +2,7 @@
 import ./atlas { Atlas }
 import ./boundaries { Pair }
 import ./district { Area, District }
-import ./outline { Tangle }
+import ./tangles { Tangle }
 import ./tally { Miscount }
 import ./transfers { Transfer }
 

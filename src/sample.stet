@@ -84,7 +84,7 @@ fn Cell.true_outline(self, seed: Int) -> Outline {
 fn area_lines(recipe: Recipe, name: Str, cell: Cell) -> Text {
   var rng = cell.rng(recipe.seed, :contents)
   ground = cell.true_outline(recipe.seed)
-  var corners = copy ground.corners, lines = ""
+  var corners = ground.corners(), lines = ""
   var count = Int(recipe.buildings) * rng.between(70, 130) / 100
   if rng.below(100) < recipe.mistakes {
     (x, y) = (cell.column * spacing + spacing / 2, cell.row * spacing + spacing / 2)
@@ -111,7 +111,7 @@ fn area_lines(recipe: Recipe, name: Str, cell: Cell) -> Text {
 
 // One building in fifty stands right on the border.
 fn site_in(ground: Outline, edit rng: Rng) -> Point {
-  if rng.below(50) == 0 { return ground.corners[rng.below(ground.corners.size)] }
+  if rng.below(50) == 0 { return ground.corner(rng.below(ground.edge_count)) }
 
   box = ground.bounds
   loop {

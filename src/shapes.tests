@@ -3,6 +3,7 @@ import random { Rng }
 import ./district { Area }
 import ./geometry { Point }
 import ./outline { Outline }
+import ./tangles { first_tangle }
 
 pub fn point(x: Int, y: Int) -> Point { Point { x: i32(x), y: i32(y) } }
 
@@ -34,16 +35,16 @@ pub fn untangled(edit rng: Rng, reach: Int) -> Outline {
   corners = rng.between(3, 6)
   loop {
     shape = scribble(edit rng, corners, reach)
-    if shape.tangle() is none { return shape }
+    if first_tangle(shape) is none { return shape }
   }
 }
 
 pub fn moved(shape: Outline, step: Point) -> Outline {
-  joined(shape.corners.map(corner => point(corner.x + step.x, corner.y + step.y)))
+  joined(shape.corners().map(corner => point(corner.x + step.x, corner.y + step.y)))
 }
 
 pub fn scaled(shape: Outline, factor: Int) -> Outline {
-  joined(shape.corners.map(corner => point(corner.x * factor, corner.y * factor)))
+  joined(shape.corners().map(corner => point(corner.x * factor, corner.y * factor)))
 }
 
 pub fn areas_drawn(texts: [Str]) -> List<Area> {
