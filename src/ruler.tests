@@ -1,0 +1,35 @@
+import random
+import ./geometry { max_coordinate }
+import ./shapes { point, random_point }
+
+test "a larger coordinate is never in an earlier part" (
+  first: Coordinate,
+  more: List<Coordinate>,
+  parts: PartCount,
+  others: List<Coordinate>,
+) {
+  marks = Ruler((more + [first]).map(value => Int(value)), parts)
+  found = (more + [first] + others).sorted().map(value => marks.part(value))
+  expect found.is_sorted() and found.all(part => part < parts)
+}
+
+test "two dense towns that are far apart are each divided" {
+  sample = List.filled_by(1000, i => i / 2 + i % 2 * 900_000_000)
+  marks = Ruler(sample, 100)
+  starts = marks.group_by_x(sample.map(x => point(x, 0))).starts
+  expect starts == List.filled_by(101, part => u32(10 * part))
+}
+
+test "each point is grouped once, with its own part" (seed: u32) {
+  var rng = random.new(seed)
+  for reach in [0, 5, max_coordinate] {
+    points = List.filled_by(rng.between(1, 90), _ => random_point(edit rng, reach))
+    marks = Ruler(points.first_items(20).map(at => Int(at.y)), rng.between(1, 30))
+    grouping = marks.group_by_y(points)
+    expect grouping.order.sorted() == List.filled_by(points.size, index => u32(index))
+    for position, index in grouping.order {
+      part = marks.part(points[index].y)
+      expect grouping.starts[part] <= position < grouping.starts[part + 1]
+    }
+  }
+}
