@@ -182,6 +182,41 @@ pub inline fn EdgeBlock.east_of(self, point: Point) -> u16 {
   @filled & bitmask_x16(lane => @edge(lane).is_east_of(point))
 }
 
+// A block of edges as the equations of their lines, for testing many buildings against.
+pub type LineBlock {
+  from_y: Row,
+  to_y: Row,
+  run: [i32; width],
+  rise: [i32; width],
+  offset: [Int; width],
+  filled: u16,
+}
+
+pub inline fn EdgeBlock.lines(self) -> LineBlock {
+  var run = [i32(0); width], rise = [i32(0); width], offset = [0; width]
+  for lane in 0..width {
+    (run[lane], rise[lane]) = (@to_x[lane] - @from_x[lane], @to_y[lane] - @from_y[lane])
+    offset[lane] = Int(run[lane]) * Int(@from_y[lane]) - Int(rise[lane]) * Int(@from_x[lane])
+  }
+
+  LineBlock { from_y: @from_y, to_y: @to_y, run, rise, offset, filled: @filled }
+}
+
+// Returns the edges that are crossed on the way east from a building, and those that it's in line
+// with. The first means nothing for an edge that the building stands on.
+pub inline fn LineBlock.sight(self, point: Point) -> (u16, u16) {
+  var level = [0; width]
+  for lane in 0..width {
+    level[lane] = Int(@run[lane]) * Int(point.y) - Int(@rise[lane]) * Int(point.x)
+  }
+
+  starts_north = bitmask_x16(lane => @from_y[lane] > point.y)
+  ends_north = bitmask_x16(lane => @to_y[lane] > point.y)
+  left = bitmask_x16(lane => level[lane] > @offset[lane])
+  in_line = bitmask_x16(lane => level[lane] == @offset[lane])
+  (@filled & (starts_north ^ ends_north) & (left ^ starts_north), @filled & in_line)
+}
+
 // Removes a mask's lowest bit, and returns its lane.
 pub inline fn take_first(edit mask: u16) -> Lane16 {
   require mask != 0

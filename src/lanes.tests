@@ -22,6 +22,9 @@ test "an edge's answers are in its own lane" (lane: Lane16, chain: [Point; width
   expect block.meeting(b) >> lane == Int(a.meets(b))
   expect block.having(b.from) >> lane == Int(a.has(b.from))
   expect block.east_of(b.from) >> lane == Int(a.is_east_of(b.from))
+  (east, in_line) = block.lines().sight(b.from)
+  expect in_line >> lane == Int(a.side(b.from) == 0)
+  expect a.has(b.from) or east >> lane == Int(a.is_east_of(b.from))
 }
 
 test "a mask's lanes come out in order" {

@@ -127,6 +127,16 @@ pub inline fn Outline.edges_from(self, first: Size) -> EdgeBlock {
   EdgeBlock.load(@table, @x_at(first), @y_at(first), @edge_count - first)
 }
 
+// The straight line from a block's first corner to its last.
+pub inline fn Outline.chord(self, block: Size) -> Edge {
+  Edge { from: @corner(block * width), to: @corner(min((block + 1) * width, @edge_count)) }
+}
+
+// Starts to fetch the table, or the start of a long one, into the cache.
+pub inline fn Outline.prefetch(self) {
+  for at in 0..min(@table.size, 512) by width { @table.prefetch(at) }
+}
+
 pub inline fn Outline.box(self, block: Size) -> Bounds {
   stride = @block_count()
   Bounds {

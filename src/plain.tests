@@ -1,7 +1,7 @@
 // The plain geometric check that the program has to match. It tries every edge against every
 // other, in 128 bits. It uses the program's data types, and must call none of its functions.
 import ./boundaries { Boundaries, Pair }
-import ./district { Area, Building }
+import ./district { Area }
 import ./geometry { Edge, Point }
 import ./outline { Place }
 import ./tangles { Tangle }
@@ -124,10 +124,10 @@ pub fn check_boundaries(areas: [Area]) -> Boundaries {
   Boundaries { tangles, pairs }
 }
 
-pub fn count(areas: [Area], buildings: [Building]) -> Tally {
+pub fn count(areas: [Area], buildings: [Point]) -> Tally {
   var total = Tally { workloads: List.filled(areas.size, 0) }
   for number, building in buildings {
-    places = areas.map(area => locate(area.outline.corners(), building.at))
+    places = areas.map(area => locate(area.outline.corners(), building))
     var claimants = List<Size>()
     for area, place in places {
       if place is :inside or places.find(:border) == area { claimants.push(area) }

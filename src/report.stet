@@ -3,6 +3,7 @@ import ./atlas { Atlas }
 import ./boundaries { Pair }
 import ./district { Area, District }
 import ./tangles { Tangle }
+import ./strips { Batch, Strips, max_batch }
 import ./tally { Miscount }
 import ./transfers { Transfer }
 
@@ -14,7 +15,9 @@ pub data Settings { limit: Size, lists_workloads: Bool = false }
 pub fn Report.new(map: District, settings: Settings) -> Report {
   index = Atlas(map.areas)
   outlines = boundaries.check(map.areas, index)
-  total = tally.count(map.areas, index, map.buildings)
+  batches: List<Batch> =
+    map.buildings.chunks(max_batch).map(batch => batch.map(building => building.at))
+  total = tally.count(map.areas, index, Strips(batches, strips.best_count(map.buildings.size)))
   moves = transfers.suggest(total.workloads, outlines.pairs, settings.limit)
 
   var report = Report {}

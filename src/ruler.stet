@@ -8,7 +8,6 @@ pub const max_parts = 4096
 pub type PartCount = Int where 1 <= it <= max_parts
 
 const slot_bits = 13
-const slot_count = 1 << slot_bits
 const max_cuts_in_slot = 3
 const crowded: u32 = max_parts
 

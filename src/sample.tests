@@ -4,6 +4,7 @@ import ./district { District }
 import ./map_file
 import ./plain
 import ./report { Report, Settings }
+import ./strips { Strips }
 import ./tally
 
 fn made_up(recipe: Recipe) -> List<u8> {
@@ -37,7 +38,8 @@ test "a faulty district's findings match the plain check" (seed: Int) {
   map = district_in(file)
   index = Atlas(map.areas)
   expect boundaries.check(map.areas, index) == plain.check_boundaries(map.areas)
-  expect tally.count(map.areas, index, map.buildings) == plain.count(map.areas, map.buildings)
+  sites = map.buildings.map(building => building.at)
+  expect tally.count(map.areas, index, Strips([sites], 3)) == plain.count(map.areas, sites)
 }
 
 test "the seed decides the district" {

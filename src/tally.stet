@@ -1,10 +1,11 @@
 // Works out which areas claim each building.
+import masks { clear_first_set_bit, first_set_bit }
 import parallel
 import ./atlas { Atlas }
-import ./district { Area, Building }
+import ./district { Area }
 import ./outline { Place }
-
-const job_count = 16
+import ./strips { Strip, Strips, span }
+import ./survey { Span, SpanStart, first_slots, locate_all }
 
 // A building that no area claims, or that several do.
 pub data Miscount { building: Size, claimants: List<Size> }
@@ -43,38 +44,97 @@ fn first_on_border(sightings: [Sighting]) -> Sighting? {
   sightings.filter(seen => seen.place is :border).min_by(seen => seen.area)
 }
 
-pub fn count(areas: [Area], index: Atlas, buildings: [Building]) -> Tally {
-  parallel.fold(
-    job_count,
-    job_count,
-    Tally { workloads: List.filled(areas.size, 0) },
-    (edit total, job) => {
-      (start, end) = (buildings.size * job / job_count, buildings.size * (job + 1) / job_count)
-      total.count_run(areas, index, buildings[start..end], start)
-    },
-    (edit total, take later) => total.append(later),
-  )
+pub fn count(areas: [Area], index: Atlas, buildings: Strips) -> Tally {
+  var total = Tally { workloads: List.filled(areas.size, 0) }
+  parts = parallel.filled_by(buildings.count, number => {
+    strip = buildings.collect(number) else return StripTally {}
+    count_strip(areas, index, strip)
+  })
+
+  for part in take parts {
+    for (area, claimed) in part.claims { total.workloads[area] += claimed }
+    total.miscounts.append(take part.miscounts)
+  }
+
+  total.miscounts.sort_by_int(miscount => miscount.building)
+  total
 }
 
-// Counts a run of buildings, which starts at building number `start`.
-simd fn Tally.count_run(edit self, areas: [Area], index: Atlas, run: [Building], start: Size) {
-  var sightings = List<Sighting>()
-  for offset, building in run {
-    sightings.clear()
-    index.each_near(building.at.bounds(), area => {
-      sightings.push(Sighting { area, place: areas[area].outline.locate(building.at) })
-    })
+// An area may be listed several times, each with some of its buildings.
+type StripTally { claims: List<(Size, Size)> = [], miscounts: List<Miscount> = [] }
 
-    keep_claimants(edit sightings)
-    for seen in sightings { @workloads[seen.area] += 1 }
-    if sightings.size != 1 {
-      claimants = sightings.map(seen => seen.area).sorted()
-      @miscounts.push(Miscount { building: start + offset, claimants })
+// Nearly every building is seen by just one area, and those are counted a span at a time.
+simd fn count_strip(areas: [Area], index: Atlas, strip: Strip) -> StripTally {
+  var near = List<Size>()
+  index.each_near(strip.bounds, area => near.push(area))
+
+  var spans = List<Span>(), ends = List<Size>()
+  for position, area in near {
+    if near.get(position + 3) is some(later) { areas.prefetch(later) }
+    if near.get(position + 1) is some(next) { areas[next].outline.prefetch() }
+    locate_all(areas[area].outline, strip, edit spans)
+    ends.push(spans.size)
+  }
+
+  var seen = SlotSet(strip), disputed = SlotSet(strip)
+  for found in spans {
+    disputed.add(found.start, seen.span_at(found.start) & found.covered())
+    seen.add(found.start, found.covered())
+  }
+
+  var tally = StripTally {}, disputes = List<(Size, Sighting)>(), start = 0
+  for position, area in near {
+    var claimed = 0
+    for found in spans[start..ends[position]] {
+      var shared = found.covered() & disputed.span_at(found.start)
+      claimed += (found.covered() ^ shared).count_ones()
+      while shared != 0 {
+        lane = first_set_bit(shared)
+        disputes.push((found.start + lane, Sighting { area, place: found.place(lane) }))
+        shared = clear_first_set_bit(shared)
+      }
     }
+
+    if claimed > 0 { tally.claims.push((area, claimed)) }
+    start = ends[position]
+  }
+
+  disputes.sort_by_int(((slot, _)) => slot)
+  for dispute in disputes.chunks_by(((slot, _)) => slot) {
+    tally.settle(strip.building(dispute[0].0), dispute.map(((_, sighting)) => sighting))
+  }
+
+  seen.each_missing(strip.size, slot => tally.settle(strip.building(slot), []))
+  tally
+}
+
+fn StripTally.settle(edit self, building: Size, take sightings: List<Sighting>) {
+  keep_claimants(edit sightings)
+  for seen in sightings { @claims.push((seen.area, 1)) }
+  if sightings.size != 1 {
+    @miscounts.push(Miscount { building, claimants: sightings.map(seen => seen.area).sorted() })
   }
 }
 
-fn Tally.append(edit self, take later: Tally) {
-  for area, workload in later.workloads { @workloads[area] += workload }
-  @miscounts.append(take later.miscounts)
+// A bit for each slot of a strip.
+type SlotSet { bits: List<u8> }
+
+fn SlotSet.new(strip: Strip) -> SlotSet {
+  SlotSet { bits: List.filled((strip.size + span) / 8, 0) }
+}
+
+inline fn SlotSet.span_at(self, start: SpanStart) -> u64 { @bits.load_le64(start / 8) }
+
+inline fn SlotSet.add(edit self, start: SpanStart, slots: u64) {
+  @bits.store_le64(start / 8, @span_at(start) | slots)
+}
+
+fn SlotSet.each_missing(self, end: Size, visit: fn(Size)) {
+  for start in 0..end by span {
+    var missing = ~@span_at(start) & first_slots(end - start)
+    while missing != 0 {
+      visit(start + first_set_bit(missing))
+      missing = clear_first_set_bit(missing)
+    }
+  }
 }

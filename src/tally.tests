@@ -1,11 +1,9 @@
 import random
-import ./geometry { Point }
+import ./geometry { Point, max_coordinate }
 import ./plain
-import ./shapes { areas_drawn, point, points, random_point, strewn_areas }
+import ./shapes { areas_drawn, point, points, random_point, scribble, strewn_areas }
 
-fn buildings_at(places: [Point]) -> List<Building> {
-  places.map(at => Building { name: "building", at })
-}
+fn buildings_at(places: [Point]) -> Strips { Strips([places], 2) }
 
 test "lists buildings that are claimed twice or never" {
   areas = areas_drawn(["0,0 4,0 4,4 0,4", "2,0 6,0 6,4 2,4"])
@@ -41,6 +39,19 @@ test "where areas fill a district, every point is counted once, on borders and a
 test "counts as the plain check does" (seed: u32) {
   var rng = random.new(seed)
   areas = strewn_areas(edit rng, rng.below(24), 4)
-  buildings = buildings_at(List.filled_by(rng.below(50), _ => random_point(edit rng, 6)))
-  expect count(areas, Atlas(areas), buildings) == plain.count(areas, buildings)
+  buildings = List.filled_by(rng.below(50), _ => random_point(edit rng, 6))
+  expect count(areas, Atlas(areas), buildings_at(buildings)) == plain.count(areas, buildings)
+}
+
+test "counts many buildings in long outlines as the plain check does" (seed: u32) {
+  var rng = random.new(seed)
+  reach = [4, 30, max_coordinate][rng.below(3)]
+  areas = List.filled_by(2, _ => {
+    Area { name: "area", outline: scribble(edit rng, rng.between(3, 40), reach) }
+  })
+
+  buildings =
+    List.filled_by(rng.below(200), _ => random_point(edit rng, reach)) + areas[0].outline.corners()
+  sorted = Strips(buildings.chunks(70).map(batch => copy batch), rng.between(1, 4))
+  expect count(areas, Atlas(areas), sorted) == plain.count(areas, buildings)
 }
