@@ -1,20 +1,24 @@
-import ./shapes { drawn, point }
+import ./shapes { point }
 
-fn areas_named(names: Str) -> List<Area> {
-  names.words().map(name => Area { name, outline: drawn("0,0 4,0 0,4") })
-}
-
-fn buildings_named(names: Str) -> List<Building> {
-  names.words().map(name => Building { name, at: point(1, 1) })
+fn named(areas: Str, buildings: Str, page_size: Size = 1000) -> District {
+  District.read(
+    [
+      Source.of(areas.words().map(name => "area {name} 0,0 4,0 0,4\n").join("").into_bytes()),
+      Source.of(buildings.words().map(name => "building {name} 1,1\n").join("").into_bytes()),
+    ],
+    page_size,
+  )
 }
 
 test "areas are put in order of name, and buildings keep their order" {
-  ward = District(areas_named("b c a"), buildings_named("z a"))
+  ward = named("b c a", "z a")
   expect ward.areas.map(area => area.name).join(" ") == "a b c"
-  expect ward.buildings.map(building => building.name).join(" ") == "z a"
+  found = ward.names.look_up([(0, point(1, 1)), (1, point(1, 1))])
+  expect found.map(building => building.name).join(" ") == "z a"
 }
 
 test "a name can't be used twice" {
-  expect District(areas_named("a b a"), []) fails NameClash.areas("a")
-  expect District([], buildings_named("x y z y x")) fails NameClash.buildings("y")
+  page_size = each(10, 30, 45, 1000)
+  expect named("a b a", "", page_size) fails NameClash.areas("a")
+  expect named("", "x y z y x", page_size) fails NameClash.buildings("y")
 }

@@ -1,15 +1,21 @@
 // The command line. Only this module reads or prints anything.
 import cli
+import cores
 import io
 import system
-import ./district { District }
-import ./map_file { Entries }
+import ./district { BadLine, District, NameClash }
 import ./report { Report, Settings }
 import ./sample { Recipe }
+import ./source { Source }
 
 const exit_clean: u8 = 0
 const exit_problems_found: u8 = 1
 const exit_trouble: u8 = 2
+
+// Any more are read into memory, since the system limits how many files can be open.
+const max_open_files = 100
+
+const large_map_bytes = 100_000_000
 
 // Checks census areas against each other and against buildings.
 type Command =
@@ -29,19 +35,23 @@ CheckOptions is cli.Cli
 // Why a command couldn't do its job.
 type Trouble { message: Text }
 
-fn check(files: [cli.FileOrDash], options: CheckOptions) -> u8 {
-  contents = files.map(file => io.reader_or_stdin(file.path()).read_all())
-  var entries = Entries {}
-  for index, content in contents {
-    parsed = map_file.parse(content) catch bad {
-      fail Trouble { message: "{files[index].text()}:{bad.number}: {bad.mistake.message}" }
+fn open_all(files: [cli.FileOrDash]) -> List<Source> {
+  sources = List.filled_by(files.size, index => {
+    path = files[index].path()
+    if index < max_open_files {
+      Source.open(path)
+    } else {
+      Source.of(io.reader_or_stdin(path).read_all())
     }
+  })
 
-    entries.append(parsed)
-  }
+  if sources.sum(opened => opened.size) > large_map_bytes { cores.use_huge_pages() }
+  sources
+}
 
-  map = District(take entries.areas, take entries.buildings) catch clash {
-    fail Trouble { message: clash.message() }
+fn check(files: [cli.FileOrDash], options: CheckOptions) -> u8 {
+  map = District.read(open_all(files)) catch BadLine(bad) {
+    fail Trouble { message: "{files[bad.file].text()}:{bad.number}: {bad.mistake.message}" }
   }
 
   findings = Report(map, Settings { limit: options.limit, lists_workloads: options.workloads })
@@ -65,6 +75,8 @@ fn main() -> u8 {
     match failure {
       Trouble(trouble) =>
         io.report(exit_trouble, "counted: {system.unquoted_line(trouble.message)}")
+      NameClash(clash) =>
+        io.report(exit_trouble, "counted: {system.unquoted_line(clash.message())}")
       io.Error(e) => io.report(exit_trouble, "counted: {e}")
     }
   }

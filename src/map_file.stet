@@ -3,16 +3,22 @@
 //     # a comment
 //     area Sabon-Gari 0,0 40,0 40,30 0,30
 //     building B1 12,7
-import parallel
 import ./district { Area, Building }
+import ./fingerprints { Fingerprint }
 import ./geometry { Coordinate, Point }
 import ./outline { Outline }
 
-const bytes_per_job = 1 << 20
-const byte_order_mark: [u8; 3] = [0xef, 0xbb, 0xbf]
+pub const buildings_per_bookmark = 16
 
-// The names are borrowed from the file's bytes.
-pub data Entries { areas: List<Area> = [], buildings: List<Building> = [] }
+// What a run of lines says. The buildings' names aren't kept, so there are bookmarks to find them
+// again by: the offsets of the first building's line, and of every 16th after it.
+pub data Entries {
+  areas: List<Area> = [],
+  points: List<Point> = [],
+  prints: List<Fingerprint> = [],
+  bookmarks: List<u32> = [],
+  line_count: Size = 0,
+}
 
 pub table Mistake | message: Str {
   not_utf8        | "the line isn't UTF-8"
@@ -23,66 +29,73 @@ pub table Mistake | message: Str {
   not_one_point   | "a building needs exactly one point"
 }
 
-pub data BadLine { number: Int, mistake: Mistake }
-
-pub fn Entries.append(edit self, take more: Entries) {
-  @areas.append(take more.areas)
-  @buildings.append(take more.buildings)
-}
-
-// Fails with the first line that's wrong.
-pub fn parse(file: [u8], job_size: Size = bytes_per_job) -> Entries {
-  body = file.strip_prefix(byte_order_mark) else file
-  parts =
-    parallel.map(whole_line_spans(body, job_size), ((start, end)) => parse_span(body, start, end))
-  var entries = Entries {}
-  for part in take parts { entries.append(part) }
-  entries
-}
-
-// Cuts the text at line ends, into spans of about the given size.
-fn whole_line_spans(text: [u8], size: Size) -> List<(Int, Int)> {
-  var spans = List<(Int, Int)>(), start = 0
-  while start < text.size {
-    reach = min(start + size, text.size)
-    end = reach + text[reach..].find_or_end('\n')
-    spans.push((start, end))
-    start = end + 1
+// Adds whole lines, the first of which is at the given offset. It stops at one that's wrong, which
+// is the last to be counted.
+pub fn Entries.add_lines(edit self, text: [u8], offset: Size) {
+  var at = 0
+  while at < text.size {
+    end = at + text[at..].find_or_end('\n')
+    @add_line(text[at..end], offset + at)
+    at = end + 1
   }
-
-  spans
 }
 
-fn parse_span(text: [u8], start: Int, end: Int) -> Entries {
-  var entries = Entries {}, lines_read = 0
-  for line in text[start..end].split('\n') {
-    lines_read += 1
-    entries.add_line(line) catch mistake {
-      fail BadLine { number: text[..start].count(byte => byte == '\n') + lines_read, mistake }
+fn Entries.add_line(edit self, line: [u8], offset: Size) {
+  @line_count += 1
+  match take parse_line(line) {
+    :nothing => {}
+    :area(area) => @areas.push(area)
+    :building(name, at) => {
+      if @points.size % buildings_per_bookmark == 0 { @bookmarks.push(u32(offset)) }
+      @points.push(at)
+      @prints.push(fingerprints.of(name))
     }
   }
-
-  entries
 }
 
-fn Entries.add_line(edit self, line: [u8]) {
-  from line
+// Returns the name of the building on a line that has been accepted before, if there is one.
+pub fn building_name(line: [u8]) -> [u8]? {
+  rest = try line.trim_start().strip_prefix("building")
+  rest.words().first()
+}
 
+// Passes over that many buildings, in lines that have been accepted before, and returns the next.
+pub fn building_after(text: [u8], skipped: Size) -> Building? {
+  var left = skipped
+  for line in text.split('\n') {
+    if not line.trim_start().starts_with("building") { continue }
+    if left == 0 {
+      :building(name, at) = (parse_line(line) catch _ { return none }) else return none
+      return Building { name, at }
+    }
+
+    left -= 1
+  }
+
+  none
+}
+
+type Line = nothing | area(Area) | building(Str, Point)
+
+fn parse_line(line: [u8]) -> Line {
   text = line.utf8() else fail Mistake.not_utf8
   var words = text.words()
-  kind = words.next() else return
+  kind = words.next() else return :nothing
   if kind == "building" {
     name = parse_name(words.next())
     at = parse_point(words.next() else fail Mistake.not_one_point)
     if words.next() is not none { fail Mistake.not_one_point }
-    @buildings.push(Building { name, at })
-  } else if kind == "area" {
+    return :building(name, at)
+  }
+
+  if kind == "area" {
     name = parse_name(words.next())
     boundary = Outline.of((take words).map(parse_point)) else fail Mistake.too_few_corners
-    @areas.push(Area { name, outline: boundary })
-  } else if not kind.starts_with("#") {
-    fail Mistake.unknown_kind
+    return :area(Area { name, outline: boundary })
   }
+
+  if not kind.starts_with("#") { fail Mistake.unknown_kind }
+  :nothing
 }
 
 // With no commas in names, an area's first corner can't be taken for a name that was left out.

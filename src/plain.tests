@@ -135,7 +135,7 @@ pub fn count(areas: [Area], buildings: [Point]) -> Tally {
 
     for area in claimants { total.workloads[area] += 1 }
     if claimants.size != 1 {
-      total.miscounts.push(Miscount { building: number, claimants })
+      total.miscounts.push(Miscount { building: number, at: building, claimants })
     }
   }
 

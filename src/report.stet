@@ -1,9 +1,9 @@
 // Runs the checks on a district, and words what they find.
 import ./atlas { Atlas }
 import ./boundaries { Pair }
-import ./district { Area, District }
+import ./district { Area, Building, District }
 import ./tangles { Tangle }
-import ./strips { Batch, Strips, max_batch }
+import ./strips { Strips }
 import ./tally { Miscount }
 import ./transfers { Transfer }
 
@@ -12,21 +12,21 @@ pub type Report { pub readonly text: Text = "", pub readonly problems: Int = 0 }
 
 pub data Settings { limit: Size, lists_workloads: Bool = false }
 
-pub fn Report.new(map: District, settings: Settings) -> Report {
+pub fn Report.new(take map: District, settings: Settings) -> Report {
   index = Atlas(map.areas)
   outlines = boundaries.check(map.areas, index)
-  batches: List<Batch> =
-    map.buildings.chunks(max_batch).map(batch => batch.map(building => building.at))
-  total = tally.count(map.areas, index, Strips(batches, strips.best_count(map.buildings.size)))
+  total =
+    tally.count(map.areas, index, Strips(take map.buildings, strips.best_count(map.names.size)))
+  miscounted = map.names.look_up(total.miscounts.map(miscount => (miscount.building, miscount.at)))
   moves = transfers.suggest(total.workloads, outlines.pairs, settings.limit)
 
   var report = Report {}
   report.list_tangles(map.areas, outlines.tangles)
   report.list_overlaps(map.areas, outlines.pairs)
-  report.list_miscounts(map, total.miscounts)
+  report.list_miscounts(map.areas, total.miscounts, miscounted)
   report.list_overloads(map.areas, total.workloads, moves, settings.limit)
   if settings.lists_workloads { report.list_workloads(map.areas, total.workloads) }
-  report.sum_up(map, total.miscounts)
+  report.sum_up(map.areas.size, map.names.size, total.miscounts.size)
   report
 }
 
@@ -63,13 +63,13 @@ fn Report.list_overlaps(edit self, areas: [Area], pairs: [Pair]) {
   }
 }
 
-fn Report.list_miscounts(edit self, map: District, miscounts: [Miscount]) {
-  for miscount in miscounts {
-    building = map.buildings[miscount.building]
+fn Report.list_miscounts(edit self, areas: [Area], miscounts: [Miscount], miscounted: [Building]) {
+  for index, miscount in miscounts {
+    building = miscounted[index]
     if miscount.claimants.is_empty() {
       @add_problem("never claimed: {building.name} at {building.at}")
     } else {
-      names = miscount.claimants.map(area => map.areas[area].name).join(", ")
+      names = miscount.claimants.map(area => areas[area].name[..]).join(", ")
       @add_problem("claimed twice: {building.name} at {building.at} by {names}")
     }
   }
@@ -107,8 +107,8 @@ fn Report.list_workloads(edit self, areas: [Area], workloads: [Size]) {
   }
 }
 
-fn Report.sum_up(edit self, map: District, miscounts: [Miscount]) {
-  counted = "{map.buildings.size - miscounts.size} of {buildings(map.buildings.size)} counted once"
-  areas = quantity(map.areas.size, "area")
+fn Report.sum_up(edit self, area_count: Size, building_count: Size, miscounted: Size) {
+  counted = "{building_count - miscounted} of {buildings(building_count)} counted once"
+  areas = quantity(area_count, "area")
   @text.add("summary: {areas}, {counted}, {quantity(@problems, "problem")}\n")
 }

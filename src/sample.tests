@@ -1,9 +1,9 @@
 import ./atlas { Atlas }
 import ./boundaries
 import ./district { District }
-import ./map_file
 import ./plain
 import ./report { Report, Settings }
+import ./source { Source }
 import ./strips { Strips }
 import ./tally
 
@@ -13,10 +13,7 @@ fn made_up(recipe: Recipe) -> List<u8> {
   file
 }
 
-fn district_in(file: [u8]) -> District {
-  entries = map_file.parse(file)
-  District(entries.areas, entries.buildings)
-}
+fn district_in(file: [u8]) -> District { District.read([Source.of(file)]) }
 
 test "a district with no mistakes has no problems, for all its shared borders" (seed: Int) {
   file = made_up(Recipe { areas: 10, buildings: 10, mistakes: 0, seed })
@@ -38,7 +35,7 @@ test "a faulty district's findings match the plain check" (seed: Int) {
   map = district_in(file)
   index = Atlas(map.areas)
   expect boundaries.check(map.areas, index) == plain.check_boundaries(map.areas)
-  sites = map.buildings.map(building => building.at)
+  sites = map.buildings.flatten()
   expect tally.count(map.areas, index, Strips([sites], 3)) == plain.count(map.areas, sites)
 }
 

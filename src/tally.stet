@@ -3,12 +3,13 @@ import masks { clear_first_set_bit, first_set_bit }
 import parallel
 import ./atlas { Atlas }
 import ./district { Area }
+import ./geometry { Point }
 import ./outline { Place }
 import ./strips { Strip, Strips, span }
 import ./survey { Span, SpanStart, first_slots, locate_all }
 
 // A building that no area claims, or that several do.
-pub data Miscount { building: Size, claimants: List<Size> }
+pub data Miscount { building: Size, at: Point, claimants: List<Size> }
 
 pub data Tally {
   workloads: List<Size>,           // How many buildings each area claims.
@@ -101,18 +102,19 @@ simd fn count_strip(areas: [Area], index: Atlas, strip: Strip) -> StripTally {
 
   disputes.sort_by_int(((slot, _)) => slot)
   for dispute in disputes.chunks_by(((slot, _)) => slot) {
-    tally.settle(strip.building(dispute[0].0), dispute.map(((_, sighting)) => sighting))
+    tally.settle(strip, dispute[0].0, dispute.map(((_, sighting)) => sighting))
   }
 
-  seen.each_missing(strip.size, slot => tally.settle(strip.building(slot), []))
+  seen.each_missing(strip.size, slot => tally.settle(strip, slot, []))
   tally
 }
 
-fn StripTally.settle(edit self, building: Size, take sightings: List<Sighting>) {
+fn StripTally.settle(edit self, strip: Strip, slot: Size, take sightings: List<Sighting>) {
   keep_claimants(edit sightings)
   for seen in sightings { @claims.push((seen.area, 1)) }
   if sightings.size != 1 {
-    @miscounts.push(Miscount { building, claimants: sightings.map(seen => seen.area).sorted() })
+    claimants: List<Size> = sightings.map(seen => seen.area).sorted()
+    @miscounts.push(Miscount { building: strip.building(slot), at: strip.point(slot), claimants })
   }
 }
 

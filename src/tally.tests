@@ -9,8 +9,10 @@ test "lists buildings that are claimed twice or never" {
   areas = areas_drawn(["0,0 4,0 4,4 0,4", "2,0 6,0 6,4 2,4"])
   total = count(areas, Atlas(areas), buildings_at(points("1,1 3,1 9,9 5,1 5,2")))
   expect total.workloads == [2, 3]
-  expect total.miscounts
-    == [Miscount { building: 1, claimants: [0, 1] }, Miscount { building: 2, claimants: [] }]
+  expect total.miscounts == [
+    Miscount { building: 1, at: point(3, 1), claimants: [0, 1] },
+    Miscount { building: 2, at: point(9, 9), claimants: [] },
+  ]
 }
 
 test "a building on a shared border goes to the first area, on whichever side that is" {

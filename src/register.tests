@@ -1,0 +1,36 @@
+import io
+import system { FakeDisk }
+import ./district { District }
+import ./shapes { point }
+
+with Fs, Disk, FileInfo, FileControl = FakeDisk.new()
+
+fn street(length: Size) -> Text {
+  List
+    .filled_by(length, i => {
+      "{["", "# building no 1,1\n", " \t", "\r\n"][i % 4]}building house-{i} {i},7\n"
+    })
+    .join("")
+}
+
+test "finds every building again, among other lines" {
+  map = District.read([Source.of(street(70).into_bytes())], each(20, 700, 9000))
+  found = map.names.look_up(List.filled_by(70, i => (i, point(i, 7))))
+  expect found == List.filled_by(70, i => Building { name: "house-{i}", at: point(i, 7) })
+}
+
+test "a fingerprint that comes twice isn't enough to refuse a name" {
+  map = District.read([Source.of(street(2).into_bytes())], 20)
+  prints =
+    map.names.pages.map(_ => Fingerprints([fingerprints.of("house-0"), fingerprints.of("house-1")]))
+  expect map.names.repeated_name(prints) is none
+}
+
+test "a file that has changed since it was read gives no wrong name" {
+  comment = "#".repeat(300_000)
+  io.save("map", "building a 1,1\n{comment}")
+  map = District.read([Source.open("map")])
+  expect map.names.look_up([(0, point(1, 1))])[0].name == "a"
+  io.open_to_write("map").write_at(0, each("building b 2,2", "building b 2;2", "#"))
+  expect map.names.look_up([(0, point(1, 1))]) fails io.Error { reason: :changed, .. }
+}
