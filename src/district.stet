@@ -3,7 +3,7 @@ import cores
 import parallel
 import ./fingerprints { Fingerprints }
 import ./geometry { Point }
-import ./map_file { Entries, Mistake }
+import ./map_file { Entries, Mistake, Scratch }
 import ./outline { Outline }
 import ./register { Page, Register }
 import ./source { Extent, Source }
@@ -81,9 +81,9 @@ type Reading {
 }
 
 fn Reading.new(file: Source, extent: Extent) -> Reading {
-  var entries = Entries {}, mistake: Mistake? = none, length = 0
+  var entries = Entries {}, scratch = Scratch(), mistake: Mistake? = none, length = 0
   file.each_chunk(extent, (text, at) => {
-    entries.add_lines(text, at - extent.start)
+    entries.add_lines(text, at - extent.start, edit scratch)
     length = at + text.size - extent.start
   }) catch Mistake(found) {
     mistake = found
