@@ -1,6 +1,10 @@
 // Finds the buildings that may have the same name, from five bytes for each. Different names can
 // have one fingerprint, so the caller has to compare the names of those that are found.
+import masks { bitmask_x16 }
 import parallel
+import cpu/simd
+import ./lanes { first_lanes, width }
+import ./scanner { Positions, eight_before, every_nth }
 
 // The top bits of a fingerprint choose its bucket, and only the rest are stored.
 const bucket_bits = 10
@@ -10,21 +14,78 @@ const stored_bits = 8 * stored_bytes
 
 pub type Fingerprint = Int where 0 <= it < 1 << (bucket_bits + stored_bits)
 
-pub inline fn of(name: [u8]) -> Fingerprint {
-  var hash = u64(name.size) *% 0x9e37_79b9_7f4a_7c15, at = 0
-  while at + 8 < name.size {
-    hash = scramble(hash ^ name.load_le64(at))
-    at += 8
+// A name is taken eight bytes at a time. The last eight may overlap those before them.
+pub fn of(name: [u8]) -> Fingerprint {
+  var hash = u64(name.size) <<% 32
+  for at in 0..name.size by 8 {
+    word = if name.size < 8 {
+      name.load_le64_padded()
+    } else {
+      name.load_le64(min(at, name.size - 8))
+    }
+
+    hash = hash +% scramble(word, u64(at))
   }
 
-  last = if name.size < 8 { name.load_le64_padded() } else { name.load_le64(name.size - 8) }
-  Int(scramble(hash ^ last) >> (64 - bucket_bits - stored_bits))
+  shortened(hash)
 }
 
-inline fn scramble(word: u64) -> u64 {
-  factor: u64 = 0xd6e8_feb8_6659_fd93
-  (word *% factor) ^ word.mul_high(factor)
+// Adds the fingerprints of `count` words, which follow break `first` and every `stride`th after it.
+pub simd fn add_column<stride>(
+  text: [u8],
+  breaks: [u32],
+  first: Size,
+  count: Size,
+  edit prints: List<Fingerprint>,
+) {
+  simd.enable_gathers()
+  size = prints.size + count
+  for done in 0..count by width {
+    before = every_nth(stride, breaks, first + done * stride)
+    after = every_nth(stride, breaks, first + done * stride + 1)
+    prints.extend(of_each(text, before, after, first_lanes(count - done)))
+  }
+
+  prints.truncate(size)
 }
+
+// The fingerprints of the names between two rows of breaks. Lanes that aren't wanted get any value.
+inline fn of_each(
+  text: [u8],
+  before: Positions,
+  after: Positions,
+  wanted: u16,
+) -> [Fingerprint; width] {
+  var sizes = [u32(0); width], hashes = [u64(0); width]
+  for lane in 0..width { sizes[lane] = after[lane] -% before[lane] -% 1 }
+  for lane in 0..width { hashes[lane] = u64(sizes[lane]) << 32 }
+  var done: u32 = 0
+  while (wanted & bitmask_x16(lane => done < sizes[lane])) != 0 {
+    var ends: Positions = [0; width]
+    for lane in 0..width { ends[lane] = min(before[lane] +% done +% 9, after[lane]) }
+    words = eight_before(text, ends)
+    for lane in 0..width {
+      size = u64(sizes[lane])
+      next = hashes[lane] +% scramble(words[lane] >> Int(64 - 8 * min(max(size, 1), 8)), done)
+      hashes[lane] = if done < size { next } else { hashes[lane] }
+    }
+
+    done += 8
+  }
+
+  var prints: [Fingerprint; width] = [0; width]
+  for lane in 0..width { prints[lane] = shortened(hashes[lane]) }
+  prints
+}
+
+const factor: u64 = 0xd6e8_feb8_6659_fd93
+
+inline fn scramble(word: u64, position: u64) -> u64 {
+  product = (word ^ (word >> 32) ^ (position *% factor)) *% factor
+  (product ^ (product >> 32)) *% factor
+}
+
+inline fn shortened(hash: u64) -> Fingerprint { Int(hash >> (64 - bucket_bits - stored_bits)) }
 
 // The fingerprints of one part of the map, in order of bucket.
 pub type Fingerprints { bytes: List<u8>, starts: List<u32> }

@@ -3,14 +3,23 @@
 //     # a comment
 //     area Sabon-Gari 0,0 40,0 40,30 0,30
 //     building B1 12,7
+import masks { bitmask_x16 }
+import cpu/simd
 import ./district { Area, Building }
 import ./fingerprints { Fingerprint }
 import ./geometry { Coordinate, Point }
-import ./lanes { width }
+import ./lanes { row_at, width }
 import ./outline { Outline }
-import ./scanner { Numerals }
+import ./scanner { Positions, eight_before, every_nth, four_from, read_column }
 
 const word_ends = ascii_set(" \n")
+const building_word = "building".bytes.load_le64(0)
+const lf = u32('\n')
+const cr_lf = u32("\r\n".bytes.load_le16(0))
+
+// This limits the work that's wasted when a run is cut short by a number that isn't regular.
+const longest_run = 256
+
 pub const buildings_per_bookmark = 16
 
 // What a run of lines says. The buildings' names aren't kept, so there are bookmarks to find them
@@ -40,29 +49,30 @@ pub table Mistake | message: Str {
 pub fn Entries.add_lines(edit self, text: [u8], offset: Size, edit scratch: Scratch) {
   tested claim same as Entries.add_plainly except [scratch]
 
-  if text.size > scanner.max_text { return @add_plainly(text, offset) }
+  if not (scanner.min_text <= text.size <= scanner.max_text) { return @add_plainly(text, offset) }
 
   count = scanner.find_breaks(text, edit scratch.breaks)
-  var rest = Cursor { text, breaks: scratch.breaks[..count] }
+  var rest = Cursor { text, breaks: scratch.breaks, count }
   while rest.at < text.size {
-    if @add_regular_buildings(edit rest, offset) { continue }
-    if @add_regular_area(edit rest, edit scratch.xs, edit scratch.ys) { continue }
+    if @add_regular_buildings(edit rest, offset, edit scratch.columns) { continue }
+    if @add_regular_area(edit rest, edit scratch.columns) { continue }
     end = rest.at + text[rest.at..].find_or_end('\n')
     @add_line(text[rest.at..end], offset + rest.at)
     rest.move_to(end + 1)
   }
 }
 
-pub type Scratch { breaks: List<u32> = [], xs: List<Coordinate> = [], ys: List<Coordinate> = [] }
+pub type Scratch { breaks: List<u32> = [], columns: Columns = Columns {} }
+type Columns { xs: List<Coordinate> = [], ys: List<Coordinate> = [] }
 
 pub fn Scratch.new() -> Scratch { Scratch {} }
 
 // The start of a line, and the number of the first break from there on.
-type Cursor { text: [u8], breaks: [u32], at: Size = 0, next: Size = 0 }
+type Cursor { text: [u8], breaks: [u32], count: Size, at: Size = 0, next: Size = 0 }
 
 inline fn Cursor.break_from(self, position: Size) -> Size {
   var next = @next
-  while next < @breaks.size and @breaks[next] < position { next += 1 }
+  while next < @count and @breaks[next] < position { next += 1 }
   next
 }
 
@@ -75,101 +85,110 @@ inline fn line_ending(text: [u8], at: Size) -> Size {
   if text[at] == '\n' { 1 } else if text[at..].starts_with("\r\n") { 2 } else { 0 }
 }
 
-const building_word = "building".bytes.load_le64(0)
-
-// Adds a run of regular lines, 16 at a time, and returns whether there were any.
-simd fn Entries.add_regular_buildings(edit self, edit rest: Cursor, offset: Size) -> Bool {
-  (text, breaks, start) = (rest.text, rest.breaks, rest.at)
-  if not text[start..].starts_with("building ") { return false }
-
-  var xs = Numerals(), ys = Numerals(), starts = [0; width + 1]
-  var prints: [Fingerprint; width] = [0; width], points = [Point { x: 0, y: 0 }; width]
-  loop {
-    var count = 0, at = rest.at, next = rest.next
-    while count < width and next + 4 <= breaks.size {
-      line = breaks[next..next + 4]
-      (kind_end, name_end, comma, end) = (Int(line[0]), line[1], line[2], line[3])
-      if kind_end != at + 8 or name_end <= kind_end + 1 or Int(comma) + 4 > text.size { break }
-      ending = line_ending(text, end)
-      if ending == 0 or text[kind_end] != ' ' or text.load_le64(at) != building_word { break }
-      prints[count] = fingerprints.of(text[kind_end + 1..name_end])
-      xs.put(count, text, name_end, comma)
-      ys.put(count, text, comma, end)
-      starts[count] = at
-      (count, at, next) = (count + 1, Int(end) + ending, next + 3 + ending)
-    }
-
-    starts[count] = at
-    (x, good_xs) = xs.convert(' ')
-    (y, good_ys) = ys.convert(',')
-    good = min((~(good_xs & good_ys)).trailing_zeros(), count)
-    marked = (-@points.size).floor_mod(buildings_per_bookmark)
-    if marked < good { @bookmarks.push(u32(offset + starts[marked])) }
-    for lane in 0..width { points[lane] = Point { x: x[lane], y: y[lane] } }
-    @line_count += good
-    if good < width {
-      @points.extend(points[..good])
-      @prints.extend(prints[..good])
-      rest.move_to(starts[good])
-      return rest.at > start
-    }
-
-    @points.extend(points)
-    @prints.extend(prints)
-    (rest.at, rest.next) = (at, next)
+// Adds a run of regular lines that end alike, and returns whether there were any.
+fn Entries.add_regular_buildings(
+  edit self,
+  edit rest: Cursor,
+  offset: Size,
+  edit columns: Columns,
+) -> Bool {
+  if not rest.text[rest.at..].starts_with("building ") { return false }
+  match line_ending(rest.text, rest.breaks[rest.next + 3]) {
+    1 => @add_run<4>(edit rest, offset, edit columns)
+    2 => @add_run<5>(edit rest, offset, edit columns)
+    else => false
   }
 }
 
-// Returns whether the line was a regular area's.
-simd fn Entries.add_regular_area(
+// The same, for lines that have `stride` breaks each. Reading a column at a time keeps each loop
+// short enough for the processor to overlap its passes.
+simd fn Entries.add_run<stride>(
   edit self,
   edit rest: Cursor,
-  edit all_xs: List<Coordinate>,
-  edit all_ys: List<Coordinate>,
+  offset: Size,
+  edit columns: Columns,
 ) -> Bool {
-  text = rest.text
+  (text, breaks, first) = (rest.text, rest.breaks, rest.next)
+  var count = rest.building_lines<stride>()
+  count = read_column<stride>(text, breaks, first + 1, ' ', count, edit columns.xs)
+  count = read_column<stride>(text, breaks, first + 2, ',', count, edit columns.ys)
+  for line in (-@points.size).floor_mod(buildings_per_bookmark)..count by buildings_per_bookmark {
+    @bookmarks.push(u32(offset + rest.line_start(line, stride)))
+  }
+
+  fingerprints.add_column<stride>(text, breaks, first, count, edit @prints)
+  size = @points.size
+  @points.grow_by(count.round_up(width), Point { x: 0, y: 0 })
+  for line in 0..count by width {
+    (xs, ys) = (row_at(columns.xs, line), row_at(columns.ys, line))
+    edit added = @points[size + line..size + line + width]
+    for lane in 0..width {
+      added[lane].x = xs[lane]
+      added[lane].y = ys[lane]
+    }
+  }
+
+  @points.truncate(size + count)
+  @line_count += count
+  (rest.at, rest.next) = (rest.line_start(count, stride), first + count * stride)
+  count > 0
+}
+
+// Counts the lines ahead that have the word building, a name, two more words and their ending.
+simd fn Cursor.building_lines<stride>(self) -> Size {
+  simd.enable_gathers()
+  ending = stride - 3
+  for count in 0..longest_run by width {
+    first = @next + count * stride
+    kind_ends = every_nth(stride, @breaks, first)
+    name_ends = every_nth(stride, @breaks, first + 1)
+    ends = every_nth(stride, @breaks, first + 3)
+    first_start = u32(@line_start(count, stride))
+    var starts: Positions = [0; width], tails: Positions = [0; width]
+    for lane in 0..width {
+      previous_end = ends[(lane + width - 1) % width]
+      starts[lane] = if lane == 0 { first_start } else { previous_end +% u32(ending) }
+      tails[lane] = ends[lane] +% u32(ending) -% 4
+    }
+
+    kinds = eight_before(@text, kind_ends)
+    (gaps, endings) = (four_from(@text, kind_ends), four_from(@text, tails))
+    good = bitmask_x16(lane => kinds[lane] == building_word) & bitmask_x16(lane => {
+      (kind_ends[lane] == starts[lane] +% 8)
+        & ((gaps[lane] & 0xff) == u32(' '))
+        & (name_ends[lane] > kind_ends[lane] +% 1)
+        & ((endings[lane] >> (32 - 8 * ending)) == if ending == 1 { lf } else { cr_lf })
+    })
+
+    if good != u16.max_value() { return count + (~good).trailing_zeros() }
+  }
+
+  longest_run
+}
+
+// Where a later line starts, if those before it have so many breaks each.
+inline fn Cursor.line_start(self, lines: Size, stride: Size) -> Size {
+  if lines == 0 { @at } else { Int(@breaks[@next + lines * stride - 1]) + 1 }
+}
+
+// Returns whether the line was a regular area's.
+fn Entries.add_regular_area(edit self, edit rest: Cursor, edit columns: Columns) -> Bool {
+  (text, breaks) = (rest.text, rest.breaks)
   after_kind = text[rest.at..].strip_prefix("area ") else return false
   word = after_kind[..after_kind.find_in_or_end(word_ends)]
   if word.is_empty() { return false }
   name = parse_name(word.utf8()) catch _ { return false }
 
-  var xs = Numerals(), ys = Numerals(), corners = 0
   first = rest.break_from(rest.at + "area ".size + word.size)
-  breaks = rest.breaks[first..]
-  loop {
-    var count = 0
-    window = breaks[2 * corners..].first_items(2 * width + 1)
-    while count < width and 2 * count + 2 < window.size {
-      (space, comma, end) = (window[2 * count], window[2 * count + 1], window[2 * count + 2])
-      if Int(comma) + 4 > text.size or comma < 8 { break }
-      xs.put(count, text, space, comma)
-      ys.put(count, text, comma, end)
-      count += 1
-    }
-
-    (x, good_xs) = xs.convert(' ')
-    (y, good_ys) = ys.convert(',')
-    all_xs.grow_to(corners + width, 0)
-    all_ys.grow_to(corners + width, 0)
-    all_xs[corners..corners + width].copy_from(x)
-    all_ys[corners..corners + width].copy_from(y)
-    good = min((~(good_xs & good_ys)).trailing_zeros(), count)
-    if good < width {
-      corners += good
-      break
-    }
-
-    corners += width
-  }
-
-  if corners == 0 { return false }
-  end = Int(breaks[2 * corners])
+  var count = read_column<2>(text, breaks, first, ' ', text.size, edit columns.xs)
+  count = read_column<2>(text, breaks, first + 1, ',', count, edit columns.ys)
+  end = Int(breaks[first + 2 * count])
   ending = line_ending(text, end)
   if ending == 0 { return false }
-  boundary = Outline.through(all_xs[..corners], all_ys[..corners]) else return false
+  boundary = Outline.through(columns.xs[..count], columns.ys[..count]) else return false
   @areas.push(Area { name, outline: boundary })
   @line_count += 1
-  (rest.at, rest.next) = (end + ending, first + 2 * corners + ending)
+  (rest.at, rest.next) = (end + ending, first + 2 * count + ending)
   true
 }
 

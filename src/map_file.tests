@@ -74,9 +74,9 @@ test "the scanner reads regular lines itself" (seed: u32) {
   buildings = List.filled_by(rng.between(1, 40), _ => regular_line(edit rng, "building", 1))
   text = "{buildings.join("")}{regular_line(edit rng, "area", rng.between(12, 40))}#"
   count = scanner.find_breaks(text, edit scratch.breaks)
-  var rest = Cursor { text, breaks: scratch.breaks[..count] }
-  expect entries.add_regular_buildings(edit rest, 0)
-  expect entries.add_regular_area(edit rest, edit scratch.xs, edit scratch.ys)
+  var rest = Cursor { text, breaks: scratch.breaks, count }
+  while entries.add_regular_buildings(edit rest, 0, edit scratch.columns) {}
+  expect entries.add_regular_area(edit rest, edit scratch.columns)
   expect text[rest.at..] == "#"
 }
 

@@ -1,12 +1,18 @@
 // Reads the coordinates in a map file with vector instructions. It first finds the breaks, which
 // are the bytes that can't be inside a number or an ASCII name, and then converts 16 numbers at
 // once.
-import masks { Lane16, bitmask_x16, bitmask_x64, clear_first_set_bit, first_set_bit }
+import masks { bitmask_x16, bitmask_x64, clear_first_set_bit, first_set_bit }
+import cpu/simd
 import cpu/simd512
 import ./geometry { Coordinate, max_coordinate }
 import ./lanes { Row, width }
 
+// The sizes of text that it takes.
+pub const min_text = 16
 pub const max_text = 1 << 31
+
+// The list of breaks is followed by this many spare ones, so that rows can be read up to its end.
+pub const spare_breaks = 6 * width
 
 inline fn is_break(byte: u8) -> Bool { (byte <= ' ') | (byte == ',') | (byte >= 127) }
 
@@ -37,54 +43,106 @@ pub simd fn find_breaks(text: [u8], edit found: List<u32>) -> Size {
     at += 64
   }
 
-  found.grow_to(count + 64, 0)
+  found.grow_to(count + 64 + spare_breaks, 0)
   for last in at..text.size {
     found[count] = u32(last)
     count += Int(is_break(text[last]))
   }
 
+  found[count..count + spare_breaks].fill(0)
   count
 }
 
-// The text of 16 numbers, each of which lies between two breaks.
-pub type Numerals {
-  opening: [u32; width] = [0; width],  // The break before it, and the next three bytes.
-  upper: [u32; width] = [0; width],    // The four bytes before `lower`.
-  lower: [u32; width] = [0; width],    // The four bytes before the break after it.
-  reach: [u32; width] = [0; width],    // How far apart the breaks are.
+pub type Positions = [u32; width]
+
+// Every so many of a list's breaks.
+pub inline fn every_nth(stride: Size, breaks: [u32], first: Size) -> Positions {
+  window = breaks[first..first + stride * width]
+  var picked: Positions = [0; width]
+  for lane in 0..width { picked[lane] = window[stride * lane] }
+  picked
 }
 
-pub inline fn Numerals.new() -> Numerals { Numerals {} }
+// The four bytes from each position on, or zeros where the text ends too soon.
+pub inline fn four_from(text: [u8], positions: Positions) -> [u32; width] {
+  last = u32(text.size - 4)
+  var words = [u32(0); width]
+  for lane in 0..width { words[lane] = text.load_le32(min(positions[lane], last)) }
+  for lane in 0..width {
+    words[lane] = if positions[lane] <= last { words[lane] } else { 0 }
+  }
 
-// There have to be four bytes from the first break on, and eight before the second.
-pub inline fn Numerals.put(edit self, lane: Lane16, text: [u8], before: u32, after: u32) {
-  @opening[lane] = text.load_le32(before)
-  ending = text[Int(after) - 8..after]
-  @upper[lane] = ending.load_le32(0)
-  @lower[lane] = ending.load_le32(4)
-  @reach[lane] = after - before
+  words
 }
 
-// Returns the numbers, and a mask of those that follow the given break, are one to ten digits with
-// perhaps a minus sign, and are on the grid.
-pub inline fn Numerals.convert(self, separator: u8) -> (Row, u16) {
+// The eight bytes before each position. One that's too near the start gets the first eight.
+pub inline fn eight_before(text: [u8], positions: Positions) -> [u64; width] {
+  var starts: Positions = [0; width], words = [u64(0); width]
+  for lane in 0..width { starts[lane] = max(positions[lane], 8) - 8 }
+  for lane in 0..width { words[lane] = text.load_le64(starts[lane]) }
+  words
+}
+
+// Converts the words after break `first` and every `stride`th one from there, until it comes to one
+// that `numbers_between` leaves, or has `most`. Returns how many it put at the start of `numbers`.
+pub simd fn read_column<stride>(
+  text: [u8],
+  breaks: [u32],
+  first: Size,
+  separator: u8,
+  most: Size,
+  edit numbers: List<Coordinate>,
+) -> Size {
+  require min_text <= text.size <= max_text
+
+  simd.enable_gathers()
+  for count in 0..most by width {
+    before = every_nth(stride, breaks, first + count * stride)
+    after = every_nth(stride, breaks, first + count * stride + 1)
+    (row, good) = numbers_between(text, before, after, separator)
+    if numbers.size < count + width { numbers.grow_by(width, 0) }
+    numbers[count..count + width].copy_from(row)
+    if good != u16.max_value() { return min(count + (~good).trailing_zeros(), most) }
+  }
+
+  most
+}
+
+// Converts the words between two rows of breaks. Returns the numbers, and a mask of those that
+// follow the separator, are one to ten digits with perhaps a minus sign, and are on the grid.
+inline fn numbers_between(
+  text: [u8],
+  before: Positions,
+  after: Positions,
+  separator: u8,
+) -> (Row, u16) {
+  (openings, endings) = (four_from(text, before), eight_before(text, after))
+  var uppers = [u32(0); width], lowers = [u32(0); width]
+  for lane in 0..width {
+    (uppers[lane], lowers[lane]) = (u32.wrap(endings[lane]), u32(endings[lane] >> 32))
+  }
+
   var numbers: Row = [0; width], is_good = [u32(0); width]
   for lane in 0..width {
-    opening = @opening[lane]
+    opening = openings[lane]
     is_negative = (opening & 0xff00) == (u32('-') << 8)
-    length = i32(min(@reach[lane], 16)) - if is_negative { i32(2) } else { i32(1) }
+    length = i32(min(after[lane] -% before[lane], 16)) - if is_negative { i32(2) } else { i32(1) }
     unsigned = if is_negative { opening } else { opening <<% 8 }
     first_two = (unsigned ^ zeros) & 0xffff_0000
     top = if length <= 8 { 0 } else if length == 9 { first_two <<% 8 } else { first_two }
-    upper = last_digits(@upper[lane], length - 4)
-    lower = last_digits(@lower[lane], length)
-    hundred_millions = ((top >> 16) & 0xff) * 10 + (top >> 24)
-    size = (hundred_millions *% 10_000 +% value(upper)) *% 10_000 +% value(lower)
+    upper = last_digits(uppers[lane], length - 4)
+    lower = last_digits(lowers[lane], length)
+    (billions, hundred_millions) = ((top >> 16) & 0xff, top >> 24)
+    size = hundred_millions *% 100_000_000
+      +% (if billions == 0 { u32(0) } else { 1_000_000_000 })
+      +% value(lower)
+      +% value(upper) *% 10_000
     is_number = ((opening & 0xff) == u32(separator))
+      & (after[lane] >= 8)
       & (1 <= length)
       & (length <= 10)
       & ((past_nine(top) | past_nine(upper) | past_nine(lower)) == 0)
-    is_on_grid = (hundred_millions <= 10) & (size <= max_coordinate)
+    is_on_grid = (billions <= 1) & (size <= max_coordinate)
     is_good[lane] = if is_number & is_on_grid { 1 } else { 0 }
     kept = i32(if size <= max_coordinate { size } else { 0 })
     numbers[lane] = if is_negative { -kept } else { kept }

@@ -1,8 +1,8 @@
 fn converted(word: Str) -> Int? {
   text = "building,{word}\n   "
-  var numerals = Numerals()
-  numerals.put(5, text, 8, u32(9 + word.size))
-  (numbers, good) = numerals.convert(',')
+  var before: Positions = [0; width], after: Positions = [0; width]
+  (before[5], after[5]) = (8, u32(9 + word.size))
+  (numbers, good) = numbers_between(text, before, after, ',')
   if good == 1 << 5 { Int(numbers[5]) } else { none }
 }
 

@@ -3,8 +3,9 @@
 // A building is inside if a ray that runs east from it crosses an odd number of edges. If it's west
 // of a block's box, the ray crosses an odd number of that block's edges just when it passes between
 // the block's two ends. So only the buildings inside the box are tested against the edges.
-import masks { bitmask_x64, clear_first_set_bit, first_set_bit }
+import masks { bitmask_x16, clear_first_set_bit, first_set_bit }
 import ./geometry { Bounds, Point, max_coordinate }
+import ./lanes { row_at, width }
 import ./outline { Outline, Place }
 import ./strips { Strip, span }
 
@@ -41,12 +42,26 @@ pub simd fn locate_all(shape: Outline, strip: Strip, edit spans: List<Span>) {
     lines = edges.lines()
     for edit found in added {
       (xs, ys) = (strip.xs[found.start..][..span], strip.ys[found.start..][..span])
-      to_the_west = bitmask_x64(k => xs[k] < box.west)
-      below_start = bitmask_x64(k => ys[k] < chord.from.y)
-      below_end = bitmask_x64(k => ys[k] < chord.to.y)
-      var crossed = to_the_west & (below_start ^ below_end)
-      var in_box = ~to_the_west
-        & bitmask_x64(k => (xs[k] <= box.east) & (box.south <= ys[k]) & (ys[k] <= box.north))
+      var crossed: u64 = 0, in_box: u64 = 0
+      for first in 0..span by width {
+        (row_xs, row_ys) = (row_at(xs, first), row_at(ys, first))
+        crossed |= u64(
+          bitmask_x16(
+            k => ((row_xs[k] - box.west) & ((row_ys[k] - chord.from.y) ^ (row_ys[k] - chord.to.y)))
+              < 0
+          )
+        ) << first
+        in_box |= u64(
+          bitmask_x16(
+            k => ((row_xs[k] - box.west)
+                | (box.east - row_xs[k])
+                | (row_ys[k] - box.south)
+                | (box.north - row_ys[k]))
+              >= 0
+          )
+        ) << first
+      }
+
       while in_box != 0 {
         k = first_set_bit(in_box)
         in_box = clear_first_set_bit(in_box)
