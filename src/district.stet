@@ -5,17 +5,20 @@ import ./fingerprints { Fingerprints }
 import ./geometry { Point }
 import ./map_file { Entries, Mistake, Scratch }
 import ./outline { Outline }
-import ./register { Page, Register }
-import ./source { Extent, Source }
-import ./strips { Batch, max_batch }
+import ./preview { Preview }
+import ./register { Page, Part, Register }
+import ./ruler { Ruler }
+import ./source { Source }
+import ./strips { Batch, Strips, max_batch }
 
 const bytes_per_page = 2_500_000
+const usual_line_bytes = 36
 
 pub data Area { name: Text, outline: Outline }
 pub data Building { name: Text, at: Point }
 
 // Areas are in order of name, and other modules refer to them by their positions here.
-pub data District { areas: List<Area>, buildings: List<Batch>, names: Register }
+pub data District { areas: List<Area>, buildings: Strips, names: Register }
 
 pub data BadLine { file: Size, number: Int, mistake: Mistake }
 
@@ -30,36 +33,56 @@ pub fn NameClash.message(self) -> Text {
 
 // Fails with the first line that's wrong, if there is one.
 pub fn District.read(take files: List<Source>, page_size: Size = bytes_per_page) -> District {
-  var jobs = List<(Size, Extent)>()
+  guess = Preview(files)
+  var parts = List<Part>()
   for file, content in files {
-    for extent in content.extents(page_size) { jobs.push((file, extent)) }
+    for extent in content.extents(page_size) { parts.push(Part { file, extent }) }
   }
 
-  readings = cores.map(jobs, ((file, extent)) => Reading(files[file], extent))
-  var map = District { areas: [], buildings: [], names: Register { files } }
-  var prints = List<Fingerprints>(), line = 0
-  for index, reading in take readings {
-    (file, extent) = jobs[index]
-    line = reading.line_count + if extent.start == 0 { 0 } else { line }
-    if reading.mistake is some(mistake) { fail BadLine { file, number: line, mistake } }
-    first_building = map.names.size
-    map.names.pages.push(Page {
-      file,
-      extent,
-      first_building,
-      bookmarks: take reading.bookmarks,
-      length: reading.length,
-    })
-
-    map.names.size += reading.batches.sum(batch => batch.size)
-    map.areas.append(take reading.areas)
-    map.buildings.append(take reading.batches)
-    prints.push(take reading.prints)
+  (readings, repeated) = take read_parts(files, parts, guess)
+  var areas = List<Area>(), batches = List<Batch>(), names = Register { files }, line = 0
+  areas.reserve_exact(readings.sum(reading => reading.areas.size))
+  for reading in take readings {
+    part = reading.part
+    line = reading.line_count + if part.extent.start == 0 { 0 } else { line }
+    if reading.mistake is some(mistake) { fail BadLine { file: part.file, number: line, mistake } }
+    bookmarks = take reading.bookmarks
+    names.pages.push(Page { part, first_building: names.size, bookmarks, length: reading.length })
+    names.size += reading.batches.sum(batch => batch.size())
+    areas.append(take reading.areas)
+    batches.append(take reading.batches)
   }
 
-  sort_by_name(edit map.areas)
-  if map.names.repeated_name(prints) is some(name) { fail NameClash.buildings(name) }
-  map
+  sort_by_name(edit areas)
+  if repeated is some(name) { fail NameClash.buildings(name) }
+  District { areas, buildings: Strips(guess.rows, batches), names }
+}
+
+// Returns each part's reading, and the first name that two buildings have. A file that seems to
+// have only areas is read last, so that they can have the memory that the fingerprints took.
+fn read_parts(files: [Source], parts: [Part], guess: Preview) -> (List<Reading>, Text?) {
+  early = parts.filter(part => not guess.has_only_areas[part.file])
+  late = parts.filter(part => guess.has_only_areas[part.file])
+  (first, repeated) = take read_together(files, early, guess.rows)
+  (second, _) = take read_together(files, late, guess.rows)
+  if second.any(reading => not reading.batches.is_empty()) {
+    return read_together(files, parts, guess.rows)
+  }
+
+  var readings = first
+  readings.append(second)
+  readings.sort_by(reading => (reading.part.file, reading.part.extent.start))
+  (readings, repeated)
+}
+
+fn read_together(files: [Source], parts: [Part], rows: Ruler) -> (List<Reading>, Text?) {
+  var readings = List<Reading>(), all_prints = List<Fingerprints>()
+  for (reading, prints) in take cores.map(parts, part => read_part(files[part.file], part, rows)) {
+    readings.push(reading)
+    all_prints.push(prints)
+  }
+
+  (readings, register.repeated_name(files, parts, all_prints))
 }
 
 fn sort_by_name(edit areas: [Area]) {
@@ -69,33 +92,37 @@ fn sort_by_name(edit areas: [Area]) {
   }
 }
 
-// What's kept of one page, up to its first mistake.
+// What's kept of one part, up to its first mistake.
 type Reading {
-  areas: List<Area>,
-  batches: List<Batch>,
-  prints: Fingerprints,
-  bookmarks: List<u32>,
-  length: Size,
-  line_count: Size,
-  mistake: Mistake?,
+  part: Part,
+  areas: List<Area> = [],
+  batches: List<Batch> = [],
+  bookmarks: List<u32> = [],
+  length: Size = 0,
+  line_count: Size = 0,
+  mistake: Mistake? = none,
 }
 
-fn Reading.new(file: Source, extent: Extent) -> Reading {
-  var entries = Entries {}, scratch = Scratch(), mistake: Mistake? = none, length = 0
-  file.each_chunk(extent, (text, at) => {
-    entries.add_lines(text, at - extent.start, edit scratch)
-    length = at + text.size - extent.start
-  }) catch Mistake(found) {
-    mistake = found
+fn read_part(file: Source, part: Part, rows: Ruler) -> (Reading, Fingerprints) {
+  var reading = Reading { part }, entries = Entries {}, scratch = Scratch()
+  likely_buildings = (part.extent.end - part.extent.start) / usual_line_bytes
+  entries.xs.reserve(likely_buildings)
+  entries.ys.reserve(likely_buildings)
+  entries.prints.reserve(likely_buildings)
+  file.each_chunk(part.extent, (text, at) => {
+    entries.add_lines(text, at - part.extent.start, edit scratch)
+    reading.length = at + text.size - part.extent.start
+  }) catch Mistake(mistake) {
+    reading.mistake = mistake
   }
 
-  Reading {
-    areas: take entries.areas,
-    batches: entries.points.chunks(max_batch).map(batch => copy batch),
-    prints: Fingerprints(entries.prints),
-    bookmarks: copy entries.bookmarks,
-    length,
-    line_count: entries.line_count,
-    mistake,
-  }
+  prints = Fingerprints(entries.prints)
+  reading.batches = List.filled_by(entries.xs.size.ceil_div(max_batch), batch => {
+    Batch(rows, entries.xs.chunk_up_to(batch, max_batch), entries.ys.chunk_up_to(batch, max_batch))
+  })
+
+  reading.areas = take entries.areas
+  reading.bookmarks = take entries.bookmarks
+  reading.line_count = entries.line_count
+  (reading, prints)
 }

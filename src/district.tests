@@ -1,4 +1,4 @@
-import ./shapes { point }
+import ./shapes { listed, point }
 
 fn named(areas: Str, buildings: Str, page_size: Size = 1000) -> District {
   District.read(
@@ -21,4 +21,26 @@ test "a name can't be used twice" {
   page_size = each(10, 30, 45, 1000)
   expect named("a b a", "", page_size) fails NameClash.areas("a")
   expect named("", "x y z y x", page_size) fails NameClash.buildings("y")
+}
+
+test "a building that's hidden in a long file of areas is counted, and its name is checked" {
+  comments = "{"#".repeat(999)}\n".repeat(1100)
+  files: List<Text> = ["building {each("a", "b")} 1,2\n{comments}", "building b 3,4"]
+  sources = files.map(text => Source.of(text.bytes))
+  expect Preview(sources).has_only_areas == [true, false]
+  ward = District.read(sources) catch NameClash(clash) {
+    expect files[0].starts_with("building b") and clash == :buildings("b")
+    return
+  }
+
+  expect files[0].starts_with("building a") and listed(ward.buildings) == [point(1, 2), point(3, 4)]
+}
+
+test "the first bad line is reported, even if its file is read last" {
+  files: List<Text> = ["{"{"#".repeat(999)}\n".repeat(1100)}road", "river"]
+  expect District.read(files.map(text => Source.of(text.bytes)), 300_000) fails BadLine {
+    file: 0,
+    number: 1101,
+    mistake: :unknown_kind,
+  }
 }

@@ -26,7 +26,8 @@ pub const buildings_per_bookmark = 16
 // again by: the offsets of the first building's line, and of every 16th after it.
 pub data Entries {
   areas: List<Area> = [],
-  points: List<Point> = [],
+  xs: List<Coordinate> = [],
+  ys: List<Coordinate> = [],
   prints: List<Fingerprint> = [],
   bookmarks: List<u32> = [],
   line_count: Size = 0,
@@ -54,7 +55,7 @@ pub fn Entries.add_lines(edit self, text: [u8], offset: Size, edit scratch: Scra
   count = scanner.find_breaks(text, edit scratch.breaks)
   var rest = Cursor { text, breaks: scratch.breaks, count }
   while rest.at < text.size {
-    if @add_regular_buildings(edit rest, offset, edit scratch.columns) { continue }
+    if @add_regular_buildings(edit rest, offset) { continue }
     if @add_regular_area(edit rest, edit scratch.columns) { continue }
     end = rest.at + text[rest.at..].find_or_end('\n')
     @add_line(text[rest.at..end], offset + rest.at)
@@ -86,49 +87,29 @@ inline fn line_ending(text: [u8], at: Size) -> Size {
 }
 
 // Adds a run of regular lines that end alike, and returns whether there were any.
-fn Entries.add_regular_buildings(
-  edit self,
-  edit rest: Cursor,
-  offset: Size,
-  edit columns: Columns,
-) -> Bool {
+fn Entries.add_regular_buildings(edit self, edit rest: Cursor, offset: Size) -> Bool {
   if not rest.text[rest.at..].starts_with("building ") { return false }
   match line_ending(rest.text, rest.breaks[rest.next + 3]) {
-    1 => @add_run<4>(edit rest, offset, edit columns)
-    2 => @add_run<5>(edit rest, offset, edit columns)
+    1 => @add_run<4>(edit rest, offset)
+    2 => @add_run<5>(edit rest, offset)
     else => false
   }
 }
 
 // The same, for lines that have `stride` breaks each. Reading a column at a time keeps each loop
 // short enough for the processor to overlap its passes.
-simd fn Entries.add_run<stride>(
-  edit self,
-  edit rest: Cursor,
-  offset: Size,
-  edit columns: Columns,
-) -> Bool {
+fn Entries.add_run<stride>(edit self, edit rest: Cursor, offset: Size) -> Bool {
   (text, breaks, first) = (rest.text, rest.breaks, rest.next)
   var count = rest.building_lines<stride>()
-  count = read_column<stride>(text, breaks, first + 1, ' ', count, edit columns.xs)
-  count = read_column<stride>(text, breaks, first + 2, ',', count, edit columns.ys)
-  for line in (-@points.size).floor_mod(buildings_per_bookmark)..count by buildings_per_bookmark {
+  size = @xs.size
+  count = read_column<stride>(text, breaks, first + 1, ' ', count, edit @xs)
+  count = read_column<stride>(text, breaks, first + 2, ',', count, edit @ys)
+  @xs.truncate(size + count)
+  fingerprints.add_column<stride>(text, breaks, first, count, edit @prints)
+  for line in (-size).floor_mod(buildings_per_bookmark)..count by buildings_per_bookmark {
     @bookmarks.push(u32(offset + rest.line_start(line, stride)))
   }
 
-  fingerprints.add_column<stride>(text, breaks, first, count, edit @prints)
-  size = @points.size
-  @points.grow_by(count.round_up(width), Point { x: 0, y: 0 })
-  for line in 0..count by width {
-    (xs, ys) = (row_at(columns.xs, line), row_at(columns.ys, line))
-    edit added = @points[size + line..size + line + width]
-    for lane in 0..width {
-      added[lane].x = xs[lane]
-      added[lane].y = ys[lane]
-    }
-  }
-
-  @points.truncate(size + count)
   @line_count += count
   (rest.at, rest.next) = (rest.line_start(count, stride), first + count * stride)
   count > 0
@@ -180,6 +161,8 @@ fn Entries.add_regular_area(edit self, edit rest: Cursor, edit columns: Columns)
   name = parse_name(word.utf8()) catch _ { return false }
 
   first = rest.break_from(rest.at + "area ".size + word.size)
+  columns.xs.clear()
+  columns.ys.clear()
   var count = read_column<2>(text, breaks, first, ' ', text.size, edit columns.xs)
   count = read_column<2>(text, breaks, first + 1, ',', count, edit columns.ys)
   end = Int(breaks[first + 2 * count])
@@ -207,8 +190,9 @@ fn Entries.add_line(edit self, line: [u8], offset: Size) {
     :nothing => {}
     :area(area) => @areas.push(area)
     :building(name, at) => {
-      if @points.size % buildings_per_bookmark == 0 { @bookmarks.push(u32(offset)) }
-      @points.push(at)
+      if @xs.size % buildings_per_bookmark == 0 { @bookmarks.push(u32(offset)) }
+      @xs.push(at.x)
+      @ys.push(at.y)
       @prints.push(fingerprints.of(name))
     }
   }
@@ -225,15 +209,18 @@ pub fn building_after(text: [u8], skipped: Size) -> Building? {
   var left = skipped
   for line in text.split('\n') {
     if not line.trim_start().starts_with("building") { continue }
-    if left == 0 {
-      :building(name, at) = (parse_line(line) catch _ { return none }) else return none
-      return Building { name, at }
-    }
-
+    if left == 0 { return building_on(line) }
     left -= 1
   }
 
   none
+}
+
+// Returns none if the line is wrong, or isn't a building's.
+pub fn building_on(line: [u8]) -> Building? {
+  if not line.trim_start().starts_with("building") { return none }
+  :building(name, at) = (parse_line(line) catch _ { return none }) else return none
+  Building { name, at }
 }
 
 type Line = nothing | area(Area) | building(Str, Point)

@@ -1,6 +1,6 @@
 import random { Rng }
 import ./district { BadLine, District }
-import ./shapes { point, points }
+import ./shapes { listed, point, points }
 import ./source { Source }
 
 const ward = "# Ward 3\r\n\r\narea Ọ̀yọ́-1 0,0 4,0\t0,-4 0,0\r\n  building b1 1,-1\nbuilding b2 9,9"
@@ -14,7 +14,7 @@ test "reads areas and buildings, however the file is cut into jobs" {
   map = parse(file, each(4..100))
   expect map.areas.size == 1 and map.areas[0].name == "Ọ̀yọ́-1"
   expect map.areas[0].outline.corners() == points("0,0 4,0 0,-4")
-  expect map.buildings.flatten() == points("1,-1 9,9")
+  expect listed(map.buildings) == points("1,-1 9,9")
   expect map.names.look_up([(0, point(1, -1)), (1, point(9, 9))])
     == [Building { name: "b1", at: point(1, -1) }, Building { name: "b2", at: point(9, 9) }]
 }
@@ -47,7 +47,7 @@ test "refuses a point that isn't on the grid" {
 }
 
 test "reads back any point on the grid" (at: Point) {
-  expect parse("building b {at}").buildings[0][0] == at
+  expect listed(parse("building b {at}").buildings) == [at]
 }
 
 test "a damaged file is read, or refused at a line that it has" (position: u16, byte: u8) {
@@ -75,7 +75,7 @@ test "the scanner reads regular lines itself" (seed: u32) {
   text = "{buildings.join("")}{regular_line(edit rng, "area", rng.between(12, 40))}#"
   count = scanner.find_breaks(text, edit scratch.breaks)
   var rest = Cursor { text, breaks: scratch.breaks, count }
-  while entries.add_regular_buildings(edit rest, 0, edit scratch.columns) {}
+  while entries.add_regular_buildings(edit rest, 0) {}
   expect entries.add_regular_area(edit rest, edit scratch.columns)
   expect text[rest.at..] == "#"
 }

@@ -9,15 +9,11 @@ import ./source { Extent, Source }
 
 const lookups_per_job = 512
 
-// One extent of a file. Its bookmarks count from the extent's start, and so does its length, which
-// reaches to the end of its last line.
-pub data Page {
-  file: Size,
-  extent: Extent,
-  first_building: Size,
-  bookmarks: List<u32>,
-  length: Size,
-}
+pub data Part { file: Size, extent: Extent }
+
+// The bookmarks count from the start of the part, and so does the length, which reaches to the end
+// of its last line.
+pub data Page { part: Part, first_building: Size, bookmarks: List<u32>, length: Size }
 
 pub data Register { files: List<Source>, pages: List<Page> = [], size: Size = 0 }
 
@@ -34,32 +30,34 @@ fn Register.look_up_in_turn(self, wanted: [(Size, Point)]) -> List<Building> {
   wanted.map(((number, at)) => {
     index = @pages.partition_point(page => page.first_building <= number) - 1
     page = @pages[index]
+    file = @files[page.part.file]
     mark = (number - page.first_building) / buildings_per_bookmark
     if loaded != (index, mark) {
       end = if mark + 1 < page.bookmarks.size { Int(page.bookmarks[mark + 1]) } else { page.length }
       size = end - page.bookmarks[mark]
       text.truncate(size)
       text.grow_to(size, 0)
-      @files[page.file].read(page.extent.start + page.bookmarks[mark], edit text)
+      file.read(page.part.extent.start + page.bookmarks[mark], edit text)
       loaded = (index, mark)
     }
 
     skipped = (number - page.first_building) % buildings_per_bookmark
-    building = map_file.building_after(text, skipped) else fail @files[page.file].changed()
-    if building.at != at { fail @files[page.file].changed() }
+    building = map_file.building_after(text, skipped) else fail file.changed()
+    if building.at != at { fail file.changed() }
     building
   })
 }
 
-// Returns the name of the first building that has an earlier one's, given each page's fingerprints.
-pub fn Register.repeated_name(self, prints: [Fingerprints]) -> Text? {
+// Returns the first name that two buildings have in these parts of the files, given each part's
+// fingerprints.
+pub fn repeated_name(files: [Source], parts: [Part], prints: [Fingerprints]) -> Text? {
   for last, repeats in fingerprints.repeats(prints) {
     if repeats.is_empty() { continue }
     suspects = Set.of(repeats)
     var seen = Set<Text>()
-    for index, page in @pages[..last + 1] {
+    for index, part in parts[..last + 1] {
       if not prints[index].has_any(suspects) { continue }
-      for name in @names_with(suspects, page) {
+      for name in names_with(suspects, files[part.file], part.extent) {
         if seen.has(name) { return name }
         seen.add(name)
       }
@@ -69,9 +67,9 @@ pub fn Register.repeated_name(self, prints: [Fingerprints]) -> Text? {
   none
 }
 
-fn Register.names_with(self, prints: Set<Fingerprint>, page: Page) -> List<Text> {
+fn names_with(prints: Set<Fingerprint>, file: Source, extent: Extent) -> List<Text> {
   var names = List<Text>()
-  @files[page.file].each_chunk(page.extent, (text, _) => {
+  file.each_chunk(extent, (text, _) => {
     for line in text.split('\n') {
       name = map_file.building_name(line) else continue
       if prints.has(fingerprints.of(name)) { names.push(name.utf8_lossy()) }

@@ -23,7 +23,7 @@ test "a fingerprint that comes twice isn't enough to refuse a name" {
   map = District.read([Source.of(street(2).into_bytes())], 20)
   prints =
     map.names.pages.map(_ => Fingerprints([fingerprints.of("house-0"), fingerprints.of("house-1")]))
-  expect map.names.repeated_name(prints) is none
+  expect repeated_name(map.names.files, map.names.pages.map(page => page.part), prints) is none
 }
 
 test "a file that has changed since it was read gives no wrong name" {

@@ -3,7 +3,6 @@ import ./atlas { Atlas }
 import ./boundaries { Pair }
 import ./district { Area, Building, District }
 import ./tangles { Tangle }
-import ./strips { Strips }
 import ./tally { Miscount }
 import ./transfers { Transfer }
 
@@ -12,11 +11,10 @@ pub type Report { pub readonly text: Text = "", pub readonly problems: Int = 0 }
 
 pub data Settings { limit: Size, lists_workloads: Bool = false }
 
-pub fn Report.new(take map: District, settings: Settings) -> Report {
+pub fn Report.new(map: District, settings: Settings) -> Report {
   index = Atlas(map.areas)
   outlines = boundaries.check(map.areas, index)
-  total =
-    tally.count(map.areas, index, Strips(take map.buildings, strips.best_count(map.names.size)))
+  total = tally.count(map.areas, index, map.buildings)
   miscounted = map.names.look_up(total.miscounts.map(miscount => (miscount.building, miscount.at)))
   moves = transfers.suggest(total.workloads, outlines.pairs, settings.limit)
 

@@ -1,8 +1,10 @@
 // Divides one axis of the grid into parts that hold about as many buildings each.
+import masks { bitmask_x16 }
 import cpu/simd
 import cpu/simd512
 import sorted/numbers
-import ./geometry { Coordinate, Point }
+import ./geometry { Coordinate }
+import ./lanes { row_at, take_first, width }
 
 pub const max_parts = 4096
 pub type PartCount = Int where 1 <= it <= max_parts
@@ -11,6 +13,8 @@ const slot_bits = 13
 const max_cuts_in_slot = 3
 const crowded: u32 = max_parts
 
+type Entry = u32 where it <= crowded
+
 // Most coordinates are placed by a table of slots of equal length. Where buildings are so dense
 // that a slot should have several parts, it's marked as crowded, and the cuts are searched.
 pub type Ruler {
@@ -18,13 +22,12 @@ pub type Ruler {
   low: Coordinate,
   high: Coordinate,
   shift: Int where 0 <= it < 31,
-  slots: List<u32> = [],
+  slots: List<Entry>,
 }
 
 // Any sample gives a ruler that keeps coordinates in order. A fair one also makes the parts even.
 pub fn Ruler.new(take sample: List<Int>, parts: PartCount) -> Ruler {
-  require sample.size > 0
-
+  if sample.is_empty() { sample.push(0) }
   numbers.sort_ints(edit sample)
   cuts = List.filled_by(parts - 1, cut => sample[(cut + 1) * sample.size / parts])
 
@@ -32,7 +35,7 @@ pub fn Ruler.new(take sample: List<Int>, parts: PartCount) -> Ruler {
   margin = sample.size / (4 * parts)
   (low, high) = (sample[margin], sample[sample.size - 1 - margin])
   shift = max(u64(high - low).bit_width() - slot_bits, 0)
-  var slots = List<u32>(), first = 0
+  var slots = List<Entry>(), first = 0
   for slot in 0..=(high - low) >> shift {
     var last = first
     while last < cuts.size and cuts[last] < low + ((slot + 1) << shift) { last += 1 }
@@ -59,28 +62,43 @@ fn Ruler.search(self, coordinate: Coordinate) -> Size {
   @cuts.partition_point(cut => cut <= coordinate)
 }
 
-// Positions in a list of points, in order of part. Part p has order[starts[p]..starts[p + 1]].
-pub data Grouping { order: List<u32>, starts: List<u32> }
+// The start of a counting sort: the part that each coordinate is in, and where each part will
+// start.
+pub data Sorting { parts: List<u16>, starts: List<u32> }
 
-pub simd fn Ruler.group_by_x(self, points: [Point]) -> Grouping { @group(points, point => point.x) }
-pub simd fn Ruler.group_by_y(self, points: [Point]) -> Grouping { @group(points, point => point.y) }
-
-inline fn Ruler.group(self, points: [Point], coordinate: fn(Point) -> Coordinate) -> Grouping {
+pub simd fn Ruler.sorting(self, coordinates: [Coordinate]) -> Sorting {
   simd512.enable()
   simd.enable_gathers()
-  var parts = List.filled(points.size, u16(0)), starts = List.filled(@part_count() + 1, u32(0))
-  for index, point in points {
-    part = @part(coordinate(point))
-    parts[index] = u16(part)
-    starts[part] += 1
+  var parts = List<u16>()
+  parts.reserve(coordinates.size)
+  for first in 0..coordinates.size - width + 1 by width {
+    row = row_at(coordinates, first)
+    var entries = [u32(0); width], narrow = [u16(0); width]
+    for lane in 0..width { entries[lane] = @entry(row[lane]) }
+    for lane in 0..width { narrow[lane] = u16(entries[lane]) }
+    parts.extend(narrow)
+    var unknown = bitmask_x16(lane => entries[lane] == crowded)
+    while unknown != 0 {
+      index = first + take_first(edit unknown)
+      parts[index] = u16(@search(coordinates[index]))
+    }
   }
 
+  for coordinate in coordinates[parts.size..] { parts.push(u16(@part(coordinate))) }
+
+  var starts = List.filled(@part_count() + 1, u32(0))
+  edit counts = starts[1..]
+  for part in parts { counts[part] += 1 }
   for part in 1..starts.size { starts[part] += starts[part - 1] }
-  var order = List.filled(points.size, u32(0))
-  for index, part in reverse parts {
-    starts[part] -= 1
-    order[starts[part]] = u32(index)
-  }
+  Sorting { parts, starts }
+}
 
-  Grouping { order, starts }
+// Passes each coordinate's index to `place`, with the position that it's to be moved to.
+pub inline fn Sorting.each_move(self, place: fn(Size, Size)) {
+  var next = copy @starts
+  for index, part in @parts {
+    position = next[part]
+    next[part] = position + 1
+    place(index, position)
+  }
 }

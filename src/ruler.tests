@@ -1,6 +1,6 @@
 import random
 import ./geometry { max_coordinate }
-import ./shapes { point, random_point }
+import ./shapes { random_point }
 
 test "a larger coordinate is never in an earlier part" (
   first: Coordinate,
@@ -16,7 +16,7 @@ test "a larger coordinate is never in an earlier part" (
 test "two dense towns that are far apart are each divided" {
   sample = List.filled_by(1000, i => i / 2 + i % 2 * 900_000_000)
   marks = Ruler(sample, 100)
-  starts = marks.group_by_x(sample.map(x => point(x, 0))).starts
+  starts = marks.sorting(sample.map(x => Coordinate(x))).starts
   expect starts == List.filled_by(101, part => u32(10 * part))
 }
 
@@ -25,11 +25,14 @@ test "each point is grouped once, with its own part" (seed: u32) {
   for reach in [0, 5, max_coordinate] {
     points = List.filled_by(rng.between(1, 90), _ => random_point(edit rng, reach))
     marks = Ruler(points.first_items(20).map(at => Int(at.y)), rng.between(1, 30))
-    grouping = marks.group_by_y(points)
-    expect grouping.order.sorted() == List.filled_by(points.size, index => u32(index))
-    for position, index in grouping.order {
+    sorting = marks.sorting(points.map(at => at.y))
+    var positions = List<Int>()
+    sorting.each_move((index, position) => {
       part = marks.part(points[index].y)
-      expect grouping.starts[part] <= position < grouping.starts[part + 1]
-    }
+      expect index == positions.size and sorting.starts[part] <= position < sorting.starts[part + 1]
+      positions.push(position)
+    })
+
+    expect positions.sorted() == List.filled_by(points.size, position => position)
   }
 }

@@ -1,10 +1,10 @@
 import ./atlas { Atlas }
 import ./boundaries
 import ./district { District }
+import ./map_file
 import ./plain
 import ./report { Report, Settings }
 import ./source { Source }
-import ./strips { Strips }
 import ./tally
 
 fn made_up(recipe: Recipe) -> List<u8> {
@@ -35,8 +35,8 @@ test "a faulty district's findings match the plain check" (seed: Int) {
   map = district_in(file)
   index = Atlas(map.areas)
   expect boundaries.check(map.areas, index) == plain.check_boundaries(map.areas)
-  sites = map.buildings.flatten()
-  expect tally.count(map.areas, index, Strips([sites], 3)) == plain.count(map.areas, sites)
+  sites = file.split('\n').filter_map(map_file.building_on).map(building => building.at)
+  expect tally.count(map.areas, index, map.buildings) == plain.count(map.areas, sites)
 }
 
 test "the seed decides the district" {

@@ -84,7 +84,7 @@ pub inline fn eight_before(text: [u8], positions: Positions) -> [u64; width] {
 }
 
 // Converts the words after break `first` and every `stride`th one from there, until it comes to one
-// that `numbers_between` leaves, or has `most`. Returns how many it put at the start of `numbers`.
+// that `numbers_between` leaves, or has `most`. Returns how many it added to `numbers`.
 pub simd fn read_column<stride>(
   text: [u8],
   breaks: [u32],
@@ -96,16 +96,21 @@ pub simd fn read_column<stride>(
   require min_text <= text.size <= max_text
 
   simd.enable_gathers()
+  size = numbers.size
+  var added = most
   for count in 0..most by width {
     before = every_nth(stride, breaks, first + count * stride)
     after = every_nth(stride, breaks, first + count * stride + 1)
     (row, good) = numbers_between(text, before, after, separator)
-    if numbers.size < count + width { numbers.grow_by(width, 0) }
-    numbers[count..count + width].copy_from(row)
-    if good != u16.max_value() { return min(count + (~good).trailing_zeros(), most) }
+    numbers.extend(row)
+    if good != u16.max_value() {
+      added = min(count + (~good).trailing_zeros(), most)
+      break
+    }
   }
 
-  most
+  numbers.truncate(size + added)
+  added
 }
 
 // Converts the words between two rows of breaks. Returns the numbers, and a mask of those that

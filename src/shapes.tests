@@ -3,6 +3,8 @@ import random { Rng }
 import ./district { Area }
 import ./geometry { Point }
 import ./outline { Outline }
+import ./ruler { PartCount, Ruler }
+import ./strips { Batch, Strips }
 import ./tangles { first_tangle }
 
 pub fn point(x: Int, y: Int) -> Point { Point { x: i32(x), y: i32(y) } }
@@ -62,4 +64,24 @@ pub fn strewn_areas(edit rng: Rng, count: Size, reach: Int) -> List<Area> {
 
     Area { name: "area", outline: moved(shape, random_point(edit rng, reach)) }
   })
+}
+
+// Sorts buildings into strips, by way of batches of the given size.
+pub fn in_strips(places: [Point], count: PartCount, batch_size: Size = 70) -> Strips {
+  rows = Ruler(places.map(at => Int(at.y)), count)
+  batches = places.chunks(batch_size)
+    .map(batch => { Batch(rows, batch.map(at => at.x), batch.map(at => at.y)) })
+
+  Strips(rows, batches)
+}
+
+// Where each building stands, in order of number.
+pub fn listed(buildings: Strips) -> List<Point> {
+  var found = List<(Size, Point)>()
+  for number in 0..buildings.count {
+    strip = buildings.collect(number) else continue
+    for slot in 0..strip.size { found.push((strip.building(slot), strip.point(slot))) }
+  }
+
+  found.sorted_by(((building, _)) => building).map(((_, at)) => at)
 }

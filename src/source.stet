@@ -2,6 +2,7 @@
 import io
 
 const bytes_per_read = 1 << 16
+const bytes_per_peek = 1024
 const byte_order_mark: [u8; 3] = [0xef, 0xbb, 0xbf]
 
 // `size` is what the file had when it was opened, and anything that's added later is left out.
@@ -53,7 +54,7 @@ pub fn Source.each_chunk<E>(
   var at = @first_line(extent), buffer = List<u8>(), kept = 0
   while at < extent.end {
     // Past the extent's end, only the rest of a line is wanted, which is probably short.
-    wanted = min(read_size, max(extent.end - at - kept, 0) + max(kept, 256))
+    wanted = min(read_size, max(extent.end - at - kept, 0) + max(kept, bytes_per_peek))
     filled = min(kept + wanted, @size - at)
     buffer.grow_to(filled, 0)
     @read(at + kept, edit buffer[kept..filled])
@@ -80,13 +81,13 @@ pub fn Source.each_chunk<E>(
 
 // Where the extent's first line begins, or an offset past the extent if it has none.
 fn Source.first_line(self, extent: Extent) -> Size {
-  var buffer = [u8(0); 4096]
+  var buffer = [u8(0); bytes_per_peek]
   if extent.start == 0 {
     @read(0, edit buffer[..min(byte_order_mark.size, @size)])
     return if buffer.starts_with(byte_order_mark) { byte_order_mark.size } else { 0 }
   }
 
-  for at in extent.start - 1..extent.end by 4096 {
+  for at in extent.start - 1..extent.end by bytes_per_peek {
     edit bytes = buffer.first_items(extent.end - at)
     @read(at, edit bytes)
     if bytes.find('\n') is some(newline) { return at + newline + 1 }

@@ -2,60 +2,67 @@
 // cache. That's done in two steps, so it takes as long whatever order the buildings come in: each
 // batch is sorted by strip, and then a strip collects its share of every batch and sorts that.
 import random
+import cpu/simd
 import ./geometry { Bounds, Coordinate, Point }
+import ./lanes { Row, width }
 import ./ruler { PartCount, Ruler, max_parts }
 
-// Buildings are numbered through all the batches, in order.
 pub const max_batch = 1 << 16
-pub type Batch = List<Point> where it.size <= max_batch
 
 // How many buildings the kernels take at once.
 pub const span = 64
 
-const samples_per_part = 16
+const samples_per_column = 4
 const buildings_per_column = 12
-
-// A batch in order of strip. Point i is where building `first + numbers[i]` stands.
-type SortedBatch {
-  first: Size,
-  points: List<Point>,
-  numbers: List<u16> = [],
-  starts: List<u32> = [],
-}
-
-pub type Strips { pub readonly count: Size, batches: List<SortedBatch>, columns: Ruler }
 
 // With a hundred buildings to an area, this makes a strip about as high as an area is.
 pub fn best_count(buildings: Size) -> PartCount { (buildings / 100).isqrt().clamp(1, max_parts) }
 
-pub fn Strips.new(take unsorted: List<Batch>, count: PartCount) -> Strips {
-  var batches = List<SortedBatch>(), total = 0
-  for points in take unsorted {
-    size = points.size
-    batches.push(SortedBatch { first: total, points })
-    total += size
-  }
+// Some buildings in order of strip. Each has the number that it had before they were sorted.
+pub type Batch { points: List<Point>, numbers: List<u16>, starts: List<u32> }
 
-  if total == 0 { return Strips { count: 0, batches, columns: Ruler([0], 1) } }
+pub fn Batch.new(rows: Ruler, xs: [Coordinate], ys: [Coordinate]) -> Batch {
+  require xs.size == ys.size, xs.size <= max_batch
 
-  column_count = (total / (count * buildings_per_column)).clamp(1, max_parts)
-  var rng = random.new(1)
-  sample = List.filled_by(samples_per_part * max(count, column_count / 4), _ => {
-    building = rng.below(total)
-    batch = batches[batches.partition_point(batch => batch.first <= building) - 1]
-    batch.points[building - batch.first]
+  sorting = rows.sorting(ys)
+  var points = List.filled(xs.size, Point { x: 0, y: 0 }), numbers = List.filled(xs.size, u16(0))
+  sorting.each_move((number, position) => {
+    points[position] = Point { x: xs[number], y: ys[number] }
+    numbers[position] = u16(number)
   })
 
-  rows = Ruler(sample.map(point => Int(point.y)), count)
-  batches.parallel_each((_, edit batch) => batch.sort(rows))
-  Strips { count, batches, columns: Ruler(sample.map(point => Int(point.x)), column_count) }
+  Batch { points, numbers, starts: take sorting.starts }
 }
 
-fn SortedBatch.sort(edit self, rows: Ruler) {
-  grouping = rows.group_by_y(@points)
-  @points = grouping.order.map(number => @points[number])
-  @numbers = grouping.order.map(number => u16(number))
-  @starts = take grouping.starts
+pub fn Batch.size(self) -> Size { @points.size }
+
+fn Batch.share(self, strip: Size) -> [Point] { @points[@starts[strip]..@starts[strip + 1]] }
+
+// Buildings are numbered through all the batches, in order.
+pub type Strips {
+  pub readonly count: Size,
+  batches: List<Batch>,
+  first_numbers: List<Size>,
+  columns: Ruler,
+}
+
+// The batches have to have been sorted by these rows.
+pub fn Strips.new(rows: Ruler, take batches: List<Batch>) -> Strips {
+  var first_numbers = List<Size>(), total = 0
+  for batch in batches {
+    first_numbers.push(total)
+    total += batch.size()
+  }
+
+  column_count = (total / (rows.part_count() * buildings_per_column)).clamp(1, max_parts)
+  var rng = random.new(1), sample = List<Int>()
+  for batch in batches {
+    for _ in 0..(batch.size() * samples_per_column * column_count).ceil_div(max(total, 1)) {
+      sample.push(batch.points[rng.below(batch.size())].x)
+    }
+  }
+
+  Strips { count: rows.part_count(), batches, first_numbers, columns: Ruler(sample, column_count) }
 }
 
 // One strip's buildings, each in a numbered slot, in order of column. The lists of coordinates are
@@ -74,8 +81,9 @@ pub type Strip {
 
 // Returns none if the strip is empty.
 pub simd fn Strips.collect(self, number: Size) -> Strip? {
+  simd.enable_gathers()
   var points = List<Point>(), batch_ends = List<Size>()
-  points.reserve(@batches.sum(batch => batch.share(number).size))
+  points.reserve(@batches.sum(batch => batch.share(number).size) + width)
   for index, batch in @batches {
     if @batches.get(index + 2) is some(later) {
       share = later.share(number)
@@ -86,30 +94,48 @@ pub simd fn Strips.collect(self, number: Size) -> Strip? {
     batch_ends.push(points.size)
   }
 
-  first = try points.first()
-  grouping = @columns.group_by_x(points)
-  var xs = List.filled(points.size + span, first.x), ys = List.filled(points.size + span, first.y)
-  for slot, arrival in grouping.order {
-    (xs[slot], ys[slot]) = (points[arrival].x, points[arrival].y)
+  (first, size) = (try points.first(), points.size)
+  points.grow_by(width, first)
+  var xs = List<Coordinate>(), ys = List<Coordinate>()
+  xs.reserve(size + 2 * span)
+  ys.reserve(size + 2 * span)
+  for start in 0..size by width {
+    window = points[start..start + width]
+    var row: Row = [0; width]
+    for lane in 0..width { row[lane] = window[lane].x }
+    xs.extend(row)
+  }
+
+  sorting = @columns.sorting(xs[..size])
+  var arrivals = List.filled(size.round_up(width) + span, u32(0))
+  sorting.each_move((arrival, slot) => { arrivals[slot] = u32(arrival) })
+  xs.clear()
+  for start in 0..arrivals.size by width {
+    window = arrivals[start..start + width]
+    var row_xs: Row = [0; width], row_ys: Row = [0; width]
+    for lane in 0..width {
+      (row_xs[lane], row_ys[lane]) = (points[window[lane]].x, points[window[lane]].y)
+    }
+
+    xs.extend(row_xs)
+    ys.extend(row_ys)
   }
 
   var west = first.x, south = first.y, east = first.x, north = first.y
   for x in xs { (west, east) = (min(west, x), max(east, x)) }
   for y in ys { (south, north) = (min(south, y), max(north, y)) }
   Strip {
-    size: points.size,
+    size,
     xs,
     ys,
     bounds: Bounds { west, south, east, north },
     number,
     source: self,
-    column_starts: take grouping.starts,
-    arrivals: take grouping.order,
+    column_starts: take sorting.starts,
+    arrivals,
     batch_ends,
   }
 }
-
-fn SortedBatch.share(self, strip: Size) -> [Point] { @points[@starts[strip]..@starts[strip + 1]] }
 
 // The first and the end of a run of slots that has every building in the box.
 pub inline fn Strip.slots_near(self, box: Bounds) -> (Size, Size) {
@@ -126,5 +152,6 @@ pub fn Strip.building(self, slot: Size) -> Size {
   arrival = Int(@arrivals[slot])
   index = @batch_ends.partition_point(end => end <= arrival)
   batch = @source.batches[index]
-  batch.first + batch.numbers[batch.starts[@number + 1] - (@batch_ends[index] - arrival)]
+  @source.first_numbers[index]
+    + batch.numbers[batch.starts[@number + 1] - (@batch_ends[index] - arrival)]
 }

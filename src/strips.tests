@@ -1,14 +1,13 @@
 import ./geometry { max_coordinate }
-import ./shapes { random_point }
+import ./shapes { in_strips, random_point }
 
-test "with no buildings there are no strips" { expect Strips(each([], [[]]), 3).count == 0 }
+test "with no buildings, a strip is empty" { expect in_strips([], 3).collect(each(0..3)) is none }
 
 test "every building is in one strip, where a search for it looks" (seed: u32) {
   var rng = random.new(seed)
   for reach in [0, 5, max_coordinate] {
-    batches: List<Batch> =
-      List.filled_by(4, _ => List.filled_by(rng.below(3) * 30, _ => random_point(edit rng, reach)))
-    (points, all) = (batches.flatten(), Strips(batches, rng.between(1, 5)))
+    points = List.filled_by(rng.below(150), _ => random_point(edit rng, reach))
+    all = in_strips(points, rng.between(1, 5), rng.between(1, 60))
     var found = List<Size>()
     for number in 0..all.count {
       strip = all.collect(number) else continue

@@ -1,9 +1,9 @@
 import random
 import ./geometry { Point, max_coordinate }
 import ./plain
-import ./shapes { areas_drawn, point, points, random_point, scribble, strewn_areas }
+import ./shapes { areas_drawn, in_strips, point, points, random_point, scribble, strewn_areas }
 
-fn buildings_at(places: [Point]) -> Strips { Strips([places], 2) }
+fn buildings_at(places: [Point]) -> Strips { in_strips(places, 2) }
 
 test "lists buildings that are claimed twice or never" {
   areas = areas_drawn(["0,0 4,0 4,4 0,4", "2,0 6,0 6,4 2,4"])
@@ -54,6 +54,6 @@ test "counts many buildings in long outlines as the plain check does" (seed: u32
 
   buildings =
     List.filled_by(rng.below(200), _ => random_point(edit rng, reach)) + areas[0].outline.corners()
-  sorted = Strips(buildings.chunks(70).map(batch => copy batch), rng.between(1, 4))
+  sorted = in_strips(buildings, rng.between(1, 4))
   expect count(areas, Atlas(areas), sorted) == plain.count(areas, buildings)
 }
