@@ -4,6 +4,8 @@ import ./box_tree { BoxTree }
 import ./district { Area }
 import ./geometry { Bounds, max_coordinate }
 
+const neighborhood_size = 128
+
 // The tree's box number i belongs to area number order[i].
 pub type Atlas { tree: BoxTree, order: List<Int> }
 
@@ -13,6 +15,9 @@ pub fn Atlas.new(areas: [Area]) -> Atlas {
   order.sort_by_int(area => distances[area])
   Atlas { tree: BoxTree(order.map(area => areas[area].outline.bounds)), order }
 }
+
+// All the areas, in groups that lie close together.
+pub fn Atlas.neighborhoods(self) -> List<[Int]> { @order.chunks(neighborhood_size).list() }
 
 // Visits each area whose box meets this one, in no set order. Call it from a `simd fn`.
 pub inline fn Atlas.each_near(self, box: Bounds, visit: fn(Size)) {

@@ -4,8 +4,8 @@ import ./shapes { areas_drawn, strewn_areas }
 
 test "lists each pair once, and leaves out a tangled outline" {
   areas = areas_drawn(["0,0 4,0 4,4 0,4", "0,0 4,4 4,0 0,4", "4,0 8,0 4,4", "1,1 2,1 1,2"])
-  found = check(areas, Atlas(areas))
-  expect found.tangles.map(tangle => tangle is not none) == [false, true, false, false]
+  found = check(areas, Atlas(areas), [true; 4])
+  expect found.tangles.map(((area, _)) => area) == [1]
   expect found.pairs == [
     Pair { first: 0, second: 2, relation: :neighbors },
     Pair { first: 0, second: 3, relation: :second_inside },
@@ -15,5 +15,7 @@ test "lists each pair once, and leaves out a tangled outline" {
 test "finds the pairs that the plain check does" (seed: u32) {
   var rng = random.new(seed)
   areas = strewn_areas(edit rng, rng.below(24), 4)
-  expect check(areas, Atlas(areas)) == plain.check_boundaries(areas)
+  for wanted in [areas.map(_ => true), areas.map(_ => rng.chance(0.3))] {
+    expect check(areas, Atlas(areas), wanted) == plain.check_boundaries(areas, wanted)
+  }
 }

@@ -116,6 +116,15 @@ pub inline fn EdgeBlock.without_length(self) -> u16 {
   @filled & bitmask_x16(lane => (@from_x[lane] == @to_x[lane]) & (@from_y[lane] == @to_y[lane]))
 }
 
+pub inline fn EdgeBlock.equal_to(self, edge: Edge) -> u16 {
+  @filled & bitmask_x16(lane => {
+    (@from_x[lane] == edge.from.x)
+      & (@from_y[lane] == edge.from.y)
+      & (@to_x[lane] == edge.to.x)
+      & (@to_y[lane] == edge.to.y)
+  })
+}
+
 // A box against the boxes of edges.
 pub inline fn EdgeBlock.near(self, box: Bounds) -> u16 {
   tested claim every lane in 0..width {

@@ -182,6 +182,17 @@ pub inline fn Outline.each_meeting(self, edge: Edge, visit: fn(Size)) {
   })
 }
 
+// The number of an edge that has just these ends. Call it from a `simd fn`.
+pub inline fn Outline.find(self, edge: Edge) -> Size? {
+  var found: Size? = none
+  @each_block(edge.from.bounds(), block => {
+    hits = @block(block).equal_to(edge)
+    if hits != 0 { found = block * width + hits.trailing_zeros() }
+  })
+
+  found
+}
+
 // A point off the border is inside if a ray from it crosses the outline an odd number of times.
 pub simd fn Outline.locate(self, point: Point) -> Place {
   ray = Bounds { ..point.bounds(), east: max_coordinate }

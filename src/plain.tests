@@ -110,18 +110,27 @@ pub fn relate(first: [Point], second: [Point]) -> Relation {
   if ours.any(piece => piece.place is :border) { :neighbors } else { :apart }
 }
 
-pub fn check_boundaries(areas: [Area]) -> Boundaries {
+pub fn check_boundaries(areas: [Area], wants_neighbors: [Bool]) -> Boundaries {
   tangles = areas.map(area => tangle(area.outline.corners()))
   var pairs = List<Pair>()
   for first in 0..areas.size {
     for second in first + 1..areas.size {
       if tangles[first] is not none or tangles[second] is not none { continue }
       found = relate(areas[first].outline.corners(), areas[second].outline.corners())
+      if found is :neighbors and not (wants_neighbors[first] or wants_neighbors[second]) {
+        continue
+      }
+
       if found is not :apart { pairs.push(Pair { first, second, relation: found }) }
     }
   }
 
-  Boundaries { tangles, pairs }
+  var tangled = List<(Size, Tangle)>()
+  for area, found in tangles {
+    if found is some(knot) { tangled.push((area, knot)) }
+  }
+
+  Boundaries { tangles: tangled, pairs }
 }
 
 pub fn count(areas: [Area], buildings: [Point]) -> Tally {

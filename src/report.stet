@@ -13,9 +13,10 @@ pub data Settings { limit: Size, lists_workloads: Bool = false }
 
 pub fn Report.new(map: District, settings: Settings) -> Report {
   index = Atlas(map.areas)
-  outlines = boundaries.check(map.areas, index)
   total = tally.count(map.areas, index, map.buildings)
   miscounted = map.names.look_up(total.miscounts.map(miscount => (miscount.building, miscount.at)))
+  outlines =
+    boundaries.check(map.areas, index, transfers.needs_neighbors(total.workloads, settings.limit))
   moves = transfers.suggest(total.workloads, outlines.pairs, settings.limit)
 
   var report = Report {}
@@ -40,9 +41,8 @@ fn Report.add_problem(edit self, line: Str) {
   @problems += 1
 }
 
-fn Report.list_tangles(edit self, areas: [Area], tangles: [Tangle?]) {
-  for area, found in tangles {
-    tangle = found else continue
+fn Report.list_tangles(edit self, areas: [Area], tangles: [(Size, Tangle)]) {
+  for (area, tangle) in tangles {
     edges = "edge {tangle.first} meets its edge {tangle.second}"
     @add_problem("tangled: {areas[area].name} isn't compared with other areas, as its {edges}")
   }

@@ -34,7 +34,10 @@ test "a faulty district's findings match the plain check" (seed: Int) {
   file = made_up(Recipe { areas: 4, buildings: 20, mistakes: 70, seed })
   map = district_in(file)
   index = Atlas(map.areas)
-  expect boundaries.check(map.areas, index) == plain.check_boundaries(map.areas)
+  for wanted in [map.areas.map(_ => true), map.areas.map(_ => false)] {
+    expect boundaries.check(map.areas, index, wanted) == plain.check_boundaries(map.areas, wanted)
+  }
+
   sites = file.split('\n').filter_map(map_file.building_on).map(building => building.at)
   expect tally.count(map.areas, index, map.buildings) == plain.count(map.areas, sites)
 }

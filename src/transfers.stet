@@ -13,6 +13,22 @@ spec fn share_an_edge(pairs: [Pair], a: Int, b: Int) -> Bool {
   }
 }
 
+// Picks the areas whose neighbors have to be found. Every transfer has an end over the limit and an
+// end under it, so the rarer kind is enough.
+pub fn needs_neighbors(workloads: [Size], limit: Size) -> List<Bool> {
+  tested claim every giver in 0..workloads.size {
+    every taker in 0..workloads.size {
+      if workloads[giver] > limit > workloads[taker] { result[giver] or result[taker] }
+    }
+  }
+
+  if 2 * workloads.count(workload => workload > limit) <= workloads.size {
+    workloads.map(workload => workload > limit)
+  } else {
+    workloads.map(workload => workload < limit)
+  }
+}
+
 // Moves as many of the extra buildings as the neighbors have room for. The transfers are in order
 // of giver, and then start with the taker that has the most room.
 pub fn suggest(workloads: [Size], pairs: [Pair], limit: Size) -> List<Transfer> {
