@@ -10,10 +10,11 @@ const neighborhood_size = 128
 pub type Atlas { tree: BoxTree, order: List<Int> }
 
 pub fn Atlas.new(areas: [Area]) -> Atlas {
-  distances = parallel.map(areas, area => hilbert_distance(area.outline.bounds))
-  var order = List.filled_by(areas.size, area => area)
-  order.sort_by_int(area => distances[area])
-  Atlas { tree: BoxTree(order.map(area => areas[area].outline.bounds)), order }
+  var stops =
+    parallel.filled_by(areas.size, area => (hilbert_distance(areas[area].outline.bounds), area))
+  parallel.sort_by_int(edit stops, ((distance, _)) => distance)
+  boxes = parallel.map(stops, ((_, area)) => areas[area].outline.bounds)
+  Atlas { tree: BoxTree(boxes), order: stops.map(((_, area)) => area) }
 }
 
 // All the areas, in groups that lie close together.
@@ -32,9 +33,11 @@ fn hilbert_distance(box: Bounds) -> Int {
   for bit in reverse 0..31 {
     (east, north) = ((x >> bit) & 1, (y >> bit) & 1)
     distance = 4 * distance + ((3 * east) ^ north)
-    if north == 0 {
-      (x, y) = if east == 1 { (~y, ~x) } else { (y, x) }
-    }
+
+    // The southern quarters are mirrored. Masks do that without a branch that's hard to predict.
+    swapped = (x ^ y) & (north - 1)
+    flipped = -east & (north - 1)
+    (x, y) = (x ^ swapped ^ flipped, y ^ swapped ^ flipped)
   }
 
   distance

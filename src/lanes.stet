@@ -137,27 +137,25 @@ pub inline fn EdgeBlock.near(self, box: Bounds) -> u16 {
 // Boxes against boxes, along a chain that goes on in the next block. Finds each edge whose box
 // meets that of an edge from 2 to 16 places after it.
 pub inline fn EdgeBlock.curling(self, next: EdgeBlock) -> u16 {
-  var west = [i32(0); 2 * width], south = copy west, east = copy west, north = copy west
+  var west: [Coordinate; 2 * width] = [0; 2 * width]
+  var south = copy west, east = copy west, north = copy west
   for lane in 0..width {
     box = @edge(lane).bounds()
-    (south[lane], east[lane], north[lane]) = (box.south, box.east, box.north)
-    west[lane] = if i32(lane) < i32(@filled.count_ones()) { box.west } else { i32.max_value() }
+    (west[lane], south[lane], east[lane], north[lane]) = (box.west, box.south, box.east, box.north)
   }
 
   for lane in 0..width {
     (box, at) = (next.edge(lane).bounds(), width + lane)
-    (south[at], east[at], north[at]) = (box.south, box.east, box.north)
-    west[at] = if i32(lane) < i32(next.filled.count_ones()) { box.west } else { i32.max_value() }
+    (west[at], south[at], east[at], north[at]) = (box.west, box.south, box.east, box.north)
   }
 
+  filled = u32(@filled) | (u32(next.filled) << width)
   var found: u16 = 0
   for ahead in 2..=width {
-    found |= bitmask_x16(lane => {
+    found |= u16.wrap(filled >> ahead) & ~bitmask_x16(lane => {
       other = lane + ahead
-      (west[other] <= east[lane])
-        & (west[lane] <= east[other])
-        & (south[other] <= north[lane])
-        & (south[lane] <= north[other])
+      across = (east[lane] - west[other]) | (east[other] - west[lane])
+      (across | (north[lane] - south[other]) | (north[other] - south[lane])) < 0
     })
   }
 

@@ -3,6 +3,7 @@ import cli
 import cores
 import io
 import system
+import tasks
 import ./district { BadLine, District, NameClash }
 import ./report { Report, Settings }
 import ./sample { Recipe }
@@ -56,7 +57,9 @@ fn check(files: [cli.FileOrDash], options: CheckOptions) -> u8 {
 
   findings = Report(map, Settings { limit: options.limit, lists_workloads: options.workloads })
   io.with_stdout(add => add(findings.text))
-  if findings.problems == 0 { exit_clean } else { exit_problems_found }
+
+  // Returning would free every area's memory, one by one.
+  tasks.quit(if findings.problems == 0 { exit_clean } else { exit_problems_found })
 }
 
 fn run(command: Command) -> u8 {

@@ -1,10 +1,13 @@
 // Runs the checks on a district, and words what they find.
+import parallel
 import ./atlas { Atlas }
 import ./boundaries { Pair }
 import ./district { Area, Building, District }
-import ./tangles { Tangle }
 import ./tally { Miscount }
+import ./tangles { Tangle }
 import ./transfers { Transfer }
+
+const lines_per_job = 1024
 
 // A line for each finding, which starts with its kind, and then a summary.
 pub type Report { pub readonly text: Text = "", pub readonly problems: Int = 0 }
@@ -12,20 +15,32 @@ pub type Report { pub readonly text: Text = "", pub readonly problems: Int = 0 }
 pub data Settings { limit: Size, lists_workloads: Bool = false }
 
 pub fn Report.new(map: District, settings: Settings) -> Report {
-  index = Atlas(map.areas)
-  total = tally.count(map.areas, index, map.buildings)
+  areas = map.areas[..]
+  index = Atlas(areas)
+  total = tally.count(areas, index, map.buildings)
   miscounted = map.names.look_up(total.miscounts.map(miscount => (miscount.building, miscount.at)))
   outlines =
-    boundaries.check(map.areas, index, transfers.needs_neighbors(total.workloads, settings.limit))
-  moves = transfers.suggest(total.workloads, outlines.pairs, settings.limit)
+    boundaries.check(areas, index, transfers.needs_neighbors(total.workloads, settings.limit))
+  (overloads, mistakes) = take parallel.both_complete(
+    () => {
+      var section = Report {}
+      moves = transfers.suggest(total.workloads, outlines.pairs, settings.limit)
+      section.list_overloads(areas, total.workloads, moves, settings.limit)
+      section
+    },
+    () => {
+      var section = Report {}
+      section.list_tangles(areas, outlines.tangles)
+      section.list_overlaps(areas, outlines.pairs)
+      section.list_miscounts(areas, total.miscounts, miscounted)
+      section
+    },
+  )
 
-  var report = Report {}
-  report.list_tangles(map.areas, outlines.tangles)
-  report.list_overlaps(map.areas, outlines.pairs)
-  report.list_miscounts(map.areas, total.miscounts, miscounted)
-  report.list_overloads(map.areas, total.workloads, moves, settings.limit)
-  if settings.lists_workloads { report.list_workloads(map.areas, total.workloads) }
-  report.sum_up(map.areas.size, map.names.size, total.miscounts.size)
+  var report = mistakes
+  report.append(overloads)
+  if settings.lists_workloads { report.list_workloads(areas, total.workloads) }
+  report.sum_up(areas.size, map.names.size, total.miscounts.size)
   report
 }
 
@@ -39,6 +54,11 @@ fn buildings(count: Int) -> Text { quantity(count, "building") }
 fn Report.add_problem(edit self, line: Str) {
   @text.add("{line}\n")
   @problems += 1
+}
+
+fn Report.append(edit self, later: Report) {
+  @text.add(later.text)
+  @problems += later.problems
 }
 
 fn Report.list_tangles(edit self, areas: [Area], tangles: [(Size, Tangle)]) {
@@ -62,14 +82,24 @@ fn Report.list_overlaps(edit self, areas: [Area], pairs: [Pair]) {
 }
 
 fn Report.list_miscounts(edit self, areas: [Area], miscounts: [Miscount], miscounted: [Building]) {
-  for index, miscount in miscounts {
-    building = miscounted[index]
-    if miscount.claimants.is_empty() {
-      @add_problem("never claimed: {building.name} at {building.at}")
-    } else {
-      names = miscount.claimants.map(area => areas[area].name[..]).join(", ")
-      @add_problem("claimed twice: {building.name} at {building.at} by {names}")
+  sections = parallel.filled_by(miscounts.size.ceil_div(lines_per_job), job => {
+    var section = Report {}
+    for index, miscount in miscounts.chunk_up_to(job, lines_per_job) {
+      section.add_miscount(areas, miscount, miscounted[job * lines_per_job + index].name)
     }
+
+    section
+  })
+
+  for section in sections { @append(section) }
+}
+
+fn Report.add_miscount(edit self, areas: [Area], miscount: Miscount, name: Str) {
+  if miscount.claimants.is_empty() {
+    @add_problem("never claimed: {name} at {miscount.at}")
+  } else {
+    names = miscount.claimants.map(area => areas[area].name[..]).join(", ")
+    @add_problem("claimed twice: {name} at {miscount.at} by {names}")
   }
 }
 

@@ -110,13 +110,13 @@ pub simd fn Strips.collect(self, number: Size) -> Strip? {
   var arrivals = List.filled(size.round_up(width) + span, u32(0))
   sorting.each_move((arrival, slot) => { arrivals[slot] = u32(arrival) })
   xs.clear()
+  collected = points[..]
   for start in 0..arrivals.size by width {
     window = arrivals[start..start + width]
-    var row_xs: Row = [0; width], row_ys: Row = [0; width]
-    for lane in 0..width {
-      (row_xs[lane], row_ys[lane]) = (points[window[lane]].x, points[window[lane]].y)
-    }
-
+    var from = [u32(0); width], row_xs: Row = [0; width], row_ys: Row = [0; width]
+    for lane in 0..width { from[lane] = window[lane] }
+    for lane in 0..width { row_xs[lane] = collected[Int(from[lane])].x }
+    for lane in 0..width { row_ys[lane] = collected[Int(from[lane])].y }
     xs.extend(row_xs)
     ys.extend(row_ys)
   }
