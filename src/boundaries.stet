@@ -61,23 +61,42 @@ fn Search.asks_about(self, area: Size, other: Size) -> Bool {
 
 // Relates each area to those that it asks about. If two ask about each other, the first does it.
 simd fn Search.pairs_from(self, group: [Int]) -> List<Pair> {
-  var pairs = List<Pair>()
+  var pairs = List<Pair>(), near = List<Size>()
   for area in group {
     if @is_tangled[area] or not (@wants_neighbors[area] or @is_suspect[area]) { continue }
-    @index.each_near(@areas[area].outline.bounds, other => {
-      if @is_tangled[other] or not @asks_about(area, other) { return }
-      if other <= area and @asks_about(other, area) { return }
+    shape = @areas[area].outline
+    near.clear()
+    @index.each_near(shape.bounds, other => {
+      if other != area and not @is_tangled[other] { near.push(other) }
+    })
+
+    for other in near { @areas.prefetch(other) }
+    for other in near {
+      if @asks_about(area, other) { @areas[other].outline.prefetch() }
+    }
+
+    sewn_to = if @wants_neighbors[area] { seams.partners(shape, @areas, near) } else { none }
+    for other in near {
+      if not @asks_about(area, other) or (other < area and @asks_about(other, area)) { continue }
       (first, second) = (min(area, other), max(area, other))
-      found = relate(@areas[first].outline, @areas[second].outline)
-      is_listed = match found {
-        :apart => false
-        :neighbors => @wants_neighbors[first] or @wants_neighbors[second]
-        :crossing(_) | :first_inside | :second_inside | :same_ground => true
+      found: Relation = if sewn_to is some(partners) and not @is_suspect[other] {
+        if partners.has(other) { :neighbors } else { :apart }
+      } else {
+        relate(@areas[first].outline, @areas[second].outline)
       }
 
-      if is_listed { pairs.push(Pair { first, second, relation: found }) }
-    })
+      pair = Pair { first, second, relation: found }
+      if @lists(pair) { pairs.push(pair) }
+    }
   }
 
   pairs
+}
+
+fn Search.lists(self, pair: Pair) -> Bool {
+  match pair.relation {
+    :apart => false
+    :neighbors => @wants_neighbors[pair.first] or @wants_neighbors[pair.second]
+    :crossing(_) | :first_inside | :second_inside | :same_ground => true
+  }
 }

@@ -12,6 +12,10 @@ import ./geometry { Bounds, Point }
 import ./lanes { width }
 import ./outline { Outline }
 
+// With more areas than this near an outline, trying each for every run of edges would be slow. Its
+// edges are then taken to be loose, which only means that those areas are compared in full.
+const most_tried = 100
+
 // Returns whether each area might overlap another. Tangled areas are left out.
 pub fn suspects(areas: [Area], index: Atlas, is_tangled: [Bool]) -> List<Bool> {
   var is_suspect = List.filled(areas.size, false)
@@ -81,12 +85,27 @@ simd fn trace_seam(shape: Outline, areas: [Area], near: [Size]) -> Seam {
   seam
 }
 
+// Returns the areas that an outline is sewn to, or none if it has a loose edge. Any other area that
+// shares some of its border must overlap it, or one of those.
+pub simd fn partners(shape: Outline, areas: [Area], near: [Size]) -> List<Size>? {
+  var found = List<Size>(), index = 0
+  while index < shape.edge_count {
+    (partner, run) = try sewn_run(shape, index, areas, near)
+    found.push(partner)
+    index += run
+  }
+
+  found
+}
+
 inline fn is_outside(point: Point, shape: Outline) -> Bool {
   not shape.bounds.meets(point.bounds()) or shape.locate(point) is :outside
 }
 
 // Returns an area that an edge is sewn to, and how many edges in a row are, from that one on.
 inline fn sewn_run(shape: Outline, index: Size, areas: [Area], near: [Size]) -> (Size, Size)? {
+  if near.size > most_tried { return none }
+
   edge = shape.edge(index)
   for partner in near {
     other = areas[partner].outline

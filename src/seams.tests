@@ -1,4 +1,6 @@
 import random { Rng }
+import ./boundaries { Pair }
+import ./relation { relate }
 import ./shapes { joined, point }
 
 // A rectangle with a corner at every grid point on its outline, so that its edges are easily sewn.
@@ -17,6 +19,19 @@ fn patchwork(edit rng: Rng) -> List<Area> {
   List.filled_by(25, i => plot(edit rng, i % 5 * 3, i / 5 * 3, 3, 3))
 }
 
+// The same, with a few more on top, most of which follow its borders.
+fn spoiled_patchwork(edit rng: Rng) -> List<Area> {
+  var areas = patchwork(edit rng)
+  for _ in 0..rng.between(1, 4) {
+    step = [1, 3, 3][rng.below(3)]
+    (west, south) = (step * rng.below(15 / step), step * rng.below(15 / step))
+    (across, up) = (step * rng.between(1, 3), step * rng.between(1, 3))
+    areas.push(plot(edit rng, west, south, across, up))
+  }
+
+  areas
+}
+
 fn suspects_in(areas: [Area]) -> List<Bool> { suspects(areas, Atlas(areas), areas.map(_ => false)) }
 
 test "an area that's sewn in all around is cleared" (seed: u32) {
@@ -25,14 +40,8 @@ test "an area that's sewn in all around is cleared" (seed: u32) {
 }
 
 test "no area that overlaps another is cleared, even if both are sewn in all around" (seed: u32) {
-  var rng = random.new(seed), areas = patchwork(edit rng)
-  for _ in 0..rng.between(1, 4) {
-    step = [1, 3, 3][rng.below(3)]
-    (west, south) = (step * rng.below(15 / step), step * rng.below(15 / step))
-    (across, up) = (step * rng.between(1, 3), step * rng.between(1, 3))
-    areas.push(plot(edit rng, west, south, across, up))
-  }
-
+  var rng = random.new(seed)
+  areas = spoiled_patchwork(edit rng)
   is_suspect = suspects_in(areas)
   for first in 0..areas.size {
     for second in 0..first {
@@ -47,4 +56,19 @@ test "no area that overlaps another is cleared, even if both are sewn in all aro
 test "an area that's drawn twice isn't sewn to itself" (seed: u32) {
   var rng = random.new(seed)
   expect suspects_in(List.filled_by(2, _ => plot(edit rng, 0, 0, 3, 3))) == [true, true]
+}
+
+test "the shortcuts list the pairs that comparing every two areas would" (seed: u32) {
+  var rng = random.new(seed), pairs = List<Pair>()
+  areas = spoiled_patchwork(edit rng)
+  wanted = areas.map(_ => rng.chance(0.5))
+  for first in 0..areas.size {
+    for second in first + 1..areas.size {
+      relation = relate(areas[first].outline, areas[second].outline)
+      if relation is :neighbors and not (wanted[first] or wanted[second]) { continue }
+      if relation is not :apart { pairs.push(Pair { first, second, relation }) }
+    }
+  }
+
+  expect boundaries.check(areas, Atlas(areas), wanted).pairs == pairs
 }

@@ -16,27 +16,29 @@ const samples_per_column = 4
 const buildings_per_column = 12
 
 // With a hundred buildings to an area, this makes a strip about as high as an area is.
-pub fn best_count(buildings: Size) -> PartCount { (buildings / 100).isqrt().clamp(1, max_parts) }
+pub fn best_count(buildings: Size) -> PartCount { (buildings / 64).isqrt().clamp(1, max_parts) }
 
 // Some buildings in order of strip. Each has the number that it had before they were sorted.
-pub type Batch { points: List<Point>, numbers: List<u16>, starts: List<u32> }
+pub type Batch { xs: List<Coordinate>, ys: List<Coordinate>, numbers: List<u16>, starts: List<u32> }
 
-pub fn Batch.new(rows: Ruler, xs: [Coordinate], ys: [Coordinate]) -> Batch {
+pub simd fn Batch.new(rows: Ruler, xs: [Coordinate], ys: [Coordinate]) -> Batch {
   require xs.size == ys.size, xs.size <= max_batch
 
   sorting = rows.sorting(ys)
-  var points = List.filled(xs.size, Point { x: 0, y: 0 }), numbers = List.filled(xs.size, u16(0))
-  sorting.each_move((number, position) => {
-    points[position] = Point { x: xs[number], y: ys[number] }
-    numbers[position] = u16(number)
-  })
-
-  Batch { points, numbers, starts: take sorting.starts }
+  var numbers = List.filled(xs.size, u16(0))
+  sorting.each_move((number, position) => { numbers[position] = u16(number) })
+  Batch {
+    xs: pick(xs, numbers.size, at => numbers[at]),
+    ys: pick(ys, numbers.size, at => numbers[at]),
+    numbers,
+    starts: take sorting.starts,
+  }
 }
 
-pub fn Batch.size(self) -> Size { @points.size }
+pub fn Batch.size(self) -> Size { @xs.size }
 
-fn Batch.share(self, strip: Size) -> [Point] { @points[@starts[strip]..@starts[strip + 1]] }
+// Where a strip's buildings start and end.
+fn Batch.share(self, strip: Size) -> (Size, Size) { (@starts[strip], @starts[strip + 1]) }
 
 // Buildings are numbered through all the batches, in order.
 pub type Strips {
@@ -58,7 +60,7 @@ pub fn Strips.new(rows: Ruler, take batches: List<Batch>) -> Strips {
   var rng = random.new(1), sample = List<Int>()
   for batch in batches {
     for _ in 0..(batch.size() * samples_per_column * column_count).ceil_div(max(total, 1)) {
-      sample.push(batch.points[rng.below(batch.size())].x)
+      sample.push(batch.xs[rng.below(batch.size())])
     }
   }
 
@@ -81,60 +83,67 @@ pub type Strip {
 
 // Returns none if the strip is empty.
 pub simd fn Strips.collect(self, number: Size) -> Strip? {
-  simd.enable_gathers()
-  var points = List<Point>(), batch_ends = List<Size>()
-  points.reserve(@batches.sum(batch => batch.share(number).size) + width)
+  size = @batches.sum(batch => batch.share(number).1 - batch.share(number).0)
+  if size == 0 { return none }
+
+  var xs = List<Coordinate>(), ys = List<Coordinate>(), batch_ends = List<Size>()
+  xs.reserve(size + span)
+  ys.reserve(size + span)
   for index, batch in @batches {
-    if @batches.get(index + 2) is some(later) {
-      share = later.share(number)
-      for at in 0..min(share.size, 256) by 8 { share.prefetch(at) }
+    if @batches.get(index + 4) is some(later) {
+      (first, _) = later.share(number)
+      for at in first..first + 4 * width by width {
+        later.xs.prefetch(at)
+        later.ys.prefetch(at)
+      }
     }
 
-    points.extend(batch.share(number))
-    batch_ends.push(points.size)
+    (start, end) = batch.share(number)
+    xs.extend(batch.xs[start..end])
+    ys.extend(batch.ys[start..end])
+    batch_ends.push(xs.size)
   }
 
-  (first, size) = (try points.first(), points.size)
-  points.grow_by(width, first)
-  var xs = List<Coordinate>(), ys = List<Coordinate>()
-  xs.reserve(size + 2 * span)
-  ys.reserve(size + 2 * span)
-  for start in 0..size by width {
-    window = points[start..start + width]
-    var row: Row = [0; width]
-    for lane in 0..width { row[lane] = window[lane].x }
-    xs.extend(row)
-  }
-
-  sorting = @columns.sorting(xs[..size])
-  var arrivals = List.filled(size.round_up(width) + span, u32(0))
+  sorting = @columns.sorting(xs)
+  var arrivals = List.filled(size + span, u32(0))
   sorting.each_move((arrival, slot) => { arrivals[slot] = u32(arrival) })
-  xs.clear()
-  collected = points[..]
-  for start in 0..arrivals.size by width {
-    window = arrivals[start..start + width]
-    var from = [u32(0); width], row_xs: Row = [0; width], row_ys: Row = [0; width]
-    for lane in 0..width { from[lane] = window[lane] }
-    for lane in 0..width { row_xs[lane] = collected[Int(from[lane])].x }
-    for lane in 0..width { row_ys[lane] = collected[Int(from[lane])].y }
-    xs.extend(row_xs)
-    ys.extend(row_ys)
-  }
-
-  var west = first.x, south = first.y, east = first.x, north = first.y
-  for x in xs { (west, east) = (min(west, x), max(east, x)) }
-  for y in ys { (south, north) = (min(south, y), max(north, y)) }
+  xs = pick(xs, arrivals.size, slot => arrivals[slot])
+  ys = pick(ys, arrivals.size, slot => arrivals[slot])
+  bounds = bounds_of(xs, ys)
   Strip {
     size,
     xs,
     ys,
-    bounds: Bounds { west, south, east, north },
+    bounds,
     number,
     source: self,
     column_starts: take sorting.starts,
     arrivals,
     batch_ends,
   }
+}
+
+// Makes a list of the coordinates at `count` indexes. Call it from a `simd fn`.
+inline fn pick(from: [Coordinate], count: Size, index: fn(Size) -> u32) -> List<Coordinate> {
+  simd.enable_gathers()
+  var picked = List<Coordinate>()
+  picked.reserve_exact(count)
+  for first in 0..count - width + 1 by width {
+    var indexes = [u32(0); width], row: Row = [0; width]
+    for lane in 0..width { indexes[lane] = index(first + lane) }
+    for lane in 0..width { row[lane] = from[indexes[lane]] }
+    picked.extend(row)
+  }
+
+  for last in picked.size..count { picked.push(from[index(last)]) }
+  picked
+}
+
+simd fn bounds_of(xs: [Coordinate], ys: [Coordinate]) -> Bounds {
+  var west = xs[0], south = ys[0], east = xs[0], north = ys[0]
+  for x in xs { (west, east) = (min(west, x), max(east, x)) }
+  for y in ys { (south, north) = (min(south, y), max(north, y)) }
+  Bounds { west, south, east, north }
 }
 
 // The first and the end of a run of slots that has every building in the box.

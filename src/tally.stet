@@ -1,6 +1,6 @@
 // Works out which areas claim each building.
+import cores
 import masks { clear_first_set_bit, first_set_bit }
-import parallel
 import ./atlas { Atlas }
 import ./district { Area }
 import ./geometry { Point }
@@ -46,16 +46,19 @@ fn first_on_border(sightings: [Sighting]) -> Sighting? {
 }
 
 pub fn count(areas: [Area], index: Atlas, buildings: Strips) -> Tally {
-  var total = Tally { workloads: List.filled(areas.size, 0) }
-  parts = parallel.filled_by(buildings.count, number => {
-    strip = buildings.collect(number) else return StripTally {}
-    count_strip(areas, index, strip)
-  })
-
-  for part in take parts {
-    for (area, claimed) in part.claims { total.workloads[area] += claimed }
-    total.miscounts.append(take part.miscounts)
-  }
+  var total = cores.fold(
+    List.filled_by(buildings.count, number => number),
+    :any_order,
+    Tally { workloads: List.filled(areas.size, 0) },
+    number => {
+      strip = buildings.collect(number) else return StripTally {}
+      count_strip(areas, index, strip)
+    },
+    (edit so_far, take part) => {
+      for (area, claimed) in part.claims { so_far.workloads[area] += claimed }
+      so_far.miscounts.append(take part.miscounts)
+    },
+  )
 
   total.miscounts.sort_by_int(miscount => miscount.building)
   total
