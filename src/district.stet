@@ -46,9 +46,16 @@ pub fn District.read(take files: List<Source>, page_size: Size = bytes_per_page)
     part = reading.part
     line = reading.line_count + if part.extent.start == 0 { 0 } else { line }
     if reading.mistake is some(mistake) { fail BadLine { file: part.file, number: line, mistake } }
-    bookmarks = take reading.bookmarks
-    names.pages.push(Page { part, first_building: names.size, bookmarks, length: reading.length })
-    names.size += reading.batches.sum(batch => batch.size())
+    (size, bookmarks) = (reading.batches.sum(batch => batch.size()), take reading.bookmarks)
+    names.pages.push(Page {
+      part,
+      first_building: names.size,
+      size,
+      bookmarks,
+      length: reading.length,
+    })
+
+    names.size += size
     areas.append(take reading.areas)
     batches.append(take reading.batches)
   }

@@ -14,7 +14,7 @@ test "areas are put in order of name, and buildings keep their order" {
   ward = named("b c a", "z a")
   expect ward.areas.map(area => area.name).join(" ") == "a b c"
   found = ward.names.look_up([(0, point(1, 1)), (1, point(1, 1))])
-  expect found.map(building => building.name).join(" ") == "z a"
+  expect found.join(" ") == "z a"
 }
 
 test "a name can't be used twice" {

@@ -24,7 +24,7 @@ pub fn of(name: [u8]) -> Fingerprint {
       name.load_le64(min(at, name.size - 8))
     }
 
-    hash = hash +% scramble(word, u64(at))
+    hash = absorb(hash, word)
   }
 
   shortened(hash)
@@ -66,7 +66,7 @@ inline fn of_each(
     words = eight_before(text, ends)
     for lane in 0..width {
       size = u64(sizes[lane])
-      next = hashes[lane] +% scramble(words[lane] >> Int(64 - 8 * min(max(size, 1), 8)), done)
+      next = absorb(hashes[lane], words[lane] >> Int(64 - 8 * min(max(size, 1), 8)))
       hashes[lane] = if done < size { next } else { hashes[lane] }
     }
 
@@ -80,9 +80,10 @@ inline fn of_each(
 
 const factor: u64 = 0xd6e8_feb8_6659_fd93
 
-inline fn scramble(word: u64, position: u64) -> u64 {
-  product = (word ^ (word >> 32) ^ (position *% factor)) *% factor
-  (product ^ (product >> 32)) *% factor
+// Without the rotation, a change in one word of a numbered name would often cancel one in the next.
+inline fn absorb(hash: u64, word: u64) -> u64 {
+  product = (word ^ (word >> 32)) *% factor
+  hash.rotate_left(23) +% (product ^ (product >> 32)) *% factor
 }
 
 inline fn shortened(hash: u64) -> Fingerprint { Int(hash >> (64 - bucket_bits - stored_bits)) }

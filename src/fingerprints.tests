@@ -27,3 +27,8 @@ test "every byte of a name counts" {
   name[each(0..name.size)] = 'b'
   expect of(name) != before
 }
+
+test "numbered names have different fingerprints" {
+  prints = List.filled_by(50_000, i => of("EA{(i / 50).zero_pad(6)}-{i % 50}"))
+  expect Set.of(prints).size == prints.size
+}

@@ -204,10 +204,12 @@ pub fn building_name(line: [u8]) -> [u8]? {
   rest.words().first()
 }
 
-// Passes over that many buildings, in lines that have been accepted before, and returns the next.
-pub fn building_after(text: [u8], skipped: Size) -> Building? {
+// Passes over that many buildings, in lines that have been accepted before, and reads the next.
+pub fn building_after(text: [u8], edit at: Int, skipped: Size) -> Building? {
   var left = skipped
-  for line in text.split('\n') {
+  while at < text.size {
+    line = text[at..at + text[at..].find_or_end('\n')]
+    at += line.size + 1
     if not line.trim_start().starts_with("building") { continue }
     if left == 0 { return building_on(line) }
     left -= 1

@@ -15,8 +15,7 @@ test "reads areas and buildings, however the file is cut into jobs" {
   expect map.areas.size == 1 and map.areas[0].name == "Ọ̀yọ́-1"
   expect map.areas[0].outline.corners() == points("0,0 4,0 0,-4")
   expect listed(map.buildings) == points("1,-1 9,9")
-  expect map.names.look_up([(0, point(1, -1)), (1, point(9, 9))])
-    == [Building { name: "b1", at: point(1, -1) }, Building { name: "b2", at: point(9, 9) }]
+  expect map.names.look_up([(0, point(1, -1)), (1, point(9, 9))]) == ["b1", "b2"]
 }
 
 test "names the first bad line, however the file is cut into jobs" {

@@ -1,59 +1,56 @@
 // Remembers where in the map files the buildings are listed, and reads the few names that are
 // needed from there again.
-import cores
-import ./district { Building }
 import ./fingerprints { Fingerprint, Fingerprints }
 import ./geometry { Point }
 import ./map_file { buildings_per_bookmark }
 import ./source { Extent, Source }
 
-const lookups_per_job = 512
-
 pub data Part { file: Size, extent: Extent }
 
 // The bookmarks count from the start of the part, and so does the length, which reaches to the end
 // of its last line.
-pub data Page { part: Part, first_building: Size, bookmarks: List<u32>, length: Size }
+pub data Page { part: Part, first_building: Size, size: Size, bookmarks: List<u32>, length: Size }
 
 pub data Register { files: List<Source>, pages: List<Page> = [], size: Size = 0 }
 
-// Looks up buildings by number. Each has to stand where it did when its file was first read.
-pub fn Register.look_up(self, wanted: [(Size, Point)]) -> List<Building> {
-  var found = List<Building>()
-  jobs = wanted.chunks(lookups_per_job).list()
-  for part in take cores.map(jobs, job => @look_up_in_turn(job)) { found.append(part) }
-  found
-}
-
-fn Register.look_up_in_turn(self, wanted: [(Size, Point)]) -> List<Building> {
-  var text = List<u8>(), loaded: (Size, Size)? = none
-  wanted.map(((number, at)) => {
-    index = @pages.partition_point(page => page.first_building <= number) - 1
-    page = @pages[index]
+// Returns the names of buildings, which are in rising order of number. Each has to stand where it
+// did when its file was first read.
+pub fn Register.look_up(self, wanted: [(Size, Point)]) -> List<Text> {
+  var text = List<u8>(), at = 0, next = 0, end = 0  // text[at..] has the buildings next..end.
+  wanted.map(((number, site)) => {
+    page = @pages[@pages.partition_point(page => page.first_building <= number) - 1]
     file = @files[page.part.file]
-    mark = (number - page.first_building) / buildings_per_bookmark
-    if loaded != (index, mark) {
-      end = if mark + 1 < page.bookmarks.size { Int(page.bookmarks[mark + 1]) } else { page.length }
-      size = end - page.bookmarks[mark]
-      text.truncate(size)
-      text.grow_to(size, 0)
-      file.read(page.part.extent.start + page.bookmarks[mark], edit text)
-      loaded = (index, mark)
+    if number >= end {
+      mark = (number - page.first_building) / buildings_per_bookmark
+      page.read_from(mark, file, edit text)
+      (at, next) = (0, page.first_building + mark * buildings_per_bookmark)
+      end = min(next + buildings_per_bookmark, page.first_building + page.size)
     }
 
-    skipped = (number - page.first_building) % buildings_per_bookmark
-    building = map_file.building_after(text, skipped) else fail file.changed()
-    if building.at != at { fail file.changed() }
-    building
+    building = map_file.building_after(text, edit at, number - next) else fail file.changed()
+    if building.at != site { fail file.changed() }
+    next = number + 1
+    take building.name
   })
+}
+
+// Reads the lines from one bookmark up to the next.
+fn Page.read_from(self, mark: Size, file: Source, edit text: List<u8>) {
+  end = if mark + 1 < @bookmarks.size { Int(@bookmarks[mark + 1]) } else { @length }
+  text.truncate(end - @bookmarks[mark])
+  text.grow_to(end - @bookmarks[mark], 0)
+  file.read(@part.extent.start + @bookmarks[mark], edit text)
 }
 
 // Returns the first name that two buildings have in these parts of the files, given each part's
 // fingerprints.
 pub fn repeated_name(files: [Source], parts: [Part], prints: [Fingerprints]) -> Text? {
+  // Trying twice as many suspects in each round keeps false alarms from causing many readings.
+  var suspects = Set<Fingerprint>(), enough = 1
   for last, repeats in fingerprints.repeats(prints) {
-    if repeats.is_empty() { continue }
-    suspects = Set.of(repeats)
+    suspects.extend(repeats)
+    if suspects.size < enough and last < parts.size - 1 { continue }
+    enough = 2 * suspects.size
     var seen = Set<Text>()
     for index, part in parts[..last + 1] {
       if not prints[index].has_any(suspects) { continue }
@@ -62,6 +59,8 @@ pub fn repeated_name(files: [Source], parts: [Part], prints: [Fingerprints]) -> 
         seen.add(name)
       }
     }
+
+    suspects = Set()
   }
 
   none

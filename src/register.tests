@@ -15,8 +15,9 @@ fn street(length: Size) -> Text {
 
 test "finds every building again, among other lines" {
   map = District.read([Source.of(street(70).into_bytes())], each(20, 700, 9000))
-  found = map.names.look_up(List.filled_by(70, i => (i, point(i, 7))))
-  expect found == List.filled_by(70, i => Building { name: "house-{i}", at: point(i, 7) })
+  step = each(1, 3, 17)
+  wanted = List.filled_by(70, i => i).filter(i => i % step == 0)
+  expect map.names.look_up(wanted.map(i => (i, point(i, 7)))) == wanted.map(i => "house-{i}")
 }
 
 test "a fingerprint that comes twice isn't enough to refuse a name" {
@@ -30,7 +31,7 @@ test "a file that has changed since it was read gives no wrong name" {
   comment = "#".repeat(300_000)
   io.save("map", "building a 1,1\n{comment}")
   map = District.read([Source.open("map")])
-  expect map.names.look_up([(0, point(1, 1))])[0].name == "a"
+  expect map.names.look_up([(0, point(1, 1))]) == ["a"]
   io.open_to_write("map").write_at(0, each("building b 2,2", "building b 2;2", "#"))
   expect map.names.look_up([(0, point(1, 1))]) fails io.Error { reason: :changed, .. }
 }

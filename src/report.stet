@@ -1,13 +1,14 @@
 // Runs the checks on a district, and words what they find.
+import cores
 import parallel
 import ./atlas { Atlas }
 import ./boundaries { Pair }
-import ./district { Area, Building, District }
+import ./district { Area, District }
 import ./tally { Miscount }
 import ./tangles { Tangle }
 import ./transfers { Transfer }
 
-const lines_per_job = 1024
+const lines_per_job = 512
 
 // A line for each finding, which starts with its kind, and then a summary.
 pub type Report { pub readonly text: Text = "", pub readonly problems: Int = 0 }
@@ -18,7 +19,6 @@ pub fn Report.new(map: District, settings: Settings) -> Report {
   areas = map.areas[..]
   index = Atlas(areas)
   total = tally.count(areas, index, map.buildings)
-  miscounted = map.names.look_up(total.miscounts.map(miscount => (miscount.building, miscount.at)))
   outlines =
     boundaries.check(areas, index, transfers.needs_neighbors(total.workloads, settings.limit))
   (overloads, mistakes) = take parallel.both_complete(
@@ -32,12 +32,12 @@ pub fn Report.new(map: District, settings: Settings) -> Report {
       var section = Report {}
       section.list_tangles(areas, outlines.tangles)
       section.list_overlaps(areas, outlines.pairs)
-      section.list_miscounts(areas, total.miscounts, miscounted)
       section
     },
   )
 
   var report = mistakes
+  report.list_miscounts(map, total.miscounts)
   report.append(overloads)
   if settings.lists_workloads { report.list_workloads(areas, total.workloads) }
   report.sum_up(areas.size, map.names.size, total.miscounts.size)
@@ -81,17 +81,19 @@ fn Report.list_overlaps(edit self, areas: [Area], pairs: [Pair]) {
   }
 }
 
-fn Report.list_miscounts(edit self, areas: [Area], miscounts: [Miscount], miscounted: [Building]) {
-  sections = parallel.filled_by(miscounts.size.ceil_div(lines_per_job), job => {
-    var section = Report {}
-    for index, miscount in miscounts.chunk_up_to(job, lines_per_job) {
-      section.add_miscount(areas, miscount, miscounted[job * lines_per_job + index].name)
-    }
-
-    section
-  })
-
-  for section in sections { @append(section) }
+fn Report.list_miscounts(edit self, map: District, miscounts: [Miscount]) {
+  self = cores.fold(
+    miscounts.chunks(lines_per_job).list(),
+    :in_order,
+    replace(edit self, Report {}),
+    job => {
+      var section = Report {}
+      names = map.names.look_up(job.map(miscount => (miscount.building, miscount.at)))
+      for index, miscount in job { section.add_miscount(map.areas, miscount, names[index]) }
+      section
+    },
+    (edit so_far, take section) => so_far.append(section),
+  )
 }
 
 fn Report.add_miscount(edit self, areas: [Area], miscount: Miscount, name: Str) {
