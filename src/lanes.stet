@@ -117,6 +117,10 @@ pub inline fn EdgeBlock.without_length(self) -> u16 {
 }
 
 pub inline fn EdgeBlock.equal_to(self, edge: Edge) -> u16 {
+  claim every lane in 0..width {
+    has_bit(result, lane) == (has_bit(@filled, lane) and @edge(lane) == edge)
+  }
+
   @filled & bitmask_x16(lane => {
     (@from_x[lane] == edge.from.x)
       & (@from_y[lane] == edge.from.y)
@@ -127,7 +131,7 @@ pub inline fn EdgeBlock.equal_to(self, edge: Edge) -> u16 {
 
 // A box against the boxes of edges.
 pub inline fn EdgeBlock.near(self, box: Bounds) -> u16 {
-  tested claim every lane in 0..width {
+  claim every lane in 0..width {
     has_bit(result, lane) == (has_bit(@filled, lane) and @edge(lane).bounds().meets(box))
   }
 
@@ -200,6 +204,14 @@ pub type LineBlock {
 }
 
 pub inline fn EdgeBlock.lines(self) -> LineBlock {
+  claim result.filled == @filled and result.from_y == @from_y and result.to_y == @to_y
+  claim every lane in 0..width {
+    result.run[lane] == @to_x[lane] - @from_x[lane]
+      and result.rise[lane] == @to_y[lane] - @from_y[lane]
+      and result.offset[lane]
+        == result.run[lane] * @from_y[lane] - result.rise[lane] * @from_x[lane]
+  }
+
   var run = [i32(0); width], rise = [i32(0); width], offset = [0; width]
   for lane in 0..width {
     (run[lane], rise[lane]) = (@to_x[lane] - @from_x[lane], @to_y[lane] - @from_y[lane])
@@ -209,9 +221,24 @@ pub inline fn EdgeBlock.lines(self) -> LineBlock {
   LineBlock { from_y: @from_y, to_y: @to_y, run, rise, offset, filled: @filled }
 }
 
+spec fn LineBlock.side(self, lane: Lane16, point: Point) -> Int {
+  @run[lane] * point.y - @rise[lane] * point.x - @offset[lane]
+}
+
 // Returns the edges that are crossed on the way east from a building, and those that it's in line
 // with. The first means nothing for an edge that the building stands on.
 pub inline fn LineBlock.sight(self, point: Point) -> (u16, u16) {
+  claim every lane in 0..width {
+    has_bit(result.0, lane)
+      == (has_bit(@filled, lane)
+        and (@from_y[lane] > point.y) != (@to_y[lane] > point.y)
+        and (@side(lane, point) > 0) == (@to_y[lane] > point.y))
+  }
+
+  claim every lane in 0..width {
+    has_bit(result.1, lane) == (has_bit(@filled, lane) and @side(lane, point) == 0)
+  }
+
   var level = [0; width]
   for lane in 0..width {
     level[lane] = Int(@run[lane]) * Int(point.y) - Int(@rise[lane]) * Int(point.x)
@@ -222,6 +249,47 @@ pub inline fn LineBlock.sight(self, point: Point) -> (u16, u16) {
   left = bitmask_x16(lane => level[lane] > @offset[lane])
   in_line = bitmask_x16(lane => level[lane] == @offset[lane])
   (@filled & (starts_north ^ ends_north) & (left ^ starts_north), @filled & in_line)
+}
+
+pub proof fn lines_agree_with_edges(edges: EdgeBlock, building: Point, lane: Lane16) {
+  claim has_bit(edges.lines().sight(building).1, lane)
+    == (has_bit(edges.filled, lane) and edges.edge(lane).side(building) == 0)
+  claim if not edges.edge(lane).has(building) {
+    has_bit(edges.lines().sight(building).0, lane)
+      == (has_bit(edges.filled, lane) and edges.edge(lane).is_east_of(building))
+  }
+}
+
+// Sixteen buildings. These kernels combine the signs of differences, which is quicker than
+// combining comparisons.
+pub type PointBlock { x: Row, y: Row }
+
+pub inline fn PointBlock.load(xs: [Coordinate], ys: [Coordinate], start: Size) -> PointBlock {
+  PointBlock { x: row_at(xs, start), y: row_at(ys, start) }
+}
+
+// Buildings against a box.
+pub inline fn PointBlock.within(self, box: Bounds) -> u16 {
+  claim every lane in 0..width {
+    has_bit(result, lane) == box.meets(Point { x: @x[lane], y: @y[lane] }.bounds())
+  }
+
+  bitmask_x16(lane => {
+    across = (@x[lane] - box.west) | (box.east - @x[lane])
+    (across | (@y[lane] - box.south) | (box.north - @y[lane])) >= 0
+  })
+}
+
+// The buildings that are west of a line, and from which a ray passes between a chord's ends.
+pub inline fn PointBlock.passing(self, chord: Edge, line: Coordinate) -> u16 {
+  claim every lane in 0..width {
+    has_bit(result, lane)
+      == (@x[lane] < line and (chord.from.y > @y[lane]) != (chord.to.y > @y[lane]))
+  }
+
+  bitmask_x16(
+    lane => ((@x[lane] - line) & ((@y[lane] - chord.from.y) ^ (@y[lane] - chord.to.y))) < 0
+  )
 }
 
 // Removes a mask's lowest bit, and returns its lane.

@@ -110,3 +110,11 @@ test "a reader that goes away, as head does, ends the check with 141" with scena
     expect process.wait_for_exit(1m) == 141
   })
 }
+
+test "more files than are kept open" with scenarios {
+  with_tool(() => {
+    write_file("empty", "")
+    expect run_command("check {"empty ".repeat(max_open_files)}areas")
+      == printed(0, "summary: 2 areas, 0 of 0 buildings counted once, 0 problems")
+  })
+}

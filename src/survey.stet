@@ -3,9 +3,9 @@
 // A building is inside if a ray that runs east from it crosses an odd number of edges. If it's west
 // of a block's box, the ray crosses an odd number of that block's edges just when it passes between
 // the block's two ends. So only the buildings inside the box are tested against the edges.
-import masks { bitmask_x16, clear_first_set_bit, first_set_bit }
+import masks { clear_first_set_bit, first_set_bit }
 import ./geometry { Bounds, Point, max_coordinate }
-import ./lanes { row_at, width }
+import ./lanes { PointBlock, width }
 import ./outline { Outline, Place }
 import ./strips { Strip, span }
 
@@ -44,22 +44,9 @@ pub simd fn locate_all(shape: Outline, strip: Strip, edit spans: List<Span>) {
       (xs, ys) = (strip.xs[found.start..][..span], strip.ys[found.start..][..span])
       var crossed: u64 = 0, in_box: u64 = 0
       for first in 0..span by width {
-        (row_xs, row_ys) = (row_at(xs, first), row_at(ys, first))
-        crossed |= u64(
-          bitmask_x16(
-            k => ((row_xs[k] - box.west) & ((row_ys[k] - chord.from.y) ^ (row_ys[k] - chord.to.y)))
-              < 0
-          )
-        ) << first
-        in_box |= u64(
-          bitmask_x16(
-            k => ((row_xs[k] - box.west)
-                | (box.east - row_xs[k])
-                | (row_ys[k] - box.south)
-                | (box.north - row_ys[k]))
-              >= 0
-          )
-        ) << first
+        row = PointBlock.load(xs, ys, first)
+        crossed |= u64(row.passing(chord, box.west)) << first
+        in_box |= u64(row.within(box)) << first
       }
 
       while in_box != 0 {

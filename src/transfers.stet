@@ -16,7 +16,7 @@ spec fn share_an_edge(pairs: [Pair], a: Int, b: Int) -> Bool {
 // Picks the areas whose neighbors have to be found. Every transfer has an end over the limit and an
 // end under it, so the rarer kind is enough.
 pub fn needs_neighbors(workloads: [Size], limit: Size) -> List<Bool> {
-  tested claim every giver in 0..workloads.size {
+  claim every giver in 0..workloads.size {
     every taker in 0..workloads.size {
       if workloads[giver] > limit > workloads[taker] { result[giver] or result[taker] }
     }

@@ -24,3 +24,19 @@ BEGIN {
 }' > river.txt
 "$PROGRAM" check river.txt --limit 20000 > report.txt
 echo "summary: 10001 areas, 20000 of 20000 buildings counted once, 0 problems" | diff - report.txt
+
+# A faulty map has the same findings however its lines are ordered, spaced, ended and delivered.
+findings() { "$PROGRAM" check "$@" --workloads | sort; }
+"$PROGRAM" sample --areas 8000 --mistakes 20 > faulty.txt
+findings faulty.txt > expected.txt
+grep -q '^never claimed' expected.txt
+grep '^area' faulty.txt > areas.txt
+grep '^building' faulty.txt | awk '{ print rand() "\t" $0 }' | sort | cut -f 2 > buildings.txt
+findings areas.txt buildings.txt | diff - expected.txt
+findings - areas.txt < buildings.txt | diff - expected.txt
+tr ' ' '\t' < faulty.txt | findings - | diff - expected.txt
+awk '{ print $0 "\r" }' faulty.txt | findings - | diff - expected.txt
+
+# A name that comes again, many pages later.
+echo "building EA0001-1 0,0" >> faulty.txt
+"$PROGRAM" check faulty.txt 2>&1 | grep -qx "counted: two buildings are named EA0001-1"
