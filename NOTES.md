@@ -35,3 +35,5 @@
 - A corner that's repeated straight away, or a last corner that repeats the first, counts once.
 - Two areas can't have one name, and nor can two buildings. Two buildings may stand on one point.
 - The first bad line stops the check, with its file and line number, and no report is printed.
+- Parts of a map file are read more than once. If it has got shorter by then, or a building that's to
+  be listed is no longer on its line, the check stops with no report. Other changes aren't noticed.

@@ -44,24 +44,40 @@ aren't compared with other areas.
 
 ## How it works
 
-Boxes and edges are packed 16 to a block, and the kernels in src/lanes.stet test one box, edge or
-building against a whole block with SIMD instructions. Trees of those blocks skip what's far away.
-The geometry is all in integers, so nothing is rounded. src/relation.stet tells a shared border
-from an overlap.
+The kernels in src/lanes.stet test 16 boxes, edges or buildings at once with SIMD instructions. The
+geometry is all in integers, so nothing is rounded.
 
-These times include reading the file, on four cores with AVX-512:
+- Files are read on every core, and their numbers 16 at a time (src/scanner.stet). A building's name
+  isn't kept: five bytes of a hash find those that might be repeated, and the names that the report
+  needs are read again. So leave the files alone during a check. A pipe is held in memory.
+- Buildings are sorted into strips (src/strips.stet), so their order in the file hardly matters.
+  Each outline then takes its part of a strip, 64 buildings at a time (src/survey.stet).
+- Most areas are cleared of overlapping by matching their edges with their neighbors'
+  (src/seams.stet). For the rest, src/relation.stet tells a shared border from an overlap.
+
+These times include reading the files, on four cores with AVX-512:
 
 | Sample | Areas | Buildings | Time | Memory |
 |-|-:|-:|-:|-:|
-| A district | 1,000 | 100,000 | 0.02 s | |
-| A region | 100,000 | 10 million | 2 s, or 4 s with its lines shuffled | 1 GB |
-| A country | 700,000 | 71 million | 15 s | 7 GB |
+| A district | 1,000 | 100,000 | 0.01 s | 7 MB |
+| A region | 100,000 | 10 million | 0.22 s, shuffled or not | 230 MB |
+| Several states, with winding borders | 200,000 | 24 million | 0.6 s, shuffled or not | 620 MB |
+| A country | 700,000 | 71 million | 1.5 s | 1.5 GB |
+
+Buildings with tabs, extra spaces or names that aren't ASCII take about twice as long. The states
+come from bench/load.stet, and the others from `sample`:
+
+    stet build bench/load.stet -o tmp/load
+    for map in areas buildings shuffled; do tmp/load $map > tmp/$map.txt; done
+    time tmp/counted check tmp/areas.txt tmp/shuffled.txt > tmp/report.txt
 
 ## What's proved, and what's tested
 
 Proved:
 - Working out which side of an edge a point is on is exact, and never overflows.
-- Each SIMD kernel gives, in every filled lane, the answer of the same test on a single box or edge.
+- The SIMD kernels that test one box, edge or building against 16 others give, in every filled lane,
+  the answer of the same test on a single one. Filling the lanes is only tested, and so is the
+  vector code that measures an outline, clears it of tangles and follows a shared border.
 - Two edges that have a grid point in common are said to meet, and they aren't said to cross if an
   end of one lies on the other.
 - An edge gives a building the same answers whichever way it's drawn.
@@ -69,7 +85,8 @@ Proved:
   claimant. So is each that was found to have it inside, and no other. Finding those areas, and
   adding up the counts, is only tested.
 - A transfer goes only from an area over the limit to one under it, and only between two that were
-  found to share an edge. Finding the shared edges is only tested.
+  found to share an edge. Of any area over the limit and any under it, at least one is picked to
+  have its neighbors found. Finding the shared edges is only tested.
 
 Checked on every run: the transfers together take no area over the limit.
 
@@ -79,4 +96,5 @@ Only tested:
   (test/plain_check.py).
 - Areas that merely share a border or a corner are never called overlapping.
 - The transfers move as many extra buildings as any plan of direct transfers could.
-- Reading files, making samples and wording the report.
+- The vector reader accepts and refuses just what the plain one does.
+- Reading files, finding repeated names, making samples and wording the report.

@@ -8,7 +8,7 @@ import cpu/simd
 import ./district { Area, Building }
 import ./fingerprints { Fingerprint }
 import ./geometry { Coordinate, Point }
-import ./lanes { row_at, width }
+import ./lanes { width }
 import ./outline { Outline }
 import ./scanner { Positions, eight_before, every_nth, four_from, read_column }
 

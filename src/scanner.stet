@@ -1,6 +1,9 @@
 // Reads the coordinates in a map file with vector instructions. It first finds the breaks, which
 // are the bytes that can't be inside a number or an ASCII name, and then converts 16 numbers at
 // once.
+//
+// A row can run on past the words that are wanted. Those lanes hold anything, so sums in rows wrap,
+// and a mask says which lanes to keep.
 import masks { bitmask_x16, bitmask_x64, clear_first_set_bit, first_set_bit }
 import cpu/simd
 import cpu/simd512

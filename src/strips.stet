@@ -15,7 +15,7 @@ pub const span = 64
 const samples_per_column = 4
 const buildings_per_column = 12
 
-// With a hundred buildings to an area, this makes a strip about as high as an area is.
+// With a hundred buildings to an area, this makes a strip a little less high than an area.
 pub fn best_count(buildings: Size) -> PartCount { (buildings / 64).isqrt().clamp(1, max_parts) }
 
 // Some buildings in order of strip. Each has the number that it had before they were sorted.
