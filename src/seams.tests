@@ -1,7 +1,7 @@
 import random { Rng }
 import ./boundaries { Pair }
 import ./relation { relate }
-import ./shapes { joined, point }
+import ./shapes { drawn, joined, point }
 
 // A rectangle with a corner at every grid point on its outline, so that its edges are easily sewn.
 fn plot(edit rng: Rng, west: Int, south: Int, across: Int, up: Int) -> Area {
@@ -71,4 +71,55 @@ test "the shortcuts list the pairs that comparing every two areas would" (seed: 
   }
 
   expect boundaries.check(areas, Atlas(areas), wanted).pairs == pairs
+}
+
+// A square with a corner every 10.
+fn square(west: Int, south: Int) -> Area {
+  steps = [(0, 0), (10, 0), (20, 0), (20, 10), (20, 20), (10, 20), (0, 20), (0, 10)]
+  Area { name: "area", outline: joined(steps.map(((x, y)) => point(west + x, south + y))) }
+}
+
+fn overlaps_in(areas: [Area]) -> List<(Int, Int)> {
+  pairs = boundaries.check(areas, Atlas(areas), areas.map(_ => false)).pairs
+  pairs.map(pair => (Int(pair.first), Int(pair.second)))
+}
+
+test "a tangled outline can't sew in an area that's nested" {
+  var areas = List.filled_by(25, i => square(i % 5 * 20, i / 5 * 20))
+  areas.push(Area { name: "B", outline: drawn("48,48 52,48 48,52") })
+  areas.push(Area { name: "T", outline: drawn("48,48 48,52 52,48 48,48 44,46 46,44") })
+  expect overlaps_in(areas) == [(12, 25)]
+}
+
+test "an area with too many others near it is compared with them all" {
+  var areas = List.filled_by(144, i => square(i % 12 * 20, i / 12 * 20))
+  areas.push(Area { name: "area", outline: drawn("20,20 220,20 220,220 20,220") })
+  covered = List.filled_by(144, i => i).filter(i => 1 <= i % 12 <= 10 and 1 <= i / 12 <= 10)
+  expect overlaps_in(areas) == covered.map(area => (area, 144))
+}
+
+// These plots' outlines take six blocks, so that a block can be near one neighbor and no other.
+const side = 24
+
+// Pushes a corner of the middle plot one step out, and returns the neighbor that it enters.
+fn slip(edit corners: List<Point>, index: Size) -> Int {
+  (at, low, high) = (corners[index], 2 * side, 3 * side)
+  (east, north) = (Int(at.x == high) - Int(at.x == low), Int(at.y == high) - Int(at.y == low))
+  corners[index] = point(at.x + east, at.y + north)
+  12 + east + 5 * north
+}
+
+test "two slipped corners are both found, whichever blocks of the outline they're in" {
+  var rng = random.new(1)
+  var areas = List.filled_by(25, i => plot(edit rng, i % 5 * side, i / 5 * side, side, side))
+  var corners = areas[12].outline.corners()
+
+  // The slips are at odd places from here, so each is in the middle of a side.
+  corners.rotate_left(corners.find(point(2 * side, 2 * side)) else panic("it has that corner"))
+  first = each(0..5)
+  second = each(first + 1..6)
+  entered = Set.of([slip(edit corners, first * width + 9), slip(edit corners, second * width + 9)])
+  areas[12].outline = joined(corners)
+  expect overlaps_in(areas)
+    == entered.keys().sorted().map(other => (min(other, 12), max(other, 12)))
 }
