@@ -1,4 +1,5 @@
 // Points, boxes and edges on a whole-number grid. Nothing here rounds.
+part proofs/geometry
 
 pub const max_coordinate = 1_000_000_000
 
@@ -23,7 +24,17 @@ pub Edge is Shown {
 
 pub inline fn Point.bounds(self) -> Bounds { Bounds { west: @x, south: @y, east: @x, north: @y } }
 
+pub spec fn Bounds.holds(self, point: Point) -> Bool {
+  @west <= point.x <= @east and @south <= point.y <= @north
+}
+
+pub spec fn Bounds.surrounds(self, other: Bounds) -> Bool {
+  @west <= other.west and other.east <= @east and @south <= other.south and other.north <= @north
+}
+
 pub fn Bounds.union(self, other: Bounds) -> Bounds {
+  claim result.surrounds(self) and result.surrounds(other)
+
   Bounds {
     west: min(@west, other.west),
     south: min(@south, other.south),
@@ -32,7 +43,11 @@ pub fn Bounds.union(self, other: Bounds) -> Bounds {
   }
 }
 
-pub fn Bounds.contains(self, other: Bounds) -> Bool { @union(other) == self }
+pub fn Bounds.contains(self, other: Bounds) -> Bool {
+  claim result == @surrounds(other)
+
+  @union(other) == self
+}
 
 // The inline tests run in vector lanes too, so they use `&` and `|`, which don't branch.
 pub inline fn Bounds.meets(self, other: Bounds) -> Bool {
@@ -93,31 +108,4 @@ pub inline fn Edge.is_east_of(self, point: Point) -> Bool {
   side = @side(point)
   (starts_north, ends_north) = (@from.y > point.y, @to.y > point.y)
   (starts_north != ends_north) & (side != 0) & ((side > 0) == ends_north)
-}
-
-// Two areas may draw the edge that they share in opposite directions, and still agree about it.
-pub proof fn direction_is_ignored(a: Point, b: Point, building: Point) {
-  claim Edge { from: a, to: b }.has(building) == Edge { from: b, to: a }.has(building)
-  claim Edge { from: a, to: b }.is_east_of(building) == Edge { from: b, to: a }.is_east_of(building)
-}
-
-// The search for edges that meet can't pass over a corner or a border that two outlines share.
-pub proof fn edges_with_a_common_point_meet(a: Edge, b: Edge, point: Point) {
-  require a.has(point) and b.has(point)
-
-  claim a.meets(b)
-
-  reaches_the_line(a, b, point)
-  reaches_the_line(b, a, point)  // The same argument, with the edges swapped.
-}
-
-proof fn reaches_the_line(line: Edge, edge: Edge, point: Point) {
-  require line.side(point) == 0 and edge.has(point)
-
-  claim not line.passes_by(edge)
-
-  // The point is a weighted mean of the edge's ends, so its side, 0, is the same mean of theirs.
-  (start, end) = (line.side(edge.from), line.side(edge.to))
-  prove (edge.to.x - point.x) * start + (point.x - edge.from.x) * end == 0
-  prove (edge.to.y - point.y) * start + (point.y - edge.from.y) * end == 0
 }
