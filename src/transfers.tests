@@ -28,10 +28,14 @@ test "an area makes way for one that has no other neighbor" {
   expect suggest([14, 14, 5, 7], pairs, 10) == [sends(0, 2, 1), sends(0, 3, 3), sends(1, 2, 4)]
 }
 
-test "the last check refuses transfers that go too far together" {
-  expect stops_at_limit([14, 14, 5], [sends(0, 2, 3), sends(1, 2, 2)], 10)
-  expect not stops_at_limit([14, 14, 5], [sends(0, 2, 3), sends(1, 2, 3)], 10)
-  expect not stops_at_limit([14, 5, 5], [sends(0, 1, 3), sends(0, 2, 2)], 10)
+test "two areas that share one neighbor don't overfill it together" {
+  expect suggest([14, 14, 5], [neighbors(0, 2), neighbors(1, 2)], 10)
+    == [sends(0, 2, 4), sends(1, 2, 1)]
+}
+
+test "neighbors are found for the rarer kind of area" {
+  expect needs_neighbors([11, 10, 9, 9], 10) == [true, false, false, false]
+  expect needs_neighbors([11, 11, 11, 10, 9], 10) == [false, false, false, false, true]
 }
 
 // By Hall's theorem, what has to stay is the most by which any group of overloaded areas outgrows
