@@ -7,22 +7,75 @@ import ./geometry { Bounds, max_coordinate }
 const neighborhood_size = 128
 
 // The tree's box number i belongs to area number order[i].
-pub type Atlas { tree: BoxTree, order: List<Int> }
+pub type Atlas { tree: BoxTree, order: List<Size>, boxes: ProofOnly<List<Bounds>> }
+  claim @tree.boxes.size == @order.size and @boxes.size == @order.size
+  claim every position, area in @order {
+    area < @boxes.size and @tree.boxes[position] == @boxes[area]
+  }
+  claim every area in 0..@boxes.size { @order.has(area) }
+  claim is_distinct(@order)
+
+pub spec fn is_distinct(numbers: [Size]) -> Bool {
+  every later in 0..numbers.size {
+    every earlier in 0..later { numbers[earlier] != numbers[later] }
+  }
+}
+
+pub spec fn Atlas.is_of(self, areas: [Area]) -> Bool {
+  @boxes.size == areas.size
+    and every area in 0..areas.size { @boxes[area] == areas[area].outline.bounds }
+}
 
 pub fn Atlas.new(areas: [Area]) -> Atlas {
-  var stops =
-    parallel.filled_by(areas.size, area => (hilbert_distance(areas[area].outline.bounds), area))
+  claim result.is_of(areas)
+
+  var stops = parallel.filled_by(
+    areas.size,
+    area => (hilbert_distance(areas[area].outline.bounds), Size(area)),
+  )
+  spec unsorted = stops
+  prove every area in 0..areas.size { stops[area].1 == area }
   parallel.sort_by_int(edit stops, ((distance, _)) => distance)
+  prove every area in 0..areas.size { stops.has(unsorted[area]) }
+  prove every later in 0..stops.size {
+    every earlier in 0..later { stops[earlier].1 != stops[later].1 }
+  }
+
   boxes = parallel.map(stops, ((_, area)) => areas[area].outline.bounds)
-  Atlas { tree: BoxTree(boxes), order: stops.map(((_, area)) => area) }
+  Atlas {
+    tree: BoxTree(boxes),
+    order: stops.map(((_, area)) => area),
+    boxes: proof_only(areas.map(area => area.outline.bounds)),
+  }
 }
 
 // All the areas, in groups that lie close together.
-pub fn Atlas.neighborhoods(self) -> List<[Int]> { @order.chunks(neighborhood_size).list() }
+pub fn Atlas.neighborhoods(self) -> List<[Size]> {
+  claim every area in 0..@boxes.size {
+    any group in result { group.has(area) }
+  }
 
-// Visits each area whose box meets this one, in no set order. Call it from a `simd fn`.
-pub inline fn Atlas.each_near(self, box: Bounds, visit: fn(Size)) {
-  @tree.each_meeting(box, position => visit(@order[position]))
+  @order.chunks(neighborhood_size).list()
+}
+
+// Sets `near` to the areas whose boxes meet this one, in no set order. Call it from a `simd fn`.
+pub inline fn Atlas.find_near(self, box: Bounds, edit near: List<Size>) {
+  claim every area in near { area < @boxes.size and @boxes[area].meets(box) }
+  claim every area, other in @boxes {
+    if other.meets(box) { near.has(area) }
+  }
+
+  claim is_distinct(near)
+
+  @tree.find_meeting(box, edit near)
+  spec positions = near
+  for at in 0..near.size {
+    invariant near.size == positions.size and every other, position in positions {
+      near[other] == if other < at { @order[position] } else { position }
+    }
+
+    near[at] = @order[near[at]]
+  }
 }
 
 // How far the box's center is along a Hilbert curve, which visits nearby places one after another.

@@ -60,16 +60,13 @@ fn Search.asks_about(self, area: Size, other: Size) -> Bool {
 }
 
 // Relates each area to those that it asks about. If two ask about each other, the first does it.
-simd fn Search.pairs_from(self, group: [Int]) -> List<Pair> {
+simd fn Search.pairs_from(self, group: [Size]) -> List<Pair> {
   var pairs = List<Pair>(), near = List<Size>()
   for area in group {
     if @is_tangled[area] or not (@wants_neighbors[area] or @is_suspect[area]) { continue }
     shape = @areas[area].outline
-    near.clear()
-    @index.each_near(shape.bounds, other => {
-      if other != area and not @is_tangled[other] { near.push(other) }
-    })
-
+    @index.find_near(shape.bounds, edit near)
+    near.retain(other => other != area and not @is_tangled[other])
     for other in near { @areas.prefetch(other) }
     for other in near {
       if @asks_about(area, other) { @areas[other].outline.prefetch() }

@@ -2,9 +2,9 @@ import random
 import ./geometry { Edge, Point }
 
 simd fn search(tree: BoxTree, box: Bounds) -> List<Int> {
-  var found = List<Int>()
-  tree.each_meeting(box, index => found.push(index))
-  found
+  var found: List<Size> = [7]
+  tree.find_meeting(box, edit found)
+  found.map(position => Int(position))
 }
 
 fn plain_search(boxes: [Bounds], box: Bounds) -> List<Int> {

@@ -32,7 +32,15 @@ pub type BoxBlock {
   filled: u16 = 0,  // A bit for each lane that holds a box.
 }
 
-pub fn BoxBlock.new() -> BoxBlock { BoxBlock {} }
+pub spec fn BoxBlock.at(self, lane: Lane16) -> Bounds? {
+  if has_bit(@filled, lane) { @box(lane) } else { none }
+}
+
+pub fn BoxBlock.new() -> BoxBlock {
+  claim every lane in 0..width { result.at(lane) is none }
+
+  BoxBlock {}
+}
 
 // Reads `count` boxes from a table of wests, souths, easts and norths, which are `stride` apart.
 pub inline fn BoxBlock.load(
@@ -51,6 +59,10 @@ pub inline fn BoxBlock.load(
 }
 
 pub fn BoxBlock.put(edit self, lane: Lane16, box: Bounds) {
+  claim every other in 0..width {
+    @at(other) == if other == lane { box } else { (old self).at(other) }
+  }
+
   @west[lane] = box.west
   @south[lane] = box.south
   @east[lane] = box.east
@@ -65,7 +77,7 @@ inline fn BoxBlock.box(self, lane: Lane16) -> Bounds {
 // A box against boxes.
 pub inline fn BoxBlock.meeting(self, box: Bounds) -> u16 {
   claim every lane in 0..width {
-    has_bit(result, lane) == (has_bit(@filled, lane) and @box(lane).meets(box))
+    has_bit(result, lane) == (@at(lane) is some(held) and held.meets(box))
   }
 
   @filled & bitmask_x16(lane => @box(lane).meets(box))
@@ -295,6 +307,10 @@ pub inline fn PointBlock.passing(self, chord: Edge, line: Coordinate) -> u16 {
 // Removes a mask's lowest bit, and returns its lane.
 pub inline fn take_first(edit mask: u16) -> Lane16 {
   require mask != 0
+  claim has_bit(old mask, result) and every lane in 0..result { not has_bit(old mask, lane) }
+  claim every lane in 0..width {
+    has_bit(mask, lane) == (has_bit(old mask, lane) and lane > result)
+  }
 
   lane = mask.trailing_zeros()
   mask &= mask - 1

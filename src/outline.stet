@@ -159,11 +159,12 @@ pub inline fn Outline.each_block(self, box: Bounds, visit: fn(Size)) {
 }
 
 simd fn Outline.blocks_meeting(self, groups: BoxTree, box: Bounds) -> List<Size> {
-  var blocks = List<Size>()
-  groups.each_meeting(box, group => {
+  var near = List<Size>(), blocks = List<Size>()
+  groups.find_meeting(box, edit near)
+  for group in near {
     var hits = @group(group).meeting(box)
     while hits != 0 { blocks.push(group * width + take_first(edit hits)) }
-  })
+  }
 
   blocks
 }

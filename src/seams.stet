@@ -30,21 +30,25 @@ pub fn suspects(areas: [Area], index: Atlas, is_tangled: [Bool]) -> List<Bool> {
 }
 
 // Lists the areas that these ones' outlines cast doubt on.
-simd fn suspects_from(group: [Int], areas: [Area], index: Atlas, is_tangled: [Bool]) -> List<Size> {
+simd fn suspects_from(
+  group: [Size],
+  areas: [Area],
+  index: Atlas,
+  is_tangled: [Bool],
+) -> List<Size> {
   var around = areas[group[0]].outline.bounds, local = List<Size>()
   for area in group { around = around.union(areas[area].outline.bounds) }
-  index.each_near(around, area => if not is_tangled[area] { local.push(area) })
+  index.find_near(around, edit local)
+  local.retain(area => not is_tangled[area])
   local_tree = BoxTree(local.map(area => areas[area].outline.bounds))
   for area in local.first_items(4 * group.size) { areas[area].outline.prefetch() }
 
   var found = List<Size>(), near = List<Size>()
   for area in group {
     if is_tangled[area] { continue }
-    near.clear()
-    local_tree.each_meeting(areas[area].outline.bounds, at => if local[at] != area {
-      near.push(local[at])
-    })
-
+    local_tree.find_meeting(areas[area].outline.bounds, edit near)
+    for edit other in near { other = local[other] }
+    near.retain(other => other != area)
     seam = trace_seam(areas[area].outline, areas, near)
     if not seam.has_ground_to_itself { found.push(area) }
     loose = seam.loose else continue

@@ -70,7 +70,7 @@ type StripTally { claims: List<(Size, Size)> = [], miscounts: List<Miscount> = [
 // Nearly every building is seen by just one area, and those are counted a span at a time.
 simd fn count_strip(areas: [Area], index: Atlas, strip: Strip) -> StripTally {
   var near = List<Size>()
-  index.each_near(strip.bounds, area => near.push(area))
+  index.find_near(strip.bounds, edit near)
 
   var spans = List<Span>(), ends = List<Size>()
   for position, area in near {
