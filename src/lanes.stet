@@ -8,6 +8,9 @@ pub const width = 16
 pub type Row = [Coordinate; width]
 
 pub inline fn row_at(numbers: [Coordinate], start: Int) -> Row {
+  claim 0 <= start <= numbers.size - width
+    and every lane in 0..width { result[lane] == numbers[start + lane] }
+
   window = numbers[start..start + width]
   var row: Row = [0; width]
   for lane in 0..width { row[lane] = window[lane] }
@@ -15,6 +18,9 @@ pub inline fn row_at(numbers: [Coordinate], start: Int) -> Row {
 }
 
 pub inline fn row_back_from(numbers: [Coordinate], start: Int) -> Row {
+  claim width - 1 <= start < numbers.size
+    and every lane in 0..width { result[lane] == numbers[start - lane] }
+
   forward = row_at(numbers, start + 1 - width)
   var row: Row = [0; width]
   for lane in 0..width { row[lane] = forward[width - 1 - lane] }
@@ -22,7 +28,12 @@ pub inline fn row_back_from(numbers: [Coordinate], start: Int) -> Row {
 }
 
 // A mask of that many lanes, or of them all.
-pub inline fn first_lanes(count: Size) -> u16 { u16((1 << min(count, width)) - 1) }
+pub inline fn first_lanes(count: Size) -> u16 {
+  claim every lane in 0..width { has_bit(result, lane) == (lane < count) }
+  claim result.count_ones() == min(count, width)
+
+  u16((1 << min(count, width)) - 1)
+}
 
 pub type BoxBlock {
   west: Row = [0; width],
@@ -42,6 +53,15 @@ pub fn BoxBlock.new() -> BoxBlock {
   BoxBlock {}
 }
 
+pub spec fn box_in(table: [Coordinate], at: Int, stride: Int) -> Bounds? {
+  Bounds {
+    west: try table.get(at),
+    south: try table.get(at + stride),
+    east: try table.get(at + 2 * stride),
+    north: try table.get(at + 3 * stride),
+  }
+}
+
 // Reads `count` boxes from a table of wests, souths, easts and norths, which are `stride` apart.
 pub inline fn BoxBlock.load(
   table: [Coordinate],
@@ -49,6 +69,10 @@ pub inline fn BoxBlock.load(
   stride: Size,
   count: Size,
 ) -> BoxBlock {
+  claim every lane in 0..width {
+    result.at(lane) == if lane < count { box_in(table, start + lane, stride) } else { none }
+  }
+
   BoxBlock {
     west: row_at(table, start),
     south: row_at(table, start + stride),
@@ -91,8 +115,31 @@ pub type EdgeBlock {
   filled: u16,  // A bit for each lane that holds an edge.
 }
 
+// Whether the lanes hold a list's edges from `first` on, as far as it goes.
+pub spec fn EdgeBlock.has_edges(self, edges: [Edge], first: Int) -> Bool {
+  every lane in 0..width { @at(lane) == edges.get(first + lane) }
+}
+
+pub spec fn EdgeBlock.at(self, lane: Lane16) -> Edge? {
+  if has_bit(@filled, lane) { @edge(lane) } else { none }
+}
+
+pub spec fn point_in(table: [Coordinate], x: Int, y: Int) -> Point? {
+  Point { x: try table.get(x), y: try table.get(y) }
+}
+
 // Reads a chain of `count` edges from a table that has a run of their corners' xs, and one of ys.
 pub inline fn EdgeBlock.load(table: [Coordinate], xs: Size, ys: Size, count: Size) -> EdgeBlock {
+  claim every lane in 0..width {
+    if result.at(lane) is some(edge) {
+      lane < count
+        and edge.from == point_in(table, xs + lane, ys + lane)
+        and edge.to == point_in(table, xs + lane + 1, ys + lane + 1)
+    } else {
+      lane >= count
+    }
+  }
+
   EdgeBlock {
     from_x: row_at(table, xs),
     from_y: row_at(table, ys),
@@ -109,13 +156,31 @@ inline fn EdgeBlock.edge(self, lane: Lane16) -> Edge {
   }
 }
 
-pub inline fn EdgeBlock.emptied(self) -> EdgeBlock { EdgeBlock { ..self, filled: 0 } }
+pub inline fn EdgeBlock.emptied(self) -> EdgeBlock {
+  claim every lane in 0..width { result.at(lane) is none }
+
+  EdgeBlock { ..self, filled: 0 }
+}
 
 // The box around a chain of at least one edge.
 pub inline fn EdgeBlock.bounds(self) -> Bounds {
+  proved require every lane in 1..width {
+    if @at(lane) is some(edge) { @at(lane - 1) is some(before) and before.to == edge.from }
+  }
+
+  claim every lane in 0..width {
+    if @at(lane) is some(edge) { result.surrounds(edge.bounds()) }
+  }
+
+  prove every lane in 0..width { has_bit(@filled, lane) == (lane < @filled.count_ones()) }
   (start_x, start_y, count) = (@from_x[0], @from_y[0], i32(@filled.count_ones()))
   var west = start_x, south = start_y, east = start_x, north = start_y
   for lane in 0..width {
+    invariant west <= start_x <= east and south <= start_y <= north
+    invariant every done in 0..min(lane, count) {
+      west <= @to_x[done] <= east and south <= @to_y[done] <= north
+    }
+
     x = if i32(lane) < count { @to_x[lane] } else { start_x }
     y = if i32(lane) < count { @to_y[lane] } else { start_y }
     (west, south, east, north) = (min(west, x), min(south, y), max(east, x), max(north, y))
@@ -125,12 +190,16 @@ pub inline fn EdgeBlock.bounds(self) -> Bounds {
 }
 
 pub inline fn EdgeBlock.without_length(self) -> u16 {
+  claim every lane in 0..width {
+    has_bit(result, lane) == (@at(lane) is some(held) and held.from == held.to)
+  }
+
   @filled & bitmask_x16(lane => (@from_x[lane] == @to_x[lane]) & (@from_y[lane] == @to_y[lane]))
 }
 
 pub inline fn EdgeBlock.equal_to(self, edge: Edge) -> u16 {
   claim every lane in 0..width {
-    has_bit(result, lane) == (has_bit(@filled, lane) and @edge(lane) == edge)
+    has_bit(result, lane) == (@at(lane) is some(held) and held == edge)
   }
 
   @filled & bitmask_x16(lane => {
@@ -144,7 +213,7 @@ pub inline fn EdgeBlock.equal_to(self, edge: Edge) -> u16 {
 // A box against the boxes of edges.
 pub inline fn EdgeBlock.near(self, box: Bounds) -> u16 {
   claim every lane in 0..width {
-    has_bit(result, lane) == (has_bit(@filled, lane) and @edge(lane).bounds().meets(box))
+    has_bit(result, lane) == (@at(lane) is some(held) and held.bounds().meets(box))
   }
 
   @filled & bitmask_x16(lane => @edge(lane).bounds().meets(box))
@@ -153,35 +222,114 @@ pub inline fn EdgeBlock.near(self, box: Bounds) -> u16 {
 // Boxes against boxes, along a chain that goes on in the next block. Finds each edge whose box
 // meets that of an edge from 2 to 16 places after it.
 pub inline fn EdgeBlock.curling(self, next: EdgeBlock) -> u16 {
+  claim every lane in 0..width {
+    every ahead in 2..=width {
+      if @at(lane) is some(edge)
+          and @then(next, lane + ahead) is some(other)
+          and edge.bounds().meets(other.bounds()) {
+        has_bit(result, lane)
+      }
+    }
+  }
+
   var west: [Coordinate; 2 * width] = [0; 2 * width]
   var south = copy west, east = copy west, north = copy west
   for lane in 0..width {
+    invariant every done in 0..lane {
+      box_of(west, south, east, north, done) == @edge(done).bounds()
+    }
+
     box = @edge(lane).bounds()
     (west[lane], south[lane], east[lane], north[lane]) = (box.west, box.south, box.east, box.north)
   }
 
   for lane in 0..width {
+    invariant every done in 0..width {
+      box_of(west, south, east, north, done) == @edge(done).bounds()
+    }
+
+    invariant every done in width..width + lane {
+      box_of(west, south, east, north, done) == next.edge(done - width).bounds()
+    }
+
     (box, at) = (next.edge(lane).bounds(), width + lane)
     (west[at], south[at], east[at], north[at]) = (box.west, box.south, box.east, box.north)
   }
 
   filled = u32(@filled) | (u32(next.filled) << width)
+  prove every at in 0..2 * width {
+    if @then(next, at) is some(edge) {
+      has_bit(filled, at) and box_of(west, south, east, north, at) == edge.bounds()
+    }
+  }
+
   var found: u16 = 0
-  for ahead in 2..=width {
-    found |= u16.wrap(filled >> ahead) & ~bitmask_x16(lane => {
+  for ahead in 2..width + 1 {
+    invariant every lane in 0..width {
+      every done in 2..ahead {
+        if has_bit(filled, lane + done)
+            and box_of(west, south, east, north, lane)
+              .meets(box_of(west, south, east, north, lane + done)) {
+          has_bit(found, lane)
+        }
+      }
+    }
+
+    apart = bitmask_x16(lane => {
       other = lane + ahead
-      across = (east[lane] - west[other]) | (east[other] - west[lane])
-      (across | (north[lane] - south[other]) | (north[other] - south[lane])) < 0
+      is_any_negative(
+        east[lane] - west[other],
+        east[other] - west[lane],
+        north[lane] - south[other],
+        north[other] - south[lane],
+      )
     })
+
+    spec before = found
+    found |= u16.wrap(filled >> ahead) & ~apart
+    prove every lane in 0..width {
+      has_bit(found, lane)
+        == (has_bit(before, lane) or (has_bit(filled, lane + ahead) and not has_bit(apart, lane)))
+    }
   }
 
   found
 }
 
+// The edge in a lane, counting on into the next block.
+pub spec fn EdgeBlock.then(self, next: EdgeBlock, lane: Int) -> Edge? {
+  if 0 <= lane < width {
+    @at(lane)
+  } else if width <= lane < 2 * width {
+    next.at(lane - width)
+  } else {
+    none
+  }
+}
+
+spec fn box_of(
+  west: [Coordinate],
+  south: [Coordinate],
+  east: [Coordinate],
+  north: [Coordinate],
+  at: Int,
+) -> Bounds {
+  require 0 <= at < min(min(west.size, south.size), min(east.size, north.size))
+
+  Bounds { west: west[at], south: south[at], east: east[at], north: north[at] }
+}
+
+// Combining signs is quicker than combining comparisons.
+inline fn is_any_negative(a: i32, b: i32, c: i32, d: i32) -> Bool {
+  claim result == (a < 0 or b < 0 or c < 0 or d < 0)
+
+  (a | b | c | d) < 0
+}
+
 // An edge against edges.
 pub inline fn EdgeBlock.meeting(self, edge: Edge) -> u16 {
   claim every lane in 0..width {
-    has_bit(result, lane) == (has_bit(@filled, lane) and @edge(lane).meets(edge))
+    has_bit(result, lane) == (@at(lane) is some(held) and held.meets(edge))
   }
 
   @filled & bitmask_x16(lane => @edge(lane).meets(edge))
@@ -190,7 +338,7 @@ pub inline fn EdgeBlock.meeting(self, edge: Edge) -> u16 {
 // A building against edges: those that it stands on.
 pub inline fn EdgeBlock.having(self, point: Point) -> u16 {
   claim every lane in 0..width {
-    has_bit(result, lane) == (has_bit(@filled, lane) and @edge(lane).has(point))
+    has_bit(result, lane) == (@at(lane) is some(held) and held.has(point))
   }
 
   @filled & bitmask_x16(lane => @edge(lane).has(point))
@@ -199,7 +347,7 @@ pub inline fn EdgeBlock.having(self, point: Point) -> u16 {
 // A building against edges: those that are crossed on the way east from it.
 pub inline fn EdgeBlock.east_of(self, point: Point) -> u16 {
   claim every lane in 0..width {
-    has_bit(result, lane) == (has_bit(@filled, lane) and @edge(lane).is_east_of(point))
+    has_bit(result, lane) == (@at(lane) is some(held) and held.is_east_of(point))
   }
 
   @filled & bitmask_x16(lane => @edge(lane).is_east_of(point))

@@ -52,16 +52,16 @@ fn Route.is_settled(self) -> Bool { @goes_outside and @entry is not none }
 
 simd fn follow(path: Outline, area: Outline) -> Route {
   var route = Route {}, next = 0
-  path.each_block(area.bounds, block => {
-    if (block + 1) * width <= next or route.is_settled() { return }
+  for block in path.blocks_meeting(area.bounds) {
+    if (block + 1) * width <= next or route.is_settled() { continue }
     edges = path.block(block)
     var near: u16 = 0
-    area.each_block(path.box(block), other => { near |= edges.near(area.box(other)) })
+    for other in area.blocks_meeting(path.box(block)) { near |= edges.near(area.box(other)) }
     while near != 0 {
       index = block * width + take_first(edit near)
       if index >= next { next = route.note_edge(path, index, area) }
     }
-  })
+  }
 
   // If the outlines never meet, any corner stands for the whole path.
   if route == Route {} { route.note(path.edge(0), area.locate(path.corner(0))) }
@@ -73,12 +73,16 @@ simd fn follow(path: Outline, area: Outline) -> Route {
 simd fn Route.note_edge(edit self, path: Outline, index: Size, area: Outline) -> Size {
   edge = path.edge(index)
   var run = 1
-  area.each_meeting(edge, met => {
-    @note_meeting(edge, area, met)
-    wall = area.edge(met)
-    if wall == edge { run = path.run_along(index, area, met) }
-    if wall == edge.reversed() { run = path.run_against(index, area, met) }
-  })
+  for block in area.blocks_meeting(edge.bounds()) {
+    var hits = area.edges_meeting(block, edge)
+    while hits != 0 {
+      met = block * width + take_first(edit hits)
+      @note_meeting(edge, area, met)
+      wall = area.edge(met)
+      if wall == edge { run = path.run_along(index, area, met) }
+      if wall == edge.reversed() { run = path.run_against(index, area, met) }
+    }
+  }
 
   index + run
 }

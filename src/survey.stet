@@ -37,7 +37,7 @@ pub simd fn locate_all(shape: Outline, strip: Strip, edit spans: List<Span>) {
   first_span = spans.size
   for start in first_near / 8 * 8..end by span { spans.push(Span { start }) }
   edit added = spans[first_span..]
-  shape.each_block(Bounds { ..strip.bounds, east: max_coordinate }, block => {
+  for block in shape.blocks_meeting(Bounds { ..strip.bounds, east: max_coordinate }) {
     (box, chord, edges) = (shape.box(block), shape.chord(block), shape.block(block))
     lines = edges.lines()
     for edit found in added {
@@ -60,7 +60,7 @@ pub simd fn locate_all(shape: Outline, strip: Strip, edit spans: List<Span>) {
 
       found.crossed_oddly ^= crossed
     }
-  })
+  }
 
   if edit added.last() is some(last) {
     real = if last.start < strip.size { first_slots(strip.size - last.start) } else { 0 }

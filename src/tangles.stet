@@ -13,7 +13,6 @@ pub fn first_tangle(shape: Outline) -> Tangle? {
 // Whether two edges meet though neither follows the other. Except in a triangle, that includes
 // every outline that turns straight back, since the edge before or after the fold touches it.
 simd fn has_stray_meeting(shape: Outline) -> Bool {
-  var found = false
   for block in 0..shape.block_count() {
     (first, edges) = (block * width, shape.block(block))
     next = if block + 1 < shape.block_count() { shape.block(block + 1) } else { edges.emptied() }
@@ -24,17 +23,15 @@ simd fn has_stray_meeting(shape: Outline) -> Bool {
     }
 
     // That leaves the edges that are more than 16 apart.
-    shape.each_block(shape.box(block), later => {
-      if later <= block or found { return }
+    for later in shape.blocks_meeting(shape.box(block)) {
+      if later <= block { continue }
       theirs = shape.block(later).near(shape.box(block))
       reach = (later - block - 1) * width + (theirs >> 1).bit_width()
       var ours = edges.near(shape.box(later)) & first_lanes(reach)
-      while ours != 0 and not found {
-        found = strays_into(shape, first + take_first(edit ours), later * width)
+      while ours != 0 {
+        if strays_into(shape, first + take_first(edit ours), later * width) { return true }
       }
-    })
-
-    if found { return true }
+    }
   }
 
   false
@@ -51,14 +48,16 @@ inline fn strays_into(shape: Outline, index: Size, start: Size) -> Bool {
 
 simd fn search(shape: Outline) -> Tangle? {
   for index in 0..shape.edge_count {
-    var found: Tangle? = none
-    shape.each_meeting(shape.edge(index), other => {
-      if other > index and found is none and not only_join(shape, index, other) {
-        found = Tangle { first: shape.edge(index), second: shape.edge(other) }
+    edge = shape.edge(index)
+    for block in shape.blocks_meeting(edge.bounds()) {
+      var hits = shape.edges_meeting(block, edge)
+      while hits != 0 {
+        other = block * width + take_first(edit hits)
+        if other > index and not only_join(shape, index, other) {
+          return Tangle { first: edge, second: shape.edge(other) }
+        }
       }
-    })
-
-    if found is not none { return found }
+    }
   }
 
   none
