@@ -1,5 +1,5 @@
 // An area's boundary, laid out for the vector kernels.
-part proofs/outline
+part proofs/outline, proofs/rays
 
 import masks { bitmask_x16 }
 import ./box_tree { BoxTree, is_rising }
@@ -46,14 +46,11 @@ pub spec fn is_a_loop(edges: [Edge]) -> Bool {
 
 // How many of the first so many edges are crossed on the way east from a point.
 pub spec fn crossings(edges: [Edge], point: Point, count: Int) -> Int {
-  require count <= edges.size
   claim result >= 0
 
-  if count <= 0 {
-    0
-  } else {
-    crossings(edges, point, count - 1) + Int(edges[count - 1].is_east_of(point))
-  }
+  if count <= 0 { return 0 }
+  crossings(edges, point, count - 1)
+    + Int(edges.get(count - 1) is some(edge) and edge.is_east_of(point))
 }
 
 // The plain check, which tries every edge. A point off the border is inside if a ray from it
@@ -321,8 +318,15 @@ pub type Blocks {
     block < @is_wanted.size and @is_wanted[block] and (at >= @taken) == (block >= @reached)
   }
   claim every block in @reached..@is_wanted.size {
-    if @is_wanted[block] { has_bit(@mask, block) or any other in @listed { other == block } }
+    if @is_wanted[block] {
+      has_bit(@mask, block) or any other in @listed { other == block }
+    }
   }
+
+pub spec fn Blocks.is_for(self, shape: Outline, box: Bounds) -> Bool {
+  @is_wanted.size == shape.boxes.size
+    and every block, other in shape.boxes { @is_wanted[block] == other.meets(box) }
+}
 
 pub Blocks is Iterator {
   inline fn next(edit self) -> Size? {
@@ -350,8 +354,7 @@ pub Blocks is Iterator {
 
 // The blocks whose boxes meet this one. Call it from a `simd fn`.
 pub inline fn Outline.blocks_meeting(self, box: Bounds) -> Blocks {
-  claim result.reached == 0 and result.is_wanted.size == @boxes.size
-  claim every block, other in @boxes { result.is_wanted[block] == other.meets(box) }
+  claim result.reached == 0 and result.is_for(self, box)
 
   is_wanted: ProofOnly<List<Bool>> = proof_only(@boxes.map(other => other.meets(box)))
   if @groups is some(tree) {
@@ -446,14 +449,29 @@ pub inline fn Outline.find(self, edge: Edge) -> Size? {
 }
 
 pub simd fn Outline.locate(self, point: Point) -> Place {
+  claim result == place_among(@edges, point)
+
   ray = Bounds { ..point.bounds(), east: max_coordinate }
   var touched: u16 = 0, crossed: u16 = 0
+  spec var done = 0
   for block in @blocks_meeting(ray) {
+    invariant done == _rest.reached and _rest.is_for(self, ray)
+    invariant (touched != 0) == is_touched(@edges, point, done * width)
+    invariant crossed.count_ones() % 2 == crossings(@edges, point, done * width) % 2
+
     edges = @block(block)
-    touched |= edges.having(point)
-    crossed ^= edges.east_of(point)
+    (on, east) = (edges.having(point), edges.east_of(point))
+    proof misses_blocks(self, point, done, block)
+    proof touches_a_block(@edges, point, block * width, on)
+    proof counts_a_block(@edges, point, block * width, east)
+    proof parities_add(crossed, east)
+    touched |= on
+    crossed ^= east
+    spec done = block + 1
   }
 
+  proof misses_blocks(self, point, done, @boxes.size)
+  proof place_after_all(@edges, point, @boxes.size * width)
   if touched != 0 { :border } else if crossed.count_ones() % 2 == 1 { :inside } else { :outside }
 }
 
