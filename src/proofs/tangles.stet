@@ -1,0 +1,49 @@
+// Why the quick search for stray meetings passes over no tangle.
+part of tangles
+
+proof fn tangles_meet(edges: [Edge], earlier: Int, later: Int) {
+  require 0 <= earlier < later < edges.size and is_a_loop(edges)
+
+  claim if is_tangle(edges, earlier, later) { edges[later].meets(edges[earlier]) }
+
+  geometry.edges_meet_by_crossing_or_touching(edges[later], edges[earlier])
+}
+
+// Except in a triangle, an outline that turns straight back has a stray meeting too, since the edge
+// before or after the fold touches it.
+proof fn a_fold_strays(edges: [Edge]) {
+  require edges.size > 3 and is_a_loop(edges)
+  require every index in 0..edges.size { keeps_clear(edges, index, 0, edges.size) }
+
+  claim not is_tangled(edges)
+
+  prove every earlier in 0..edges.size {
+    every later in earlier + 1..edges.size { not is_tangle(edges, earlier, later) }
+  } by {
+    if later == earlier + 1 {
+      keeps_off(edges, earlier, if later + 1 < edges.size { later + 1 } else { 0 })
+      keeps_off(edges, later, if earlier > 0 { earlier - 1 } else { edges.size - 1 })
+    } else if earlier == 0 and later == edges.size - 1 {
+      keeps_off(edges, earlier, later - 1)
+      keeps_off(edges, later, 1)
+    }
+  }
+}
+
+proof fn keeps_off(edges: [Edge], a: Int, b: Int) {
+  require 0 <= a < edges.size and 0 <= b < edges.size and 2 <= (a - b).abs() <= edges.size - 2
+  require keeps_clear(edges, min(a, b), 0, edges.size)
+
+  claim not edges[a].has(edges[b].from) and not edges[a].has(edges[b].to)
+
+  geometry.edges_meet_by_crossing_or_touching(edges[min(a, b)], edges[max(a, b)])
+}
+
+proof fn far_blocks_keep_clear(shape: Outline, block: Int, first: Int, end: Int) {
+  require 0 <= block < shape.boxes.size and 0 <= first <= end <= shape.boxes.size
+  require every other in first..end { not shape.boxes[other].meets(shape.boxes[block]) }
+
+  claim every index in block * width..min((block + 1) * width, shape.edge_count) {
+    keeps_clear(shape.edges, index, first * width, end * width)
+  }
+}
