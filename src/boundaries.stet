@@ -6,8 +6,6 @@ import ./seams
 import ./tangles { Tangle, first_tangle }
 import ./relation { Relation, relate }
 
-const job_count = 256
-
 pub data Pair { first: Size, second: Size, relation: Relation }
 
 pub data Boundaries {
@@ -17,9 +15,12 @@ pub data Boundaries {
 
 // Lists every two untangled areas that overlap, and the neighbors of those that they're wanted for.
 pub fn check(areas: [Area], index: Atlas, wants_neighbors: [Bool]) -> Boundaries {
-  tangles = find_tangles(areas)
-  var is_tangled = List.filled(areas.size, false)
-  for (area, _) in tangles { is_tangled[area] = true }
+  knots = find_tangles(areas)
+  is_tangled = knots.map(knot => knot is not none)
+  var tangled = List<(Size, Tangle)>()
+  for area, knot in knots {
+    if knot is some(tangle) { tangled.push((area, tangle)) }
+  }
 
   search = Search {
     areas,
@@ -31,20 +32,19 @@ pub fn check(areas: [Area], index: Atlas, wants_neighbors: [Bool]) -> Boundaries
 
   var pairs = parallel.map(index.neighborhoods(), group => search.pairs_from(group)).flatten()
   parallel.sort_by_int(edit pairs, pair => pair.first * areas.size + pair.second)
-  Boundaries { tangles, pairs }
+  Boundaries { tangles: tangled, pairs }
 }
 
-fn find_tangles(areas: [Area]) -> List<(Size, Tangle)> {
-  parallel.fold(
-    areas.size,
-    job_count,
-    List<(Size, Tangle)>(),
-    (edit found, area) => {
-      if areas.get(area + 1) is some(next) { next.outline.prefetch() }
-      if first_tangle(areas[area].outline) is some(tangle) { found.push((area, tangle)) }
-    },
-    (edit found, take later) => found.append(later),
-  )
+fn find_tangles(areas: [Area]) -> List<Tangle?> {
+  claim result.size == areas.size
+  claim every area, knot in result {
+    (knot is not none) == tangles.is_tangled(areas[area].outline.edges)
+  }
+
+  parallel.filled_by(areas.size, area => {
+    if areas.get(area + 1) is some(next) { next.outline.prefetch() }
+    first_tangle(areas[area].outline)
+  })
 }
 
 type Search {
@@ -54,6 +54,10 @@ type Search {
   wants_neighbors: [Bool],
   is_suspect: List<Bool>,
 }
+  claim @is_tangled.size == @areas.size
+  claim every area, is_knotted in @is_tangled {
+    is_knotted == tangles.is_tangled(@areas[area].outline.edges)
+  }
 
 fn Search.asks_about(self, area: Size, other: Size) -> Bool {
   @wants_neighbors[area] or (@is_suspect[area] and @is_suspect[other])

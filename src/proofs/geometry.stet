@@ -97,7 +97,7 @@ proof fn is_between(first: Int, middle: Int, last: Int, start: Int, end: Int) {
 }
 
 // On an edge's line, one coordinate says whether a point is between its ends.
-proof fn in_line_and_level(edge: Edge, point: Point) {
+pub proof fn in_line_and_level(edge: Edge, point: Point) {
   require edge.side(point) == 0
 
   spec box = edge.bounds()

@@ -39,6 +39,22 @@ proof fn keeps_off(edges: [Edge], a: Int, b: Int) {
   geometry.edges_meet_by_crossing_or_touching(edges[min(a, b)], edges[max(a, b)])
 }
 
+// In an untangled outline, a corner is on just the two edges that it joins, and no edges cross.
+pub proof fn walls_keep_apart(edges: [Edge], a: Int, b: Int) {
+  require 0 <= a < edges.size
+    and 0 <= b < edges.size
+    and edges.size >= 3
+    and is_a_loop(edges)
+    and not is_tangled(edges)
+
+  claim not edges[a].crosses(edges[b])
+  claim if edges[a].has(edges[b].from) { b == a or b == a + 1 or (b == 0 and a == edges.size - 1) }
+
+  prove a == b or not is_tangle(edges, min(a, b), max(a, b))
+
+  geometry.edges_meet_by_crossing_or_touching(edges[min(a, b)], edges[max(a, b)])
+}
+
 proof fn far_blocks_keep_clear(shape: Outline, block: Int, first: Int, end: Int) {
   require 0 <= block < shape.boxes.size and 0 <= first <= end <= shape.boxes.size
   require every other in first..end { not shape.boxes[other].meets(shape.boxes[block]) }
