@@ -68,13 +68,23 @@ pub inline fn Atlas.find_near(self, box: Bounds, edit near: List<Size>) {
   claim is_distinct(near)
 
   @tree.find_meeting(box, edit near)
-  spec positions = near
-  for at in 0..near.size {
-    invariant near.size == positions.size and every other, position in positions {
-      near[other] == if other < at { @order[position] } else { position }
+  look_up(edit near, @order)
+}
+
+// Replaces each position with the area that the list has there.
+pub inline fn look_up(edit positions: [Size], areas: [Size]) {
+  claim every at, position in old positions { areas.get(position) == positions[at] }
+
+  for at in 0..positions.size {
+    invariant every other, position in old positions {
+      if other < at {
+        areas.get(position) == positions[other]
+      } else {
+        positions[other] == position
+      }
     }
 
-    near[at] = @order[near[at]]
+    positions[at] = areas[positions[at]]
   }
 }
 

@@ -15,6 +15,8 @@ pub data Boundaries {
 
 // Lists every two untangled areas that overlap, and the neighbors of those that they're wanted for.
 pub fn check(areas: [Area], index: Atlas, wants_neighbors: [Bool]) -> Boundaries {
+  proved require index.is_of(areas)
+
   knots = find_tangles(areas)
   is_tangled = knots.map(knot => knot is not none)
   var tangled = List<(Size, Tangle)>()
