@@ -4,7 +4,7 @@ import ./atlas { Atlas }
 import ./district { Area }
 import ./seams
 import ./tangles { Tangle, first_tangle }
-import ./relation { Relation, relate }
+import ./relation { Relation, overlap, relate, share_a_length }
 
 pub data Pair { first: Size, second: Size, relation: Relation }
 
@@ -13,17 +13,67 @@ pub data Boundaries {
   pairs: List<Pair>,              // In order.
 }
 
+pub spec fn tangled_among(areas: [Area]) -> List<Bool> {
+  areas.map(area => tangles.is_tangled(area.outline.edges))
+}
+
+// Whether two untangled areas share a length of border, or overlap, as the pair says that they do.
+pub spec fn Pair.is_true_of(self, areas: [Area]) -> Bool {
+  if not (@first < @second < areas.size) { return false }
+  (first, second) = (areas[@first].outline, areas[@second].outline)
+  not tangles.is_tangled(first.edges)
+    and not tangles.is_tangled(second.edges)
+    and if @relation is :neighbors {
+      share_a_length(first, second)
+    } else {
+      @relation.is_overlap_of(first, second)
+    }
+}
+
+spec fn lists_overlap(pairs: [Pair], first: Int, second: Int) -> Bool {
+  any pair in pairs {
+    pair.first == first and pair.second == second and pair.relation is not :neighbors
+  }
+}
+
+spec fn is_compared(areas: [Area], is_tangled: [Bool], area: Int) -> Bool {
+  0 <= area < min(areas.size, is_tangled.size)
+    and not is_tangled[area]
+    and not seams.is_cleared(areas, is_tangled, area)
+}
+
 // Lists every two untangled areas that overlap, and the neighbors of those that they're wanted for.
 pub fn check(areas: [Area], index: Atlas, wants_neighbors: [Bool]) -> Boundaries {
   proved require index.is_of(areas)
+  claim every pair in result.pairs { pair.is_true_of(areas) }
+  claim every area, is_knotted in tangled_among(areas) {
+    is_knotted == result.tangles.any(found => found.0 == area)
+  }
+
+  // An overlap is left out only if the seam shortcut cleared one of its areas.
+  claim every second in 0..areas.size {
+    every first in 0..second {
+      if is_compared(areas, tangled_among(areas), first)
+          and is_compared(areas, tangled_among(areas), second)
+          and overlap(areas[first].outline, areas[second].outline) {
+        lists_overlap(result.pairs, first, second)
+      }
+    }
+  }
 
   knots = find_tangles(areas)
   is_tangled = knots.map(knot => knot is not none)
   var tangled = List<(Size, Tangle)>()
   for area, knot in knots {
+    invariant every found in tangled { found.0 < area and is_tangled[found.0] }
+    invariant every done in 0..area {
+      if is_tangled[done] { tangled.any(found => found.0 == done) }
+    }
+
     if knot is some(tangle) { tangled.push((area, tangle)) }
   }
 
+  prove is_tangled == tangled_among(areas)
   search = Search {
     areas,
     index,
@@ -32,8 +82,23 @@ pub fn check(areas: [Area], index: Atlas, wants_neighbors: [Bool]) -> Boundaries
     is_suspect: seams.suspects(areas, index, is_tangled),
   }
 
-  var pairs = parallel.map(index.neighborhoods(), group => search.pairs_from(group)).flatten()
+  groups = index.neighborhoods()
+  lists = parallel.map(groups, group => search.pairs_from(group))
+  prove every area in 0..areas.size {
+    any at, group in groups { group.has(area) and search.has_listed(area, lists[at]) }
+  }
+
+  var pairs = lists.flatten()
+  prove every list in lists {
+    every pair in list { pairs.has(pair) }
+  }
+
+  prove every pair in pairs { pair.is_true_of(areas) }
+  prove every area in 0..areas.size { search.has_listed(area, pairs) }
+  spec unsorted = pairs
   parallel.sort_by_int(edit pairs, pair => pair.first * areas.size + pair.second)
+  prove every pair in unsorted { pairs.has(pair) }
+  prove every area in 0..areas.size { search.has_listed(area, pairs) }
   Boundaries { tangles: tangled, pairs }
 }
 
@@ -56,7 +121,7 @@ type Search {
   wants_neighbors: [Bool],
   is_suspect: List<Bool>,
 }
-  claim @is_tangled.size == @areas.size
+  claim @is_tangled.size == @areas.size and @is_suspect.size == @areas.size and @index.is_of(@areas)
   claim every area, is_knotted in @is_tangled {
     is_knotted == tangles.is_tangled(@areas[area].outline.edges)
   }
@@ -65,35 +130,86 @@ fn Search.asks_about(self, area: Size, other: Size) -> Bool {
   @wants_neighbors[area] or (@is_suspect[area] and @is_suspect[other])
 }
 
-// Relates each area to those that it asks about. If two ask about each other, the first does it.
+// Whether two areas are untangled suspects that overlap.
+spec fn Search.has_to_list(self, first: Int, second: Int) -> Bool {
+  0 <= first < second < @areas.size
+    and not @is_tangled[first]
+    and not @is_tangled[second]
+    and @is_suspect[first]
+    and @is_suspect[second]
+    and overlap(@areas[first].outline, @areas[second].outline)
+}
+
+spec fn Search.has_listed(self, area: Int, pairs: [Pair]) -> Bool {
+  every other in 0..@areas.size {
+    if @has_to_list(area, other) { lists_overlap(pairs, area, other) }
+  }
+}
+
 simd fn Search.pairs_from(self, group: [Size]) -> List<Pair> {
+  claim every pair in result { pair.is_true_of(@areas) }
+  claim every area in group { @has_listed(area, result) }
+
   var pairs = List<Pair>(), near = List<Size>()
-  for area in group {
+  for at, area in group {
+    invariant every pair in pairs { pair.is_true_of(@areas) }
+    invariant every done in group[..at] { @has_listed(done, pairs) }
+
     if @is_tangled[area] or not (@wants_neighbors[area] or @is_suspect[area]) { continue }
-    shape = @areas[area].outline
-    @index.find_near(shape.bounds, edit near)
-    near.retain(other => other != area and not @is_tangled[other])
-    for other in near { @areas.prefetch(other) }
-    for other in near {
-      if @asks_about(area, other) { @areas[other].outline.prefetch() }
-    }
-
-    sewn_to = if @wants_neighbors[area] { seams.partners(shape, @areas, near) } else { none }
-    for other in near {
-      if not @asks_about(area, other) or (other < area and @asks_about(other, area)) { continue }
-      (first, second) = (min(area, other), max(area, other))
-      found: Relation = if sewn_to is some(partners) and not @is_suspect[other] {
-        if partners.has(other) { :neighbors } else { :apart }
-      } else {
-        relate(@areas[first].outline, @areas[second].outline)
-      }
-
-      pair = Pair { first, second, relation: found }
-      if @lists(pair) { pairs.push(pair) }
-    }
+    @index.find_near(@areas[area].outline.bounds, edit near)
+    seams.keep_rivals(edit near, area, @is_tangled)
+    prove seams.are_near(@areas, @is_tangled, area, near)
+    @add_pairs(area, near, edit pairs)
   }
 
   pairs
+}
+
+// Relates an area to those that it asks about. If two ask about each other, the first does it.
+inline fn Search.add_pairs(self, area: Size, near: [Size], edit pairs: List<Pair>) {
+  proved require seams.are_near(@areas, @is_tangled, area, near) and not @is_tangled[area]
+  proved require every pair in pairs { pair.is_true_of(@areas) }
+  claim every pair in pairs { pair.is_true_of(@areas) }
+  claim every pair in old pairs { pairs.has(pair) }
+  claim @has_listed(area, pairs)
+
+  for other in near { @areas.prefetch(other) }
+  for other in near {
+    if @asks_about(area, other) { @areas[other].outline.prefetch() }
+  }
+
+  sewn_to = if @wants_neighbors[area] {
+    seams.partners(@areas[area].outline, @areas, near)
+  } else {
+    none
+  }
+
+  for at, other in near {
+    invariant every pair in pairs { pair.is_true_of(@areas) }
+    invariant every pair in old pairs { pairs.has(pair) }
+    invariant every done in near[..at] {
+      if @has_to_list(area, done) { lists_overlap(pairs, area, done) }
+    }
+
+    if not @asks_about(area, other) or (other < area and @asks_about(other, area)) { continue }
+    (first, second) = (min(area, other), max(area, other))
+    found: Relation = if sewn_to is some(partners) and not @is_suspect[other] {
+      if partners.has(other) { :neighbors } else { :apart }
+    } else {
+      relate(@areas[first].outline, @areas[second].outline)
+    }
+
+    pair = Pair { first, second, relation: found }
+    if @lists(pair) { pairs.push(pair) }
+  }
+
+  prove every other in 0..@areas.size {
+    if @has_to_list(area, other) { near.has(other) }
+  } by {
+    if not @areas[area].outline.bounds.meets(@areas[other].outline.bounds) {
+      relation.far_areas_do_not_overlap(@areas[area].outline, @areas[other].outline)
+    }
+  }
 }
 
 fn Search.lists(self, pair: Pair) -> Bool {

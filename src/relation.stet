@@ -52,12 +52,24 @@ pub spec fn overlap(first: Outline, second: Outline) -> Bool {
     or (first.bounds.surrounds(second.bounds) and not reaches(second, first, :outside))
 }
 
+// Whether this is how two areas overlap. A crossing has to name an edge that enters.
+pub spec fn Relation.is_overlap_of(self, first: Outline, second: Outline) -> Bool {
+  opaque
+  (enters, leaves) = (reaches(first, second, :inside), reaches(first, second, :outside))
+  match self {
+    :apart | :neighbors => false
+    :crossing(edge) =>
+      enters and leaves and first.edges.has(edge) and edge_goes(edge, second, :inside)
+    :first_inside => enters and not leaves
+    :same_ground => not enters and not leaves
+    :second_inside => leaves and not enters and not reaches(second, first, :outside)
+  }
+}
+
 pub fn relate(first: Outline, second: Outline) -> Relation {
   proved require not is_tangled(first.edges) and not is_tangled(second.edges)
   claim (result is :apart | :neighbors) == not overlap(first, second)
-  claim (result is :crossing(_) | :first_inside) == reaches(first, second, :inside)
-  claim (result is :first_inside | :same_ground) == not reaches(first, second, :outside)
-  claim if result is :crossing(edge) { first.edges.has(edge) and edge_goes(edge, second, :inside) }
+  claim result is :apart | :neighbors or result.is_overlap_of(first, second)
 
   // A corner in common isn't enough.
   claim if result is :neighbors { share_a_length(first, second) }

@@ -7,6 +7,7 @@ import ./district { Area, District }
 import ./tally { Miscount }
 import ./tangles { Tangle }
 import ./transfers { Transfer }
+import ./relation
 
 const lines_per_job = 512
 
@@ -69,6 +70,8 @@ fn Report.list_tangles(edit self, areas: [Area], tangles: [(Size, Tangle)]) {
 }
 
 fn Report.list_overlaps(edit self, areas: [Area], pairs: [Pair]) {
+  proved require every pair in pairs { pair.is_true_of(areas) }
+
   for pair in pairs {
     (first, second) = (areas[pair.first].name, areas[pair.second].name)
     match pair.relation {
@@ -112,6 +115,19 @@ fn Report.list_overloads(
   moves: [Transfer],
   limit: Size,
 ) {
+  // Whatever is suggested is between areas that share a length of border, and overloads nobody.
+  proved require every move in moves {
+    max(move.giver, move.taker) < areas.size
+      and relation.share_a_length(
+        areas[min(move.giver, move.taker)].outline,
+        areas[max(move.giver, move.taker)].outline,
+      )
+  }
+
+  proved require every area, workload in workloads {
+    workload > limit or transfers.workload_after(workloads, moves, area) <= limit
+  }
+
   var next = 0  // The moves are in order of giver.
   for area, workload in workloads {
     if workload <= limit { continue }

@@ -13,6 +13,7 @@ import ./district { Area }
 import ./geometry { Bounds, Edge, Point }
 import ./lanes { width }
 import ./outline { Outline, place_among }
+import ./relation { share_a_length }
 
 // With more areas than this near an outline, trying each for every run of edges would be slow. Its
 // edges are then taken to be loose, which only means that those areas are compared in full.
@@ -280,8 +281,14 @@ simd fn trace_seam(shape: Outline, areas: [Area], near: [Size]) -> Seam {
 // shares some of its border must overlap it, or one of those.
 pub simd fn partners(shape: Outline, areas: [Area], near: [Size]) -> List<Size>? {
   claim if result is some(found) {
-    (every edge in shape.edges { is_sewn(shape, edge, areas, found) }) and every partner in found {
-      partner < areas.size and any edge in shape.edges { sews(areas[partner].outline, shape, edge) }
+    every edge in shape.edges { is_sewn(shape, edge, areas, found) }
+  }
+
+  claim if result is some(found) {
+    every partner in found {
+      partner < areas.size
+        and share_a_length(shape, areas[partner].outline)
+        and share_a_length(areas[partner].outline, shape)
     }
   }
 
@@ -290,10 +297,13 @@ pub simd fn partners(shape: Outline, areas: [Area], near: [Size]) -> List<Size>?
     invariant 0 <= index <= shape.edge_count
       and every done in 0..index { is_sewn(shape, shape.edges[done], areas, found) }
     invariant every partner in found {
-      partner < areas.size and any edge in shape.edges { sews(areas[partner].outline, shape, edge) }
+      partner < areas.size
+        and share_a_length(shape, areas[partner].outline)
+        and share_a_length(areas[partner].outline, shape)
     }
 
     (partner, run) = try sewn_run(shape, index, areas, near)
+    proof relation.a_shared_edge_has_length(shape, areas[partner].outline, shape.edges[index])
     found.push(partner)
     index += run
   }

@@ -14,7 +14,7 @@ spec fn share_an_edge(pairs: [Pair], a: Int, b: Int) -> Bool {
 }
 
 // How many buildings an area has once these transfers are made.
-spec fn workload_after(workloads: [Size], moves: [Transfer], area: Int) -> Int {
+pub spec fn workload_after(workloads: [Size], moves: [Transfer], area: Int) -> Int {
   require 0 <= area < workloads.size
 
   workloads[area]

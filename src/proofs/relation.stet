@@ -140,6 +140,27 @@ proof fn far_blocks_go_nowhere(path: Outline, area: Outline, first: Int, end: In
   }
 }
 
+pub proof fn far_areas_do_not_overlap(first: Outline, second: Outline) {
+  require not first.bounds.meets(second.bounds)
+
+  claim not overlap(first, second)
+
+  far_blocks_go_nowhere(first, second, 0, first.boxes.size)
+  prove first.boxes[0].surrounds(first.edges[0].bounds())
+    and second.boxes[0].surrounds(second.edges[0].bounds())
+  outline.beyond_the_bounds(second, first.edges[0].from)
+}
+
+pub proof fn a_shared_edge_has_length(first: Outline, second: Outline, edge: Edge) {
+  claim if first.edges.has(edge) and (second.edges.has(edge) or second.edges.has(edge.reversed())) {
+    share_a_length(first, second) and share_a_length(second, first)
+  }
+
+  have_two_points(edge, edge, edge.from, edge.to)
+  have_two_points(edge, edge.reversed(), edge.from, edge.to)
+  have_two_points(edge.reversed(), edge, edge.from, edge.to)
+}
+
 // An edge that an untangled area has too, in either direction, is never taken to enter or leave it.
 pub proof fn a_shared_edge_follows_the_border(edge: Edge, area: Outline, place: Place) {
   require not is_tangled(area.edges)
@@ -198,7 +219,7 @@ proof fn a_step_has_length(edge: Edge, area: Outline, met: Int) {
   }
 }
 
-pub proof fn have_two_points(a: Edge, b: Edge, start: Point, end: Point) {
+proof fn have_two_points(a: Edge, b: Edge, start: Point, end: Point) {
   claim if start != end and a.has(start) and a.has(end) and b.has(start) and b.has(end) {
     run_together(a, b)
   }
