@@ -31,7 +31,7 @@ pub simd fn Batch.new(rows: Ruler, xs: [Coordinate], ys: [Coordinate]) -> Batch 
     xs: pick(xs, numbers.size, at => numbers[at]),
     ys: pick(ys, numbers.size, at => numbers[at]),
     numbers,
-    starts: take sorting.starts,
+    starts: sorting.starts,
   }
 }
 
@@ -117,7 +117,7 @@ pub simd fn Strips.collect(self, number: Size) -> Strip? {
     bounds,
     number,
     source: self,
-    column_starts: take sorting.starts,
+    column_starts: sorting.starts,
     arrivals,
     batch_ends,
   }
