@@ -198,7 +198,7 @@ inline fn starts_of(parts: [u16], count: Size) -> List<u32> {
 }
 
 // Passes each coordinate's index to `place`, with the position that it's to be moved to.
-pub inline fn Sorting.each_move(self, place: fn(Size, Size)) {
+pub inline fn Sorting.each_move(self, place: fn(Int, Size)) {
   var next = copy @starts
   for index, part in @parts {
     invariant next.size == @starts.size

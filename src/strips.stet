@@ -1,11 +1,13 @@
 // Sorts buildings into strips that run from west to east, each small enough to stay in a core's
 // cache. That's done in two steps, so it takes as long whatever order the buildings come in: each
 // batch is sorted by strip, and then a strip collects its share of every batch and sorts that.
+part proofs/strips
+
 import random
 import cpu/simd
 import ./geometry { Bounds, Coordinate, Point }
 import ./lanes { Row, width }
-import ./ruler { PartCount, Ruler, max_parts }
+import ./ruler { PartCount, Ruler, Sorting, is_sorted, max_parts }
 
 pub const max_batch = 1 << 16
 
@@ -19,19 +21,45 @@ const buildings_per_column = 12
 pub fn best_count(buildings: Size) -> PartCount { (buildings / 64).isqrt().clamp(1, max_parts) }
 
 // Some buildings in order of strip. Each has the number that it had before they were sorted.
-pub type Batch { xs: List<Coordinate>, ys: List<Coordinate>, numbers: List<u16>, starts: List<u32> }
+pub type Batch {
+  xs: List<Coordinate>,
+  ys: List<Coordinate>,
+  numbers: List<u16>,
+  starts: List<u32>,
+  pub readonly points: ProofOnly<List<Point>>,  // In order of number.
+  sorting: ProofOnly<Sorting>,
+}
+  claim @xs.size == @points.size and @ys.size == @points.size and @numbers.size == @points.size
+  claim @sorting.parts.size == @points.size
+    and @starts == @sorting.starts
+    and is_order(@numbers, @sorting)
+  claim every at, number in @numbers { @points.get(number) == Point { x: @xs[at], y: @ys[at] } }
 
 pub simd fn Batch.new(rows: Ruler, xs: [Coordinate], ys: [Coordinate]) -> Batch {
   require xs.size == ys.size, xs.size <= max_batch
+  claim result.points.size == xs.size
+    and every number, point in result.points { point == Point { x: xs[number], y: ys[number] } }
 
   sorting = rows.sorting(ys)
+  proof ruler.sorts_by_part(sorting)
   var numbers = List.filled(xs.size, u16(0))
-  sorting.each_move((number, position) => { numbers[position] = u16(number) })
+  sorting.each_move((number, position) => {
+    invariant numbers.size == xs.size
+      and every done in 0..number { numbers[sorting.position_of(done)] == done }
+
+    numbers[position] = u16(number)
+  })
+
+  prove is_order(numbers, sorting)
   Batch {
     xs: pick(xs, numbers.size, at => numbers[at]),
     ys: pick(ys, numbers.size, at => numbers[at]),
     numbers,
     starts: sorting.starts,
+    points: proof_only(
+      range_list(0, xs.size).map(number => Point { x: xs[number], y: ys[number] })
+    ),
+    sorting: proof_only(sorting),
   }
 }
 
@@ -46,14 +74,30 @@ pub type Strips {
   batches: List<Batch>,
   first_numbers: List<Size>,
   columns: Ruler,
+  pub readonly points: ProofOnly<List<Point>>,  // Where each building stands,
+  pub readonly homes: ProofOnly<List<u16>>,     // and which strip it's in.
 }
+  claim @homes.size == @points.size and every home in @homes { home < @count }
+  claim are_joined(@batches, @first_numbers, @points, @homes)
+    and @first_numbers.size == @batches.size + 1
 
 // The batches have to have been sorted by these rows.
 pub fn Strips.new(rows: Ruler, take batches: List<Batch>) -> Strips {
-  var first_numbers = List<Size>(), total = 0
-  for batch in batches {
-    first_numbers.push(total)
+  claim result.points == batches.flat_map(batch => batch.points)
+
+  var first_numbers: List<Size> = [0], total = 0
+  spec var points: List<Point> = []
+  spec var homes: List<u16> = []
+  for index, batch in batches {
+    invariant points == batches[..index].flat_map(done => done.points) and total == points.size
+    invariant homes.size == points.size and every home in homes { home < rows.part_count() }
+    invariant first_numbers.size == index + 1 and are_joined(batches, first_numbers, points, homes)
+
+    if batch.starts.size != rows.part_count() + 1 { panic("a batch was sorted by other rows") }
     total += batch.size()
+    first_numbers.push(total)
+    spec points = points + batch.points
+    spec homes = homes + batch.sorting.parts
   }
 
   column_count = (total / (rows.part_count() * buildings_per_column)).clamp(1, max_parts)
@@ -64,7 +108,14 @@ pub fn Strips.new(rows: Ruler, take batches: List<Batch>) -> Strips {
     }
   }
 
-  Strips { count: rows.part_count(), batches, first_numbers, columns: Ruler(sample, column_count) }
+  Strips {
+    count: rows.part_count(),
+    batches,
+    first_numbers,
+    columns: Ruler(sample, column_count),
+    points: proof_only(points),
+    homes: proof_only(homes),
+  }
 }
 
 // One strip's buildings, each in a numbered slot, in order of column. The lists of coordinates are
@@ -75,21 +126,107 @@ pub type Strip {
   pub readonly ys: List<Coordinate>,
   pub readonly bounds: Bounds,
   number: Size,
-  source: read Strips,
+  pub readonly source: read Strips,
   column_starts: List<u32>,
-  arrivals: List<u32>,     // For each slot, how many buildings were collected before its own.
+  arrivals: List<u32>,  // For each slot, how many buildings were collected before its own.
   batch_ends: List<Size>,  // For each batch, how many had been collected after it.
+  pub readonly points: ProofOnly<List<Point>>,  // For each slot, where its building stands,
+  pub readonly buildings: ProofOnly<List<Int>>,  // and its number.
+  collected: ProofOnly<List<Int>>,
+}
+  claim @points.size == @size
+    and @buildings.size == @size
+    and @xs.size == @size + span
+    and @ys.size == @size + span
+  claim every slot, point in @points {
+    point == Point { x: @xs[slot], y: @ys[slot] } and @bounds.holds(point)
+  }
+  claim every slot, building in @buildings { @source.points.get(building) == @points[slot] }
+  claim are_in_columns(@points, @source.columns, @column_starts)
+  claim @batch_ends.size == @source.batches.size
+    and came_from(@source, @number, @batch_ends, @collected)
+  claim @arrivals.size >= @size
+    and every slot, building in @buildings { @collected.get(@arrivals[slot]) == building }
+
+// Whether a list has just the buildings of a strip that are numbered below `end`, once each.
+pub spec fn Strips.has_listed(self, number: Int, end: Int, listed: [Int]) -> Bool {
+  (every building in listed {
+    0 <= building < min(end, @homes.size) and @homes[building] == number
+  })
+    and (every building in 0..min(end, @homes.size) {
+      if @homes[building] == number { listed.has(building) }
+    })
+    and listed.all_distinct(building => building)
 }
 
 // Returns none if the strip is empty.
 pub simd fn Strips.collect(self, number: Size) -> Strip? {
-  size = @batches.sum(batch => batch.share(number).1 - batch.share(number).0)
+  claim if result is some(strip) {
+    identical(strip.source, self) and @has_listed(number, @points.size, strip.buildings)
+  } else {
+    every home in @homes { home != number }
+  }
+
+  (xs, ys, batch_ends, collected) = take @gather(number)
+  size = xs.size
   if size == 0 { return none }
 
+  sorting = @columns.sorting(xs)
+  proof ruler.sorts_by_part(sorting)
+  var arrivals = List.filled(size + span, u32(0))
+  sorting.each_move((arrival, slot) => {
+    invariant arrivals.size == size + span
+      and every done in 0..arrival { arrivals[sorting.position_of(done)] == done }
+
+    arrivals[slot] = u32(arrival)
+  })
+
+  prove is_order(arrivals, sorting)
+  sorted_xs = pick(xs, arrivals.size, slot => arrivals[slot])
+  sorted_ys = pick(ys, arrivals.size, slot => arrivals[slot])
+  spec points = range_list(0, size).map(slot => Point { x: sorted_xs[slot], y: sorted_ys[slot] })
+  spec buildings = range_list(0, size).map(slot => collected[arrivals[slot]])
+  prove every arrival, building in collected { buildings[sorting.position_of(arrival)] == building }
+  prove @has_listed(number, @points.size, buildings)
+  prove every slot, point in points { sorting.parts[arrivals[slot]] == @columns.part_of(point.x) }
+  prove are_in_columns(points, @columns, sorting.starts)
+  bounds = bounds_of(sorted_xs, sorted_ys)
+  Strip {
+    size,
+    xs: sorted_xs,
+    ys: sorted_ys,
+    bounds,
+    number,
+    source: self,
+    column_starts: sorting.starts,
+    arrivals,
+    batch_ends,
+    points: proof_only(points),
+    buildings: proof_only(buildings),
+    collected,
+  }
+}
+
+// Joins a strip's share of each batch. Returns the xs, the ys and where each share ends, and for
+// the proofs, the buildings' numbers.
+inline fn Strips.gather(
+  self,
+  number: Size,
+) -> (List<Coordinate>, List<Coordinate>, List<Size>, ProofOnly<List<Int>>) {
+  claim @has_listed(number, @points.size, result.3)
+    and stand_at(@points, result.3, result.0, result.1)
+  claim result.2.size == @batches.size and came_from(self, number, result.2, result.3)
+
+  size = @batches.sum(batch => batch.share(number).1 - batch.share(number).0)
   var xs = List<Coordinate>(), ys = List<Coordinate>(), batch_ends = List<Size>()
-  xs.reserve(size + span)
-  ys.reserve(size + span)
+  spec var collected: List<Int> = []
+  xs.reserve(size)
+  ys.reserve(size)
   for index, batch in @batches {
+    invariant @has_listed(number, @first_numbers[index], collected)
+      and stand_at(@points, collected, xs, ys)
+    invariant batch_ends.size == index and came_from(self, number, batch_ends, collected)
+
     if @batches.get(index + 4) is some(later) {
       (first, _) = later.share(number)
       for at in first..first + 4 * width by width {
@@ -99,47 +236,48 @@ pub simd fn Strips.collect(self, number: Size) -> Strip? {
     }
 
     (start, end) = batch.share(number)
+    proof adds_a_share(self, number, index, collected, xs, ys, batch_ends)
+    spec collected = collected + share_of(self, number, index)
     xs.extend(batch.xs[start..end])
     ys.extend(batch.ys[start..end])
     batch_ends.push(xs.size)
   }
 
-  sorting = @columns.sorting(xs)
-  var arrivals = List.filled(size + span, u32(0))
-  sorting.each_move((arrival, slot) => { arrivals[slot] = u32(arrival) })
-  xs = pick(xs, arrivals.size, slot => arrivals[slot])
-  ys = pick(ys, arrivals.size, slot => arrivals[slot])
-  bounds = bounds_of(xs, ys)
-  Strip {
-    size,
-    xs,
-    ys,
-    bounds,
-    number,
-    source: self,
-    column_starts: sorting.starts,
-    arrivals,
-    batch_ends,
-  }
+  (xs, ys, batch_ends, proof_only(collected))
 }
 
 // Makes a list of the coordinates at `count` indexes. Call it from a `simd fn`.
 inline fn pick(from: [Coordinate], count: Size, index: fn(Size) -> u32) -> List<Coordinate> {
+  claim result.size == count
+    and every at, coordinate in result { from.get(index(at)) == coordinate }
+
   simd.enable_gathers()
   var picked = List<Coordinate>()
   picked.reserve_exact(count)
-  for first in 0..count - width + 1 by width {
+  for rows in 0..count / width {
+    invariant picked.size == rows * width
+      and every at, coordinate in picked { from.get(index(at)) == coordinate }
+
     var indexes = [u32(0); width], row: Row = [0; width]
-    for lane in 0..width { indexes[lane] = index(first + lane) }
+    for lane in 0..width { indexes[lane] = index(rows * width + lane) }
     for lane in 0..width { row[lane] = from[indexes[lane]] }
     picked.extend(row)
   }
 
-  for last in picked.size..count { picked.push(from[index(last)]) }
+  for last in picked.size..count {
+    invariant picked.size == last
+      and every at, coordinate in picked { from.get(index(at)) == coordinate }
+
+    picked.push(from[index(last)])
+  }
+
   picked
 }
 
 simd fn bounds_of(xs: [Coordinate], ys: [Coordinate]) -> Bounds {
+  claim (every x in xs { result.west <= x <= result.east })
+    and every y in ys { result.south <= y <= result.north }
+
   var west = xs[0], south = ys[0], east = xs[0], north = ys[0]
   for x in xs { (west, east) = (min(west, x), max(east, x)) }
   for y in ys { (south, north) = (min(south, y), max(north, y)) }
@@ -148,16 +286,30 @@ simd fn bounds_of(xs: [Coordinate], ys: [Coordinate]) -> Bounds {
 
 // The first and the end of a run of slots that has every building in the box.
 pub inline fn Strip.slots_near(self, box: Bounds) -> (Size, Size) {
+  claim result.1 <= @size
+  claim every slot, point in @points {
+    if box.holds(point) { result.0 <= slot < result.1 }
+  } by {
+    ruler.keeps_order(@source.columns, box.west, point.x)
+    ruler.keeps_order(@source.columns, point.x, box.east)
+  }
+
   (
     @column_starts[@source.columns.part(box.west)],
     @column_starts[@source.columns.part(box.east) + 1],
   )
 }
 
-pub inline fn Strip.point(self, slot: Size) -> Point { Point { x: @xs[slot], y: @ys[slot] } }
+pub inline fn Strip.point(self, slot: Size) -> Point {
+  claim if slot < @size { result == @points[slot] }
+
+  Point { x: @xs[slot], y: @ys[slot] }
+}
 
 // The number of the building in a slot.
 pub fn Strip.building(self, slot: Size) -> Size {
+  claim if slot < @size { result == @buildings[slot] }
+
   arrival = Int(@arrivals[slot])
   index = @batch_ends.partition_point(end => end <= arrival)
   batch = @source.batches[index]
