@@ -381,6 +381,22 @@ pub inline fn EdgeBlock.lines(self) -> LineBlock {
   LineBlock { from_y: @from_y, to_y: @to_y, run, rise, offset, filled: @filled }
 }
 
+// Whether these are the lines of a list's edges from `first` on.
+pub spec fn LineBlock.is_of(self, edges: [Edge], first: Int) -> Bool {
+  every lane in 0..width {
+    if edges.get(first + lane) is some(edge) {
+      has_bit(@filled, lane)
+        and @from_y[lane] == edge.from.y
+        and @to_y[lane] == edge.to.y
+        and @run[lane] == edge.to.x - edge.from.x
+        and @rise[lane] == edge.to.y - edge.from.y
+        and @offset[lane] == @run[lane] * edge.from.y - @rise[lane] * edge.from.x
+    } else {
+      not has_bit(@filled, lane)
+    }
+  }
+}
+
 spec fn LineBlock.side(self, lane: Lane16, point: Point) -> Int {
   @run[lane] * point.y - @rise[lane] * point.x - @offset[lane]
 }
@@ -420,11 +436,42 @@ pub proof fn lines_agree_with_edges(edges: EdgeBlock, building: Point, lane: Lan
   }
 }
 
+// The same, for the lines of a list's edges.
+pub proof fn sight_agrees_with_edges(
+  lines: LineBlock,
+  edges: [Edge],
+  first: Int,
+  building: Point,
+  lane: Lane16,
+) {
+  require lines.is_of(edges, first)
+
+  spec (east, in_line) = (lines.sight(building).0, lines.sight(building).1)
+  claim if edges.get(first + lane) is some(edge) {
+    if edge.has(building) {
+      has_bit(in_line, lane)
+    } else {
+      has_bit(east, lane) == edge.is_east_of(building)
+    }
+  } else {
+    not has_bit(east, lane)
+  }
+
+  if edges.get(first + lane) is some(edge) {
+    prove lines.side(lane, building) == edge.side(building)
+    if edge.side(building) == 0 { geometry.in_line_and_level(edge, building) }
+  }
+}
+
 // Sixteen buildings. These kernels combine the signs of differences, which is quicker than
 // combining comparisons.
 pub type PointBlock { x: Row, y: Row }
 
 pub inline fn PointBlock.load(xs: [Coordinate], ys: [Coordinate], start: Size) -> PointBlock {
+  claim every lane in 0..width {
+    result.x[lane] == xs[start + lane] and result.y[lane] == ys[start + lane]
+  }
+
   PointBlock { x: row_at(xs, start), y: row_at(ys, start) }
 }
 
