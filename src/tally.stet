@@ -2,11 +2,12 @@
 import cores
 import masks { clear_first_set_bit, first_set_bit }
 import ./atlas { Atlas }
+import ./claimants { Sighting }
 import ./district { Area }
 import ./geometry { Point }
-import ./outline { Place }
+import ./slot_set { SlotSet }
 import ./strips { Strip, Strips, span }
-import ./survey { Span, SpanStart, first_slots, locate_all }
+import ./survey { Span, first_slots, locate_all }
 
 // A building that no area claims, or that several do.
 pub data Miscount { building: Size, at: Point, claimants: List<Size> }
@@ -14,35 +15,6 @@ pub data Miscount { building: Size, at: Point, claimants: List<Size> }
 pub data Tally {
   workloads: List<Size>,           // How many buildings each area claims.
   miscounts: List<Miscount> = [],  // In the buildings' order.
-}
-
-// Where a building stands, as seen from one area.
-data Sighting { area: Size, place: Place }
-
-// Leaves just the areas that claim the building: all that it's inside, and the first of those
-// whose border it's on.
-fn keep_claimants(edit sightings: List<Sighting>) {
-  // A building on a border is neither lost nor counted twice, however many areas meet there.
-  claim sightings.count(seen => seen.place is :border)
-    == Int((old sightings).any(seen => seen.place is :border))
-  claim every seen in old sightings {
-    if seen.place is :inside { sightings.has(seen) }
-  }
-
-  claim every kept in sightings { (old sightings).has(kept) and kept.place is not :outside }
-
-  keeper = first_on_border(sightings)
-  sightings.retain(seen => seen.place is :inside)
-  if keeper is some(seen) { sightings.push(seen) }
-}
-
-fn first_on_border(sightings: [Sighting]) -> Sighting? {
-  claim if result is some(first) { first.place is :border and sightings.has(first) }
-  claim every seen in sightings {
-    if seen.place is :border { result is some(first) and first.area <= seen.area }
-  }
-
-  sightings.filter(seen => seen.place is :border).min_by(seen => seen.area)
 }
 
 pub fn count(areas: [Area], index: Atlas, buildings: Strips) -> Tally {
@@ -80,7 +52,7 @@ simd fn count_strip(areas: [Area], index: Atlas, strip: Strip) -> StripTally {
     ends.push(spans.size)
   }
 
-  var seen = SlotSet(strip), disputed = SlotSet(strip)
+  var seen = SlotSet(strip.size), disputed = SlotSet(strip.size)
   for found in spans {
     disputed.add(found.start, seen.span_at(found.start) & found.covered())
     seen.add(found.start, found.covered())
@@ -105,41 +77,31 @@ simd fn count_strip(areas: [Area], index: Atlas, strip: Strip) -> StripTally {
 
   disputes.sort_by_int(((slot, _)) => slot)
   for dispute in disputes.chunks_by(((slot, _)) => slot) {
-    tally.settle(strip, dispute[0].0, dispute.map(((_, sighting)) => sighting))
+    tally.settle(areas, strip, dispute[0].0, dispute.map(((_, sighting)) => sighting))
   }
 
-  seen.each_missing(strip.size, slot => tally.settle(strip, slot, []))
+  for first in 0..strip.size by span {
+    var missing = ~seen.span_at(first) & first_slots(strip.size - first)
+    while missing != 0 {
+      tally.settle(areas, strip, first + first_set_bit(missing), [])
+      missing = clear_first_set_bit(missing)
+    }
+  }
+
   tally
 }
 
-fn StripTally.settle(edit self, strip: Strip, slot: Size, take sightings: List<Sighting>) {
-  keep_claimants(edit sightings)
-  for seen in sightings { @claims.push((seen.area, 1)) }
-  if sightings.size != 1 {
-    claimants: List<Size> = sightings.map(seen => seen.area).sorted()
-    @miscounts.push(Miscount { building: strip.building(slot), at: strip.point(slot), claimants })
-  }
-}
-
-// A bit for each slot of a strip.
-type SlotSet { bits: List<u8> }
-
-fn SlotSet.new(strip: Strip) -> SlotSet {
-  SlotSet { bits: List.filled((strip.size + span) / 8, 0) }
-}
-
-inline fn SlotSet.span_at(self, start: SpanStart) -> u64 { @bits.load_le64(start / 8) }
-
-inline fn SlotSet.add(edit self, start: SpanStart, slots: u64) {
-  @bits.store_le64(start / 8, @span_at(start) | slots)
-}
-
-fn SlotSet.each_missing(self, end: Size, visit: fn(Size)) {
-  for start in 0..end by span {
-    var missing = ~@span_at(start) & first_slots(end - start)
-    while missing != 0 {
-      visit(start + first_set_bit(missing))
-      missing = clear_first_set_bit(missing)
-    }
+fn StripTally.settle(
+  edit self,
+  areas: [Area],
+  strip: Strip,
+  slot: Size,
+  take sightings: List<Sighting>,
+) {
+  at = strip.point(slot)
+  listed = claimants.of(sightings, proof_only(areas), proof_only(at))
+  for area in listed { @claims.push((area, 1)) }
+  if listed.size != 1 {
+    @miscounts.push(Miscount { building: strip.building(slot), at, claimants: listed })
   }
 }
