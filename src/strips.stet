@@ -134,6 +134,7 @@ pub type Strip {
   pub readonly buildings: ProofOnly<List<Int>>,  // and its number.
   collected: ProofOnly<List<Int>>,
 }
+  claim @buildings.all_distinct(building => building)
   claim @points.size == @size
     and @buildings.size == @size
     and @xs.size == @size + span

@@ -1,16 +1,24 @@
 // Works out which areas claim each building.
+part proofs/tally
+
 import cores
 import masks { clear_first_set_bit, first_set_bit }
 import ./atlas { Atlas }
-import ./claimants { Sighting }
+import ./claimants { Sighting, are_claimants, are_sightings, claims, is_counted_once, place_of }
 import ./district { Area }
 import ./geometry { Point }
 import ./slot_set { SlotSet }
 import ./strips { Strip, Strips, span }
-import ./survey { Span, first_slots, locate_all }
+import ./survey { Span, first_slots, locate_all, locates, place_in, reach }
+import ./outline
 
 // A building that no area claims, or that several do.
 pub data Miscount { building: Size, at: Point, claimants: List<Size> }
+
+// Whether the building stands there, and those are its claimants, of which there isn't just one.
+pub spec fn Miscount.is_true_of(self, areas: [Area], points: [Point]) -> Bool {
+  points.get(@building) == @at and are_claimants(@claimants, areas, @at) and @claimants.size != 1
+}
 
 pub data Tally {
   workloads: List<Size>,           // How many buildings each area claims.
@@ -18,6 +26,8 @@ pub data Tally {
 }
 
 pub fn count(areas: [Area], index: Atlas, buildings: Strips) -> Tally {
+  proved require index.is_of(areas)
+
   var total = cores.fold(
     List.filled_by(buildings.count, number => number),
     :any_order,
@@ -41,54 +51,337 @@ type StripTally { claims: List<(Size, Size)> = [], miscounts: List<Miscount> = [
 
 // Nearly every building is seen by just one area, and those are counted a span at a time.
 simd fn count_strip(areas: [Area], index: Atlas, strip: Strip) -> StripTally {
+  proved require index.is_of(areas)
+  claim result.is_right(areas, strip, range_list(0, strip.size).map(_ => true))
+
+  sight = Sight(areas, index, strip)
+  (seen, disputed) = take sight.mark(areas, strip)
+  var (tally, disputes) = take sight.count_undisputed(areas, strip, seen, disputed)
+  spec unsorted = disputes
+  disputes.sort_by_int(((slot, _)) => slot)
+  prove every dispute in unsorted { disputes.has(dispute) }
+  prove are_disputes(disputes, areas, strip, disputed)
+  tally.settle_disputed(areas, strip, seen, disputed, disputes)
+  tally.settle_unseen(areas, strip, seen)
+  tally
+}
+
+// What the areas that are near a strip see of it. Each has a run of the spans.
+type Sight { near: List<Size>, spans: List<Span>, starts: List<Size> }
+
+inline fn Sight.new(areas: [Area], index: Atlas, strip: Strip) -> Sight {
+  proved require index.is_of(areas)
+  claim result.is_of(areas, strip)
+
   var near = List<Size>()
   index.find_near(strip.bounds, edit near)
+  prove every area in 0..areas.size {
+    every slot in 0..strip.size { near.has(area) or not covers(areas, area, strip, slot) }
+  } by {
+    prove strip.bounds.holds(strip.points[slot])
+    outline.beyond_the_bounds(areas[area].outline, strip.points[slot])
+  }
 
-  var spans = List<Span>(), ends = List<Size>()
+  var spans = List<Span>(), starts: List<Size> = [0]
   for position, area in near {
+    invariant starts.size == position + 1 and starts[position] == spans.size
+    invariant every done in 0..position {
+      is_run(spans, starts[done], starts[done + 1], areas, near[done], strip)
+    }
+
     if near.get(position + 3) is some(later) { areas.prefetch(later) }
     if near.get(position + 1) is some(next) { areas[next].outline.prefetch() }
+    spec before = spans
     locate_all(areas[area].outline, strip, edit spans)
-    ends.push(spans.size)
+    prove every done in 0..position {
+      spans[starts[done]..starts[done + 1]] == before[starts[done]..starts[done + 1]]
+    }
+
+    starts.push(spans.size)
   }
+
+  Sight { near, spans, starts }
+}
+
+// Returns the slots that some area covers, and those that several do.
+inline fn Sight.mark(self, areas: [Area], strip: Strip) -> (SlotSet, SlotSet) {
+  proved require @is_of(areas, strip)
+  claim every slot in 0..strip.size { is_marked(result.0, result.1, areas, strip, slot) }
 
   var seen = SlotSet(strip.size), disputed = SlotSet(strip.size)
-  for found in spans {
-    disputed.add(found.start, seen.span_at(found.start) & found.covered())
-    seen.add(found.start, found.covered())
-  }
+  for position, area in @near {
+    invariant every slot in 0..strip.size {
+      (if disputed.has(slot) { seen.has(slot) })
+        and (if seen.has(slot) {
+          any other in 0..areas.size { covers(areas, other, strip, slot) }
+        })
+    }
 
-  var tally = StripTally {}, disputes = List<(Size, Sighting)>(), start = 0
-  for position, area in near {
-    var claimed = 0
-    for found in spans[start..ends[position]] {
-      var shared = found.covered() & disputed.span_at(found.start)
-      claimed += (found.covered() ^ shared).count_ones()
-      while shared != 0 {
-        lane = first_set_bit(shared)
-        disputes.push((found.start + lane, Sighting { area, place: found.place(lane) }))
-        shared = clear_first_set_bit(shared)
+    invariant every slot in 0..strip.size {
+      every done in 0..position {
+        if covers(areas, @near[done], strip, slot) { seen.has(slot) }
       }
     }
 
+    invariant every slot in 0..strip.size {
+      every done in 0..position {
+        every earlier in 0..done {
+          if covers(areas, @near[done], strip, slot)
+              and covers(areas, @near[earlier], strip, slot) {
+            disputed.has(slot)
+          }
+        }
+      }
+    }
+
+    mark_area(
+      @spans[@starts[position]..@starts[position + 1]],
+      areas,
+      area,
+      strip,
+      edit seen,
+      edit disputed,
+    )
+  }
+
+  (seen, disputed)
+}
+
+inline fn mark_area(
+  spans: [Span],
+  areas: [Area],
+  area: Size,
+  strip: Strip,
+  edit seen: SlotSet,
+  edit disputed: SlotSet,
+) {
+  proved require area < areas.size and locates(spans, areas[area].outline, strip)
+  claim every slot in 0..strip.size {
+    seen.has(slot) == ((old seen).has(slot) or covers(areas, area, strip, slot))
+      and disputed.has(slot)
+        == ((old disputed).has(slot) or ((old seen).has(slot) and covers(areas, area, strip, slot)))
+  }
+
+  for at, found in spans {
+    invariant every slot in 0..strip.size {
+      seen.has(slot)
+          == ((old seen).has(slot)
+            or (slot < reach(spans, at) and covers(areas, area, strip, slot)))
+        and disputed.has(slot)
+          == ((old disputed).has(slot)
+            or (slot < reach(spans, at)
+              and (old seen).has(slot)
+              and covers(areas, area, strip, slot)))
+    }
+
+    proof a_span_covers(spans, at, areas, area, strip)
+    covered = found.covered()
+    again = seen.span_at(found.start) & covered
+    prove every slot in found.start..found.start + span {
+      has_bit(again, slot - found.start) == (seen.has(slot) and covers(areas, area, strip, slot))
+    }
+
+    disputed.add(found.start, again)
+    seen.add(found.start, covered)
+  }
+
+  proof the_rest_is_bare(spans, areas, area, strip)
+}
+
+// A slot that several areas cover, as seen from one of them.
+type Dispute = (Size, Sighting)
+
+// Counts the buildings that just one area covers, and lists each area's sightings of the others.
+inline fn Sight.count_undisputed(
+  self,
+  areas: [Area],
+  strip: Strip,
+  seen: SlotSet,
+  disputed: SlotSet,
+) -> (StripTally, List<Dispute>) {
+  proved require @is_of(areas, strip)
+    and every slot in 0..strip.size { is_marked(seen, disputed, areas, strip, slot) }
+  claim result.0.is_right(areas, strip, settled(strip, seen, disputed, 0))
+  claim are_disputes(result.1, areas, strip, disputed)
+
+  var tally = StripTally {}, disputes = List<Dispute>()
+  for position, area in @near {
+    invariant tally.miscounts.is_empty()
+    invariant every other in 0..areas.size {
+      credited(tally.claims, other)
+        == if @near[..position].has(other) {
+          held_alone(areas, other, strip, disputed, strip.size)
+        } else {
+          0
+        }
+    }
+
+    invariant are_true(disputes, areas, strip, disputed)
+      and every dispute in disputes { @near[..position].has(dispute.1.area) }
+    invariant every done in 0..position {
+      has_disputes(disputes, areas, @near[done], strip, disputed, strip.size)
+    }
+
+    prove not @near[..position].has(area)
+    claimed = count_area(
+      @spans[@starts[position]..@starts[position + 1]],
+      areas,
+      area,
+      strip,
+      disputed,
+      edit disputes,
+    )
     if claimed > 0 { tally.claims.push((area, claimed)) }
-    start = ends[position]
   }
 
-  disputes.sort_by_int(((slot, _)) => slot)
-  for dispute in disputes.chunks_by(((slot, _)) => slot) {
-    tally.settle(areas, strip, dispute[0].0, dispute.map(((_, sighting)) => sighting))
+  prove every area in 0..areas.size {
+    credited(tally.claims, area) == held_alone(areas, area, strip, disputed, strip.size)
+  } by {
+    if not @near.has(area) { holds_none(areas, area, strip, disputed, 0, strip.size) }
   }
 
-  for first in 0..strip.size by span {
-    var missing = ~seen.span_at(first) & first_slots(strip.size - first)
-    while missing != 0 {
-      tally.settle(areas, strip, first + first_set_bit(missing), [])
-      missing = clear_first_set_bit(missing)
+  proof undisputed_are_settled(tally, areas, strip, seen, disputed)
+  (tally, disputes)
+}
+
+inline fn count_area(
+  spans: [Span],
+  areas: [Area],
+  area: Size,
+  strip: Strip,
+  disputed: SlotSet,
+  edit disputes: List<Dispute>,
+) -> Int {
+  proved require area < areas.size and locates(spans, areas[area].outline, strip)
+  proved require are_true(disputes, areas, strip, disputed)
+    and every dispute in disputes { dispute.1.area != area }
+  claim result == held_alone(areas, area, strip, disputed, strip.size)
+  claim adds_disputes(old disputes, disputes, areas, area, strip, disputed, strip.size)
+
+  var claimed = 0
+  for at, found in spans {
+    invariant claimed == held_alone(areas, area, strip, disputed, reach(spans, at))
+    invariant adds_disputes(old disputes, disputes, areas, area, strip, disputed, reach(spans, at))
+
+    proof a_span_covers(spans, at, areas, area, strip)
+    var shared = found.covered() & disputed.span_at(found.start)
+    alone = found.covered() ^ shared
+    prove every slot in found.start..found.start + span {
+      has_bit(shared, slot - found.start)
+          == (covers(areas, area, strip, slot) and disputed.has(slot))
+        and has_bit(alone, slot - found.start)
+          == (covers(areas, area, strip, slot) and not disputed.has(slot))
+    }
+
+    proof holds_none(areas, area, strip, disputed, reach(spans, at), found.start)
+    proof holds_a_span(areas, area, strip, disputed, found.start, alone)
+    claimed += alone.count_ones()
+    spec var next: Int = found.start
+    while shared != 0 {
+      invariant found.start <= next <= found.start + span
+        and adds_disputes(old disputes, disputes, areas, area, strip, disputed, next)
+      invariant every slot in found.start..found.start + span {
+        has_bit(shared, slot - found.start)
+          == (slot >= next and covers(areas, area, strip, slot) and disputed.has(slot))
+      }
+
+      lane = first_set_bit(shared)
+      dispute: Dispute = (found.start + lane, Sighting { area, place: found.place(lane) })
+      proof adds_a_dispute(old disputes, disputes, areas, strip, disputed, next, dispute)
+      disputes.push(dispute)
+      shared = clear_first_set_bit(shared)
+      spec next = found.start + lane + 1
     }
   }
 
-  tally
+  proof the_rest_is_bare(spans, areas, area, strip)
+  proof holds_none(
+    areas,
+    area,
+    strip,
+    disputed,
+    min(reach(spans, spans.size), strip.size),
+    max(reach(spans, spans.size), strip.size),
+  )
+  claimed
+}
+
+inline fn StripTally.settle_disputed(
+  edit self,
+  areas: [Area],
+  strip: Strip,
+  seen: SlotSet,
+  disputed: SlotSet,
+  disputes: [Dispute],
+) {
+  proved require every slot in 0..strip.size { is_marked(seen, disputed, areas, strip, slot) }
+  proved require are_disputes(disputes, areas, strip, disputed) and are_in_order(disputes)
+  proved require @is_right(areas, strip, settled(strip, seen, disputed, 0))
+  claim @is_right(areas, strip, seen_or_before(strip, seen, 0))
+
+  proof no_dispute_is_passed(disputes, 0, 0, areas, strip, seen, disputed)
+  var start = 0
+  while start < disputes.size {
+    invariant 0 <= start <= disputes.size and starts_a_run(disputes, start)
+    invariant @is_right(
+      areas,
+      strip,
+      settled(strip, seen, disputed, slot_at(disputes, start, strip)),
+    )
+
+    slot = disputes[start].0
+    end = start
+      + (disputes[start..].find_where(((other, _)) => other != slot) else disputes.size - start)
+    proof a_run_is_one_dispute(disputes, start, end, areas, strip, seen, disputed)
+    @settle(
+      areas,
+      strip,
+      slot,
+      disputes[start..end].map(((_, sighting)) => sighting),
+      proof_only(settled(strip, seen, disputed, slot)),
+    )
+    start = end
+  }
+
+  prove settled(strip, seen, disputed, strip.size) == seen_or_before(strip, seen, 0)
+}
+
+inline fn StripTally.settle_unseen(edit self, areas: [Area], strip: Strip, seen: SlotSet) {
+  proved require every slot in 0..strip.size {
+    seen.has(slot) or every area in 0..areas.size { not covers(areas, area, strip, slot) }
+  }
+
+  proved require @is_right(areas, strip, seen_or_before(strip, seen, 0))
+  claim @is_right(areas, strip, range_list(0, strip.size).map(_ => true))
+
+  var start = 0
+  while start < strip.size {
+    invariant start >= 0
+      and start % span == 0
+      and @is_right(areas, strip, seen_or_before(strip, seen, start))
+
+    var missing = ~seen.span_at(start) & first_slots(strip.size - start)
+    spec var next = start
+    while missing != 0 {
+      invariant start <= next <= start + span
+        and @is_right(areas, strip, seen_or_before(strip, seen, next))
+      invariant every slot in start..start + span {
+        has_bit(missing, slot - start) == (next <= slot < strip.size and not seen.has(slot))
+      }
+
+      slot = start + first_set_bit(missing)
+      prove seen_or_before(strip, seen, next).with_item_at(slot, true)
+        == seen_or_before(strip, seen, slot + 1)
+      @settle(areas, strip, slot, [], proof_only(seen_or_before(strip, seen, next)))
+      missing = clear_first_set_bit(missing)
+      spec next = slot + 1
+    }
+
+    prove seen_or_before(strip, seen, next) == seen_or_before(strip, seen, start + span)
+    start += span
+  }
+
+  prove seen_or_before(strip, seen, start) == range_list(0, strip.size).map(_ => true)
 }
 
 fn StripTally.settle(
@@ -97,11 +390,28 @@ fn StripTally.settle(
   strip: Strip,
   slot: Size,
   take sightings: List<Sighting>,
+  is_done: ProofOnly<List<Bool>>,
 ) {
+  proved require slot < strip.size and are_sightings(sightings, areas, strip.points[slot])
+  proved require is_done.size == strip.size
+    and not is_done[slot]
+    and @is_right(areas, strip, is_done)
+  claim @is_right(areas, strip, is_done.with_item_at(slot, true))
+
   at = strip.point(slot)
   listed = claimants.of(sightings, proof_only(areas), proof_only(at))
-  for area in listed { @claims.push((area, 1)) }
+  for position, area in listed {
+    invariant every other in 0..areas.size {
+      credited(@claims, other) == credited(old @claims, other) + Int(listed[..position].has(other))
+    }
+
+    prove not listed[..position].has(area)
+    @claims.push((area, 1))
+  }
+
   if listed.size != 1 {
     @miscounts.push(Miscount { building: strip.building(slot), at, claimants: listed })
   }
+
+  proof settles_a_slot(old self, self, areas, strip, is_done, slot)
 }
