@@ -8,6 +8,7 @@ import ./tally { Miscount }
 import ./tangles { Tangle }
 import ./transfers { Transfer }
 import ./relation
+import ./claimants
 
 const lines_per_job = 512
 
@@ -85,6 +86,16 @@ fn Report.list_overlaps(edit self, areas: [Area], pairs: [Pair]) {
 }
 
 fn Report.list_miscounts(edit self, map: District, miscounts: [Miscount]) {
+  // The list has every building that isn't counted once, and no other.
+  proved require every miscount in miscounts {
+    miscount.is_true_of(map.areas, map.buildings.points)
+  }
+
+  proved require every building, point in map.buildings.points {
+    claimants.is_counted_once(map.areas, point)
+      or miscounts.any(miscount => miscount.building == building)
+  }
+
   self = cores.fold(
     miscounts.chunks(lines_per_job).list(),
     :in_order,

@@ -1,8 +1,8 @@
 // Works out which areas claim each building.
-part proofs/tally
+part proofs/tally, proofs/totals
 
-import cores
 import masks { clear_first_set_bit, first_set_bit }
+import parallel
 import ./atlas { Atlas }
 import ./claimants { Sighting, are_claimants, are_sightings, claims, is_counted_once, place_of }
 import ./district { Area }
@@ -27,23 +27,69 @@ pub data Tally {
 
 pub fn count(areas: [Area], index: Atlas, buildings: Strips) -> Tally {
   proved require index.is_of(areas)
+  claim result.workloads.size == areas.size
+  claim every area, workload in result.workloads {
+    workload == buildings.points.count(point => claims(areas, area, point))
+  }
 
-  var total = cores.fold(
-    List.filled_by(buildings.count, number => number),
-    :any_order,
-    Tally { workloads: List.filled(areas.size, 0) },
-    number => {
-      strip = buildings.collect(number) else return StripTally {}
-      count_strip(areas, index, strip)
-    },
-    (edit so_far, take part) => {
-      for (area, claimed) in part.claims { so_far.workloads[area] += claimed }
-      so_far.miscounts.append(take part.miscounts)
-    },
-  )
+  claim every miscount in result.miscounts { miscount.is_true_of(areas, buildings.points) }
 
+  // Every building is counted once or listed, and none is listed twice.
+  claim every building, point in buildings.points {
+    is_counted_once(areas, point) or result.miscounts.any(miscount => miscount.building == building)
+  }
+
+  claim every at in 1..result.miscounts.size {
+    result.miscounts[at - 1].building < result.miscounts[at].building
+  }
+
+  parts = parallel.filled_by(buildings.count, number => count_part(areas, index, buildings, number))
+  var total = Tally { workloads: List.filled(areas.size, 0) }
+  proof nothing_is_counted(total, areas, buildings)
+  for number, part in take parts {
+    invariant total.is_right(areas, buildings, number)
+
+    spec (before, added) = (total, part)
+    total.add(part)
+    proof adds_a_strip(before, added, total, areas, buildings, number)
+  }
+
+  proof all_are_counted(total, areas, buildings)
   total.miscounts.sort_by_int(miscount => miscount.building)
+  prove total.miscounts.all_distinct(miscount => miscount.building)
   total
+}
+
+fn Tally.add(edit self, take part: StripTally) {
+  claim @workloads.size == old @workloads.size
+    and @miscounts == old @miscounts + (old part).miscounts
+  claim every area, workload in @workloads {
+    workload == (old @workloads)[area] + credited((old part).claims, area)
+  }
+
+  for at, (area, claimed) in part.claims {
+    invariant @workloads.size == old @workloads.size and every other, workload in @workloads {
+      workload == (old @workloads)[other] + credited(part.claims[..at], other)
+    }
+
+    @workloads[area] += claimed
+  }
+
+  @miscounts.append(take part.miscounts)
+}
+
+fn count_part(areas: [Area], index: Atlas, buildings: Strips, number: Size) -> StripTally {
+  proved require index.is_of(areas)
+  claim result.is_part(areas, buildings, number)
+
+  strip = buildings.collect(number) else {
+    proof an_empty_strip_is_a_part(areas, buildings, number)
+    return StripTally {}
+  }
+
+  tally = count_strip(areas, index, strip)
+  proof a_strip_is_a_part(tally, areas, strip, number)
+  tally
 }
 
 // An area may be listed several times, each with some of its buildings.
