@@ -73,28 +73,63 @@ come from bench/load.stet, and the others from `sample`:
 
 ## What's proved, and what's tested
 
+The proofs start from the outlines and points that were read, and end at the lists that the report
+is worded from. They cover the runs that finish, and don't rule out a panic. The lemmas are in
+src/proofs/, and `stet prove --list-claims` lists the claims.
+
+### Buildings
+Proved:
+- Every building is counted for exactly one area, or is listed once with just the areas that claim
+  it. Each workload is the number of buildings that its area claims.
+- Where a building stands is what trying every edge gives, by the even-odd rule. That holds through
+  the strips, the box tree and the vector kernels.
+- A building that's on a border, and strictly inside no area, is counted exactly once.
+
+### Outlines
+Proved:
+- An area is listed as tangled just when two of its edges meet, other than at a corner that joins
+  them. Which two the report names is only tested.
+- Comparing two areas gives the verdict of trying every edge of one against every edge of the other,
+  and seeing which way it heads from each point where they meet. No overlap is listed without that
+  verdict. An edge that both outlines have never counts as entering the other area.
+- Every two untangled areas with that verdict are listed, unless the seam shortcut cleared one.
+- The shortcut clears an area only if every other untangled area's edges that come near it are
+  shared with an area on their far side, and one of its corners is in the middle of a shared border
+  and outside all the other untangled areas.
+
+Those proofs stop at three facts of geometry, which are only tested:
+- The side of an outline that's taken to be inside really is.
+- Those headings show an overlap just when the areas have ground in common. So it's only tested that
+  areas which merely share a border or a corner are never called overlapping.
+- An area that the shortcut cleared overlaps nothing. src/seams.stet gives the argument.
+
+### Transfers
+Proved:
+- A transfer is only between untangled areas that have a length of border in common. A corner isn't
+  enough. It goes from an area over the limit to one under it.
+- Following every suggestion takes no area over the limit, and none that was over it below it.
+- Of any area over the limit and any under it, at least one is picked to have its neighbors found.
+
+Only tested: that every such neighbor is found, that the two don't also overlap, and that the
+transfers move as many extra buildings as any plan of direct transfers could.
+
+### The tests on points, boxes and edges
 Proved:
 - Working out which side of an edge a point is on is exact, and never overflows.
-- The SIMD kernels that test one box, edge or building against 16 others give, in every filled lane,
-  the answer of the same test on a single one. Filling the lanes is only tested, and so is the
-  vector code that measures an outline, clears it of tangles and follows a shared border.
-- Two edges that have a grid point in common are said to meet, and they aren't said to cross if an
-  end of one lies on the other.
-- An edge gives a building the same answers whichever way it's drawn.
-- Of the areas that were found to have a building on their border, exactly one is kept as a
-  claimant. So is each that was found to have it inside, and no other. Finding those areas, and
-  adding up the counts, is only tested.
-- A transfer goes only from an area over the limit to one under it, and only between two that were
-  found to share an edge. Of any area over the limit and any under it, at least one is picked to
-  have its neighbors found. Finding the shared edges is only tested.
+- A point is said to be on an edge just when it's some fraction of the way along. A ray is said to
+  cross an edge just when the edge is east of it at that level. Neither depends on which way the
+  edge is drawn.
+- Boxes are said to meet just when they have a point in common, and edges just when they cross or an
+  end of one is on the other.
+- The SIMD kernels give, in every lane, the answer of the same test on a single box, edge or
+  building. The one that clears an outline of tangles passes over none.
 
-Checked on every run: the transfers together take no area over the limit.
-
+### The rest
 Only tested:
 - The findings match a plain check that tries everything against everything (src/plain.tests). The
   built program matches a second one, which measures overlaps in exact fractions
-  (test/plain_check.py).
-- Areas that merely share a border or a corner are never called overlapping.
-- The transfers move as many extra buildings as any plan of direct transfers could.
+  (test/plain_check.py), and finds the mistakes planted in a large map (test/slipped_corners.py).
 - The vector reader accepts and refuses just what the plain one does.
 - Reading files, finding repeated names, making samples and wording the report.
+
+Checked on every run: all the buildings were sorted into the same number of strips.
