@@ -2,6 +2,7 @@
 part proofs/outline, proofs/rays
 
 import masks { bitmask_x16 }
+import ./bit_counts { bits_below }
 import ./box_tree { BoxTree, is_rising }
 import ./geometry { Bounds, Coordinate, Edge, Point, max_coordinate }
 import ./lanes {
@@ -464,7 +465,7 @@ pub simd fn Outline.locate(self, point: Point) -> Place {
     proof misses_blocks(self, point, done, block)
     proof touches_a_block(@edges, point, block * width, on)
     proof counts_a_block(@edges, point, block * width, east)
-    proof parities_add(crossed, east)
+    proof bit_counts.parities_add(crossed, east)
     touched |= on
     crossed ^= east
     spec done = block + 1

@@ -4,9 +4,12 @@
 //
 // A row can run on past the words that are wanted. Those lanes hold anything, so sums in rows wrap,
 // and a mask says which lanes to keep.
+part proofs/scanner
+
 import masks { bitmask_x16, bitmask_x64, clear_first_set_bit, first_set_bit }
 import cpu/simd
 import cpu/simd512
+import ./bit_counts
 import ./geometry { Coordinate, max_coordinate }
 import ./lanes { Row, width }
 
@@ -17,43 +20,108 @@ pub const max_text = 1 << 31
 // The list of breaks is followed by this many spare ones, so that rows can be read up to its end.
 pub const spare_breaks = 6 * width
 
-inline fn is_break(byte: u8) -> Bool { (byte <= ' ') | (byte == ',') | (byte >= 127) }
+pub inline fn is_break(byte: u8) -> Bool { (byte <= ' ') | (byte == ',') | (byte >= 127) }
+
+// Where the word before a break starts.
+pub spec fn word_start(breaks: [u32], number: Int) -> Int {
+  if breaks.get(number - 1) is some(before) { before + 1 } else { 0 }
+}
+
+// Whether the first so many of the list are just the text's breaks, as far as `end`.
+pub spec fn lists_breaks(text: [u8], end: Int, breaks: [u32], count: Int) -> Bool {
+  0 <= count <= breaks.size
+    and count <= word_start(breaks, count) <= end <= text.size
+    and (every number in 0..count {
+      number <= word_start(breaks, number) <= breaks[number] < end
+        and is_break(text[breaks[number]])
+        and every at in word_start(breaks, number)..breaks[number] { not is_break(text[at]) }
+    })
+    and every at in word_start(breaks, count)..end { not is_break(text[at]) }
+}
+
+// Whether the list has all of them, and then the spare ones.
+pub spec fn are_breaks(text: [u8], breaks: [u32], count: Int) -> Bool {
+  lists_breaks(text, text.size, breaks, count)
+    and count + spare_breaks <= breaks.size
+    and every spare in count..count + spare_breaks { breaks[spare] == 0 }
+}
 
 // Lists the breaks' positions at the start of `found`, which grows as needed, and returns how many.
 pub simd fn find_breaks(text: [u8], edit found: List<u32>) -> Size {
   require text.size <= max_text
+  claim are_breaks(text, found, result)
+  claim never panics
+  claim terminates
 
   simd512.enable()
   var count: Size = 0, at: Size = 0
   while at + 64 <= text.size {
+    invariant lists_breaks(text, at, found, count)
+
     if count + 64 > found.size { found.grow_by(4096, 0) }
-    var breaks = bitmask_x64(k => is_break(text[at + k]))
-    more = breaks.count_ones()
-    edit room = found[count..count + 64]
-
-    // Writing eight, even if there are fewer, saves a branch that's hard to predict.
-    for k in 0..8 {
-      room[k] = u32(at + first_set_bit(breaks))
-      breaks = clear_first_set_bit(breaks)
-    }
-
-    for k in 8..more {
-      room[k] = u32(at + first_set_bit(breaks))
-      breaks = clear_first_set_bit(breaks)
-    }
-
-    count += more
+    breaks = bitmask_x64(k => is_break(text[at + k]))
+    spec before = found
+    write_positions(breaks, at, edit found[count..count + 64])
+    proof lists_more_breaks(text, at, before, found, count, breaks)
+    count += breaks.count_ones()
     at += 64
   }
 
   found.grow_to(count + 64 + spare_breaks, 0)
   for last in at..text.size {
+    invariant lists_breaks(text, last, found, count)
+      and count + (text.size - last) + spare_breaks <= found.size
+
     found[count] = u32(last)
     count += Int(is_break(text[last]))
   }
 
   found[count..count + spare_breaks].fill(0)
   count
+}
+
+// Writes where each of a mask's bits is, counting from `at`. The rest of the room may hold
+// anything.
+inline fn write_positions(mask: u64, at: Size, edit room: [u32]) {
+  require room.size == 64 and at <= max_text
+  claim lists_bits(mask, at, room, mask.count_ones(), 0)
+  claim never panics
+
+  var left = mask
+
+  // Writing eight, even if there are fewer, saves a branch that's hard to predict.
+  for k in 0..8 {
+    invariant lists_bits(mask, at, room, min(k, mask.count_ones()), left)
+
+    write_position(proof_only(mask), at, edit room, k, edit left)
+  }
+
+  for k in 8..mask.count_ones() {
+    invariant lists_bits(mask, at, room, min(k, mask.count_ones()), left)
+
+    write_position(proof_only(mask), at, edit room, k, edit left)
+  }
+
+  prove left == 0
+}
+
+inline fn write_position(
+  mask: ProofOnly<u64>,
+  at: Size,
+  edit room: [u32],
+  k: Size,
+  edit left: u64,
+) {
+  require k < room.size and at <= max_text
+  proved require lists_bits(mask, at, room, min(k, mask.count_ones()), left)
+  claim lists_bits(mask, at, room, min(k + 1, mask.count_ones()), left)
+  claim never panics
+
+  bit = first_set_bit(left)
+  room[k] = u32(at + bit)
+  left = clear_first_set_bit(left)
+  proof if old left != 0 { bit_counts.one_bit_fewer(old left, left, bit) }
+  prove (old left == 0) == ((old left).count_ones() == 0)
 }
 
 pub type Positions = [u32; width]

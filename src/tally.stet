@@ -4,6 +4,7 @@ part proofs/tally, proofs/totals
 import masks { clear_first_set_bit, first_set_bit }
 import parallel
 import ./atlas { Atlas }
+import ./bit_counts { bits_below }
 import ./claimants { Sighting, are_claimants, are_sightings, claims, is_counted_once, place_of }
 import ./district { Area }
 import ./geometry { Point }

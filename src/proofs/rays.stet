@@ -34,37 +34,7 @@ pub proof fn counts_a_block(edges: [Edge], point: Point, first: Int, east: u16) 
     crossings(edges, point, first + lane) == crossings(edges, point, first) + bits_below(east, lane)
   }
 
-  counts_all_bits(east)
-}
-
-spec fn bits_below(mask: u16, count: Int) -> Int {
-  claim result >= 0
-
-  if count <= 0 { 0 } else { bits_below(mask, count - 1) + Int(has_bit(mask, count - 1)) }
-}
-
-proof fn counts_all_bits(mask: u16) {
-  claim bits_below(mask, width) == mask.count_ones() by { unfold bits_below(mask, width) 17 }
-}
-
-proof fn parities_add(a: u16, b: u16) {
-  claim (a ^ b).count_ones() % 2 == (a.count_ones() + b.count_ones()) % 2
-
-  low_parities_add(a, b, width)
-  counts_all_bits(a)
-  counts_all_bits(b)
-  counts_all_bits(a ^ b)
-}
-
-proof fn low_parities_add(a: u16, b: u16, count: Int) {
-  require 0 <= count <= width
-
-  claim bits_below(a ^ b, count) % 2 == (bits_below(a, count) + bits_below(b, count)) % 2
-
-  if count > 0 {
-    low_parities_add(a, b, count - 1)
-    prove has_bit(a ^ b, count - 1) == (has_bit(a, count - 1) != has_bit(b, count - 1))
-  }
+  bit_counts.counts_all_lanes(east)
 }
 
 pub proof fn touches_a_block(edges: [Edge], point: Point, first: Int, on: u16) {

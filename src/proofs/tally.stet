@@ -213,15 +213,7 @@ proof fn holds_a_span(
       == held_alone(areas, area, strip, disputed, start) + bits_below(alone, slot - start)
   }
 
-  counts_all_bits(alone)
-}
-
-spec fn bits_below(mask: u64, count: Int) -> Int {
-  if count <= 0 { 0 } else { bits_below(mask, count - 1) + Int(has_bit(mask, count - 1)) }
-}
-
-proof fn counts_all_bits(mask: u64) {
-  claim bits_below(mask, span) == mask.count_ones() by { unfold bits_below(mask, span) 65 }
+  bit_counts.counts_all_bits(alone)
 }
 
 spec fn is_true(dispute: Dispute, areas: [Area], strip: Strip, disputed: SlotSet) -> Bool {
