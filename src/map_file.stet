@@ -102,8 +102,8 @@ fn Entries.add_run<stride>(edit self, edit rest: Cursor, offset: Size) -> Bool {
   (text, breaks, first) = (rest.text, rest.breaks, rest.next)
   var count = rest.building_lines<stride>()
   size = @xs.size
-  count = read_column<stride>(text, breaks, first + 1, ' ', count, edit @xs)
-  count = read_column<stride>(text, breaks, first + 2, ',', count, edit @ys)
+  count = read_column<stride>(text, breaks, proof_only(rest.count), first + 1, ' ', count, edit @xs)
+  count = read_column<stride>(text, breaks, proof_only(rest.count), first + 2, ',', count, edit @ys)
   @xs.truncate(size + count)
   fingerprints.add_column<stride>(text, breaks, first, count, edit @prints)
   for line in (-size).floor_mod(buildings_per_bookmark)..count by buildings_per_bookmark {
@@ -163,8 +163,10 @@ fn Entries.add_regular_area(edit self, edit rest: Cursor, edit columns: Columns)
   first = rest.break_from(rest.at + "area ".size + word.size)
   columns.xs.clear()
   columns.ys.clear()
-  var count = read_column<2>(text, breaks, first, ' ', text.size, edit columns.xs)
-  count = read_column<2>(text, breaks, first + 1, ',', count, edit columns.ys)
+  var count =
+    read_column<2>(text, breaks, proof_only(rest.count), first, ' ', text.size, edit columns.xs)
+  count =
+    read_column<2>(text, breaks, proof_only(rest.count), first + 1, ',', count, edit columns.ys)
   end = Int(breaks[first + 2 * count])
   ending = line_ending(text, end)
   if ending == 0 { return false }

@@ -128,6 +128,8 @@ pub type Positions = [u32; width]
 
 // Every so many of a list's breaks.
 pub inline fn every_nth(stride: Size, breaks: [u32], first: Size) -> Positions {
+  claim every lane in 0..width { breaks.get(first + stride * lane) == result[lane] }
+
   window = breaks[first..first + stride * width]
   var picked: Positions = [0; width]
   for lane in 0..width { picked[lane] = window[stride * lane] }
@@ -136,6 +138,14 @@ pub inline fn every_nth(stride: Size, breaks: [u32], first: Size) -> Positions {
 
 // The four bytes from each position on, or zeros where the text ends too soon.
 pub inline fn four_from(text: [u8], positions: Positions) -> [u32; width] {
+  claim every lane in 0..width {
+    if positions[lane] + 4 <= text.size {
+      has_characters(result[lane], text, positions[lane])
+    } else {
+      result[lane] == 0
+    }
+  }
+
   last = u32(text.size - 4)
   var words = [u32(0); width]
   for lane in 0..width { words[lane] = text.load_le32(min(positions[lane], last)) }
@@ -148,10 +158,40 @@ pub inline fn four_from(text: [u8], positions: Positions) -> [u32; width] {
 
 // The eight bytes before each position. One that's too near the start gets the first eight.
 pub inline fn eight_before(text: [u8], positions: Positions) -> [u64; width] {
+  claim every lane in 0..width {
+    max(positions[lane], 8) <= text.size
+      and result[lane] == text.load_le64(max(positions[lane], 8) - 8)
+  }
+
   var starts: Positions = [0; width], words = [u64(0); width]
   for lane in 0..width { starts[lane] = max(positions[lane], 8) - 8 }
   for lane in 0..width { words[lane] = text.load_le64(starts[lane]) }
   words
+}
+
+// Whether a break is the separator, and the word from there up to the next break is this number.
+pub spec fn is_number_after(
+  text: [u8],
+  breaks: [u32],
+  at: Int,
+  separator: u8,
+  number: Int,
+) -> Bool {
+  0 <= at < breaks.size - 1
+    and is_number_between(text, breaks[at], breaks[at + 1], separator, number)
+}
+
+pub spec fn is_number_between(
+  text: [u8],
+  before: Int,
+  after: Int,
+  separator: u8,
+  number: Int,
+) -> Bool {
+  0 <= before
+    and before + 1 < after <= text.size
+    and text[before] == separator
+    and parsed_int(text[before + 1..after]) == number
 }
 
 // Converts the words after break `first` and every `stride`th one from there, until it comes to one
@@ -159,29 +199,92 @@ pub inline fn eight_before(text: [u8], positions: Positions) -> [u64; width] {
 pub simd fn read_column<stride>(
   text: [u8],
   breaks: [u32],
+  break_count: ProofOnly<Size>,
   first: Size,
   separator: u8,
   most: Size,
   edit numbers: List<Coordinate>,
 ) -> Size {
   require min_text <= text.size <= max_text
+  proved require are_breaks(text, breaks, break_count)
+    and first <= break_count + 2
+    and 2 <= stride <= 5
+    and separator != 0
+  proved require numbers.size <= 1 << 47
+  claim result <= most
+    and numbers.size == old numbers.size + result
+    and (old numbers).is_prefix_of(numbers)
+  claim result == 0 or first + (result - 1) * stride + 1 < break_count
+  claim every count in 0..result {
+    is_number_after(
+      text,
+      breaks,
+      first + count * stride,
+      separator,
+      numbers[old numbers.size + count],
+    )
+  }
+
+  claim never panics
+  claim terminates
 
   simd.enable_gathers()
   size = numbers.size
-  var added = most
-  for count in 0..most by width {
-    before = every_nth(stride, breaks, first + count * stride)
-    after = every_nth(stride, breaks, first + count * stride + 1)
-    (row, good) = numbers_between(text, before, after, separator)
+  var added = 0
+  while added < most {
+    invariant added >= 0 and numbers.size == size + added and (old numbers).is_prefix_of(numbers)
+    invariant added == 0 or first + (added - 1) * stride + 1 < break_count
+    invariant every count in 0..added {
+      is_number_after(text, breaks, first + count * stride, separator, numbers[size + count])
+    }
+
+    (row, good) =
+      numbers_after<stride>(text, breaks, break_count, first + added * stride, separator)
     numbers.extend(row)
+    prove every count in added..added + (~good).trailing_zeros() { has_bit(good, count - added) }
     if good != u16.max_value() {
-      added = min(count + (~good).trailing_zeros(), most)
+      added += (~good).trailing_zeros()
       break
+    }
+
+    added += width
+  }
+
+  added = min(added, most)
+  numbers.truncate(size + added)
+  added
+}
+
+// Converts the words after a row of breaks.
+inline fn numbers_after<stride>(
+  text: [u8],
+  breaks: [u32],
+  break_count: ProofOnly<Size>,
+  first: Size,
+  separator: u8,
+) -> (Row, u16) {
+  proved require min_text <= text.size <= max_text and separator != 0
+  proved require are_breaks(text, breaks, break_count)
+    and first <= break_count + 8
+    and 2 <= stride <= 5
+  claim every lane in 0..width {
+    if has_bit(result.1, lane) {
+      first + stride * lane + 1 < break_count
+        and is_number_after(text, breaks, first + stride * lane, separator, result.0[lane])
     }
   }
 
-  numbers.truncate(size + added)
-  added
+  claim never panics
+
+  (before, after) = (every_nth(stride, breaks, first), every_nth(stride, breaks, first + 1))
+  prove every lane in 0..width {
+    after[lane] <= text.size
+      and every at in before[lane] + 1..after[lane] { not is_break(text[at]) }
+  } by {
+    prove after[lane] == 0 or word_start(breaks, first + stride * lane + 1) == before[lane] + 1
+  }
+
+  numbers_between(text, before, after, separator)
 }
 
 // Converts the words between two rows of breaks. Returns the numbers, and a mask of those that
@@ -192,58 +295,163 @@ inline fn numbers_between(
   after: Positions,
   separator: u8,
 ) -> (Row, u16) {
+  proved require min_text <= text.size <= max_text and separator != 0
+  proved require every lane in 0..width {
+    after[lane] <= text.size
+      and every at in before[lane] + 1..after[lane] { not is_break(text[at]) }
+  }
+
+  claim every lane in 0..width {
+    if has_bit(result.1, lane) {
+      is_number_between(text, before[lane], after[lane], separator, result.0[lane])
+    }
+  }
+
+  claim never panics
+
   (openings, endings) = (four_from(text, before), eight_before(text, after))
   var uppers = [u32(0); width], lowers = [u32(0); width]
   for lane in 0..width {
+    invariant every done in 0..lane {
+      if after[done] >= 8 {
+        has_characters(uppers[done], text, after[done] - 8)
+          and has_characters(lowers[done], text, after[done] - 4)
+      }
+    }
+
+    proof halves_have_characters(text, max(after[lane], 8) - 8)
     (uppers[lane], lowers[lane]) = (u32.wrap(endings[lane]), u32(endings[lane] >> 32))
   }
 
   var numbers: Row = [0; width], is_good = [u32(0); width]
   for lane in 0..width {
-    opening = openings[lane]
-    is_negative = (opening & 0xff00) == (u32('-') << 8)
-    length = i32(min(after[lane] -% before[lane], 16)) - if is_negative { i32(2) } else { i32(1) }
-    unsigned = if is_negative { opening } else { opening <<% 8 }
-    first_two = (unsigned ^ zeros) & 0xffff_0000
-    top = if length <= 8 { 0 } else if length == 9 { first_two <<% 8 } else { first_two }
-    upper = last_digits(uppers[lane], length - 4)
-    lower = last_digits(lowers[lane], length)
-    (billions, hundred_millions) = ((top >> 16) & 0xff, top >> 24)
-    size = hundred_millions *% 100_000_000
-      +% (if billions == 0 { u32(0) } else { 1_000_000_000 })
-      +% value(lower)
-      +% value(upper) *% 10_000
-    is_number = ((opening & 0xff) == u32(separator))
-      & (after[lane] >= 8)
-      & (1 <= length)
-      & (length <= 10)
-      & ((past_nine(top) | past_nine(upper) | past_nine(lower)) == 0)
-    is_on_grid = (billions <= 1) & (size <= max_coordinate)
-    is_good[lane] = if is_number & is_on_grid { 1 } else { 0 }
-    kept = i32(if size <= max_coordinate { size } else { 0 })
-    numbers[lane] = if is_negative { -kept } else { kept }
+    invariant every done in 0..lane {
+      if is_good[done] != 0 {
+        is_number_between(text, before[done], after[done], separator, numbers[done])
+      }
+    }
+
+    (number, is_regular) = number_between(
+      proof_only(text),
+      before[lane],
+      after[lane],
+      separator,
+      openings[lane],
+      uppers[lane],
+      lowers[lane],
+    )
+    is_good[lane] = if is_regular { 1 } else { 0 }
+    numbers[lane] = number
   }
 
   (numbers, bitmask_x16(lane => is_good[lane] != 0))
+}
+
+// Does one lane of that, given the four characters from `before` on and the eight before `after`.
+inline fn number_between(
+  text: ProofOnly<List<u8>>,
+  before: u32,
+  after: u32,
+  separator: u8,
+  opening: u32,
+  upper: u32,
+  lower: u32,
+) -> (Coordinate, Bool) {
+  proved require separator != 0
+    and after <= text.size <= max_text
+    and every at in before + 1..after { not is_break(text[at]) }
+  proved require opening == 0 or has_characters(opening, text, before)
+  proved require if after >= 8 {
+    has_characters(upper, text, after - 8) and has_characters(lower, text, after - 4)
+  }
+
+  claim if result.1 { is_number_between(text, before, after, separator, result.0) }
+  claim never panics
+
+  is_negative = (opening & 0xff00) == (u32('-') << 8)
+  length = i32(min(after -% before, 16)) - if is_negative { i32(2) } else { i32(1) }
+  top = first_digits(opening, is_negative, length)
+  (middle, bottom) = (last_digits(upper, length - 4), last_digits(lower, length))
+  (size, is_on_grid) = size_of(top, middle, bottom)
+  is_word = ((opening & 0xff) == u32(separator)) & (after >= 8) & (1 <= length) & (length <= 10)
+  prove is_negative == (byte_of(opening, 1) == '-') and (opening & 0xff) == byte_of(opening, 0)
+  proof if is_word {
+    prove after == before + 1 + Int(is_negative) + length
+    digits = text[after - length..after]
+    prove has_places(bottom, digits, 0)
+    prove has_places(middle, digits, 4)
+    prove has_places(top, digits, 8)
+    reads_ten_digits(digits, top, middle, bottom)
+    prove text[before + 1..after][Int(is_negative)..] == digits
+  }
+
+  kept = i32(if size <= max_coordinate { size } else { 0 })
+  (if is_negative { -kept } else { kept }, is_word & is_on_grid)
+}
+
+// The number that ten digits make, and whether they're all digits and it's on the grid.
+inline fn size_of(top: u32, middle: u32, bottom: u32) -> (u32, Bool) {
+  claim if result.1 and are_ascii(top) and are_ascii(middle) and are_ascii(bottom) {
+    are_digits(top)
+      and are_digits(middle)
+      and are_digits(bottom)
+      and result.0 == ten_digits(top, middle, bottom)
+      and result.0 <= max_coordinate
+  }
+
+  (billions, hundred_millions) = ((top >> 16) & 0xff, top >> 24)
+  prove billions == byte_of(top, 2) and hundred_millions == byte_of(top, 3)
+  size = hundred_millions *% 100_000_000
+    +% (if billions == 0 { u32(0) } else { 1_000_000_000 })
+    +% value(bottom)
+    +% value(middle) *% 10_000
+  is_number = (past_nine(top) | past_nine(middle) | past_nine(bottom)) == 0
+  (size, is_number & (billions <= 1) & (size <= max_coordinate))
 }
 
 // These work on four digits at once, with one in each byte of a word, and the first in the lowest.
 
 const zeros: u32 = 0x3030_3030
 
+// Turns the characters that come before a number's last eight into digits, and the rest into zeros.
+inline fn first_digits(opening: u32, is_negative: Bool, length: i32) -> u32 {
+  claim byte_of(result, 0) == 0 and byte_of(result, 1) == 0
+  claim byte_of(result, 2)
+    == if length <= 9 { 0 } else { byte_of(opening, 1 + Int(is_negative)) ^ '0' }
+  claim byte_of(result, 3)
+    == if length <= 8 {
+      0
+    } else {
+      byte_of(opening, Int(is_negative) + if length == 9 { 1 } else { 2 }) ^ '0'
+    }
+
+  unsigned = if is_negative { opening } else { opening <<% 8 }
+  first_two = (unsigned ^ zeros) & 0xffff_0000
+  if length <= 8 { 0 } else if length == 9 { first_two <<% 8 } else { first_two }
+}
+
 // Turns the last `count` characters into digits, and the others into zeros.
 inline fn last_digits(characters: u32, count: i32) -> u32 {
   require -8 <= count <= 16
+  claim every k in 0..4 {
+    byte_of(result, k) == if k + count >= 4 { byte_of(characters, k) ^ '0' } else { 0 }
+  }
 
   dropped = 8 * (4 - min(max(count, 1), 4))
   if count <= 0 { 0 } else { (characters ^ zeros) & (u32.max_value() <<% Int(dropped)) }
 }
 
 // Isn't 0 if a byte is from 10 to 127.
-inline fn past_nine(digits: u32) -> u32 { (digits +% 0x7676_7676) & 0x8080_8080 }
+inline fn past_nine(digits: u32) -> u32 {
+  claim if are_ascii(digits) and result == 0 { are_digits(digits) }
+
+  (digits +% 0x7676_7676) & 0x8080_8080
+}
 
 // Each product adds ten or a hundred times a part to the next, and the rest of it is thrown away.
 inline fn value(digits: u32) -> u32 {
+  claim if are_digits(digits) { result == four_digits(digits) }
+
   pairs = ((digits *% 0x0a01) >> 8) & 0x00ff_00ff
   (pairs *% 0x0064_0001) >> 16
 }
