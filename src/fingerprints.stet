@@ -16,37 +16,100 @@ pub type Fingerprint = Int where 0 <= it < 1 << (bucket_bits + stored_bits)
 
 // A name is taken eight bytes at a time. The last eight may overlap those before them.
 pub fn of(name: [u8]) -> Fingerprint {
-  var hash = u64(name.size) <<% 32
-  for at in 0..name.size by 8 {
-    word = if name.size < 8 {
-      name.load_le64_padded()
-    } else {
-      name.load_le64(min(at, name.size - 8))
-    }
+  claim result == print_of(name)
 
-    hash = absorb(hash, word)
+  var hash = u64(name.size) <<% 32
+  for words in 0..(name.size + 7) / 8 {
+    invariant hash == hash_of(name, words)
+
+    hash = absorb(hash, word_of(name, 8 * words))
   }
 
   shortened(hash)
+}
+
+inline fn word_of(name: [u8], at: Size) -> u64 {
+  if name.size < 8 { name.load_le64_padded() } else { name.load_le64(min(at, name.size - 8)) }
+}
+
+spec fn hash_of(name: [u8], words: Int) -> u64 {
+  require name.size <= Size.max_items() and words <= name.size
+
+  if words <= 0 {
+    u64(name.size) <<% 32
+  } else {
+    absorb(hash_of(name, words - 1), word_of(name, 8 * (words - 1)))
+  }
+}
+
+pub spec fn print_of(name: [u8]) -> Fingerprint {
+  opaque
+  if name.size <= Size.max_items() { shortened(hash_of(name, (name.size + 7) / 8)) } else { 0 }
+}
+
+// Whether there's a word between two breaks, with room for a load of eight bytes before it.
+pub spec fn is_word(text: [u8], before: Int, after: Int) -> Bool {
+  8 <= before and before + 1 < after <= text.size
 }
 
 // Adds the fingerprints of `count` words, which follow break `first` and every `stride`th after it.
 pub simd fn add_column<stride>(
   text: [u8],
   breaks: [u32],
+  break_count: ProofOnly<Size>,
   first: Size,
   count: Size,
   edit prints: List<Fingerprint>,
 ) {
-  simd.enable_gathers()
-  size = prints.size + count
-  for done in 0..count by width {
-    before = every_nth(stride, breaks, first + done * stride)
-    after = every_nth(stride, breaks, first + done * stride + 1)
-    prints.extend(of_each(text, before, after, first_lanes(count - done)))
+  proved require scanner.min_text <= text.size <= scanner.max_text
+    and scanner.are_breaks(text, breaks, break_count)
+  proved require 2 <= stride <= 5
+    and first + count * stride <= break_count
+    and prints.size <= 1 << 47
+  proved require every word in 0..count {
+    is_word(text, breaks[first + word * stride], breaks[first + word * stride + 1])
   }
 
-  prints.truncate(size)
+  claim prints.size == old prints.size + count and (old prints).is_prefix_of(prints)
+  claim every word in 0..count {
+    prints[old prints.size + word]
+      == print_of(text[breaks[first + word * stride] + 1..breaks[first + word * stride + 1]])
+  }
+
+  claim never panics
+  claim terminates
+
+  simd.enable_gathers()
+  size = prints.size
+  var done = 0
+  while done < count {
+    invariant 0 <= done < count + width
+      and prints.size == size + done
+      and (old prints).is_prefix_of(prints)
+    invariant every word in 0..min(done, count) {
+      prints[size + word]
+        == print_of(text[breaks[first + word * stride] + 1..breaks[first + word * stride + 1]])
+    }
+
+    before = every_nth(stride, breaks, first + done * stride)
+    after = every_nth(stride, breaks, first + done * stride + 1)
+    prove every lane in 0..width {
+      after[lane] <= text.size
+        and before[lane] == breaks[first + (done + lane) * stride]
+        and after[lane] == breaks[first + (done + lane) * stride + 1]
+    }
+
+    row = of_each(text, before, after, first_lanes(count - done))
+    prove every word in done..min(done + width, count) {
+      row[word - done]
+        == print_of(text[breaks[first + word * stride] + 1..breaks[first + word * stride + 1]])
+    }
+
+    prints.extend(row)
+    done += width
+  }
+
+  prints.truncate(size + count)
 }
 
 // The fingerprints of the names between two rows of breaks. Lanes that aren't wanted get any value.
@@ -56,17 +119,62 @@ inline fn of_each(
   after: Positions,
   wanted: u16,
 ) -> [Fingerprint; width] {
+  proved require scanner.min_text <= text.size <= scanner.max_text
+  proved require every lane in 0..width {
+    after[lane] <= text.size
+      and if has_bit(wanted, lane) { is_word(text, before[lane], after[lane]) }
+  }
+
+  claim every lane in 0..width {
+    if has_bit(wanted, lane) {
+      result[lane] == print_of(text[before[lane] + 1..after[lane]])
+    }
+  }
+
+  claim never panics
+  claim terminates
+
   var sizes = [u32(0); width], hashes = [u64(0); width]
   for lane in 0..width { sizes[lane] = after[lane] -% before[lane] -% 1 }
   for lane in 0..width { hashes[lane] = u64(sizes[lane]) << 32 }
+  prove every lane in 0..width {
+    if has_bit(wanted, lane) { sizes[lane] == after[lane] - before[lane] - 1 }
+  }
+
   var done: u32 = 0
-  while (wanted & bitmask_x16(lane => done < sizes[lane])) != 0 {
+  while is_any_longer(sizes, wanted, done) {
+    invariant done % 8 == 0 and done <= text.size + 8
+    invariant every lane in 0..width {
+      if has_bit(wanted, lane) {
+        has_hashed(text, before[lane], after[lane], done, hashes[lane])
+      }
+    }
+
+    decreases text.size + 8 - done
+
     var ends: Positions = [0; width]
     for lane in 0..width { ends[lane] = min(before[lane] +% done +% 9, after[lane]) }
     words = eight_before(text, ends)
     for lane in 0..width {
+      invariant every other in 0..width {
+        if has_bit(wanted, other) {
+          has_hashed(
+            text,
+            before[other],
+            after[other],
+            done + if other < lane { 8 } else { 0 },
+            hashes[other],
+          )
+        }
+      }
+
       size = u64(sizes[lane])
-      next = absorb(hashes[lane], words[lane] >> Int(64 - 8 * min(max(size, 1), 8)))
+      word = words[lane] >> Int(64 - 8 * min(max(size, 1), 8))
+      proof if has_bit(wanted, lane) and done < size {
+        loads_a_word(text, before[lane], after[lane], done, word)
+      }
+
+      next = absorb(hashes[lane], word)
       hashes[lane] = if done < size { next } else { hashes[lane] }
     }
 
@@ -76,6 +184,60 @@ inline fn of_each(
   var prints: [Fingerprint; width] = [0; width]
   for lane in 0..width { prints[lane] = shortened(hashes[lane]) }
   prints
+}
+
+inline fn is_any_longer(sizes: [u32; width], wanted: u16, done: u32) -> Bool {
+  claim result == any lane in 0..width { has_bit(wanted, lane) and done < sizes[lane] }
+
+  longer = wanted & bitmask_x16(lane => done < sizes[lane])
+  prove every lane in 0..width {
+    has_bit(longer, lane) == (has_bit(wanted, lane) and done < sizes[lane])
+  }
+
+  prove if longer != 0 { has_bit(longer, longer.trailing_zeros()) }
+  longer != 0
+}
+
+// Whether this is the hash of so many bytes of the name between two breaks, or of it all.
+spec fn has_hashed(text: [u8], before: Int, after: Int, done: Int, hash: u64) -> Bool {
+  is_word(text, before, after)
+    and text.size <= scanner.max_text
+    and hash == hash_of(text[before + 1..after], min(done / 8, (after - before + 6) / 8))
+}
+
+// A short name is the end of a load from the text, which starts before it.
+proof fn loads_a_word(text: [u8], before: Int, after: Int, done: Int, word: u64) {
+  spec size = after - before - 1
+
+  require is_word(text, before, after) and 0 <= done < size and text.size <= scanner.max_text
+  require word == text.load_le64(min(before + done + 9, after) - 8) >> (64 - 8 * min(size, 8))
+
+  claim word == word_of(text[before + 1..after], done)
+
+  name = text[before + 1..after]
+  if size < 8 {
+    loaded_word_has_bytes(text, after - 8)
+    prove every k in 0..8 { byte_of(word, k) == (name.get(k) else 0) } by {
+      shifts_bytes(text.load_le64(after - 8), 8 - size, k)
+    }
+
+    has_the_same_bytes(word, name.load_le64_padded())
+  } else {
+    loads_same(text, before + 1 + min(done, size - 8), name, min(done, size - 8))
+  }
+}
+
+proof fn shifts_bytes(word: u64, dropped: Int, k: Int) {
+  require 0 <= dropped < 8 and 0 <= k < 8
+
+  claim byte_of(word >> (8 * dropped), k)
+    == if k + dropped < 8 { byte_of(word, k + dropped) } else { 0 }
+}
+
+proof fn has_the_same_bytes(a: u64, b: u64) {
+  require every k in 0..8 { byte_of(a, k) == byte_of(b, k) }
+
+  claim a == b
 }
 
 const factor: u64 = 0xd6e8_feb8_6659_fd93

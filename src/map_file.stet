@@ -105,7 +105,7 @@ fn Entries.add_run<stride>(edit self, edit rest: Cursor, offset: Size) -> Bool {
   count = read_column<stride>(text, breaks, proof_only(rest.count), first + 1, ' ', count, edit @xs)
   count = read_column<stride>(text, breaks, proof_only(rest.count), first + 2, ',', count, edit @ys)
   @xs.truncate(size + count)
-  fingerprints.add_column<stride>(text, breaks, first, count, edit @prints)
+  fingerprints.add_column<stride>(text, breaks, proof_only(rest.count), first, count, edit @prints)
   for line in (-size).floor_mod(buildings_per_bookmark)..count by buildings_per_bookmark {
     @bookmarks.push(u32(offset + rest.line_start(line, stride)))
   }
