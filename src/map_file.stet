@@ -3,10 +3,12 @@
 //     # a comment
 //     area Sabon-Gari 0,0 40,0 40,30 0,30
 //     building B1 12,7
+part proofs/lines
+
 import masks { bitmask_x16 }
 import cpu/simd
 import ./district { Area, Building }
-import ./fingerprints { Fingerprint }
+import ./fingerprints { Fingerprint, print_of }
 import ./geometry { Coordinate, Point }
 import ./lanes { width }
 import ./outline { Outline }
@@ -187,10 +189,25 @@ fn Entries.add_plainly(edit self, text: [u8], offset: Size) {
 }
 
 fn Entries.add_line(edit self, line: [u8], offset: Size) {
+  claim if building_of(line) is some((at, print)) {
+    succeeds
+      and identical(@areas, old @areas)
+      and @line_count == old @line_count + 1
+      and @xs == old @xs + [at.x]
+      and @ys == old @ys + [at.y]
+      and @prints == old @prints + [print]
+      and @bookmarks == old @bookmarks + bookmark(old @xs.size, offset)
+  }
+
+  claim @xs.size <= old @xs.size + 1
+    and @ys.size <= old @ys.size + 1
+    and @prints.size <= old @prints.size + 1
+  claim @bookmarks.size <= old @bookmarks.size + 1
+
   @line_count += 1
   match take parse_line(line) {
     :nothing => {}
-    :area(area) => @areas.push(area)
+    :area(name, corners) => @add_area(name, corners.xs, corners.ys)
     :building(name, at) => {
       if @xs.size % buildings_per_bookmark == 0 { @bookmarks.push(u32(offset)) }
       @xs.push(at.x)
@@ -198,6 +215,11 @@ fn Entries.add_line(edit self, line: [u8], offset: Size) {
       @prints.push(fingerprints.of(name))
     }
   }
+}
+
+fn Entries.add_area(edit self, name: Str, xs: [Coordinate], ys: [Coordinate]) {
+  boundary = Outline.through(xs, ys) else fail Mistake.too_few_corners
+  @areas.push(Area { name, outline: boundary })
 }
 
 // Returns the name of the building on a line that has been accepted before, if there is one.
@@ -227,9 +249,17 @@ pub fn building_on(line: [u8]) -> Building? {
   Building { name, at }
 }
 
-type Line = nothing | area(Area) | building(Str, Point)
+type Line = nothing | area(Str, Columns) | building(Str, Point)
 
 fn parse_line(line: [u8]) -> Line {
+  claim if building_of(line) is some((point, print)) {
+    succeeds and result is :building(name, at) and at == point and print_of(name) == print
+  }
+
+  claim if is_an_area(line) {
+    succeeds and result is :area(name, corners) and is_area_line(line, name, corners.xs, corners.ys)
+  }
+
   text = line.utf8() else fail Mistake.not_utf8
   var words = text.words()
   kind = words.next() else return :nothing
@@ -242,18 +272,43 @@ fn parse_line(line: [u8]) -> Line {
 
   if kind == "area" {
     name = parse_name(words.next())
-    boundary = Outline.of((take words).map(parse_point)) else fail Mistake.too_few_corners
-    return :area(Area { name, outline: boundary })
+    return :area(name, parse_corners(words))
   }
 
   if not kind.starts_with("#") { fail Mistake.unknown_kind }
   :nothing
 }
 
+fn parse_corners(take words: WordParts) -> Columns {
+  claim if every word in (old words).remaining() { point_of(word) is not none } { succeeds }
+  claim if succeeds { are_points((old words).remaining(), result.xs, result.ys) }
+
+  var corners = Columns {}
+  spec all = words.remaining()
+  for word in take words {
+    invariant corners.xs.size <= all.size
+      and _rest.remaining() == all[corners.xs.size..]
+      and are_points(all[..corners.xs.size], corners.xs, corners.ys)
+
+    corner = parse_point(word)
+    corners.xs.push(corner.x)
+    corners.ys.push(corner.y)
+  }
+
+  corners
+}
+
 // With no commas in names, an area's first corner can't be taken for a name that was left out.
 fn parse_name(word: Str?) -> Str {
+  claim if word is some(name) and is_name(name) { succeeds and result == name } else { fails }
+  claim never panics
+  claim terminates
+
   name = word else fail Mistake.bad_name
   for char in name.chars {
+    invariant (every code in utf8_chars(name) { is_allowed(code) })
+      == (every code in utf8_chars(_rest) { is_allowed(code) })
+
     if char == ',' or char.is_unsafe_to_print() { fail Mistake.bad_name }
   }
 
@@ -261,6 +316,8 @@ fn parse_name(word: Str?) -> Str {
 }
 
 fn parse_point(word: Str) -> Point {
+  claim if point_of(word) is some(point) { succeeds and result == point } else { fails }
+
   (x, some(y)) = word.cut(',') else fail Mistake.bad_point
   Point { x: parse_coordinate(x), y: parse_coordinate(y) }
 }
