@@ -75,7 +75,7 @@ test "the scanner reads regular lines itself" (seed: u32) {
   count = scanner.find_breaks(text, edit scratch.breaks)
   var rest = Cursor { text, breaks: scratch.breaks, count }
   while entries.add_regular_buildings(edit rest, 0) {}
-  expect entries.add_regular_area(edit rest, edit scratch.columns)
+  expect rest.take_regular_area(edit scratch.columns) is not none
   expect text[rest.at..] == "#"
 }
 
@@ -114,5 +114,22 @@ test "the scanner and the plain reader agree, on damaged lines too" (seed: u32) 
     fast.add_lines(damaged, 5, edit scratch) catch mistake { refusals.0 = mistake }
     plain.add_plainly(damaged, 5) catch mistake { refusals.1 = mistake }
     expect fast == plain and refusals.0 == refusals.1
+  }
+}
+
+test "a run of buildings can be longer than the scanner takes at once" {
+  ending = each("\n", "\r\n")
+  file = List.filled_by(longest_run + 20, i => "building b{i} {i},-{i}{ending}").join("")
+  var fast = Entries {}, plain = Entries {}, scratch = Scratch()
+  fast.add_lines(file, 0, edit scratch)
+  plain.add_plainly(file, 0)
+  expect fast == plain and fast.xs.size == longest_run + 20
+}
+
+test "an area with too few corners is refused though its line is regular" {
+  expect parse("# a comment\narea a {each("0,0", "0,0 1,1", "0,0 1,1 1,1 0,0")}\n") fails BadLine {
+    file: 0,
+    number: 2,
+    mistake: :too_few_corners,
   }
 }
