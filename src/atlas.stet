@@ -33,13 +33,7 @@ pub fn Atlas.new(areas: [Area]) -> Atlas {
     areas.size,
     area => (hilbert_distance(areas[area].outline.bounds), Size(area)),
   )
-  spec unsorted = stops
-  prove every area in 0..areas.size { stops[area].1 == area }
   parallel.sort_by_int(edit stops, ((distance, _)) => distance)
-  prove every area in 0..areas.size { stops.has(unsorted[area]) }
-  prove every later in 0..stops.size {
-    every earlier in 0..later { stops[earlier].1 != stops[later].1 }
-  }
 
   boxes = parallel.map(stops, ((_, area)) => areas[area].outline.bounds)
   Atlas {
@@ -75,17 +69,7 @@ pub inline fn Atlas.find_near(self, box: Bounds, edit near: List<Size>) {
 pub inline fn look_up(edit positions: [Size], areas: [Size]) {
   claim every at, position in old positions { areas.get(position) == positions[at] }
 
-  for at in 0..positions.size {
-    invariant every other, position in old positions {
-      if other < at {
-        areas.get(position) == positions[other]
-      } else {
-        positions[other] == position
-      }
-    }
-
-    positions[at] = areas[positions[at]]
-  }
+  for at in 0..positions.size { positions[at] = areas[positions[at]] }
 }
 
 // How far the box's center is along a Hilbert curve, which visits nearby places one after another.

@@ -7,13 +7,7 @@ pub spec fn bits_below(mask: u64, count: Int) -> Int {
   if count <= 0 { 0 } else { bits_below(mask, count - 1) + Int(has_bit(mask, count - 1)) }
 }
 
-pub proof fn counts_all_bits(mask: u64) {
-  claim bits_below(mask, 64) == mask.count_ones() by { unfold bits_below(mask, 64) 65 }
-}
-
-pub proof fn counts_all_lanes(mask: u16) {
-  claim bits_below(mask, 16) == mask.count_ones() by { unfold bits_below(mask, 16) 17 }
-}
+pub proof fn counts_all_bits(mask: u64) { claim bits_below(mask, 64) == mask.count_ones() }
 
 pub proof fn one_bit_fewer(was: u64, now: u64, bit: Int) {
   require has_bit(was, bit) and every other in 0..64 {
@@ -27,25 +21,8 @@ pub proof fn one_bit_fewer(was: u64, now: u64, bit: Int) {
   }
 
   counts_all_bits(was)
-  counts_all_bits(now)
 }
 
 pub proof fn parities_add(a: u16, b: u16) {
   claim (a ^ b).count_ones() % 2 == (a.count_ones() + b.count_ones()) % 2
-
-  low_parities_add(a, b, 16)
-  counts_all_lanes(a)
-  counts_all_lanes(b)
-  counts_all_lanes(a ^ b)
-}
-
-proof fn low_parities_add(a: u16, b: u16, count: Int) {
-  require 0 <= count <= 16
-
-  claim bits_below(a ^ b, count) % 2 == (bits_below(a, count) + bits_below(b, count)) % 2
-
-  if count > 0 {
-    low_parities_add(a, b, count - 1)
-    prove has_bit(a ^ b, count - 1) == (has_bit(a, count - 1) != has_bit(b, count - 1))
-  }
 }

@@ -65,11 +65,6 @@ pub fn check(areas: [Area], index: Atlas, wants_neighbors: [Bool]) -> Boundaries
   is_tangled = knots.map(knot => knot is not none)
   var tangled = List<(Size, Tangle)>()
   for area, knot in knots {
-    invariant every found in tangled { found.0 < area and is_tangled[found.0] }
-    invariant every done in 0..area {
-      if is_tangled[done] { tangled.any(found => found.0 == done) }
-    }
-
     if knot is some(tangle) { tangled.push((area, tangle)) }
   }
 
@@ -93,7 +88,6 @@ pub fn check(areas: [Area], index: Atlas, wants_neighbors: [Bool]) -> Boundaries
     every pair in list { pairs.has(pair) }
   }
 
-  prove every pair in pairs { pair.is_true_of(areas) }
   prove every area in 0..areas.size { search.has_listed(area, pairs) }
   spec unsorted = pairs
   parallel.sort_by_int(edit pairs, pair => pair.first * areas.size + pair.second)
@@ -151,14 +145,10 @@ simd fn Search.pairs_from(self, group: [Size]) -> List<Pair> {
   claim every area in group { @has_listed(area, result) }
 
   var pairs = List<Pair>(), near = List<Size>()
-  for at, area in group {
-    invariant every pair in pairs { pair.is_true_of(@areas) }
-    invariant every done in group[..at] { @has_listed(done, pairs) }
-
+  for area in group {
     if @is_tangled[area] or not (@wants_neighbors[area] or @is_suspect[area]) { continue }
     @index.find_near(@areas[area].outline.bounds, edit near)
     seams.keep_rivals(edit near, area, @is_tangled)
-    prove seams.are_near(@areas, @is_tangled, area, near)
     @add_pairs(area, near, edit pairs)
   }
 
@@ -185,8 +175,6 @@ inline fn Search.add_pairs(self, area: Size, near: [Size], edit pairs: List<Pair
   }
 
   for at, other in near {
-    invariant every pair in pairs { pair.is_true_of(@areas) }
-    invariant every pair in old pairs { pairs.has(pair) }
     invariant every done in near[..at] {
       if @has_to_list(area, done) { lists_overlap(pairs, area, done) }
     }

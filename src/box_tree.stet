@@ -49,7 +49,6 @@ pub fn BoxTree.new(boxes: [Bounds]) -> BoxTree {
   while first > 0 {
     invariant 0 <= depth and first == level_start(depth) and first <= first_leaf
     invariant nodes.size == first_leaf + leaf_count and unions.size <= (width - 1) * first + 1
-    invariant has_leaves(nodes, first_leaf, boxes)
     invariant every slot in 1..=width * first { held(nodes, slot) is none }
     invariant every slot in width * first + 1..=width * nodes.size {
       if parent_of(slot) > width * first {
@@ -139,13 +138,11 @@ pub inline fn BoxTree.find_meeting(self, box: Bounds, edit found: List<Size>) {
 
     invariant are_left(@nodes, box, node, next, hits)
     invariant has_found(self, box, @leaf_depth - depth, next, found)
-    invariant is_rising(found)
 
     proof { levels_rise(depth + 1, @leaf_depth) }
     spec height = @leaf_depth - depth
     if hits == 0 {
       proof passes_over(self, box, height, next, width * node + width + 1, found)
-      proof goes_a_level(self, box, height, node + 1, found)
       spec next = node + 1
       spec path = path[..depth]
       depth -= 1
@@ -157,7 +154,6 @@ pub inline fn BoxTree.find_meeting(self, box: Bounds, edit found: List<Size>) {
     slot = node * width + 1 + take_first(edit hits)
     proof passes_over(self, box, height, next, slot, found)
     if node >= @first_leaf {
-      proof finds_a_box(self, box, slot, found)
       found.push(slot - 1 - @first_leaf * width)
       spec next = slot + 1
     } else {

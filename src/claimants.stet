@@ -36,8 +36,6 @@ pub proof fn a_border_has_one_keeper(areas: [Area], point: Point, area: Int) {
   if range_list(0, area).first_where(other => place_of(areas, other, point) is :border)
       is some(earlier) {
     a_border_has_one_keeper(areas, point, earlier)
-  } else {
-    prove claims(areas, area, point)
   }
 }
 
@@ -111,7 +109,6 @@ pub fn of(
   keep_claimants(edit sightings)
   var listed: List<Size> = sightings.map(seen => seen.area)
   prove if are_sightings(found, areas, point) { are_claimants(listed, areas, point) } by {
-    prove every seen in sightings { claims(areas, seen.area, point) }
     prove every area in 0..areas.size {
       if claims(areas, area, point) { sightings.any(seen => seen.area == area) }
     }
@@ -127,7 +124,6 @@ proof fn one_claimant(listed: [Size], areas: [Area], point: Point) {
   claim if are_claimants(listed, areas, point) {
     (listed.size == 1) == is_counted_once(areas, point)
   } by {
-    prove if listed.size > 0 { claims(areas, listed[0], point) }
     prove if listed.size > 1 { claims(areas, listed[1], point) and listed[0] != listed[1] }
   }
 }

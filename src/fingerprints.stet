@@ -100,10 +100,6 @@ pub simd fn add_column<stride>(
     }
 
     row = of_each(text, before, after, first_lanes(count - done))
-    prove every word in done..min(done + width, count) {
-      row[word - done]
-        == print_of(text[breaks[first + word * stride] + 1..breaks[first + word * stride + 1]])
-    }
 
     prints.extend(row)
     done += width
@@ -144,11 +140,6 @@ inline fn of_each(
   var done: u32 = 0
   while is_any_longer(sizes, wanted, done) {
     invariant done % 8 == 0 and done <= text.size + 8
-    invariant every lane in 0..width {
-      if has_bit(wanted, lane) {
-        has_hashed(text, before[lane], after[lane], done, hashes[lane])
-      }
-    }
 
     decreases text.size + 8 - done
 
@@ -190,11 +181,7 @@ inline fn is_any_longer(sizes: [u32; width], wanted: u16, done: u32) -> Bool {
   claim result == any lane in 0..width { has_bit(wanted, lane) and done < sizes[lane] }
 
   longer = wanted & bitmask_x16(lane => done < sizes[lane])
-  prove every lane in 0..width {
-    has_bit(longer, lane) == (has_bit(wanted, lane) and done < sizes[lane])
-  }
 
-  prove if longer != 0 { has_bit(longer, longer.trailing_zeros()) }
   longer != 0
 }
 
@@ -214,30 +201,7 @@ proof fn loads_a_word(text: [u8], before: Int, after: Int, done: Int, word: u64)
 
   claim word == word_of(text[before + 1..after], done)
 
-  name = text[before + 1..after]
-  if size < 8 {
-    loaded_word_has_bytes(text, after - 8)
-    prove every k in 0..8 { byte_of(word, k) == (name.get(k) else 0) } by {
-      shifts_bytes(text.load_le64(after - 8), 8 - size, k)
-    }
-
-    has_the_same_bytes(word, name.load_le64_padded())
-  } else {
-    loads_same(text, before + 1 + min(done, size - 8), name, min(done, size - 8))
-  }
-}
-
-proof fn shifts_bytes(word: u64, dropped: Int, k: Int) {
-  require 0 <= dropped < 8 and 0 <= k < 8
-
-  claim byte_of(word >> (8 * dropped), k)
-    == if k + dropped < 8 { byte_of(word, k + dropped) } else { 0 }
-}
-
-proof fn has_the_same_bytes(a: u64, b: u64) {
-  require every k in 0..8 { byte_of(a, k) == byte_of(b, k) }
-
-  claim a == b
+  if size < 8 { loaded_word_has_bytes(text, after - 8) }
 }
 
 const factor: u64 = 0xd6e8_feb8_6659_fd93

@@ -235,23 +235,11 @@ pub inline fn EdgeBlock.curling(self, next: EdgeBlock) -> u16 {
   var west: [Coordinate; 2 * width] = [0; 2 * width]
   var south = copy west, east = copy west, north = copy west
   for lane in 0..width {
-    invariant every done in 0..lane {
-      box_of(west, south, east, north, done) == @edge(done).bounds()
-    }
-
     box = @edge(lane).bounds()
     (west[lane], south[lane], east[lane], north[lane]) = (box.west, box.south, box.east, box.north)
   }
 
   for lane in 0..width {
-    invariant every done in 0..width {
-      box_of(west, south, east, north, done) == @edge(done).bounds()
-    }
-
-    invariant every done in width..width + lane {
-      box_of(west, south, east, north, done) == next.edge(done - width).bounds()
-    }
-
     (box, at) = (next.edge(lane).bounds(), width + lane)
     (west[at], south[at], east[at], north[at]) = (box.west, box.south, box.east, box.north)
   }
@@ -285,12 +273,7 @@ pub inline fn EdgeBlock.curling(self, next: EdgeBlock) -> u16 {
       )
     })
 
-    spec before = found
     found |= u16.wrap(filled >> ahead) & ~apart
-    prove every lane in 0..width {
-      has_bit(found, lane)
-        == (has_bit(before, lane) or (has_bit(filled, lane + ahead) and not has_bit(apart, lane)))
-    }
   }
 
   found
@@ -455,11 +438,6 @@ pub proof fn sight_agrees_with_edges(
     }
   } else {
     not has_bit(east, lane)
-  }
-
-  if edges.get(first + lane) is some(edge) {
-    prove lines.side(lane, building) == edge.side(building)
-    if edge.side(building) == 0 { geometry.in_line_and_level(edge, building) }
   }
 }
 

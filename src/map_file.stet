@@ -128,11 +128,7 @@ inline fn Cursor.break_from(self, position: Size) -> Size {
     and (result == @count or position <= @breaks[result])
 
   var next = @next
-  while next < @count and @breaks[next] < position {
-    invariant next <= @count and word_start(@breaks, next) <= position
-
-    next += 1
-  }
+  while next < @count and @breaks[next] < position { next += 1 }
 
   next
 }
@@ -199,15 +195,6 @@ fn Entries.add_run<stride>(edit self, edit rest: Cursor, offset: Size) -> Bool {
   count = read_column<stride>(text, breaks, proof_only(rest.count), first + 1, ' ', count, edit @xs)
   count = read_column<stride>(text, breaks, proof_only(rest.count), first + 2, ',', count, edit @ys)
   @xs.truncate(size + count)
-  prove first + count * stride <= rest.count by {
-    if count > 0 { prove rest.is_shaped(count - 1, stride) }
-  }
-
-  prove every line in 0..count {
-    fingerprints.is_word(text, breaks[first + line * stride], breaks[first + line * stride + 1])
-  } by {
-    prove rest.is_shaped(line, stride)
-  }
 
   fingerprints.add_column<stride>(text, breaks, proof_only(rest.count), first, count, edit @prints)
   prove every line in 0..count {
@@ -258,8 +245,6 @@ inline fn Cursor.add_bookmarks<stride>(
   proof no_bookmarks_between(@text, @at, buildings, offset, 0, min(line, count))
   while line < count {
     invariant line >= 0 and (buildings + line) % buildings_per_bookmark == 0
-    invariant bookmarks
-      == old bookmarks + bookmarks_for(@text, @at, buildings, offset, min(line, count))
 
     bookmarks.push(u32(offset + @line_start(line, stride)))
     proof no_bookmarks_between(
@@ -286,19 +271,8 @@ simd fn Cursor.building_lines<stride>(self) -> Size {
     invariant every line in 0..rows * width { @is_shaped(line, stride) }
 
     count = rows * width
-    prove count == 0 or @is_shaped(count - 1, stride)
     good = @shaped_lanes<stride>(count)
-    prove every line in count..count + (~good).trailing_zeros() { has_bit(good, line - count) }
     prove every line in count..count + (~good).trailing_zeros() { @is_shaped(line, stride) } by {
-      prove @fits(
-        line,
-        stride,
-        if line == count {
-          @start_of(line, stride)
-        } else {
-          @breaks[@next + (line - 1) * stride + 3] + stride - 3
-        },
-      )
       if line > count { ends_at_its_last_break(self, line - 1, stride) }
     }
 
@@ -356,18 +330,6 @@ inline fn Cursor.shaped_lanes<stride>(self, count: Size) -> u16 {
     starts[lane] == if lane == 0 { first_start } else { ends[lane - 1] + ending }
   }
 
-  prove every lane in 0..width {
-    if has_bit(good, lane) { @fits(count + lane, stride, starts[lane]) }
-  } by {
-    prove kind_ends[lane] == starts[lane] + 8 and kinds[lane] == building_word
-    spells_building(@text, starts[lane])
-    has_first_and_last_bytes(gaps[lane], endings[lane])
-    prove @text[kind_ends[lane]] == ' '
-    prove tails[lane] == ends[lane] + ending - 4
-    prove is_ending(@text, ends[lane], ending)
-    an_ending_is_breaks(self, first + stride * lane + 3, ending)
-  }
-
   good
 }
 
@@ -411,8 +373,6 @@ fn Cursor.take_regular_area(edit self, edit columns: Columns) -> Str? {
   end = Int(breaks[first + 2 * count])
   ending = line_ending(text, end)
   if ending == 0 { return none }
-  prove breaks[first] == name_end and name == text[@at + 5..name_end]
-  proof an_ending_is_breaks(self, first + 2 * count, ending)
   proof reads_an_area(self, first, columns.xs, columns.ys, ending)
   (@at, @next) = (end + ending, first + 2 * count + ending)
   name
@@ -541,12 +501,7 @@ fn parse_corners(take words: WordParts) -> Columns {
   claim if succeeds { are_points((old words).remaining(), result.xs, result.ys) }
 
   var corners = Columns {}
-  spec all = words.remaining()
   for word in take words {
-    invariant corners.xs.size <= all.size
-      and _rest.remaining() == all[corners.xs.size..]
-      and are_points(all[..corners.xs.size], corners.xs, corners.ys)
-
     corner = parse_point(word)
     corners.xs.push(corner.x)
     corners.ys.push(corner.y)

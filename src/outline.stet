@@ -122,11 +122,7 @@ inline fn repeats_a_corner(table: [Coordinate], count: Size, edges: ProofOnly<Li
     }
 
     found = load_edges(table, count, block * width, edges).without_length()
-    prove every index in block * width..min((block + 1) * width, count) {
-      has_bit(found, index - block * width) == (edges[index].from == edges[index].to)
-    }
 
-    prove if found != 0 { has_bit(found, found.trailing_zeros()) }
     repeats |= found
   }
 
@@ -162,9 +158,6 @@ inline fn measure_blocks(
 
     chain = load_edges(table, count, block * width, edges)
     box = chain.bounds()
-    prove every index in block * width..min((block + 1) * width, count) {
-      chain.at(index - block * width) == edges[index]
-    }
 
     table[block] = box.west
     table[block + stride] = box.south
@@ -376,11 +369,6 @@ simd fn Outline.search_groups(self, groups: BoxTree, box: Bounds) -> List<Size> 
   var near = List<Size>(), blocks = List<Size>()
   groups.find_meeting(box, edit near)
   for at, group in near {
-    invariant is_rising(blocks)
-    invariant every block in blocks {
-      block < @boxes.size and @boxes[block].meets(box) and at > 0 and block / width <= near[at - 1]
-    }
-
     invariant every block, other in @boxes {
       if other.meets(box) and near[..at].has(block / width) { blocks.has(block) }
     }
@@ -439,10 +427,7 @@ pub inline fn Outline.find(self, edge: Edge) -> Size? {
 
   var found: Size? = none
   for block in @blocks_meeting(edge.from.bounds()) {
-    invariant if found is some(index) { @edges.get(index) == edge }
-
     hits = @block(block).equal_to(edge)
-    prove if hits != 0 { has_bit(hits, hits.trailing_zeros()) }
     if hits != 0 { found = block * width + hits.trailing_zeros() }
   }
 
@@ -525,11 +510,6 @@ inline fn Outline.matching_run(
   }
 
   for run in 0..most by width {
-    invariant every done in 0..run {
-      corner_of(@edges, first + done + 1)
-        == corner_of(other.edges, if is_backward { corner - done } else { corner + done })
-    }
-
     (xs, ys) = @corner_rows(first + run + 1, false)
     (their_xs, their_ys) =
       other.corner_rows(if is_backward { corner - run } else { corner + run }, is_backward)
@@ -540,8 +520,6 @@ inline fn Outline.matching_run(
           != corner_of(other.edges, if is_backward { corner - done } else { corner + done }))
     }
 
-    prove every lane in 0..different.trailing_zeros() { not has_bit(different, lane) }
-    prove if different != 0 { has_bit(different, different.trailing_zeros()) }
     if different != 0 { return min(run + different.trailing_zeros(), most) }
   }
 

@@ -145,7 +145,6 @@ simd fn follow(path: Outline, area: Outline) -> Route {
 
   proof far_blocks_go_nowhere(path, area, done, path.boxes.size)
   prove route.is_settled() or route.has_noted(path, area, path.edge_count)
-  prove route.is_settled() or every place: Place { route.saw(place) == goes(path, area, place) }
 
   // If the outlines never meet, any corner stands for the whole path.
   if route == Route {} { route.note(path.edge(0), area.locate(path.corner(0))) }
@@ -164,7 +163,6 @@ inline fn edges_near(path: Outline, block: Size, area: Outline) -> u16 {
   edges = path.block(block)
   var near: u16 = 0
   for other in area.blocks_meeting(path.box(block)) {
-    invariant _rest.is_for(area, path.boxes[block])
     invariant every lane in 0..width {
       every done in 0.._rest.reached {
         if path.edges.get(block * width + lane) is some(edge)

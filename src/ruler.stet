@@ -42,8 +42,6 @@ pub fn Ruler.new(take sample: List<Int>, parts: PartCount) -> Ruler {
   cuts = List.filled_by(parts - 1, cut => sample[(cut + 1) * sample.size / parts])
   prove every later in 0..cuts.size {
     every earlier in 0..later { cuts[earlier] <= cuts[later] }
-  } by {
-    prove (earlier + 1) * sample.size / parts <= (later + 1) * sample.size / parts
   }
 
   // A few stray buildings shouldn't stretch the slots.
@@ -55,9 +53,6 @@ pub fn Ruler.new(take sample: List<Int>, parts: PartCount) -> Ruler {
     invariant slots.size == slot
       and 0 <= first <= cuts.size
       and every cut in 0..first { cuts[cut] < low + ((slot + 1) << shift) }
-    invariant every done, entry in slots {
-      entry == crowded or are_below(cuts, entry, low + ((done + 1) << shift))
-    }
 
     var last = first
     while last < cuts.size and cuts[last] < low + ((slot + 1) << shift) {
@@ -101,7 +96,6 @@ inline fn Ruler.entry(self, coordinate: Coordinate) -> u32 {
 fn Ruler.search(self, coordinate: Coordinate) -> Size {
   claim result == @cuts.count(cut => cut <= coordinate)
 
-  proof counts_cuts(@cuts, coordinate)
   @cuts.partition_point(cut => cut <= coordinate)
 }
 
@@ -137,12 +131,8 @@ pub simd fn Ruler.sorting(self, coordinates: [Coordinate]) -> Sorting {
     for lane in 0..width { narrow[lane] = u16(entries[lane]) }
     parts.extend(narrow)
     var unknown = bitmask_x16(lane => entries[lane] == crowded)
-    prove every lane in 0..width {
-      @slots.get(@slot_of(coordinates[first + lane])) == entries[lane]
-    }
 
     while unknown != 0 {
-      invariant parts.size == first + width
       invariant every lane in 0..width {
         if has_bit(unknown, lane) { entries[lane] == crowded }
       }
@@ -180,19 +170,7 @@ inline fn starts_of(parts: [u16], count: Size) -> List<u32> {
   }
 
   proof one_more_part(parts, 0, parts.size)
-  for part in 1..starts.size {
-    invariant starts.size == count + 1 and every other, start in starts {
-      start
-        == if other < part {
-          count_below(parts, other, parts.size)
-        } else {
-          count_in(parts, other - 1, parts.size)
-        }
-    }
-
-    proof one_more_part(parts, part - 1, parts.size)
-    starts[part] += starts[part - 1]
-  }
+  for part in 1..starts.size { starts[part] += starts[part - 1] }
 
   starts
 }

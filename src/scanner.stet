@@ -56,8 +56,6 @@ pub simd fn find_breaks(text: [u8], edit found: List<u32>) -> Size {
   simd512.enable()
   var count: Size = 0, at: Size = 0
   while at + 64 <= text.size {
-    invariant lists_breaks(text, at, found, count)
-
     if count + 64 > found.size { found.grow_by(4096, 0) }
     breaks = bitmask_x64(k => is_break(text[at + k]))
     spec before = found
@@ -91,8 +89,6 @@ inline fn write_positions(mask: u64, at: Size, edit room: [u32]) {
 
   // Writing eight, even if there are fewer, saves a branch that's hard to predict.
   for k in 0..8 {
-    invariant lists_bits(mask, at, room, min(k, mask.count_ones()), left)
-
     write_position(proof_only(mask), at, edit room, k, edit left)
   }
 
@@ -121,7 +117,6 @@ inline fn write_position(
   room[k] = u32(at + bit)
   left = clear_first_set_bit(left)
   proof if old left != 0 { bit_counts.one_bit_fewer(old left, left, bit) }
-  prove (old left == 0) == ((old left).count_ones() == 0)
 }
 
 pub type Positions = [u32; width]
@@ -233,10 +228,6 @@ pub simd fn read_column<stride>(
   var added = 0
   while added < most {
     invariant added >= 0 and numbers.size == size + added and (old numbers).is_prefix_of(numbers)
-    invariant added == 0 or first + (added - 1) * stride + 1 < break_count
-    invariant every count in 0..added {
-      is_number_after(text, breaks, first + count * stride, separator, numbers[size + count])
-    }
 
     (row, good) =
       numbers_after<stride>(text, breaks, break_count, first + added * stride, separator)
@@ -277,12 +268,6 @@ inline fn numbers_after<stride>(
   claim never panics
 
   (before, after) = (every_nth(stride, breaks, first), every_nth(stride, breaks, first + 1))
-  prove every lane in 0..width {
-    after[lane] <= text.size
-      and every at in before[lane] + 1..after[lane] { not is_break(text[at]) }
-  } by {
-    prove after[lane] == 0 or word_start(breaks, first + stride * lane + 1) == before[lane] + 1
-  }
 
   numbers_between(text, before, after, separator)
 }
@@ -319,18 +304,11 @@ inline fn numbers_between(
       }
     }
 
-    proof halves_have_characters(text, max(after[lane], 8) - 8)
     (uppers[lane], lowers[lane]) = (u32.wrap(endings[lane]), u32(endings[lane] >> 32))
   }
 
   var numbers: Row = [0; width], is_good = [u32(0); width]
   for lane in 0..width {
-    invariant every done in 0..lane {
-      if is_good[done] != 0 {
-        is_number_between(text, before[done], after[done], separator, numbers[done])
-      }
-    }
-
     (number, is_regular) = number_between(
       proof_only(text),
       before[lane],
@@ -376,13 +354,8 @@ inline fn number_between(
   is_word = ((opening & 0xff) == u32(separator)) & (after >= 8) & (1 <= length) & (length <= 10)
   prove is_negative == (byte_of(opening, 1) == '-') and (opening & 0xff) == byte_of(opening, 0)
   proof if is_word {
-    prove after == before + 1 + Int(is_negative) + length
     digits = text[after - length..after]
-    prove has_places(bottom, digits, 0)
-    prove has_places(middle, digits, 4)
-    prove has_places(top, digits, 8)
     reads_ten_digits(digits, top, middle, bottom)
-    prove text[before + 1..after][Int(is_negative)..] == digits
   }
 
   kept = i32(if size <= max_coordinate { size } else { 0 })

@@ -170,35 +170,26 @@ simd fn suspects_from(
 
   index.find_near(around, edit local)
   local.retain(area => not is_tangled[area])
-  prove every other in 0..areas.size {
-    if not is_tangled[other] and areas[other].outline.bounds.meets(around) { local.has(other) }
-  }
 
   local_tree = BoxTree(local.map(area => areas[area].outline.bounds))
   for area in local.first_items(4 * group.size) { areas[area].outline.prefetch() }
 
   var found = List<Size>(), near = List<Size>()
-  for at, area in group {
-    invariant every done in group[..at] { casts_doubt(areas, is_tangled, done, found) }
-
+  for area in group {
     if is_tangled[area] { continue }
     local_tree.find_meeting(areas[area].outline.bounds, edit near)
     spec positions = near
     atlas.look_up(edit near, local)
-    prove around.surrounds(areas[area].outline.bounds)
     prove every position, other in local {
       if areas[other].outline.bounds.meets(areas[area].outline.bounds) {
         positions.has(position) and near.has(other)
       }
     }
 
-    prove every other in near { other < areas.size and not is_tangled[other] }
     prove every other in 0..areas.size {
       if not is_tangled[other] and areas[other].outline.bounds.meets(areas[area].outline.bounds) {
         near.has(other)
       }
-    } by {
-      prove local.has(other)
     }
 
     keep_rivals(edit near, area, is_tangled)
@@ -223,9 +214,7 @@ inline fn add_doubts(
   proof a_seam_clears(areas, is_tangled, area, near, seam)
   if not seam.has_ground_to_itself { found.push(area) }
   loose = seam.loose else return
-  spec before = found
   for at, other in near {
-    invariant every kept in before { found.has(kept) }
     invariant every done in near[..at] {
       if areas[done].outline.bounds.meets(loose) { found.has(done) }
     }
@@ -251,9 +240,6 @@ simd fn trace_seam(shape: Outline, areas: [Area], near: [Size]) -> Seam {
 
   var seam = Seam {}, index = 0
   while index < shape.edge_count {
-    invariant index >= 0 and seam.covers(shape, index, areas, near)
-    invariant if seam.has_ground_to_itself { has_lone_corner(shape, areas, near) }
-
     (partner, run) = sewn_run(shape, index, areas, near) else {
       // More loose edges are likely to follow, so the rest of the block isn't tried.
       box = shape.box(index / width)
@@ -266,9 +252,6 @@ simd fn trace_seam(shape: Outline, areas: [Area], near: [Size]) -> Seam {
     if run >= 2 and not seam.has_ground_to_itself {
       corner = shape.corner(index + run / 2)
       seam.has_ground_to_itself = is_outside_the_rest(corner, areas, near, partner)
-      prove if seam.has_ground_to_itself {
-        is_lone_corner(shape, index + run / 2, partner, areas, near)
-      }
     }
 
     index += run
@@ -294,14 +277,6 @@ pub simd fn partners(shape: Outline, areas: [Area], near: [Size]) -> List<Size>?
 
   var found = List<Size>(), index = 0
   while index < shape.edge_count {
-    invariant 0 <= index <= shape.edge_count
-      and every done in 0..index { is_sewn(shape, shape.edges[done], areas, found) }
-    invariant every partner in found {
-      partner < areas.size
-        and share_a_length(shape, areas[partner].outline)
-        and share_a_length(areas[partner].outline, shape)
-    }
-
     (partner, run) = try sewn_run(shape, index, areas, near)
     proof relation.a_shared_edge_has_length(shape, areas[partner].outline, shape.edges[index])
     found.push(partner)

@@ -29,9 +29,6 @@ pub inline fn SlotSet.add(edit self, start: SpanStart, slots: u64) {
 
   had = @span_at(start)
   @bits.store_le64(start / 8, had | slots)
-  prove @bits.load_le64(start / 8) == (had | slots)
-  proof loads_bits(@bits, start / 8)
-  prove every slot in start..start + span { @has(slot) == has_bit(had | slots, slot - start) }
 }
 
 proof fn loads_bits(bytes: [u8], at: Int) {
@@ -41,12 +38,5 @@ proof fn loads_bits(bytes: [u8], at: Int) {
     has_bit(bytes.load_le64(at), slot - 8 * at) == has_bit(bytes[slot / 8], slot % 8)
   } by {
     loaded_word_has_bytes(bytes, at)
-    bit_of_a_byte(bytes.load_le64(at), slot / 8 - at, slot % 8)
   }
-}
-
-proof fn bit_of_a_byte(word: u64, byte: Int, bit: Int) {
-  require 0 <= byte < 8 and 0 <= bit < 8
-
-  claim has_bit(byte_of(word, byte), bit) == has_bit(word, 8 * byte + bit)
 }

@@ -50,7 +50,6 @@ pub simd fn Batch.new(rows: Ruler, xs: [Coordinate], ys: [Coordinate]) -> Batch 
     numbers[position] = u16(number)
   })
 
-  prove is_order(numbers, sorting)
   Batch {
     xs: pick(xs, numbers.size, at => numbers[at]),
     ys: pick(ys, numbers.size, at => numbers[at]),
@@ -91,7 +90,6 @@ pub fn Strips.new(rows: Ruler, take batches: List<Batch>) -> Strips {
   for index, batch in batches {
     invariant points == batches[..index].flat_map(done => done.points) and total == points.size
     invariant homes.size == points.size and every home in homes { home < rows.part_count() }
-    invariant first_numbers.size == index + 1 and are_joined(batches, first_numbers, points, homes)
 
     if batch.starts.size != rows.part_count() + 1 { panic("a batch was sorted by other rows") }
     total += batch.size()
@@ -175,12 +173,7 @@ pub simd fn Strips.collect(self, number: Size) -> Strip? {
   sorting = @columns.sorting(xs)
   proof ruler.sorts_by_part(sorting)
   var arrivals = List.filled(size + span, u32(0))
-  sorting.each_move((arrival, slot) => {
-    invariant arrivals.size == size + span
-      and every done in 0..arrival { arrivals[sorting.position_of(done)] == done }
-
-    arrivals[slot] = u32(arrival)
-  })
+  sorting.each_move((arrival, slot) => { arrivals[slot] = u32(arrival) })
 
   prove is_order(arrivals, sorting)
   sorted_xs = pick(xs, arrivals.size, slot => arrivals[slot])
@@ -189,8 +182,6 @@ pub simd fn Strips.collect(self, number: Size) -> Strip? {
   spec buildings = range_list(0, size).map(slot => collected[arrivals[slot]])
   prove every arrival, building in collected { buildings[sorting.position_of(arrival)] == building }
   prove @has_listed(number, @points.size, buildings)
-  prove every slot, point in points { sorting.parts[arrivals[slot]] == @columns.part_of(point.x) }
-  prove are_in_columns(points, @columns, sorting.starts)
   bounds = bounds_of(sorted_xs, sorted_ys)
   Strip {
     size,
@@ -224,10 +215,6 @@ inline fn Strips.gather(
   xs.reserve(size)
   ys.reserve(size)
   for index, batch in @batches {
-    invariant @has_listed(number, @first_numbers[index], collected)
-      and stand_at(@points, collected, xs, ys)
-    invariant batch_ends.size == index and came_from(self, number, batch_ends, collected)
-
     if @batches.get(index + 4) is some(later) {
       (first, _) = later.share(number)
       for at in first..first + 4 * width by width {
@@ -256,21 +243,13 @@ inline fn pick(from: [Coordinate], count: Size, index: fn(Size) -> u32) -> List<
   var picked = List<Coordinate>()
   picked.reserve_exact(count)
   for rows in 0..count / width {
-    invariant picked.size == rows * width
-      and every at, coordinate in picked { from.get(index(at)) == coordinate }
-
     var indexes = [u32(0); width], row: Row = [0; width]
     for lane in 0..width { indexes[lane] = index(rows * width + lane) }
     for lane in 0..width { row[lane] = from[indexes[lane]] }
     picked.extend(row)
   }
 
-  for last in picked.size..count {
-    invariant picked.size == last
-      and every at, coordinate in picked { from.get(index(at)) == coordinate }
-
-    picked.push(from[index(last)])
-  }
+  for last in picked.size..count { picked.push(from[index(last)]) }
 
   picked
 }

@@ -68,13 +68,7 @@ fn Tally.add(edit self, take part: StripTally) {
     workload == (old @workloads)[area] + credited((old part).claims, area)
   }
 
-  for at, (area, claimed) in part.claims {
-    invariant @workloads.size == old @workloads.size and every other, workload in @workloads {
-      workload == (old @workloads)[other] + credited(part.claims[..at], other)
-    }
-
-    @workloads[area] += claimed
-  }
+  for (area, claimed) in part.claims { @workloads[area] += claimed }
 
   @miscounts.append(take part.miscounts)
 }
@@ -83,10 +77,7 @@ fn count_part(areas: [Area], index: Atlas, buildings: Strips, number: Size) -> S
   proved require index.is_of(areas)
   claim result.is_part(areas, buildings, number)
 
-  strip = buildings.collect(number) else {
-    proof an_empty_strip_is_a_part(areas, buildings, number)
-    return StripTally {}
-  }
+  strip = buildings.collect(number) else return StripTally {}
 
   tally = count_strip(areas, index, strip)
   proof a_strip_is_a_part(tally, areas, strip, number)
@@ -104,9 +95,7 @@ simd fn count_strip(areas: [Area], index: Atlas, strip: Strip) -> StripTally {
   sight = Sight(areas, index, strip)
   (seen, disputed) = take sight.mark(areas, strip)
   var (tally, disputes) = take sight.count_undisputed(areas, strip, seen, disputed)
-  spec unsorted = disputes
   disputes.sort_by_int(((slot, _)) => slot)
-  prove every dispute in unsorted { disputes.has(dispute) }
   prove are_disputes(disputes, areas, strip, disputed)
   tally.settle_disputed(areas, strip, seen, disputed, disputes)
   tally.settle_unseen(areas, strip, seen)
@@ -125,7 +114,6 @@ inline fn Sight.new(areas: [Area], index: Atlas, strip: Strip) -> Sight {
   prove every area in 0..areas.size {
     every slot in 0..strip.size { near.has(area) or not covers(areas, area, strip, slot) }
   } by {
-    prove strip.bounds.holds(strip.points[slot])
     outline.beyond_the_bounds(areas[area].outline, strip.points[slot])
   }
 
@@ -138,11 +126,7 @@ inline fn Sight.new(areas: [Area], index: Atlas, strip: Strip) -> Sight {
 
     if near.get(position + 3) is some(later) { areas.prefetch(later) }
     if near.get(position + 1) is some(next) { areas[next].outline.prefetch() }
-    spec before = spans
     locate_all(areas[area].outline, strip, edit spans)
-    prove every done in 0..position {
-      spans[starts[done]..starts[done + 1]] == before[starts[done]..starts[done + 1]]
-    }
 
     starts.push(spans.size)
   }
@@ -224,15 +208,10 @@ inline fn mark_area(
     proof a_span_covers(spans, at, areas, area, strip)
     covered = found.covered()
     again = seen.span_at(found.start) & covered
-    prove every slot in found.start..found.start + span {
-      has_bit(again, slot - found.start) == (seen.has(slot) and covers(areas, area, strip, slot))
-    }
 
     disputed.add(found.start, again)
     seen.add(found.start, covered)
   }
-
-  proof the_rest_is_bare(spans, areas, area, strip)
 }
 
 // A slot that several areas cover, as seen from one of them.
@@ -253,7 +232,6 @@ inline fn Sight.count_undisputed(
 
   var tally = StripTally {}, disputes = List<Dispute>()
   for position, area in @near {
-    invariant tally.miscounts.is_empty()
     invariant every other in 0..areas.size {
       credited(tally.claims, other)
         == if @near[..position].has(other) {
@@ -269,7 +247,6 @@ inline fn Sight.count_undisputed(
       has_disputes(disputes, areas, @near[done], strip, disputed, strip.size)
     }
 
-    prove not @near[..position].has(area)
     claimed = count_area(
       @spans[@starts[position]..@starts[position + 1]],
       areas,
@@ -341,7 +318,6 @@ inline fn count_area(
     }
   }
 
-  proof the_rest_is_bare(spans, areas, area, strip)
   proof holds_none(
     areas,
     area,
@@ -369,7 +345,6 @@ inline fn StripTally.settle_disputed(
   proof no_dispute_is_passed(disputes, 0, 0, areas, strip, seen, disputed)
   var start = 0
   while start < disputes.size {
-    invariant 0 <= start <= disputes.size and starts_a_run(disputes, start)
     invariant @is_right(
       areas,
       strip,
@@ -389,8 +364,6 @@ inline fn StripTally.settle_disputed(
     )
     start = end
   }
-
-  prove settled(strip, seen, disputed, strip.size) == seen_or_before(strip, seen, 0)
 }
 
 inline fn StripTally.settle_unseen(edit self, areas: [Area], strip: Strip, seen: SlotSet) {
@@ -424,11 +397,8 @@ inline fn StripTally.settle_unseen(edit self, areas: [Area], strip: Strip, seen:
       spec next = slot + 1
     }
 
-    prove seen_or_before(strip, seen, next) == seen_or_before(strip, seen, start + span)
     start += span
   }
-
-  prove seen_or_before(strip, seen, start) == range_list(0, strip.size).map(_ => true)
 }
 
 fn StripTally.settle(
@@ -452,7 +422,6 @@ fn StripTally.settle(
       credited(@claims, other) == credited(old @claims, other) + Int(listed[..position].has(other))
     }
 
-    prove not listed[..position].has(area)
     @claims.push((area, 1))
   }
 

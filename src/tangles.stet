@@ -78,14 +78,6 @@ inline fn strays_nearby(shape: Outline, block: Size, edges: EdgeBlock) -> Bool {
   }
 
   var curling = edges.curling(next)
-  prove every index in block * width..min((block + 1) * width, shape.edge_count) {
-    every other in index + 2..min(index + width + 1, shape.edge_count) {
-      if shape.edges[index].meets(shape.edges[other]) { has_bit(curling, index - block * width) }
-    }
-  } by {
-    prove edges.at(index - block * width) == shape.edges[index]
-      and edges.then(next, (index - block * width) + (other - index)) == shape.edges[other]
-  }
 
   while curling != 0 {
     invariant every index in block * width..min((block + 1) * width, shape.edge_count) {
@@ -116,12 +108,10 @@ inline fn strays_far(shape: Outline, block: Size, edges: EdgeBlock) -> Bool {
       keeps_clear(shape.edges, index, index + width + 1, done * width)
     }
 
-    proof far_blocks_keep_clear(shape, block, done, later)
     if later > block and strays_into_block(shape, block, edges, later) { return true }
     spec done = later + 1
   }
 
-  proof far_blocks_keep_clear(shape, block, done, shape.boxes.size)
   false
 }
 
@@ -147,10 +137,6 @@ inline fn strays_into_block(shape: Outline, block: Size, edges: EdgeBlock, later
     ) {
       if shape.edges[index].meets(shape.edges[other]) { has_bit(ours, index - block * width) }
     }
-  } by {
-    prove shape.boxes[block].surrounds(shape.edges[index].bounds())
-      and shape.boxes[later].surrounds(shape.edges[other].bounds())
-    prove has_bit(theirs, other - later * width)
   }
 
   while ours != 0 {
@@ -190,10 +176,6 @@ simd fn search(shape: Outline) -> Tangle? {
   claim (result is not none) == is_tangled(shape.edges)
 
   for index in 0..shape.edge_count {
-    invariant every earlier in 0..index {
-      every later in earlier + 1..shape.edge_count { not is_tangle(shape.edges, earlier, later) }
-    }
-
     if first_to_tangle(shape, index) is some(other) {
       return Tangle { first: shape.edge(index), second: shape.edge(other) }
     }
@@ -213,16 +195,8 @@ inline fn first_to_tangle(shape: Outline, index: Size) -> Size? {
   }
 
   edge = shape.edge(index)
-  prove every other in index + 1..shape.edge_count {
-    if is_tangle(shape.edges, index, other) {
-      shape.edges[other].meets(edge) and shape.boxes[other / width].meets(edge.bounds())
-    }
-  } by {
-    tangles_meet(shape.edges, index, other)
-  }
 
   for block in shape.blocks_meeting(edge.bounds()) {
-    invariant _rest.is_for(shape, edge.bounds())
     invariant every other in index + 1..min(_rest.reached * width, shape.edge_count) {
       not is_tangle(shape.edges, index, other)
     }

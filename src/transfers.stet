@@ -138,12 +138,6 @@ proof fn one_amount_changes(
       }
 }
 
-proof fn nothing_is_gained(links: [Link], amounts: [Size], count: Int, area: Int) {
-  require count <= links.size, count <= amounts.size, every amount in amounts { amount == 0 }
-
-  claim gain(links, amounts, count, area) == 0
-}
-
 // How many buildings to send over each link. Serving each area in turn isn't enough, as it could
 // fill another's only neighbor, so this finds a maximum flow by augmenting paths.
 fn largest_flow(workloads: [Size], links: [Link], limit: Size) -> List<Size> {
@@ -176,7 +170,9 @@ type Flow {
   excess: List<Int>,           // For each area, how far over the limit it is. Room is negative.
   links_at: List<List<Size>>,  // For each area, the links that it's an end of.
   is_reached: List<Bool>,
-  reached_by: List<Size>,  // For each area, the link by which a search last came to it.
+  // For each area, the link by which a search last came to it. Until one has, it's any of its
+  // links.
+  reached_by: List<Size>,
 }
   claim @amounts.size == @links.size
   claim every area, indexes in @links_at {
@@ -209,14 +205,6 @@ fn Flow.new(workloads: [Size], links: [Link], limit: Size) -> Flow {
   var links_at = List.filled(workloads.size, List<Size>())
   var reached_by = List.filled(workloads.size, Size(0))
   for index, link in links {
-    invariant every area, indexes in links_at {
-      every at in indexes { is_end(links, at, area) }
-    }
-
-    invariant every done in links[..index] {
-      has_way_back(links, reached_by, done.giver) and has_way_back(links, reached_by, done.taker)
-    }
-
     links_at[link.giver].push(index)
     links_at[link.taker].push(index)
     reached_by[link.giver] = index
@@ -224,9 +212,6 @@ fn Flow.new(workloads: [Size], links: [Link], limit: Size) -> Flow {
   }
 
   amounts = List.filled(links.size, Size(0))
-  prove every area in 0..workloads.size { gain(links, amounts, links.size, area) == 0 } by {
-    nothing_is_gained(links, amounts, links.size, area)
-  }
 
   Flow {
     links,
@@ -262,10 +247,6 @@ fn Flow.find_room(edit self, start: Size) -> Size? {
     }
 
     for index in @links_at[area] {
-      invariant every waiting in queue {
-        waiting == start or has_way_back(@links, @reached_by, waiting)
-      }
-
       link = @links[index]
       other = if area == link.giver { link.taker } else { link.giver }
       if @is_reached[other] or (area == link.taker and @amounts[index] == 0) { continue }
@@ -295,7 +276,6 @@ fn Flow.shift(edit self, start: Size, end: Size) {
   spec var path: List<Int> = [end]
   while area != start {
     invariant 0 <= amount <= min(@excess[start], -@excess[end])
-    invariant has_way_back(@links, @reached_by, area)
     invariant path.size == steps.size + 1 and path[0] == end and path[steps.size] == area
     invariant every at, step in steps { leads(@links, step, path[at + 1], path[at]) }
 

@@ -79,10 +79,7 @@ proof fn leads_to(tree: BoxTree, position: Int, height: Int) {
     < level_start(tree.leaf_depth - height + 2)
   claim held(tree.nodes, slot) is some(box) and box.surrounds(tree.boxes[position])
 
-  if height > 0 {
-    leads_to(tree, position, height - 1)
-    prove is_covered(tree.nodes, above(tree.first_leaf, position, height - 1))
-  }
+  if height > 0 { leads_to(tree, position, height - 1) }
 }
 
 proof fn boxes_are_under_the_root(tree: BoxTree) {
@@ -122,18 +119,4 @@ proof fn goes_a_level(tree: BoxTree, box: Bounds, height: Int, node: Int, found:
 
   claim has_found(tree, box, height + 1, node, found)
     == has_found(tree, box, height, width * node + 1, found)
-
-  prove every position in 0..tree.boxes.size {
-    (above(tree.first_leaf, position, height + 1) < node)
-      == (above(tree.first_leaf, position, height) < width * node + 1)
-  }
-}
-
-proof fn finds_a_box(tree: BoxTree, box: Bounds, slot: Int, found: [Size]) {
-  spec position = slot - 1 - tree.first_leaf * width
-
-  require position >= 0 and is_hit(tree.nodes, box, slot) and has_found(tree, box, 0, slot, found)
-
-  claim position < tree.boxes.size and has_found(tree, box, 0, slot + 1, found + [position])
-  claim every earlier in found { earlier < position }
 }

@@ -55,6 +55,8 @@ pub proof fn a_ray_crosses_what_is_east(south: Point, north: Point, point: Point
 pub proof fn edges_meet_by_crossing_or_touching(a: Edge, b: Edge) {
   claim a.meets(b) == (a.crosses(b) or a.has(b.from) or a.has(b.to) or b.has(a.from) or b.has(a.to))
 
+  // Edges that meet without crossing have an end in line with the other, and any of the four may
+  // be.
   if a.meets(b) {
     if a.side(b.from) == 0 { touches_if_in_line(a, b) }
     if a.side(b.to) == 0 { touches_if_in_line(a, b.reversed()) }
@@ -62,6 +64,7 @@ pub proof fn edges_meet_by_crossing_or_touching(a: Edge, b: Edge) {
     if b.side(a.to) == 0 { touches_if_in_line(b, a.reversed()) }
   }
 
+  // The other way round, an end that's on the other edge is a point in common.
   if a.has(b.from) { edges_with_a_common_point_meet(a, b, b.from) }
   if a.has(b.to) { edges_with_a_common_point_meet(a, b, b.to) }
   if b.has(a.from) { edges_with_a_common_point_meet(a, b, a.from) }
@@ -77,23 +80,7 @@ proof fn touches_if_in_line(a: Edge, b: Edge) {
   (start, end) = (b.side(a.from), b.side(a.to))
   prove (a.to.x - b.from.x) * start + (b.from.x - a.from.x) * end == 0
   prove (a.to.y - b.from.y) * start + (b.from.y - a.from.y) * end == 0
-  prove start - end == a.side(b.to)
-  if start == 0 and end == 0 {
-    in_line_and_level(a, b.from)
-    in_line_and_level(a, b.to)
-    in_line_and_level(b, a.from)
-    in_line_and_level(b, a.to)
-  } else {
-    is_between(a.from.x, b.from.x, a.to.x, start, end)
-    is_between(a.from.y, b.from.y, a.to.y, start, end)
-  }
-}
-
-proof fn is_between(first: Int, middle: Int, last: Int, start: Int, end: Int) {
-  require (last - middle) * start + (middle - first) * end == 0
-  require start != end and (start <= 0 <= end or end <= 0 <= start)
-
-  claim min(first, last) <= middle <= max(first, last)
+  if start == 0 and end == 0 { in_line_and_level(a, b.from) }
 }
 
 // On an edge's line, one coordinate says whether a point is between its ends.
@@ -123,9 +110,6 @@ proof fn ranges_meet(a: Int, b: Int, c: Int, d: Int, p: Int, q: Int, r: Int, s: 
   require p > 0, q > 0, r > 0, s > 0, p + q == r + s, p * a + q * b == r * c + s * d
 
   claim min(a, b) <= max(c, d) and min(c, d) <= max(a, b)
-
-  prove (p + q) * min(a, b) <= p * a + q * b <= (p + q) * max(a, b)
-  prove (p + q) * min(c, d) <= r * c + s * d <= (p + q) * max(c, d)
 }
 
 // They're said to cross just when each has an end on either side of the other's line.

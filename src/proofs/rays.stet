@@ -17,9 +17,6 @@ pub proof fn place_after_all(edges: [Edge], point: Point, count: Int) {
     } else {
       :outside
     }
-
-  crosses_none(edges, point, edges.size, count)
-  unfold place_among(edges, point)
 }
 
 // Counting a mask's bits counts the edges that they stand for.
@@ -33,8 +30,6 @@ pub proof fn counts_a_block(edges: [Edge], point: Point, first: Int, east: u16) 
   prove every lane in 0..=width {
     crossings(edges, point, first + lane) == crossings(edges, point, first) + bits_below(east, lane)
   }
-
-  bit_counts.counts_all_lanes(east)
 }
 
 pub proof fn touches_a_block(edges: [Edge], point: Point, first: Int, on: u16) {
@@ -43,39 +38,6 @@ pub proof fn touches_a_block(edges: [Edge], point: Point, first: Int, on: u16) {
   }
 
   claim is_touched(edges, point, first + width) == (is_touched(edges, point, first) or on != 0)
-
-  prove if on != 0 {
-    has_bit(on, on.trailing_zeros()) and edges[first + on.trailing_zeros()].has(point)
-  }
-
-  prove every index in first..min(first + width, edges.size) {
-    has_bit(on, index - first) == edges[index].has(point)
-  }
-}
-
-proof fn crosses_none(edges: [Edge], point: Point, first: Int, end: Int) {
-  require 0 <= first <= end
-    and every index in first..min(end, edges.size) { not edges[index].is_east_of(point) }
-  decreases end - first
-
-  claim crossings(edges, point, end) == crossings(edges, point, first)
-
-  if first < end { crosses_none(edges, point, first, end - 1) }
-}
-
-proof fn beside_an_edge(edge: Edge, point: Point) {
-  spec box = edge.bounds()
-  claim if point.x > box.east or point.y < box.south or point.y > box.north {
-    not edge.is_east_of(point)
-  }
-
-  claim if point.x < box.west {
-    edge.is_east_of(point) == ((edge.from.y > point.y) != (edge.to.y > point.y))
-  }
-
-  prove edge.side(point)
-    == (edge.to.x - point.x) * (point.y - edge.from.y)
-      + (edge.from.x - point.x) * (edge.to.y - point.y)
 }
 
 // A ray has nothing to do with blocks whose boxes it misses.
@@ -92,10 +54,7 @@ pub proof fn misses_blocks(shape: Outline, point: Point, first: Int, end: Int) {
     not shape.edges[index].is_east_of(point) and not shape.edges[index].has(point)
   } by {
     prove shape.boxes[index / width].surrounds(shape.edges[index].bounds())
-    beside_an_edge(shape.edges[index], point)
   }
-
-  crosses_none(shape.edges, point, first * width, end * width)
 }
 
 // From the west, a ray crosses a chain an odd number of times just when it passes between its ends.
@@ -107,7 +66,6 @@ proof fn passes_a_chain(edges: [Edge], point: Point, first: Int, end: Int) {
   claim (crossings(edges, point, end) % 2 != crossings(edges, point, first) % 2)
     == ((edges[first].from.y > point.y) != (edges[end - 1].to.y > point.y))
 
-  beside_an_edge(edges[end - 1], point)
   if first < end - 1 { passes_a_chain(edges, point, first, end - 1) }
 }
 
@@ -123,10 +81,8 @@ pub proof fn beside_a_block(shape: Outline, point: Point, block: Int) {
     == (point.x < shape.boxes[block].west
       and (shape.edges[first].from.y > point.y) != (shape.edges[end - 1].to.y > point.y))
 
-  prove every index in first..end { shape.boxes[block].surrounds(shape.edges[index].bounds()) }
   if point.x < shape.boxes[block].west {
     passes_a_chain(shape.edges, point, first, end)
-    crosses_none(shape.edges, point, end, first + width)
   } else {
     misses_blocks(shape, point, block, block + 1)
   }
@@ -137,10 +93,6 @@ pub proof fn beyond_the_bounds(shape: Outline, point: Point) {
 
   claim place_among(shape.edges, point) == :outside
 
-  prove every index, edge in shape.edges { shape.bounds.surrounds(edge.bounds()) } by {
-    prove shape.bounds.surrounds(shape.boxes[index / width])
-  }
-
   if point.x < shape.bounds.west {
     passes_a_chain(shape.edges, point, 0, shape.edges.size)
   } else {
@@ -148,5 +100,4 @@ pub proof fn beyond_the_bounds(shape: Outline, point: Point) {
   }
 
   place_after_all(shape.edges, point, shape.edges.size)
-  place_after_all(shape.edges, point, shape.boxes.size * width)
 }

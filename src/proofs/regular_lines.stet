@@ -128,33 +128,6 @@ spec fn Cursor.is_shaped(self, line: Int, stride: Int) -> Bool {
   @fits(line, stride, @start_of(line, stride))
 }
 
-proof fn spells_building(text: [u8], start: Int) {
-  require 0 <= start <= text.size - 8 and text.load_le64(start) == building_word
-
-  claim text[start..start + 8] == "building".bytes
-
-  loaded_word_has_bytes(text, start)
-}
-
-proof fn has_first_and_last_bytes(first: u32, last: u32) {
-  claim ((first & 0xff) == u32(' ')) == (byte_of(first, 0) == ' ')
-  claim ((last >> 24) == lf) == (byte_of(last, 3) == '\n')
-  claim ((last >> 16) == cr_lf) == (byte_of(last, 2) == '\r' and byte_of(last, 3) == '\n')
-}
-
-// Both bytes of a CR LF are in the list of breaks.
-proof fn an_ending_is_breaks(rest: Cursor, number: Int, size: Int) {
-  require 0 <= number < rest.count and is_ending(rest.text, rest.breaks[number], size)
-
-  claim number + size <= rest.count
-    and word_start(rest.breaks, number + size) == rest.breaks[number] + size
-
-  if size == 2 {
-    prove word_start(rest.breaks, number + 1) == rest.breaks[number] + 1
-      and is_break(rest.text[rest.breaks[number] + 1])
-  }
-}
-
 proof fn ends_at_its_last_break(rest: Cursor, line: Int, stride: Int) {
   spec last = rest.next + line * stride + 3
 
@@ -164,8 +137,6 @@ proof fn ends_at_its_last_break(rest: Cursor, line: Int, stride: Int) {
     and is_ending(rest.text, rest.breaks[last], stride - 3)
 
   claim rest.start_of(line + 1, stride) == rest.breaks[last] + stride - 3
-
-  an_ending_is_breaks(rest, last, stride - 3)
 }
 
 // A word that's followed by a space, or by the end, is the first of the list.
@@ -177,16 +148,6 @@ proof fn takes_a_word(text: [u8], start: Int, stop: Int, end: Int) {
   claim text[start..end].word_list() == [text[start..stop]] + text[stop..end].word_list()
   claim if start > 0 and text[start - 1] == ' ' {
     text[start - 1..end].word_list() == text[start..end].word_list()
-  }
-
-  prove text[start..end].word_start(0) == 0 and text[start..end].word_end(1) == stop - start
-  prove text[start..end][stop - start..] == text[stop..end]
-
-  if start > 0 and text[start - 1] == ' ' {
-    prove text[start - 1..end].word_start(0) == 1
-      and text[start - 1..end].word_end(2) == stop - start + 1
-    prove text[start - 1..end][stop - start + 1..] == text[stop..end]
-      and text[start - 1..end][1..stop - start + 1] == text[start..stop]
   }
 }
 
@@ -209,11 +170,6 @@ proof fn reads_a_point(rest: Cursor, first: Int, point: Point) {
 
   prove word_start(rest.breaks, first + 1) == start
     and word_start(rest.breaks, first + 2) == comma + 1
-  prove every at in start..end { at == comma or not is_break(rest.text[at]) }
-  word = rest.text[start..end]
-  prove word.find(',') == comma - start
-  prove word[..comma - start] == rest.text[start..comma]
-    and word[comma - start + 1..] == rest.text[comma + 1..end]
 }
 
 // Whether these are the points that follow a break, with two breaks to each.
@@ -247,7 +203,6 @@ proof fn reads_points(
   if done < xs.size {
     reads_points(rest, first, xs, ys, ending, done + 1)
     reads_a_point(rest, first + 2 * done, Point { x: xs[done], y: ys[done] })
-    takes_a_word(rest.text, start + 1, rest.breaks[first + 2 * done + 2], end)
   }
 }
 
@@ -287,14 +242,8 @@ proof fn reads_words(
     a_name_has_no_controls(name, at - kind_end - 1)
   }
 
-  takes_a_word(text, start, kind_end, end)
   takes_a_word(text, kind_end + 1, name_end, end)
-  prove words[2..] == text[name_end..end].word_list()
-  utf8_ascii(text[start..kind_end + 1])
-  utf8_ascii(text[name_end..end])
-  utf8_join(text[start..kind_end + 1], name)
   utf8_join(text[start..kind_end + 1] + name, text[name_end..end])
-  prove text[start..end] == text[start..kind_end + 1] + name + text[name_end..end]
 }
 
 proof fn a_name_has_no_controls(name: [u8], at: Int) {
@@ -302,13 +251,7 @@ proof fn a_name_has_no_controls(name: [u8], at: Int) {
 
   claim name[at] >= ' '
 
-  if name[at] < ' ' {
-    utf8_chars_around(name, at, _ => false)
-    prove name == name[..at] + name[at..]
-    utf8_chars_join(name[..at], name[at..])
-    prove utf8_chars(name[at..])[0] == name[at]
-    prove utf8_chars(name)[utf8_chars(name[..at]).size] == name[at]
-  }
+  if name[at] < ' ' { prove name == name[..at] + name[at..] }
 }
 
 proof fn ascii_is_a_name(name: [u8]) {
@@ -317,11 +260,7 @@ proof fn ascii_is_a_name(name: [u8]) {
 
   claim is_name(name)
 
-  utf8_ascii(name)
-  if name.size > 0 {
-    ascii_is_a_name(name[1..])
-    prove utf8_chars(name) == [Int(name[0])] + utf8_chars(name[1..]) and is_allowed(name[0])
-  }
+  if name.size > 0 { ascii_is_a_name(name[1..]) }
 }
 
 proof fn reads_a_building(rest: Cursor, line: Int, stride: Int, at: Point) {
@@ -335,8 +274,6 @@ proof fn reads_a_building(rest: Cursor, line: Int, stride: Int, at: Point) {
     (rest.start_of(line, stride), rest.text[rest.breaks[first] + 1..rest.breaks[first + 1]])
   claim is_building(rest.text, start, rest.start_of(line + 1, stride), at, print_of(name))
 
-  prove word_start(rest.breaks, first + 1) == start + 9
-  prove every other in start..start + 8 { rest.text[other] == "building".bytes[other - start] }
   ascii_is_a_name(name)
   reads_words(rest, start, start + 8, first + 1, [at.x], [at.y], stride - 3)
   ends_at_its_last_break(rest, line, stride)
@@ -355,6 +292,5 @@ proof fn reads_an_area(rest: Cursor, first: Int, xs: [Coordinate], ys: [Coordina
   claim is_line(rest.text, rest.at, next)
     and is_area_line(rest.text[rest.at..next - 1], name, xs, ys)
 
-  prove every other in rest.at..rest.at + 5 { rest.text[other] == "area ".bytes[other - rest.at] }
   reads_words(rest, rest.at, rest.at + 4, first, xs, ys, ending)
 }

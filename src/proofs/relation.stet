@@ -124,7 +124,6 @@ proof fn far_edges_go_nowhere(edge: Edge, area: Outline) {
     every place: Place { not heads(edge, area, met, place) }
   } by {
     heads_only_where_it_meets(edge, area, met, place)
-    prove area.boxes[met / width].surrounds(area.edges[met].bounds())
   }
 }
 
@@ -135,7 +134,6 @@ proof fn far_blocks_go_nowhere(path: Outline, area: Outline, first: Int, end: In
   claim every index in first * width..min(end * width, path.edges.size) {
     goes_nowhere(path.edges[index], area)
   } by {
-    prove path.boxes[index / width].surrounds(path.edges[index].bounds())
     far_edges_go_nowhere(path.edges[index], area)
   }
 }
@@ -156,9 +154,7 @@ pub proof fn a_shared_edge_has_length(first: Outline, second: Outline, edge: Edg
     share_a_length(first, second) and share_a_length(second, first)
   }
 
-  have_two_points(edge, edge, edge.from, edge.to)
   have_two_points(edge, edge.reversed(), edge.from, edge.to)
-  have_two_points(edge.reversed(), edge, edge.from, edge.to)
 }
 
 // An edge that an untangled area has too, in either direction, is never taken to enter or leave it.
@@ -176,7 +172,6 @@ pub proof fn a_shared_edge_follows_the_border(edge: Edge, area: Outline, place: 
       tangles.walls_keep_apart(area.edges, twin, met)
       tangles.walls_keep_apart(area.edges, met, twin)
       tangles.walls_keep_apart(area.edges, met, after)
-      geometry.direction_is_ignored(edge.from, edge.to, area.edges[met].from)
       prove not edge.crosses(area.edges[met])
     }
   }
@@ -234,8 +229,6 @@ proof fn has_the_rest(edge: Edge, start: Point, point: Point) {
 
   prove (edge.to.x - start.x) * edge.side(point)
     == (edge.to.x - edge.from.x) * rest.side(point) + (edge.to.x - point.x) * edge.side(start)
-  prove (edge.to.y - start.y) * edge.side(point)
-    == (edge.to.y - edge.from.y) * rest.side(point) + (edge.to.y - point.y) * edge.side(start)
 }
 
 // An edge that starts on a wall and is in line with it ends on it, or passes one of its ends.
@@ -249,15 +242,7 @@ proof fn runs_on_or_past(wall: Edge, edge: Edge) {
     prove (wall.to.x - wall.from.x) * edge.side(wall.from)
       == (edge.from.x - wall.from.x) * wall.side(edge.to)
         - (edge.to.x - wall.from.x) * wall.side(edge.from)
-    prove (wall.to.y - wall.from.y) * edge.side(wall.from)
-      == (edge.from.y - wall.from.y) * wall.side(edge.to)
-        - (edge.to.y - wall.from.y) * wall.side(edge.from)
   }
 
-  prove edge.side(wall.from) == 0
-  prove edge.side(wall.to) == edge.side(wall.from) + wall.side(edge.from) - wall.side(edge.to)
-
   geometry.in_line_and_level(wall, edge.to)
-  geometry.in_line_and_level(edge, wall.from)
-  geometry.in_line_and_level(edge, wall.to)
 }

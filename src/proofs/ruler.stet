@@ -34,8 +34,6 @@ pub proof fn keeps_order(ruler: Ruler, lesser: Coordinate, greater: Coordinate) 
     (first_end, second_end) =
       (ruler.low + ((first + 1) << ruler.shift), ruler.low + ((second + 1) << ruler.shift))
     prove 0 <= first <= second < ruler.slots.size
-    prove first_end <= second_end
-    prove if first < second { lesser < first_end <= greater }
     counts_cuts(ruler.cuts, lesser)
     counts_cuts(ruler.cuts, greater)
     fewer_are_below(
@@ -52,8 +50,6 @@ proof fn fewer_are_below(cuts: [Int], few: Int, early: Int, many: Int, late: Int
   require are_below(cuts, few, early) and are_below(cuts, many, late) and early <= late
 
   claim few <= many
-
-  prove many == cuts.size or cuts[many] >= late
 }
 
 // How many of the first `end` are in this part.
@@ -84,29 +80,12 @@ proof fn one_more_part(parts: [u16], part: Int, end: Int) {
   claim count_below(parts, 0, end) == 0
 }
 
-proof fn counts_rise(parts: [u16], low: Int, high: Int, end: Int) {
-  claim if low <= high {
-    count_below(parts, low, end) <= count_below(parts, high, end)
-  }
-}
-
 proof fn counts_grow(parts: [u16], index: Int, end: Int) {
   require 0 <= index < end <= parts.size
 
   claim count_in(parts, parts[index], index) < count_in(parts, parts[index], end)
 
   if index < end - 1 { counts_grow(parts, index, end - 1) }
-}
-
-proof fn lands_in_its_part(sorting: Sorting, index: Int) {
-  require 0 <= index < sorting.parts.size
-
-  claim sorting.starts[sorting.parts[index]]
-    <= sorting.position_of(index)
-    < sorting.starts[sorting.parts[index] + 1]
-
-  counts_grow(sorting.parts, index, sorting.parts.size)
-  one_more_part(sorting.parts, sorting.parts[index], sorting.parts.size)
 }
 
 // Each coordinate gets a position of its own, among those of its part, and each position is taken.
@@ -125,24 +104,14 @@ pub proof fn sorts_by_part(sorting: Sorting) {
     any index in 0..size { sorting.position_of(index) == position }
   }
 
-  prove every high in 0..sorting.starts.size {
-    every low in 0..high { sorting.starts[low] <= sorting.starts[high] }
-  } by {
-    counts_rise(sorting.parts, low, high, size)
-  }
-
   prove every index, part in sorting.parts {
     sorting.starts[part] <= sorting.position_of(index) < sorting.starts[part + 1]
-  } by {
-    lands_in_its_part(sorting, index)
   }
 
   prove every later in 0..size {
     every earlier in 0..later { sorting.position_of(earlier) != sorting.position_of(later) }
   } by {
     counts_grow(sorting.parts, earlier, later)
-    lands_in_its_part(sorting, earlier)
-    lands_in_its_part(sorting, later)
   }
 
   pigeonhole_in_range(range_list(0, size), index => sorting.position_of(index), 0, size)

@@ -37,8 +37,6 @@ proof fn lists_more_breaks(text: [u8], at: Int, was: [u32], now: [u32], count: I
   prove every number in count..=count + mask.count_ones() {
     max(word_start(now, number), at) == at + next_bit(room, at, number - count)
   }
-
-  prove every number in count..count + mask.count_ones() { now[number] == room[number - count] }
 }
 
 // Whether a word's bytes are the text's, from `at` on.
@@ -48,15 +46,6 @@ pub spec fn has_characters(word: u32, text: [u8], at: Int) -> Bool {
     and byte_of(word, 1) == text[at + 1]
     and byte_of(word, 2) == text[at + 2]
     and byte_of(word, 3) == text[at + 3]
-}
-
-proof fn halves_have_characters(text: [u8], at: Int) {
-  require 0 <= at <= text.size - 8
-
-  claim has_characters(u32.wrap(text.load_le64(at)), text, at)
-    and has_characters(u32(text.load_le64(at) >> 32), text, at + 4)
-
-  loaded_word_has_bytes(text, at)
 }
 
 spec fn are_ascii(word: u32) -> Bool {
@@ -101,22 +90,6 @@ spec fn value_above(word: [u8], places: Int) -> Int {
   if 0 <= places < word.size { value_of_digits(word[..word.size - places], 10) } else { 0 }
 }
 
-proof fn reads_a_digit(word: [u8], place: Int) {
-  require place >= 0
-
-  claim if every c in word { c < 128 } { place_value(word, place) < 128 }
-  claim if place_value(word, place) < 10 {
-    value_above(word, place) == 10 * value_above(word, place + 1) + place_value(word, place)
-      and (place >= word.size or digit_of(word[word.size - 1 - place]) < 10)
-  }
-
-  if place < word.size {
-    c = word[word.size - 1 - place]
-    prove if (c ^ '0') < 10 { (c ^ '0') == c - '0' } by bits
-    prove word[..word.size - place][..word.size - place - 1] == word[..word.size - place - 1]
-  }
-}
-
 proof fn reads_ten_digits(word: [u8], top: u32, middle: u32, bottom: u32) {
   require word.size <= 10 and every c in word { c < 128 }
   require has_places(bottom, word, 0) and has_places(middle, word, 4) and has_places(top, word, 8)
@@ -127,22 +100,10 @@ proof fn reads_ten_digits(word: [u8], top: u32, middle: u32, bottom: u32) {
       and value_of_digits(word, 10) == ten_digits(top, middle, bottom)
   }
 
-  prove every place in 0..12 { place_value(word, place) < 128 } by { reads_a_digit(word, place) }
-
   if are_digits(top) and are_digits(middle) and are_digits(bottom) {
-    prove every place in 0..10 { place_value(word, place) < 10 } by { cases place }
+    prove every place in 0..10 { place_value(word, place) < 10 }
     prove every place in 0..10 {
       value_above(word, place) == 10 * value_above(word, place + 1) + place_value(word, place)
-    } by {
-      reads_a_digit(word, place)
     }
-
-    prove every at in 0..word.size { digit_of(word[at]) < 10 } by {
-      reads_a_digit(word, word.size - 1 - at)
-    }
-
-    prove value_above(word, 8) == 10 * byte_of(top, 2) + byte_of(top, 3)
-    prove value_above(word, 4) == 10_000 * value_above(word, 8) + four_digits(middle)
-    prove value_above(word, 0) == 10_000 * value_above(word, 4) + four_digits(bottom)
   }
 }

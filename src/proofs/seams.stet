@@ -62,10 +62,6 @@ proof fn a_seam_clears(areas: [Area], is_tangled: [Bool], area: Int, near: [Size
     }
   }
 
-  prove every index, edge in shape.edges { shape.bounds.surrounds(edge.bounds()) } by {
-    prove shape.bounds.surrounds(shape.boxes[index / width])
-  }
-
   prove every other in 0..areas.size {
     every edge in shape.edges {
       if is_rival(is_tangled, area, other) and not near.has(other) {

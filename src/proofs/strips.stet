@@ -86,9 +86,6 @@ proof fn lists_a_share(all: Strips, strip: Int, index: Int) {
   claim share.all_distinct(building => building)
 
   ruler.sorts_by_part(batch.sorting)
-  prove every at in batch.starts[strip]..batch.starts[strip + 1] {
-    batch.sorting.parts[batch.numbers[at]] == strip
-  }
 
   prove every building in first..all.first_numbers[index + 1] {
     if all.homes.get(building) == strip {

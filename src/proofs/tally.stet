@@ -84,15 +84,12 @@ proof fn settles_a_slot(
 
   claim now.is_right(areas, strip, is_done.with_item_at(slot, true))
 
-  unfold was.is_right(areas, strip, is_done)
   prove every area in 0..areas.size {
     credited(now.claims, area)
       == claimed_among(areas, area, strip.points, is_done.with_item_at(slot, true), strip.size)
   } by {
     claims_one_more(areas, area, strip.points, is_done, slot, strip.size)
   }
-
-  prove every miscount in was.miscounts { miscount.building != strip.buildings[slot] }
 }
 
 spec fn is_run(
@@ -134,17 +131,6 @@ proof fn a_span_covers(spans: [Span], at: Int, areas: [Area], area: Int, strip: 
   claim every slot in start..min(start + span, strip.size) {
     spans[at].place_at(slot - start) == place_of(areas, area, strip.points[slot])
   }
-
-  unfold locates(spans, areas[area].outline, strip)
-  prove every slot in reach(spans, at)..start {
-    place_in(areas[area].outline, strip, slot) is :outside
-  }
-}
-
-proof fn the_rest_is_bare(spans: [Span], areas: [Area], area: Int, strip: Strip) {
-  require 0 <= area < areas.size and locates(spans, areas[area].outline, strip)
-
-  claim every slot in reach(spans, spans.size)..strip.size { not covers(areas, area, strip, slot) }
 }
 
 // Whether a slot is seen just if some area covers it, and is disputed if two do.
@@ -212,8 +198,6 @@ proof fn holds_a_span(
     held_alone(areas, area, strip, disputed, slot)
       == held_alone(areas, area, strip, disputed, start) + bits_below(alone, slot - start)
   }
-
-  bit_counts.counts_all_bits(alone)
 }
 
 spec fn is_true(dispute: Dispute, areas: [Area], strip: Strip, disputed: SlotSet) -> Bool {
@@ -328,35 +312,6 @@ proof fn undisputed_are_settled(
   prove every slot in 0..strip.size {
     if is_done[slot] { is_counted_once(areas, strip.points[slot]) }
   }
-
-  prove every area in 0..areas.size {
-    held_alone(areas, area, strip, disputed, strip.size)
-      == claimed_among(areas, area, strip.points, is_done, strip.size)
-  } by {
-    holds_what_it_claims(areas, area, strip, disputed, is_done, strip.size)
-  }
-}
-
-proof fn holds_what_it_claims(
-  areas: [Area],
-  area: Int,
-  strip: Strip,
-  disputed: SlotSet,
-  is_done: [Bool],
-  end: Int,
-) {
-  require end <= strip.size and is_done.size == strip.size
-  require every slot in 0..end {
-    (is_done[slot] and claims(areas, area, strip.points[slot]))
-      == (covers(areas, area, strip, slot) and not disputed.has(slot))
-  }
-
-  claim held_alone(areas, area, strip, disputed, end)
-    == claimed_among(areas, area, strip.points, is_done, end)
-
-  if end > 0 {
-    holds_what_it_claims(areas, area, strip, disputed, is_done, end - 1)
-  }
 }
 
 spec fn are_in_order(disputes: [Dispute]) -> Bool {
@@ -397,8 +352,6 @@ proof fn no_dispute_is_passed(
       any dispute in disputes { dispute.0 == slot }
     }
   }
-
-  prove every slot in first..slot_at(disputes, at, strip) { not disputed.has(slot) }
 }
 
 proof fn a_run_is_one_dispute(

@@ -1,14 +1,6 @@
 // Why the quick search for stray meetings passes over no tangle.
 part of tangles
 
-proof fn tangles_meet(edges: [Edge], earlier: Int, later: Int) {
-  require 0 <= earlier < later < edges.size and is_a_loop(edges)
-
-  claim if is_tangle(edges, earlier, later) { edges[later].meets(edges[earlier]) }
-
-  geometry.edges_meet_by_crossing_or_touching(edges[later], edges[earlier])
-}
-
 // Except in a triangle, an outline that turns straight back has a stray meeting too, since the edge
 // before or after the fold touches it.
 proof fn a_fold_strays(edges: [Edge]) {
@@ -53,13 +45,4 @@ pub proof fn walls_keep_apart(edges: [Edge], a: Int, b: Int) {
   prove a == b or not is_tangle(edges, min(a, b), max(a, b))
 
   geometry.edges_meet_by_crossing_or_touching(edges[min(a, b)], edges[max(a, b)])
-}
-
-proof fn far_blocks_keep_clear(shape: Outline, block: Int, first: Int, end: Int) {
-  require 0 <= block < shape.boxes.size and 0 <= first <= end <= shape.boxes.size
-  require every other in first..end { not shape.boxes[other].meets(shape.boxes[block]) }
-
-  claim every index in block * width..min((block + 1) * width, shape.edge_count) {
-    keeps_clear(shape.edges, index, first * width, end * width)
-  }
 }

@@ -44,38 +44,12 @@ spec fn Tally.is_right(self, areas: [Area], all: Strips, strips: Int) -> Bool {
     }
 }
 
-proof fn claims_none(areas: [Area], area: Int, all: Strips, first: Int, last: Int, end: Int) {
-  require end <= all.points.size and every home in all.homes { not (first <= home < last) }
-
-  claim claimed_in(areas, area, all, first, last, end) == 0
-
-  if end > 0 { claims_none(areas, area, all, first, last, end - 1) }
-}
-
 proof fn nothing_is_counted(total: Tally, areas: [Area], all: Strips) {
   require total.miscounts.is_empty()
     and total.workloads.size == areas.size
     and every workload in total.workloads { workload == 0 }
 
   claim total.is_right(areas, all, 0)
-
-  prove every area in 0..areas.size {
-    claimed_in(areas, area, all, 0, 0, all.points.size) == 0
-  } by {
-    claims_none(areas, area, all, 0, 0, all.points.size)
-  }
-}
-
-proof fn an_empty_strip_is_a_part(areas: [Area], all: Strips, number: Int) {
-  require every home in all.homes { home != number }
-
-  claim StripTally {}.is_part(areas, all, number)
-
-  prove every area in 0..areas.size {
-    claimed_in(areas, area, all, number, number + 1, all.points.size) == 0
-  } by {
-    claims_none(areas, area, all, number, number + 1, all.points.size)
-  }
 }
 
 proof fn a_strip_is_a_part(tally: StripTally, areas: [Area], strip: Strip, number: Int) {
@@ -87,13 +61,10 @@ proof fn a_strip_is_a_part(tally: StripTally, areas: [Area], strip: Strip, numbe
 
   claim tally.is_part(areas, all, number)
 
-  unfold tally.is_right(areas, strip, every_slot)
-  prove are_miscounts(tally.miscounts, areas, all, number, number + 1)
   prove every area in 0..areas.size {
     credited(tally.claims, area)
       == claimed_in(areas, area, all, number, number + 1, all.points.size)
   } by {
-    prove slots_before(strip, all.points.size) == every_slot
     counts_by_slot(areas, area, strip, number, all.points.size)
   }
 }
@@ -113,31 +84,12 @@ proof fn counts_by_slot(areas: [Area], area: Int, strip: Strip, number: Int, end
   claim claimed_among(areas, area, strip.points, slots_before(strip, end), strip.size)
     == claimed_in(areas, area, all, number, number + 1, end)
 
-  if end == 0 {
-    prove every count in 0..=strip.size {
-      claimed_among(areas, area, strip.points, slots_before(strip, 0), count) == 0
-    }
-
-    return
-  }
+  if end == 0 { return }
 
   counts_by_slot(areas, area, strip, number, end - 1)
   if strip.buildings.find_where(building => building == end - 1) is some(slot) {
-    prove slots_before(strip, end) == slots_before(strip, end - 1).with_item_at(slot, true)
     claims_one_more(areas, area, strip.points, slots_before(strip, end - 1), slot, strip.size)
-  } else {
-    prove slots_before(strip, end) == slots_before(strip, end - 1)
   }
-}
-
-proof fn claims_add_up(areas: [Area], area: Int, all: Strips, number: Int, end: Int) {
-  require number >= 0 and end <= all.points.size
-
-  claim claimed_in(areas, area, all, 0, number + 1, end)
-    == claimed_in(areas, area, all, 0, number, end)
-      + claimed_in(areas, area, all, number, number + 1, end)
-
-  if end > 0 { claims_add_up(areas, area, all, number, end - 1) }
 }
 
 proof fn adds_a_strip(
@@ -155,13 +107,6 @@ proof fn adds_a_strip(
   }
 
   claim now.is_right(areas, all, number + 1)
-
-  unfold part.is_part(areas, all, number)
-  prove every area, workload in now.workloads {
-    workload == claimed_in(areas, area, all, 0, number + 1, all.points.size)
-  } by {
-    claims_add_up(areas, area, all, number, all.points.size)
-  }
 }
 
 proof fn all_are_counted(total: Tally, areas: [Area], all: Strips) {
@@ -169,16 +114,5 @@ proof fn all_are_counted(total: Tally, areas: [Area], all: Strips) {
 
   claim every area, workload in total.workloads {
     workload == all.points.count(point => claims(areas, area, point))
-  } by {
-    counts_every_strip(areas, area, all, all.points.size)
   }
-}
-
-proof fn counts_every_strip(areas: [Area], area: Int, all: Strips, end: Int) {
-  require 0 <= end <= all.points.size
-
-  claim claimed_in(areas, area, all, 0, all.count, end)
-    == all.points[..end].count(point => claims(areas, area, point))
-
-  if end > 0 { counts_every_strip(areas, area, all, end - 1) }
 }
