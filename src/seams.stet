@@ -169,8 +169,6 @@ simd fn suspects_from(
   }
 
   index.find_near(around, edit local)
-  local.retain(area => not is_tangled[area])
-
   local_tree = BoxTree(local.map(area => areas[area].outline.bounds))
   for area in local.first_items(4 * group.size) { areas[area].outline.prefetch() }
 
