@@ -61,7 +61,7 @@ These times include reading the files, on four cores with AVX-512:
 |-|-:|-:|-:|-:|
 | A district | 1,000 | 100,000 | 0.01 s | 7 MB |
 | A region | 100,000 | 10 million | 0.22 s, shuffled or not | 230 MB |
-| Several states, with winding borders | 200,000 | 24 million | 0.6 s, shuffled or not | 620 MB |
+| Several states, with winding borders | 200,000 | 24 million | 0.6 s, shuffled or not | 630 MB |
 | A country | 700,000 | 71 million | 1.5 s | 1.5 GB |
 
 Buildings with tabs, extra spaces or names that aren't ASCII take about twice as long. The states
@@ -73,9 +73,9 @@ come from bench/load.stet, and the others from `sample`:
 
 ## What's proved, and what's tested
 
-The proofs start from the outlines and points that were read, and end at the lists that the report
-is worded from. They cover the runs that finish, and don't rule out a panic. The lemmas are in
-src/proofs/, and `stet prove --list-claims` lists the claims.
+The proofs of the checks start from the outlines and points that were read, and end at the lists
+that the report is worded from. They cover the runs that finish, and don't rule out a panic. Most
+lemmas are in src/proofs/, and `stet prove --list-claims` lists the claims.
 
 ### Buildings
 Proved:
@@ -90,8 +90,9 @@ Proved:
 - An area is listed as tangled just when two of its edges meet, other than at a corner that joins
   them. Which two the report names is only tested.
 - Comparing two areas gives the verdict of trying every edge of one against every edge of the other,
-  and seeing which way it heads from each point where they meet. No overlap is listed without that
-  verdict. An edge that both outlines have never counts as entering the other area.
+  and seeing which way it heads from each point where they meet. If they never meet, one corner
+  stands for the outline. No overlap is listed without that verdict.
+- An edge that both outlines have never counts as entering the other area.
 - Every two untangled areas with that verdict are listed, unless the seam shortcut cleared one.
 - The shortcut clears an area only if every other untangled area's edges that come near it are
   shared with an area on their far side, and one of its corners is in the middle of a shared border
@@ -105,8 +106,8 @@ Those proofs stop at three facts of geometry, which are only tested:
 
 ### Transfers
 Proved:
-- A transfer is only between untangled areas that have a length of border in common. A corner isn't
-  enough. It goes from an area over the limit to one under it.
+- A transfer is only between areas that have a length of border in common. A corner isn't enough.
+  It goes from an area over the limit to one under it.
 - Following every suggestion takes no area over the limit, and none that was over it below it.
 - Of any area over the limit and any under it, at least one is picked to have its neighbors found.
 
@@ -124,12 +125,18 @@ Proved:
 - The SIMD kernels give, in every lane, the answer of the same test on a single box, edge or
   building. The one that clears an outline of tangles passes over none.
 
-### The rest
+### Reading
+Proved: given the same lines, the vector reader finds the same areas and buildings as the plain one,
+and refuses the same line for the same reason.
+
+Only tested: that the plain reader follows the format, cutting files into runs of lines and joining
+what they give, dropping repeated corners, and finding repeated names and buildings' names again.
+
+### The whole program
 Only tested:
 - The findings match a plain check that tries everything against everything (src/plain.tests). The
   built program matches a second one, which measures overlaps in exact fractions
   (test/plain_check.py), and finds the mistakes planted in a large map (test/slipped_corners.py).
-- The vector reader accepts and refuses just what the plain one does.
-- Reading files, finding repeated names, making samples and wording the report.
+- Making samples, and wording the report from its lists.
 
 Checked on every run: all the buildings were sorted into the same number of strips.
