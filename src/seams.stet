@@ -125,7 +125,7 @@ pub fn suspects(areas: [Area], index: Atlas, is_tangled: [Bool]) -> List<Bool> {
   is_suspect
 }
 
-// Whether the list has just the other untangled areas whose boxes meet this one's.
+// Whether the list has only other untangled areas, including all whose boxes meet this one's.
 pub spec fn are_near(areas: [Area], is_tangled: [Bool], area: Int, near: [Size]) -> Bool {
   0 <= area < areas.size
     and is_tangled.size == areas.size
