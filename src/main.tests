@@ -118,3 +118,18 @@ test "more files than are kept open" with scenarios {
       == printed(0, "summary: 2 areas, 0 of 0 buildings counted once, 0 problems")
   })
 }
+
+// A map with a missed home on its last line, which is too long to be read all at once.
+fn long_map() -> Text { "{"#".repeat(70_000)}\nbuilding lost 9,9\n" }
+
+test "a map that's saved again while the check waits for a pipe isn't passed" with scenarios {
+  with_tool(() => {
+    write_file("map", long_map())
+    process = start_command("check map -")
+    scenarios.wait(1s)
+    write_file("map", "# Surveyed in May\n{long_map()}")
+    process.close_input()
+    expect process.wait_for_exit(1m) == 2
+    expect process.stdout() == ""
+  })
+}
