@@ -1,8 +1,12 @@
 // These tests run the real main on a simulated machine.
+import sim
 import server/scenarios { CommandResult, run_command, start_command, write_file }
 
 const ward: [u8] = embed "../examples/ward.txt"
 const two_squares = "area b 0,0 4,0 4,4 0,4\narea a 4,0 8,0 8,4 4,4\n"
+
+// More than it takes to check a map of 70 KB.
+const most_file_operations = 40
 
 fn with_tool(scene: fn()) {
   scenarios.run(main, autostart: false, files: [("areas", two_squares)], scene)
@@ -131,5 +135,44 @@ test "a map that's saved again while the check waits for a pipe isn't passed" wi
     process.close_input()
     expect process.wait_for_exit(1m) == 2
     expect process.stdout() == ""
+  })
+}
+
+// Each survey has a missed home at either end of its file, so a mix of two has a report of its own.
+fn survey(month: Str, filler: Size) -> Text {
+  "building {month}-1 9,9\n{"#".repeat(filler)}\nbuilding {month}-2 8,8\n"
+}
+
+fn report_on_survey(month: Str) -> CommandResult {
+  missed = "never claimed: {month}-1 at 9,9\nnever claimed: {month}-2 at 8,8"
+  printed(1, "{missed}\nsummary: 0 areas, 0 of 2 buildings counted once, 2 problems")
+}
+
+test "whenever a map is saved again, any report is of the old one or the new one" with scenarios {
+  (files_before, filler) = each((0, 10), (0, 70_000), (max_open_files, 70_000))
+  growth = each(-5, 0, 5)
+  operation = each(1..=most_file_operations)
+  with_tool(() => {
+    write_file("empty", "")
+    write_file("map", survey("May", filler))
+
+    // The check waits for its standard input, so operations are counted from the map's first.
+    process = start_command("check {"empty ".repeat(files_before)}- map")
+    scenarios.wait(1s)
+    (exit_code, save) = sim.pause_at_file_operation(
+      operation,
+      1m,
+      () => {
+        process.close_input()
+        process.wait_for_exit(1m) else panic("the check ends")
+      },
+      _ => write_file("map", survey("Jun", filler + growth)),
+    )
+
+    if operation == most_file_operations { expect save is none }  // So none was left out.
+    outcome = CommandResult { exit_code, stdout: process.stdout(), stderr: process.stderr() }
+    if outcome != refused("\"map\": it has changed since it was read") {
+      expect outcome == report_on_survey("May") or outcome == report_on_survey("Jun")
+    }
   })
 }
