@@ -17,6 +17,7 @@
 3. A building on a border belongs to exactly one of the areas that have that border.
 4. A transfer is suggested only between areas that share an edge. A corner isn't enough.
 5. Following every suggestion never takes an area over the limit.
+6. A report is of one version of each map file, and never a mix of two.
 
 ## Other rules that a user would notice
 - A building on the district's outer border belongs to the area there, and isn't missed.
@@ -35,5 +36,5 @@
 - A corner that's repeated straight away, or a last corner that repeats the first, counts once.
 - Two areas can't have one name, and nor can two buildings. Two buildings may stand on one point.
 - The first bad line stops the check, with its file and line number, and no report is printed.
-- Parts of a map file are read more than once. If it has got shorter by then, or a building that's to
-  be listed is no longer on its line, the check stops with no report. Other changes aren't noticed.
+- If a map file's size or time changes while the check still needs it, the check stops with no
+  report. A file that's replaced by renaming another over it is checked as it was.

@@ -49,7 +49,8 @@ geometry is all in integers, so nothing is rounded.
 
 - Files are read on every core, and their numbers 16 at a time (src/scanner.stet). A building's name
   isn't kept: five bytes of a hash find those that might be repeated, and the names that the report
-  needs are read again. So leave the files alone during a check. A pipe is held in memory.
+  needs are read again. So saving a file during a check may stop it, with no report. A pipe is held
+  in memory, and so is every file after the first hundred.
 - Buildings are sorted into strips (src/strips.stet), so their order in the file hardly matters.
   Each outline then takes its part of a strip, 64 buildings at a time (src/survey.stet).
 - Most areas are cleared of overlapping by matching their edges with their neighbors'
@@ -130,7 +131,9 @@ Proved: given the same lines, the vector reader finds the same areas and buildin
 and refuses the same line for the same reason.
 
 Only tested: that the plain reader follows the format, cutting files into runs of lines and joining
-what they give, dropping repeated corners, and finding repeated names and buildings' names again.
+what they give, dropping repeated corners, finding repeated names and buildings' names again, and
+noticing that a file has changed. That goes by its size and time, so it can miss a change which
+keeps both.
 
 ### The whole program
 Only tested:

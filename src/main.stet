@@ -38,12 +38,7 @@ type Trouble { message: Text }
 
 fn open_all(files: [cli.FileOrDash]) -> List<Source> {
   sources = List.filled_by(files.size, index => {
-    path = files[index].path()
-    if index < max_open_files {
-      Source.open(path)
-    } else {
-      Source.of(io.reader_or_stdin(path).read_all())
-    }
+    Source.open(files[index].path(), may_stay_open: index < max_open_files)
   })
 
   if sources.sum(opened => opened.size) > large_map_bytes { cores.use_huge_pages() }

@@ -138,14 +138,20 @@ test "a map that's saved again while the check waits for a pipe isn't passed" wi
   })
 }
 
-// Each survey has a missed home at either end of its file, so a mix of two has a report of its own.
+// A survey's month is in names all through its file, so a mix of two has a report of its own.
 fn survey(month: Str, filler: Size) -> Text {
-  "building {month}-1 9,9\n{"#".repeat(filler)}\nbuilding {month}-2 8,8\n"
+  start = "area {month} 0,0 4,0 0,4\nbuilding {month}-1 9,9\n"
+  "{start}{"#".repeat(filler)}\nbuilding {month}-2 8,8\n"
 }
 
 fn report_on_survey(month: Str) -> CommandResult {
-  missed = "never claimed: {month}-1 at 9,9\nnever claimed: {month}-2 at 8,8"
-  printed(1, "{missed}\nsummary: 0 areas, 0 of 2 buildings counted once, 2 problems")
+  expected = """
+    never claimed: {month}-1 at 9,9
+    never claimed: {month}-2 at 8,8
+    workload: {month} has 0 buildings
+    summary: 1 area, 0 of 2 buildings counted once, 2 problems
+    """
+  printed(1, expected)
 }
 
 test "whenever a map is saved again, any report is of the old one or the new one" with scenarios {
@@ -157,7 +163,7 @@ test "whenever a map is saved again, any report is of the old one or the new one
     write_file("map", survey("May", filler))
 
     // The check waits for its standard input, so operations are counted from the map's first.
-    process = start_command("check {"empty ".repeat(files_before)}- map")
+    process = start_command("check {"empty ".repeat(files_before)}- map --workloads")
     scenarios.wait(1s)
     (exit_code, save) = sim.pause_at_file_operation(
       operation,

@@ -1,3 +1,4 @@
+import file_details
 import io
 import system { FakeDisk }
 import ./district { District }
@@ -27,11 +28,14 @@ test "a fingerprint that comes twice isn't enough to refuse a name" {
   expect repeated_name(map.names.files, map.names.pages.map(page => page.part), prints) is none
 }
 
-test "a file that has changed since it was read gives no wrong name" {
+test "a file that has changed gives no wrong name, even if its time was put back" {
   comment = "#".repeat(300_000)
   io.save("map", "building a 1,1\n{comment}")
   map = District.read([Source.open("map")])
   expect map.names.look_up([(0, point(1, 1))]) == ["a"]
-  io.open_to_write("map").write_at(0, each("building b 2,2", "building b 2;2", "#"))
+  file = io.open_to_write("map")
+  modified = file.stat().modified
+  file.write_at(0, each("building b 2,2", "building b 2;2", "#"))
+  file_details.set_metadata(file, modified: modified)
   expect map.names.look_up([(0, point(1, 1))]) fails io.Error { reason: :changed, .. }
 }

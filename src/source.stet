@@ -5,10 +5,10 @@ const bytes_per_read = 1 << 16
 const bytes_per_peek = 1024
 const byte_order_mark: [u8; 3] = [0xef, 0xbb, 0xbf]
 
-// `size` is what the file had when it was opened, and anything that's added later is left out.
+// Every read gives what the file had when it was opened, or fails.
 pub type Source { pub readonly size: Size, content: Content }
 
-type Content = on_disk(io.File) | in_memory(List<u8>)
+type Content = on_disk(io.File, opened: io.Stat) | in_memory(List<u8>)
 
 // The lines that begin at or after one offset, and before another.
 pub data Extent { start: Size, end: Size }
@@ -18,27 +18,33 @@ pub fn Source.of(take bytes: List<u8>) -> Source {
 }
 
 // Opens a file, or standard input if there's no path. A pipe can't be read twice, so it's kept.
-pub fn Source.open(path: Path?) -> Source {
+pub fn Source.open(path: Path?, may_stay_open: Bool = true) -> Source {
   opened = if path is some(name) { io.open(name) } else { io.open_stdin() }
   file = (take opened) else return Source.of(io.stdin().read_all())
   stat = file.stat()
-  if stat.kind is :file and stat.size > bytes_per_read {
-    return Source { size: stat.size, content: :on_disk(file) }
+  if may_stay_open and stat.kind is :file and stat.size > bytes_per_read {
+    return Source { size: stat.size, content: :on_disk(file, stat) }
   }
 
-  Source.of(file.into_reader().read_all())
+  Source.of(file.read_all())
 }
 
 pub fn Source.read(self, at: Size, edit into: [u8]) {
   match @content {
-    :on_disk(file) => if file.read_at(at, edit into) < into.size { fail file.error(:busy) }
+    :on_disk(file, opened) => {
+      filled = file.read_at(at, edit into)
+      now = file.stat()  // Asking after the read also shows a change that was made during it.
+      if filled < into.size or now.size != opened.size or now.modified != opened.modified {
+        fail file.error(:changed)
+      }
+    }
     :in_memory(bytes) => into.copy_from(bytes[at..at + into.size])
   }
 }
 
 // The failure for when a second reading doesn't agree with the first.
 pub fn Source.changed(self) -> io.Error {
-  :on_disk(file) = @content else panic("bytes in memory don't change")
+  :on_disk(file, _) = @content else panic("bytes in memory don't change")
   file.error(:changed)
 }
 

@@ -30,12 +30,12 @@ test "a byte order mark is left out only at the start" {
   expect rejoined("\u{feff}a\n\u{feff}b", each(4..12), each(1, 100)) == "a\n\u{feff}b".bytes
 }
 
-test "a file is read up to the size that it had, and mustn't get shorter" {
-  io.save("map", "a\nb\nc\n")
+test "a file can't be read once it has got longer or shorter" {
+  io.save("map", "a".repeat(bytes_per_read + 10))
+  source = Source.open("map")
   var bytes = [u8(0); 4]
-  grown = Source { size: 4, content: :on_disk(io.open("map")) }
-  grown.each_chunk(Extent { start: 0, end: 4 }, (chunk, _) => bytes.copy_from(chunk))
-  expect bytes.starts_with("a\nb\n")
-  shrunk = Source { size: 8, content: :on_disk(io.open("map")) }
-  expect shrunk.read(4, edit bytes) fails io.Error { reason: :busy, .. }
+  source.read(0, edit bytes)
+  expect bytes.starts_with("aaaa")
+  io.open_to_write("map").resize(source.size + each(-1, 1))
+  expect source.read(0, edit bytes) fails io.Error { reason: :changed, .. }
 }
