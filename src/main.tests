@@ -182,3 +182,10 @@ test "whenever a map is saved again, any report is of the old one or the new one
     }
   })
 }
+
+test "a map whose lines end in CR isn't taken for one long comment" with scenarios {
+  with_tool(() => {
+    expect run_command("check -", input: "# Ward 3\rbuilding lost 9,9\r")
+      == refused("-:1: a line has to end with LF or CR LF, and this has another kind of break")
+  })
+}
