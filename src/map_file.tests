@@ -133,3 +133,43 @@ test "an area with too few corners is refused though its line is regular" {
     mistake: :too_few_corners,
   }
 }
+
+// All that Unicode counts as the end of a line. Map files use the first two.
+const line_ends: List<Text> = [
+  "\n",
+  "\r\n",
+  "\r",
+  "\u{b}",
+  "\u{c}",
+  "\u{85}",
+  "\u{2028}",
+  "\u{2029}",
+]
+
+test "however its lines end, a map is read in full or refused" (seed: u32) {
+  var rng = random.new(seed), file = "", is_usual = true, areas = 0, buildings = 0
+  for number in 0..rng.between(1, 6) {
+    match rng.below(4) {
+      0 => {
+        file.add("area a{number} 0,0 4,0 0,4")
+        areas += 1
+      }
+      1 => {
+        file.add("building b{number} 1,1")
+        buildings += 1
+      }
+      else => file.add(["", "#", " # Ọ̀yọ́,\tward 3"][rng.below(3)])
+    }
+
+    ending = rng.below(if rng.chance(0.7) { 2 } else { line_ends.size })
+    file.add(line_ends[ending])
+    is_usual = is_usual and ending < 2
+  }
+
+  map = parse(file) catch BadLine(_) {
+    expect not is_usual
+    return
+  }
+
+  expect map.areas.size == areas and map.names.size == buildings
+}
