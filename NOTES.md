@@ -35,6 +35,7 @@
 - Findings about areas are in order of name, and those about buildings are in the input's order.
 - A corner that's repeated straight away, or a last corner that repeats the first, counts once.
 - Two areas can't have one name, and nor can two buildings. Two buildings may stand on one point.
+- A comment with any other kind of line break in it, such as a lone CR, is a bad line.
 - The first bad line stops the check, with its file and line number, and no report is printed.
 - If a map file's size or time changes while the check still needs it, the check stops with no
   report. A file that's replaced by renaming another over it is checked as it was.

@@ -36,7 +36,8 @@ if the check couldn't be made.
 
 An area has a name and three or more corners, in either direction. A building has a name and a
 point. A name is one word with no commas, and a coordinate is a whole number within a billion of
-zero. `check` reads all the files that you name as one map, and `-` is standard input.
+zero. Lines end with LF or CR LF. `check` reads all the files that you name as one map, and `-` is
+standard input.
 
 A building on a border belongs to the area whose name sorts first, of those that have that border.
 An outline that crosses or touches itself is listed as `tangled`. Mend those first, since they

@@ -45,6 +45,7 @@ pub table Mistake | message: Str {
   bad_point       | "a point is two whole numbers such as 12,-7, each at most 1000000000 from zero"
   too_few_corners | "an area needs at least three corners"
   not_one_point   | "a building needs exactly one point"
+  odd_break       | "a line has to end with LF or CR LF, and this has another kind of break"
 }
 
 // Adds whole lines, the first of which is at the given offset. It stops at one that's wrong, which
@@ -493,7 +494,14 @@ fn parse_line(line: [u8]) -> Line {
   }
 
   if not kind.starts_with("#") { fail Mistake.unknown_kind }
+
+  // An editor shows what follows such a break as another line, which the comment would hide.
+  if text.trim().chars.any(is_line_break) { fail Mistake.odd_break }
   :nothing
+}
+
+fn is_line_break(char: Char) -> Bool {
+  char is '\r' | '\u{b}' | '\u{c}' | '\u{85}' | '\u{2028}' | '\u{2029}'
 }
 
 fn parse_corners(take words: WordParts) -> Columns {
