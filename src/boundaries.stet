@@ -42,24 +42,31 @@ spec fn is_compared(areas: [Area], is_tangled: [Bool], area: Int) -> Bool {
     and not seams.is_cleared(areas, is_tangled, area)
 }
 
-// Lists every two untangled areas that overlap, and the neighbors of those that they're wanted for.
-pub fn check(areas: [Area], index: Atlas, wants_neighbors: [Bool]) -> Boundaries {
-  proved require index.is_of(areas)
-  claim every pair in result.pairs { pair.is_true_of(areas) }
-  claim every area, is_knotted in tangled_among(areas) {
-    is_knotted == result.tangles.any(found => found.0 == area)
+// Whether an area is listed just when it's tangled.
+pub spec fn are_the_tangles(listed: [(Size, Tangle)], areas: [Area]) -> Bool {
+  every area, is_knotted in tangled_among(areas) {
+    is_knotted == listed.any(found => found.0 == area)
   }
+}
 
-  // An overlap is left out only if the seam shortcut cleared one of its areas.
-  claim every second in 0..areas.size {
+// An overlap may be left out only if one of its areas is tangled, or the seam shortcut clears it.
+pub spec fn has_every_overlap(pairs: [Pair], areas: [Area]) -> Bool {
+  every second in 0..areas.size {
     every first in 0..second {
       if is_compared(areas, tangled_among(areas), first)
           and is_compared(areas, tangled_among(areas), second)
           and overlap(areas[first].outline, areas[second].outline) {
-        lists_overlap(result.pairs, first, second)
+        lists_overlap(pairs, first, second)
       }
     }
   }
+}
+
+// Lists every two untangled areas that overlap, and the neighbors of those that they're wanted for.
+pub fn check(areas: [Area], index: Atlas, wants_neighbors: [Bool]) -> Boundaries {
+  proved require index.is_of(areas)
+  claim every pair in result.pairs { pair.is_true_of(areas) }
+  claim are_the_tangles(result.tangles, areas) and has_every_overlap(result.pairs, areas)
 
   knots = find_tangles(areas)
   is_tangled = knots.map(knot => knot is not none)

@@ -27,7 +27,7 @@ pub fn Report.new(map: District, settings: Settings) -> Report {
     () => {
       var section = Report {}
       moves = transfers.suggest(total.workloads, outlines.pairs, settings.limit)
-      section.list_overloads(areas, total.workloads, moves, settings.limit)
+      section.list_overloads(map, total.workloads, moves, settings.limit)
       section
     },
     () => {
@@ -41,7 +41,7 @@ pub fn Report.new(map: District, settings: Settings) -> Report {
   var report = mistakes
   report.list_miscounts(map, total.miscounts)
   report.append(overloads)
-  if settings.lists_workloads { report.list_workloads(areas, total.workloads) }
+  if settings.lists_workloads { report.list_workloads(map, total.workloads) }
   report.sum_up(areas.size, map.names.size, total.miscounts.size)
   report
 }
@@ -64,6 +64,8 @@ fn Report.append(edit self, later: Report) {
 }
 
 fn Report.list_tangles(edit self, areas: [Area], tangles: [(Size, Tangle)]) {
+  proved require boundaries.are_the_tangles(tangles, areas)
+
   for (area, tangle) in tangles {
     edges = "edge {tangle.first} meets its edge {tangle.second}"
     @add_problem("tangled: {areas[area].name} isn't compared with other areas, as its {edges}")
@@ -72,6 +74,7 @@ fn Report.list_tangles(edit self, areas: [Area], tangles: [(Size, Tangle)]) {
 
 fn Report.list_overlaps(edit self, areas: [Area], pairs: [Pair]) {
   proved require every pair in pairs { pair.is_true_of(areas) }
+  proved require boundaries.has_every_overlap(pairs, areas)
 
   for pair in pairs {
     (first, second) = (areas[pair.first].name, areas[pair.second].name)
@@ -86,7 +89,7 @@ fn Report.list_overlaps(edit self, areas: [Area], pairs: [Pair]) {
 }
 
 fn Report.list_miscounts(edit self, map: District, miscounts: [Miscount]) {
-  // The list has every building that isn't counted once, and no other.
+  // The list has every building that isn't counted once, and no other, and has none twice.
   proved require every miscount in miscounts {
     miscount.is_true_of(map.areas, map.buildings.points)
   }
@@ -94,6 +97,10 @@ fn Report.list_miscounts(edit self, map: District, miscounts: [Miscount]) {
   proved require every building, point in map.buildings.points {
     claimants.is_counted_once(map.areas, point)
       or miscounts.any(miscount => miscount.building == building)
+  }
+
+  proved require every at in 1..miscounts.size {
+    miscounts[at - 1].building < miscounts[at].building
   }
 
   self = cores.fold(
@@ -121,32 +128,33 @@ fn Report.add_miscount(edit self, areas: [Area], miscount: Miscount, name: Str) 
 
 fn Report.list_overloads(
   edit self,
-  areas: [Area],
+  map: District,
   workloads: [Size],
   moves: [Transfer],
   limit: Size,
 ) {
+  proved require tally.are_workloads(workloads, map.areas, map.buildings.points)
+
   // Whatever is suggested is between areas that share a length of border, and overloads nobody.
   proved require every move in moves {
-    max(move.giver, move.taker) < areas.size
+    max(move.giver, move.taker) < map.areas.size
+      and workloads[move.giver] > limit > workloads[move.taker]
       and relation.share_a_length(
-        areas[min(move.giver, move.taker)].outline,
-        areas[max(move.giver, move.taker)].outline,
+        map.areas[min(move.giver, move.taker)].outline,
+        map.areas[max(move.giver, move.taker)].outline,
       )
   }
 
-  proved require every area, workload in workloads {
-    workload > limit or transfers.workload_after(workloads, moves, area) <= limit
-  }
+  proved require transfers.keeps_to_limit(workloads, moves, limit)
 
   var next = 0  // The moves are in order of giver.
   for area, workload in workloads {
     if workload <= limit { continue }
-    name = areas[area].name
+    name = map.areas[area].name
     var excess = workload - limit
     @add_problem("overloaded: {name} has {buildings(workload)}, {excess} over the limit of {limit}")
     while moves.get(next) is some(move) and move.giver == area {
-      taker = areas[move.taker].name
+      taker = map.areas[move.taker].name
       @text.add("  transfer: {taker} could take {buildings(move.buildings)} from {name}\n")
       excess -= move.buildings
       next += 1
@@ -158,9 +166,11 @@ fn Report.list_overloads(
   }
 }
 
-fn Report.list_workloads(edit self, areas: [Area], workloads: [Size]) {
+fn Report.list_workloads(edit self, map: District, workloads: [Size]) {
+  proved require tally.are_workloads(workloads, map.areas, map.buildings.points)
+
   for area, workload in workloads {
-    @text.add("workload: {areas[area].name} has {buildings(workload)}\n")
+    @text.add("workload: {map.areas[area].name} has {buildings(workload)}\n")
   }
 }
 

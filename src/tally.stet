@@ -21,6 +21,13 @@ pub spec fn Miscount.is_true_of(self, areas: [Area], points: [Point]) -> Bool {
   points.get(@building) == @at and are_claimants(@claimants, areas, @at) and @claimants.size != 1
 }
 
+// Whether each area has the number of buildings that it claims.
+pub spec fn are_workloads(workloads: [Size], areas: [Area], points: [Point]) -> Bool {
+  workloads.size == areas.size and every area, workload in workloads {
+    workload == points.count(point => claims(areas, area, point))
+  }
+}
+
 pub data Tally {
   workloads: List<Size>,           // How many buildings each area claims.
   miscounts: List<Miscount> = [],  // In the buildings' order.
@@ -28,11 +35,7 @@ pub data Tally {
 
 pub fn count(areas: [Area], index: Atlas, buildings: Strips) -> Tally {
   proved require index.is_of(areas)
-  claim result.workloads.size == areas.size
-  claim every area, workload in result.workloads {
-    workload == buildings.points.count(point => claims(areas, area, point))
-  }
-
+  claim are_workloads(result.workloads, areas, buildings.points)
   claim every miscount in result.miscounts { miscount.is_true_of(areas, buildings.points) }
 
   // Every building is counted once or listed, and none is listed twice.

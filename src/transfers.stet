@@ -14,12 +14,23 @@ spec fn share_an_edge(pairs: [Pair], a: Int, b: Int) -> Bool {
 }
 
 // How many buildings an area has once these transfers are made.
-pub spec fn workload_after(workloads: [Size], moves: [Transfer], area: Int) -> Int {
+spec fn workload_after(workloads: [Size], moves: [Transfer], area: Int) -> Int {
   require 0 <= area < workloads.size
 
   workloads[area]
     + moves.sum(move => if move.taker == area { move.buildings } else { 0 })
     - moves.sum(move => if move.giver == area { move.buildings } else { 0 })
+}
+
+// Whether making every transfer takes no area over the limit, and none that was over it below it.
+pub spec fn keeps_to_limit(workloads: [Size], moves: [Transfer], limit: Size) -> Bool {
+  every area, workload in workloads {
+    if workload <= limit {
+      workload_after(workloads, moves, area) <= limit
+    } else {
+      workload_after(workloads, moves, area) >= limit
+    }
+  }
 }
 
 // Picks the areas whose neighbors have to be found. Every transfer has an end over the limit and an
@@ -46,14 +57,7 @@ pub fn suggest(workloads: [Size], pairs: [Pair], limit: Size) -> List<Transfer> 
     workloads[move.giver] > limit and workloads[move.taker] < limit and move.buildings > 0
   }
 
-  // Following every suggestion takes no area over the limit, and none that was over it below it.
-  claim every area, workload in workloads {
-    if workload <= limit {
-      workload_after(workloads, result, area) <= limit
-    } else {
-      workload_after(workloads, result, area) >= limit
-    }
-  }
+  claim keeps_to_limit(workloads, result, limit)
 
   links = useful_links(workloads, pairs, limit)
   amounts = largest_flow(workloads, links, limit)
