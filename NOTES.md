@@ -9,6 +9,14 @@
   that a rural area surrounds is listed as nested, until the rural area is cut in two.
 - **How large is the grid?** Coordinates run from -1,000,000,000 to 1,000,000,000, which holds
   Nigeria in centimeters, and keeps the arithmetic exact in 64-bit lanes. Others are refused.
+- **Should an empty map pass?** It does, with exit code 0, so an export that fails and prints
+  nothing looks sound to a script. A map with no areas could be refused instead.
+- **Should a map say where it ends?** It doesn't, so one that was cut short is checked as far as it
+  goes, even if that's partway through a number. Asking for a final line break would catch most
+  cuts, and refuse some hand-written files. A closing line with the counts would catch them all.
+- **Should a tangled area be compared with the others?** It isn't, which falls short of rule 1: its
+  overlaps are listed only once it's mended. If it's overloaded, the report says "no room" whatever
+  its neighbors have. The check still fails, and lists the buildings that are claimed twice.
 
 ## Rules that must always hold
 1. The report lists exactly what a plain geometric check finds: no overlap, missed home or home
@@ -30,8 +38,8 @@
 - Areas that overlap aren't neighbors, even if they share an edge too.
 - A transfer says how many buildings, and leaves the choice of which to the cartographer. A full
   neighbor isn't asked to pass its own buildings on to make room.
-- The neighbor with the most room is asked first. Where room is short, overloaded areas are served
-  in order of name.
+- The neighbor that had the most room before any transfer is asked first. Where room is short,
+  overloaded areas are served in order of name.
 - Findings about areas are in order of name, and those about buildings are in the input's order.
 - A corner that's repeated straight away, or a last corner that repeats the first, counts once.
 - Two areas can't have one name, and nor can two buildings. Two buildings may stand on one point.

@@ -98,7 +98,7 @@ Proved:
 - Every two untangled areas with that verdict are listed, unless the seam shortcut cleared one.
 - The shortcut clears an area only if every other untangled area's edges that come near it are
   shared with an area on their far side, and one of its corners is in the middle of a shared border
-  and outside all the other untangled areas.
+  and outside every untangled area but those two.
 
 Those proofs stop at three facts of geometry, which are only tested:
 - The side of an outline that's taken to be inside really is.
