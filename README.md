@@ -39,6 +39,9 @@ point. A name is one word with no commas, and a coordinate is a whole number wit
 zero. Lines end with LF or CR LF. `check` reads all the files that you name as one map, and `-` is
 standard input.
 
+Nothing marks the end of a map, so a file that was cut short is checked as far as it goes, even if
+that's partway through a number. Compare the summary's counts with what you exported.
+
 A building on a border belongs to the area whose name sorts first, of those that have that border.
 An outline that crosses or touches itself is listed as `tangled`. Mend those first, since they
 aren't compared with other areas.
