@@ -189,3 +189,19 @@ test "a map whose lines end in CR isn't taken for one long comment" with scenari
       == refused("-:1: a line has to end with LF or CR LF, and this has another kind of break")
   })
 }
+
+fn refused_as_empty(file: Str) -> CommandResult {
+  refused("{file}: there are no areas or buildings in it")
+}
+
+test "an export that failed, and left its file empty, isn't passed" with scenarios {
+  with_tool(() => {
+    write_file("buildings.txt", "")
+    write_file("bad.txt", "building h1 1.5,2\n")
+    expect run_command("check areas buildings.txt") == refused_as_empty("buildings.txt")
+    expect run_command("check -", input: "# Ward 3\n\n") == refused_as_empty("-")
+    expect run_command("check buildings.txt bad.txt").stderr.starts_with("counted: bad.txt:1: ")
+    expect run_command("check areas")
+      == printed(0, "summary: 2 areas, 0 of 0 buildings counted once, 0 problems")
+  })
+}
