@@ -1,4 +1,5 @@
 // These tests run the real main on a simulated machine.
+import random { Rng }
 import sim
 import server/scenarios { CommandResult, run_command, start_command, write_file }
 
@@ -203,5 +204,52 @@ test "an export that failed, and left its file empty, isn't passed" with scenari
     expect run_command("check buildings.txt bad.txt").stderr.starts_with("counted: bad.txt:1: ")
     expect run_command("check areas")
       == printed(0, "summary: 2 areas, 0 of 0 buildings counted once, 0 problems")
+  })
+}
+
+// Lines that say nothing. Some are enough to keep a file on disk while it's read.
+fn padding(edit rng: Rng) -> Text {
+  if rng.below(12) == 0 { return "{"#".repeat(70_000)}\n" }
+  ["", "", "\n", " \t\r\n", "# building h 1,1\n", " #area\n"][rng.below(6)]
+}
+
+test "files are checked just when each has an area or a building in it" (seed: u32) with scenarios {
+  var rng = random.new(seed)
+  with_tool(() => {
+    var names = List<Text>(), input = "", first_empty: Text? = none
+    count = rng.between(1, 4)
+    piped = rng.below(count + 1)
+    for file in 0..count {
+      entry = [
+        "",
+        "area a{file} {file},0 {file + 1},0 {file},1\n",
+        "building h{file} 0,9\n",
+      ][rng.below(3)]
+      text = "{["", "\u{feff}"][rng.below(2)]}{padding(edit rng)}{entry}{padding(edit rng)}"
+      name = if file == piped { "-" } else { "map{file}" }
+      if file == piped { input = text } else { write_file(name, text) }
+      if entry.is_empty() and first_empty is none { first_empty = name }
+      names.push(name)
+    }
+
+    files = names.join(" ")
+    outcome = run_command("check {files}", input: input)
+    if first_empty is some(name) {
+      expect outcome == refused_as_empty(name)
+    } else {
+      expect outcome.stderr == "" and outcome.stdout.contains("summary: ")
+    }
+
+    // Every other refusal comes first, even for a file that's named later.
+    write_file("bad", "road")
+    write_file("twins", "building h 1,1\nbuilding h 2,2")
+    for (later, message) in [
+      ("lost", "\"lost\": no such file or folder"),
+      ("bad", "bad:1: a line has to start with area, building or #"),
+      ("areas areas", "two areas are named a"),
+      ("twins", "two buildings are named h"),
+    ] {
+      expect run_command("check {files} {later}", input: input) == refused(message)
+    }
   })
 }
