@@ -14,6 +14,7 @@ None.
 5. Following every suggestion never takes an area over the limit.
 6. A report is of one version of each map file, and never a mix of two.
 7. "No room" is printed only where no plan of direct transfers could move more buildings in all.
+8. A check never passes if one of its files has nothing in it.
 
 ## Other rules that a user would notice
 - The limit is 150 unless `--limit` says otherwise. Each building is one visit, however many
@@ -39,6 +40,8 @@ None.
 - A corner that's repeated straight away, or a last corner that repeats the first, counts once.
 - Two areas can't have one name, and nor can two buildings. Two buildings may stand on one point.
 - A comment with any other kind of line break in it, such as a lone CR, is a bad line.
+- The first file that has no area and no building is refused, even if it has comments or blank
+  lines. Every other refusal comes before that one.
 - The first bad line stops the check, with its file and line number, and no report is printed.
 - If a map file's size or time changes while the check still needs it, the check stops with no
   report. A file that's replaced by renaming another over it is checked as it was.

@@ -37,7 +37,7 @@ if the check couldn't be made.
 An area has a name and three or more corners, in either direction. A building has a name and a
 point. A name is one word with no commas, and a coordinate is a whole number within a billion of
 zero. Lines end with LF or CR LF. `check` reads all the files that you name as one map, and `-` is
-standard input.
+standard input. Each has to have an area or a building in it, so an export that failed is refused.
 
 Nothing marks the end of a map, so a file that was cut short is checked as far as it goes, even if
 that's partway through a number. Compare the summary's counts with what you exported.
@@ -135,9 +135,9 @@ Proved: given the same lines, the vector reader finds the same areas and buildin
 and refuses the same line for the same reason.
 
 Only tested: that the plain reader follows the format, cutting files into runs of lines and joining
-what they give, dropping repeated corners, finding repeated names and buildings' names again, and
-noticing that a file has changed. That goes by its size and time, so it can miss a change which
-keeps both.
+what they give, dropping repeated corners, finding repeated names and buildings' names again,
+refusing an empty file, and noticing that a file has changed. That goes by its size and time, so it
+can miss a change which keeps both.
 
 ### The whole program
 Only tested:

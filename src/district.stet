@@ -22,6 +22,9 @@ pub data District { areas: List<Area>, buildings: Strips, names: Register }
 
 pub data BadLine { file: Size, number: Int, mistake: Mistake }
 
+// A file with no area and no building in it, which is what a failed export leaves.
+pub data EmptyFile { file: Size }
+
 pub type NameClash = areas(Text) | buildings(Text)
 
 pub fn NameClash.message(self) -> Text {
@@ -31,7 +34,8 @@ pub fn NameClash.message(self) -> Text {
   }
 }
 
-// Fails with the first line that's wrong, if there is one.
+// Fails with the first line that's wrong, or else a name that's repeated, or else the first file
+// that's empty.
 pub fn District.read(take files: List<Source>, page_size: Size = bytes_per_page) -> District {
   guess = Preview(files)
   var parts = List<Part>()
@@ -41,6 +45,7 @@ pub fn District.read(take files: List<Source>, page_size: Size = bytes_per_page)
 
   (readings, repeated) = take read_parts(files, parts, guess)
   var areas = List<Area>(), batches = List<Batch>(), names = Register { files }, line = 0
+  var is_empty = List.filled(names.files.size, true)
   areas.reserve_exact(readings.sum(reading => reading.areas.size))
   for reading in take readings {
     part = reading.part
@@ -55,6 +60,7 @@ pub fn District.read(take files: List<Source>, page_size: Size = bytes_per_page)
       length: reading.length,
     })
 
+    if size > 0 or not reading.areas.is_empty() { is_empty[part.file] = false }
     names.size += size
     areas.append(take reading.areas)
     batches.append(take reading.batches)
@@ -62,6 +68,7 @@ pub fn District.read(take files: List<Source>, page_size: Size = bytes_per_page)
 
   sort_by_name(edit areas)
   if repeated is some(name) { fail NameClash.buildings(name) }
+  if is_empty.find(true) is some(file) { fail EmptyFile { file } }
   District { areas, buildings: Strips(guess.rows, batches), names }
 }
 

@@ -44,3 +44,21 @@ test "the first bad line is reported, even if its file is read last" {
     mistake: :unknown_kind,
   }
 }
+
+test "one area or building is enough for a file, whichever page it's on" {
+  before = each(0..=3)
+  entry = each("area a 0,0 4,0 0,4", "building b 1,1")
+  texts: List<Text> = [
+    "{"# Ward 3\n".repeat(before)}{entry}{"\n# Ward 4".repeat(3 - before)}",
+    "#\n#\n#",
+  ]
+  files = texts.map(text => Source.of(text.bytes))
+  expect District.read(files, each(4, 20, 1000)) fails EmptyFile { file: 1 }
+}
+
+test "a long file of comments is empty, though it's read last" {
+  files: List<Text> = ["{"#".repeat(999)}\n".repeat(1100), "building b 3,4", ""]
+  expect District.read(files.map(text => Source.of(text.bytes)), 300_000) fails EmptyFile {
+    file: 0,
+  }
+}

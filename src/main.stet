@@ -4,7 +4,7 @@ import cores
 import io
 import system
 import tasks
-import ./district { BadLine, District, NameClash }
+import ./district { BadLine, District, EmptyFile, NameClash }
 import ./report { Report, Settings }
 import ./sample { Recipe }
 import ./source { Source }
@@ -45,9 +45,15 @@ fn open_all(files: [cli.FileOrDash]) -> List<Source> {
   sources
 }
 
-fn check(files: [cli.FileOrDash], options: CheckOptions) -> u8 {
-  map = District.read(open_all(files)) catch BadLine(bad) {
+fn read_map(files: [cli.FileOrDash]) -> District {
+  District.read(open_all(files)) catch BadLine(bad) {
     fail Trouble { message: "{files[bad.file].text()}:{bad.number}: {bad.mistake.message}" }
+  }
+}
+
+fn check(files: [cli.FileOrDash], options: CheckOptions) -> u8 {
+  map = read_map(files) catch EmptyFile(empty) {
+    fail Trouble { message: "{files[empty.file].text()}: there are no areas or buildings in it" }
   }
 
   findings = Report(map, Settings { limit: options.limit, lists_workloads: options.workloads })

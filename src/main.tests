@@ -21,6 +21,10 @@ fn refused(message: Str) -> CommandResult {
   CommandResult { exit_code: 2, stderr: "counted: {message}\n" }
 }
 
+fn refused_as_empty(file: Str) -> CommandResult {
+  refused("{file}: there are no areas or buildings in it")
+}
+
 test "the example ward" with scenarios {
   expected = """
     nested: Clinic lies inside River
@@ -76,8 +80,7 @@ test "no transfer goes across a corner, or to a tangled area" with scenarios {
 
 test "a map with no areas" with scenarios {
   with_tool(() => {
-    expect run_command("check -")
-      == printed(0, "summary: 0 areas, 0 of 0 buildings counted once, 0 problems")
+    expect run_command("check -") == refused_as_empty("-")
     expect run_command("check -", input: "building h 0,0") == printed(
       1,
       "never claimed: h at 0,0\nsummary: 0 areas, 0 of 1 building counted once, 1 problem",
@@ -116,11 +119,20 @@ test "a reader that goes away, as head does, ends the check with 141" with scena
   })
 }
 
+// Writes so many files, each with a building at 1,1, and returns their names.
+fn small_files(count: Size) -> Text {
+  names = List.filled_by(count, number => "small{number}")
+  for name in names { write_file(name, "building {name} 1,1") }
+  names.join(" ")
+}
+
 test "more files than are kept open" with scenarios {
   with_tool(() => {
+    files = small_files(max_open_files)
+    expect run_command("check {files} areas")
+      == printed(0, "summary: 2 areas, 100 of 100 buildings counted once, 0 problems")
     write_file("empty", "")
-    expect run_command("check {"empty ".repeat(max_open_files)}areas")
-      == printed(0, "summary: 2 areas, 0 of 0 buildings counted once, 0 problems")
+    expect run_command("check {files} areas empty") == refused_as_empty("empty")
   })
 }
 
@@ -136,6 +148,9 @@ test "a map that's saved again while the check waits for a pipe isn't passed" wi
     process.close_input()
     expect process.wait_for_exit(1m) == 2
     expect process.stdout() == ""
+
+    // The pipe was empty too, but that refusal comes last.
+    expect process.stderr() == "counted: \"map\": it has changed since it was read\n"
   })
 }
 
@@ -145,12 +160,12 @@ fn survey(month: Str, filler: Size) -> Text {
   "{start}{"#".repeat(filler)}\nbuilding {month}-2 8,8\n"
 }
 
-fn report_on_survey(month: Str) -> CommandResult {
+fn report_on_survey(month: Str, others: Size) -> CommandResult {
   expected = """
     never claimed: {month}-1 at 9,9
     never claimed: {month}-2 at 8,8
-    workload: {month} has 0 buildings
-    summary: 1 area, 0 of 2 buildings counted once, 2 problems
+    workload: {month} has {others.with_noun("building", "buildings")}
+    summary: 1 area, {others} of {others + 2} buildings counted once, 2 problems
     """
   printed(1, expected)
 }
@@ -160,11 +175,11 @@ test "whenever a map is saved again, any report is of the old one or the new one
   growth = each(-5, 0, 5)
   operation = each(1..=most_file_operations)
   with_tool(() => {
-    write_file("empty", "")
     write_file("map", survey("May", filler))
 
     // The check waits for its standard input, so operations are counted from the map's first.
-    process = start_command("check {"empty ".repeat(files_before)}- map --workloads")
+    process = start_command("check {small_files(files_before)} - map --workloads")
+    process.type_text("building piped 1,1")
     scenarios.wait(1s)
     (exit_code, save) = sim.pause_at_file_operation(
       operation,
@@ -179,7 +194,7 @@ test "whenever a map is saved again, any report is of the old one or the new one
     if operation == most_file_operations { expect save is none }  // So none was left out.
     outcome = CommandResult { exit_code, stdout: process.stdout(), stderr: process.stderr() }
     if outcome != refused("\"map\": it has changed since it was read") {
-      expect outcome == report_on_survey("May") or outcome == report_on_survey("Jun")
+      expect ["May", "Jun"].any(month => outcome == report_on_survey(month, files_before + 1))
     }
   })
 }
@@ -189,10 +204,6 @@ test "a map whose lines end in CR isn't taken for one long comment" with scenari
     expect run_command("check -", input: "# Ward 3\rbuilding lost 9,9\r")
       == refused("-:1: a line has to end with LF or CR LF, and this has another kind of break")
   })
-}
-
-fn refused_as_empty(file: Str) -> CommandResult {
-  refused("{file}: there are no areas or buildings in it")
 }
 
 test "an export that failed, and left its file empty, isn't passed" with scenarios {

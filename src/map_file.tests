@@ -1,5 +1,5 @@
 import random { Rng }
-import ./district { BadLine, District }
+import ./district { BadLine, District, EmptyFile }
 import ./shapes { listed, point, points }
 import ./source { Source }
 
@@ -166,8 +166,13 @@ test "however its lines end, a map is read in full or refused" (seed: u32) {
     is_usual = is_usual and ending < 2
   }
 
-  map = parse(file) catch BadLine(_) {
-    expect not is_usual
+  map = parse(file) catch refusal {
+    expect if refusal is EmptyFile(_) {
+      areas + buildings == 0
+    } else {
+      refusal is BadLine(_) and not is_usual
+    }
+
     return
   }
 
