@@ -264,3 +264,17 @@ test "files are checked just when each has an area or a building in it" (seed: u
     }
   })
 }
+
+test "a map whose lines end in CR is refused for that, and not for its points" with scenarios {
+  with_tool(() => {
+    for map in [
+      "area Market 0,0 10,0 10,10 0,10\rbuilding h1 5,5\r",
+      "building h1 5,5\rarea Market 0,0 10,0 10,10 0,10\r",
+    ] {
+      write_file("ward.txt", map)
+      expect run_command("check ward.txt") == refused(
+        "ward.txt:1: a line has to end with LF or CR LF, and this has another kind of break"
+      )
+    }
+  })
+}
