@@ -170,11 +170,61 @@ test "however its lines end, a map is read in full or refused" (seed: u32) {
     expect if refusal is EmptyFile(_) {
       areas + buildings == 0
     } else {
-      refusal is BadLine(_) and not is_usual
+      refusal is BadLine { mistake: :odd_break, .. } and not is_usual
     }
 
     return
   }
 
   expect map.areas.size == areas and map.names.size == buildings
+}
+
+// Lines with one space between their words, and what's wrong with each.
+const judged_lines: List<(Text, Mistake?)> = [
+  ("area a 0,0 4,0 0,4", none),
+  ("building b 1,1", none),
+  ("# Ward 3", none),
+  ("road r 1,1", :unknown_kind),
+  ("area 0,0 4,0 4,4 0,4", :bad_name),
+  ("building b,c 1,1", :bad_name),
+  ("area a 0,0 4,0 0.5,4", :bad_point),
+  ("building b 1.5,2", :bad_point),
+  ("area a 0,0 4,0 0,0", :too_few_corners),
+  ("building b", :not_one_point),
+  ("building b 1,1 building c 2,2", :not_one_point),
+]
+
+// The line comes second, after enough for the scanner to be used.
+fn mistake_on(line: [u8]) -> Mistake? {
+  _ = parse(concat(["building first-of-the-street 1000,1000\n", line])) catch BadLine(bad) {
+    expect bad.number == 2
+    return bad.mistake
+  }
+
+  none
+}
+
+test "any bad line with another kind of break between its words is refused for that" {
+  (line, mistake) = judged_lines[each(0..judged_lines.size)]
+  odd = line_ends[each(2..line_ends.size)]
+  words = line.words().list()
+
+  // In an area or a building, a CR or a form feed counts as a space.
+  is_accepted = mistake is none and words[0] != "#" and odd is "\r" | "\u{c}"
+  for gap in 1..words.size {
+    for between in [odd, " {odd}", "{odd}\t"] {
+      broken = "{words[..gap].join(" ")}{between}{words[gap..].join(" ")}\n"
+      expect mistake_on(broken) == if is_accepted { none } else { Mistake.odd_break }
+      expect mistake_on(concat([[0xff], broken])) == :not_utf8
+    }
+  }
+}
+
+test "a CR or a form feed around a line's words doesn't change what's said of it" {
+  (line, mistake) = judged_lines[each(0..judged_lines.size)]
+  for start in ["", "\r", " \u{c}"] {
+    for end in ["", "\n", "\r\n", "\r", "\r\r\n", "\u{c} \n"] {
+      expect mistake_on("{start}{line}{end}") == mistake
+    }
+  }
 }
