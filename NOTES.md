@@ -39,7 +39,10 @@ None.
 - Findings about areas are in order of name, and those about buildings are in the input's order.
 - A corner that's repeated straight away, or a last corner that repeats the first, counts once.
 - Two areas can't have one name, and nor can two buildings. Two buildings may stand on one point.
-- A comment with any other kind of line break in it, such as a lone CR, is a bad line.
+- A comment with any other kind of line break in it, such as a lone CR, is a bad line. Any bad line
+  that has one is refused for that, unless it isn't UTF-8. A CR or a form feed before a line's first
+  word or after its last doesn't count, and in a line that's otherwise a good area or building, it's
+  taken for a space.
 - The first file that has no area and no building is refused, even if it has comments or blank
   lines. Every other refusal comes before that one.
 - The first bad line stops the check, with its file and line number, and no report is printed.

@@ -394,7 +394,7 @@ fn Entries.add_scanned_area(edit self, line: [u8], _offset: Size, name: Str, cor
   }
 
   @line_count += 1
-  @add_area(name, corners.xs, corners.ys)
+  @add_area(line, name, corners)
 }
 
 fn Entries.add_plainly(edit self, text: [u8], offset: Size) {
@@ -423,9 +423,10 @@ fn Entries.add_line(edit self, line: [u8], offset: Size) {
   claim @bookmarks.size <= old @bookmarks.size + 1 and @line_count == old @line_count + 1
 
   @line_count += 1
-  match take parse_line(line) {
+  parsed = parse_line(line) catch mistake { fail blame(line, mistake) }
+  match take parsed {
     :nothing => {}
-    :area(name, corners) => @add_area(name, corners.xs, corners.ys)
+    :area(name, corners) => @add_area(line, name, corners)
     :building(name, at) => {
       if @xs.size % buildings_per_bookmark == 0 { @bookmarks.push(u32(offset)) }
       @xs.push(at.x)
@@ -435,9 +436,15 @@ fn Entries.add_line(edit self, line: [u8], offset: Size) {
   }
 }
 
-fn Entries.add_area(edit self, name: Str, xs: [Coordinate], ys: [Coordinate]) {
-  boundary = Outline.through(xs, ys) else fail Mistake.too_few_corners
+fn Entries.add_area(edit self, line: [u8], name: Str, corners: Columns) {
+  boundary = Outline.through(corners.xs, corners.ys) else fail blame(line, :too_few_corners)
   @areas.push(Area { name, outline: boundary })
+}
+
+// What to say of a bad line. An editor shows one with an odd break as several, which may all be
+// good.
+fn blame(line: [u8], mistake: Mistake) -> Mistake {
+  if line.utf8() is some(text) and has_odd_break(text) { :odd_break } else { mistake }
 }
 
 // Returns the name of the building on a line that has been accepted before, if there is one.
@@ -496,9 +503,11 @@ fn parse_line(line: [u8]) -> Line {
   if not kind.starts_with("#") { fail Mistake.unknown_kind }
 
   // An editor shows what follows such a break as another line, which the comment would hide.
-  if text.trim().chars.any(is_line_break) { fail Mistake.odd_break }
+  if has_odd_break(text) { fail Mistake.odd_break }
   :nothing
 }
+
+fn has_odd_break(line: Str) -> Bool { line.trim().chars.any(is_line_break) }
 
 fn is_line_break(char: Char) -> Bool {
   char is '\r' | '\u{b}' | '\u{c}' | '\u{85}' | '\u{2028}' | '\u{2029}'
