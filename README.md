@@ -144,6 +144,8 @@ Only tested:
 - The findings match a plain check that tries everything against everything (src/plain.tests). The
   built program matches a second one, which measures overlaps in exact fractions
   (test/plain_check.py), and finds the mistakes planted in a large map (test/slipped_corners.py).
+- On districts of one to three thousand areas, the built program's transfers and "no room" lines
+  agree with a separate search for the best plan (test/no_room.py).
 - Making samples, and wording the report from its lists.
 
 Checked on every run: all the buildings were sorted into the same number of strips.

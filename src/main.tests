@@ -278,3 +278,56 @@ test "a map whose lines end in CR is refused for that, and not for its points" w
     }
   })
 }
+
+// So many buildings in a row, going east from just past a point.
+fn homes(count: Size, x: Int, y: Int) -> Text {
+  List.filled_by(count, i => "building h{i + 1} {x + i + 1},{y}\n").join("")
+}
+
+fn one_each(takers: Str, giver: Str) -> Text {
+  takers.words().map(taker => "  transfer: {taker} could take 1 building from {giver}\n").join("")
+}
+
+test "an area that's just one building over is relieved" with scenarios {
+  areas = "area Market 0,0 10,0 10,10 0,10\narea River 10,0 20,0 20,10 10,10\n"
+  input = "{areas}building h1 1,1\nbuilding h2 2,2\nbuilding h3 3,3\n"
+  expected = """
+    overloaded: Market has 3 buildings, 1 over the limit of 2
+      transfer: River could take 1 building from Market
+    summary: 2 areas, 3 of 3 buildings counted once, 1 problem
+    """
+  with_tool(() => {
+    expect run_command("check - --limit 2", input: input) == printed(1, expected)
+  })
+}
+
+test "every one of a road's neighbors is asked" with scenarios {
+  var input = "area Road 0,0 80,0 80,10 0,10\n"
+  for farm in 1..=8 {
+    (west, east) = (10 * farm - 10, 10 * farm)
+    input.add("area F{farm} {west},10 {east},10 {east},20 {west},20\n")
+  }
+
+  expected = "overloaded: Road has 9 buildings, 8 over the limit of 1\n"
+    + one_each("F1 F2 F3 F4 F5 F6 F7 F8", "Road")
+    + "summary: 9 areas, 9 of 9 buildings counted once, 1 problem"
+  with_tool(() => {
+    expect run_command("check - --limit 1", input: input + homes(9, 0, 5)) == printed(1, expected)
+  })
+}
+
+test "an area deep inside a district has all its neighbors" with scenarios {
+  steps = [(0, 0), (5, 0), (10, 0), (10, 5), (10, 10), (5, 10), (0, 10), (0, 5)]
+  var input = ""
+  for area in 0..36 {
+    corners = steps.map(((x, y)) => "{area % 6 * 10 + x},{area / 6 * 10 + y}")
+    input.add("area A{(area + 1).zero_pad(2)} {corners.join(" ")}\n")
+  }
+
+  expected = "overloaded: A15 has 5 buildings, 4 over the limit of 1\n"
+    + one_each("A09 A14 A16 A21", "A15")
+    + "summary: 36 areas, 5 of 5 buildings counted once, 1 problem"
+  with_tool(() => {
+    expect run_command("check - --limit 1", input: input + homes(5, 20, 25)) == printed(1, expected)
+  })
+}
