@@ -115,9 +115,10 @@ Proved:
   It goes from an area over the limit to one under it.
 - Following every suggestion takes no area over the limit, and none that was over it below it.
 - Of any area over the limit and any under it, at least one is picked to have its neighbors found.
+- No plan of direct transfers between the neighbors that were found leaves fewer buildings without
+  room.
 
-Only tested: that every such neighbor is found, that the two don't also overlap, and that the
-transfers move as many extra buildings as any plan of direct transfers could.
+Only tested: that every such neighbor is found, and that the two don't also overlap.
 
 ### The tests on points, boxes and edges
 Proved:

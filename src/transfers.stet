@@ -1,4 +1,6 @@
 // Suggests which neighbors could take buildings from the areas that have too many.
+part proofs/transfers
+
 import ./boundaries { Pair }
 
 pub data Transfer { giver: Size, taker: Size, buildings: Size }
@@ -33,6 +35,31 @@ pub spec fn keeps_to_limit(workloads: [Size], moves: [Transfer], limit: Size) ->
   }
 }
 
+// How many buildings too many the first `count` areas still have once these transfers are made.
+spec fn left_over(workloads: [Size], moves: [Transfer], limit: Size, count: Int) -> Int {
+  require count <= workloads.size
+
+  if count <= 0 { return 0 }
+  left_over(workloads, moves, limit, count - 1)
+    + max(workload_after(workloads, moves, count - 1) - limit, 0)
+}
+
+// Whether these transfers leave no more buildings without room than another plan does.
+pub spec fn is_as_good(
+  workloads: [Size],
+  moves: [Transfer],
+  plan: [Transfer],
+  limit: Size,
+) -> Bool {
+  left_over(workloads, moves, limit, workloads.size)
+    <= left_over(workloads, plan, limit, workloads.size)
+}
+
+// Whether a transfer goes from an area over the limit to one under it.
+pub spec fn Transfer.is_direct(self, workloads: [Size], limit: Size) -> Bool {
+  max(@giver, @taker) < workloads.size and workloads[@giver] > limit > workloads[@taker]
+}
+
 // Picks the areas whose neighbors have to be found. Every transfer has an end over the limit and an
 // end under it, so the rarer kind is enough.
 pub fn needs_neighbors(workloads: [Size], limit: Size) -> List<Bool> {
@@ -58,9 +85,18 @@ pub fn suggest(workloads: [Size], pairs: [Pair], limit: Size) -> List<Transfer> 
   }
 
   claim keeps_to_limit(workloads, result, limit)
+  claim every plan: List<Transfer> {
+    if every move in plan {
+      move.is_direct(workloads, limit) and share_an_edge(pairs, move.giver, move.taker)
+    } {
+      is_as_good(workloads, result, plan, limit)
+    }
+  }
+
+  claim every at in 1..result.size { result[at - 1].giver <= result[at].giver }
 
   links = useful_links(workloads, pairs, limit)
-  amounts = largest_flow(workloads, links, limit)
+  (amounts, group) = take largest_flow(workloads, links, limit)
   var moves = List<Transfer>()
   for index, link in links {
     invariant every move in moves {
@@ -74,12 +110,38 @@ pub fn suggest(workloads: [Size], pairs: [Pair], limit: Size) -> List<Transfer> 
       workload_after(workloads, moves, area) == workload + gain(links, amounts, index, area)
     }
 
+    invariant every move in moves { is_in(group, move.giver) == is_in(group, move.taker) }
+    invariant every at in 1..moves.size { moves[at - 1].giver <= moves[at].giver }
+    invariant if moves.last() is some(last) { index > 0 and last.giver <= links[index - 1].giver }
+
     if amounts[index] > 0 {
       moves.push(Transfer { giver: link.giver, taker: link.taker, buildings: amounts[index] })
     }
   }
 
+  prove holds_all_the_excess(group, workloads, moves, limit)
+  prove every plan: List<Transfer> {
+    if every move in plan {
+      move.is_direct(workloads, limit) and share_an_edge(pairs, move.giver, move.taker)
+    } {
+      is_as_good(workloads, moves, plan, limit)
+    }
+  } by {
+    prove every move in plan { links.has(Link { giver: move.giver, taker: move.taker }) }
+    no_plan_beats_a_bottleneck(group, workloads, moves, plan, limit)
+  }
+
   moves
+}
+
+spec fn has_links_for(links: [Link], pair: Pair, workloads: [Size], limit: Size) -> Bool {
+  (a, b) = (pair.first, pair.second)
+  if pair.relation is :neighbors and max(a, b) < workloads.size {
+    (if workloads[a] > limit > workloads[b] { links.has(Link { giver: a, taker: b }) })
+      and (if workloads[b] > limit > workloads[a] { links.has(Link { giver: b, taker: a }) })
+  } else {
+    true
+  }
 }
 
 fn useful_links(workloads: [Size], pairs: [Pair], limit: Size) -> List<Link> {
@@ -88,8 +150,12 @@ fn useful_links(workloads: [Size], pairs: [Pair], limit: Size) -> List<Link> {
     workloads[link.giver] > limit and workloads[link.taker] < limit
   }
 
+  claim every pair in pairs { has_links_for(result, pair, workloads, limit) }
+  claim every at in 1..result.size { result[at - 1].giver <= result[at].giver }
+
   var links = List<Link>()
-  for pair in pairs {
+  for at, pair in pairs {
+    invariant every done in pairs[..at] { has_links_for(links, done, workloads, limit) }
     invariant every link in links {
       link.giver < workloads.size
         and link.taker < workloads.size
@@ -102,7 +168,9 @@ fn useful_links(workloads: [Size], pairs: [Pair], limit: Size) -> List<Link> {
     if workloads[b] > limit > workloads[a] { links.push(Link { giver: b, taker: a }) }
   }
 
+  spec unsorted = links
   links.sort_by(link => (link.giver, workloads[link.taker], link.taker))
+  prove every link in unsorted { links.has(link) }
   links
 }
 
@@ -144,28 +212,34 @@ proof fn one_amount_changes(
 
 // How many buildings to send over each link. Serving each area in turn isn't enough, as it could
 // fill another's only neighbor, so this finds a maximum flow by augmenting paths.
-fn largest_flow(workloads: [Size], links: [Link], limit: Size) -> List<Size> {
-  claim result.size == links.size
+fn largest_flow(
+  workloads: [Size],
+  links: [Link],
+  limit: Size,
+) -> (List<Size>, ProofOnly<List<Bool>>) {
+  claim result.0.size == links.size and is_bottleneck(result.1, workloads, links, result.0, limit)
   claim every area, workload in workloads {
     if workload <= limit {
-      workload + gain(links, result, links.size, area) <= limit
+      workload + gain(links, result.0, links.size, area) <= limit
     } else {
-      workload + gain(links, result, links.size, area) >= limit
+      workload + gain(links, result.0, links.size, area) >= limit
     }
   }
 
   var flow = Flow(workloads, links, limit)
   for area in 0..workloads.size {
-    invariant flow.is_within(workloads, links, limit)
+    invariant flow.is_within(workloads, links, limit) and flow.has_only_dead_ends_marked()
+    invariant every done in 0..area { flow.excess[done] <= 0 or is_in(flow.is_reached, done) }
 
     while flow.excess[area] > 0 and flow.find_room(area) is some(roomy) {
-      invariant flow.is_within(workloads, links, limit)
+      invariant flow.is_within(workloads, links, limit) and flow.has_only_dead_ends_marked()
+      invariant every done in 0..area { flow.excess[done] <= 0 or is_in(flow.is_reached, done) }
 
       flow.shift(area, roomy)
     }
   }
 
-  flow.amounts
+  (flow.amounts, proof_only(flow.is_reached))
 }
 
 type Flow {
@@ -181,6 +255,11 @@ type Flow {
   claim @amounts.size == @links.size
   claim every area, indexes in @links_at {
     every index in indexes { is_end(@links, index, area) }
+  }
+  claim every index, link in @links {
+    max(link.giver, link.taker) < @links_at.size
+      and @links_at[link.giver].has(index)
+      and @links_at[link.taker].has(index)
   }
   claim every link in @links {
     has_way_back(@links, @reached_by, link.giver) and has_way_back(@links, @reached_by, link.taker)
@@ -204,11 +283,17 @@ spec fn Flow.is_within(self, workloads: [Size], links: [Link], limit: Size) -> B
 }
 
 fn Flow.new(workloads: [Size], links: [Link], limit: Size) -> Flow {
-  claim result.is_within(workloads, links, limit)
+  claim result.is_within(workloads, links, limit) and result.has_only_dead_ends_marked()
 
   var links_at = List.filled(workloads.size, List<Size>())
   var reached_by = List.filled(workloads.size, Size(0))
   for index, link in links {
+    invariant every done, earlier in links[..index] {
+      max(earlier.giver, earlier.taker) < links_at.size
+        and links_at[earlier.giver].has(done)
+        and links_at[earlier.taker].has(done)
+    }
+
     links_at[link.giver].push(index)
     links_at[link.taker].push(index)
     reached_by[link.giver] = index
@@ -231,6 +316,13 @@ fn Flow.new(workloads: [Size], links: [Link], limit: Size) -> Flow {
 // filled it, which might send their buildings elsewhere. A search that fails leaves its areas
 // marked, since no later one could find room through them.
 fn Flow.find_room(edit self, start: Size) -> Size? {
+  proved require @has_only_dead_ends_marked()
+  claim @has_only_dead_ends_marked()
+  claim result is not none or is_in(@is_reached, start)
+  claim every area in 0..@excess.size {
+    if is_in(old @is_reached, area) { is_in(@is_reached, area) }
+  }
+
   claim @links == old @links and @amounts == old @amounts and @excess == old @excess
   claim if result is some(end) {
     end < @excess.size
@@ -242,15 +334,65 @@ fn Flow.find_room(edit self, start: Size) -> Size? {
   @is_reached[start] = true
   while next < queue.size {
     invariant every area in queue { area == start or has_way_back(@links, @reached_by, area) }
+    invariant @is_reached.size == old @is_reached.size
+      and next <= queue.size
+      and queue.size > 0
+      and queue[0] == start
+    invariant every area, is_marked in @is_reached {
+      is_marked == (is_in(old @is_reached, area) or queue.has(area))
+    }
+
+    invariant every area in queue {
+      area < @is_reached.size and (queue.size == 1 or not is_in(old @is_reached, area))
+    }
+
+    invariant every area in queue[..next] {
+      area < @excess.size and @excess[area] >= 0 and every index in 0..@links.size {
+        is_followed(@links, @amounts, @is_reached, area, index)
+      }
+    }
 
     area = queue[next]
     next += 1
     if @excess[area] < 0 {
-      for reached in queue { @is_reached[reached] = false }
+      prove every reached in queue { not is_in(old @is_reached, reached) }
+      for at, reached in queue {
+        invariant @is_reached.size == old @is_reached.size
+        invariant every other, is_marked in @is_reached {
+          if is_in(old @is_reached, other) {
+            is_marked
+          } else {
+            not is_marked or queue[at..].has(other)
+          }
+        }
+
+        @is_reached[reached] = false
+      }
+
+      prove @is_reached == old @is_reached
       return area
     }
 
-    for index in @links_at[area] {
+    spec was = @is_reached
+    spec waiting = queue
+    for at, index in @links_at[area] {
+      invariant @is_reached.size == old @is_reached.size and waiting.is_prefix_of(queue)
+      invariant every other, is_marked in @is_reached {
+        is_marked == (is_in(old @is_reached, other) or queue.has(other))
+      }
+
+      invariant every other in queue {
+        other < @is_reached.size and (queue.size == 1 or not is_in(old @is_reached, other))
+      }
+
+      invariant every other in 0..was.size {
+        if was[other] { @is_reached[other] }
+      }
+
+      invariant every done in @links_at[area][..at] {
+        is_followed(@links, @amounts, @is_reached, area, done)
+      }
+
       link = @links[index]
       other = if area == link.giver { link.taker } else { link.giver }
       if @is_reached[other] or (area == link.taker and @amounts[index] == 0) { continue }
@@ -267,7 +409,9 @@ fn Flow.find_room(edit self, start: Size) -> Size? {
 fn Flow.shift(edit self, start: Size, end: Size) {
   proved require start < @excess.size and end < @excess.size and @excess[start] > 0 > @excess[end]
   proved require has_way_back(@links, @reached_by, end)
+  proved require @has_only_dead_ends_marked()
   claim @links == old @links and @excess.size == old @excess.size
+  claim @is_reached == old @is_reached and @has_only_dead_ends_marked()
 
   // Only the path's ends gain or lose, and neither passes the limit.
   claim every area, was in old @excess {
@@ -282,6 +426,9 @@ fn Flow.shift(edit self, start: Size, end: Size) {
     invariant 0 <= amount <= min(@excess[start], -@excess[end])
     invariant path.size == steps.size + 1 and path[0] == end and path[steps.size] == area
     invariant every at, step in steps { leads(@links, step, path[at + 1], path[at]) }
+    invariant amount == 0
+      or (not is_in(@is_reached, area)
+        and every step in steps { not is_in(@is_reached, @links[step.0].taker) })
 
     index = @reached_by[area]
     link = @links[index]
@@ -302,6 +449,8 @@ fn Flow.shift(edit self, start: Size, end: Size) {
       gain(@links, @amounts, @links.size, other)
         == gain(@links, old @amounts, @links.size, other) + shifted(path[at], end, amount, other)
     }
+
+    invariant is_closed(@links, @amounts, @is_reached)
 
     spec was = @amounts
     @amounts[index] += direction * amount
