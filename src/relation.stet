@@ -71,8 +71,8 @@ pub fn relate(first: Outline, second: Outline) -> Relation {
   claim (result is :apart | :neighbors) == not overlap(first, second)
   claim result is :apart | :neighbors or result.is_overlap_of(first, second)
 
-  // A corner in common isn't enough.
-  claim if result is :neighbors { share_a_length(first, second) }
+  // A corner in common isn't enough, and any length is.
+  claim (result is :neighbors) == (share_a_length(first, second) and not overlap(first, second))
 
   route = follow(first, second)
   if not route.goes_outside {
@@ -87,6 +87,7 @@ pub fn relate(first: Outline, second: Outline) -> Relation {
   }
 
   proof a_border_has_length(first, second)
+  proof a_length_is_a_border(first, second)
   if route.follows_border { :neighbors } else { :apart }
 }
 
@@ -115,6 +116,7 @@ simd fn follow(path: Outline, area: Outline) -> Route {
   proved require not is_tangled(area.edges)
   claim result.saw(:inside) == reaches(path, area, :inside)
     and result.saw(:outside) == reaches(path, area, :outside)
+  claim result.is_settled() or if goes(path, area, :border) { result.follows_border }
   claim if result.goes_outside {
     result.is_true_of(path, area) or not (result.saw(:inside) or result.saw(:border))
   }

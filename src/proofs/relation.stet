@@ -214,6 +214,99 @@ proof fn a_step_has_length(edge: Edge, area: Outline, met: Int) {
   }
 }
 
+// The other way round, an outline is seen to follow any length of border that it shares.
+proof fn a_length_is_a_border(path: Outline, area: Outline) {
+  claim if share_a_length(path, area) { goes(path, area, :border) }
+
+  prove every edge in path.edges {
+    every met, wall in area.edges {
+      if run_together(edge, wall) { edge_goes(edge, area, :border) }
+    }
+  } by {
+    a_length_has_a_step(edge, area, met)
+  }
+}
+
+proof fn a_length_has_a_step(edge: Edge, area: Outline, met: Int) {
+  require 0 <= met < area.edges.size and run_together(edge, area.edges[met])
+
+  spec after = if met + 1 < area.edges.size { met + 1 } else { 0 }
+  claim heads(edge, area, met, :border) or heads(edge, area, after, :border)
+
+  wall = area.edges[met]
+  prove wall_before(area, after) == wall and area.edges[after].from == wall.to
+  prove every start: Point {
+    every end: Point {
+      if start != end and edge.has(start) and edge.has(end) and wall.has(start) and wall.has(end) {
+        sets_out_along(edge, wall)
+      }
+    }
+  } by {
+    two_points_make_a_start(edge, wall, start, end)
+  }
+}
+
+// Whether an edge goes along a wall from one of the wall's ends, or from its own start.
+spec fn sets_out_along(edge: Edge, wall: Edge) -> Bool {
+  joins_at_the_start(edge, wall)
+    or joins_at_the_start(edge, Edge { from: wall.to, to: wall.from })
+    or (wall.has(edge.from)
+      and edge.from != wall.from
+      and edge.from != wall.to
+      and wall.side(edge.to) == 0)
+}
+
+spec fn joins_at_the_start(edge: Edge, wall: Edge) -> Bool {
+  edge.has(wall.from)
+    and wall.from != edge.to
+    and (wall.has(edge.to) or Edge { from: wall.from, to: edge.to }.has(wall.to))
+}
+
+proof fn two_points_make_a_start(edge: Edge, wall: Edge, start: Point, end: Point) {
+  require start != end and edge.has(start) and edge.has(end) and wall.has(start) and wall.has(end)
+
+  claim sets_out_along(edge, wall)
+
+  two_points_fix_a_line(edge, wall, start, end, edge.from)
+  two_points_fix_a_line(edge, wall, start, end, edge.to)
+  two_points_fix_a_line(wall, edge, start, end, wall.from)
+  two_points_fix_a_line(wall, edge, start, end, wall.to)
+  geometry.in_line_and_level(wall, edge.from)
+  geometry.in_line_and_level(wall, edge.to)
+  geometry.in_line_and_level(edge, wall.from)
+  geometry.in_line_and_level(edge, wall.to)
+  geometry.in_line_and_level(Edge { from: wall.from, to: edge.to }, wall.to)
+  geometry.in_line_and_level(Edge { from: wall.to, to: edge.to }, wall.from)
+}
+
+proof fn two_points_fix_a_line(a: Edge, b: Edge, start: Point, end: Point, point: Point) {
+  require start != end and a.has(start) and a.has(end) and b.has(start) and b.has(end)
+  require a.side(point) == 0
+
+  claim b.side(point) == 0
+
+  between = Edge { from: start, to: end }
+  prove between.side(point) == 0 by {
+    prove (a.to.x - a.from.x) * between.side(point)
+      == (end.x - start.x) * a.side(point)
+        + (point.x - end.x) * a.side(start)
+        + (start.x - point.x) * a.side(end)
+    prove (a.to.y - a.from.y) * between.side(point)
+      == (end.y - start.y) * a.side(point)
+        + (point.y - end.y) * a.side(start)
+        + (start.y - point.y) * a.side(end)
+  }
+
+  prove (b.to.x - b.from.x) * between.side(point)
+    == (end.x - start.x) * b.side(point)
+      + (point.x - end.x) * b.side(start)
+      + (start.x - point.x) * b.side(end)
+  prove (b.to.y - b.from.y) * between.side(point)
+    == (end.y - start.y) * b.side(point)
+      + (point.y - end.y) * b.side(start)
+      + (start.y - point.y) * b.side(end)
+}
+
 proof fn have_two_points(a: Edge, b: Edge, start: Point, end: Point) {
   claim if start != end and a.has(start) and a.has(end) and b.has(start) and b.has(end) {
     run_together(a, b)
