@@ -114,11 +114,13 @@ Proved:
 - A transfer is only between areas that have a length of border in common. A corner isn't enough.
   It goes from an area over the limit to one under it.
 - Following every suggestion takes no area over the limit, and none that was over it below it.
-- Of any area over the limit and any under it, at least one is picked to have its neighbors found.
-- No plan of direct transfers between the neighbors that were found leaves fewer buildings without
-  room.
+- No plan of direct transfers between neighbors leaves fewer buildings without room. Neighbors are
+  any two untangled areas that have a length of border in common and, by the verdict above, don't
+  overlap. The proof leaves out one kind of pair, which the seam shortcut takes to be apart: an area
+  that it cleared, and one whose every edge is shared with a third area on the far side.
 
-Only tested: that every such neighbor is found, and that the two don't also overlap.
+Only tested: that such a pair never has a length of border in common, that the two areas in a
+transfer don't also overlap, and working out the "no room" lines from the list of transfers.
 
 ### The tests on points, boxes and edges
 Proved:

@@ -62,11 +62,40 @@ pub spec fn has_every_overlap(pairs: [Pair], areas: [Area]) -> Bool {
   }
 }
 
+// Whether two untangled areas share a length of border, and no ground. This leaves out any two that
+// the seam shortcut takes to be apart, which the argument at `shuts_out` says never share one.
+pub spec fn are_neighbors(areas: [Area], a: Int, b: Int) -> Bool {
+  opaque
+
+  (first, second, is_tangled) = (min(a, b), max(a, b), tangled_among(areas))
+  0 <= first < second < areas.size
+    and not is_tangled[first]
+    and not is_tangled[second]
+    and share_a_length(areas[first].outline, areas[second].outline)
+    and not overlap(areas[first].outline, areas[second].outline)
+    and not seams.shuts_out(areas, is_tangled, first, second)
+    and not seams.shuts_out(areas, is_tangled, second, first)
+}
+
+pub spec fn lists_neighbors(pairs: [Pair], a: Int, b: Int) -> Bool {
+  any pair in pairs {
+    pair.relation is :neighbors
+      and ((pair.first == a and pair.second == b) or (pair.first == b and pair.second == a))
+  }
+}
+
 // Lists every two untangled areas that overlap, and the neighbors of those that they're wanted for.
 pub fn check(areas: [Area], index: Atlas, wants_neighbors: [Bool]) -> Boundaries {
-  proved require index.is_of(areas)
+  proved require index.is_of(areas) and wants_neighbors.size == areas.size
   claim every pair in result.pairs { pair.is_true_of(areas) }
   claim are_the_tangles(result.tangles, areas) and has_every_overlap(result.pairs, areas)
+  claim every area, is_wanted in wants_neighbors {
+    every other in 0..areas.size {
+      if (is_wanted or wants_neighbors[other]) and are_neighbors(areas, area, other) {
+        lists_neighbors(result.pairs, area, other)
+      }
+    }
+  }
 
   knots = find_tangles(areas)
   is_tangled = knots.map(knot => knot is not none)
@@ -99,7 +128,21 @@ pub fn check(areas: [Area], index: Atlas, wants_neighbors: [Bool]) -> Boundaries
   spec unsorted = pairs
   parallel.sort_by_int(edit pairs, pair => pair.first * areas.size + pair.second)
   prove every pair in unsorted { pairs.has(pair) }
-  prove every area in 0..areas.size { search.has_listed(area, pairs) }
+  prove every area in 0..areas.size { search.has_listed(area, pairs) } by {
+    stays_listed(search, area, unsorted, pairs)
+  }
+
+  prove every area, is_wanted in wants_neighbors {
+    every other in 0..areas.size {
+      if (is_wanted or wants_neighbors[other]) and are_neighbors(areas, area, other) {
+        lists_neighbors(pairs, area, other)
+      }
+    }
+  } by {
+    prove are_neighbors(areas, other, area) and other != area
+    prove search.has_to_join(area, other) or search.has_to_join(other, area)
+  }
+
   Boundaries { tangles: tangled, pairs }
 }
 
@@ -126,6 +169,10 @@ type Search {
   claim every area, is_knotted in @is_tangled {
     is_knotted == tangles.is_tangled(@areas[area].outline.edges)
   }
+  claim @wants_neighbors.size == @areas.size and @is_tangled == tangled_among(@areas)
+  claim every area in 0..@areas.size {
+    @is_suspect[area] or @is_tangled[area] or seams.is_cleared(@areas, @is_tangled, area)
+  }
 
 fn Search.asks_about(self, area: Size, other: Size) -> Bool {
   @wants_neighbors[area] or (@is_suspect[area] and @is_suspect[other])
@@ -141,10 +188,29 @@ spec fn Search.has_to_list(self, first: Int, second: Int) -> Bool {
     and overlap(@areas[first].outline, @areas[second].outline)
 }
 
+// Whether two areas are neighbors that are wanted, and it falls to this one to list them.
+spec fn Search.has_to_join(self, area: Int, other: Int) -> Bool {
+  0 <= min(area, other)
+    and max(area, other) < @areas.size
+    and (@wants_neighbors[area] or @wants_neighbors[other])
+    and @asks_about(area, other)
+    and not (other < area and @asks_about(other, area))
+    and are_neighbors(@areas, area, other)
+}
+
+spec fn Search.has_dealt_with(self, area: Int, other: Int, pairs: [Pair]) -> Bool {
+  (if @has_to_list(area, other) { lists_overlap(pairs, area, other) })
+    and (if @has_to_join(area, other) { lists_neighbors(pairs, area, other) })
+}
+
 spec fn Search.has_listed(self, area: Int, pairs: [Pair]) -> Bool {
-  every other in 0..@areas.size {
-    if @has_to_list(area, other) { lists_overlap(pairs, area, other) }
-  }
+  every other in 0..@areas.size { @has_dealt_with(area, other, pairs) }
+}
+
+proof fn stays_listed(search: Search, area: Int, was: [Pair], now: [Pair]) {
+  require search.has_listed(area, was) and every pair in was { now.has(pair) }
+
+  claim search.has_listed(area, now)
 }
 
 simd fn Search.pairs_from(self, group: [Size]) -> List<Pair> {
@@ -182,9 +248,7 @@ inline fn Search.add_pairs(self, area: Size, near: [Size], edit pairs: List<Pair
   }
 
   for at, other in near {
-    invariant every done in near[..at] {
-      if @has_to_list(area, done) { lists_overlap(pairs, area, done) }
-    }
+    invariant every done in near[..at] { @has_dealt_with(area, done, pairs) }
 
     if not @asks_about(area, other) or (other < area and @asks_about(other, area)) { continue }
     (first, second) = (min(area, other), max(area, other))
@@ -194,6 +258,11 @@ inline fn Search.add_pairs(self, area: Size, near: [Size], edit pairs: List<Pair
       relate(@areas[first].outline, @areas[second].outline)
     }
 
+    prove if sewn_to is some(partners) and not @is_suspect[other] and not partners.has(other) {
+      seams.shuts_out(@areas, @is_tangled, area, other)
+    }
+
+    prove if are_neighbors(@areas, area, other) { found is :neighbors }
     pair = Pair { first, second, relation: found }
     if @lists(pair) { pairs.push(pair) }
   }
@@ -203,6 +272,17 @@ inline fn Search.add_pairs(self, area: Size, near: [Size], edit pairs: List<Pair
   } by {
     if not @areas[area].outline.bounds.meets(@areas[other].outline.bounds) {
       relation.far_areas_do_not_overlap(@areas[area].outline, @areas[other].outline)
+    }
+  }
+
+  prove every other in 0..@areas.size {
+    if are_neighbors(@areas, area, other) { near.has(other) }
+  } by {
+    if not @areas[area].outline.bounds.meets(@areas[other].outline.bounds) {
+      relation.far_areas_share_no_length(
+        @areas[min(area, other)].outline,
+        @areas[max(area, other)].outline,
+      )
     }
   }
 }

@@ -147,7 +147,19 @@ fn Report.list_overloads(
 
   proved require transfers.keeps_to_limit(workloads, moves, limit)
 
-  var next = 0  // The moves are in order of giver.
+  // "No room" is true: no plan of direct transfers between the map's neighbors does any better.
+  proved require every plan: List<Transfer> {
+    if every move in plan {
+      move.is_direct(workloads, limit)
+        and boundaries.are_neighbors(map.areas, move.giver, move.taker)
+    } {
+      transfers.is_as_good(workloads, moves, plan, limit)
+    }
+  }
+
+  proved require every at in 1..moves.size { moves[at - 1].giver <= moves[at].giver }
+
+  var next = 0
   for area, workload in workloads {
     if workload <= limit { continue }
     name = map.areas[area].name

@@ -80,6 +80,23 @@ pub spec fn is_cleared(areas: [Area], is_tangled: [Bool], area: Int) -> Bool {
   }
 }
 
+// Whether every edge of an area is sewn to a third one, and the other has been cleared. It can't
+// then share any of the area's border, as it would overlap the area or that third one.
+pub spec fn shuts_out(areas: [Area], is_tangled: [Bool], area: Int, other: Int) -> Bool {
+  opaque
+
+  require 0 <= area < areas.size and 0 <= other < areas.size
+
+  shape = areas[area].outline
+  is_cleared(areas, is_tangled, other) and every edge in shape.edges {
+    any third in 0..areas.size {
+      third != other
+        and is_rival(is_tangled, area, third)
+        and sews(areas[third].outline, shape, edge)
+    }
+  }
+}
+
 // Returns whether each area might overlap another. Tangled areas are left out.
 pub fn suspects(areas: [Area], index: Atlas, is_tangled: [Bool]) -> List<Bool> {
   proved require index.is_of(areas) and is_tangled.size == areas.size
@@ -267,7 +284,8 @@ pub simd fn partners(shape: Outline, areas: [Area], near: [Size]) -> List<Size>?
 
   claim if result is some(found) {
     every partner in found {
-      partner < areas.size
+      near.has(partner)
+        and partner < areas.size
         and share_a_length(shape, areas[partner].outline)
         and share_a_length(areas[partner].outline, shape)
     }

@@ -1,19 +1,12 @@
 // Suggests which neighbors could take buildings from the areas that have too many.
 part proofs/transfers
 
-import ./boundaries { Pair }
+import ./boundaries { Pair, lists_neighbors }
 
 pub data Transfer { giver: Size, taker: Size, buildings: Size }
 
 // An overloaded area, and a neighbor that has room.
 data Link { giver: Size, taker: Size }
-
-spec fn share_an_edge(pairs: [Pair], a: Int, b: Int) -> Bool {
-  any pair in pairs {
-    pair.relation is :neighbors
-      and ((pair.first == a and pair.second == b) or (pair.first == b and pair.second == a))
-  }
-}
 
 // How many buildings an area has once these transfers are made.
 spec fn workload_after(workloads: [Size], moves: [Transfer], area: Int) -> Int {
@@ -63,6 +56,7 @@ pub spec fn Transfer.is_direct(self, workloads: [Size], limit: Size) -> Bool {
 // Picks the areas whose neighbors have to be found. Every transfer has an end over the limit and an
 // end under it, so the rarer kind is enough.
 pub fn needs_neighbors(workloads: [Size], limit: Size) -> List<Bool> {
+  claim result.size == workloads.size
   claim every giver in 0..workloads.size {
     every taker in 0..workloads.size {
       if workloads[giver] > limit > workloads[taker] { result[giver] or result[taker] }
@@ -79,7 +73,7 @@ pub fn needs_neighbors(workloads: [Size], limit: Size) -> List<Bool> {
 // Moves as many of the extra buildings as the neighbors have room for. The transfers are in order
 // of giver, and then start with the taker that has the most room.
 pub fn suggest(workloads: [Size], pairs: [Pair], limit: Size) -> List<Transfer> {
-  claim every move in result { share_an_edge(pairs, move.giver, move.taker) }
+  claim every move in result { lists_neighbors(pairs, move.giver, move.taker) }
   claim every move in result {
     workloads[move.giver] > limit and workloads[move.taker] < limit and move.buildings > 0
   }
@@ -87,7 +81,7 @@ pub fn suggest(workloads: [Size], pairs: [Pair], limit: Size) -> List<Transfer> 
   claim keeps_to_limit(workloads, result, limit)
   claim every plan: List<Transfer> {
     if every move in plan {
-      move.is_direct(workloads, limit) and share_an_edge(pairs, move.giver, move.taker)
+      move.is_direct(workloads, limit) and lists_neighbors(pairs, move.giver, move.taker)
     } {
       is_as_good(workloads, result, plan, limit)
     }
@@ -122,7 +116,7 @@ pub fn suggest(workloads: [Size], pairs: [Pair], limit: Size) -> List<Transfer> 
   prove holds_all_the_excess(group, workloads, moves, limit)
   prove every plan: List<Transfer> {
     if every move in plan {
-      move.is_direct(workloads, limit) and share_an_edge(pairs, move.giver, move.taker)
+      move.is_direct(workloads, limit) and lists_neighbors(pairs, move.giver, move.taker)
     } {
       is_as_good(workloads, moves, plan, limit)
     }
@@ -145,7 +139,7 @@ spec fn has_links_for(links: [Link], pair: Pair, workloads: [Size], limit: Size)
 }
 
 fn useful_links(workloads: [Size], pairs: [Pair], limit: Size) -> List<Link> {
-  claim every link in result { share_an_edge(pairs, link.giver, link.taker) }
+  claim every link in result { lists_neighbors(pairs, link.giver, link.taker) }
   claim every link in result {
     workloads[link.giver] > limit and workloads[link.taker] < limit
   }

@@ -149,6 +149,15 @@ pub proof fn far_areas_do_not_overlap(first: Outline, second: Outline) {
   outline.beyond_the_bounds(second, first.edges[0].from)
 }
 
+pub proof fn far_areas_share_no_length(first: Outline, second: Outline) {
+  require not first.bounds.meets(second.bounds)
+
+  claim not share_a_length(first, second)
+
+  far_blocks_go_nowhere(first, second, 0, first.boxes.size)
+  a_length_is_a_border(first, second)
+}
+
 pub proof fn a_shared_edge_has_length(first: Outline, second: Outline, edge: Edge) {
   claim if first.edges.has(edge) and (second.edges.has(edge) or second.edges.has(edge.reversed())) {
     share_a_length(first, second) and share_a_length(second, first)
