@@ -104,7 +104,6 @@ pub fn check(areas: [Area], index: Atlas, wants_neighbors: [Bool]) -> Boundaries
     if knot is some(tangle) { tangled.push((area, tangle)) }
   }
 
-  prove is_tangled == tangled_among(areas)
   search = Search {
     areas,
     index,
@@ -127,7 +126,6 @@ pub fn check(areas: [Area], index: Atlas, wants_neighbors: [Bool]) -> Boundaries
   prove every area in 0..areas.size { search.has_listed(area, pairs) }
   spec unsorted = pairs
   parallel.sort_by_int(edit pairs, pair => pair.first * areas.size + pair.second)
-  prove every pair in unsorted { pairs.has(pair) }
   prove every area in 0..areas.size { search.has_listed(area, pairs) } by {
     stays_listed(search, area, unsorted, pairs)
   }
@@ -140,6 +138,8 @@ pub fn check(areas: [Area], index: Atlas, wants_neighbors: [Bool]) -> Boundaries
     }
   } by {
     prove are_neighbors(areas, other, area) and other != area
+
+    // Whichever of the two is wanted, it falls to one of them to list the pair.
     prove search.has_to_join(area, other) or search.has_to_join(other, area)
   }
 

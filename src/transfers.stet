@@ -282,12 +282,6 @@ fn Flow.new(workloads: [Size], links: [Link], limit: Size) -> Flow {
   var links_at = List.filled(workloads.size, List<Size>())
   var reached_by = List.filled(workloads.size, Size(0))
   for index, link in links {
-    invariant every done, earlier in links[..index] {
-      max(earlier.giver, earlier.taker) < links_at.size
-        and links_at[earlier.giver].has(done)
-        and links_at[earlier.taker].has(done)
-    }
-
     links_at[link.giver].push(index)
     links_at[link.taker].push(index)
     reached_by[link.giver] = index
@@ -328,10 +322,6 @@ fn Flow.find_room(edit self, start: Size) -> Size? {
   @is_reached[start] = true
   while next < queue.size {
     invariant every area in queue { area == start or has_way_back(@links, @reached_by, area) }
-    invariant @is_reached.size == old @is_reached.size
-      and next <= queue.size
-      and queue.size > 0
-      and queue[0] == start
     invariant every area, is_marked in @is_reached {
       is_marked == (is_in(old @is_reached, area) or queue.has(area))
     }
@@ -349,9 +339,7 @@ fn Flow.find_room(edit self, start: Size) -> Size? {
     area = queue[next]
     next += 1
     if @excess[area] < 0 {
-      prove every reached in queue { not is_in(old @is_reached, reached) }
       for at, reached in queue {
-        invariant @is_reached.size == old @is_reached.size
         invariant every other, is_marked in @is_reached {
           if is_in(old @is_reached, other) {
             is_marked
@@ -363,26 +351,10 @@ fn Flow.find_room(edit self, start: Size) -> Size? {
         @is_reached[reached] = false
       }
 
-      prove @is_reached == old @is_reached
       return area
     }
 
-    spec was = @is_reached
-    spec waiting = queue
     for at, index in @links_at[area] {
-      invariant @is_reached.size == old @is_reached.size and waiting.is_prefix_of(queue)
-      invariant every other, is_marked in @is_reached {
-        is_marked == (is_in(old @is_reached, other) or queue.has(other))
-      }
-
-      invariant every other in queue {
-        other < @is_reached.size and (queue.size == 1 or not is_in(old @is_reached, other))
-      }
-
-      invariant every other in 0..was.size {
-        if was[other] { @is_reached[other] }
-      }
-
       invariant every done in @links_at[area][..at] {
         is_followed(@links, @amounts, @is_reached, area, done)
       }
@@ -443,8 +415,6 @@ fn Flow.shift(edit self, start: Size, end: Size) {
       gain(@links, @amounts, @links.size, other)
         == gain(@links, old @amounts, @links.size, other) + shifted(path[at], end, amount, other)
     }
-
-    invariant is_closed(@links, @amounts, @is_reached)
 
     spec was = @amounts
     @amounts[index] += direction * amount

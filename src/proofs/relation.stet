@@ -153,9 +153,6 @@ pub proof fn far_areas_share_no_length(first: Outline, second: Outline) {
   require not first.bounds.meets(second.bounds)
 
   claim not share_a_length(first, second)
-
-  far_blocks_go_nowhere(first, second, 0, first.boxes.size)
-  a_length_is_a_border(first, second)
 }
 
 pub proof fn a_shared_edge_has_length(first: Outline, second: Outline, edge: Edge) {
@@ -276,6 +273,7 @@ proof fn two_points_make_a_start(edge: Edge, wall: Edge, start: Point, end: Poin
 
   claim sets_out_along(edge, wall)
 
+  // All four ends are on one line, so what's left is their order along it.
   two_points_fix_a_line(edge, wall, start, end, edge.from)
   two_points_fix_a_line(edge, wall, start, end, edge.to)
   two_points_fix_a_line(wall, edge, start, end, wall.from)

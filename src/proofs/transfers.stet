@@ -162,8 +162,11 @@ proof fn no_plan_beats_a_bottleneck(
 
   claim is_as_good(workloads, moves, plan, limit)
 
+  // What these moves leave over is the group's surplus, which the plan can't lower.
   only_leaving_lowers_the_surplus(group, workloads, moves, limit)
   only_leaving_lowers_the_surplus(group, workloads, plan, limit)
   the_surplus_is_left_over(group, workloads, moves, limit, workloads.size)
+
+  // And the plan leaves at least its own surplus over.
   the_surplus_is_left_over(group, workloads, plan, limit, workloads.size)
 }
