@@ -37,7 +37,7 @@ if the check couldn't be made.
 An area has a name and three or more corners, in either direction. A building has a name and a
 point. A name is one word with no commas, and a coordinate is a whole number within a billion of
 zero. Lines end with LF or CR LF. `check` reads all the files that you name as one map, and `-` is
-standard input. Each has to have an area or a building in it, so an export that failed is refused.
+standard input. Each has to have an area or a building in it, so an empty export is refused.
 
 Nothing marks the end of a map, so a file that was cut short is checked as far as it goes, even if
 that's partway through a number. Compare the summary's counts with what you exported.
@@ -117,7 +117,7 @@ Proved:
 - No plan of direct transfers between neighbors leaves fewer buildings without room. Neighbors are
   any two untangled areas that have a length of border in common and, by the verdict above, don't
   overlap. The proof leaves out one kind of pair, which the seam shortcut takes to be apart: an area
-  that it cleared, and one whose every edge is shared with a third area on the far side.
+  that it can clear, and one whose every edge is shared with a third area on the far side.
 
 Only tested: that such a pair never has a length of border in common, that the two areas in a
 transfer don't also overlap, and working out the "no room" lines from the list of transfers.
