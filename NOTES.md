@@ -1,20 +1,31 @@
 # Notes
 
 ## Open questions for the owner
-None.
+- Should a line of an unknown kind be told about `assign`? Its message is still "a line has to start
+  with area, building or #", because a map with no assign lines has to be checked as before.
+- Should a plan with nothing to do print a comment or some other mark that makes its file usable?
+  It prints nothing, so a file that it's saved in is refused as empty, by rule 8.
 
 ## Rules that must always hold
 1. The report lists exactly what a plain geometric check finds: no overlap, missed home or home
    claimed twice is left out, and none is made up. The exception is a tangled area, which is listed
-   as that. Until it's mended, it isn't compared with others, and gives and takes no transfers.
+   as that. Until it's mended, it isn't compared with others, and gives and takes no transfers. A
+   building with a good assignment counts once, for the named area alone.
 2. Areas that merely share a border or a corner are never called overlapping.
 3. A building on a border belongs to exactly one of the areas that have that border: the one whose
-   name sorts first, byte by byte.
+   name sorts first, byte by byte. Only a good assignment gives it to another area.
 4. A transfer is suggested only between areas that share an edge. A corner isn't enough.
-5. Following every suggestion never takes an area over the limit.
-6. A report is of one version of each map file, and never a mix of two.
+5. Following every suggestion never takes an area over the limit, and never moves a building that
+   has an assign line. Only a missed home that a plan settles may overload an area.
+6. A report, a plan or a set of lists is of one version of each map file, and never a mix of two.
 7. "No room" is printed only where no plan of direct transfers could move more buildings in all.
 8. A check never passes if one of its files has nothing in it.
+9. An assignment is good just when, by the outlines alone, its area claims the building, or none
+   does, or just one does and is its area's neighbor. A bad one is a problem, and changes no count.
+10. Every building is in the lists exactly once, and under an area just when `check` counts it once,
+    for that area.
+11. Adding a plan's lines makes no bad assignment, and leaves no transfer to suggest.
+12. A map with no assign lines is checked as it was before there were any, and no slower.
 
 ## Other rules that a user would notice
 - The limit is 150 unless `--limit` says otherwise. Each building is one visit, however many
@@ -32,8 +43,17 @@ None.
 - A tangled area still claims buildings, by the even-odd rule. If it's overloaded, the report says
   "no room", whatever its neighbors have.
 - Areas that overlap aren't neighbors, even if they share an edge too.
-- A transfer says how many buildings, and leaves the choice of which to the cartographer. A full
-  neighbor isn't asked to pass its own buildings on to make room.
+- A transfer says how many buildings, and leaves the choice of which to the cartographer or to
+  `plan`. A full neighbor isn't asked to pass its own buildings on to make room.
+- A tangled area can be assigned a building that it claims, or that nobody does. It has no
+  neighbors, so a building that it alone claims can't go elsewhere.
+- A building that's claimed twice, and has a bad assignment, stays in each claimant's workload, and
+  none of them can transfer it.
+- A missed home that's exactly `--reach` away is within reach.
+- The lists quote a name only if it has a `"` in it, and change it in no other way, even if a
+  spreadsheet would take it for a formula.
+- An assign line with a comma or a control character in a word doesn't have two names, and is
+  refused for that. A second line for a building is refused even if it names the same area.
 - The neighbor that had the most room before any transfer is asked first, even where fewer transfers
   would do. Where room is short, overloaded areas are served in order of name.
 - Findings about areas are in order of name, and those about buildings are in the input's order.
@@ -41,10 +61,10 @@ None.
 - Two areas can't have one name, and nor can two buildings. Two buildings may stand on one point.
 - A comment with any other kind of line break in it, such as a lone CR, is a bad line. Any bad line
   that has one is refused for that, unless it isn't UTF-8. A CR or a form feed before a line's first
-  word or after its last doesn't count, and in a line that's otherwise a good area or building, it's
-  taken for a space.
-- The first file that has no area and no building is refused, even if it has comments or blank
-  lines. Every other refusal comes before that one.
+  word or after its last doesn't count, and in a line that's otherwise a good area, building or
+  assignment, it's taken for a space.
+- The first file that has no area, building or assign line is refused, even if it has comments or
+  blank lines. Every other refusal comes before that one.
 - The first bad line stops the check, with its file and line number, and no report is printed.
 - If a map file's size or time changes while the check still needs it, the check stops with no
   report. A file that's replaced by renaming another over it is checked as it was.
