@@ -1,5 +1,6 @@
-// Remembers where in the map files the buildings are listed, and reads the few names that are
-// needed from there again.
+// Remembers where in the map files the buildings are listed, and reads the names that are needed
+// from there again.
+import cores
 import ./fingerprints { Fingerprint, Fingerprints }
 import ./geometry { Point }
 import ./map_file { buildings_per_bookmark }
@@ -40,6 +41,68 @@ fn Page.read_from(self, mark: Size, file: Source, edit text: List<u8>) {
   text.truncate(end - @bookmarks[mark])
   text.grow_to(end - @bookmarks[mark], 0)
   file.read(@part.extent.start + @bookmarks[mark], edit text)
+}
+
+// The names of one page's buildings, end to end.
+type PageNames { first_building: Size, text: Text = "", starts: List<u32> = [0] }
+
+// Every building's name.
+pub type Names { pages: List<PageNames> }
+
+pub fn Names.of(self, building: Size) -> Str {
+  page = @pages[@pages.partition_point(page => page.first_building <= building) - 1]
+  index = building - page.first_building
+  page.text[page.starts[index]..page.starts[index + 1]]
+}
+
+// Reads all the names, given where each building stood when its file was first read.
+pub fn Register.read_all(self, sites: [Point]) -> Names {
+  pages = cores.map(@pages, page => {
+    var names = PageNames { first_building: page.first_building }
+    @each_name(page, sites, (_, name) => {
+      names.text.add(name)
+      names.starts.push(u32(names.text.size))
+    })
+
+    names
+  })
+
+  Names { pages }
+}
+
+// Returns the number of the building that has each of these names, if there is one.
+pub fn Register.find_all(self, wanted: [Str], sites: [Point]) -> List<Size?> {
+  var numbers = Map<Text, Size?>()
+  for name in wanted { numbers[name] = none }
+  finds = cores.map(@pages, page => {
+    var found = List<(Text, Size)>()
+    @each_name(page, sites, (number, name) => if numbers.has(name) { found.push((name, number)) })
+    found
+  })
+
+  for found in finds {
+    for (name, number) in found { numbers[name] = number }
+  }
+
+  wanted.map(name => try numbers.get(name))
+}
+
+// Visits the number and the name of each of a page's buildings, which have to be where they were.
+fn Register.each_name(self, page: Page, sites: [Point], visit: fn(Size, Str)) {
+  if page.size == 0 { return }
+
+  (file, end) = (@files[page.part.file], page.first_building + page.size)
+  var number = page.first_building
+  file.each_chunk(page.part.extent, (text, _) => {
+    for line in text.split('\n') {
+      building = map_file.building_on(line) else continue
+      if number == end or building.at != sites[number] { fail file.changed() }
+      visit(number, building.name)
+      number += 1
+    }
+  })
+
+  if number < end { fail file.changed() }
 }
 
 // Returns the first name that two buildings have in these parts of the files, given each part's

@@ -21,6 +21,14 @@ test "finds every building again, among other lines" {
   expect map.names.look_up(wanted.map(i => (i, point(i, 7)))) == wanted.map(i => "house-{i}")
 }
 
+test "reads every name, and finds buildings by theirs" {
+  map = District.read([Source.of("\u{feff}{street(70)}".into_bytes())], each(20, 700, 9000))
+  sites = map.buildings.sites()
+  names = map.names.read_all(sites)
+  for i in 0..70 { expect names.of(i) == "house-{i}" }
+  expect map.names.find_all(["house-69", "no", "house-0", "house-69"], sites) == [69, none, 0, 69]
+}
+
 test "a fingerprint that comes twice isn't enough to refuse a name" {
   map = District.read([Source.of(street(2).into_bytes())], 20)
   prints =
@@ -38,4 +46,15 @@ test "a file that has changed gives no wrong name, even if its time was put back
   file.write_at(0, each("building b 2,2", "building b 2;2", "#"))
   file_details.set_metadata(file, modified: modified)
   expect map.names.look_up([(0, point(1, 1))]) fails io.Error { reason: :changed, .. }
+}
+
+test "nor are all its names read, if a building has moved, gone or come" {
+  io.save("map", "building a 1,1\n{"#".repeat(300_000)}")
+  map = District.read([Source.open("map")])
+  file = io.open_to_write("map")
+  modified = file.stat().modified
+  file.write_at(0, each("building b 2,2", "#", "building a 1,1\nbuilding b 1,1\n"))
+  file_details.set_metadata(file, modified: modified)
+  expect map.names.read_all([point(1, 1)]) fails io.Error { reason: :changed, .. }
+  expect map.names.find_all(["a"], [point(1, 1)]) fails io.Error { reason: :changed, .. }
 }

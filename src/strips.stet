@@ -64,6 +64,13 @@ pub simd fn Batch.new(rows: Ruler, xs: [Coordinate], ys: [Coordinate]) -> Batch 
 
 pub fn Batch.size(self) -> Size { @xs.size }
 
+fn Batch.sites(self) -> List<Point> {
+  var sites = List.filled(@size(), Point { x: 0, y: 0 })
+  for at, number in @numbers { sites[number] = Point { x: @xs[at], y: @ys[at] } }
+
+  sites
+}
+
 // Where a strip's buildings start and end.
 fn Batch.share(self, strip: Size) -> (Size, Size) { (@starts[strip], @starts[strip + 1]) }
 
@@ -114,6 +121,15 @@ pub fn Strips.new(rows: Ruler, take batches: List<Batch>) -> Strips {
     points: proof_only(points),
     homes: proof_only(homes),
   }
+}
+
+// Where each building stands, in order of number.
+pub fn Strips.sites(self) -> List<Point> {
+  var sites = List<Point>()
+  sites.reserve_exact(@first_numbers[@batches.size])
+  for batch in @batches { sites.append(batch.sites()) }
+
+  sites
 }
 
 // One strip's buildings, each in a numbered slot, in order of column. The lists of coordinates are

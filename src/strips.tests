@@ -8,6 +8,7 @@ test "every building is in one strip, where a search for it looks" (seed: u32) {
   for reach in [0, 5, max_coordinate] {
     points = List.filled_by(rng.below(150), _ => random_point(edit rng, reach))
     all = in_strips(points, rng.between(1, 5), rng.between(1, 60))
+    expect all.sites() == points
     var found = List<Size>()
     for number in 0..all.count {
       strip = all.collect(number) else continue
