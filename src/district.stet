@@ -1,9 +1,9 @@
-// The areas and buildings to be checked, which are read from the map files on every core.
+// The areas, buildings and assignments to be checked, read from the map files on every core.
 import cores
 import parallel
 import ./fingerprints { Fingerprints }
 import ./geometry { Point }
-import ./map_file { Entries, Mistake, Scratch }
+import ./map_file { AssignLine, Entries, Mistake, Scratch }
 import ./outline { Outline }
 import ./preview { Preview }
 import ./register { Page, Part, Register }
@@ -17,12 +17,23 @@ const usual_line_bytes = 36
 pub data Area { name: Text, outline: Outline }
 pub data Building { name: Text, at: Point }
 
+// An assign line, with its names looked up. It may be good or bad.
+pub data Assignment { building: Size, at: Point, area: Size }
+
 // Areas are in order of name, and other modules refer to them by their positions here.
-pub data District { areas: List<Area>, buildings: Strips, names: Register }
+pub data District {
+  areas: List<Area>,
+  buildings: Strips,
+  names: Register,
+  assignments: List<Assignment> = [],  // In the buildings' order, and at most one for each.
+}
 
 pub data BadLine { file: Size, number: Int, mistake: Mistake }
 
-// A file with no area and no building in it, which is what a failed export leaves.
+// An assign line that names something which isn't on the map, or a building that has one already.
+pub data BadReference { file: Size, number: Int, message: Text }
+
+// A file with no area, building or assign line in it, which is what a failed export leaves.
 pub data EmptyFile { file: Size }
 
 pub type NameClash = areas(Text) | buildings(Text)
@@ -34,8 +45,8 @@ pub fn NameClash.message(self) -> Text {
   }
 }
 
-// Fails with the first line that's wrong, or else a name that's repeated, or else the first file
-// that's empty.
+// Fails with the first line that's wrong, or else a name that's repeated, or else the first bad
+// reference, or else the first file that's empty.
 pub fn District.read(take files: List<Source>, page_size: Size = bytes_per_page) -> District {
   guess = Preview(files)
   var parts = List<Part>()
@@ -45,7 +56,7 @@ pub fn District.read(take files: List<Source>, page_size: Size = bytes_per_page)
 
   (readings, repeated) = take read_parts(files, parts, guess)
   var areas = List<Area>(), batches = List<Batch>(), names = Register { files }, line = 0
-  var is_empty = List.filled(names.files.size, true)
+  var is_empty = List.filled(names.files.size, true), pending = List<AssignLines>()
   areas.reserve_exact(readings.sum(reading => reading.areas.size))
   for reading in take readings {
     part = reading.part
@@ -60,7 +71,12 @@ pub fn District.read(take files: List<Source>, page_size: Size = bytes_per_page)
       length: reading.length,
     })
 
-    if size > 0 or not reading.areas.is_empty() { is_empty[part.file] = false }
+    if size + reading.areas.size + reading.assign_lines.size > 0 { is_empty[part.file] = false }
+    if not reading.assign_lines.is_empty() {
+      lines_before = line - reading.line_count
+      pending.push(AssignLines { file: part.file, lines_before, lines: take reading.assign_lines })
+    }
+
     names.size += size
     areas.append(take reading.areas)
     batches.append(take reading.batches)
@@ -68,8 +84,43 @@ pub fn District.read(take files: List<Source>, page_size: Size = bytes_per_page)
 
   sort_by_name(edit areas)
   if repeated is some(name) { fail NameClash.buildings(name) }
+  var map = District { areas, buildings: Strips(guess.rows, batches), names }
+  if not pending.is_empty() { map.assignments = map.resolve(pending) }
   if is_empty.find(true) is some(file) { fail EmptyFile { file } }
-  District { areas, buildings: Strips(guess.rows, batches), names }
+  map
+}
+
+// One part's assign lines. They wait until every file is read, since they can name what comes
+// later.
+type AssignLines { file: Size, lines_before: Int, lines: List<AssignLine> }
+
+fn District.resolve(self, pending: [AssignLines]) -> List<Assignment> {
+  sites = @buildings.sites()
+  wanted = pending.flat_map(part => part.lines.map(line => line.building[..]))
+  buildings = @names.find_all(wanted, sites)
+  var assignments = List<Assignment>(), is_assigned = List.filled(sites.size, false)
+  for part in pending {
+    for line in part.lines {
+      building = buildings[assignments.size]
+        else fail part.refusal(line, "no building is named {line.building}")
+      area = @area_named(line.area) else fail part.refusal(line, "no area is named {line.area}")
+      if is_assigned[building] { fail part.refusal(line, "{line.building} is assigned twice") }
+      is_assigned[building] = true
+      assignments.push(Assignment { building, at: sites[building], area })
+    }
+  }
+
+  assignments.sort_by_int(assignment => assignment.building)
+  assignments
+}
+
+fn AssignLines.refusal(self, line: AssignLine, take message: Text) -> BadReference {
+  BadReference { file: @file, number: @lines_before + line.number, message }
+}
+
+fn District.area_named(self, name: Str) -> Size? {
+  position = @areas.partition_point(area => area.name < name)
+  if @areas.get(position) is some(area) and area.name == name { position } else { none }
 }
 
 // Returns each part's reading, and the first name that two buildings have. A file that seems to
@@ -112,6 +163,7 @@ type Reading {
   areas: List<Area> = [],
   batches: List<Batch> = [],
   bookmarks: List<u32> = [],
+  assign_lines: List<AssignLine> = [],
   length: Size = 0,
   line_count: Size = 0,
   mistake: Mistake? = none,
@@ -137,6 +189,7 @@ fn read_part(file: Source, part: Part, rows: Ruler) -> (Reading, Fingerprints) {
 
   reading.areas = take entries.areas
   reading.bookmarks = take entries.bookmarks
+  reading.assign_lines = take entries.assign_lines
   reading.line_count = entries.line_count
   (reading, prints)
 }

@@ -62,3 +62,48 @@ test "a long file of comments is empty, though it's read last" {
     file: 0,
   }
 }
+
+test "assign lines can come anywhere, and are put in the buildings' order" {
+  texts: List<Text> = [
+    "assign y a",
+    "building x 1,2\n \tassign  x\tb\r\narea b 0,0 4,0 0,4\nbuilding y 3,4\narea a 0,0 4,0 0,4",
+  ]
+  expect District.read(texts.map(text => Source.of(text.bytes)), each(4, 20, 1000)).assignments == [
+    Assignment { building: 0, at: point(1, 2), area: 1 },
+    Assignment { building: 1, at: point(3, 4), area: 0 },
+  ]
+}
+
+test "the first bad reference is refused, with the first message that fits" {
+  (line, message) = each(
+    ("assign y b", "no building is named y"),
+    ("assign a x", "no building is named a"),
+    ("assign x b", "no area is named b"),
+    ("assign x A", "no area is named A"),
+    ("assign x a", "x is assigned twice"),
+  )
+  texts: List<Text> = [
+    "",
+    "assign x a\n# Again.\n{line}\nassign z a",
+    "area a 0,0 4,0 0,4\nbuilding x 1,1",
+  ]
+  _ = District.read(
+    texts.map(text => Source.of(text.bytes)),
+    each(4, 15, 1000),
+  ) catch BadReference(bad) {
+    expect bad == BadReference { file: 1, number: 3, message }
+    return
+  }
+
+  panic("the map was accepted")
+}
+
+test "a long file of assign lines keeps its place, though it's read last" {
+  texts: List<Text> = [
+    "{"{"#".repeat(999)}\n".repeat(1100)}assign x a",
+    "area a 0,0 4,0 0,4\nbuilding x 1,1",
+    "assign x a",
+  ]
+  files = texts.map(text => Source.of(text.bytes))
+  expect District.read(files, 300_000) fails BadReference { file: 2, number: 1, .. }
+}

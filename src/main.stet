@@ -4,7 +4,7 @@ import cores
 import io
 import system
 import tasks
-import ./district { BadLine, District, EmptyFile, NameClash }
+import ./district { BadLine, BadReference, District, EmptyFile, NameClash }
 import ./report { Report, Settings }
 import ./sample { Recipe }
 import ./source { Source }
@@ -46,16 +46,21 @@ fn open_all(files: [cli.FileOrDash]) -> List<Source> {
 }
 
 fn read_map(files: [cli.FileOrDash]) -> District {
-  District.read(open_all(files)) catch BadLine(bad) {
-    fail Trouble { message: "{files[bad.file].text()}:{bad.number}: {bad.mistake.message}" }
+  District.read(open_all(files)) catch refusal {
+    message = match refusal {
+      BadLine(bad) => "{files[bad.file].text()}:{bad.number}: {bad.mistake.message}"
+      NameClash(clash) => clash.message()
+      BadReference(bad) => "{files[bad.file].text()}:{bad.number}: {bad.message}"
+      EmptyFile(empty) => "{files[empty.file].text()}: there are no areas or buildings in it"
+      io.Error(e) => fail e
+    }
+
+    fail Trouble { message }
   }
 }
 
 fn check(files: [cli.FileOrDash], options: CheckOptions) -> u8 {
-  map = read_map(files) catch EmptyFile(empty) {
-    fail Trouble { message: "{files[empty.file].text()}: there are no areas or buildings in it" }
-  }
-
+  map = read_map(files)
   findings = Report(map, Settings { limit: options.limit, lists_workloads: options.workloads })
   io.with_stdout(add => add(findings.text))
 
@@ -79,8 +84,6 @@ fn main() -> u8 {
     match failure {
       Trouble(trouble) =>
         io.report(exit_trouble, "counted: {system.unquoted_line(trouble.message)}")
-      NameClash(clash) =>
-        io.report(exit_trouble, "counted: {system.unquoted_line(clash.message())}")
       io.Error(e) => io.report(exit_trouble, "counted: {e}")
     }
   }

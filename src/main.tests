@@ -331,3 +331,18 @@ test "an area deep inside a district has all its neighbors" with scenarios {
     expect run_command("check - --limit 1", input: input + homes(5, 20, 25)) == printed(1, expected)
   })
 }
+
+test "a faulty assign line is refused after repeated names, and before empty files" with scenarios {
+  with_tool(() => {
+    write_file("ward.txt", ward)
+    write_file("empty.txt", "")
+    write_file("decisions.txt", "assign B4 River\n# Again.\nassign B4 River\nassign B99 River\n")
+    expect run_command("check empty.txt decisions.txt ward.txt")
+      == refused("decisions.txt:3: B4 is assigned twice")
+    expect run_command("check decisions.txt ward.txt -", input: "building B1 0,0")
+      == refused("two buildings are named B1")
+    expect run_command("check decisions.txt areas areas") == refused("two areas are named a")
+    expect run_command("check decisions.txt areas areas -", input: "assign B1")
+      == refused("-:1: an assignment needs a building and an area")
+  })
+}

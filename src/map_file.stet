@@ -3,6 +3,7 @@
 //     # a comment
 //     area Sabon-Gari 0,0 40,0 40,30 0,30
 //     building B1 12,7
+//     assign B1 Sabon-Gari
 part proofs/lines, proofs/regular_lines
 
 import masks { bitmask_x16 }
@@ -27,6 +28,9 @@ const longest_run = 256
 
 pub const buildings_per_bookmark = 16
 
+// An assign line, and its number in the run of lines that it was read from.
+pub data AssignLine { building: Text, area: Text, number: Size }
+
 // What a run of lines says. The buildings' names aren't kept, so there are bookmarks to find them
 // again by: the offsets of the first building's line, and of every 16th after it.
 pub data Entries {
@@ -35,6 +39,7 @@ pub data Entries {
   ys: List<Coordinate> = [],
   prints: List<Fingerprint> = [],
   bookmarks: List<u32> = [],
+  assign_lines: List<AssignLine> = [],
   line_count: Size = 0,
 }
 
@@ -45,6 +50,7 @@ pub table Mistake | message: Str {
   bad_point       | "a point is two whole numbers such as 12,-7, each at most 1000000000 from zero"
   too_few_corners | "an area needs at least three corners"
   not_one_point   | "a building needs exactly one point"
+  not_two_names   | "an assignment needs a building and an area"
   odd_break       | "a line has to end with LF or CR LF, and this has another kind of break"
 }
 
@@ -410,6 +416,7 @@ fn Entries.add_line(edit self, line: [u8], offset: Size) {
   claim if building_of(line) is some((at, print)) {
     succeeds
       and identical(@areas, old @areas)
+      and @assign_lines == old @assign_lines
       and @line_count == old @line_count + 1
       and @xs == old @xs + [at.x]
       and @ys == old @ys + [at.y]
@@ -433,6 +440,8 @@ fn Entries.add_line(edit self, line: [u8], offset: Size) {
       @ys.push(at.y)
       @prints.push(fingerprints.of(name))
     }
+    :assign(building, area) =>
+      @assign_lines.push(AssignLine { building, area, number: @line_count })
   }
 }
 
@@ -474,7 +483,7 @@ pub fn building_on(line: [u8]) -> Building? {
   Building { name, at }
 }
 
-type Line = nothing | area(Str, Columns) | building(Str, Point)
+type Line = nothing | area(Str, Columns) | building(Str, Point) | assign(Str, Str)
 
 fn parse_line(line: [u8]) -> Line {
   claim if building_of(line) is some((point, print)) {
@@ -500,11 +509,19 @@ fn parse_line(line: [u8]) -> Line {
     return :area(name, parse_corners(words))
   }
 
+  if kind == "assign" { return parse_assignment(words) }
   if not kind.starts_with("#") { fail Mistake.unknown_kind }
 
   // An editor shows what follows such a break as another line, which the comment would hide.
   if has_odd_break(text) { fail Mistake.odd_break }
   :nothing
+}
+
+fn parse_assignment(take words: WordParts) -> Line {
+  building = parse_name(words.next()) catch _ { fail Mistake.not_two_names }
+  area = parse_name(words.next()) catch _ { fail Mistake.not_two_names }
+  if words.next() is not none { fail Mistake.not_two_names }
+  :assign(building, area)
 }
 
 fn has_odd_break(line: Str) -> Bool { line.trim().chars.any(is_line_break) }

@@ -183,6 +183,7 @@ test "however its lines end, a map is read in full or refused" (seed: u32) {
 const judged_lines: List<(Text, Mistake?)> = [
   ("area a 0,0 4,0 0,4", none),
   ("building b 1,1", none),
+  ("assign first-of-the-street street", none),
   ("# Ward 3", none),
   ("road r 1,1", :unknown_kind),
   ("area 0,0 4,0 4,4 0,4", :bad_name),
@@ -192,12 +193,18 @@ const judged_lines: List<(Text, Mistake?)> = [
   ("area a 0,0 4,0 0,0", :too_few_corners),
   ("building b", :not_one_point),
   ("building b 1,1 building c 2,2", :not_one_point),
+  ("assign", :not_two_names),
+  ("assign b", :not_two_names),
+  ("assign b a c", :not_two_names),
+  ("assign b 1,1", :not_two_names),
+  ("assign \u{1b}[2J a", :not_two_names),
 ]
 
-// The line comes second, after enough for the scanner to be used.
+// The line comes third, after enough for the scanner to be used.
 fn mistake_on(line: [u8]) -> Mistake? {
-  _ = parse(concat(["building first-of-the-street 1000,1000\n", line])) catch BadLine(bad) {
-    expect bad.number == 2
+  start = "area street 0,0 4,0 0,4\nbuilding first-of-the-street 1000,1000\n"
+  _ = parse(concat([start, line])) catch BadLine(bad) {
+    expect bad.number == 3
     return bad.mistake
   }
 
@@ -209,7 +216,7 @@ test "any bad line with another kind of break between its words is refused for t
   odd = line_ends[each(2..line_ends.size)]
   words = line.words().list()
 
-  // In an area or a building, a CR or a form feed counts as a space.
+  // In any line but a comment, a CR or a form feed counts as a space.
   is_accepted = mistake is none and words[0] != "#" and odd is "\r" | "\u{c}"
   for gap in 1..words.size {
     for between in [odd, " {odd}", "{odd}\t"] {

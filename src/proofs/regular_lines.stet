@@ -70,6 +70,7 @@ spec fn is_part_way(
   count: Int,
 ) -> Bool {
   identical(part.areas, was.areas)
+    and part.assign_lines == was.assign_lines
     and part.line_count == was.line_count + count
     and part.xs.size == was.xs.size + count
     and part.xs.is_prefix_of(now.xs)
