@@ -70,6 +70,19 @@ pub fn needs_neighbors(workloads: [Size], limit: Size) -> List<Bool> {
   }
 }
 
+// Suggests transfers that leave so many pinned buildings in each area. Those that are over the
+// limit by themselves can't be helped, so they're left out of the workloads that `suggest` sees.
+pub fn suggest_unpinned(
+  workloads: [Size],
+  pinned: [Size],
+  pairs: [Pair],
+  limit: Size,
+) -> List<Transfer> {
+  eased =
+    List.filled_by(workloads.size, area => Size(workloads[area] - max(pinned[area] - limit, 0)))
+  suggest(eased, pairs, limit)
+}
+
 // Moves as many of the extra buildings as the neighbors have room for. The transfers are in order
 // of giver, and then start with the taker that has the most room.
 pub fn suggest(workloads: [Size], pairs: [Pair], limit: Size) -> List<Transfer> {

@@ -33,6 +33,17 @@ test "two areas that share one neighbor don't overfill it together" {
     == [sends(0, 2, 4), sends(1, 2, 1)]
 }
 
+test "pinned buildings stay, and the room that they'd have taken goes to another area" {
+  pairs = [neighbors(0, 2), neighbors(1, 2)]
+  expect suggest_unpinned([14, 14, 5], [10, 0, 5], pairs, 10) == [sends(0, 2, 4), sends(1, 2, 1)]
+  expect suggest_unpinned([14, 14, 5], [12, 0, 5], pairs, 10) == [sends(0, 2, 2), sends(1, 2, 3)]
+  expect suggest_unpinned([14, 14, 5], [14, 0, 0], pairs, 10) == [sends(1, 2, 4)]
+}
+
+test "an area that's overloaded with pinned buildings takes no more" {
+  expect suggest_unpinned([14, 14], [14, 0], [neighbors(0, 1)], 10) == []
+}
+
 test "neighbors are found for the rarer kind of area" {
   expect needs_neighbors([11, 10, 9, 9], 10) == [true, false, false, false]
   expect needs_neighbors([11, 11, 11, 10, 9], 10) == [false, false, false, false, true]
