@@ -123,10 +123,12 @@ pub fn Strips.new(rows: Ruler, take batches: List<Batch>) -> Strips {
   }
 }
 
+pub fn Strips.size(self) -> Size { @first_numbers[@batches.size] }
+
 // Where each building stands, in order of number.
 pub fn Strips.sites(self) -> List<Point> {
   var sites = List<Point>()
-  sites.reserve_exact(@first_numbers[@batches.size])
+  sites.reserve_exact(@size())
   for batch in @batches { sites.append(batch.sites()) }
 
   sites

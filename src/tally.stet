@@ -87,6 +87,39 @@ fn count_part(areas: [Area], index: Atlas, buildings: Strips, number: Size) -> S
   tally
 }
 
+// For each building, an area that claims it, if any does.
+pub fn find_claimants(areas: [Area], index: Atlas, buildings: Strips) -> List<Size?> {
+  parts =
+    parallel.filled_by(buildings.count, number => claimants_in(areas, index, buildings, number))
+  var found = List.filled<Size?>(buildings.size(), none)
+  for part in take parts {
+    for (building, area) in part { found[building] = area }
+  }
+
+  found
+}
+
+// The same, for one strip. The first area that covers a building always claims it.
+simd fn claimants_in(
+  areas: [Area],
+  index: Atlas,
+  buildings: Strips,
+  number: Size,
+) -> List<(Size, Size?)> {
+  strip = buildings.collect(number) else return []
+
+  // Disputing every slot that's seen lists all the sightings.
+  sight = Sight(areas, index, strip)
+  (seen, _) = take sight.mark(areas, strip)
+  (_, sightings) = take sight.count_undisputed(areas, strip, seen, seen)
+  var firsts = List.filled<Size?>(strip.size, none)
+  for (slot, sighting) in sightings {
+    firsts[slot] = min(sighting.area, firsts[slot] else sighting.area)
+  }
+
+  List.filled_by(strip.size, slot => (strip.building(slot), firsts[slot]))
+}
+
 // An area may be listed several times, each with some of its buildings.
 type StripTally { claims: List<(Size, Size)> = [], miscounts: List<Miscount> = [] }
 

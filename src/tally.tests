@@ -57,3 +57,14 @@ test "counts many buildings in long outlines as the plain check does" (seed: u32
   sorted = in_strips(buildings, rng.between(1, 4))
   expect count(areas, Atlas(areas), sorted) == plain.count(areas, buildings)
 }
+
+test "finds a claimant for just the buildings that the plain check gives one" (seed: u32) {
+  var rng = random.new(seed)
+  areas = strewn_areas(edit rng, rng.below(24), 4)
+  buildings = List.filled_by(rng.below(50), _ => random_point(edit rng, 6))
+  found = find_claimants(areas, Atlas(areas), in_strips(buildings, 3, 20))
+  expect found.size == buildings.size
+  for building, at in buildings {
+    expect found[building] == plain.count(areas, [at]).workloads.find(1)
+  }
+}
