@@ -346,3 +346,61 @@ test "a faulty assign line is refused after repeated names, and before empty fil
       == refused("-:1: an assignment needs a building and an area")
   })
 }
+
+test "good assignments change the counts, and bad ones are listed" with scenarios {
+  input = "assign B9 Clinic\nassign B8 Market\nassign B10 River\nassign B1 School\nassign B7 Market"
+  expected = """
+    nested: Clinic lies inside River
+    crossing: Mosque enters School on its edge 80,30 to 40,30
+    bad assignment: B1 at 5,5 can't go to School
+    bad assignment: B8 at 68,28 can't go to Market
+    claimed twice: B8 at 68,28 by Mosque, School
+    bad assignment: B9 at 30,40 can't go to Clinic
+    workload: Clinic has 0 buildings
+    workload: Market has 7 buildings
+    workload: Mosque has 1 building
+    workload: River has 2 buildings
+    workload: School has 1 building
+    summary: 5 areas, 9 of 10 buildings counted once, 2 assigned, 6 problems
+    """
+  with_tool(() => {
+    write_file("ward.txt", ward)
+    expect run_command("check ward.txt - --workloads", input: input) == printed(1, expected)
+  })
+}
+
+test "no transfer moves a building that has an assign line, good or bad" with scenarios {
+  input = """
+    area A 0,0 10,0 10,10 0,10
+    area B 10,0 20,0 20,10 10,10
+    area C 20,0 30,0 30,10 20,10
+    building h1 1,1
+    building h2 2,2
+    building h3 3,3
+    building h4 -5,5
+    assign h1 A
+    assign h2 C
+    assign h4 A
+    """
+  expected = """
+    bad assignment: h2 at 2,2 can't go to C
+    overloaded: A has 4 buildings, 2 over the limit of 2
+      transfer: B could take 1 building from A
+      no room: A would still have 1 building too many
+    summary: 3 areas, 4 of 4 buildings counted once, 2 assigned, 2 problems
+    """
+  with_tool(() => {
+    expect run_command("check - --limit 2", input: input) == printed(1, expected)
+  })
+}
+
+test "the summary counts assignments even if none is good" with scenarios {
+  expected = """
+    bad assignment: h at 1,1 can't go to c
+    summary: 3 areas, 1 of 1 building counted once, 0 assigned, 1 problem
+    """
+  input = "area c 9,9 9,12 12,9\nbuilding h 1,1\nassign h c"
+  with_tool(() => {
+    expect run_command("check areas -", input: input) == printed(1, expected)
+  })
+}

@@ -1,9 +1,9 @@
-// Runs the checks on a district, and words what they find.
+// Words what the checks find in a district.
 import cores
 import parallel
-import ./atlas { Atlas }
 import ./boundaries { Pair }
-import ./district { Area, District }
+import ./district { Area, Assignment, District }
+import ./findings { Findings }
 import ./tally { Miscount }
 import ./tangles { Tangle }
 import ./transfers { Transfer }
@@ -19,15 +19,14 @@ pub data Settings { limit: Size, lists_workloads: Bool = false }
 
 pub fn Report.new(map: District, settings: Settings) -> Report {
   areas = map.areas[..]
-  index = Atlas(areas)
-  total = tally.count(areas, index, map.buildings)
-  outlines =
-    boundaries.check(areas, index, transfers.needs_neighbors(total.workloads, settings.limit))
+  found = Findings(map, settings.limit)
+  outlines = found.outlines
   (overloads, mistakes) = take parallel.both_complete(
     () => {
       var section = Report {}
-      moves = transfers.suggest(total.workloads, outlines.pairs, settings.limit)
-      section.list_overloads(map, total.workloads, moves, settings.limit)
+      moves =
+        transfers.suggest_unpinned(found.workloads, found.pinned, outlines.pairs, settings.limit)
+      section.list_overloads(map, found.workloads, moves, settings.limit)
       section
     },
     () => {
@@ -39,10 +38,10 @@ pub fn Report.new(map: District, settings: Settings) -> Report {
   )
 
   var report = mistakes
-  report.list_miscounts(map, total.miscounts)
+  report.list_buildings(map, found.bad_assignments, found.miscounts)
   report.append(overloads)
-  if settings.lists_workloads { report.list_workloads(map, total.workloads) }
-  report.sum_up(areas.size, map.names.size, total.miscounts.size)
+  if settings.lists_workloads { report.list_workloads(map, found.workloads) }
+  report.append(Report.summary(map, found, settings.limit))
   report
 }
 
@@ -53,10 +52,7 @@ fn quantity(count: Int, noun: Str) -> Text {
 
 fn buildings(count: Int) -> Text { quantity(count, "building") }
 
-fn Report.add_problem(edit self, line: Str) {
-  @text.add("{line}\n")
-  @problems += 1
-}
+fn Report.add_problem(edit self, line: Str) { @text.add("{line}\n") }
 
 fn Report.append(edit self, later: Report) {
   @text.add(later.text)
@@ -88,7 +84,7 @@ fn Report.list_overlaps(edit self, areas: [Area], pairs: [Pair]) {
   }
 }
 
-fn Report.list_miscounts(edit self, map: District, miscounts: [Miscount]) {
+fn Report.list_buildings(edit self, map: District, bad: [Assignment], miscounts: [Miscount]) {
   // The list has every building that isn't counted once, and no other, and has none twice.
   proved require every miscount in miscounts {
     miscount.is_true_of(map.areas, map.buildings.points)
@@ -103,18 +99,46 @@ fn Report.list_miscounts(edit self, map: District, miscounts: [Miscount]) {
     miscounts[at - 1].building < miscounts[at].building
   }
 
+  // Each job takes a range of buildings, which is cut short by whichever list has more lines there.
+  var cuts = bad.chunks(lines_per_job).map(lines => lines[0].building)
+  cuts.append(miscounts.chunks(lines_per_job).map(lines => lines[0].building))
+  cuts.push(map.names.size)
+  starts = cuts.sorted().map(
+    cut => (
+      bad.partition_point(line => line.building < cut),
+      miscounts.partition_point(line => line.building < cut),
+    )
+  )
+
   self = cores.fold(
-    miscounts.chunks(lines_per_job).list(),
+    List.filled_by(starts.size - 1, job => (starts[job], starts[job + 1])),
     :in_order,
     replace(edit self, Report {}),
-    job => {
-      var section = Report {}
-      names = map.names.look_up(job.map(miscount => (miscount.building, miscount.at)))
-      for index, miscount in job { section.add_miscount(map.areas, miscount, names[index]) }
-      section
-    },
+    ((start, end)) => Report.of_buildings(map, bad[start.0..end.0], miscounts[start.1..end.1]),
     (edit so_far, take section) => so_far.append(section),
   )
+}
+
+// Merges the two lists. A building that's in both has its bad assignment first.
+fn Report.of_buildings(map: District, bad: [Assignment], miscounts: [Miscount]) -> Report {
+  bad_names = map.names.look_up(bad.map(line => (line.building, line.at)))
+  names = map.names.look_up(miscounts.map(miscount => (miscount.building, miscount.at)))
+  var section = Report {}, next = 0
+  for index, line in bad {
+    while miscounts.get(next) is some(miscount) and miscount.building < line.building {
+      section.add_miscount(map.areas, miscount, names[next])
+      next += 1
+    }
+
+    area = map.areas[line.area].name
+    section.add_problem("bad assignment: {bad_names[index]} at {line.at} can't go to {area}")
+  }
+
+  for index in next..miscounts.size {
+    section.add_miscount(map.areas, miscounts[index], names[index])
+  }
+
+  section
 }
 
 fn Report.add_miscount(edit self, areas: [Area], miscount: Miscount, name: Str) {
@@ -186,8 +210,15 @@ fn Report.list_workloads(edit self, map: District, workloads: [Size]) {
   }
 }
 
-fn Report.sum_up(edit self, area_count: Size, building_count: Size, miscounted: Size) {
-  counted = "{building_count - miscounted} of {buildings(building_count)} counted once"
-  areas = quantity(area_count, "area")
-  @text.add("summary: {areas}, {counted}, {quantity(@problems, "problem")}\n")
+// A report's last line, by itself.
+pub fn Report.summary(map: District, found: Findings, limit: Size) -> Report {
+  areas = quantity(map.areas.size, "area")
+  var counted =
+    "{map.names.size - found.miscounts.size} of {buildings(map.names.size)} counted once"
+  if found.good_assignments + found.bad_assignments.size > 0 {
+    counted.add(", {found.good_assignments} assigned")
+  }
+
+  problems = found.problems(limit)
+  Report { text: "summary: {areas}, {counted}, {quantity(problems, "problem")}\n", problems }
 }
