@@ -2,9 +2,13 @@
 import cli
 import cores
 import io
+import parallel
 import system
 import tasks
+import ./atlas { Atlas }
 import ./district { BadLine, BadReference, District, EmptyFile, NameClash }
+import ./ledger { Ledger }
+import ./lists
 import ./report { Report, Settings }
 import ./sample { Recipe }
 import ./source { Source }
@@ -17,21 +21,31 @@ const exit_trouble: u8 = 2
 const max_open_files = 100
 
 const large_map_bytes = 100_000_000
+const default_limit = 150
+
+const lines_per_job = 4096
+const jobs_per_round = 64
 
 // Checks census areas against each other and against buildings.
 type Command =
   | check(files: Files, CheckOptions)  // list overlaps, miscounted buildings and overloaded areas
+  | lists(files: Files, ListOptions)   // print each area's buildings, as CSV
   | sample(Recipe)                     // print a made-up district
 
 type Files = List<cli.FileOrDash> where it.size > 0, "name a map file, or - for standard input"
 
 data CheckOptions {
-  limit: Size = 150,  // the most buildings that one worker can visit
-  workloads: Bool,    // also list how many buildings each area has
+  limit: Size = default_limit,  // the most buildings that one worker can visit
+  workloads: Bool,              // also list how many buildings each area has
+}
+
+data ListOptions {
+  limit: Size = default_limit,  // the most buildings that one worker can visit
 }
 
 Command is cli.Cli
 CheckOptions is cli.Cli
+ListOptions is cli.Cli
 
 // Why a command couldn't do its job.
 type Trouble { message: Text }
@@ -63,14 +77,56 @@ fn check(files: [cli.FileOrDash], options: CheckOptions) -> u8 {
   map = read_map(files)
   findings = Report(map, Settings { limit: options.limit, lists_workloads: options.workloads })
   io.with_stdout(add => add(findings.text))
+  quit_after(findings)
+}
 
-  // Returning would free every area's memory, one by one.
+// Returning would free every area's memory, one by one.
+fn quit_after(findings: Report) -> never {
   tasks.quit(if findings.problems == 0 { exit_clean } else { exit_problems_found })
+}
+
+fn print_lists(files: [cli.FileOrDash], options: ListOptions) -> u8 {
+  map = read_map(files)
+  counts = Ledger(map, Atlas(map.areas))
+  rows = lists.rows(counts.holders, map.areas.size)
+
+  // Reading every name first means that a file which has changed leaves nothing printed.
+  sites = map.buildings.sites()
+  names = map.names.read_all(sites)
+  print_lines(lists.header, rows, (row, edit text) => {
+    row.write(map.areas, names.of(row.building), sites[row.building], edit text)
+  })
+
+  sum_up(map, counts, options.limit)
+}
+
+// Words the items on every core, a round at a time, and prints them in order.
+fn print_lines<T: Plain>(header: Str, items: [T], write: pure fn(T, edit Text)) {
+  io.with_stdout(add => {
+    add(header)
+    for round in items.chunks(lines_per_job * jobs_per_round) {
+      texts = parallel.map(round.chunks(lines_per_job).list(), job => {
+        var text = ""
+        for item in job { write(item, edit text) }
+
+        text
+      })
+
+      for text in texts { add(text) }
+    }
+  })
+}
+
+fn sum_up(map: District, take counts: Ledger, limit: Size) -> never {
+  summary = Report.summary(map, counts.into_findings(), limit)
+  io.print_error(summary.text.trim_end())
+  quit_after(summary)
 }
 
 fn run(command: Command) -> u8 {
   match command {
     :check(files, options) => check(files, options)
+    :lists(files, options) => print_lists(files, options)
     :sample(recipe) => {
       io.with_stdout(add => sample.write(recipe, add))
       exit_clean
