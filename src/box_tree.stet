@@ -1,7 +1,7 @@
-// Finds the boxes that meet a given one, without testing them all.
+// Finds the boxes that meet a given one, or are nearest to it, without testing them all.
 part proofs/box_tree
 
-import ./geometry { Bounds }
+import ./geometry { Bounds, Gap }
 import ./lanes { BoxBlock, take_first, width }
 
 // No list is long enough to need more levels than this.
@@ -168,4 +168,22 @@ pub inline fn BoxTree.find_meeting(self, box: Bounds, edit found: List<Size>) {
   }
 
   proof passes_over(self, box, @leaf_depth, next, width + 1, found)
+}
+
+// Visits the positions of the boxes that are near this one, the nearest mostly first. Each visit
+// returns the largest gap that's still of interest, and boxes beyond that are passed over.
+pub fn BoxTree.visit_nearest(self, box: Bounds, visit: fn(Size) -> Gap) {
+  var most: Gap = geometry.max_gap
+  @visit_under(0, box, edit most, visit)
+}
+
+simd fn BoxTree.visit_under(self, node: Size, box: Bounds, edit most: Gap, visit: fn(Size) -> Gap) {
+  var gaps = @nodes[node].gaps(box)
+  while gaps.take_nearest(most) is some(lane) {
+    if node >= @first_leaf {
+      most = visit((node - @first_leaf) * width + lane)
+    } else {
+      @visit_under(node * width + 1 + lane, box, edit most, visit)
+    }
+  }
 }

@@ -36,3 +36,21 @@ test "finds what a plain search does, anywhere on the grid" (edges: List<Edge>, 
   boxes = edges.map(edge => edge.bounds())
   expect search(BoxTree(boxes), wanted.bounds()) == plain_search(boxes, wanted.bounds())
 }
+
+test "visits every box that's as near as is asked, and no other after the first" {
+  var rng = random.new(1)
+  boxes = List.filled_by(each(0, 1, 16, 17, 257, 4097), _ => random_box(edit rng))
+  tree = BoxTree(boxes)
+  for most in [0, 25, 9999] {
+    box = random_box(edit rng)
+    var visited = List<Size>()
+    tree.visit_nearest(box, position => {
+      visited.push(position)
+      most
+    })
+
+    near = visited.filter(position => boxes[position].gap_to(box) <= most)
+    expect Set.of(near).size == boxes.count(other => other.gap_to(box) <= most)
+    expect visited.size <= near.size + 1
+  }
+}

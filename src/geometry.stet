@@ -6,6 +6,10 @@ pub const max_coordinate = 1_000_000_000
 // In this range, a difference fits in 32 bits, and a cross product of differences in 64.
 pub type Coordinate = i32 where -max_coordinate <= it <= max_coordinate
 
+// The square of the distance between two places on the grid.
+pub const max_gap = 8 * max_coordinate * max_coordinate
+pub type Gap = Int where 0 <= it <= max_gap
+
 pub data Point { x: Coordinate, y: Coordinate }
 
 pub Point is Shown {
@@ -52,6 +56,22 @@ pub fn Bounds.contains(self, other: Bounds) -> Bool {
 // The inline tests run in vector lanes too, so they use `&` and `|`, which don't branch.
 pub inline fn Bounds.meets(self, other: Bounds) -> Bool {
   (@west <= other.east) & (other.west <= @east) & (@south <= other.north) & (other.south <= @north)
+}
+
+// Between the boxes' nearest points.
+pub inline fn Bounds.gap_to(self, other: Bounds) -> Gap {
+  across = max(max(@west - other.east, other.west - @east), 0)
+  up = max(max(@south - other.north, other.south - @north), 0)
+  Int(across) * Int(across) + Int(up) * Int(up)
+}
+
+pub fn Bounds.corners(self) -> [Point; 4] {
+  [
+    Point { x: @west, y: @south },
+    Point { x: @east, y: @south },
+    Point { x: @east, y: @north },
+    Point { x: @west, y: @north },
+  ]
 }
 
 pub inline fn Edge.bounds(self) -> Bounds {

@@ -1,7 +1,7 @@
 // The vector kernels. Each tests one box, edge or building against a block of 16 boxes or edges,
 // and returns a mask with a bit for each. They're inlined into the `simd fn` that has the loop.
 import masks { Lane16, bitmask_x16 }
-import ./geometry { Bounds, Coordinate, Edge, Point }
+import ./geometry { Bounds, Coordinate, Edge, Gap, Point }
 
 pub const width = 16
 
@@ -105,6 +105,36 @@ pub inline fn BoxBlock.meeting(self, box: Bounds) -> u16 {
   }
 
   @filled & bitmask_x16(lane => @box(lane).meets(box))
+}
+
+// The gap between a box and each lane's. It's `no_gap` if the lane is empty, or has been taken.
+pub type Gaps { lanes: [Int; width] }
+
+const no_gap = geometry.max_gap + 1
+
+inline fn Gaps.new(filled: u16, gap: fn(Lane16) -> Gap) -> Gaps {
+  var lanes = [no_gap; width]
+  for lane in 0..width {
+    found = gap(lane)
+    lanes[lane] = if ((filled >> lane) & 1) == 1 { found } else { no_gap }
+  }
+
+  Gaps { lanes }
+}
+
+// Takes the lane with the smallest gap, unless that's more than `most`.
+pub inline fn Gaps.take_nearest(edit self, most: Gap) -> Size? {
+  var least = no_gap
+  for gap in @lanes { least = min(least, gap) }
+  if least > most { return none }
+
+  lane = bitmask_x16(lane => @lanes[lane] == least).trailing_zeros()
+  @lanes[lane] = no_gap
+  lane
+}
+
+pub inline fn BoxBlock.gaps(self, box: Bounds) -> Gaps {
+  Gaps(@filled, lane => @box(lane).gap_to(box))
 }
 
 pub type EdgeBlock {
@@ -217,6 +247,11 @@ pub inline fn EdgeBlock.near(self, box: Bounds) -> u16 {
   }
 
   @filled & bitmask_x16(lane => @edge(lane).bounds().meets(box))
+}
+
+// The gaps to the edges' boxes. No edge is nearer than its box.
+pub inline fn EdgeBlock.gaps(self, box: Bounds) -> Gaps {
+  Gaps(@filled, lane => @edge(lane).bounds().gap_to(box))
 }
 
 // Boxes against boxes, along a chain that goes on in the next block. Finds each edge whose box

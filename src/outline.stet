@@ -4,6 +4,7 @@ part proofs/outline, proofs/rays
 import masks { bitmask_x16 }
 import ./bit_counts { bits_below }
 import ./box_tree { BoxTree, is_rising }
+import ./distance { Distance }
 import ./geometry { Bounds, Coordinate, Edge, Point, max_coordinate }
 import ./lanes {
   BoxBlock, EdgeBlock, Row, box_in, first_lanes, point_in, row_at, row_back_from, take_first, width,
@@ -459,6 +460,33 @@ pub simd fn Outline.locate(self, point: Point) -> Place {
   proof misses_blocks(self, point, done, @boxes.size)
   proof place_after_all(@edges, point, @boxes.size * width)
   if touched != 0 { :border } else if crossed.count_ones() % 2 == 1 { :inside } else { :outside }
+}
+
+// The distance from a box to the nearest point on any edge.
+pub fn Outline.distance_from(self, box: Bounds) -> Distance {
+  some(tree) = @groups else return @group_distance(0, box, distance.farthest)
+  var least = distance.farthest
+  tree.visit_nearest(box, group => {
+    least = @group_distance(group, box, least)
+    least.whole
+  })
+
+  least
+}
+
+// The same for one group of blocks, or the distance so far if that's less.
+simd fn Outline.group_distance(self, group: Size, box: Bounds, so_far: Distance) -> Distance {
+  first = group * width
+  var least = so_far
+  var blocks = BoxBlock.load(@table, first, @block_count(), @block_count() - first).gaps(box)
+  while blocks.take_nearest(least.whole) is some(block) {
+    var edges = @block(first + block).gaps(box)
+    while edges.take_nearest(least.whole) is some(lane) {
+      least = least.lesser(Distance(box, @edge((first + block) * width + lane)))
+    }
+  }
+
+  least
 }
 
 // Given that edge `ours` is the other's edge `theirs`, counts how many edges in a row the two have
