@@ -9,8 +9,10 @@ import ./atlas { Atlas }
 import ./district { BadLine, BadReference, District, EmptyFile, NameClash }
 import ./ledger { Ledger }
 import ./lists
+import ./plan
 import ./report { Report, Settings }
 import ./sample { Recipe }
+import ./settling { Reach }
 import ./source { Source }
 
 const exit_clean: u8 = 0
@@ -29,6 +31,7 @@ const jobs_per_round = 64
 // Checks census areas against each other and against buildings.
 type Command =
   | check(files: Files, CheckOptions)  // list overlaps, miscounted buildings and overloaded areas
+  | plan(files: Files, PlanOptions)    // print assign lines to add to the map
   | lists(files: Files, ListOptions)   // print each area's buildings, as CSV
   | sample(Recipe)                     // print a made-up district
 
@@ -39,12 +42,18 @@ data CheckOptions {
   workloads: Bool,              // also list how many buildings each area has
 }
 
+data PlanOptions {
+  limit: Size = default_limit,  // the most buildings that one worker can visit
+  reach: Reach?,                // leave a missed home that's farther than this from every area
+}
+
 data ListOptions {
   limit: Size = default_limit,  // the most buildings that one worker can visit
 }
 
 Command is cli.Cli
 CheckOptions is cli.Cli
+PlanOptions is cli.Cli
 ListOptions is cli.Cli
 
 // Why a command couldn't do its job.
@@ -83,6 +92,19 @@ fn check(files: [cli.FileOrDash], options: CheckOptions) -> u8 {
 // Returning would free every area's memory, one by one.
 fn quit_after(findings: Report) -> never {
   tasks.quit(if findings.problems == 0 { exit_clean } else { exit_problems_found })
+}
+
+fn print_plan(files: [cli.FileOrDash], options: PlanOptions) -> u8 {
+  map = read_map(files)
+  index = Atlas(map.areas)
+  var counts = Ledger(map, index)
+  lines = plan.make(map, index, options.reach, edit counts)
+  names = map.names.read_all(map.buildings.sites())
+  print_lines("", lines, (line, edit text) => {
+    text.add("assign {names.of(line.building)} {map.areas[line.area].name}\n")
+  })
+
+  sum_up(map, counts, options.limit)
 }
 
 fn print_lists(files: [cli.FileOrDash], options: ListOptions) -> u8 {
@@ -126,6 +148,7 @@ fn sum_up(map: District, take counts: Ledger, limit: Size) -> never {
 fn run(command: Command) -> u8 {
   match command {
     :check(files, options) => check(files, options)
+    :plan(files, options) => print_plan(files, options)
     :lists(files, options) => print_lists(files, options)
     :sample(recipe) => {
       io.with_stdout(add => sample.write(recipe, add))

@@ -461,3 +461,23 @@ test "lists with no buildings have just the header, and a refused map has none" 
     expect run_command("lists areas -") == refused_as_empty("-")
   })
 }
+
+test "a plan compares distances exactly, over the whole grid" with scenarios {
+  input = """
+    area West -900000000,-1000000000 -900000000,1000000000 -1000000000,0
+    area Yonder 899999999,-1000000000 900000001,1000000000 1000000000,0
+    building h1 0,0
+    """
+  summary = "2 areas, 1 of 1 building counted once, 1 assigned, 0 problems"
+  with_tool(() => {
+    for reach in ["", "--reach 900000000", "--reach {Int.max_value()}"] {
+      expect run_command("plan - {reach}", input: input)
+        == summed_up(0, "assign h1 Yonder\n", summary)
+    }
+
+    expect run_command("plan - --reach 899999999", input: input)
+      == summed_up(1, "", "2 areas, 0 of 1 building counted once, 1 problem")
+    expect run_command("plan - --reach=-1", input: input).exit_code == 2
+    expect run_command("plan areas -") == refused_as_empty("-")
+  })
+}

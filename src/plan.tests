@@ -1,0 +1,39 @@
+import ./source { Source }
+
+// The plan for a map whose buildings are at these points, as each one's number and area.
+fn planned(areas: Str, sites: Str, reach: Reach? = none) -> Text {
+  var file = "{areas}\n"
+  for number, at in sites.words().list() { file.add("building h{number} {at}\n") }
+  map = District.read([Source.of(file.into_bytes())])
+  index = Atlas(map.areas)
+  var counts = Ledger(map, index)
+  lines = make(map, index, reach, edit counts)
+  lines.map(line => "{line.building}{map.areas[line.area].name}").join(" ")
+}
+
+const overlapping = "area a 0,0 10,0 10,10 0,10\narea b 5,0 15,0 15,10 5,10"
+
+test "a disputed building goes by the workloads before the plan, and then by name" {
+  expect planned(overlapping, "7,1 7,2 7,3") == "0a 1a 2a"
+  expect planned(overlapping, "1,1 7,2 7,3") == "1b 2b"
+  expect planned(overlapping, "-1,1 -1,2 7,3") == "0a 1a 2a"
+  expect planned("{overlapping}\nassign h0 a", "-1,1 7,3") == "1b"
+}
+
+test "a building with a bad assignment is skipped" {
+  expect planned("{overlapping}\narea c 20,0 29,0 20,9\nassign h0 c", "7,1 7,2") == "1a"
+}
+
+test "a tangled area is never chosen, and what's missed in its box is left" {
+  knot = "area K 0,0 10,10 10,0 0,10"
+  expect planned("{knot}\narea a 8,0 20,0 20,10 8,10", "9,5 15,5 5,0 5,-1 -1,5") == "0a 3a 4a"
+  expect planned("{knot}\narea L 0,0 10,10 10,0 0,10", "9,5 50,50") == ""
+}
+
+test "a missed home goes to the nearest outline within reach, and not the nearest box" {
+  areas = "area a 0,0 100,0 0,100\narea b 101,90 110,90 110,99"
+  expect planned(areas, "96,90 51,50") == "0b 1a"
+  expect planned(areas, "96,90 51,50", 5) == "0b 1a"
+  expect planned(areas, "96,90 51,50", each(1, 4)) == "1a"
+  expect planned(areas, "96,90 51,50", 0) == ""
+}
