@@ -73,7 +73,7 @@ pub inline fn look_up(edit positions: [Size], areas: [Size]) {
 }
 
 // How far the box's center is along a Hilbert curve, which visits nearby places one after another.
-fn hilbert_distance(box: Bounds) -> Int {
+pub fn hilbert_distance(box: Bounds) -> Int {
   var x = (Int(box.west) + box.east) / 2 + max_coordinate
   var y = (Int(box.south) + box.north) / 2 + max_coordinate
   var distance = 0

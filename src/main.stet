@@ -98,7 +98,7 @@ fn print_plan(files: [cli.FileOrDash], options: PlanOptions) -> u8 {
   map = read_map(files)
   index = Atlas(map.areas)
   var counts = Ledger(map, index)
-  lines = plan.make(map, index, options.reach, edit counts)
+  lines = plan.make(map, index, options.limit, options.reach, edit counts)
   names = map.names.read_all(map.buildings.sites())
   print_lines("", lines, (line, edit text) => {
     text.add("assign {names.of(line.building)} {map.areas[line.area].name}\n")

@@ -481,3 +481,33 @@ test "a plan compares distances exactly, over the whole grid" with scenarios {
     expect run_command("plan areas -") == refused_as_empty("-")
   })
 }
+
+test "the plan for the example ward, which leaves nothing to plan" with scenarios {
+  with_tool(() => {
+    write_file("ward.txt", ward)
+    expect run_command("plan ward.txt --limit 3") == summed_up(1, ward_decisions, decided_ward)
+    expect run_command("plan ward.txt - --limit 3", input: ward_decisions)
+      == summed_up(1, "", decided_ward)
+  })
+}
+
+test "a plan leaves homes that are out of reach or by a tangle, and breaks ties" with scenarios {
+  input = """
+    area B 10,0 20,0 20,10 10,10
+    area A 0,0 10,0 10,10 0,10
+    area Knot 0,12 10,22 10,12 0,22
+    building h2 8,7
+    building h1 8,3
+    building tie 10,-2
+    building far 24,14
+    building knotted 5,13
+    building edge -3,-4
+    """
+  with_tool(() => {
+    expect run_command("plan - --limit 3 --reach 5", input: input) == summed_up(
+      1,
+      "assign tie A\nassign edge A\nassign h2 B\n",
+      "3 areas, 4 of 6 buildings counted once, 3 assigned, 3 problems",
+    )
+  })
+}

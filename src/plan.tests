@@ -1,13 +1,13 @@
 import ./source { Source }
 
 // The plan for a map whose buildings are at these points, as each one's number and area.
-fn planned(areas: Str, sites: Str, reach: Reach? = none) -> Text {
+fn planned(areas: Str, sites: Str, reach: Reach? = none, limit: Size = 150) -> Text {
   var file = "{areas}\n"
   for number, at in sites.words().list() { file.add("building h{number} {at}\n") }
   map = District.read([Source.of(file.into_bytes())])
   index = Atlas(map.areas)
   var counts = Ledger(map, index)
-  lines = make(map, index, reach, edit counts)
+  lines = make(map, index, limit, reach, edit counts)
   lines.map(line => "{line.building}{map.areas[line.area].name}").join(" ")
 }
 
@@ -36,4 +36,21 @@ test "a missed home goes to the nearest outline within reach, and not the neares
   expect planned(areas, "96,90 51,50", 5) == "0b 1a"
   expect planned(areas, "96,90 51,50", each(1, 4)) == "1a"
   expect planned(areas, "96,90 51,50", 0) == ""
+}
+
+const side_by_side = "area a 0,0 10,0 10,10 0,10\narea b 10,0 20,0 20,10 10,10"
+
+test "a transfer takes the nearest buildings that have no line, with ties in the input's order" {
+  expect planned(side_by_side, "1,1 8,9 9,5 8,1 2,2", limit: 3) == "2b 1b"
+  expect planned("{side_by_side}\nassign h2 a", "1,1 8,9 9,5 8,1 2,2", limit: 3) == "1b 3b"
+}
+
+test "a missed home can overload an area, which then gives away another building" {
+  expect planned(side_by_side, "1,1 9,-1", limit: 1) == "1a 0b"
+  expect planned(side_by_side, "8,-1 9,-1", limit: 1) == "0a 1a"
+}
+
+test "a second taker chooses from what the first has left" {
+  areas = "{side_by_side}\narea c 0,10 10,10 10,20 0,20"
+  expect planned(areas, "1,1 2,8 9,9", limit: 1) == "2b 1c"
 }
