@@ -6,7 +6,7 @@ import ./geometry { Bounds, Edge, Gap, Point, max_gap }
 pub type Distance { pub readonly whole: Gap, part: Gap = 0, parts: Gap = 1 } where part < parts
 
 // No two points on the grid are farther apart.
-pub const farthest = Distance { whole: max_gap }
+pub fn Distance.farthest() -> Distance { Distance { whole: max_gap } }
 
 // From the nearest point of a box, which may be a single point, to the nearest point of an edge.
 pub fn Distance.new(box: Bounds, edge: Edge) -> Distance {

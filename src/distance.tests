@@ -26,7 +26,7 @@ test "the least difference counts, across the whole grid" {
   steeper = to_edge(point(1 - m, -m), point(-m, m), point(m - 1, m - 1))
   expect tilted.is_less(level) and steeper.is_less(tilted) and not tilted.is_less(steeper)
   expect level.is_within(2 * m) and not level.is_within(2 * m - 1)
-  expect farthest.is_within(Int.max_value())
+  expect Distance.farthest().is_within(Int.max_value())
 }
 
 test "a box is as near as the nearest of its sides, unless the edge starts in it" (seed: u32) {
@@ -34,7 +34,12 @@ test "a box is as near as the nearest of its sides, unless the edge starts in it
   for reach in [3, 30, max_coordinate] {
     box = Edge { from: random_point(edit rng, reach), to: random_point(edit rng, reach) }.bounds()
     edge = Edge { from: random_point(edit rng, reach), to: random_point(edit rng, reach) }
-    var least = if box.contains(edge.from.bounds()) { Distance { whole: 0 } } else { farthest }
+    var least = if box.contains(edge.from.bounds()) {
+      Distance { whole: 0 }
+    } else {
+      Distance.farthest()
+    }
+
     for at, corner in box.corners() {
       side = Edge { from: corner, to: box.corners()[(at + 1) % 4] }
       if side.meets(edge) { least = Distance { whole: 0 } }
@@ -52,7 +57,7 @@ test "an outline is as near as the nearest of its edges" (seed: u32) {
   shape = scribble(edit rng, [3, 16, 17, 256, 300][rng.below(5)], reach / 2)
   at = random_point(edit rng, reach)
   for box in [at.bounds(), at.bounds().union(random_point(edit rng, reach).bounds())] {
-    var least = farthest
+    var least = Distance.farthest()
     for index in 0..shape.edge_count { least = least.lesser(Distance(box, shape.edge(index))) }
     expect is_same(shape.distance_from(box), least)
   }

@@ -464,8 +464,8 @@ pub simd fn Outline.locate(self, point: Point) -> Place {
 
 // The distance from a box to the nearest point on any edge.
 pub fn Outline.distance_from(self, box: Bounds) -> Distance {
-  some(tree) = @groups else return @group_distance(0, box, distance.farthest)
-  var least = distance.farthest
+  some(tree) = @groups else return @group_distance(0, box, Distance.farthest())
+  var least = Distance.farthest()
   tree.visit_nearest(box, group => {
     least = @group_distance(group, box, least)
     least.whole

@@ -1,7 +1,7 @@
 // Chooses an area for a building that's claimed twice or never.
 import ./atlas { Atlas }
 import ./box_tree { BoxTree }
-import ./distance
+import ./distance { Distance }
 import ./district { Area }
 import ./geometry { Point }
 import ./tally { Miscount }
@@ -54,7 +54,7 @@ simd fn Settler.is_by_a_tangle(self, at: Point) -> Bool {
 }
 
 fn Settler.nearest_in_reach(self, at: Point) -> Size? {
-  var nearest: Size? = none, least = distance.farthest
+  var nearest: Size? = none, least = Distance.farthest()
   @untangled_boxes.visit_nearest(at.bounds(), position => {
     area = @untangled[position]
     found = @areas[area].outline.distance_from(at.bounds())
