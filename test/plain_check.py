@@ -158,6 +158,7 @@ def check(seed):
     return report
 
 
-reports = "".join(check(seed) for seed in range(30))
-for kind in ["tangled", "crossing", "lies inside", "same ground", "twice", "never", "transfer", "no room"]:
-    assert kind in reports, f"no map had a finding of this kind: {kind}"
+if __name__ == "__main__":
+    reports = "".join(check(seed) for seed in range(30))
+    for kind in ["tangled", "crossing", "lies inside", "same ground", "twice", "never", "transfer", "no room"]:
+        assert kind in reports, f"no map had a finding of this kind: {kind}"
