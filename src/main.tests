@@ -511,3 +511,39 @@ test "a plan leaves homes that are out of reach or by a tangle, and breaks ties"
     )
   })
 }
+
+fn survey_outcome(command: Str, month: Str) -> CommandResult {
+  if command == "plan" {
+    summary = "1 area, 3 of 3 buildings counted once, 2 assigned, 0 problems"
+    return summed_up(0, "assign {month}-2 {month}\n", summary)
+  }
+
+  rows = "area,building,x,y\n{month},piped,1,1\n{month},{month}-1,9,9\n,{month}-2,8,8\n"
+  summed_up(1, rows, "1 area, 2 of 3 buildings counted once, 1 assigned, 1 problem")
+}
+
+test "whenever a map is saved again, a plan or the lists are of one version" with scenarios {
+  (command, operations) = (each("plan", "lists"), 2 * most_file_operations)
+  operation = each(1..=operations)
+  with_tool(() => {
+    write_file("map", "{survey("May", 70_000)}assign May-1 May")
+    process = start_command("{command} - map")
+    process.type_text("building piped 1,1")
+    scenarios.wait(1s)
+    (exit_code, save) = sim.pause_at_file_operation(
+      operation,
+      1m,
+      () => {
+        process.close_input()
+        process.wait_for_exit(1m) else panic("the command ends")
+      },
+      _ => write_file("map", "{survey("Jun", 70_000)}assign Jun-1 Jun"),
+    )
+
+    if operation == operations { expect save is none }  // So none was left out.
+    outcome = CommandResult { exit_code, stdout: process.stdout(), stderr: process.stderr() }
+    if outcome != refused("\"map\": it has changed since it was read") {
+      expect ["May", "Jun"].any(month => outcome == survey_outcome(command, month))
+    }
+  })
+}
