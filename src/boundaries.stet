@@ -84,6 +84,14 @@ pub spec fn lists_neighbors(pairs: [Pair], a: Int, b: Int) -> Bool {
   }
 }
 
+// Whether the tangles and the overlaps are just those of these areas, and every pair is true.
+pub spec fn Boundaries.is_true_of(self, areas: [Area]) -> Bool {
+  opaque
+  (every pair in @pairs { pair.is_true_of(areas) })
+    and are_the_tangles(@tangles, areas)
+    and has_every_overlap(@pairs, areas)
+}
+
 // Lists every two untangled areas that overlap, and the neighbors of those that they're wanted for.
 pub fn check(areas: [Area], index: Atlas, wants_neighbors: [Bool]) -> Boundaries {
   proved require index.is_of(areas) and wants_neighbors.size == areas.size

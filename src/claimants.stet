@@ -57,6 +57,12 @@ pub spec fn are_claimants(listed: [Size], areas: [Area], point: Point) -> Bool {
     }
 }
 
+// Whether this is an area that claims the point, or is none because none does.
+pub spec fn is_any_claimant(found: Size?, areas: [Area], point: Point) -> Bool {
+  if found is some(area) { return claims(areas, area, point) }
+  every area in 0..areas.size { not claims(areas, area, point) }
+}
+
 // Where a building stands, as seen from one area.
 pub data Sighting { area: Size, place: Place }
 
@@ -120,7 +126,7 @@ pub fn of(
   listed
 }
 
-proof fn one_claimant(listed: [Size], areas: [Area], point: Point) {
+pub proof fn one_claimant(listed: [Size], areas: [Area], point: Point) {
   claim if are_claimants(listed, areas, point) {
     (listed.size == 1) == is_counted_once(areas, point)
   } by {

@@ -1,6 +1,7 @@
 // Runs the checks on a district.
 import ./atlas { Atlas }
-import ./boundaries { Boundaries }
+import ./boundaries { Boundaries, are_neighbors, lists_neighbors }
+import ./census { Census }
 import ./district { Assignment, District }
 import ./ledger { Ledger }
 import ./tally { Miscount }
@@ -16,19 +17,37 @@ pub data Findings {
   good_assignments: Size = 0,
 }
 
+pub spec fn Findings.has_counts(self, facts: Census, lines: [Assignment]) -> Bool {
+  facts.has_totals(lines, @workloads, @pinned)
+    and facts.has_miscounts(lines, @miscounts)
+    and facts.has_verdicts(lines, @bad_assignments, @good_assignments)
+}
+
 pub fn Findings.new(map: District, limit: Size) -> Findings {
+  claim result.outlines.is_true_of(map.areas)
+  claim result.has_counts(census.of(map, result.outlines.pairs), map.assignments)
+
+  // All the neighbors that a transfer or an assignment could need are listed.
+  claim every area in 0..map.areas.size {
+    every other in 0..map.areas.size {
+      if are_neighbors(map.areas, area, other)
+          and (map.assignments.size > 0
+            or result.workloads[area] > limit > result.workloads[other]) {
+        lists_neighbors(result.outlines.pairs, area, other)
+      }
+    }
+  }
+
   areas = map.areas[..]
   index = Atlas(areas)
   if not map.assignments.is_empty() { return Ledger(map, index).into_findings() }
 
   // Totals are enough here, and take far less time and memory than a ledger.
   total = tally.count(areas, index, map.buildings)
-  Findings {
-    outlines: boundaries.check(areas, index, transfers.needs_neighbors(total.workloads, limit)),
-    workloads: take total.workloads,
-    pinned: List.filled(areas.size, 0),
-    miscounts: take total.miscounts,
-  }
+  pinned = List.filled(areas.size, Size(0))
+  outlines = boundaries.check(areas, index, transfers.needs_neighbors(total.workloads, limit))
+  proof census.starts_from_the_outlines(census.of(map, outlines.pairs), total.workloads, pinned)
+  Findings { outlines, workloads: take total.workloads, pinned, miscounts: take total.miscounts }
 }
 
 pub fn Findings.problems(self, limit: Size) -> Int {

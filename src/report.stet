@@ -2,13 +2,13 @@
 import cores
 import parallel
 import ./boundaries { Pair }
+import ./census
 import ./district { Area, Assignment, District }
 import ./findings { Findings }
 import ./tally { Miscount }
 import ./tangles { Tangle }
 import ./transfers { Transfer }
 import ./relation
-import ./claimants
 
 const lines_per_job = 512
 
@@ -26,7 +26,7 @@ pub fn Report.new(map: District, settings: Settings) -> Report {
       var section = Report {}
       moves =
         transfers.suggest_unpinned(found.workloads, found.pinned, outlines.pairs, settings.limit)
-      section.list_overloads(map, found.workloads, moves, settings.limit)
+      section.list_overloads(map, found, moves, settings.limit)
       section
     },
     () => {
@@ -38,9 +38,9 @@ pub fn Report.new(map: District, settings: Settings) -> Report {
   )
 
   var report = mistakes
-  report.list_buildings(map, found.bad_assignments, found.miscounts)
+  report.list_buildings(map, found)
   report.append(overloads)
-  if settings.lists_workloads { report.list_workloads(map, found.workloads) }
+  if settings.lists_workloads { report.list_workloads(map, found) }
   report.append(Report.summary(map, found, settings.limit))
   report
 }
@@ -84,20 +84,15 @@ fn Report.list_overlaps(edit self, areas: [Area], pairs: [Pair]) {
   }
 }
 
-fn Report.list_buildings(edit self, map: District, bad: [Assignment], miscounts: [Miscount]) {
-  // The list has every building that isn't counted once, and no other, and has none twice.
-  proved require every miscount in miscounts {
-    miscount.is_true_of(map.areas, map.buildings.points)
-  }
+// Whether the workloads, the miscounts and the bad assignments are just those of the map.
+spec fn has_the_counts(found: Findings, map: District) -> Bool {
+  found.has_counts(census.of(map, found.outlines.pairs), map.assignments)
+}
 
-  proved require every building, point in map.buildings.points {
-    claimants.is_counted_once(map.areas, point)
-      or miscounts.any(miscount => miscount.building == building)
-  }
+fn Report.list_buildings(edit self, map: District, found: Findings) {
+  proved require has_the_counts(found, map)
 
-  proved require every at in 1..miscounts.size {
-    miscounts[at - 1].building < miscounts[at].building
-  }
+  (bad, miscounts) = (found.bad_assignments[..], found.miscounts[..])
 
   // Each job takes a range of buildings, which is cut short by whichever list has more lines there.
   var cuts = bad.chunks(lines_per_job).map(lines => lines[0].building)
@@ -153,38 +148,40 @@ fn Report.add_miscount(edit self, areas: [Area], miscount: Miscount, name: Str) 
 fn Report.list_overloads(
   edit self,
   map: District,
-  workloads: [Size],
+  found: Findings,
   moves: [Transfer],
   limit: Size,
 ) {
-  proved require tally.are_workloads(workloads, map.areas, map.buildings.points)
+  proved require has_the_counts(found, map)
 
   // Whatever is suggested is between areas that share a length of border, and overloads nobody.
   proved require every move in moves {
     max(move.giver, move.taker) < map.areas.size
-      and workloads[move.giver] > limit > workloads[move.taker]
+      and found.workloads[move.giver] > limit > found.workloads[move.taker]
       and relation.share_a_length(
         map.areas[min(move.giver, move.taker)].outline,
         map.areas[max(move.giver, move.taker)].outline,
       )
   }
 
-  proved require transfers.keeps_to_limit(workloads, moves, limit)
+  proved require transfers.keeps_to_limit(found.workloads, moves, limit)
+  proved require transfers.leaves_pinned(found.workloads, found.pinned, moves)
 
-  // "No room" is true: no plan of direct transfers between the map's neighbors does any better.
+  // "No room" is true: no plan of direct transfers between the map's neighbors does any better,
+  // unless it moves a building that has an assign line.
   proved require every plan: List<Transfer> {
-    if every move in plan {
-      move.is_direct(workloads, limit)
+    if transfers.leaves_pinned(found.workloads, found.pinned, plan) and every move in plan {
+      move.is_direct(found.workloads, limit)
         and boundaries.are_neighbors(map.areas, move.giver, move.taker)
     } {
-      transfers.is_as_good(workloads, moves, plan, limit)
+      transfers.is_as_good(found.workloads, moves, plan, limit)
     }
   }
 
   proved require every at in 1..moves.size { moves[at - 1].giver <= moves[at].giver }
 
   var next = 0
-  for area, workload in workloads {
+  for area, workload in found.workloads {
     if workload <= limit { continue }
     name = map.areas[area].name
     var excess = workload - limit
@@ -202,10 +199,10 @@ fn Report.list_overloads(
   }
 }
 
-fn Report.list_workloads(edit self, map: District, workloads: [Size]) {
-  proved require tally.are_workloads(workloads, map.areas, map.buildings.points)
+fn Report.list_workloads(edit self, map: District, found: Findings) {
+  proved require has_the_counts(found, map)
 
-  for area, workload in workloads {
+  for area, workload in found.workloads {
     @text.add("workload: {map.areas[area].name} has {buildings(workload)}\n")
   }
 }

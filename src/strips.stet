@@ -65,8 +65,19 @@ pub simd fn Batch.new(rows: Ruler, xs: [Coordinate], ys: [Coordinate]) -> Batch 
 pub fn Batch.size(self) -> Size { @xs.size }
 
 fn Batch.sites(self) -> List<Point> {
+  claim result == @points
+
   var sites = List.filled(@size(), Point { x: 0, y: 0 })
-  for at, number in @numbers { sites[number] = Point { x: @xs[at], y: @ys[at] } }
+  for at, number in @numbers {
+    invariant sites.size == @points.size
+      and every done in 0..at { sites[@numbers[done]] == @points[@numbers[done]] }
+
+    sites[number] = Point { x: @xs[at], y: @ys[at] }
+  }
+
+  prove every number, point in @points {
+    @numbers[@sorting.position_of(number)] == number and sites[number] == point
+  }
 
   sites
 }
@@ -123,13 +134,24 @@ pub fn Strips.new(rows: Ruler, take batches: List<Batch>) -> Strips {
   }
 }
 
-pub fn Strips.size(self) -> Size { @first_numbers[@batches.size] }
+pub fn Strips.size(self) -> Size {
+  claim result == @points.size
+
+  @first_numbers[@batches.size]
+}
 
 // Where each building stands, in order of number.
 pub fn Strips.sites(self) -> List<Point> {
+  claim result == @points
+
   var sites = List<Point>()
   sites.reserve_exact(@size())
-  for batch in @batches { sites.append(batch.sites()) }
+  for index, batch in @batches {
+    invariant sites.size == @first_numbers[index]
+      and every number, site in sites { @points.get(number) == site }
+
+    sites.append(batch.sites())
+  }
 
   sites
 }

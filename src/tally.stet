@@ -5,7 +5,9 @@ import masks { clear_first_set_bit, first_set_bit }
 import parallel
 import ./atlas { Atlas }
 import ./bit_counts { bits_below }
-import ./claimants { Sighting, are_claimants, are_sightings, claims, is_counted_once, place_of }
+import ./claimants {
+  Sighting, are_claimants, are_sightings, claims, is_any_claimant, is_counted_once, place_of,
+}
 import ./district { Area }
 import ./geometry { Point }
 import ./slot_set { SlotSet }
@@ -89,11 +91,29 @@ fn count_part(areas: [Area], index: Atlas, buildings: Strips, number: Size) -> S
 
 // For each building, an area that claims it, if any does.
 pub fn find_claimants(areas: [Area], index: Atlas, buildings: Strips) -> List<Size?> {
+  proved require index.is_of(areas)
+  claim result.size == buildings.points.size
+  claim every building, point in buildings.points {
+    is_any_claimant(result[building], areas, point)
+  }
+
   parts =
     parallel.filled_by(buildings.count, number => claimants_in(areas, index, buildings, number))
   var found = List.filled<Size?>(buildings.size(), none)
-  for part in take parts {
-    for (building, area) in part { found[building] = area }
+  for number, part in parts {
+    invariant found.size == buildings.points.size and every building, point in buildings.points {
+      buildings.homes[building] >= number or is_any_claimant(found[building], areas, point)
+    }
+
+    for at, (building, area) in part {
+      invariant found.size == buildings.points.size and every other, point in buildings.points {
+        if buildings.homes[other] < number or part[..at].any(done => done.0 == other) {
+          is_any_claimant(found[other], areas, point)
+        }
+      }
+
+      found[building] = area
+    }
   }
 
   found
@@ -106,6 +126,15 @@ simd fn claimants_in(
   buildings: Strips,
   number: Size,
 ) -> List<(Size, Size?)> {
+  proved require index.is_of(areas)
+  claim every found in result {
+    buildings.points.get(found.0) is some(point) and is_any_claimant(found.1, areas, point)
+  }
+
+  claim every building, home in buildings.homes {
+    home != number or result.any(found => found.0 == building)
+  }
+
   strip = buildings.collect(number) else return []
 
   // Disputing every slot that's seen lists all the sightings.
@@ -113,10 +142,17 @@ simd fn claimants_in(
   (seen, _) = take sight.mark(areas, strip)
   (_, sightings) = take sight.count_undisputed(areas, strip, seen, seen)
   var firsts = List.filled<Size?>(strip.size, none)
-  for (slot, sighting) in sightings {
+  for at, (slot, sighting) in sightings {
+    invariant firsts.size == strip.size and every other, first in firsts {
+      if first is some(area) { covers(areas, area, strip, other) }
+    }
+
+    invariant every done in sightings[..at] { firsts[done.0] is some(area) and area <= done.1.area }
+
     firsts[slot] = min(sighting.area, firsts[slot] else sighting.area)
   }
 
+  prove every slot, first in firsts { is_any_claimant(first, areas, strip.points[slot]) }
   List.filled_by(strip.size, slot => (strip.building(slot), firsts[slot]))
 }
 

@@ -1,5 +1,5 @@
 // Suggests which neighbors could take buildings from the areas that have too many.
-part proofs/transfers
+part proofs/pinned, proofs/transfers
 
 import ./boundaries { Pair, lists_neighbors }
 
@@ -53,6 +53,20 @@ pub spec fn Transfer.is_direct(self, workloads: [Size], limit: Size) -> Bool {
   max(@giver, @taker) < workloads.size and workloads[@giver] > limit > workloads[@taker]
 }
 
+spec fn given(moves: [Transfer], area: Int) -> Int {
+  moves.sum(move => if move.giver == area { move.buildings } else { 0 })
+}
+
+pub spec fn are_within(pinned: [Size], workloads: [Size]) -> Bool {
+  pinned.size == workloads.size and every area, workload in workloads { pinned[area] <= workload }
+}
+
+// Whether each area has enough buildings that aren't pinned for all that it gives.
+pub spec fn leaves_pinned(workloads: [Size], pinned: [Size], moves: [Transfer]) -> Bool {
+  pinned.size == workloads.size
+    and every area, workload in workloads { given(moves, area) <= workload - pinned[area] }
+}
+
 // Picks the areas whose neighbors have to be found. Every transfer has an end over the limit and an
 // end under it, so the rarer kind is enough.
 pub fn needs_neighbors(workloads: [Size], limit: Size) -> List<Bool> {
@@ -78,9 +92,45 @@ pub fn suggest_unpinned(
   pairs: [Pair],
   limit: Size,
 ) -> List<Transfer> {
+  proved require are_within(pinned, workloads)
+  claim every move in result {
+    move.is_direct(workloads, limit) and lists_neighbors(pairs, move.giver, move.taker)
+  }
+
+  claim keeps_to_limit(workloads, result, limit) and leaves_pinned(workloads, pinned, result)
+  claim every plan: List<Transfer> {
+    if leaves_pinned(workloads, pinned, plan) and every move in plan {
+      move.is_direct(workloads, limit) and lists_neighbors(pairs, move.giver, move.taker)
+    } {
+      is_as_good(workloads, result, plan, limit)
+    }
+  }
+
+  claim every at in 1..result.size { result[at - 1].giver <= result[at].giver }
+
   eased =
     List.filled_by(workloads.size, area => Size(workloads[area] - max(pinned[area] - limit, 0)))
-  suggest(eased, pairs, limit)
+  moves = suggest(eased, pairs, limit)
+  prove every area, workload in workloads { given(moves, area) <= workload - pinned[area] } by {
+    direct_moves_go_one_way(eased, moves, limit, area)
+  }
+
+  prove every plan: List<Transfer> {
+    if leaves_pinned(workloads, pinned, plan) and every move in plan {
+      move.is_direct(workloads, limit) and lists_neighbors(pairs, move.giver, move.taker)
+    } {
+      is_as_good(workloads, moves, plan, limit)
+    }
+  } by {
+    // An area that's wholly pinned isn't over the limit once it's eased, but it can give nothing.
+    spec real = plan.filter(move => move.buildings > 0)
+    prove every move in real { move.is_direct(eased, limit) } by { gives_its_moves(plan, move) }
+    prove is_as_good(eased, moves, real, limit)
+    empty_moves_leave_as_much(eased, plan, limit, eased.size)
+    easing_favors_no_plan(eased, workloads, pinned, moves, plan, limit, workloads.size)
+  }
+
+  moves
 }
 
 // Moves as many of the extra buildings as the neighbors have room for. The transfers are in order

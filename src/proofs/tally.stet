@@ -204,6 +204,7 @@ spec fn is_true(dispute: Dispute, areas: [Area], strip: Strip, disputed: SlotSet
   (slot, seen) = dispute
   slot < strip.size
     and disputed.has(slot)
+    and seen.place is not :outside
     and seen.place == place_of(areas, seen.area, strip.points[slot])
 }
 

@@ -1,0 +1,78 @@
+// Why it's enough to leave the pinned buildings that are over the limit out of the workloads.
+part of transfers
+
+spec fn are_eased(eased: [Size], workloads: [Size], pinned: [Size], limit: Size) -> Bool {
+  are_within(pinned, workloads)
+    and eased.size == workloads.size
+    and every area, workload in workloads { eased[area] == workload - max(pinned[area] - limit, 0) }
+}
+
+// Only an area that's over the limit gives, and only one that's under it takes.
+proof fn direct_moves_go_one_way(workloads: [Size], moves: [Transfer], limit: Size, area: Int) {
+  require 0 <= area < workloads.size and every move in moves { move.is_direct(workloads, limit) }
+  decreases moves.size
+
+  claim if workloads[area] <= limit { given(moves, area) == 0 }
+  claim if workloads[area] >= limit {
+    workload_after(workloads, moves, area) == workloads[area] - given(moves, area)
+  }
+
+  if moves.size > 0 {
+    direct_moves_go_one_way(workloads, moves[..moves.size - 1], limit, area)
+  }
+}
+
+// What's left out is left over by any plan that moves no pinned building, so it favors none.
+proof fn easing_favors_no_plan(
+  eased: [Size],
+  workloads: [Size],
+  pinned: [Size],
+  moves: [Transfer],
+  plan: [Transfer],
+  limit: Size,
+  count: Int,
+) {
+  require are_eased(eased, workloads, pinned, limit) and 0 <= count <= workloads.size
+  require leaves_pinned(workloads, pinned, moves) and leaves_pinned(workloads, pinned, plan)
+  decreases count
+
+  claim left_over(workloads, moves, limit, count) - left_over(eased, moves, limit, count)
+    == left_over(workloads, plan, limit, count) - left_over(eased, plan, limit, count)
+
+  if count > 0 {
+    easing_favors_no_plan(eased, workloads, pinned, moves, plan, limit, count - 1)
+  }
+}
+
+proof fn gives_its_moves(moves: [Transfer], move: Transfer) {
+  decreases moves.size
+
+  claim given(moves, move.giver) >= if moves.has(move) { move.buildings } else { 0 }
+
+  if moves.size > 0 { gives_its_moves(moves[..moves.size - 1], move) }
+}
+
+proof fn empty_moves_change_nothing(workloads: [Size], moves: [Transfer], area: Int) {
+  require 0 <= area < workloads.size
+  decreases moves.size
+
+  claim workload_after(workloads, moves.filter(move => move.buildings > 0), area)
+    == workload_after(workloads, moves, area)
+
+  if moves.size > 0 {
+    empty_moves_change_nothing(workloads, moves[..moves.size - 1], area)
+  }
+}
+
+proof fn empty_moves_leave_as_much(workloads: [Size], moves: [Transfer], limit: Size, count: Int) {
+  require 0 <= count <= workloads.size
+  decreases count
+
+  claim left_over(workloads, moves.filter(move => move.buildings > 0), limit, count)
+    == left_over(workloads, moves, limit, count)
+
+  if count > 0 {
+    empty_moves_leave_as_much(workloads, moves, limit, count - 1)
+    empty_moves_change_nothing(workloads, moves, count - 1)
+  }
+}
