@@ -53,6 +53,22 @@ pub spec fn Census.is_holder(self, lines: [Assignment], building: Int, holder: S
     and (@assignee(lines, building) is not none or is_counted_once(@areas, point))
 }
 
+pub spec fn Census.counts_only_for(self, lines: [Assignment], building: Int, area: Int) -> Bool {
+  every other in 0..@areas.size { @counts_for(lines, building, other) == (other == area) }
+}
+
+pub proof fn a_holder_is_the_only_one(
+  census: Census,
+  lines: [Assignment],
+  building: Int,
+  holder: Size?,
+  area: Int,
+) {
+  require census.is_holder(lines, building, holder) and 0 <= area < census.areas.size
+
+  claim (holder == area) == census.counts_only_for(lines, building, area)
+}
+
 // How many of the buildings before `end` count for the area.
 pub spec fn Census.workload(self, lines: [Assignment], area: Int, end: Int) -> Int {
   if end <= 0 { return 0 }

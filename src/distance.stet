@@ -1,9 +1,14 @@
 // Straight-line distances, which compare exactly.
+part proofs/distance
+
 import ./geometry { Bounds, Edge, Gap, Point, max_gap }
 
 // The square of a distance is `whole + part / parts`. Comparing two plain fractions would take 190
 // bits, where this takes 126.
 pub type Distance { pub readonly whole: Gap, part: Gap = 0, parts: Gap = 1 } where part < parts
+
+// The square, as one fraction over `parts`.
+spec fn Distance.numerator(self) -> Int { @whole * @parts + @part }
 
 // No two points on the grid are farther apart.
 pub fn Distance.farthest() -> Distance { Distance { whole: max_gap } }
@@ -24,6 +29,9 @@ pub fn Distance.new(box: Bounds, edge: Edge) -> Distance {
 }
 
 fn from_point(point: Point, edge: Edge) -> Distance {
+  claim result.is_between(point, edge)
+  claim never panics
+
   (run, rise) = (Int(edge.to.x) - edge.from.x, Int(edge.to.y) - edge.from.y)
   length = run * run + rise * rise
   along = run * (point.x - edge.from.x) + rise * (point.y - edge.from.y)
@@ -37,10 +45,14 @@ fn from_point(point: Point, edge: Edge) -> Distance {
 
   across = i128(edge.side(point)) * edge.side(point)
   whole = across / length
+  proof the_foot_is_nearer_than_the_start(across, along, length, square_to(point, edge, 0, 1))
   Distance { whole: Gap(whole), part: Gap(across - whole * length), parts: length }
 }
 
 pub fn Distance.is_less(self, other: Distance) -> Bool {
+  claim result == (@numerator() * other.parts < other.numerator() * @parts)
+  claim never panics
+
   if @whole != other.whole { return @whole < other.whole }
   i128(@part) * other.parts < i128(other.part) * @parts
 }
@@ -50,5 +62,8 @@ pub fn Distance.lesser(self, other: Distance) -> Distance {
 }
 
 pub fn Distance.is_within(self, reach: Int) -> Bool {
+  claim result == (@numerator() <= reach * reach * @parts)
+  claim never panics
+
   @whole + Int(@part > 0) <= i128(reach) * reach
 }

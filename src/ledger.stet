@@ -119,6 +119,13 @@ pub fn Ledger.add(edit self, line: Assignment) {
   require line.building < @has_line.size and not @has_line[line.building]
   claim @lines == old @lines + [line] and identical(@census, old @census)
   claim identical(@outlines, old @outlines) and @first_miscounts == old @first_miscounts
+  claim every area, count in @pinned { count >= (old @pinned)[area] }
+  claim if (old @holders)[line.building] is some(holder)
+      and lists_neighbors(@outlines.pairs, holder, line.area) {
+    @census.is_good(line) and every area, workload in @workloads {
+      workload == (old @workloads)[area] + Int(area == line.area) - Int(area == holder)
+    }
+  }
 
   listed = @claimants_of(line.building)
   if @allows(line, listed) {
@@ -162,6 +169,7 @@ fn add_to_each(edit totals: [Size], areas: [Size], change: Int) {
 fn Ledger.claimants_of(self, building: Size) -> List<Size> {
   proved require building < @has_line.size and not @has_line[building]
   claim are_claimants(result, @census.areas, @census.points[building])
+  claim if @holders[building] is some(area) { result == [area] }
 
   if @holders[building] is some(area) { return [area] }
 

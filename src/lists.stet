@@ -2,6 +2,8 @@
 import parallel
 import ./district { Area }
 import ./geometry { Point }
+import ./ledger { Ledger }
+import ./census
 
 pub const header = "area,building,x,y\n"
 
@@ -9,9 +11,40 @@ pub const header = "area,building,x,y\n"
 pub data Row { area: Size?, building: Size }
 
 // A row for each building, in order of area and then of building. Those with no area come last.
-pub fn rows(holders: [Size?], area_count: Size) -> List<Row> {
+pub fn rows(counts: Ledger) -> List<Row> {
+  spec facts = counts.census
+  spec area_total = counts.workloads.size
+
+  // Every building is listed exactly once.
+  claim result.size == facts.points.size and result.all_distinct(row => row.building)
+  claim every building in 0..facts.points.size { result.any(row => row.building == building) }
+
+  // It's under an area just when it counts for that area, and for no other.
+  claim every row in result {
+    every area in 0..area_total {
+      (row.area == area) == facts.counts_only_for(counts.lines, row.building, area)
+    }
+  }
+
+  claim every row in result { facts.is_holder(counts.lines, row.building, row.area) }
+  claim every at in 1..result.size {
+    (result[at - 1].area else area_total) <= (result[at].area else area_total)
+  }
+
+  (holders, area_count) = (counts.holders[..], counts.workloads.size)
   var listed = List.filled_by(holders.size, building => Row { area: holders[building], building })
+  spec unsorted = listed
   parallel.sort_by_int(edit listed, row => row.area else area_count)
+  prove every building in 0..holders.size { listed.has(unsorted[building]) }
+  prove every row in listed { facts.is_holder(counts.lines, row.building, row.area) }
+  prove every row in listed {
+    every area in 0..area_total {
+      (row.area == area) == facts.counts_only_for(counts.lines, row.building, area)
+    }
+  } by {
+    census.a_holder_is_the_only_one(facts, counts.lines, row.building, row.area, area)
+  }
+
   listed
 }
 

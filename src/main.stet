@@ -110,7 +110,7 @@ fn print_plan(files: [cli.FileOrDash], options: PlanOptions) -> u8 {
 fn print_lists(files: [cli.FileOrDash], options: ListOptions) -> u8 {
   map = read_map(files)
   counts = Ledger(map, Atlas(map.areas))
-  rows = lists.rows(counts.holders, map.areas.size)
+  rows = lists.rows(counts)
 
   // Reading every name first means that a file which has changed leaves nothing printed.
   sites = map.buildings.sites()

@@ -1,12 +1,21 @@
 // Makes the assign lines that settle a map's miscounted buildings, and carry out its transfers.
 import parallel
 import ./atlas { Atlas }
+import ./boundaries { lists_neighbors }
 import ./district { Area, Assignment, District }
 import ./geometry { Point }
 import ./ledger { Ledger }
 import ./pool { Pool }
 import ./settling { Reach, Settler }
 import ./transfers { Transfer }
+
+// Whether one ledger is the other with these lines added, and all of them are good.
+spec fn adds_good_lines(was: Ledger, now: Ledger, lines: [Assignment]) -> Bool {
+  identical(now.census, was.census)
+    and identical(now.outlines, was.outlines)
+    and now.lines == was.lines + lines
+    and every line in lines { was.census.is_good(line) }
+}
 
 // Returns the new lines, and adds them to the ledger.
 pub fn make(
@@ -16,12 +25,19 @@ pub fn make(
   reach: Reach?,
   edit counts: Ledger,
 ) -> List<Assignment> {
+  claim adds_good_lines(old counts, counts, result)
+
+  // It leaves no transfer to suggest.
+  claim transfers.is_at_rest(counts.workloads, counts.pinned, counts.outlines.pairs, limit)
+
   var lines = settle(Settler(map.areas, index, counts.outlines.tangles, reach), edit counts)
   lines.append(relieve(map.areas, map.buildings.sites(), limit, edit counts))
   lines
 }
 
 fn settle(settler: Settler, edit counts: Ledger) -> List<Assignment> {
+  claim adds_good_lines(old counts, counts, result)
+
   // Every choice is made first, so that all go by the workloads before the plan.
   choices = parallel.map(counts.first_miscounts, miscount => {
     if counts.has_line[miscount.building] {
@@ -33,6 +49,9 @@ fn settle(settler: Settler, edit counts: Ledger) -> List<Assignment> {
 
   var lines = List<Assignment>()
   for position, choice in choices {
+    invariant adds_good_lines(old counts, counts, lines)
+    invariant counts.first_miscounts == (old counts).first_miscounts
+
     area = choice else continue
     miscount = counts.first_miscounts[position]
     line = Assignment { building: miscount.building, at: miscount.at, area }
@@ -44,18 +63,60 @@ fn settle(settler: Settler, edit counts: Ledger) -> List<Assignment> {
 }
 
 fn relieve(areas: [Area], sites: [Point], limit: Size, edit counts: Ledger) -> List<Assignment> {
+  claim adds_good_lines(old counts, counts, result)
+  claim transfers.is_at_rest(counts.workloads, counts.pinned, counts.outlines.pairs, limit)
+
   moves = transfers.suggest_unpinned(counts.workloads, counts.pinned, counts.outlines.pairs, limit)
   picks = pick_buildings(areas, sites, counts, moves)
   var lines = List<Assignment>()
   for position, move in moves {
-    for building in picks[position] {
-      line = Assignment { building, at: sites[building], area: move.taker }
-      counts.add(line)
-      lines.push(line)
+    invariant adds_good_lines(old counts, counts, lines)
+    invariant every area, workload in counts.workloads {
+      workload == transfers.workload_after((old counts).workloads, moves[..position], area)
+        and counts.pinned[area] >= (old counts).pinned[area]
     }
+
+    lines.append(carry_out(move, picks[position], sites, edit counts))
   }
 
   lines
+}
+
+// The search that picked the buildings isn't proved, so this checks that the giver has them to
+// give.
+fn carry_out(
+  move: Transfer,
+  buildings: [Size],
+  sites: [Point],
+  edit counts: Ledger,
+) -> List<Assignment> {
+  require buildings.size == move.buildings
+  proved require lists_neighbors(counts.outlines.pairs, move.giver, move.taker)
+  claim adds_good_lines(old counts, counts, result)
+  claim has_moved(old counts, counts, move, move.buildings)
+
+  var lines = List<Assignment>()
+  for done, building in buildings {
+    invariant adds_good_lines(old counts, counts, lines)
+      and has_moved(old counts, counts, move, done)
+
+    if counts.holders[building] != move.giver {
+      panic("a transfer moves only its giver's buildings")
+    }
+
+    line = Assignment { building, at: sites[building], area: move.taker }
+    counts.add(line)
+    lines.push(line)
+  }
+
+  lines
+}
+
+spec fn has_moved(was: Ledger, now: Ledger, move: Transfer, count: Int) -> Bool {
+  now.workloads.size == was.workloads.size and every area, workload in now.workloads {
+    workload == was.workloads[area] + transfers.shifted(move.giver, move.taker, count, area)
+      and now.pinned[area] >= was.pinned[area]
+  }
 }
 
 // Returns the buildings for each transfer.

@@ -40,6 +40,10 @@ pub fn Settler.new(areas: [Area], index: Atlas, knots: [(Size, Tangle)], reach: 
 
 // Returns none if the building is to be left. Ties go to the first area, whose name sorts first.
 pub fn Settler.area_for(self, miscount: Miscount, workloads: [Size]) -> Size? {
+  claim if result is some(area) {
+    miscount.claimants.is_empty() or miscount.claimants.has(area)
+  }
+
   if miscount.claimants.is_empty() {
     return if @is_by_a_tangle(miscount.at) { none } else { @nearest_in_reach(miscount.at) }
   }

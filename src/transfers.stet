@@ -9,7 +9,7 @@ pub data Transfer { giver: Size, taker: Size, buildings: Size }
 data Link { giver: Size, taker: Size }
 
 // How many buildings an area has once these transfers are made.
-spec fn workload_after(workloads: [Size], moves: [Transfer], area: Int) -> Int {
+pub spec fn workload_after(workloads: [Size], moves: [Transfer], area: Int) -> Int {
   require 0 <= area < workloads.size
 
   workloads[area]
@@ -67,6 +67,28 @@ pub spec fn leaves_pinned(workloads: [Size], pinned: [Size], moves: [Transfer]) 
     and every area, workload in workloads { given(moves, area) <= workload - pinned[area] }
 }
 
+// Whether no area has a building to spare that a neighbor has room for.
+pub spec fn is_at_rest(workloads: [Size], pinned: [Size], pairs: [Pair], limit: Size) -> Bool {
+  comes_to_rest(workloads, pinned, [], pairs, limit)
+}
+
+// The same, once these transfers are made.
+pub spec fn comes_to_rest(
+  workloads: [Size],
+  pinned: [Size],
+  moves: [Transfer],
+  pairs: [Pair],
+  limit: Size,
+) -> Bool {
+  pinned.size == workloads.size and every giver in 0..workloads.size {
+    every taker in 0..workloads.size {
+      if lists_neighbors(pairs, giver, taker) and workload_after(workloads, moves, taker) < limit {
+        workload_after(workloads, moves, giver) <= max(limit, pinned[giver])
+      }
+    }
+  }
+}
+
 // Picks the areas whose neighbors have to be found. Every transfer has an end over the limit and an
 // end under it, so the rarer kind is enough.
 pub fn needs_neighbors(workloads: [Size], limit: Size) -> List<Bool> {
@@ -107,10 +129,22 @@ pub fn suggest_unpinned(
   }
 
   claim every at in 1..result.size { result[at - 1].giver <= result[at].giver }
+  claim comes_to_rest(workloads, pinned, result, pairs, limit)
+  claim result.is_empty() == is_at_rest(workloads, pinned, pairs, limit)
 
   eased =
     List.filled_by(workloads.size, area => Size(workloads[area] - max(pinned[area] - limit, 0)))
   moves = suggest(eased, pairs, limit)
+  prove if moves.first() is some(move) {
+    move.is_direct(eased, limit) and lists_neighbors(pairs, move.giver, move.taker)
+  }
+
+  prove every area, workload in eased {
+    if workload >= limit { workload_after(eased, moves, area) >= limit }
+  } by {
+    direct_moves_go_one_way(eased, moves, limit, area)
+  }
+
   prove every area, workload in workloads { given(moves, area) <= workload - pinned[area] } by {
     direct_moves_go_one_way(eased, moves, limit, area)
   }
@@ -137,9 +171,7 @@ pub fn suggest_unpinned(
 // of giver, and then start with the taker that has the most room.
 pub fn suggest(workloads: [Size], pairs: [Pair], limit: Size) -> List<Transfer> {
   claim every move in result { lists_neighbors(pairs, move.giver, move.taker) }
-  claim every move in result {
-    workloads[move.giver] > limit and workloads[move.taker] < limit and move.buildings > 0
-  }
+  claim every move in result { move.is_direct(workloads, limit) and move.buildings > 0 }
 
   claim keeps_to_limit(workloads, result, limit)
   claim every plan: List<Transfer> {
@@ -151,6 +183,16 @@ pub fn suggest(workloads: [Size], pairs: [Pair], limit: Size) -> List<Transfer> 
   }
 
   claim every at in 1..result.size { result[at - 1].giver <= result[at].giver }
+
+  // An area is left over the limit only if all its neighbors that had room are full.
+  claim every giver in 0..workloads.size {
+    every taker in 0..workloads.size {
+      if lists_neighbors(pairs, giver, taker) and workloads[giver] > limit > workloads[taker] {
+        workload_after(workloads, result, giver) <= limit
+          or workload_after(workloads, result, taker) >= limit
+      }
+    }
+  }
 
   links = useful_links(workloads, pairs, limit)
   (amounts, group) = take largest_flow(workloads, links, limit)
@@ -177,6 +219,16 @@ pub fn suggest(workloads: [Size], pairs: [Pair], limit: Size) -> List<Transfer> 
   }
 
   prove holds_all_the_excess(group, workloads, moves, limit)
+  prove every giver in 0..workloads.size {
+    every taker in 0..workloads.size {
+      if lists_neighbors(pairs, giver, taker) and workloads[giver] > limit > workloads[taker] {
+        is_in(group, taker) or not is_in(group, giver)
+      }
+    }
+  } by {
+    prove links.has(Link { giver, taker })
+  }
+
   prove every plan: List<Transfer> {
     if every move in plan {
       move.is_direct(workloads, limit) and lists_neighbors(pairs, move.giver, move.taker)
@@ -240,7 +292,7 @@ spec fn gain(links: [Link], amounts: [Size], count: Int, area: Int) -> Int {
   gain(links, amounts, count - 1, area) + shifted(link.giver, link.taker, amounts[count - 1], area)
 }
 
-spec fn shifted(from: Int, to: Int, amount: Int, area: Int) -> Int {
+pub spec fn shifted(from: Int, to: Int, amount: Int, area: Int) -> Int {
   (if area == to { amount } else { 0 }) - (if area == from { amount } else { 0 })
 }
 
