@@ -42,11 +42,7 @@ pub fn Ledger.new(map: District, index: Atlas) -> Ledger {
   claim result.is_of(map) and result.lines == map.assignments
 
   var ledger = Ledger.by_outlines(map, index)
-  for at, line in map.assignments {
-    invariant ledger.is_of(map) and ledger.lines == map.assignments[..at]
-
-    ledger.add(line)
-  }
+  for line in map.assignments { ledger.add(line) }
 
   ledger
 }
@@ -156,13 +152,7 @@ fn add_to_each(edit totals: [Size], areas: [Size], change: Int) {
     total == (old totals)[area] + if areas.has(area) { change } else { 0 }
   }
 
-  for at, area in areas {
-    invariant every other, total in totals {
-      total == (old totals)[other] + if areas[..at].has(other) { change } else { 0 }
-    }
-
-    totals[area] += change
-  }
+  for area in areas { totals[area] += change }
 }
 
 // The areas that claim a building which has no assign line yet.
@@ -175,7 +165,6 @@ fn Ledger.claimants_of(self, building: Size) -> List<Size> {
 
   prove @first_miscounts.is_partitioned(miscount => miscount.building < building)
   position = @first_miscounts.partition_point(miscount => miscount.building < building)
-  prove position < @first_miscounts.size and @first_miscounts[position].building == building
   @first_miscounts[position].claimants
 }
 

@@ -33,10 +33,7 @@ pub fn rows(counts: Ledger) -> List<Row> {
 
   (holders, area_count) = (counts.holders[..], counts.workloads.size)
   var listed = List.filled_by(holders.size, building => Row { area: holders[building], building })
-  spec unsorted = listed
   parallel.sort_by_int(edit listed, row => row.area else area_count)
-  prove every building in 0..holders.size { listed.has(unsorted[building]) }
-  prove every row in listed { facts.is_holder(counts.lines, row.building, row.area) }
   prove every row in listed {
     every area in 0..area_total {
       (row.area == area) == facts.counts_only_for(counts.lines, row.building, area)

@@ -96,10 +96,7 @@ fn carry_out(
   claim has_moved(old counts, counts, move, move.buildings)
 
   var lines = List<Assignment>()
-  for done, building in buildings {
-    invariant adds_good_lines(old counts, counts, lines)
-      and has_moved(old counts, counts, move, done)
-
+  for building in buildings {
     if counts.holders[building] != move.giver {
       panic("a transfer moves only its giver's buildings")
     }

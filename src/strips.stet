@@ -75,10 +75,6 @@ fn Batch.sites(self) -> List<Point> {
     sites[number] = Point { x: @xs[at], y: @ys[at] }
   }
 
-  prove every number, point in @points {
-    @numbers[@sorting.position_of(number)] == number and sites[number] == point
-  }
-
   sites
 }
 

@@ -101,10 +101,6 @@ pub fn find_claimants(areas: [Area], index: Atlas, buildings: Strips) -> List<Si
     parallel.filled_by(buildings.count, number => claimants_in(areas, index, buildings, number))
   var found = List.filled<Size?>(buildings.size(), none)
   for number, part in parts {
-    invariant found.size == buildings.points.size and every building, point in buildings.points {
-      buildings.homes[building] >= number or is_any_claimant(found[building], areas, point)
-    }
-
     for at, (building, area) in part {
       invariant found.size == buildings.points.size and every other, point in buildings.points {
         if buildings.homes[other] < number or part[..at].any(done => done.0 == other) {

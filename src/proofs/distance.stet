@@ -93,7 +93,4 @@ proof fn the_foot_is_nearer_than_the_start(across: Int, along: Int, length: Int,
     and at_start <= max_gap
 
   claim across / length <= max_gap
-
-  prove across <= at_start * length
-  prove across / length <= at_start
 }

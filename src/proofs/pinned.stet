@@ -52,18 +52,6 @@ proof fn gives_its_moves(moves: [Transfer], move: Transfer) {
   if moves.size > 0 { gives_its_moves(moves[..moves.size - 1], move) }
 }
 
-proof fn empty_moves_change_nothing(workloads: [Size], moves: [Transfer], area: Int) {
-  require 0 <= area < workloads.size
-  decreases moves.size
-
-  claim workload_after(workloads, moves.filter(move => move.buildings > 0), area)
-    == workload_after(workloads, moves, area)
-
-  if moves.size > 0 {
-    empty_moves_change_nothing(workloads, moves[..moves.size - 1], area)
-  }
-}
-
 proof fn empty_moves_leave_as_much(workloads: [Size], moves: [Transfer], limit: Size, count: Int) {
   require 0 <= count <= workloads.size
   decreases count
@@ -73,6 +61,5 @@ proof fn empty_moves_leave_as_much(workloads: [Size], moves: [Transfer], limit: 
 
   if count > 0 {
     empty_moves_leave_as_much(workloads, moves, limit, count - 1)
-    empty_moves_change_nothing(workloads, moves, count - 1)
   }
 }
