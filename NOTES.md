@@ -49,7 +49,7 @@
   neighbors, so a building that it alone claims can't go elsewhere.
 - A building that's claimed twice, and has a bad assignment, stays in each claimant's workload, and
   none of them can transfer it.
-- A missed home that's exactly `--reach` away is within reach.
+- A missed home that's exactly `--reach` away is within reach. A reach of 2^63 or more is refused.
 - The lists quote a name only if it has a `"` in it, and change it in no other way, even if a
   spreadsheet would take it for a formula.
 - An assign line with a comma or a control character in a word doesn't have two names, and is

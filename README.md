@@ -2,7 +2,8 @@
 
 `counted` checks a district's census enumeration areas against each other and against its
 buildings. It lists crossing boundaries, nested areas, buildings claimed twice or never, and areas
-with too many buildings for one worker, along with the neighbors that could take some.
+with too many buildings for one worker, along with the neighbors that could take some. It can also
+plan which area each of those buildings should go to, and print every worker's list.
 
 ## Running it
 
@@ -28,16 +29,46 @@ if the check couldn't be made.
 
     tmp/counted sample --areas 50 --buildings 100 --mistakes 20 --seed 7 | tmp/counted check -
 
+## Assignments, plans and lists
+
+A line such as `assign B4 River`, anywhere in a map file, records a decision. It's good if, by the
+outlines alone, that area claims the building, or no area does, or just one does and the named area
+is its neighbor. The building then counts once, for that area alone. Any other is listed as a `bad
+assignment`, and changes no count. Transfers never move a building that has a line, good or bad.
+
+`plan` prints new assign lines for you to read, edit and add to the map:
+
+    tmp/counted plan examples/ward.txt --limit 3 > tmp/decisions.txt
+    tmp/counted lists examples/ward.txt tmp/decisions.txt --limit 3 > tmp/lists.csv
+
+1. It settles the miscounted buildings that have no line yet, in the input's order. One that's
+   claimed twice goes to the untangled claimant with the smallest workload before the plan. A missed
+   one goes to the nearest untangled area, even if that overloads it. It's left if that's farther
+   than `--reach`, or if it's in or on a tangled area's bounding box. Ties go to the first name.
+2. It takes the transfers that `check` would then suggest. Each gets the giver's unassigned
+   buildings that are nearest to the taker's outline, with ties in the input's order.
+
+A plan with nothing to do is empty, so don't name its file as part of the map.
+
+`lists` prints CSV with the columns `area,building,x,y`, in order of area and then of the input.
+Buildings that aren't counted once come last, with no area. Names aren't altered, so import them
+into a spreadsheet as text.
+
+Both commands write `check`'s summary to standard error, and exit with its code. For `plan`, those
+are as if its lines had been added.
+
 ## Map files
 
     # A comment has a line to itself.
     area Market 0,0 40,0 40,30 0,30
     building B1 5,5
+    assign B1 Market
 
 An area has a name and three or more corners, in either direction. A building has a name and a
 point. A name is one word with no commas, and a coordinate is a whole number within a billion of
 zero. Lines end with LF or CR LF. `check` reads all the files that you name as one map, and `-` is
-standard input. Each has to have an area or a building in it, so an empty export is refused.
+standard input. Each has to have an area, a building or an assign line in it, so an empty export is
+refused. So is an assign line that names something unknown, or is a building's second.
 
 Nothing marks the end of a map, so a file that was cut short is checked as far as it goes, even if
 that's partway through a number. Compare the summary's counts with what you exported.
@@ -59,8 +90,12 @@ geometry is all in integers, so nothing is rounded.
   Each outline then takes its part of a strip, 64 buildings at a time (src/survey.stet).
 - Most areas are cleared of overlapping by matching their edges with their neighbors'
   (src/seams.stet). For the rest, src/relation.stet tells a shared border from an overlap.
+- A map with no assign lines is checked by totals alone. Otherwise, and for `plan` and `lists`, a
+  ledger keeps each building's area (src/ledger.stet), and all the names are read again.
+- Distances are exact fractions (src/distance.stet). Trees of boxes find the nearest area to a home
+  (src/settling.stet), and the nearest homes to an area (src/pool.stet).
 
-These times include reading the files, on four cores with AVX-512:
+These times for `check` include reading the files, on four cores with AVX-512:
 
 | Sample | Areas | Buildings | Time | Memory |
 |-|-:|-:|-:|-:|
@@ -68,6 +103,10 @@ These times include reading the files, on four cores with AVX-512:
 | A region | 100,000 | 10 million | 0.22 s, shuffled or not | 230 MB |
 | Several states, with winding borders | 200,000 | 24 million | 0.6 s, shuffled or not | 630 MB |
 | A country | 700,000 | 71 million | 1.5 s | 1.5 GB |
+
+On the region, `plan` takes about 1 s, `lists` 2 to 3 s, and `check` with 200,000 assignments 1.5 s,
+each in under 750 MB. A plan that has to assign all ten million buildings takes 5 to 13 s. On the
+country, `plan` takes 8 s and 4 GB, and `lists` 15 s and 5 GB.
 
 Buildings with tabs, extra spaces or names that aren't ASCII take about twice as long. The states
 come from bench/load.stet, and the others from `sample`:
@@ -79,13 +118,14 @@ come from bench/load.stet, and the others from `sample`:
 ## What's proved, and what's tested
 
 The proofs of the checks start from the outlines and points that were read, and end at the lists
-that the report is worded from. They cover the runs that finish, and don't rule out a panic. Most
+that the output is worded from. They cover the runs that finish, and don't rule out a panic. Most
 lemmas are in src/proofs/, and `stet prove --list-claims` lists the claims.
 
 ### Buildings
 Proved:
 - Every building is counted for exactly one area, or is listed once with just the areas that claim
-  it. Each workload is the number of buildings that its area claims.
+  it. Each workload is the number of buildings that count for its area: those with a good assignment
+  to it, and those that it claims which have no good assignment.
 - Where a building stands is what trying every edge gives, by the even-odd rule. That holds through
   the strips, the box tree and the vector kernels.
 - A building that's on a border, and strictly inside no area, is counted exactly once.
@@ -113,14 +153,29 @@ Those proofs stop at three facts of geometry, which are only tested:
 Proved:
 - A transfer is only between areas that have a length of border in common. A corner isn't enough.
   It goes from an area over the limit to one under it.
-- Following every suggestion takes no area over the limit, and none that was over it below it.
-- No plan of direct transfers between neighbors leaves fewer buildings without room. Neighbors are
-  any two untangled areas that have a length of border in common and, by the verdict above, don't
-  overlap. The proof leaves out one kind of pair, which the seam shortcut takes to be apart: an area
-  that it can clear, and one whose every edge is shared with a third area on the far side.
+- Following every suggestion takes no area over the limit, and none that was over it below it. No
+  area is asked for more buildings than it has without an assign line.
+- No plan of direct transfers between neighbors leaves fewer buildings without room, unless it moves
+  one that has an assign line. Neighbors are any two untangled areas that have a length of border in
+  common and, by the verdict above, don't overlap. The proof leaves out one kind of pair, which the
+  seam shortcut takes to be apart: an area that it can clear, and one whose every edge is shared
+  with a third area on the far side.
 
 Only tested: that such a pair never has a length of border in common, that the two areas in a
 transfer don't also overlap, and working out the "no room" lines from the list of transfers.
+
+### Assignments, plans and lists
+Proved, with the same neighbors as transfers have:
+- An assignment is listed as bad just when the rule above says so, and the rest are counted as good.
+- Every building is in the lists exactly once, and under an area just when it counts for that area
+  and no other. The rows are in order of area.
+- Every line of a plan is good, and with those lines added, no transfer is left to suggest.
+
+That last proof relies on a check that's made on every run: each transfer is given just as many
+buildings as it moves, all of them its giver's, and no building gets a second line.
+
+Only tested: which buildings a plan settles, what it chooses for each step, and its lines' order.
+So are the order of the rows within an area, and that a printed plan reads back as it was made.
 
 ### The tests on points, boxes and edges
 Proved:
@@ -130,17 +185,21 @@ Proved:
   edge is drawn.
 - Boxes are said to meet just when they have a point in common, and edges just when they cross or an
   end of one is on the other.
+- The distance from a point to an edge is that of the nearest place along it. Working it out, and
+  comparing it with another or with the reach, is exact and never overflows.
 - The SIMD kernels give, in every lane, the answer of the same test on a single box, edge or
   building. The one that clears an outline of tangles passes over none.
 
+Only tested: the distance from a box, and the kernels and searches that find what's nearest.
+
 ### Reading
-Proved: given the same lines, the vector reader finds the same areas and buildings as the plain one,
-and refuses the same line for the same reason.
+Proved: given the same lines, the vector reader finds the same areas, buildings and assign lines as
+the plain one, and refuses the same line for the same reason.
 
 Only tested: that the plain reader follows the format, cutting files into runs of lines and joining
 what they give, dropping repeated corners, finding repeated names and buildings' names again,
-refusing an empty file, and noticing that a file has changed. That goes by its size and time, so it
-can miss a change which keeps both.
+looking up the names in assign lines, refusing an empty file, and noticing that a file has changed.
+That goes by its size and time, so it can miss a change which keeps both.
 
 ### The whole program
 Only tested:
@@ -149,6 +208,8 @@ Only tested:
   (test/plain_check.py), and finds the mistakes planted in a large map (test/slipped_corners.py).
 - On districts of one to three thousand areas, the built program's transfers and "no room" lines
   agree with a separate search for the best plan (test/no_room.py).
-- Making samples, and wording the report from its lists.
+- With random assign lines, the built program's reports, plans and lists match a plain model
+  (test/plain_plan.py). On ten million buildings, they agree with each other (test/large_plan.sh).
+- Making samples, counting the problems, and wording the output from its lists.
 
 Checked on every run: all the buildings were sorted into the same number of strips.
