@@ -1,10 +1,17 @@
 # Notes
 
 ## Open questions for the owner
-- Should a line of an unknown kind be told about `assign`? Its message is still "a line has to start
-  with area, building or #", because a map with no assign lines has to be checked as before.
-- Should a plan with nothing to do print a comment or some other mark that makes its file usable?
-  It prints nothing, so a file that it's saved in is refused as empty, by rule 8.
+- May a whole compound take its taker over the limit? Always handing over the nearest one would
+  break rule 5, which the ticket on compounds doesn't lift. So a compound that doesn't fit is passed
+  over for the next nearest that does, however far off that is.
+- Should a plan leave a transfer undone sooner than split a compound? That would break rule 11. So
+  once no suggested transfer can be given a whole compound, each gets just its number of buildings,
+  from the nearest compound first, in the input's order. Five flats on one point, with a limit of
+  4, are still split. Nothing in the output marks a split, and the plan doesn't go back over its
+  earlier choices to avoid one.
+- Should a plan stop after the first transfers? Whole compounds can leave a giver with room for an
+  overloaded neighbor, or still over the limit, so stopping would break rule 11 too. The second step
+  is repeated, with the transfers that `check` would then suggest, until there are none.
 
 ## Rules that must always hold
 1. The report lists exactly what a plain geometric check finds: no overlap, missed home or home
@@ -25,7 +32,11 @@
 10. Every building is in the lists exactly once, and under an area just when `check` counts it once,
     for that area.
 11. Adding a plan's lines makes no bad assignment, and leaves no transfer to suggest.
-12. A map with no assign lines is checked as it was before there were any, and no slower.
+12. A map with no assign lines is checked as it was before there were any, and no slower, except
+    that a line of an unknown kind is told about `assign`.
+13. A plan keeps each compound together, unless rules 5 and 11 call for a split, as above. A compound
+    is all the buildings on one point that have no assign line.
+14. A map with no two buildings on one point gets the plan that it did before there were compounds.
 
 ## Other rules that a user would notice
 - The limit is 150 unless `--limit` says otherwise. Each building is one visit, however many
@@ -45,6 +56,8 @@
 - Areas that overlap aren't neighbors, even if they share an edge too.
 - A transfer says how many buildings, and leaves the choice of which to the cartographer or to
   `plan`. A full neighbor isn't asked to pass its own buildings on to make room.
+- In a plan, a transfer is made even if the giver's earlier ones have already brought it within the
+  limit. If they've left it too few buildings, the transfer gets those that are left.
 - A tangled area can be assigned a building that it claims, or that nobody does. It has no
   neighbors, so a building that it alone claims can't go elsewhere.
 - A building that's claimed twice, and has a bad assignment, stays in each claimant's workload, and
