@@ -256,7 +256,7 @@ test "files are checked just when each has an area or a building in it" (seed: u
     write_file("twins", "building h 1,1\nbuilding h 2,2")
     for (later, message) in [
       ("lost", "\"lost\": no such file or folder"),
-      ("bad", "bad:1: a line has to start with area, building or #"),
+      ("bad", "bad:1: a line has to start with area, building, assign or #"),
       ("areas areas", "two areas are named a"),
       ("twins", "two buildings are named h"),
     ] {
@@ -509,6 +509,24 @@ test "a plan leaves homes that are out of reach or by a tangle, and breaks ties"
       "assign tie A\nassign edge A\nassign h2 B\n",
       "3 areas, 4 of 6 buildings counted once, 3 assigned, 3 problems",
     )
+  })
+}
+
+const market_and_river = "area Market 0,0 10,0 10,10 0,10\narea River 10,0 20,0 20,10 10,10\n"
+
+// Those two areas, and buildings that are given as in "hut 1,1; shop 2,2".
+fn market_with(buildings: Str) -> Text {
+  "{market_and_river}building {buildings.replace("; ", "\nbuilding ")}\n"
+}
+
+const three_flats = "flat1 9,5; hut1 1,1; flat2 9,5; hut2 2,2; flat3 9,5"
+
+test "a line of an unknown kind is told about assign" with scenarios {
+  with_tool(() => {
+    write_file("ward.txt", market_with(three_flats))
+    write_file("decisions.txt", "asign flat1 River\n")
+    expect run_command("check ward.txt decisions.txt")
+      == refused("decisions.txt:1: a line has to start with area, building, assign or #")
   })
 }
 

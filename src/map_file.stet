@@ -45,7 +45,7 @@ pub data Entries {
 
 pub table Mistake | message: Str {
   not_utf8        | "the line isn't UTF-8"
-  unknown_kind    | "a line has to start with area, building or #"
+  unknown_kind    | "a line has to start with area, building, assign or #"
   bad_name        | "expected a name, with no commas or control characters in it"
   bad_point       | "a point is two whole numbers such as 12,-7, each at most 1000000000 from zero"
   too_few_corners | "an area needs at least three corners"
