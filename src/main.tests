@@ -530,6 +530,65 @@ test "a line of an unknown kind is told about assign" with scenarios {
   })
 }
 
+fn assigned(buildings: Str, area: Str) -> Text {
+  buildings.words().map(building => "assign {building} {area}\n").join("")
+}
+
+// Expects a plan with these lines, which leaves no problem.
+fn expect_plan(input: Str, limit: Size, lines: Str, summary: Str) {
+  with_tool(() => {
+    expect run_command("plan - --limit {limit}", input: input)
+      == summed_up(0, lines, "{summary}, 0 problems")
+  })
+}
+
+test "a check counts buildings, and not compounds" with scenarios {
+  expected = """
+    overloaded: Market has 5 buildings, 1 over the limit of 4
+      transfer: River could take 1 building from Market
+    summary: 2 areas, 5 of 5 buildings counted once, 1 problem
+    """
+  with_tool(() => {
+    expect run_command("check - --limit 4", input: market_with(three_flats)) == printed(1, expected)
+  })
+}
+
+test "a plan hands over a whole compound" with scenarios {
+  summary = "2 areas, 5 of 5 buildings counted once, 3 assigned"
+  expect_plan(market_with(three_flats), 4, assigned("flat1 flat2 flat3", "River"), summary)
+}
+
+test "compounds go nearest first, until enough buildings have gone" with scenarios {
+  input = market_with("c1 7,5; d1 3,3; d2 3,3; c2 7,5; shop 9,1; d3 3,3; hut 1,1")
+  summary = "2 areas, 7 of 7 buildings counted once, 3 assigned"
+  expect_plan(input, 5, assigned("shop c1 c2", "River"), summary)
+}
+
+test "compounds that are equally near go in order of their first buildings" with scenarios {
+  input = market_with("q2 9,8; p1 9,2; p2 9,2; q1 9,8; next 9,3; h1 1,1; h2 2,2; h3 3,3")
+  summary = "2 areas, 8 of 8 buildings counted once, 4 assigned"
+  expect_plan(input, 5, assigned("q2 q1 p1 p2", "River"), summary)
+}
+
+test "a building that has a line is no part of a compound" with scenarios {
+  input = "{market_with(three_flats)}assign flat2 Market\n"
+  summary = "2 areas, 5 of 5 buildings counted once, 3 assigned"
+  expect_plan(input, 4, assigned("flat1 flat3", "River"), summary)
+}
+
+test "a missed compound is settled, and one on the border is handed over" with scenarios {
+  input = market_with("gate1 10,4; lost1 -2,5; gate2 10,4; hut 5,5; lost2 -2,5")
+  lines = assigned("lost1 lost2", "Market") + assigned("gate1 gate2", "River")
+  expect_plan(input, 4, lines, "2 areas, 5 of 5 buildings counted once, 4 assigned")
+}
+
+test "each of a giver's takers gets whole compounds" with scenarios {
+  input = market_with("e1 9,2; e2 9,2; e3 8,2; e4 8,2; n1 2,9; n2 2,9; h1 1,1; h2 2,2; h3 3,3")
+    + "building s1 5,15\narea School 0,10 10,10 10,20 0,20\n"
+  lines = assigned("e1 e2 e3 e4", "River") + assigned("n1 n2", "School")
+  expect_plan(input, 4, lines, "3 areas, 10 of 10 buildings counted once, 6 assigned")
+}
+
 fn survey_outcome(command: Str, month: Str) -> CommandResult {
   if command == "plan" {
     summary = "1 area, 3 of 3 buildings counted once, 2 assigned, 0 problems"

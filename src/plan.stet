@@ -5,7 +5,7 @@ import ./boundaries { lists_neighbors }
 import ./district { Area, Assignment, District }
 import ./geometry { Point }
 import ./ledger { Ledger }
-import ./pool { Pool }
+import ./picker { Picker }
 import ./settling { Reach, Settler }
 import ./transfers { Transfer }
 
@@ -62,35 +62,36 @@ fn settle(settler: Settler, edit counts: Ledger) -> List<Assignment> {
   lines
 }
 
+// Whole compounds can leave a giver with room, or still over the limit, so one round of transfers
+// may call for another. Each round adds a line, so they come to an end.
 fn relieve(areas: [Area], sites: [Point], limit: Size, edit counts: Ledger) -> List<Assignment> {
   claim adds_good_lines(old counts, counts, result)
   claim transfers.is_at_rest(counts.workloads, counts.pinned, counts.outlines.pairs, limit)
 
-  moves = transfers.suggest_unpinned(counts.workloads, counts.pinned, counts.outlines.pairs, limit)
-  picks = pick_buildings(areas, sites, counts, moves)
-  var lines = List<Assignment>()
-  for position, move in moves {
-    invariant adds_good_lines(old counts, counts, lines)
-    invariant every area, workload in counts.workloads {
-      workload == transfers.workload_after((old counts).workloads, moves[..position], area)
-        and counts.pinned[area] >= (old counts).pinned[area]
+  var chooser = Picker(areas, sites, limit, counts), lines = List<Assignment>()
+  loop {
+    moves =
+      transfers.suggest_unpinned(counts.workloads, counts.pinned, counts.outlines.pairs, limit)
+    if moves.is_empty() { return lines }
+
+    picks = chooser.pick(moves, counts)
+    if picks.all(buildings => buildings.is_empty()) { panic("a giver has a building to give") }
+    for position, move in moves {
+      lines.append(carry_out(move, picks[position], sites, limit, edit counts))
     }
-
-    lines.append(carry_out(move, picks[position], sites, edit counts))
   }
-
-  lines
 }
 
 // The search that picked the buildings isn't proved, so this checks that the giver has them to
-// give.
+// give, and that the taker has room.
 fn carry_out(
   move: Transfer,
   buildings: [Size],
   sites: [Point],
+  limit: Size,
   edit counts: Ledger,
 ) -> List<Assignment> {
-  require buildings.size == move.buildings
+  require counts.workloads[move.taker] + buildings.size <= limit
   proved require lists_neighbors(counts.outlines.pairs, move.giver, move.taker)
   claim adds_good_lines(old counts, counts, result)
   claim has_moved(old counts, counts, move, move.buildings)
@@ -114,26 +115,4 @@ spec fn has_moved(was: Ledger, now: Ledger, move: Transfer, count: Int) -> Bool 
     workload == was.workloads[area] + transfers.shifted(move.giver, move.taker, count, area)
       and now.pinned[area] >= was.pinned[area]
   }
-}
-
-// Returns the buildings for each transfer.
-fn pick_buildings(
-  areas: [Area],
-  sites: [Point],
-  counts: Ledger,
-  moves: [Transfer],
-) -> List<List<Size>> {
-  var is_giver = List.filled(areas.size, false), unassigned = List.filled(areas.size, List<Size>())
-  for move in moves { is_giver[move.giver] = true }
-  for building, holder in counts.holders {
-    area = holder else continue
-    if is_giver[area] and not counts.has_line[building] { unassigned[area].push(building) }
-  }
-
-  by_giver = parallel.map(moves.chunks_by(move => move.giver), run => {
-    var pool = Pool(unassigned[run[0].giver], sites)
-    run.map(move => pool.take_nearest(areas[move.taker].outline, move.buildings))
-  })
-
-  by_giver.flatten()
 }

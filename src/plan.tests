@@ -54,3 +54,43 @@ test "a second taker chooses from what the first has left" {
   areas = "{side_by_side}\narea c 0,10 10,10 10,20 0,20"
   expect planned(areas, "1,1 2,8 9,9", limit: 1) == "2b 1c"
 }
+
+const three_in_a_row = "{side_by_side}\narea c 20,0 30,0 30,10 20,10"
+
+test "a compound that would overload the taker is passed over" {
+  expect planned(side_by_side, "9,5 9,5 9,5 1,1 2,2 15,1", limit: 4) == "0b 1b 2b"
+  expect planned(side_by_side, "9,5 9,5 9,5 1,1 2,2 15,1 15,2", limit: 4) == "4b"
+}
+
+test "two givers' compounds don't overload a taker between them" {
+  expect planned(three_in_a_row, "9,5 9,5 1,1 2,2 21,5 21,5 28,1 29,2", limit: 3) == "0b 1b 6b"
+}
+
+test "room that a whole compound leaves in its giver goes to an overloaded neighbor" {
+  expect planned(three_in_a_row, "11,5 11,5 15,1 15,2 21,5 22,5 23,5 24,5", limit: 3) == "0a 1a 4b"
+}
+
+test "a giver whose taker has been filled turns to another" {
+  areas = "{three_in_a_row}\narea d 30,0 40,0 40,10 30,10"
+  expect planned(areas, "9,5 9,5 1,1 21,5 29,5 29,5", limit: 2) == "0b 1b 4d 5d"
+}
+
+test "a compound is split only if none fits, and then gives just the transfer's number" {
+  expect planned(side_by_side, "9,5 9,5 9,5 9,5 9,5", limit: 4) == "0b"
+  expect planned(side_by_side, "1,1 9,5 9,5 1,1 15,1 15,2", limit: 3) == "1b"
+  expect planned(three_in_a_row, "15,5 15,5 15,5 15,5 15,5", limit: 2) == "0a 1a 2c"
+}
+
+test "a compound waits for a later round in which it fits" {
+  areas = "{three_in_a_row}\narea d 30,0 40,0 40,10 30,10"
+  sites = "1,1 2,2 11,5 11,5 19,5 19,5 29,5 29,5 29,5 21,5"
+  expect planned(areas, sites, limit: 3) == "6d 7d 8d 4c 5c"
+}
+
+// Area d can give only to c, so b is asked for one building for c and then one for a.
+test "a transfer is made even if an earlier one has relieved its giver" {
+  areas = "{three_in_a_row}\narea d 30,0 40,0 40,10 30,10"
+  sites = "19,5 19,5 11,5 12,5 13,5 1,1 31,5 32,5 33,5 34,5 35,5"
+  expect planned(areas, sites, limit: 3) == "0c 1c 2a 6c"
+  expect planned("{areas}\nassign h2 b\nassign h3 b\nassign h4 b", sites, limit: 3) == "0c 1c 6c"
+}

@@ -1,4 +1,4 @@
-// The buildings that an area could still give away. An area may have millions, and thousands of
+// The compounds that an area could still give away. An area may have millions, and thousands of
 // neighbors, so they're kept in a tree, and only the groups that are near a taker are measured.
 import parallel
 import ./atlas { hilbert_distance }
@@ -8,22 +8,48 @@ import ./outline { Outline }
 
 const branches = 8
 
-// The box around some buildings, and the lowest of their numbers.
-data Group { bounds: Bounds, first: Size }
+// The box around some compounds, the lowest of their buildings' numbers, and the smallest one's
+// size.
+data Group { bounds: Bounds, first: Size, smallest: Size }
 
-// The tree is laid out like a heap, and each leaf is one building. A node is none once all the
+// The tree is laid out like a heap, and each leaf is one compound. A node is none once all the
 // buildings under it have been taken.
-pub type Pool { nodes: List<Group?>, first_leaf: Size }
+pub type Pool {
+  nodes: List<Group?>,
+  first_leaf: Size,
+  buildings: List<Size>,  // In order of leaf, and then of number.
+  ends: List<Size>,       // For each leaf, where its buildings end in that list.
+}
 
+// What a taker asks for: at least `count` buildings, and at most `room`.
+pub data Request { count: Size, room: Size, may_split: Bool = false }
+
+// The buildings have to be in order of number.
 pub fn Pool.new(buildings: [Size], sites: [Point]) -> Pool {
   var stops =
     parallel.map(buildings, building => (hilbert_distance(sites[building].bounds()), building))
   parallel.sort_by_int(edit stops, ((along, _)) => along)
 
-  first_leaf = buildings.size / (branches - 1) + 1
-  var pool = Pool { nodes: List.filled<Group?>(branches * first_leaf + 1, none), first_leaf }
-  for leaf, (_, building) in stops {
-    pool.nodes[first_leaf + leaf] = Group { bounds: sites[building].bounds(), first: building }
+  // No two points are equally far along the curve.
+  compounds = stops.chunks_by(((along, _)) => along)
+  first_leaf = compounds.size / (branches - 1) + 1
+  var pool = Pool {
+    nodes: List.filled<Group?>(branches * first_leaf + 1, none),
+    first_leaf,
+    buildings: [],
+    ends: [],
+  }
+
+  for leaf, compound in compounds {
+    (_, first) = compound[0]
+    pool.nodes[first_leaf + leaf] = Group {
+      bounds: sites[first].bounds(),
+      first,
+      smallest: compound.size,
+    }
+
+    for (_, building) in compound { pool.buildings.push(building) }
+    pool.ends.push(pool.buildings.size)
   }
 
   for node in reverse 0..first_leaf { pool.nodes[node] = pool.group_under(node) }
@@ -36,30 +62,41 @@ fn Pool.group_under(self, node: Size) -> Group? {
   for child in @nodes[branches * node + 1..][..branches] {
     part = child else continue
     so_far = whole else part
-    whole = Group { bounds: so_far.bounds.union(part.bounds), first: min(so_far.first, part.first) }
+    whole = Group {
+      bounds: so_far.bounds.union(part.bounds),
+      first: min(so_far.first, part.first),
+      smallest: min(so_far.smallest, part.smallest),
+    }
   }
 
   whole
 }
 
-// None of a group's buildings comes before the group itself, so a leaf that's first is the next.
+// None of a group's compounds comes before the group itself, so a leaf that's first is the next.
 data Candidate { node: Size, distance: Distance, first: Size }
 
 fn comes_before(a: Candidate, b: Candidate) -> Bool {
   a.distance.is_less(b.distance) or (a.first < b.first and not b.distance.is_less(a.distance))
 }
 
-// Removes so many buildings, the nearest to the outline first, and of those the lowest in number.
-pub fn Pool.take_nearest(edit self, taker: Outline, count: Size) -> List<Size> {
+// Removes compounds until the request is met or none fits, and returns their buildings. The nearest
+// to the outline go first, and of those, the one with the lowest number in it. One that doesn't fit
+// is passed over, unless it may be split.
+pub fn Pool.take_nearest(edit self, taker: Outline, request: Request) -> List<Size> {
   var taken = List<Size>(), waiting = Heap<Candidate>()
   @offer(0, taker, edit waiting)
-  while taken.size < count {
-    next = waiting.pop(comes_before) else panic("a transfer moves no more than its giver has")
+  while taken.size < request.count and waiting.pop(comes_before) is some(next) {
+    group = @nodes[next.node] else panic("nothing is taken from a group that's waiting")
+    room = request.room - taken.size
+    if group.smallest > room and not request.may_split { continue }
     if next.node < @first_leaf {
       for branch in 1..=branches { @offer(branches * next.node + branch, taker, edit waiting) }
     } else {
-      taken.push(next.first)
-      @remove(next.node)
+      compound = @buildings[..@ends[next.node - @first_leaf]].last_items(group.smallest)
+      taken.extend(compound.first_items(room))
+      left =
+        compound.get(room).map(first => Group { ..group, first, smallest: compound.size - room })
+      @replace_leaf(next.node, left)
     }
   }
 
@@ -72,8 +109,8 @@ fn Pool.offer(self, node: Size, taker: Outline, edit waiting: Heap<Candidate>) {
   waiting.push(Candidate { node, distance, first: group.first }, comes_before)
 }
 
-fn Pool.remove(edit self, leaf: Size) {
-  var node = leaf, left: Group? = none
+fn Pool.replace_leaf(edit self, leaf: Size, rest: Group?) {
+  var node = leaf, left = rest
   while replace(edit @nodes[node], left) != left and node > 0 {
     node = (node - 1) / branches
     left = @group_under(node)
