@@ -36,7 +36,7 @@ def quoted(name):
 
 
 class Map:
-    def __init__(self, rng):
+    def __init__(self, rng, is_crowded):
         a, b = rng.choice([(1, 0), (1, 0), (100_000_000, 0), (70_000_001, -29_999_999)])
 
         def place(x, y):
@@ -52,7 +52,10 @@ class Map:
         self.sites = {
             f"B{i}" + '"' * (i % 9 == 0): place(rng.randint(-r, r), rng.randint(-r, r)) for i, r in enumerate(spreads)
         }
-        self.limit = rng.randint(0, 7)
+        if is_crowded:
+            gates = rng.sample(list(self.sites.values()), rng.choice([15, 30, 50]))
+            self.sites = {name: rng.choice(gates) for name in self.sites}
+        self.limit = rng.randint(0, 7) + 3 * is_crowded
         self.reach = rng.choice([None, 0, a, 2 * a])
 
         self.claims = {name: claimants(self.areas, p) for name, p in self.sites.items()}
@@ -165,6 +168,52 @@ def settled(ward, lines, counts):
     return new
 
 
+def compounds(ward, lines, giver, taker):
+    """The giver's compounds, nearest first."""
+    at = {}
+    for name, p in ward.sites.items():
+        if giver in ward.claims[name] and name not in lines:
+            at.setdefault(p, []).append(name)
+    return [at[p] for p in sorted(at, key=lambda p: squared_distance(ward.areas[taker], p))]
+
+
+def handed_over(ward, lines, counts, limit):
+    """One round of whole compounds."""
+    new, workloads = {}, Counter(counts.workloads)
+    for giver, taker, count in counts.moves:
+        enough = workloads[taker] + count
+        for compound in compounds(ward, lines | new, giver, taker):
+            if workloads[taker] < enough and workloads[taker] + len(compound) <= limit:
+                new.update((name, taker) for name in compound)
+                workloads[taker] += len(compound)
+    return new
+
+
+def relieved(ward, lines):
+    start = counts = Counts(ward, lines)
+    new = {}
+    while counts.moves:
+        whole = handed_over(ward, lines | new, counts, ward.limit)
+        seen["later round"] += bool(new and whole)
+        new |= whole
+        if not whole:
+            seen["split"] += 1
+            for giver, taker, count in counts.moves:
+                new.update((name, taker) for name in sum(compounds(ward, lines | new, giver, taker), [])[:count])
+        counts = Counts(ward, lines | new)
+
+    def does_no_harm(end):
+        return not end.moves and all(end.workloads[a] <= max(start.workloads[a], ward.limit) for a in ward.areas)
+
+    # Wherever it would do no harm, the plan is one round of the nearest compounds, whatever their sizes.
+    assert does_no_harm(counts)
+    nearest = handed_over(ward, lines, start, len(ward.sites))
+    if does_no_harm(Counts(ward, lines | nearest)):
+        assert list(new.items()) == list(nearest.items())
+        seen["more than asked"] += len(new) > sum(count for _, _, count in start.moves)
+    return new
+
+
 def check_lists(ward, lines, counts):
     rows = [(areas[0] if len(areas) == 1 else "", name) for name, areas in counts.holders.items()]
     rows.sort(key=lambda row: (row[0] == "", row[0]))
@@ -172,18 +221,15 @@ def check_lists(ward, lines, counts):
     assert ward.run(lines, "lists") == (counts.exit_code, "area,building,x,y\n" + text, counts.summary)
 
 
-def check(seed):
+def check(seed, is_crowded):
     rng = random.Random(seed)
-    ward = Map(rng)
+    ward = Map(rng, is_crowded)
     lines = ward.random_lines(rng)
     before = Counts(ward, lines)
     check_lists(ward, lines, before)
 
     plan = settled(ward, lines, before)
-    for giver, taker, count in Counts(ward, lines | plan).moves:
-        free = [name for name in ward.sites if giver in ward.claims[name] and name not in lines | plan]
-        free.sort(key=lambda name: squared_distance(ward.areas[taker], ward.sites[name]))
-        plan.update((name, taker) for name in free[:count])
+    plan |= relieved(ward, lines | plan)
 
     after = Counts(ward, lines | plan)
     assert after.good == before.good | set(plan) and not after.moves
@@ -196,9 +242,11 @@ def check(seed):
 
 for seed in range(int(sys.argv[1]) if sys.argv[1:] else 60):
     try:
-        check(seed)
+        check(seed, is_crowded=False)
+        check(seed, is_crowded=True)
     except AssertionError:
         print(f"with seed {seed}:", file=sys.stderr)
         raise
-for kind in ["bad assignment", "claimed twice", "transfer", "no room", "held back", "by a tangle", "in reach", "out of reach"]:
+kinds = ["bad assignment", "claimed twice", "transfer", "no room", "held back", "by a tangle", "in reach", "out of reach"]
+for kind in kinds + ["more than asked", "later round", "split"]:
     assert seen[kind], f"no map had a case of this kind: {kind}"
