@@ -31,27 +31,20 @@ pub fn Pool.new(buildings: [Size], sites: [Point]) -> Pool {
   parallel.sort_by_int(edit stops, ((along, _)) => along)
 
   // No two points are equally far along the curve.
-  compounds = stops.chunks_by(((along, _)) => along)
-  first_leaf = compounds.size / (branches - 1) + 1
-  var pool = Pool {
-    nodes: List.filled<Group?>(branches * first_leaf + 1, none),
-    first_leaf,
-    buildings: [],
-    ends: [],
+  var ends = List<Size>()
+  for end in 1..=stops.size {
+    if end == stops.size or stops[end].0 != stops[end - 1].0 { ends.push(end) }
   }
 
-  for leaf, compound in compounds {
-    (_, first) = compound[0]
-    pool.nodes[first_leaf + leaf] = Group {
-      bounds: sites[first].bounds(),
-      first,
-      smallest: compound.size,
-    }
-
-    for (_, building) in compound { pool.buildings.push(building) }
-    pool.ends.push(pool.buildings.size)
+  first_leaf = ends.size / (branches - 1) + 1
+  var nodes = List.filled<Group?>(branches * first_leaf + 1, none), start = 0
+  for leaf, end in ends {
+    (_, first) = stops[start]
+    nodes[first_leaf + leaf] = Group { bounds: sites[first].bounds(), first, smallest: end - start }
+    start = end
   }
 
+  var pool = Pool { nodes, first_leaf, buildings: stops.map(((_, building)) => building), ends }
   for node in reverse 0..first_leaf { pool.nodes[node] = pool.group_under(node) }
 
   pool
