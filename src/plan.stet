@@ -62,14 +62,24 @@ fn settle(settler: Settler, edit counts: Ledger) -> List<Assignment> {
   lines
 }
 
+// Whether every area that has gained buildings is within the limit.
+spec fn overloads_nobody(was: Ledger, now: Ledger, limit: Size) -> Bool {
+  now.workloads.size == was.workloads.size
+    and every area, workload in now.workloads { workload <= max(was.workloads[area], limit) }
+}
+
 // Whole compounds can leave a giver with room, or still over the limit, so one round of transfers
 // may call for another. Each round adds a line, so they come to an end.
 fn relieve(areas: [Area], sites: [Point], limit: Size, edit counts: Ledger) -> List<Assignment> {
   claim adds_good_lines(old counts, counts, result)
   claim transfers.is_at_rest(counts.workloads, counts.pinned, counts.outlines.pairs, limit)
+  claim overloads_nobody(old counts, counts, limit)
 
   var chooser = Picker(areas, sites, limit, counts), lines = List<Assignment>()
   loop {
+    invariant adds_good_lines(old counts, counts, lines)
+    invariant overloads_nobody(old counts, counts, limit)
+
     moves =
       transfers.suggest_unpinned(counts.workloads, counts.pinned, counts.outlines.pairs, limit)
     if moves.is_empty() { return lines }
@@ -77,6 +87,9 @@ fn relieve(areas: [Area], sites: [Point], limit: Size, edit counts: Ledger) -> L
     picks = chooser.pick(moves, counts)
     if picks.all(buildings => buildings.is_empty()) { panic("a giver has a building to give") }
     for position, move in moves {
+      invariant adds_good_lines(old counts, counts, lines)
+      invariant overloads_nobody(old counts, counts, limit)
+
       lines.append(carry_out(move, picks[position], sites, limit, edit counts))
     }
   }
@@ -94,7 +107,7 @@ fn carry_out(
   require counts.workloads[move.taker] + buildings.size <= limit
   proved require lists_neighbors(counts.outlines.pairs, move.giver, move.taker)
   claim adds_good_lines(old counts, counts, result)
-  claim has_moved(old counts, counts, move, move.buildings)
+  claim has_moved(old counts, counts, move, buildings.size)
 
   var lines = List<Assignment>()
   for building in buildings {
