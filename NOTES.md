@@ -34,8 +34,8 @@
 11. Adding a plan's lines makes no bad assignment, and leaves no transfer to suggest.
 12. A map with no assign lines is checked as it was before there were any, and no slower, except
     that a line of an unknown kind is told about `assign`.
-13. A plan keeps each compound together, unless rules 5 and 11 call for a split, as above. A compound
-    is all the buildings on one point that have no assign line.
+13. A plan splits a compound only once no suggested transfer can be given a whole one. A compound is
+    all the buildings on one point that have no assign line.
 14. A map with no two buildings on one point gets the plan that it did before there were compounds.
 
 ## Other rules that a user would notice

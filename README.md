@@ -45,8 +45,16 @@ assignment`, and changes no count. Transfers never move a building that has a li
    claimed twice goes to the untangled claimant with the smallest workload before the plan. A missed
    one goes to the nearest untangled area, even if that overloads it. It's left if that's farther
    than `--reach`, or if it's in or on a tangled area's bounding box. Ties go to the first name.
-2. It takes the transfers that `check` would then suggest. Each gets the giver's unassigned
-   buildings that are nearest to the taker's outline, with ties in the input's order.
+2. It takes the transfers that `check` would then suggest. Each gets whole compounds of the giver's,
+   nearest to the taker's outline first, until at least its number of buildings has gone. A compound
+   is all the buildings on one point that have no assign line, even if that's just one. Ties go to
+   the one whose first building is earlier in the input. Its lines are printed together, in the
+   input's order.
+
+A transfer never overloads its taker, so a compound that doesn't fit is passed over for the next
+nearest. A plan also leaves no transfer to suggest, so the second step is repeated while there are
+any. If none of them can be given a whole compound, **compounds are split**: each transfer gets just
+its number of buildings, from the nearest compound first.
 
 A plan with nothing to do is empty, so don't name its file as part of the map.
 
@@ -93,7 +101,8 @@ geometry is all in integers, so nothing is rounded.
 - A map with no assign lines is checked by totals alone. Otherwise, and for `plan` and `lists`, a
   ledger keeps each building's area (src/ledger.stet), and all the names are read again.
 - Distances are exact fractions (src/distance.stet). Trees of boxes find the nearest area to a home
-  (src/settling.stet), and the nearest homes to an area (src/pool.stet).
+  (src/settling.stet), and the nearest compounds to an area (src/pool.stet). src/picker.stet shares
+  out each taker's room.
 
 These times for `check` include reading the files, on four cores with AVX-512:
 
@@ -105,8 +114,9 @@ These times for `check` include reading the files, on four cores with AVX-512:
 | A country | 700,000 | 71 million | 1.5 s | 1.5 GB |
 
 On the region, `plan` takes about 1 s, `lists` 2 to 3 s, and `check` with 200,000 assignments 1.5 s,
-each in under 750 MB. A plan that has to assign all ten million buildings takes 5 to 13 s. On the
-country, `plan` takes 8 s and 4 GB, and `lists` 15 s and 5 GB.
+each in under 750 MB. With every building in a compound of seven, `plan` takes about 2 s. A plan that
+has to assign all ten million buildings takes 4 to 13 s, and about 1 GB. On the country, `plan`
+takes 8 s and 4 GB, and `lists` 15 s and 5 GB.
 
 Buildings with tabs, extra spaces or names that aren't ASCII take about twice as long. The states
 come from bench/load.stet, and the others from `sample`:
@@ -170,12 +180,15 @@ Proved, with the same neighbors as transfers have:
 - Every building is in the lists exactly once, and under an area just when it counts for that area
   and no other. The rows are in order of area.
 - Every line of a plan is good, and with those lines added, no transfer is left to suggest.
+- Any area that ends a plan's second step with more buildings than it began with is within the limit.
 
-That last proof relies on a check that's made on every run: each transfer is given just as many
-buildings as it moves, all of them its giver's, and no building gets a second line.
+Those last two rely on checks that are made on every run: a transfer's buildings are all its giver's,
+its taker has room for them, and no building gets a second line. The plan goes on until it finds no
+transfer, and checks that each round moves a building.
 
-Only tested: which buildings a plan settles, what it chooses for each step, and its lines' order.
-So are the order of the rows within an area, and that a printed plan reads back as it was made.
+Only tested: that those checks never fail, that compounds are kept together, which buildings a plan
+settles, what it chooses for each step, and its lines' order. So are the order of the rows within an
+area, and that a printed plan reads back as it was made.
 
 ### The tests on points, boxes and edges
 Proved:
@@ -210,6 +223,8 @@ Only tested:
   agree with a separate search for the best plan (test/no_room.py).
 - With random assign lines, the built program's reports, plans and lists match a plain model
   (test/plain_plan.py). On ten million buildings, they agree with each other (test/large_plan.sh).
+- Wherever one round of the nearest compounds would overload nobody and leave no transfer, that's
+  the plan (test/plain_plan.py). test/large_compounds.sh plans for compounds at full size.
 - Making samples, counting the problems, and wording the output from its lists.
 
 Checked on every run: all the buildings were sorted into the same number of strips.
