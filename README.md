@@ -127,8 +127,8 @@ come from bench/load.stet, and the others from `sample`:
 
 ## What's proved, and what's tested
 
-The proofs of the checks start from the outlines and points that were read, and end at the lists
-that the output is worded from. They cover the runs that finish, and don't rule out a panic. Most
+The proofs of the checks start from the outlines and points that were read, and end before the
+findings are put into words. They cover the runs that finish, and don't rule out a crash. Most
 lemmas are in src/proofs/, and `stet prove --list-claims` lists the claims.
 
 ### Buildings
@@ -136,59 +136,75 @@ Proved:
 - Every building is counted for exactly one area, or is listed once with just the areas that claim
   it. Each workload is the number of buildings that count for its area: those with a good assignment
   to it, and those that it claims which have no good assignment.
-- Where a building stands is what trying every edge gives, by the even-odd rule. That holds through
-  the strips, the box tree and the vector kernels.
+- Whether a building is inside an area, outside it or on its border is just what trying every edge
+  gives, by the even-odd rule. None of the shortcuts for speed changes that.
 - A building that's on a border, and strictly inside no area, is counted exactly once.
 
 ### Outlines
 Proved:
 - An area is listed as tangled just when two of its edges meet, other than at a corner that joins
   them. Which two the report names is only tested.
-- Comparing two areas gives the verdict of trying every edge of one against every edge of the other,
-  and seeing which way it heads from each point where they meet. If they never meet, one corner
-  stands for the outline. No overlap is listed without that verdict.
+- Two areas are listed as crossing or nested only if a plain comparison says so. That tries every
+  edge of one against every edge of the other, and sees whether it heads inside from where they
+  meet. If they never meet, one corner stands for the outline.
 - An edge that both outlines have never counts as entering the other area.
-- Every two untangled areas with that verdict are listed, unless the seam shortcut cleared one.
-- The shortcut clears an area only if every other untangled area's edges that come near it are
-  shared with an area on their far side, and one of its corners is in the middle of a shared border
-  and outside every untangled area but those two.
+- Every two untangled areas that overlap by that comparison are listed, unless one is *cleared*.
 
-Those proofs stop at three facts of geometry, which are only tested:
-- The side of an outline that's taken to be inside really is.
-- Those headings show an overlap just when the areas have ground in common. So it's only tested that
-  areas which merely share a border or a corner are never called overlapping.
-- An area that the shortcut cleared overlaps nothing. src/seams.stet gives the argument.
+Most areas on a sound map are cleared, and skip the comparison. It's proved that an area is cleared
+only if both of these hold, leaving tangled areas aside:
+- Each of the other areas' edges that comes near it is shared with an area on that edge's far side.
+- One of its corners is in the middle of a shared border, and outside every area but those two.
 
-### Transfers
+The proofs stop short of two rules, which are only tested:
+- Areas that merely share a border or a corner are never called overlapping. It isn't proved that
+  the plain comparison takes the right side of an outline for its inside, or that it finds an overlap
+  just when there's ground in common.
+- No overlap is missed. That also needs a cleared area to overlap nothing, which src/seams.stet
+  argues but doesn't prove.
+
+### Neighbors
+Neighbors are two untangled areas that have a length of border in common, and don't overlap.
+
 Proved:
-- A transfer is only between areas that have a length of border in common. A corner isn't enough.
-  It goes from an area over the limit to one under it.
-- Following every suggestion takes no area over the limit, and none that was over it below it. No
-  area is asked for more buildings than it has without an assign line.
-- No plan of direct transfers between neighbors leaves fewer buildings without room, unless it moves
-  one that has an assign line. Neighbors are any two untangled areas that have a length of border in
-  common and, by the verdict above, don't overlap. The proof leaves out one kind of pair, which the
-  seam shortcut takes to be apart: an area that it can clear, and one whose every edge is shared
-  with a third area on the far side.
+- Areas that are taken for neighbors are untangled, and have a length of border in common. A corner
+  isn't enough.
+- No neighbor that a transfer or an assignment needs is overlooked, with one exception: a cleared
+  area, paired with one that shares every edge with areas other than it.
 
-Only tested: that such a pair never has a length of border in common, that the two areas in a
-transfer don't also overlap, and working out the "no room" lines from the list of transfers.
+Only tested: that such a pair never has a length of border in common, and that areas which are taken
+for neighbors don't also overlap. What's proved below of transfers, assignments and plans has these
+two gaps.
+
+### The transfers that `check` suggests
+Proved:
+- A transfer goes from an area over the limit to a neighbor that's under it.
+- Moving just the suggested numbers takes no area over the limit, and none that was over it below
+  it. No area is asked for more buildings than it has without an assign line.
+- No other set of such transfers leaves fewer buildings without room, unless it moves one that has
+  an assign line.
+
+Only tested: working out the "no room" lines from the list of transfers.
+
+`plan` moves whole compounds, so it may move more or fewer than those numbers. It can take a giver
+below the limit, and leave an area overloaded that `check` found room for.
 
 ### Assignments, plans and lists
-Proved, with the same neighbors as transfers have:
+Proved:
 - An assignment is listed as bad just when the rule above says so, and the rest are counted as good.
 - Every building is in the lists exactly once, and under an area just when it counts for that area
-  and no other. The rows are in order of area.
-- Every line of a plan is good, and with those lines added, no transfer is left to suggest.
-- Any area that ends a plan's second step with more buildings than it began with is within the limit.
+  and no other. Each area's rows are together, and those with no area come last.
+- With a plan's lines added, no transfer is left to suggest.
 
-Those last two rely on checks that are made on every run: a transfer's buildings are all its giver's,
-its taker has room for them, and no building gets a second line. The plan goes on until it finds no
-transfer, and checks that each round moves a building.
+Checked on every run, by checks that are proved to stop `plan` before it could break these:
+- Every line of a plan is good, and no building gets a second line.
+- A plan's transfers never take an area over the limit. Settling a missed home still may.
 
-Only tested: that those checks never fail, that compounds are kept together, which buildings a plan
-settles, what it chooses for each step, and its lines' order. So are the order of the rows within an
-area, and that a printed plan reads back as it was made.
+Only tested:
+- That `plan` finishes, and that those checks never stop it.
+- Which buildings a plan settles or moves, where to, and in what order. That includes keeping
+  compounds together, which it doesn't always do, as described above.
+- That a printed plan reads back as it was made.
+- The order of the rows within an area.
 
 ### The tests on points, boxes and edges
 Proved:
@@ -203,16 +219,21 @@ Proved:
 - The SIMD kernels give, in every lane, the answer of the same test on a single box, edge or
   building. The one that clears an outline of tangles passes over none.
 
-Only tested: the distance from a box, and the kernels and searches that find what's nearest.
+Only tested: the distance to a whole outline or from a box, and the kernels and searches that find
+what's nearest.
 
 ### Reading
 Proved: given the same lines, the vector reader finds the same areas, buildings and assign lines as
 the plain one, and refuses the same line for the same reason.
 
-Only tested: that the plain reader follows the format, cutting files into runs of lines and joining
-what they give, dropping repeated corners, finding repeated names and buildings' names again,
-looking up the names in assign lines, refusing an empty file, and noticing that a file has changed.
-That goes by its size and time, so it can miss a change which keeps both.
+Only tested:
+- That the plain reader follows the format, that a file's parts are joined with no line lost, and
+  that repeated corners are dropped.
+- Sorting the areas by name. That decides which one gets a building on a border, and their order in
+  the lists.
+- Printing the right name for each building, and looking up the names in assign lines.
+- Refusing a repeated name, an empty file or a file that has changed. The last goes by its size and
+  time, so it can miss a change which keeps both.
 
 ### The whole program
 Only tested:
@@ -225,6 +246,6 @@ Only tested:
   (test/plain_plan.py). On ten million buildings, they agree with each other (test/large_plan.sh).
 - Wherever one round of the nearest compounds would overload nobody and leave no transfer, that's
   the plan (test/plain_plan.py). test/large_compounds.sh plans for compounds at full size.
-- Making samples, counting the problems, and wording the output from its lists.
+- Making samples, wording the findings, the summary's counts and the exit code.
 
-Checked on every run: all the buildings were sorted into the same number of strips.
+Checked on every run: each part of the input sorted its buildings into the same number of strips.
