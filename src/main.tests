@@ -589,6 +589,46 @@ test "each of a giver's takers gets whole compounds" with scenarios {
   expect_plan(input, 4, lines, "3 areas, 10 of 10 buildings counted once, 6 assigned")
 }
 
+// So many buildings on one point, as in "flat1 9,5; flat2 9,5".
+fn compound(name: Str, count: Size, at: Str) -> Text {
+  List.filled_by(count, number => "{name}{number + 1} {at}").join("; ")
+}
+
+// Expects a plan with these lines, which leaves a problem.
+fn expect_partial_plan(areas: Str, buildings: [Text], limit: Size, lines: Str, summary: Str) {
+  input = "{areas}building {buildings.join("; ").replace("; ", "\nbuilding ")}\n"
+  with_tool(() => {
+    expect run_command("plan - --limit {limit}", input: input) == summed_up(1, lines, summary)
+  })
+}
+
+const school = "area School 0,10 10,10 10,20 0,20\n"
+
+test "a plan leaves an overload sooner than split a compound" with scenarios {
+  expect_partial_plan(
+    market_and_river,
+    ["shop 9,5", compound("flat", 3, "8,5"), compound("yard", 4, "1,5"), compound("r", 2, "15,5")],
+    5,
+    "assign shop River\n",
+    "2 areas, 10 of 10 buildings counted once, 1 assigned, 1 problem",
+  )
+}
+
+test "a compound that fits no neighbor isn't shared among them" with scenarios {
+  expect_partial_plan(
+    "{market_and_river}{school}area West -10,0 0,0 0,10 -10,10\n",
+    [
+      compound("flat", 8, "5,5"),
+      compound("r", 3, "15,5"),
+      compound("s", 3, "5,15"),
+      compound("w", 3, "-5,5"),
+    ],
+    4,
+    "",
+    "4 areas, 17 of 17 buildings counted once, 1 problem",
+  )
+}
+
 fn survey_outcome(command: Str, month: Str) -> CommandResult {
   if command == "plan" {
     summary = "1 area, 3 of 3 buildings counted once, 2 assigned, 0 problems"
