@@ -1,3 +1,5 @@
+import random
+import ./shapes { point }
 import ./source { Source }
 
 // The plan for a map whose buildings are at these points, as each one's number and area.
@@ -93,4 +95,77 @@ test "a transfer is made even if an earlier one has relieved its giver" {
   sites = "19,5 19,5 11,5 12,5 13,5 1,1 31,5 32,5 33,5 34,5 35,5"
   expect planned(areas, sites, limit: 3) == "0c 1c 2a 6c"
   expect planned("{areas}\nassign h2 b\nassign h3 b\nassign h4 b", sites, limit: 3) == "0c 1c 6c"
+}
+
+// A plan for a random ward, and the ward's counts without its lines.
+data Trial {
+  sites: List<Point>,
+  limit: Size,
+  before: Ledger,
+  compounds: Map<Point, List<Size>>,
+  lines: List<Assignment>,
+}
+
+// Nine squares, of which a few overlap the next, and crowded compounds in and around them.
+fn random_ward(edit rng: random.Rng) -> District {
+  var file = "", sites = List<Point>()
+  for area in 0..9 {
+    (x, y) = (area % 3 * 10, area / 3 * 10)
+    east = x + if rng.chance(0.2) { 16 } else { 10 }
+    file.add("area a{area} {x},{y} {east},{y} {east},{y + 10} {x},{y + 10}\n")
+  }
+
+  largest = rng.between(1, 7)
+  for _ in 0..40 {
+    sites.grow_by(rng.between(1, largest), point(rng.between(-2, 32), rng.between(-2, 32)))
+  }
+
+  rng.shuffle(edit sites)
+  for number, at in sites {
+    file.add("building h{number} {at}\n")
+    if rng.chance(0.05) { file.add("assign h{number} a{rng.below(9)}\n") }
+  }
+
+  District.read([Source.of(file.into_bytes())])
+}
+
+fn Trial.new(seed: u32) -> Trial {
+  var rng = random.new(seed)
+  map = random_ward(edit rng)
+  (index, sites) = (Atlas(map.areas), map.buildings.sites())
+  (before, limit) = (Ledger(map, index), sites.size / 9 + rng.below(5))
+  free =
+    List.filled_by(sites.size, number => Size(number)).filter(number => not before.has_line[number])
+  compounds = free.group_by(building => sites[building])
+  var counts = copy before
+  lines = make(map, index, limit, none, edit counts)
+  Trial { sites, limit, before, compounds, lines }
+}
+
+fn Trial.after(self) -> Ledger {
+  var counts = @before
+  for line in @lines { counts.add(line) }
+  counts
+}
+
+test "a plan gives all of a compound to one area, or leaves all of it alone" (seed: u32) {
+  trial = Trial(seed)
+  given = Map.of(trial.lines, line => (line.building, line.area))
+  for _, compound in trial.compounds {
+    expect compound.all(building => given.get(building) == given.get(compound[0]))
+  }
+}
+
+test "no transfer that a plan leaves could be given a whole compound" (seed: u32) {
+  trial = Trial(seed)
+  after = trial.after()
+  left =
+    transfers.suggest_unpinned(after.workloads, after.pinned, after.outlines.pairs, trial.limit)
+  for move in left {
+    for _, compound in trial.compounds {
+      if after.holders[compound[0]] == move.giver and not after.has_line[compound[0]] {
+        expect after.workloads[move.taker] + compound.size > trial.limit
+      }
+    }
+  }
 }
