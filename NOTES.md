@@ -1,18 +1,5 @@
 # Notes
 
-## Open questions for the owner
-- May a whole compound take its taker over the limit? Always handing over the nearest one would
-  break rule 5, which the ticket on compounds doesn't lift. So a compound that doesn't fit is passed
-  over for the next nearest that does, however far off that is.
-- Should a plan leave a transfer undone sooner than split a compound? That would break rule 11. So
-  once no suggested transfer can be given a whole compound, each gets just its number of buildings,
-  from the nearest compound first, in the input's order. Five flats on one point, with a limit of
-  4, are still split. Nothing in the output marks a split, and the plan doesn't go back over its
-  earlier choices to avoid one.
-- Should a plan stop after the first transfers? Whole compounds can leave a giver with room for an
-  overloaded neighbor, or still over the limit, so stopping would break rule 11 too. The second step
-  is repeated, with the transfers that `check` would then suggest, until there are none.
-
 ## Rules that must always hold
 1. The report lists exactly what a plain geometric check finds: no overlap, missed home or home
    claimed twice is left out, and none is made up. The exception is a tangled area, which is listed
@@ -31,11 +18,12 @@
    does, or just one does and is its area's neighbor. A bad one is a problem, and changes no count.
 10. Every building is in the lists exactly once, and under an area just when `check` counts it once,
     for that area.
-11. Adding a plan's lines makes no bad assignment, and leaves no transfer to suggest.
+11. Adding a plan's lines makes no bad assignment, and leaves no suggested transfer whose taker has
+    room for a whole compound that its giver could give.
 12. A map with no assign lines is checked as it was before there were any, and no slower, except
     that a line of an unknown kind is told about `assign`.
-13. A plan splits a compound only once no suggested transfer can be given a whole one. A compound is
-    all the buildings on one point that have no assign line.
+13. A plan gives all of a compound to one area, or leaves all of it alone. A compound is all
+    the buildings on one point that have no assign line.
 14. A map with no two buildings on one point gets the plan that it did before there were compounds.
 
 ## Other rules that a user would notice

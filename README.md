@@ -51,10 +51,13 @@ assignment`, and changes no count. Transfers never move a building that has a li
    the one whose first building is earlier in the input. Its lines are printed together, in the
    input's order.
 
-A transfer never overloads its taker, so a compound that doesn't fit is passed over for the next
-nearest. A plan also leaves no transfer to suggest, so the second step is repeated while there are
-any. If none of them can be given a whole compound, **compounds are split**: each transfer gets just
-its number of buildings, from the nearest compound first.
+A plan never splits a compound, and a transfer never overloads its taker. So a compound that doesn't
+fit is passed over for the next nearest, however far off that is.
+
+The second step is repeated until none of the transfers that `check` would suggest can be given a
+whole compound. It never goes back over a choice, so it may leave an overload that a cleverer plan
+would cure. `check` then still lists the overload and its transfers, and the exit code is 1. You can
+split a compound by hand, with assign lines.
 
 A plan with nothing to do is empty, so don't name its file as part of the map.
 
@@ -193,7 +196,6 @@ Proved:
 - An assignment is listed as bad just when the rule above says so, and the rest are counted as good.
 - Every building is in the lists exactly once, and under an area just when it counts for that area
   and no other. Each area's rows are together, and those with no area come last.
-- With a plan's lines added, no transfer is left to suggest.
 
 Checked on every run, by checks that are proved to stop `plan` before it could break these:
 - Every line of a plan is good, and no building gets a second line.
@@ -201,8 +203,8 @@ Checked on every run, by checks that are proved to stop `plan` before it could b
 
 Only tested:
 - That `plan` finishes, and that those checks never stop it.
-- Which buildings a plan settles or moves, where to, and in what order. That includes keeping
-  compounds together, which it doesn't always do, as described above.
+- Which buildings a plan settles or moves, where to, and in what order.
+- That a plan keeps every compound whole, and leaves no transfer that could be given one.
 - That a printed plan reads back as it was made.
 - The order of the rows within an area.
 

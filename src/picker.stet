@@ -32,24 +32,12 @@ pub fn Picker.new(areas: [Area], sites: [Point], limit: Size, counts: Ledger) ->
   Picker { areas, sites, limit, unassigned }
 }
 
-// Picks whole compounds, unless no transfer can be given one. What it picks has to be added to the
-// ledger before the next round.
-pub fn Picker.pick(edit self, moves: [Transfer], counts: Ledger) -> Picks {
-  whole = @pick_whole(moves, counts)
-  @is_first_round = false
-  if whole.any(buildings => not buildings.is_empty()) { return whole }
-
-  moves.map(move => {
-    request = Request { count: move.buildings, room: move.buildings, may_split: true }
-    @keep_pool(move.giver, counts)
-    @pools[move.giver].take_nearest(@areas[move.taker].outline, request)
-  })
-}
-
+// Picks whole compounds, which have to be added to the ledger before the next round.
+//
 // A giver may use up room that a later one counted on, so they go in turn. To use every core on the
 // first round, which has most of the work, each guesses that it goes first. A guess that still fits
 // when its turn comes is just what the giver would pick then.
-fn Picker.pick_whole(edit self, moves: [Transfer], counts: Ledger) -> Picks {
+pub fn Picker.pick(edit self, moves: [Transfer], counts: Ledger) -> Picks {
   var rooms = counts.workloads.map(workload => @limit - workload), picks: Picks = []
   runs = moves.chunks_by(move => move.giver)
   guesses = parallel.map(runs, run => @guess(run, rooms))
@@ -66,6 +54,7 @@ fn Picker.pick_whole(edit self, moves: [Transfer], counts: Ledger) -> Picks {
     picks.append(chosen)
   }
 
+  @is_first_round = false
   picks
 }
 

@@ -27,9 +27,6 @@ pub fn make(
 ) -> List<Assignment> {
   claim adds_good_lines(old counts, counts, result)
 
-  // It leaves no transfer to suggest.
-  claim transfers.is_at_rest(counts.workloads, counts.pinned, counts.outlines.pairs, limit)
-
   var lines = settle(Settler(map.areas, index, counts.outlines.tangles, reach), edit counts)
   lines.append(relieve(map.areas, map.buildings.sites(), limit, edit counts))
   lines
@@ -69,10 +66,9 @@ spec fn overloads_nobody(was: Ledger, now: Ledger, limit: Size) -> Bool {
 }
 
 // Whole compounds can leave a giver with room, or still over the limit, so one round of transfers
-// may call for another. Each round adds a line, so they come to an end.
+// may call for another. They end once no transfer can be given a whole compound.
 fn relieve(areas: [Area], sites: [Point], limit: Size, edit counts: Ledger) -> List<Assignment> {
   claim adds_good_lines(old counts, counts, result)
-  claim transfers.is_at_rest(counts.workloads, counts.pinned, counts.outlines.pairs, limit)
   claim overloads_nobody(old counts, counts, limit)
 
   var chooser = Picker(areas, sites, limit, counts), lines = List<Assignment>()
@@ -82,10 +78,9 @@ fn relieve(areas: [Area], sites: [Point], limit: Size, edit counts: Ledger) -> L
 
     moves =
       transfers.suggest_unpinned(counts.workloads, counts.pinned, counts.outlines.pairs, limit)
-    if moves.is_empty() { return lines }
-
     picks = chooser.pick(moves, counts)
-    if picks.all(buildings => buildings.is_empty()) { panic("a giver has a building to give") }
+    if picks.all(buildings => buildings.is_empty()) { return lines }
+
     for position, move in moves {
       invariant adds_good_lines(old counts, counts, lines)
       invariant overloads_nobody(old counts, counts, limit)

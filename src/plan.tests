@@ -77,10 +77,10 @@ test "a giver whose taker has been filled turns to another" {
   expect planned(areas, "9,5 9,5 1,1 21,5 29,5 29,5", limit: 2) == "0b 1b 4d 5d"
 }
 
-test "a compound is split only if none fits, and then gives just the transfer's number" {
-  expect planned(side_by_side, "9,5 9,5 9,5 9,5 9,5", limit: 4) == "0b"
-  expect planned(side_by_side, "1,1 9,5 9,5 1,1 15,1 15,2", limit: 3) == "1b"
-  expect planned(three_in_a_row, "15,5 15,5 15,5 15,5 15,5", limit: 2) == "0a 1a 2c"
+test "a compound that fits no taker stays where it is" {
+  expect planned(side_by_side, "9,5 9,5 9,5 9,5 9,5", limit: 4) == ""
+  expect planned(side_by_side, "1,1 9,5 9,5 1,1 15,1 15,2", limit: 3) == ""
+  expect planned(three_in_a_row, "15,5 15,5 15,5 15,5 15,5", limit: 2) == ""
 }
 
 test "a compound waits for a later round in which it fits" {

@@ -22,7 +22,7 @@ pub type Pool {
 }
 
 // What a taker asks for: at least `count` buildings, and at most `room`.
-pub data Request { count: Size, room: Size, may_split: Bool = false }
+pub data Request { count: Size, room: Size }
 
 // The buildings have to be in order of number.
 pub fn Pool.new(buildings: [Size], sites: [Point]) -> Pool {
@@ -74,22 +74,18 @@ fn comes_before(a: Candidate, b: Candidate) -> Bool {
 
 // Removes compounds until the request is met or none fits, and returns their buildings. The nearest
 // to the outline go first, and of those, the one with the lowest number in it. One that doesn't fit
-// is passed over, unless it may be split.
+// is passed over.
 pub fn Pool.take_nearest(edit self, taker: Outline, request: Request) -> List<Size> {
   var taken = List<Size>(), waiting = Heap<Candidate>()
   @offer(0, taker, edit waiting)
   while taken.size < request.count and waiting.pop(comes_before) is some(next) {
     group = @nodes[next.node] else panic("nothing is taken from a group that's waiting")
-    room = request.room - taken.size
-    if group.smallest > room and not request.may_split { continue }
+    if taken.size + group.smallest > request.room { continue }
     if next.node < @first_leaf {
       for branch in 1..=branches { @offer(branches * next.node + branch, taker, edit waiting) }
     } else {
-      compound = @buildings[..@ends[next.node - @first_leaf]].last_items(group.smallest)
-      taken.extend(compound.first_items(room))
-      left =
-        compound.get(room).map(first => Group { ..group, first, smallest: compound.size - room })
-      @replace_leaf(next.node, left)
+      taken.extend(@buildings[..@ends[next.node - @first_leaf]].last_items(group.smallest))
+      @remove_leaf(next.node)
     }
   }
 
@@ -102,8 +98,8 @@ fn Pool.offer(self, node: Size, taker: Outline, edit waiting: Heap<Candidate>) {
   waiting.push(Candidate { node, distance, first: group.first }, comes_before)
 }
 
-fn Pool.replace_leaf(edit self, leaf: Size, rest: Group?) {
-  var node = leaf, left = rest
+fn Pool.remove_leaf(edit self, leaf: Size) {
+  var node = leaf, left: Group? = none
   while replace(edit @nodes[node], left) != left and node > 0 {
     node = (node - 1) / branches
     left = @group_under(node)

@@ -10,18 +10,15 @@ test "gives compounds in the order that sorting what's left would" (seed: u32) {
   var pool = Pool(left, sites)
   while not left.is_empty() {
     (taker, count) = (scribble(edit rng, 3, reach), rng.between(1, left.size + 1))
-    request = Request { count, room: count + rng.below(4), may_split: rng.chance(0.3) }
+    request = Request { count, room: count + rng.below(4) }
     distances = sites.map(at => taker.distance_from(at.bounds()))
     var compounds = left.group_by(building => sites[building]).values(), expected = List<Size>()
     compounds.sort_with((a, b) => distances[a[0]].is_less(distances[b[0]]))
     for compound in compounds {
       if expected.size >= count { break }
-      if request.may_split or expected.size + compound.size <= request.room {
-        expected.extend(compound)
-      }
+      if expected.size + compound.size <= request.room { expected.extend(compound) }
     }
 
-    expected.truncate(request.room)
     expect pool.take_nearest(taker, request) == expected
     left.retain(building => not expected.has(building))
   }

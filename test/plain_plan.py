@@ -192,23 +192,20 @@ def handed_over(ward, lines, counts, limit):
 def relieved(ward, lines):
     start = counts = Counts(ward, lines)
     new = {}
-    while counts.moves:
-        whole = handed_over(ward, lines | new, counts, ward.limit)
-        seen["later round"] += bool(new and whole)
+    while whole := handed_over(ward, lines | new, counts, ward.limit):
+        seen["later round"] += bool(new)
         new |= whole
-        if not whole:
-            seen["split"] += 1
-            for giver, taker, count in counts.moves:
-                new.update((name, taker) for name in sum(compounds(ward, lines | new, giver, taker), [])[:count])
         counts = Counts(ward, lines | new)
+    seen["transfer left"] += bool(counts.moves)
 
-    def does_no_harm(end):
-        return not end.moves and all(end.workloads[a] <= max(start.workloads[a], ward.limit) for a in ward.areas)
+    def overloads_nobody(end):
+        return all(end.workloads[a] <= max(start.workloads[a], ward.limit) for a in ward.areas)
 
-    # Wherever it would do no harm, the plan is one round of the nearest compounds, whatever their sizes.
-    assert does_no_harm(counts)
+    # If one round of the nearest compounds, of any size, overloads nobody and leaves no transfer, it's the plan.
+    assert overloads_nobody(counts)
     nearest = handed_over(ward, lines, start, len(ward.sites))
-    if does_no_harm(Counts(ward, lines | nearest)):
+    end = Counts(ward, lines | nearest)
+    if overloads_nobody(end) and not end.moves:
         assert list(new.items()) == list(nearest.items())
         seen["more than asked"] += len(new) > sum(count for _, _, count in start.moves)
     return new
@@ -232,7 +229,9 @@ def check(seed, is_crowded):
     plan |= relieved(ward, lines | plan)
 
     after = Counts(ward, lines | plan)
-    assert after.good == before.good | set(plan) and not after.moves
+    assert after.good == before.good | set(plan)
+    for giver, taker, _ in after.moves:
+        assert all(after.workloads[taker] + len(c) > ward.limit for c in compounds(ward, lines | plan, giver, taker))
     text = "".join(f"assign {name} {area}\n" for name, area in plan.items())
     reach = [] if ward.reach is None else ["--reach", str(ward.reach)]
     assert ward.run(lines, "plan", *reach) == (after.exit_code, text, after.summary)
@@ -248,5 +247,5 @@ for seed in range(int(sys.argv[1]) if sys.argv[1:] else 60):
         print(f"with seed {seed}:", file=sys.stderr)
         raise
 kinds = ["bad assignment", "claimed twice", "transfer", "no room", "held back", "by a tangle", "in reach", "out of reach"]
-for kind in kinds + ["more than asked", "later round", "split"]:
+for kind in kinds + ["more than asked", "later round", "transfer left"]:
     assert seen[kind], f"no map had a case of this kind: {kind}"
