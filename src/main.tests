@@ -629,6 +629,30 @@ test "a compound that fits no neighbor isn't shared among them" with scenarios {
   )
 }
 
+const four_areas = "{market_and_river}{school}area Town 20,0 30,0 30,10 20,10\n"
+const town_homes = "t1 21,5; t2 22,5; t3 23,5; t4 24,5; t5 25,5; t6 26,5"
+
+test "a transfer is skipped if its giver is already within the limit" with scenarios {
+  expect_partial_plan(
+    four_areas,
+    [compound("flat", 4, "9,5"), compound("yard", 3, "2,9"), "s1 5,15", town_homes],
+    4,
+    assigned("flat1 flat2 flat3 flat4", "River"),
+    "4 areas, 14 of 14 buildings counted once, 4 assigned, 1 problem",
+  )
+}
+
+test "a transfer stops once its giver is within the limit" with scenarios {
+  others = "n1 2,9; n2 3,8; h1 1,1; h2 2,2; h3 3,3; s1 5,15; s2 5,15"
+  expect_partial_plan(
+    four_areas,
+    [compound("flat", 3, "9,5"), others, town_homes],
+    4,
+    assigned("flat1 flat2 flat3", "River") + "assign n1 School\nassign t1 River\n",
+    "4 areas, 16 of 16 buildings counted once, 5 assigned, 1 problem",
+  )
+}
+
 fn survey_outcome(command: Str, month: Str) -> CommandResult {
   if command == "plan" {
     summary = "1 area, 3 of 3 buildings counted once, 2 assigned, 0 problems"
