@@ -91,7 +91,7 @@ fn relieve(areas: [Area], sites: [Point], limit: Size, edit counts: Ledger) -> L
 }
 
 // The search that picked the buildings isn't proved, so this checks that the giver has them to
-// give, and that the taker has room.
+// give and is still overloaded, and that the taker has room.
 fn carry_out(
   move: Transfer,
   buildings: [Size],
@@ -111,6 +111,11 @@ fn carry_out(
     }
 
     line = Assignment { building, at: sites[building], area: move.taker }
+    starts_a_compound = lines.last()?.at != line.at
+    if starts_a_compound and counts.workloads[move.giver] <= limit {
+      panic("only an overloaded area gives a compound")
+    }
+
     counts.add(line)
     lines.push(line)
   }

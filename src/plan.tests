@@ -169,3 +169,16 @@ test "no transfer that a plan leaves could be given a whole compound" (seed: u32
     }
   }
 }
+
+test "a compound leaves only an overloaded area, and overloads no taker" (seed: u32) {
+  trial = Trial(seed)
+  var counts = copy trial.before
+  for compound in trial.lines.chunks_by(line => line.at) {
+    if counts.holders[compound[0].building] is some(giver) {
+      expect counts.workloads[giver] > trial.limit
+      expect counts.workloads[compound[0].area] + compound.size <= trial.limit
+    }
+
+    for line in compound { counts.add(line) }
+  }
+}
