@@ -25,6 +25,8 @@
 13. A plan gives all of a compound to one area, or leaves all of it alone. A compound is all
     the buildings on one point that have no assign line.
 14. A map with no two buildings on one point gets the plan that it did before there were compounds.
+15. A plan's transfers take a compound only from an area that's over the limit at that moment, and
+    overload no taker.
 
 ## Other rules that a user would notice
 - The limit is 150 unless `--limit` says otherwise. Each building is one visit, however many
@@ -44,8 +46,6 @@
 - Areas that overlap aren't neighbors, even if they share an edge too.
 - A transfer says how many buildings, and leaves the choice of which to the cartographer or to
   `plan`. A full neighbor isn't asked to pass its own buildings on to make room.
-- In a plan, a transfer is made even if the giver's earlier ones have already brought it within the
-  limit. If they've left it too few buildings, the transfer gets those that are left.
 - A tangled area can be assigned a building that it claims, or that nobody does. It has no
   neighbors, so a building that it alone claims can't go elsewhere.
 - A building that's claimed twice, and has a bad assignment, stays in each claimant's workload, and

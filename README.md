@@ -46,10 +46,10 @@ assignment`, and changes no count. Transfers never move a building that has a li
    one goes to the nearest untangled area, even if that overloads it. It's left if that's farther
    than `--reach`, or if it's in or on a tangled area's bounding box. Ties go to the first name.
 2. It takes the transfers that `check` would then suggest. Each gets whole compounds of the giver's,
-   nearest to the taker's outline first, until at least its number of buildings has gone. A compound
-   is all the buildings on one point that have no assign line, even if that's just one. Ties go to
-   the one whose first building is earlier in the input. Its lines are printed together, in the
-   input's order.
+   nearest to the taker's outline first, until at least its number of buildings has gone or the giver
+   is within the limit. It's skipped if the giver already is. A compound is all the buildings on one
+   point that have no assign line, even if that's just one. Ties go to the one whose first building
+   is earlier in the input. Its lines are printed together, in the input's order.
 
 A plan never splits a compound, and a transfer never overloads its taker. So a compound that doesn't
 fit is passed over for the next nearest, however far off that is.
@@ -200,6 +200,9 @@ Proved:
 Checked on every run, by checks that are proved to stop `plan` before it could break these:
 - Every line of a plan is good, and no building gets a second line.
 - A plan's transfers never take an area over the limit. Settling a missed home still may.
+
+Also checked on every run, but with no proof: a transfer takes a compound only from an area that's
+over the limit at that moment.
 
 Only tested:
 - That `plan` finishes, and that those checks never stop it.

@@ -69,11 +69,17 @@ fn Picker.keep_pool(edit self, giver: Size, counts: Ledger) {
   @pools[giver] = Pool(@unassigned[giver].filter(building => not counts.has_line[building]), @sites)
 }
 
-// A run is one giver's transfers, and each has a different taker.
+// A run is one giver's transfers, and each has a different taker. An overloaded area's room is
+// negative.
 fn take_whole(edit pool: Pool, run: [Transfer], areas: [Area], rooms: [Int]) -> Picks {
+  var excess = -rooms[run[0].giver]
   run.map(move => {
-    request = Request { count: move.buildings, room: rooms[move.taker] }
-    pool.take_nearest(areas[move.taker].outline, request)
+    if excess <= 0 { return List<Size>() }
+
+    request = Request { count: min(move.buildings, excess), room: rooms[move.taker] }
+    taken = pool.take_nearest(areas[move.taker].outline, request)
+    excess -= taken.size
+    taken
   })
 }
 

@@ -90,10 +90,10 @@ test "a compound waits for a later round in which it fits" {
 }
 
 // Area d can give only to c, so b is asked for one building for c and then one for a.
-test "a transfer is made even if an earlier one has relieved its giver" {
+test "a transfer is skipped if an earlier one has relieved its giver" {
   areas = "{three_in_a_row}\narea d 30,0 40,0 40,10 30,10"
   sites = "19,5 19,5 11,5 12,5 13,5 1,1 31,5 32,5 33,5 34,5 35,5"
-  expect planned(areas, sites, limit: 3) == "0c 1c 2a 6c"
+  expect planned(areas, sites, limit: 3) == "0c 1c 6c"
   expect planned("{areas}\nassign h2 b\nassign h3 b\nassign h4 b", sites, limit: 3) == "0c 1c 6c"
 }
 

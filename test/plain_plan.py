@@ -183,8 +183,14 @@ def handed_over(ward, lines, counts, limit):
     for giver, taker, count in counts.moves:
         enough = workloads[taker] + count
         for compound in compounds(ward, lines | new, giver, taker):
-            if workloads[taker] < enough and workloads[taker] + len(compound) <= limit:
+            if workloads[taker] >= enough:
+                break
+            if workloads[giver] <= ward.limit:
+                seen["relieved early"] += 1
+                break
+            if workloads[taker] + len(compound) <= limit:
                 new.update((name, taker) for name in compound)
+                workloads[giver] -= len(compound)
                 workloads[taker] += len(compound)
     return new
 
@@ -247,5 +253,5 @@ for seed in range(int(sys.argv[1]) if sys.argv[1:] else 60):
         print(f"with seed {seed}:", file=sys.stderr)
         raise
 kinds = ["bad assignment", "claimed twice", "transfer", "no room", "held back", "by a tangle", "in reach", "out of reach"]
-for kind in kinds + ["more than asked", "later round", "transfer left"]:
+for kind in kinds + ["more than asked", "later round", "transfer left", "relieved early"]:
     assert seen[kind], f"no map had a case of this kind: {kind}"
