@@ -653,6 +653,40 @@ test "a transfer stops once its giver is within the limit" with scenarios {
   )
 }
 
+const overlapping = "area Market 0,0 11,0 11,10 0,10\narea River 9,0 20,0 20,10 9,10\n"
+
+test "disputed homes go to another claimant once the first is full" with scenarios {
+  expect_partial_plan(
+    overlapping,
+    [compound("m", 3, "1,5"), compound("r", 3, "19,5"), "d1 10,2; d2 10,4; d3 10,6; d4 10,8"],
+    5,
+    assigned("d1 d2", "Market") + assigned("d3 d4", "River"),
+    "2 areas, 10 of 10 buildings counted once, 4 assigned, 1 problem",
+  )
+}
+
+test "a disputed compound has to fit whole, beside all the missed homes" with scenarios {
+  miscounted = "flat1 10,5; hut 10,2; flat2 10,5; lost1 -1,5; lost2 -2,5"
+  expect_partial_plan(
+    overlapping,
+    [compound("m", 2, "1,5"), compound("r", 3, "19,5"), miscounted],
+    5,
+    "assign flat1 River\nassign hut Market\nassign flat2 River\n"
+      + assigned("lost1 lost2", "Market"),
+    "2 areas, 10 of 10 buildings counted once, 5 assigned, 1 problem",
+  )
+}
+
+test "a disputed compound that fits no claimant goes by the workloads" with scenarios {
+  expect_partial_plan(
+    overlapping,
+    [compound("m", 4, "1,5"), compound("r", 3, "19,5"), compound("flat", 3, "10,5"), "hut 10,2"],
+    5,
+    assigned("flat1 flat2 flat3", "River") + assigned("hut", "Market"),
+    "2 areas, 11 of 11 buildings counted once, 4 assigned, 2 problems",
+  )
+}
+
 fn survey_outcome(command: Str, month: Str) -> CommandResult {
   if command == "plan" {
     summary = "1 area, 3 of 3 buildings counted once, 2 assigned, 0 problems"
