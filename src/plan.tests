@@ -182,3 +182,23 @@ test "a compound leaves only an overloaded area, and overloads no taker" (seed: 
     for line in compound { counts.add(line) }
   }
 }
+
+test "a disputed compound overloads a claimant only if it would overload any" (seed: u32) {
+  trial = Trial(seed)
+  claimants = Map.of(trial.before.first_miscounts, miscount => (miscount.at, miscount.claimants))
+  settled = trial.lines.filter(line => claimants.has(line.at))
+  var counts = copy trial.before
+  for line in settled.filter(line => claimants[line.at].is_empty()) { counts.add(line) }
+
+  disputed = settled.filter(line => not claimants[line.at].is_empty())
+  for at, compound in disputed.group_by(line => line.at) {
+    with_room = claimants[at].filter(area => {
+      counts.holders.count(holder => holder == area) + compound.size <= trial.limit
+    })
+
+    expect with_room.is_empty() or with_room.has(compound[0].area)
+    for line in compound { counts.add(line) }
+  }
+
+  expect counts.first_miscounts.all(miscount => counts.has_line[miscount.building])
+}
