@@ -1,5 +1,11 @@
 # Notes
 
+## Open questions for the owner
+- Is the new way of settling meant for a map with no two buildings on one point, too? The ticket on
+  compounds had such a map keep its plan. I took the later ticket to replace that, since a lone
+  building is a compound of one, and case 5's disputed homes are all lone. Otherwise two flats in one
+  ward would decide how another's homes were settled. So rule 14 now covers just the transfers.
+
 ## Rules that must always hold
 1. The report lists exactly what a plain geometric check finds: no overlap, missed home or home
    claimed twice is left out, and none is made up. The exception is a tangled area, which is listed
@@ -24,9 +30,12 @@
     that a line of an unknown kind is told about `assign`.
 13. A plan gives all of a compound to one area, or leaves all of it alone. A compound is all
     the buildings on one point that have no assign line.
-14. A map with no two buildings on one point gets the plan that it did before there were compounds.
+14. On a map with no two buildings on one point, a plan's second step moves just the numbers that
+    `check` would suggest after its first.
 15. A plan's transfers take a compound only from an area that's over the limit at that moment, and
     overload no taker.
+16. A disputed compound takes a claimant over the limit only if it would take every untangled one
+    over, counting as README.md says.
 
 ## Other rules that a user would notice
 - The limit is 150 unless `--limit` says otherwise. Each building is one visit, however many

@@ -41,15 +41,22 @@ assignment`, and changes no count. Transfers never move a building that has a li
     tmp/counted plan examples/ward.txt --limit 3 > tmp/decisions.txt
     tmp/counted lists examples/ward.txt tmp/decisions.txt --limit 3 > tmp/lists.csv
 
-1. It settles the miscounted buildings that have no line yet, in the input's order. One that's
-   claimed twice goes to the untangled claimant with the smallest workload before the plan. A missed
-   one goes to the nearest untangled area, even if that overloads it. It's left if that's farther
-   than `--reach`, or if it's in or on a tangled area's bounding box. Ties go to the first name.
+A *compound* is all the buildings on one point that have no assign line, even if that's just one. A
+plan has two steps:
+
+1. It settles the miscounted buildings that have no line yet, and prints them in the input's order.
+   Ties go to the first name.
+   - A missed one goes to the nearest untangled area, even if that overloads it. It's left if that's
+     farther than `--reach`, or if it's in or on a tangled area's bounding box.
+   - Compounds that are claimed twice are decided whole, in the order of their first buildings. An
+     untangled claimant that one would take over the limit is passed over, unless they all would be.
+     Of the rest, it goes to the one with the smallest workload before the plan. Toward the limit,
+     an area has the buildings that `check` counts once for it, all the missed homes that this plan
+     gives it, and the disputed compounds that it's been given so far.
 2. It takes the transfers that `check` would then suggest. Each gets whole compounds of the giver's,
    nearest to the taker's outline first, until at least its number of buildings has gone or the giver
-   is within the limit. It's skipped if the giver already is. A compound is all the buildings on one
-   point that have no assign line, even if that's just one. Ties go to the one whose first building
-   is earlier in the input. Its lines are printed together, in the input's order.
+   is within the limit. It's skipped if the giver already is. Ties go to the compound whose first
+   building is earlier in the input. Its lines are printed together, in the input's order.
 
 A plan never splits a compound, and a transfer never overloads its taker. So a compound that doesn't
 fit is passed over for the next nearest, however far off that is.

@@ -1,5 +1,4 @@
 // Makes the assign lines that settle a map's miscounted buildings, and carry out its transfers.
-import parallel
 import ./atlas { Atlas }
 import ./boundaries { lists_neighbors }
 import ./district { Area, Assignment, District }
@@ -27,23 +26,16 @@ pub fn make(
 ) -> List<Assignment> {
   claim adds_good_lines(old counts, counts, result)
 
-  var lines = settle(Settler(map.areas, index, counts.outlines.tangles, reach), edit counts)
+  var lines = settle(Settler(map.areas, index, counts.outlines.tangles, reach), limit, edit counts)
   lines.append(relieve(map.areas, map.buildings.sites(), limit, edit counts))
   lines
 }
 
-fn settle(settler: Settler, edit counts: Ledger) -> List<Assignment> {
+fn settle(settler: Settler, limit: Size, edit counts: Ledger) -> List<Assignment> {
   claim adds_good_lines(old counts, counts, result)
 
   // Every choice is made first, so that all go by the workloads before the plan.
-  choices = parallel.map(counts.first_miscounts, miscount => {
-    if counts.has_line[miscount.building] {
-      none
-    } else {
-      settler.area_for(miscount, counts.workloads)
-    }
-  })
-
+  choices = settler.choose(counts, limit)
   var lines = List<Assignment>()
   for position, choice in choices {
     invariant adds_good_lines(old counts, counts, lines)

@@ -22,6 +22,20 @@ test "a disputed building goes by the workloads before the plan, and then by nam
   expect planned("{overlapping}\nassign h0 a", "-1,1 7,3") == "1b"
 }
 
+test "a claimant's room goes by what's counted once for it, with or without a line" {
+  expect planned(overlapping, "7,1 7,2 7,3", limit: 1) == "0a 1b 2a"
+  expect planned("{overlapping}\nassign h0 a", "7,1 14,1 7,2 7,3", limit: 2) == "2a 3b"
+  bad_line = "area c 20,0 29,0 20,9\nassign h0 c"
+  expect planned("{overlapping}\n{bad_line}", "7,1 7,1 7,2", limit: 1) == "1a 2b"
+}
+
+test "a missed home that's left takes no room, and a tangled claimant offers none" {
+  expect planned(overlapping, "7,1 -9,1", limit: 1) == "0b 1a"
+  expect planned(overlapping, "7,1 -9,1", reach: 8, limit: 1) == "0a"
+  expect planned("area K 0,0 10,10 10,0 0,10\narea a 8,0 20,0 20,10 8,10", "9,5 15,5", limit: 1)
+    == "0a"
+}
+
 test "a building with a bad assignment is skipped" {
   expect planned("{overlapping}\narea c 20,0 29,0 20,9\nassign h0 c", "7,1 7,2") == "1a"
 }

@@ -1,9 +1,12 @@
-// Chooses an area for a building that's claimed twice or never.
+// Chooses areas for the buildings that are claimed twice or never.
+import parallel
 import ./atlas { Atlas }
 import ./box_tree { BoxTree }
+import ./claimants { claims }
 import ./distance { Distance }
 import ./district { Area }
 import ./geometry { Point }
+import ./ledger { Ledger }
 import ./tally { Miscount }
 import ./tangles { Tangle }
 
@@ -38,17 +41,94 @@ pub fn Settler.new(areas: [Area], index: Atlas, knots: [(Size, Tangle)], reach: 
   }
 }
 
-// Returns none if the building is to be left. Ties go to the first area, whose name sorts first.
-pub fn Settler.area_for(self, miscount: Miscount, workloads: [Size]) -> Size? {
-  claim if result is some(area) {
-    miscount.claimants.is_empty() or miscount.claimants.has(area)
+// For each of a ledger's first miscounts, an area, or none if the building is to be left.
+pub type Choices = List<Size?>
+
+// Whether every building that's claimed twice is left, or goes to one of its claimants.
+pub spec fn are_allowed(choices: [Size?], counts: Ledger) -> Bool {
+  choices.size == counts.first_miscounts.size
+    and every position, miscount in counts.first_miscounts {
+      if choices[position] is some(area) {
+        miscount.claimants.is_empty() or miscount.claimants.has(area)
+      }
+    }
+}
+
+pub fn Settler.choose(self, counts: Ledger, limit: Size) -> Choices {
+  claim are_allowed(result, counts)
+
+  var choices = @choose_for_missed(counts)
+  @choose_for_disputed(counts, limit, edit choices)
+  choices
+}
+
+fn Settler.choose_for_missed(self, counts: Ledger) -> Choices {
+  claim are_allowed(result, counts)
+
+  parallel.map(counts.first_miscounts, miscount => {
+    is_missed = miscount.claimants.is_empty() and not counts.has_line[miscount.building]
+    if is_missed and not @is_by_a_tangle(miscount.at) {
+      @nearest_in_reach(miscount.at)
+    } else {
+      none
+    }
+  })
+}
+
+// A compound that's claimed twice, and the area that it's been given.
+data Dispute { size: Size = 0, area: Size? = none }
+
+fn Settler.choose_for_disputed(self, counts: Ledger, limit: Size, edit choices: Choices) {
+  proved require are_allowed(choices, counts)
+  claim are_allowed(choices, counts)
+
+  var rooms = List.filled(@areas.size, Int(limit)), disputes = Map<Point, Dispute>()
+  use_up(edit rooms, counts.holders)
+  use_up(edit rooms, choices)
+  for miscount in counts.first_miscounts {
+    if is_disputed(miscount, counts) { disputes.get_or_insert(miscount.at, Dispute {}).size += 1 }
   }
 
-  if miscount.claimants.is_empty() {
-    return if @is_by_a_tangle(miscount.at) { none } else { @nearest_in_reach(miscount.at) }
+  for position, miscount in counts.first_miscounts {
+    invariant are_allowed(choices, counts)
+    invariant every at, dispute in disputes {
+      if dispute.area is some(area) { claims(counts.census.areas, area, at) }
+    }
+
+    if not is_disputed(miscount, counts) { continue }
+
+    edit dispute = disputes[miscount.at]
+    if dispute.area is none {
+      untangled = miscount.claimants.filter(area => not @is_tangled[area])
+      area = best_claimant(untangled, dispute.size, rooms, counts.workloads) else continue
+      rooms[area] -= dispute.size
+      dispute.area = area
+    }
+
+    choices[position] = dispute.area
+  }
+}
+
+fn is_disputed(miscount: Miscount, counts: Ledger) -> Bool {
+  not miscount.claimants.is_empty() and not counts.has_line[miscount.building]
+}
+
+fn use_up(edit rooms: [Int], holders: [Size?]) {
+  for holder in holders {
+    if holder is some(area) { rooms[area] -= 1 }
+  }
+}
+
+// Chooses for a compound of this size. Ties go to the first area, whose name sorts first.
+fn best_claimant(areas: [Size], size: Size, rooms: [Int], workloads: [Size]) -> Size? {
+  claim if result is some(area) { areas.has(area) } else { areas.is_empty() }
+
+  // It overloads no claimant while another has room.
+  claim if result is some(area) and rooms[area] < size {
+    every other in areas { rooms[other] < size }
   }
 
-  miscount.claimants.filter(area => not @is_tangled[area]).min_by(area => (workloads[area], area))
+  areas.min_by(area => (rooms[area] < size, workloads[area], area))
 }
 
 simd fn Settler.is_by_a_tangle(self, at: Point) -> Bool {

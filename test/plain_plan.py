@@ -150,13 +150,14 @@ class Counts:
 
 
 def settled(ward, lines, counts):
-    new = {}
+    new, disputes = {}, {}
     for name, p in ward.sites.items():
         if name in lines or len(ward.claims[name]) == 1:
             continue
         if ward.claims[name]:
-            choices = [(counts.workloads[area], area) for area in ward.claims[name] if area in ward.sound]
-        elif any(is_in_box(shape, p) for area, shape in ward.areas.items() if area not in ward.sound):
+            disputes.setdefault(p, []).append(name)
+            continue
+        if any(is_in_box(shape, p) for area, shape in ward.areas.items() if area not in ward.sound):
             choices = []
             seen["by a tangle"] += 1
         else:
@@ -165,7 +166,16 @@ def settled(ward, lines, counts):
             seen["in reach" if choices else "out of reach"] += 1
         if choices:
             new[name] = min(choices)[1]
-    return new
+
+    once = [areas[0] for areas in counts.holders.values() if len(areas) == 1]
+    for compound in disputes.values():
+        held = Counter(once + list(new.values()))
+        choices = [(counts.workloads[area], area) for area in ward.claims[compound[0]] if area in ward.sound]
+        rest = [choice for choice in choices if held[choice[1]] + len(compound) <= ward.limit] or choices
+        if rest:
+            seen["passed over"] += min(rest) != min(choices)
+            new.update((name, min(rest)[1]) for name in compound)
+    return {name: new[name] for name in ward.sites if name in new}
 
 
 def compounds(ward, lines, giver, taker):
@@ -253,5 +263,5 @@ for seed in range(int(sys.argv[1]) if sys.argv[1:] else 60):
         print(f"with seed {seed}:", file=sys.stderr)
         raise
 kinds = ["bad assignment", "claimed twice", "transfer", "no room", "held back", "by a tangle", "in reach", "out of reach"]
-for kind in kinds + ["more than asked", "later round", "transfer left", "relieved early"]:
+for kind in kinds + ["more than asked", "later round", "transfer left", "relieved early", "passed over"]:
     assert seen[kind], f"no map had a case of this kind: {kind}"
