@@ -170,10 +170,10 @@ pub inline fn BoxTree.find_meeting(self, box: Bounds, edit found: List<Size>) {
   proof passes_over(self, box, @leaf_depth, next, width + 1, found)
 }
 
-// Visits the positions of the boxes that are near this one, the nearest mostly first. Each visit
-// returns the largest gap that's still of interest, and boxes beyond that are passed over.
-pub fn BoxTree.visit_nearest(self, box: Bounds, visit: fn(Size) -> Gap) {
-  var most: Gap = geometry.max_gap
+// Visits the positions of the boxes that are within a gap of this one, the nearest mostly first.
+// Each visit returns the largest gap that's still of interest.
+pub fn BoxTree.visit_nearest(self, box: Bounds, gap: Gap, visit: fn(Size) -> Gap) {
+  var most: Gap = gap
   @visit_under(0, box, edit most, visit)
 }
 

@@ -37,20 +37,20 @@ test "finds what a plain search does, anywhere on the grid" (edges: List<Edge>, 
   expect search(BoxTree(boxes), wanted.bounds()) == plain_search(boxes, wanted.bounds())
 }
 
-test "visits every box that's as near as is asked, and no other after the first" {
+test "visits every box that's as near as is asked, and no other" {
   var rng = random.new(1)
   boxes = List.filled_by(each(0, 1, 16, 17, 257, 4097), _ => random_box(edit rng))
   tree = BoxTree(boxes)
   for most in [0, 25, 9999] {
     box = random_box(edit rng)
     var visited = List<Size>()
-    tree.visit_nearest(box, position => {
+    tree.visit_nearest(box, most, position => {
       visited.push(position)
       most
     })
 
     near = visited.filter(position => boxes[position].gap_to(box) <= most)
     expect Set.of(near).size == boxes.count(other => other.gap_to(box) <= most)
-    expect visited.size <= near.size + 1
+    expect visited == near
   }
 }

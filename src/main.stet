@@ -9,10 +9,10 @@ import ./atlas { Atlas }
 import ./district { BadLine, BadReference, District, EmptyFile, NameClash }
 import ./ledger { Ledger }
 import ./lists
+import ./nearest { Reach }
 import ./plan
 import ./report { Report, Settings }
 import ./sample { Recipe }
-import ./settling { Reach }
 import ./source { Source }
 
 const exit_clean: u8 = 0

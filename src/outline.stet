@@ -5,7 +5,7 @@ import masks { bitmask_x16 }
 import ./bit_counts { bits_below }
 import ./box_tree { BoxTree, is_rising }
 import ./distance { Distance }
-import ./geometry { Bounds, Coordinate, Edge, Point, max_coordinate }
+import ./geometry { Bounds, Coordinate, Edge, Gap, Point, max_coordinate, max_gap }
 import ./lanes {
   BoxBlock, EdgeBlock, Row, box_in, first_lanes, point_in, row_at, row_back_from, take_first, width,
 }
@@ -464,29 +464,41 @@ pub simd fn Outline.locate(self, point: Point) -> Place {
 
 // The distance from a box to the nearest point on any edge.
 pub fn Outline.distance_from(self, box: Bounds) -> Distance {
-  some(tree) = @groups else return @group_distance(0, box, Distance.farthest())
-  var least = Distance.farthest()
-  tree.visit_nearest(box, group => {
-    least = @group_distance(group, box, least)
+  var search = Search { box }, least = Distance.farthest()
+  @visit_near(edit search, edge => {
+    least = least.lesser(Distance(box, edge))
     least.whole
   })
 
   least
 }
 
-// The same for one group of blocks, or the distance so far if that's less.
-simd fn Outline.group_distance(self, group: Size, box: Bounds, so_far: Distance) -> Distance {
+// A search for the edges that are near a box.
+pub data Search {
+  box: Bounds,
+  most: Gap = max_gap,  // The largest gap that's still of interest.
+}
+
+// Visits the edges whose boxes are near enough, the nearest mostly first. Each visit returns a gap
+// to narrow the search to.
+pub fn Outline.visit_near(self, edit search: Search, visit: fn(Edge) -> Gap) {
+  some(tree) = @groups else return @visit_group(0, edit search, visit)
+  (box, most) = (search.box, search.most)
+  tree.visit_nearest(box, most, group => {
+    @visit_group(group, edit search, visit)
+    search.most
+  })
+}
+
+simd fn Outline.visit_group(self, group: Size, edit search: Search, visit: fn(Edge) -> Gap) {
   first = group * width
-  var least = so_far
-  var blocks = BoxBlock.load(@table, first, @block_count(), @block_count() - first).gaps(box)
-  while blocks.take_nearest(least.whole) is some(block) {
-    var edges = @block(first + block).gaps(box)
-    while edges.take_nearest(least.whole) is some(lane) {
-      least = least.lesser(Distance(box, @edge((first + block) * width + lane)))
+  var blocks = BoxBlock.load(@table, first, @block_count(), @block_count() - first).gaps(search.box)
+  while blocks.take_nearest(search.most) is some(block) {
+    var edges = @block(first + block).gaps(search.box)
+    while edges.take_nearest(search.most) is some(lane) {
+      search.most = min(search.most, visit(@edge((first + block) * width + lane)))
     }
   }
-
-  least
 }
 
 // Given that edge `ours` is the other's edge `theirs`, counts how many edges in a row the two have

@@ -4,8 +4,9 @@ import ./boundaries { lists_neighbors }
 import ./district { Area, Assignment, District }
 import ./geometry { Point }
 import ./ledger { Ledger }
+import ./nearest { Reach }
 import ./picker { Picker }
-import ./settling { Reach, Settler }
+import ./settling { Settler }
 import ./transfers { Transfer }
 
 // Whether one ledger is the other with these lines added, and all of them are good.

@@ -3,24 +3,14 @@ import parallel
 import ./atlas { Atlas }
 import ./box_tree { BoxTree }
 import ./claimants { claims }
-import ./distance { Distance }
 import ./district { Area }
 import ./geometry { Point }
 import ./ledger { Ledger }
+import ./nearest { Finder, Reach }
 import ./tally { Miscount }
 import ./tangles { Tangle }
 
-// How far from an area a missed home may be.
-pub type Reach = Int where it >= 0
-
-pub type Settler {
-  areas: [Area],
-  reach: Reach?,
-  is_tangled: List<Bool>,
-  tangled_boxes: BoxTree,
-  untangled_boxes: BoxTree,
-  untangled: List<Size>,  // The area that each of those boxes belongs to.
-}
+pub type Settler { is_tangled: List<Bool>, tangled_boxes: BoxTree, untangled: Finder }
 
 pub fn Settler.new(areas: [Area], index: Atlas, knots: [(Size, Tangle)], reach: Reach?) -> Settler {
   from areas
@@ -29,15 +19,11 @@ pub fn Settler.new(areas: [Area], index: Atlas, knots: [(Size, Tangle)], reach: 
   for (area, _) in knots { is_tangled[area] = true }
 
   order = index.neighborhoods().flat_map(group => group)
-  untangled = order.filter(area => not is_tangled[area])
   tangled = order.filter(area => is_tangled[area])
   Settler {
-    areas,
-    reach,
-    is_tangled,
     tangled_boxes: BoxTree(tangled.map(area => areas[area].outline.bounds)),
-    untangled_boxes: BoxTree(untangled.map(area => areas[area].outline.bounds)),
-    untangled,
+    untangled: Finder(areas, order.filter(area => not is_tangled[area]), reach),
+    is_tangled,
   }
 }
 
@@ -68,7 +54,7 @@ fn Settler.choose_for_missed(self, counts: Ledger) -> Choices {
   parallel.map(counts.first_miscounts, miscount => {
     is_missed = miscount.claimants.is_empty() and not counts.has_line[miscount.building]
     if is_missed and not @is_by_a_tangle(miscount.at) {
-      @nearest_in_reach(miscount.at)
+      @untangled.area_for(miscount.at)
     } else {
       none
     }
@@ -82,7 +68,7 @@ fn Settler.choose_for_disputed(self, counts: Ledger, limit: Size, edit choices: 
   proved require are_allowed(choices, counts)
   claim are_allowed(choices, counts)
 
-  var rooms = List.filled(@areas.size, Int(limit)), disputes = Map<Point, Dispute>()
+  var rooms = List.filled(counts.workloads.size, Int(limit)), disputes = Map<Point, Dispute>()
   use_up(edit rooms, counts.holders)
   use_up(edit rooms, choices)
   for miscount in counts.first_miscounts {
@@ -135,20 +121,4 @@ simd fn Settler.is_by_a_tangle(self, at: Point) -> Bool {
   var found = List<Size>()
   @tangled_boxes.find_meeting(at.bounds(), edit found)
   not found.is_empty()
-}
-
-fn Settler.nearest_in_reach(self, at: Point) -> Size? {
-  var nearest: Size? = none, least = Distance.farthest()
-  @untangled_boxes.visit_nearest(at.bounds(), position => {
-    area = @untangled[position]
-    found = @areas[area].outline.distance_from(at.bounds())
-    wins_a_tie = if nearest is some(other) { area < other } else { true }
-    if found.is_less(least) or (wins_a_tie and not least.is_less(found)) {
-      (nearest, least) = (area, found)
-    }
-
-    least.whole
-  })
-
-  if @reach is some(reach) and not least.is_within(reach) { none } else { nearest }
 }
