@@ -111,8 +111,9 @@ geometry is all in integers, so nothing is rounded.
 - A map with no assign lines is checked by totals alone. Otherwise, and for `plan` and `lists`, a
   ledger keeps each building's area (src/ledger.stet), and all the names are read again.
 - Distances are exact fractions (src/distance.stet). Trees of boxes find the nearest area to a home
-  (src/settling.stet), and the nearest compounds to an area (src/pool.stet). src/picker.stet shares
-  out each taker's room.
+  (src/nearest.stet), and the nearest compounds to an area (src/pool.stet). Homes that are far off
+  share one search, for the few edges that could be nearest to any of them (src/horizon.stet).
+  src/picker.stet shares out each taker's room.
 
 These times for `check` include reading the files, on four cores with AVX-512:
 
@@ -127,6 +128,11 @@ On the region, `plan` takes about 1 s, `lists` 2 to 3 s, and `check` with 200,00
 each in under 750 MB. With every building in a compound of seven, `plan` takes about 2 s. A plan that
 has to assign all ten million buildings takes 4 to 13 s, and about 1 GB. On the country, `plan`
 takes 8 s and 4 GB, and `lists` 15 s and 5 GB.
+
+For ten million homes that are 700 km off a slanting district, `plan` takes about 4 s with a short
+`--reach`, and 6 s with none. The limit is homes that are far off and also much farther apart than
+the border's corners, since they can share little of the search. Ten million that are strewn along
+8,000 km take 13 s, and a finer border would take longer. A short `--reach` avoids that.
 
 Buildings with tabs, extra spaces or names that aren't ASCII take about twice as long. The states
 come from bench/load.stet, and the others from `sample`:

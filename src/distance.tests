@@ -48,6 +48,7 @@ test "a box is as near as the nearest of its sides, unless the edge starts in it
     }
 
     expect is_same(Distance(box, edge), least)
+    expect edge.least_gap_to(box) <= least.whole
   }
 }
 

@@ -65,6 +65,9 @@ pub inline fn Bounds.gap_to(self, other: Bounds) -> Gap {
   Int(across) * Int(across) + Int(up) * Int(up)
 }
 
+// The point of the grid that's at or next to the middle.
+pub fn Bounds.middle(self) -> Point { Point { x: (@west + @east) / 2, y: (@south + @north) / 2 } }
+
 pub fn Bounds.corners(self) -> [Point; 4] {
   [
     Point { x: @west, y: @south },
@@ -81,6 +84,14 @@ pub inline fn Edge.bounds(self) -> Bounds {
     east: max(@from.x, @to.x),
     north: max(@from.y, @to.y),
   }
+}
+
+// No place on the edge is nearer to the box than this. A slanting edge's own box sticks out, so
+// from far off, its ends say more: the gap dips below theirs by at most the square of half its
+// length.
+pub inline fn Edge.least_gap_to(self, box: Bounds) -> Gap {
+  (start, end) = (@from.bounds(), @to.bounds())
+  max(@bounds().gap_to(box), min(start.gap_to(box), end.gap_to(box)) - start.gap_to(end) / 4 - 1)
 }
 
 // Positive if the point is to the left of the edge's line, negative to the right, and 0 on it.

@@ -249,9 +249,9 @@ pub inline fn EdgeBlock.near(self, box: Bounds) -> u16 {
   @filled & bitmask_x16(lane => @edge(lane).bounds().meets(box))
 }
 
-// The gaps to the edges' boxes. No edge is nearer than its box.
+// No edge is nearer than its gap.
 pub inline fn EdgeBlock.gaps(self, box: Bounds) -> Gaps {
-  Gaps(@filled, lane => @edge(lane).bounds().gap_to(box))
+  Gaps(@filled, lane => @edge(lane).least_gap_to(box))
 }
 
 // Boxes against boxes, along a chain that goes on in the next block. Finds each edge whose box

@@ -1,9 +1,25 @@
-// Finds the nearest area to a missed home.
+// Finds the nearest area to each missed home.
+//
+// Trees of boxes do that quickly for most. But a slanting edge's box sticks out toward a home, and
+// from far off, thousands of boxes are nearer than the nearest edge. Homes that are close together
+// then share one search, for the *rivals*: the edges that could be the nearest to any of them.
+import parallel
+import ./atlas { hilbert_distance }
 import ./box_tree { BoxTree }
 import ./distance { Distance }
 import ./district { Area }
-import ./geometry { Edge, Gap, Point, max_gap }
+import ./geometry { Bounds, Edge, Gap, Point, max_gap }
+import ./horizon { Horizon }
 import ./outline { Search }
+
+// Enough to keep the cores busy. More would leave fewer homes to share a search.
+const jobs = 32
+
+// A group of this many homes isn't worth halving.
+const few_homes = 32
+
+// With n homes and r rivals along a border, each home costs about this many times r / √n steps.
+const sharing_cost = 2
 
 // How far from an area a missed home may be.
 pub type Reach = Int where it >= 0
@@ -28,15 +44,103 @@ pub fn Finder.new(areas: [Area], take among: List<Size>, reach: Reach?) -> Finde
   Finder { areas, reach, boxes, owners: among }
 }
 
-// Returns none if no area is within reach.
-pub fn Finder.area_for(self, home: Point) -> Size? {
-  var search = Search { box: home.bounds(), most: @gap_in_reach() }
-  @area_in_reach(@nearest(edit search))
+// Gives none for a home that has no area within reach.
+pub fn Finder.areas_for(self, homes: [Point]) -> List<Size?> {
+  var stops = parallel.filled_by(homes.size, home => (hilbert_distance(homes[home].bounds()), home))
+  parallel.sort_by_int(edit stops, ((along, _)) => along)
+  groups = stops.chunks(stops.size / jobs + 1).list()
+  answers = parallel.map(groups, group => {
+    var found = List<Size?>()
+    @search_for(group.map(((_, home)) => homes[home]), edit found)
+    found
+  })
+
+  var areas = List.filled<Size?>(homes.size, none)
+  for job, group in groups {
+    for at, (_, home) in group { areas[home] = answers[job][at] }
+  }
+
+  areas
 }
 
-fn Finder.gap_in_reach(self) -> Gap {
+// Adds each home's area to `found`, sharing a search wherever that's cheaper than one for each.
+fn Finder.search_for(self, homes: [Point], edit found: List<Size?>) {
+  if homes.size <= few_homes {
+    for home in homes {
+      var search = Search { box: home.bounds(), most: @gap_past_reach(0) }
+      found.push(@area_in_reach(@nearest(edit search)))
+    }
+
+    return
+  }
+
+  box = box_around(homes)
+  span = Int(box.east - box.west) + (box.north - box.south)
+  var trial = Search { box: box.middle().bounds(), most: @gap_past_reach(span) }
+  best = @nearest(edit trial) else return found.grow_by(homes.size, none)
+
+  most_rivals = trial.steps * homes.size.isqrt() / sharing_cost
+  if @rivals_within(horizon.of(box, best.border.edge), most_rivals) is some(rivals) {
+    @choose_among(rivals, homes, edit found)
+  } else {
+    for half in homes.chunks(homes.size.ceil_div(2)) { @search_for(half, edit found) }
+  }
+}
+
+// Gives up, and returns none, if there are more than so many.
+fn Finder.rivals_within(self, circles: Horizon, most: Size) -> List<Border>? {
+  var rivals = List<Border>()
+  for done, circle in circles {
+    var search = Search { box: circle.center.bounds(), most: circle.gap }
+    @visit_near(edit search, border => {
+      if circle.meets(border.edge) and not circles[..done].any(other => other.meets(border.edge)) {
+        rivals.push(border)
+      }
+
+      if rivals.size > most { 0 } else { circle.gap }
+    })
+
+    if rivals.size > most { return none }
+  }
+
+  rivals
+}
+
+// Adds each home's area to `found`. The rivals have to include every edge that's nearest to one.
+fn Finder.choose_among(self, rivals: [Border], homes: [Point], edit found: List<Size?>) {
+  box = box_around(homes)
+  best = nearest_of(rivals, box.middle()) else panic("a home's nearest edge is a rival")
+  circles = horizon.of(box, best.border.edge)
+  left = rivals.filter(rival => circles.any(circle => circle.meets(rival.edge)))
+  are_all_in_reach = circles.all(circle => circle.gap < @gap_past_reach(0))
+  if are_all_in_reach and left.all(rival => rival.area == best.border.area) {
+    found.grow_by(homes.size, best.border.area)
+  } else if homes.size <= few_homes {
+    for home in homes { found.push(@area_in_reach(nearest_of(left, home))) }
+  } else {
+    for half in homes.chunks(homes.size.ceil_div(2)) { @choose_among(left, half, edit found) }
+  }
+}
+
+fn box_around(homes: [Point]) -> Bounds {
+  var box = homes[0].bounds()
+  for home in homes { box = box.union(home.bounds()) }
+  box
+}
+
+fn nearest_of(borders: [Border], at: Point) -> Match? {
+  var best: Match? = none
+  for border in borders {
+    best = Match { border, distance: Distance(at.bounds(), border.edge) }.or_nearer(best)
+  }
+
+  best
+}
+
+fn Finder.gap_past_reach(self, extra: Size) -> Gap {
   reach = @reach else return max_gap
-  Gap(min(i128(reach) * reach, max_gap))
+  length = i128(reach) + extra
+  Gap(min(length * length, max_gap))
 }
 
 fn Finder.area_in_reach(self, best: Match?) -> Size? {

@@ -477,9 +477,10 @@ pub fn Outline.distance_from(self, box: Bounds) -> Distance {
 pub data Search {
   box: Bounds,
   most: Gap = max_gap,  // The largest gap that's still of interest.
+  steps: Size = 0,      // How many blocks and edges it has looked at.
 }
 
-// Visits the edges whose boxes are near enough, the nearest mostly first. Each visit returns a gap
+// Visits the edges that may be near enough, the nearest mostly first. Each visit returns a gap
 // to narrow the search to.
 pub fn Outline.visit_near(self, edit search: Search, visit: fn(Edge) -> Gap) {
   some(tree) = @groups else return @visit_group(0, edit search, visit)
@@ -494,8 +495,10 @@ simd fn Outline.visit_group(self, group: Size, edit search: Search, visit: fn(Ed
   first = group * width
   var blocks = BoxBlock.load(@table, first, @block_count(), @block_count() - first).gaps(search.box)
   while blocks.take_nearest(search.most) is some(block) {
+    search.steps += 1
     var edges = @block(first + block).gaps(search.box)
     while edges.take_nearest(search.most) is some(lane) {
+      search.steps += 1
       search.most = min(search.most, visit(@edge((first + block) * width + lane)))
     }
   }

@@ -51,14 +51,29 @@ pub fn Settler.choose(self, counts: Ledger, limit: Size) -> Choices {
 fn Settler.choose_for_missed(self, counts: Ledger) -> Choices {
   claim are_allowed(result, counts)
 
-  parallel.map(counts.first_miscounts, miscount => {
-    is_missed = miscount.claimants.is_empty() and not counts.has_line[miscount.building]
-    if is_missed and not @is_by_a_tangle(miscount.at) {
-      @untangled.area_for(miscount.at)
-    } else {
-      none
-    }
+  miscounts = counts.first_miscounts[..]
+  needs_area = parallel.map(miscounts, miscount => {
+    miscount.claimants.is_empty()
+      and not counts.has_line[miscount.building]
+      and not @is_by_a_tangle(miscount.at)
   })
+
+  var homes = List<Point>()
+  for position, miscount in miscounts {
+    if needs_area[position] { homes.push(miscount.at) }
+  }
+
+  areas = @untangled.areas_for(homes)
+  var choices = List.filled<Size?>(miscounts.size, none), home = 0
+  for position, is_wanted in needs_area {
+    invariant are_allowed(choices, counts)
+
+    if not is_wanted { continue }
+    choices[position] = areas[home]
+    home += 1
+  }
+
+  choices
 }
 
 // A compound that's claimed twice, and the area that it's been given.
