@@ -18,6 +18,7 @@
 5. Following every suggestion never takes an area over the limit, and never moves a building that
    has an assign line. Only a missed home that a plan settles may overload an area.
 6. A report, a plan or a set of lists is of one version of each map file, and never a mix of two.
+   The exception is a change that keeps both the file's size and its time, which can go unnoticed.
 7. "No room" is printed only where no plan of direct transfers could move more buildings in all.
 8. A check never passes if one of its files has nothing in it.
 9. An assignment is good just when, by the outlines alone, its area claims the building, or none

@@ -91,6 +91,12 @@ refused. So is an assign line that names something unknown, or is a building's s
 Nothing marks the end of a map, so a file that was cut short is checked as far as it goes, even if
 that's partway through a number. Compare the summary's counts with what you exported.
 
+A file that changes while it's still needed stops the run. But a change that keeps both its size and
+its time can go unnoticed, and the answer may then mix two versions.
+
+Names are compared byte by byte, so two that look alike may differ, such as a Yoruba letter in two
+encodings, or a name with a no-break space after it. The lists don't alter them.
+
 A building on a border belongs to the area whose name sorts first, of those that have that border.
 An outline that crosses or touches itself is listed as `tangled`. Mend those first, since they
 aren't compared with other areas.
@@ -209,6 +215,8 @@ Proved:
 - An assignment is listed as bad just when the rule above says so, and the rest are counted as good.
 - Every building is in the lists exactly once, and under an area just when it counts for that area
   and no other. Each area's rows are together, and those with no area come last.
+- Given a disputed compound's size and its untangled claimants' room, the one that's chosen has room
+  for it if any has. Working out those numbers, and using the choice, are only tested.
 
 Checked on every run, by checks that are proved to stop `plan` before it could break these:
 - Every line of a plan is good, and no building gets a second line.
@@ -264,6 +272,8 @@ Only tested:
   (test/plain_plan.py). On ten million buildings, they agree with each other (test/large_plan.sh).
 - Wherever one round of the nearest compounds would overload nobody and leave no transfer, that's
   the plan (test/plain_plan.py). test/large_compounds.sh plans for compounds at full size.
+- Plans for missed homes in seven layouts, at random angles and distances, take a bounded multiple
+  of the lists' time (test/far_homes.py). test/swapped_homes.sh plans for ten million.
 - Making samples, wording the findings, the summary's counts and the exit code.
 
 Checked on every run: each part of the input sorted its buildings into the same number of strips.

@@ -1,5 +1,7 @@
 # Reviews
 
+The ticket "Four faults in a plan" settled all that the two reviews of 2027-01-08 found.
+
 ## 2027-01-08, of 8ba877e
 **No bug found.** But some behavior that README.md or NOTES.md describes could hurt a user.
 
