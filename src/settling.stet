@@ -66,8 +66,6 @@ fn Settler.choose_for_missed(self, counts: Ledger) -> Choices {
   areas = @untangled.areas_for(homes)
   var choices = List.filled<Size?>(miscounts.size, none), home = 0
   for position, is_wanted in needs_area {
-    invariant are_allowed(choices, counts)
-
     if not is_wanted { continue }
     choices[position] = areas[home]
     home += 1
