@@ -23,11 +23,17 @@ BEGIN {
 }' > map.txt
 
 # Each plan takes a few seconds, so the time limit leaves room for a slow and busy machine.
-code=0
-timeout 120 "$PROGRAM" plan map.txt --reach 10000 > plan.txt 2> summary.txt || code=$?
-[ "$code" = 1 ]
+plan() {
+  code=0
+  timeout 120 "$PROGRAM" plan map.txt "$@" > plan.txt 2> summary.txt || code=$?
+  [ "$code" = 1 ]
+}
+
+plan --reach 10000
 [ ! -s plan.txt ]
 grep -q ' 0 of 10000000 buildings counted once, 10000000 problems$' summary.txt
 
-timeout 120 "$PROGRAM" plan map.txt > plan.txt 2> summary.txt
+# With no reach, they overload the 50 areas on the side that faces them.
+plan
 [ "$(wc -l < plan.txt)" -eq 10000000 ]
+grep -q ' 10000000 assigned, 50 problems$' summary.txt
