@@ -3,7 +3,6 @@
 // Take any place on any edge as a landmark. The points that are at least as near to some other
 // place as to the landmark make up a half-plane, and if that has a home in it, it has a corner of
 // the box. So an edge matters only if it comes as near to a corner as the landmark does.
-import arrays
 import ./distance { Distance }
 import ./geometry { Bounds, Edge, Gap, Point }
 
@@ -14,7 +13,7 @@ pub data Circle { center: Point, gap: Gap }
 pub fn Circle.meets(self, edge: Edge) -> Bool { Distance(@center.bounds(), edge).whole <= @gap }
 
 // A circle around each corner of the box, through the landmark.
-pub type Horizon = [Circle; 4]
+pub type Horizon = List<Circle>
 
 // The landmark is the place on this edge that's nearest to the middle of the box.
 pub fn of(box: Bounds, edge: Edge) -> Horizon {
@@ -22,7 +21,7 @@ pub fn of(box: Bounds, edge: Edge) -> Horizon {
 
   length = along(edge, edge.to)
   landmark = along(edge, box.middle()).clamp(0, length)
-  arrays.map(box.corners(), corner => {
+  box.corners().map(corner => {
     (ahead, aside) = (i128(along(edge, corner)) - landmark, i128(edge.side(corner)))
     Circle { center: corner, gap: Gap((ahead * ahead + aside * aside) / length) }
   })
