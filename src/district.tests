@@ -1,13 +1,10 @@
+import ./maps { read_files }
 import ./shapes { listed, point }
 
 fn named(areas: Str, buildings: Str, page_size: Size = 1000) -> District {
-  District.read(
-    [
-      Source.of(areas.words().map(name => "area {name} 0,0 4,0 0,4\n").join("").into_bytes()),
-      Source.of(buildings.words().map(name => "building {name} 1,1\n").join("").into_bytes()),
-    ],
-    page_size,
-  )
+  area_lines = areas.words().map(name => "area {name} 0,0 4,0 0,4\n").join("")
+  building_lines = buildings.words().map(name => "building {name} 1,1\n").join("")
+  read_files([area_lines, building_lines], page_size)
 }
 
 test "areas are put in order of name, and buildings keep their order" {
@@ -38,11 +35,7 @@ test "a building that's hidden in a long file of areas is counted, and its name 
 
 test "the first bad line is reported, even if its file is read last" {
   files: List<Text> = ["{"{"#".repeat(999)}\n".repeat(1100)}road", "river"]
-  expect District.read(files.map(text => Source.of(text.bytes)), 300_000) fails BadLine {
-    file: 0,
-    number: 1101,
-    mistake: :unknown_kind,
-  }
+  expect read_files(files, 300_000) fails BadLine { file: 0, number: 1101, mistake: :unknown_kind }
 }
 
 test "one area or building is enough for a file, whichever page it's on" {
@@ -52,15 +45,12 @@ test "one area or building is enough for a file, whichever page it's on" {
     "{"# Ward 3\n".repeat(before)}{entry}{"\n# Ward 4".repeat(3 - before)}",
     "#\n#\n#",
   ]
-  files = texts.map(text => Source.of(text.bytes))
-  expect District.read(files, each(4, 20, 1000)) fails EmptyFile { file: 1 }
+  expect read_files(texts, each(4, 20, 1000)) fails EmptyFile { file: 1 }
 }
 
 test "a long file of comments is empty, though it's read last" {
   files: List<Text> = ["{"#".repeat(999)}\n".repeat(1100), "building b 3,4", ""]
-  expect District.read(files.map(text => Source.of(text.bytes)), 300_000) fails EmptyFile {
-    file: 0,
-  }
+  expect read_files(files, 300_000) fails EmptyFile { file: 0 }
 }
 
 test "assign lines can come anywhere, and are put in the buildings' order" {
@@ -68,7 +58,7 @@ test "assign lines can come anywhere, and are put in the buildings' order" {
     "assign y a",
     "building x 1,2\n \tassign  x\tb\r\narea b 0,0 4,0 0,4\nbuilding y 3,4\narea a 0,0 4,0 0,4",
   ]
-  expect District.read(texts.map(text => Source.of(text.bytes)), each(4, 20, 1000)).assignments == [
+  expect read_files(texts, each(4, 20, 1000)).assignments == [
     Assignment { building: 0, at: point(1, 2), area: 1 },
     Assignment { building: 1, at: point(3, 4), area: 0 },
   ]
@@ -87,10 +77,7 @@ test "the first bad reference is refused, with the first message that fits" {
     "assign x a\n# Again.\n{line}\nassign z a",
     "area a 0,0 4,0 0,4\nbuilding x 1,1",
   ]
-  _ = District.read(
-    texts.map(text => Source.of(text.bytes)),
-    each(4, 15, 1000),
-  ) catch BadReference(bad) {
+  _ = read_files(texts, each(4, 15, 1000)) catch BadReference(bad) {
     expect bad == BadReference { file: 1, number: 3, message }
     return
   }
@@ -104,6 +91,5 @@ test "a long file of assign lines keeps its place, though it's read last" {
     "area a 0,0 4,0 0,4\nbuilding x 1,1",
     "assign x a",
   ]
-  files = texts.map(text => Source.of(text.bytes))
-  expect District.read(files, 300_000) fails BadReference { file: 2, number: 1, .. }
+  expect read_files(texts, 300_000) fails BadReference { file: 2, number: 1, .. }
 }

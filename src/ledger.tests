@@ -1,4 +1,4 @@
-import ./source { Source }
+import ./maps { read_text }
 
 // a and b are neighbors, and c touches a at a corner. d overlaps b, along whose edge it runs, and
 // the tangled e has an edge of a's.
@@ -12,7 +12,7 @@ const five_areas = """
 
 // Whether a building at that point can go to the area, and where it's then counted and pinned.
 fn judged(at: Str, area: Str) -> Text {
-  map = District.read([Source.of("{five_areas}\nbuilding h {at}\nassign h {area}".into_bytes())])
+  map = read_text("{five_areas}\nbuilding h {at}\nassign h {area}")
   found = Ledger(map, Atlas(map.areas)).into_findings()
   expect found.pinned == found.workloads
   expect found.good_assignments + found.bad_assignments.size == 1

@@ -1,17 +1,13 @@
 import random { Rng }
-import ./district { BadLine, District, EmptyFile }
+import ./district { BadLine, EmptyFile }
+import ./maps { read_text }
 import ./shapes { listed, point, points }
-import ./source { Source }
 
 const ward = "# Ward 3\r\n\r\narea Ọ̀yọ́-1 0,0 4,0\t0,-4 0,0\r\n  building b1 1,-1\nbuilding b2 9,9"
 
-fn parse(file: [u8], page_size: Size = 1000) -> District {
-  District.read([Source.of(file)], page_size)
-}
-
 test "reads areas and buildings, however the file is cut into jobs" {
   file = concat([each("", "\u{feff}"), ward])
-  map = parse(file, each(4..100))
+  map = read_text(file, each(4..100))
   expect map.areas.size == 1 and map.areas[0].name == "Ọ̀yọ́-1"
   expect map.areas[0].outline.corners() == points("0,0 4,0 0,-4")
   expect listed(map.buildings) == points("1,-1 9,9")
@@ -19,7 +15,7 @@ test "reads areas and buildings, however the file is cut into jobs" {
 }
 
 test "names the first bad line, however the file is cut into jobs" {
-  expect parse("{ward}\n\nroad\nriver", each(4..100)) fails BadLine {
+  expect read_text("{ward}\n\nroad\nriver", each(4..100)) fails BadLine {
     file: 0,
     number: 7,
     mistake: :unknown_kind,
@@ -27,14 +23,14 @@ test "names the first bad line, however the file is cut into jobs" {
 }
 
 test "says what's wrong with a line" {
-  expect parse([0xff]) fails BadLine { mistake: :not_utf8, .. }
-  expect parse(each("area", "area 0,0 4,0 4,4 0,4", "building \u{1b}[2J 1,1")) fails BadLine {
+  expect read_text([0xff]) fails BadLine { mistake: :not_utf8, .. }
+  expect read_text(each("area", "area 0,0 4,0 4,4 0,4", "building \u{1b}[2J 1,1")) fails BadLine {
     mistake: :bad_name,
     ..,
   }
 
-  expect parse("area a 0,0 1,1 0,0") fails BadLine { mistake: :too_few_corners, .. }
-  expect parse(each("building b", "building b 1,1 2,2")) fails BadLine {
+  expect read_text("area a 0,0 1,1 0,0") fails BadLine { mistake: :too_few_corners, .. }
+  expect read_text(each("building b", "building b 1,1 2,2")) fails BadLine {
     mistake: :not_one_point,
     ..,
   }
@@ -42,11 +38,11 @@ test "says what's wrong with a line" {
 
 test "refuses a point that isn't on the grid" {
   at = each("1", "1,", "1.5,2", "1,2,3", "1000000001,0", "0,-1000000001", "0,99999999999999999999")
-  expect parse("building b {at}") fails BadLine { mistake: :bad_point, .. }
+  expect read_text("building b {at}") fails BadLine { mistake: :bad_point, .. }
 }
 
 test "reads back any point on the grid" (at: Point) {
-  expect listed(parse("building b {at}").buildings) == [at]
+  expect listed(read_text("building b {at}").buildings) == [at]
 }
 
 test "a damaged file is read, or refused at a line that it has" (position: u16, byte: u8) {
@@ -127,11 +123,9 @@ test "a run of buildings can be longer than the scanner takes at once" {
 }
 
 test "an area with too few corners is refused though its line is regular" {
-  expect parse("# a comment\narea a {each("0,0", "0,0 1,1", "0,0 1,1 1,1 0,0")}\n") fails BadLine {
-    file: 0,
-    number: 2,
-    mistake: :too_few_corners,
-  }
+  expect read_text(
+    "# a comment\narea a {each("0,0", "0,0 1,1", "0,0 1,1 1,1 0,0")}\n"
+  ) fails BadLine { file: 0, number: 2, mistake: :too_few_corners }
 }
 
 // All that Unicode counts as the end of a line. Map files use the first two.
@@ -166,7 +160,7 @@ test "however its lines end, a map is read in full or refused" (seed: u32) {
     is_usual = is_usual and ending < 2
   }
 
-  map = parse(file) catch refusal {
+  map = read_text(file) catch refusal {
     expect if refusal is EmptyFile(_) {
       areas + buildings == 0
     } else {
@@ -203,7 +197,7 @@ const judged_lines: List<(Text, Mistake?)> = [
 // The line comes third, after enough for the scanner to be used.
 fn mistake_on(line: [u8]) -> Mistake? {
   start = "area street 0,0 4,0 0,4\nbuilding first-of-the-street 1000,1000\n"
-  _ = parse(concat([start, line])) catch BadLine(bad) {
+  _ = read_text(concat([start, line])) catch BadLine(bad) {
     expect bad.number == 3
     return bad.mistake
   }

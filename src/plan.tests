@@ -1,12 +1,12 @@
 import random
+import ./maps { read_text }
 import ./shapes { point }
-import ./source { Source }
 
 // The plan for a map whose buildings are at these points, as each one's number and area.
 fn planned(areas: Str, sites: Str, reach: Reach? = none, limit: Size = 150) -> Text {
   var file = "{areas}\n"
   for number, at in sites.words().list() { file.add("building h{number} {at}\n") }
-  map = District.read([Source.of(file.into_bytes())])
+  map = read_text(file)
   index = Atlas(map.areas)
   var counts = Ledger(map, index)
   lines = make(map, index, limit, reach, edit counts)
@@ -140,7 +140,7 @@ fn random_ward(edit rng: random.Rng) -> District {
     if rng.chance(0.05) { file.add("assign h{number} a{rng.below(9)}\n") }
   }
 
-  District.read([Source.of(file.into_bytes())])
+  read_text(file)
 }
 
 fn Trial.new(seed: u32) -> Trial {

@@ -2,6 +2,7 @@ import file_details
 import io
 import system { FakeDisk }
 import ./district { District }
+import ./maps { read_text }
 import ./shapes { point }
 
 with Fs, Disk, FileInfo, FileControl = FakeDisk.new()
@@ -15,14 +16,14 @@ fn street(length: Size) -> Text {
 }
 
 test "finds every building again, among other lines" {
-  map = District.read([Source.of(street(70).into_bytes())], each(20, 700, 9000))
+  map = read_text(street(70), each(20, 700, 9000))
   step = each(1, 3, 17)
   wanted = List.filled_by(70, i => i).filter(i => i % step == 0)
   expect map.names.look_up(wanted.map(i => (i, point(i, 7)))) == wanted.map(i => "house-{i}")
 }
 
 test "reads every name, and finds buildings by theirs" {
-  map = District.read([Source.of("\u{feff}{street(70)}".into_bytes())], each(20, 700, 9000))
+  map = read_text("\u{feff}{street(70)}", each(20, 700, 9000))
   sites = map.buildings.sites()
   names = map.names.read_all(sites)
   for i in 0..70 { expect names.of(i) == "house-{i}" }
@@ -30,7 +31,7 @@ test "reads every name, and finds buildings by theirs" {
 }
 
 test "a fingerprint that comes twice isn't enough to refuse a name" {
-  map = District.read([Source.of(street(2).into_bytes())], 20)
+  map = read_text(street(2), 20)
   prints =
     map.names.pages.map(_ => Fingerprints([fingerprints.of("house-0"), fingerprints.of("house-1")]))
   expect repeated_name(map.names.files, map.names.pages.map(page => page.part), prints) is none

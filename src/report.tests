@@ -1,4 +1,4 @@
-import ./source { Source }
+import ./maps { read_text }
 
 test "findings about buildings keep their order from one job to the next" {
   var file = "area a 0,0 9,0 0,9\narea b 1,1 4,1 1,4\narea c 20,0 29,0 20,9\n"
@@ -14,7 +14,7 @@ test "findings about buildings keep their order from one job to the next" {
     if at == "2,2" { expected.add("claimed twice: h{i} at 2,2 by a, b\n") }
   }
 
-  report = Report(District.read([Source.of(file.into_bytes())]), Settings { limit: 9999 })
+  report = Report(read_text(file), Settings { limit: 9999 })
   expect report.text.cut_text("summary: ").0 == expected
   expect report.problems == expected.lines().size
 }

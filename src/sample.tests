@@ -1,10 +1,9 @@
 import ./atlas { Atlas }
 import ./boundaries
-import ./district { District }
 import ./map_file
+import ./maps { read_text }
 import ./plain
 import ./report { Report, Settings }
-import ./source { Source }
 import ./tally
 
 fn made_up(recipe: Recipe) -> List<u8> {
@@ -13,16 +12,14 @@ fn made_up(recipe: Recipe) -> List<u8> {
   file
 }
 
-fn district_in(file: [u8]) -> District { District.read([Source.of(file)]) }
-
 test "a district with no mistakes has no problems, for all its shared borders" (seed: Int) {
   file = made_up(Recipe { areas: 10, buildings: 10, mistakes: 0, seed })
-  expect Report(district_in(file), Settings { limit: 15 }).problems == 0
+  expect Report(read_text(file), Settings { limit: 15 }).problems == 0
 }
 
 test "the mistakes bring out every kind of finding" {
   file = made_up(Recipe { areas: 36, mistakes: 60 })
-  text = Report(district_in(file), Settings { limit: 150 }).text
+  text = Report(read_text(file), Settings { limit: 150 }).text
   for kind in [
     "tangled", "crossing", "nested", "claimed twice", "never claimed", "overloaded", "transfer",
   ] {
@@ -32,7 +29,7 @@ test "the mistakes bring out every kind of finding" {
 
 test "a faulty district's findings match the plain check" (seed: Int) {
   file = made_up(Recipe { areas: 4, buildings: 20, mistakes: 70, seed })
-  map = district_in(file)
+  map = read_text(file)
   index = Atlas(map.areas)
   for wanted in [map.areas.map(_ => true), map.areas.map(_ => false)] {
     expect boundaries.check(map.areas, index, wanted) == plain.check_boundaries(map.areas, wanted)
