@@ -2,13 +2,7 @@
 # Makes plans for large maps that have compounds, with the built program.
 set -e
 export LC_ALL=C
-
-# These maps all have problems. The time limit is only to catch work that grows as a square.
-counted() {
-  code=0
-  timeout 120 "$PROGRAM" "$@" || code=$?
-  [ "$code" = 1 ]
-}
+. "$(dirname "$0")/common.sh"
 
 # Plans for a map with this limit, and fails if that makes a bad assignment.
 plan_and_check() {

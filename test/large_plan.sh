@@ -2,13 +2,7 @@
 # Makes plans and lists for large maps, with the built program.
 set -e
 export LC_ALL=C
-
-# These maps all have problems. The time limit is only to catch work that grows as a square.
-counted() {
-  code=0
-  timeout 120 "$PROGRAM" "$@" || code=$?
-  [ "$code" = 1 ]
-}
+. "$(dirname "$0")/common.sh"
 
 # Ten million buildings, and a plan of over 200,000 lines, which leaves nothing more to do.
 "$PROGRAM" sample --areas 100000 > region.txt

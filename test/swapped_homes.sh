@@ -3,6 +3,7 @@
 # off a district that's turned by 45°.
 set -e
 export LC_ALL=C
+. "$(dirname "$0")/common.sh"
 
 awk 'function at(u, v) { return (50000000 + u - v) "," (100000000 + u + v) }
 BEGIN {
@@ -22,18 +23,11 @@ BEGIN {
   }
 }' > map.txt
 
-# Each plan takes a few seconds, so the time limit leaves room for a slow and busy machine.
-plan() {
-  code=0
-  timeout 120 "$PROGRAM" plan map.txt "$@" > plan.txt 2> summary.txt || code=$?
-  [ "$code" = 1 ]
-}
-
-plan --reach 10000
+counted plan map.txt --reach 10000 > plan.txt 2> summary.txt
 [ ! -s plan.txt ]
 grep -q ' 0 of 10000000 buildings counted once, 10000000 problems$' summary.txt
 
 # With no reach, they overload the 50 areas on the side that faces them.
-plan
+counted plan map.txt > plan.txt 2> summary.txt
 [ "$(wc -l < plan.txt)" -eq 10000000 ]
 grep -q ' 10000000 assigned, 50 problems$' summary.txt
