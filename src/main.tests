@@ -170,32 +170,66 @@ fn report_on_survey(month: Str, others: Size) -> CommandResult {
   printed(1, expected)
 }
 
+// Runs a command that reads "-" and then "map", and saves the map again at one of its file
+// operations. Unless it's refused for that, it has to end as one of the versions would.
+fn expect_one_version(
+  command: Str,
+  saved_again: Str,
+  operation: Size,
+  most_operations: Size,
+  versions: [CommandResult],
+) {
+  // The command waits for its standard input, so operations are counted from the map's first.
+  process = start_command(command)
+  process.type_text("building piped 1,1")
+  scenarios.wait(1s)
+  (exit_code, save) = sim.pause_at_file_operation(
+    operation,
+    1m,
+    () => {
+      process.close_input()
+      process.wait_for_exit(1m) else panic("the command ends")
+    },
+    _ => write_file("map", saved_again),
+  )
+
+  if operation == most_operations { expect save is none }  // So none was left out.
+  outcome = CommandResult { exit_code, stdout: process.stdout(), stderr: process.stderr() }
+  if outcome != refused("\"map\": it has changed since it was read") {
+    expect versions.has(outcome)
+  }
+}
+
 test "whenever a map is saved again, any report is of the old one or the new one" with scenarios {
   (files_before, filler) = each((0, 10), (0, 70_000), (max_open_files, 70_000))
-  growth = each(-5, 0, 5)
+  june = survey("Jun", filler + each(-5, 0, 5))
   operation = each(1..=most_file_operations)
+  versions = ["May", "Jun"].map(month => report_on_survey(month, files_before + 1))
   with_tool(() => {
     write_file("map", survey("May", filler))
+    command = "check {small_files(files_before)} - map --workloads"
+    expect_one_version(command, june, operation, most_file_operations, versions)
+  })
+}
 
-    // The check waits for its standard input, so operations are counted from the map's first.
-    process = start_command("check {small_files(files_before)} - map --workloads")
-    process.type_text("building piped 1,1")
-    scenarios.wait(1s)
-    (exit_code, save) = sim.pause_at_file_operation(
-      operation,
-      1m,
-      () => {
-        process.close_input()
-        process.wait_for_exit(1m) else panic("the check ends")
-      },
-      _ => write_file("map", survey("Jun", filler + growth)),
-    )
+fn survey_outcome(command: Str, month: Str) -> CommandResult {
+  if command == "plan" {
+    summary = "1 area, 3 of 3 buildings counted once, 2 assigned, 0 problems"
+    return summed_up(0, "assign {month}-2 {month}\n", summary)
+  }
 
-    if operation == most_file_operations { expect save is none }  // So none was left out.
-    outcome = CommandResult { exit_code, stdout: process.stdout(), stderr: process.stderr() }
-    if outcome != refused("\"map\": it has changed since it was read") {
-      expect ["May", "Jun"].any(month => outcome == report_on_survey(month, files_before + 1))
-    }
+  rows = "area,building,x,y\n{month},piped,1,1\n{month},{month}-1,9,9\n,{month}-2,8,8\n"
+  summed_up(1, rows, "1 area, 2 of 3 buildings counted once, 1 assigned, 1 problem")
+}
+
+test "whenever a map is saved again, a plan or the lists are of one version" with scenarios {
+  (command, operations) = (each("plan", "lists"), 2 * most_file_operations)
+  june = "{survey("Jun", 70_000)}assign Jun-1 Jun"
+  operation = each(1..=operations)
+  versions = ["May", "Jun"].map(month => survey_outcome(command, month))
+  with_tool(() => {
+    write_file("map", "{survey("May", 70_000)}assign May-1 May")
+    expect_one_version("{command} - map", june, operation, operations, versions)
   })
 }
 
@@ -675,40 +709,4 @@ test "a disputed compound that fits no claimant goes by the workloads" with scen
   summary = "2 areas, 11 of 11 buildings counted once, 4 assigned, 2 problems"
   lines = assigned("flat1 flat2 flat3", "River") + assigned("hut", "Market")
   expect_plan(input, 5, lines, summary)
-}
-
-fn survey_outcome(command: Str, month: Str) -> CommandResult {
-  if command == "plan" {
-    summary = "1 area, 3 of 3 buildings counted once, 2 assigned, 0 problems"
-    return summed_up(0, "assign {month}-2 {month}\n", summary)
-  }
-
-  rows = "area,building,x,y\n{month},piped,1,1\n{month},{month}-1,9,9\n,{month}-2,8,8\n"
-  summed_up(1, rows, "1 area, 2 of 3 buildings counted once, 1 assigned, 1 problem")
-}
-
-test "whenever a map is saved again, a plan or the lists are of one version" with scenarios {
-  (command, operations) = (each("plan", "lists"), 2 * most_file_operations)
-  operation = each(1..=operations)
-  with_tool(() => {
-    write_file("map", "{survey("May", 70_000)}assign May-1 May")
-    process = start_command("{command} - map")
-    process.type_text("building piped 1,1")
-    scenarios.wait(1s)
-    (exit_code, save) = sim.pause_at_file_operation(
-      operation,
-      1m,
-      () => {
-        process.close_input()
-        process.wait_for_exit(1m) else panic("the command ends")
-      },
-      _ => write_file("map", "{survey("Jun", 70_000)}assign Jun-1 Jun"),
-    )
-
-    if operation == operations { expect save is none }  // So none was left out.
-    outcome = CommandResult { exit_code, stdout: process.stdout(), stderr: process.stderr() }
-    if outcome != refused("\"map\": it has changed since it was read") {
-      expect ["May", "Jun"].any(month => outcome == survey_outcome(command, month))
-    }
-  })
 }
