@@ -258,10 +258,11 @@ fn padding(edit rng: Rng) -> Text {
   ["", "", "\n", " \t\r\n", "# building h 1,1\n", " #area\n"][rng.below(6)]
 }
 
-test "files are checked just when each has an area or a building in it" (seed: u32) with scenarios {
+test "files are checked just when each has an area, building or assign line" (seed: u32)
+    with scenarios {
   var rng = random.new(seed)
   with_tool(() => {
-    var names = List<Text>(), input = "", first_empty: Text? = none
+    var names = List<Text>(), input = "", first_empty: Text? = none, assigned_homes = ""
     count = rng.between(1, 4)
     piped = rng.below(count + 1)
     for file in 0..count {
@@ -269,12 +270,19 @@ test "files are checked just when each has an area or a building in it" (seed: u
         "",
         "area a{file} {file},0 {file + 1},0 {file},1\n",
         "building h{file} 0,9\n",
-      ][rng.below(3)]
+        "assign far{file} Far\n",
+      ][rng.below(4)]
+      if entry.starts_with("assign") { assigned_homes.add("building far{file} 50,50\n") }
       text = "{["", "\u{feff}"][rng.below(2)]}{padding(edit rng)}{entry}{padding(edit rng)}"
       name = if file == piped { "-" } else { "map{file}" }
       if file == piped { input = text } else { write_file(name, text) }
       if entry.is_empty() and first_empty is none { first_empty = name }
       names.push(name)
+    }
+
+    if not assigned_homes.is_empty() {
+      write_file("far", "area Far 50,50 54,50 50,54\n{assigned_homes}")
+      names.push("far")
     }
 
     files = names.join(" ")
