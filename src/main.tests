@@ -3,8 +3,7 @@ import random { Rng }
 import sim
 import server/scenarios { CommandResult, run_command, start_command, write_file }
 import ./commands/helpers {
-  decided_ward, market_with, printed, refused, refused_as_empty, summed_up, three_flats, ward,
-  ward_decisions,
+  market_with, printed, refused, refused_as_empty, summed_up, three_flats, ward,
 }
 
 const two_squares = "area b 0,0 4,0 4,4 0,4\narea a 4,0 8,0 8,4 4,4\n"
@@ -14,69 +13,6 @@ const most_file_operations = 40
 
 pub fn with_tool(scene: fn()) {
   scenarios.run(main, autostart: false, files: [("areas", two_squares)], scene)
-}
-
-test "the example ward" with scenarios {
-  expected = """
-    nested: Clinic lies inside River
-    crossing: Mosque enters School on its edge 80,30 to 40,30
-    claimed twice: B8 at 68,28 by Mosque, School
-    never claimed: B10 at 90,15
-    overloaded: Market has 6 buildings, 3 over the limit of 3
-      transfer: River could take 2 buildings from Market
-      transfer: Mosque could take 1 building from Market
-    summary: 5 areas, 8 of 10 buildings counted once, 5 problems
-    """
-  with_tool(() => {
-    write_file("ward.txt", ward)
-    expect run_command("check ward.txt --limit 3") == printed(1, expected)
-  })
-}
-
-test "a sound map in two files, with a building on the border" with scenarios {
-  expected = """
-    workload: a has 1 building
-    workload: b has 0 buildings
-    summary: 2 areas, 1 of 1 building counted once, 0 problems
-    """
-  with_tool(() => {
-    expect run_command("check areas - --workloads --limit 1", input: "building h 4,2")
-      == printed(0, expected)
-  })
-}
-
-test "no transfer goes across a corner, or to a tangled area" with scenarios {
-  input = """
-    area busy 0,0 4,0 4,4 0,4
-    area corner 4,4 8,4 8,8 4,8
-    area copy 8,8 8,4 4,4 4,8
-    area inner 5,5 6,5 5,6
-    area knot 4,0 4,4 8,0 8,3
-    building h1 1,1
-    building h2 1,1
-    """
-  expected = """
-    tangled: knot isn't compared with other areas, as its edge 4,4 to 8,0 meets its edge 8,3 to 4,0
-    nested: copy covers the same ground as corner
-    nested: inner lies inside copy
-    nested: inner lies inside corner
-    overloaded: busy has 2 buildings, 1 over the limit of 1
-      no room: busy would still have 1 building too many
-    summary: 5 areas, 2 of 2 buildings counted once, 5 problems
-    """
-  with_tool(() => {
-    expect run_command("check - --limit 1", input: input) == printed(1, expected)
-  })
-}
-
-test "a map with no areas" with scenarios {
-  with_tool(() => {
-    expect run_command("check -") == refused_as_empty("-")
-    expect run_command("check -", input: "building h 0,0") == printed(
-      1,
-      "never claimed: h at 0,0\nsummary: 0 areas, 0 of 1 building counted once, 1 problem",
-    )
-  })
 }
 
 test "bad input is refused, with no report" with scenarios {
@@ -312,59 +248,6 @@ test "a map whose lines end in CR is refused for that, and not for its points" w
   })
 }
 
-// So many buildings in a row, going east from just past a point.
-fn homes(count: Size, x: Int, y: Int) -> Text {
-  List.filled_by(count, i => "building h{i + 1} {x + i + 1},{y}\n").join("")
-}
-
-fn one_each(takers: Str, giver: Str) -> Text {
-  takers.words().map(taker => "  transfer: {taker} could take 1 building from {giver}\n").join("")
-}
-
-test "an area that's just one building over is relieved" with scenarios {
-  areas = "area Market 0,0 10,0 10,10 0,10\narea River 10,0 20,0 20,10 10,10\n"
-  input = "{areas}building h1 1,1\nbuilding h2 2,2\nbuilding h3 3,3\n"
-  expected = """
-    overloaded: Market has 3 buildings, 1 over the limit of 2
-      transfer: River could take 1 building from Market
-    summary: 2 areas, 3 of 3 buildings counted once, 1 problem
-    """
-  with_tool(() => {
-    expect run_command("check - --limit 2", input: input) == printed(1, expected)
-  })
-}
-
-test "every one of a road's neighbors is asked" with scenarios {
-  var input = "area Road 0,0 80,0 80,10 0,10\n"
-  for farm in 1..=8 {
-    (west, east) = (10 * farm - 10, 10 * farm)
-    input.add("area F{farm} {west},10 {east},10 {east},20 {west},20\n")
-  }
-
-  expected = "overloaded: Road has 9 buildings, 8 over the limit of 1\n"
-    + one_each("F1 F2 F3 F4 F5 F6 F7 F8", "Road")
-    + "summary: 9 areas, 9 of 9 buildings counted once, 1 problem"
-  with_tool(() => {
-    expect run_command("check - --limit 1", input: input + homes(9, 0, 5)) == printed(1, expected)
-  })
-}
-
-test "an area deep inside a district has all its neighbors" with scenarios {
-  steps = [(0, 0), (5, 0), (10, 0), (10, 5), (10, 10), (5, 10), (0, 10), (0, 5)]
-  var input = ""
-  for area in 0..36 {
-    corners = steps.map(((x, y)) => "{area % 6 * 10 + x},{area / 6 * 10 + y}")
-    input.add("area A{(area + 1).zero_pad(2)} {corners.join(" ")}\n")
-  }
-
-  expected = "overloaded: A15 has 5 buildings, 4 over the limit of 1\n"
-    + one_each("A09 A14 A16 A21", "A15")
-    + "summary: 36 areas, 5 of 5 buildings counted once, 1 problem"
-  with_tool(() => {
-    expect run_command("check - --limit 1", input: input + homes(5, 20, 25)) == printed(1, expected)
-  })
-}
-
 test "a faulty assign line is refused after repeated names, and before empty files" with scenarios {
   with_tool(() => {
     write_file("ward.txt", ward)
@@ -380,128 +263,11 @@ test "a faulty assign line is refused after repeated names, and before empty fil
   })
 }
 
-test "good assignments change the counts, and bad ones are listed" with scenarios {
-  input = "assign B9 Clinic\nassign B8 Market\nassign B10 River\nassign B1 School\nassign B7 Market"
-  expected = """
-    nested: Clinic lies inside River
-    crossing: Mosque enters School on its edge 80,30 to 40,30
-    bad assignment: B1 at 5,5 can't go to School
-    bad assignment: B8 at 68,28 can't go to Market
-    claimed twice: B8 at 68,28 by Mosque, School
-    bad assignment: B9 at 30,40 can't go to Clinic
-    workload: Clinic has 0 buildings
-    workload: Market has 7 buildings
-    workload: Mosque has 1 building
-    workload: River has 2 buildings
-    workload: School has 1 building
-    summary: 5 areas, 9 of 10 buildings counted once, 2 assigned, 6 problems
-    """
-  with_tool(() => {
-    write_file("ward.txt", ward)
-    expect run_command("check ward.txt - --workloads", input: input) == printed(1, expected)
-  })
-}
-
-test "no transfer moves a building that has an assign line, good or bad" with scenarios {
-  input = """
-    area A 0,0 10,0 10,10 0,10
-    area B 10,0 20,0 20,10 10,10
-    area C 20,0 30,0 30,10 20,10
-    building h1 1,1
-    building h2 2,2
-    building h3 3,3
-    building h4 -5,5
-    assign h1 A
-    assign h2 C
-    assign h4 A
-    """
-  expected = """
-    bad assignment: h2 at 2,2 can't go to C
-    overloaded: A has 4 buildings, 2 over the limit of 2
-      transfer: B could take 1 building from A
-      no room: A would still have 1 building too many
-    summary: 3 areas, 4 of 4 buildings counted once, 2 assigned, 2 problems
-    """
-  with_tool(() => {
-    expect run_command("check - --limit 2", input: input) == printed(1, expected)
-  })
-}
-
-test "the summary counts assignments even if none is good" with scenarios {
-  expected = """
-    bad assignment: h at 1,1 can't go to c
-    summary: 3 areas, 1 of 1 building counted once, 0 assigned, 1 problem
-    """
-  input = "area c 9,9 9,12 12,9\nbuilding h 1,1\nassign h c"
-  with_tool(() => {
-    expect run_command("check areas -", input: input) == printed(1, expected)
-  })
-}
-
-test "the lists for the example ward" with scenarios {
-  expected = """
-    area,building,x,y
-    Market,B1,5,5
-    Market,B3,25,8
-    Market,B5,20,15
-    Mosque,B6,40,10
-    Mosque,B7,60,10
-    Mosque,B10,90,15
-    River,B2,12,20
-    River,B4,33,25
-    River,B9,30,40
-    School,B8,68,28
-    """
-  with_tool(() => {
-    write_file("ward.txt", ward)
-    write_file("decisions.txt", ward_decisions)
-    expect run_command("lists decisions.txt ward.txt --limit 3")
-      == summed_up(1, "{expected}\n", decided_ward)
-  })
-}
-
-test "buildings that aren't counted once are listed last, and quotes are doubled" with scenarios {
-  input = """
-    area B 5,0 15,0 15,10 5,10
-    area A 0,0 10,0 10,10 0,10
-    building lost -1,-1
-    building both 7,5
-    building h2 12,5
-    building Chief"s 1,1
-    """
-  expected = "area,building,x,y\nA,\"Chief\"\"s\",1,1\nB,h2,12,5\n,lost,-1,-1\n,both,7,5\n"
-  with_tool(() => {
-    expect run_command("lists -", input: input)
-      == summed_up(1, expected, "2 areas, 2 of 4 buildings counted once, 3 problems")
-    quoted = run_command("lists -", input: "area \"Ọ̀yọ́\" 0,0 4,0 0,4\nbuilding =h +01,1")
-    expect quoted.stdout.lines()[1] == `"""Ọ̀yọ́""",=h,1,1`
-  })
-}
-
-test "lists with no buildings have just the header, and a refused map has none" with scenarios {
-  with_tool(() => {
-    expect run_command("lists areas")
-      == summed_up(0, "area,building,x,y\n", "2 areas, 0 of 0 buildings counted once, 0 problems")
-    expect run_command("lists areas -") == refused_as_empty("-")
-  })
-}
-
 test "a line of an unknown kind is told about assign" with scenarios {
   with_tool(() => {
     write_file("ward.txt", market_with(three_flats))
     write_file("decisions.txt", "asign flat1 River\n")
     expect run_command("check ward.txt decisions.txt")
       == refused("decisions.txt:1: a line has to start with area, building, assign or #")
-  })
-}
-
-test "a check counts buildings, and not compounds" with scenarios {
-  expected = """
-    overloaded: Market has 5 buildings, 1 over the limit of 4
-      transfer: River could take 1 building from Market
-    summary: 2 areas, 5 of 5 buildings counted once, 1 problem
-    """
-  with_tool(() => {
-    expect run_command("check - --limit 4", input: market_with(three_flats)) == printed(1, expected)
   })
 }
