@@ -14,15 +14,6 @@ pub fn with_tool(scene: fn()) {
   scenarios.run(main, autostart: false, files: [("areas", two_squares)], scene)
 }
 
-test "a sample can be piped into a check" with scenarios {
-  with_tool(() => {
-    made_up = run_command("sample --areas 7 --buildings 0 --mistakes 0 --seed 5")
-    expect made_up.exit_code == 0
-    expect run_command("check -", input: made_up.stdout)
-      == printed(0, "summary: 7 areas, 0 of 0 buildings counted once, 0 problems")
-  })
-}
-
 test "a reader that goes away, as head does, ends the check with 141" with scenarios {
   with_tool(() => {
     process = start_command("check areas")

@@ -51,6 +51,28 @@ test "a map with no areas" with scenarios {
   })
 }
 
+test "an area that's drawn again with an extra corner covers the same ground" with scenarios {
+  input = """
+    area Market 0,0 10,0 10,10 0,10
+    area Farm 10,10 20,10 20,20 10,20
+    area Field 20,20 20,15 20,10 10,10 10,20
+    area Knot 10,0 10,10 20,0 20,8
+    building h1 1,1
+    building h2 2,2
+    """
+  edges = "edge 10,10 to 20,0 meets its edge 20,8 to 10,0"
+  expected = """
+    tangled: Knot isn't compared with other areas, as its {edges}
+    nested: Farm covers the same ground as Field
+    overloaded: Market has 2 buildings, 1 over the limit of 1
+      no room: Market would still have 1 building too many
+    summary: 4 areas, 2 of 2 buildings counted once, 3 problems
+    """
+  with_tool(() => {
+    expect run_command("check - --limit 1", input: input) == printed(1, expected)
+  })
+}
+
 // Transfers.
 
 test "an area that's just one building over is relieved" with scenarios {

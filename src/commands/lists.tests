@@ -50,3 +50,15 @@ test "lists with no buildings have just the header, and a refused map has none" 
     expect run_command("lists areas -") == refused_as_empty("-")
   })
 }
+
+test "names go by their bytes, however the map is spaced and its points are written"
+    with scenarios {
+  input = "\u{feff}# Ward 3\r\narea market 0,0 10,0 10,10 0,10 0,0\r\n"
+    + "area\tRiver  10,0 20,0 20,10 10,10\r\n"
+    + "  building \u{1ecc}ja +05,-0\r\nbuilding O\u{323}ja 5,0\r\nbuilding gate\t10,5"
+  expected = "area,building,x,y\nRiver,gate,10,5\nmarket,\u{1ecc}ja,5,0\nmarket,O\u{323}ja,5,0\n"
+  with_tool(() => {
+    expect run_command("lists -", input: input)
+      == summed_up(0, expected, "2 areas, 3 of 3 buildings counted once, 0 problems")
+  })
+}

@@ -7,7 +7,8 @@ import ./helpers {
 }
 
 const school = "area School 0,10 10,10 10,20 0,20\n"
-const four_areas = "{market_and_river}{school}area Town 20,0 30,0 30,10 20,10\n"
+const town = "area Town 20,0 30,0 30,10 20,10\n"
+const four_areas = "{market_and_river}{school}{town}"
 const overlapping = "area Market 0,0 11,0 11,10 0,10\narea River 9,0 20,0 20,10 9,10\n"
 const town_homes = "t1 21,5; t2 22,5; t3 23,5; t4 24,5; t5 25,5; t6 26,5"
 
@@ -56,6 +57,21 @@ test "a plan compares distances exactly, over the whole grid" with scenarios {
       == summed_up(1, "", "2 areas, 0 of 1 building counted once, 1 problem")
     expect run_command("plan - --reach=-1", input: input).exit_code == 2
     expect run_command("plan areas -") == refused_as_empty("-")
+  })
+}
+
+test "a home that's exactly the reach from a slanting edge is within it" with scenarios {
+  input = """
+    area South 0,0 30,40 -10,70 -40,30
+    area North 30,40 60,80 20,110 -10,70
+    building exact 400000015,-299999980
+    building beyond 400000016,-299999980
+    building tie 400000030,-299999960
+    """
+  summary = "2 areas, 2 of 3 buildings counted once, 2 assigned, 1 problem"
+  with_tool(() => {
+    expect run_command("plan - --reach 500000000", input: input)
+      == summed_up(1, "assign exact South\nassign tie North\n", summary)
   })
 }
 
@@ -153,6 +169,12 @@ test "each of a giver's takers gets whole compounds" with scenarios {
   expect_plan(input, 4, lines, "3 areas, 10 of 10 buildings counted once, 6 assigned, 0 problems")
 }
 
+test "a compound that doesn't fit is passed over, however far off the next is" with scenarios {
+  buildings = [compound("flat", 3, "9,5"), "gate 0,5; hut 1,1", compound("r", 3, "15,5")]
+  summary = "2 areas, 8 of 8 buildings counted once, 1 assigned, 0 problems"
+  expect_plan(with_buildings(market_and_river, buildings), 4, "assign hut River\n", summary)
+}
+
 test "a plan leaves an overload sooner than split a compound" with scenarios {
   input = with_buildings(market_and_river, [
     "shop 9,5",
@@ -192,4 +214,25 @@ test "a transfer stops once its giver is within the limit" with scenarios {
   summary = "4 areas, 16 of 16 buildings counted once, 5 assigned, 1 problem"
   lines = assigned("flat1 flat2 flat3", "River") + "assign n1 School\nassign t1 River\n"
   expect_plan(input, 4, lines, summary)
+}
+
+// Later rounds of transfers.
+
+test "an area that has given a compound may then take a building" with scenarios {
+  input = with_buildings("{market_and_river}{town}", [
+    compound("flat", 2, "11,5"),
+    "r1 15,1; r2 15,2; t1 21,5; t2 22,5; t3 23,5; t4 24,5",
+  ])
+  lines = assigned("flat1 flat2", "Market") + assigned("t1", "River")
+  expect_plan(input, 3, lines, "3 areas, 8 of 8 buildings counted once, 3 assigned, 0 problems")
+}
+
+test "a giver turns to another neighbor once a compound has filled the first" with scenarios {
+  input = with_buildings("{market_and_river}{town}area Well 30,0 40,0 40,10 30,10\n", [
+    compound("flat", 2, "9,5"),
+    "hut 1,1; shop 21,5",
+    compound("yard", 2, "29,5"),
+  ])
+  lines = assigned("flat1 flat2", "River") + assigned("yard1 yard2", "Well")
+  expect_plan(input, 2, lines, "4 areas, 6 of 6 buildings counted once, 4 assigned, 0 problems")
 }

@@ -50,6 +50,14 @@ test "a faulty assign line is refused after repeated names, and before empty fil
   })
 }
 
+test "a repeated name is found in a line that has tabs" with scenarios {
+  with_tool(() => {
+    write_file("ward.txt", "area Market 0,0 10,0 10,10 0,10\nbuilding h1 1,1\nbuilding h2 2,2\n")
+    expect run_command("plan ward.txt -", input: "assign nobody Market\n \tbuilding\th1  7,7\n")
+      == refused("two buildings are named h1")
+  })
+}
+
 test "a map whose lines end in CR isn't taken for one long comment" with scenarios {
   with_tool(() => {
     expect run_command("check -", input: "# Ward 3\rbuilding lost 9,9\r")
