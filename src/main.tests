@@ -1,25 +1,17 @@
-// These tests run the real main on a simulated machine.
+// These tests run the real main on a simulated machine, to see how it handles files and pipes. What
+// each command prints or refuses is tested in commands/.
 import sim
 import server/scenarios { CommandResult, run_command, start_command, write_file }
-import ./commands/helpers {
-  market_with, printed, refused, refused_as_empty, summed_up, three_flats, ward,
-}
+import ./commands/helpers { printed, refused, refused_as_empty, summed_up }
 
 const two_squares = "area b 0,0 4,0 4,4 0,4\narea a 4,0 8,0 8,4 4,4\n"
 
 // More than it takes to check a map of 70 KB.
 const most_file_operations = 40
 
+// The machine starts with one file, named "areas".
 pub fn with_tool(scene: fn()) {
   scenarios.run(main, autostart: false, files: [("areas", two_squares)], scene)
-}
-
-test "a reader that goes away, as head does, ends the check with 141" with scenarios {
-  with_tool(() => {
-    process = start_command("check areas")
-    process.close_output()
-    expect process.wait_for_exit(1m) == 141
-  })
 }
 
 // Writes so many files, each with a building at 1,1, and returns their names.
@@ -29,33 +21,8 @@ fn small_files(count: Size) -> Text {
   names.join(" ")
 }
 
-test "more files than are kept open" with scenarios {
-  with_tool(() => {
-    files = small_files(max_open_files)
-    expect run_command("check {files} areas")
-      == printed(0, "summary: 2 areas, 100 of 100 buildings counted once, 0 problems")
-    write_file("empty", "")
-    expect run_command("check {files} areas empty") == refused_as_empty("empty")
-  })
-}
-
 // A map with a missed home on its last line, which is too long to be read all at once.
 fn long_map() -> Text { "{"#".repeat(70_000)}\nbuilding lost 9,9\n" }
-
-test "a map that's saved again while the check waits for a pipe isn't passed" with scenarios {
-  with_tool(() => {
-    write_file("map", long_map())
-    process = start_command("check map -")
-    scenarios.wait(1s)
-    write_file("map", "# Surveyed in May\n{long_map()}")
-    process.close_input()
-    expect process.wait_for_exit(1m) == 2
-    expect process.stdout() == ""
-
-    // The pipe was empty too, but that refusal comes last.
-    expect process.stderr() == "counted: \"map\": it has changed since it was read\n"
-  })
-}
 
 // A survey's month is in names all through its file, so a mix of two has a report of its own.
 fn survey(month: Str, filler: Size) -> Text {
@@ -71,6 +38,16 @@ fn report_on_survey(month: Str, others: Size) -> CommandResult {
     summary: 1 area, {others} of {others + 2} buildings counted once, 2 problems
     """
   printed(1, expected)
+}
+
+fn survey_outcome(command: Str, month: Str) -> CommandResult {
+  if command == "plan" {
+    summary = "1 area, 3 of 3 buildings counted once, 2 assigned, 0 problems"
+    return summed_up(0, "assign {month}-2 {month}\n", summary)
+  }
+
+  rows = "area,building,x,y\n{month},piped,1,1\n{month},{month}-1,9,9\n,{month}-2,8,8\n"
+  summed_up(1, rows, "1 area, 2 of 3 buildings counted once, 1 assigned, 1 problem")
 }
 
 // Runs a command that reads "-" and then "map", and saves the map again at one of its file
@@ -103,6 +80,41 @@ fn expect_one_version(
   }
 }
 
+test "a reader that goes away, as head does, ends the check with 141" with scenarios {
+  with_tool(() => {
+    process = start_command("check areas")
+    process.close_output()
+    expect process.wait_for_exit(1m) == 141
+  })
+}
+
+test "more files than are kept open" with scenarios {
+  with_tool(() => {
+    files = small_files(max_open_files)
+    expect run_command("check {files} areas")
+      == printed(0, "summary: 2 areas, 100 of 100 buildings counted once, 0 problems")
+    write_file("empty", "")
+    expect run_command("check {files} areas empty") == refused_as_empty("empty")
+  })
+}
+
+// Files that change during a run.
+
+test "a map that's saved again while the check waits for a pipe isn't passed" with scenarios {
+  with_tool(() => {
+    write_file("map", long_map())
+    process = start_command("check map -")
+    scenarios.wait(1s)
+    write_file("map", "# Surveyed in May\n{long_map()}")
+    process.close_input()
+    expect process.wait_for_exit(1m) == 2
+    expect process.stdout() == ""
+
+    // The pipe was empty too, but that refusal comes last.
+    expect process.stderr() == "counted: \"map\": it has changed since it was read\n"
+  })
+}
+
 test "whenever a map is saved again, any report is of the old one or the new one" with scenarios {
   (files_before, filler) = each((0, 10), (0, 70_000), (max_open_files, 70_000))
   june = survey("Jun", filler + each(-5, 0, 5))
@@ -113,16 +125,6 @@ test "whenever a map is saved again, any report is of the old one or the new one
     command = "check {small_files(files_before)} - map --workloads"
     expect_one_version(command, june, operation, most_file_operations, versions)
   })
-}
-
-fn survey_outcome(command: Str, month: Str) -> CommandResult {
-  if command == "plan" {
-    summary = "1 area, 3 of 3 buildings counted once, 2 assigned, 0 problems"
-    return summed_up(0, "assign {month}-2 {month}\n", summary)
-  }
-
-  rows = "area,building,x,y\n{month},piped,1,1\n{month},{month}-1,9,9\n,{month}-2,8,8\n"
-  summed_up(1, rows, "1 area, 2 of 3 buildings counted once, 1 assigned, 1 problem")
 }
 
 test "whenever a map is saved again, a plan or the lists are of one version" with scenarios {
