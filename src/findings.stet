@@ -1,9 +1,8 @@
-// Runs the checks on a district.
+// What the checks find in a district.
 import ./atlas { Atlas }
 import ./boundaries { Boundaries, are_neighbors, lists_neighbors }
 import ./census { Census }
-import ./district { Assignment, District }
-import ./ledger { Ledger }
+import ./district { Area, Assignment, District }
 import ./tally { Miscount }
 import ./transfers
 
@@ -23,29 +22,41 @@ pub spec fn Findings.has_counts(self, facts: Census, lines: [Assignment]) -> Boo
     and facts.has_verdicts(lines, @bad_assignments, @good_assignments)
 }
 
-pub fn Findings.new(map: District, limit: Size) -> Findings {
-  claim result.outlines.is_true_of(map.areas)
-  claim result.has_counts(census.of(map, result.outlines.pairs), map.assignments)
+// Finding neighbors takes time, so a check may ask for just those that a transfer could be between.
+pub type Neighbors = all | for_transfers(limit: Size)
 
-  // All the neighbors that a transfer or an assignment could need are listed.
-  claim every area in 0..map.areas.size {
-    every other in 0..map.areas.size {
-      if are_neighbors(map.areas, area, other)
-          and (map.assignments.size > 0
-            or result.workloads[area] > limit > result.workloads[other]) {
-        lists_neighbors(result.outlines.pairs, area, other)
+pub spec fn Findings.has_neighbors(self, areas: [Area], wanted: Neighbors) -> Bool {
+  every area in 0..areas.size {
+    every other in 0..areas.size {
+      if are_neighbors(areas, area, other) and @wants(wanted, area, other) {
+        lists_neighbors(@outlines.pairs, area, other)
       }
     }
   }
+}
+
+spec fn Findings.wants(self, wanted: Neighbors, giver: Int, taker: Int) -> Bool {
+  :for_transfers(limit) = wanted else return true
+  @workloads.get(giver) is some(over)
+    and @workloads.get(taker) is some(under)
+    and over > limit > under
+}
+
+// Checks a map as if it had no assign lines.
+pub fn Findings.by_outlines(map: District, index: Atlas, wanted: Neighbors) -> Findings {
+  proved require index.is_of(map.areas)
+  claim result.outlines.is_true_of(map.areas) and result.has_neighbors(map.areas, wanted)
+  claim result.has_counts(census.of(map, result.outlines.pairs), [])
 
   areas = map.areas[..]
-  index = Atlas(areas)
-  if not map.assignments.is_empty() { return Ledger(map, index).into_findings() }
-
-  // Totals are enough here, and take far less time and memory than a ledger.
   total = tally.count(areas, index, map.buildings)
+  wants_neighbors = match wanted {
+    :all => List.filled(areas.size, true)
+    :for_transfers(limit) => transfers.needs_neighbors(total.workloads, limit)
+  }
+
+  outlines = boundaries.check(areas, index, wants_neighbors)
   pinned = List.filled(areas.size, Size(0))
-  outlines = boundaries.check(areas, index, transfers.needs_neighbors(total.workloads, limit))
   proof census.starts_from_the_outlines(census.of(map, outlines.pairs), total.workloads, pinned)
   Findings { outlines, workloads: take total.workloads, pinned, miscounts: take total.miscounts }
 }

@@ -1,6 +1,6 @@
 // Judges assign lines, and keeps track of which area each building is counted for.
 import ./atlas { Atlas }
-import ./boundaries { Boundaries, Pair, are_neighbors, lists_neighbors }
+import ./boundaries { Pair, lists_neighbors }
 import ./census { Census, line_for }
 import ./claimants { are_claimants }
 import ./district { Assignment, District }
@@ -8,27 +8,25 @@ import ./findings { Findings }
 import ./tally { Miscount }
 
 pub type Ledger {
-  pub readonly outlines: Boundaries,
-  pub readonly workloads: List<Size>,
-  pub readonly pinned: List<Size>,    // How many of each workload's buildings have an assign line.
+  // A line is judged by its building's claimants, so the miscounts stay as the outlines alone give
+  // them, until `into_findings`. All else is kept up to date.
+  pub readonly found: Findings,
   pub readonly holders: List<Size?>,  // For each building that's counted once, its area.
   pub readonly has_line: List<Bool>,
-  pub readonly first_miscounts: List<Miscount>,  // By the outlines alone, in the buildings' order.
   neighbors: Set<(Size, Size)>,
-  bad_assignments: List<Assignment> = [],
-  good_assignments: Size = 0,
   pub readonly census: ProofOnly<Census>,
   pub readonly lines: ProofOnly<List<Assignment>> = proof_only([]),  // All that have been added.
 }
-  claim @census.pairs == @outlines.pairs and has_neighbors(@neighbors, @outlines.pairs)
-  claim @census.has_miscounts([], @first_miscounts)
-  claim @census.has_totals(@lines, @workloads, @pinned)
-  claim @census.has_verdicts(@lines, @bad_assignments, @good_assignments)
+  claim @census.pairs == @found.outlines.pairs
+    and are_the_neighbors(@neighbors, @found.outlines.pairs)
+  claim @census.has_miscounts([], @found.miscounts)
+  claim @census.has_totals(@lines, @found.workloads, @found.pinned)
+  claim @census.has_verdicts(@lines, @found.bad_assignments, @found.good_assignments)
   claim @holders.size == @census.points.size and @has_line.size == @holders.size
   claim every building, holder in @holders { @census.is_holder(@lines, building, holder) }
   claim every building, has_one in @has_line { has_one == (line_for(@lines, building) is not none) }
 
-spec fn has_neighbors(neighbors: Set<(Size, Size)>, pairs: [Pair]) -> Bool {
+spec fn are_the_neighbors(neighbors: Set<(Size, Size)>, pairs: [Pair]) -> Bool {
   every key: (Size, Size) {
     neighbors.has(key) == any pair in pairs {
       pair.relation is :neighbors and (pair.first, pair.second) == key
@@ -41,33 +39,29 @@ pub fn Ledger.new(map: District, index: Atlas) -> Ledger {
   proved require index.is_of(map.areas)
   claim result.is_of(map) and result.lines == map.assignments
 
-  var ledger = Ledger.by_outlines(map, index)
+  var ledger = Ledger.without_lines(map, index)
   for line in map.assignments { ledger.add(line) }
 
   ledger
 }
 
 pub spec fn Ledger.is_of(self, map: District) -> Bool {
-  identical(@census, census.of(map, @outlines.pairs))
-    and @outlines.is_true_of(map.areas)
-    and every area in 0..map.areas.size {
-      every other in 0..map.areas.size {
-        if are_neighbors(map.areas, area, other) { lists_neighbors(@outlines.pairs, area, other) }
-      }
-    }
+  identical(@census, census.of(map, @found.outlines.pairs))
+    and @found.outlines.is_true_of(map.areas)
+    and @found.has_neighbors(map.areas, :all)
 }
 
-fn Ledger.by_outlines(map: District, index: Atlas) -> Ledger {
+fn Ledger.without_lines(map: District, index: Atlas) -> Ledger {
   proved require index.is_of(map.areas)
   claim result.is_of(map) and result.lines == []
 
   areas = map.areas[..]
-  total = tally.count(areas, index, map.buildings)
+  found = Findings.by_outlines(map, index, :all)
   var holders = tally.find_claimants(areas, index, map.buildings)
   spec claimed = holders
-  for at, miscount in total.miscounts {
+  for at, miscount in found.miscounts {
     invariant holders.size == claimed.size and every building, holder in holders {
-      if total.miscounts[..at].any(done => done.building == building) {
+      if found.miscounts[..at].any(done => done.building == building) {
         holder is none
       } else {
         holder == claimed[building]
@@ -77,33 +71,27 @@ fn Ledger.by_outlines(map: District, index: Atlas) -> Ledger {
     holders[miscount.building] = none
   }
 
-  outlines = boundaries.check(areas, index, List.filled(areas.size, true))
-  pinned = List.filled(areas.size, Size(0))
-  spec facts = census.of(map, outlines.pairs)
-  proof census.starts_from_the_outlines(facts, total.workloads, pinned)
-  prove every miscount in total.miscounts { not claimants.is_counted_once(areas, miscount.at) } by {
+  spec facts = census.of(map, found.outlines.pairs)
+  prove every miscount in found.miscounts { not claimants.is_counted_once(areas, miscount.at) } by {
     claimants.one_claimant(miscount.claimants, areas, miscount.at)
   }
 
   prove every building, holder in holders { facts.is_holder([], building, holder) }
   Ledger {
     census: proof_only(facts),
-    neighbors: neighbors_among(outlines.pairs),
-    outlines,
-    workloads: take total.workloads,
-    pinned,
+    neighbors: neighbors_among(found.outlines.pairs),
     has_line: List.filled(holders.size, false),
     holders,
-    first_miscounts: take total.miscounts,
+    found,
   }
 }
 
 fn neighbors_among(pairs: [Pair]) -> Set<(Size, Size)> {
-  claim has_neighbors(result, pairs)
+  claim are_the_neighbors(result, pairs)
 
   var neighbors = Set<(Size, Size)>()
   for at, pair in pairs {
-    invariant has_neighbors(neighbors, pairs[..at])
+    invariant are_the_neighbors(neighbors, pairs[..at])
 
     if pair.relation is :neighbors { neighbors.add((pair.first, pair.second)) }
   }
@@ -114,31 +102,31 @@ fn neighbors_among(pairs: [Pair]) -> Set<(Size, Size)> {
 pub fn Ledger.add(edit self, line: Assignment) {
   require line.building < @has_line.size and not @has_line[line.building]
   claim @lines == old @lines + [line] and identical(@census, old @census)
-  claim identical(@outlines, old @outlines) and @first_miscounts == old @first_miscounts
-  claim every area, count in @pinned { count >= (old @pinned)[area] }
+  claim identical(@found.outlines, old @found.outlines) and @found.miscounts == old @found.miscounts
+  claim every area, count in @found.pinned { count >= (old @found.pinned)[area] }
   claim if (old @holders)[line.building] is some(holder)
-      and lists_neighbors(@outlines.pairs, holder, line.area) {
-    @census.is_good(line) and every area, workload in @workloads {
-      workload == (old @workloads)[area] + Int(area == line.area) - Int(area == holder)
+      and lists_neighbors(@found.outlines.pairs, holder, line.area) {
+    @census.is_good(line) and every area, workload in @found.workloads {
+      workload == (old @found.workloads)[area] + Int(area == line.area) - Int(area == holder)
     }
   }
 
   listed = @claimants_of(line.building)
   if @allows(line, listed) {
-    add_to_each(edit @workloads, listed, -1)
-    @workloads[line.area] += 1
-    @pinned[line.area] += 1
+    add_to_each(edit @found.workloads, listed, -1)
+    @found.workloads[line.area] += 1
+    @found.pinned[line.area] += 1
     @holders[line.building] = line.area
-    @good_assignments += 1
+    @found.good_assignments += 1
   } else {
-    add_to_each(edit @pinned, listed, 1)
-    @bad_assignments.push(line)
+    add_to_each(edit @found.pinned, listed, 1)
+    @found.bad_assignments.push(line)
   }
 
   @has_line[line.building] = true
-  prove every area, workload in @workloads {
+  prove every area, workload in @found.workloads {
     workload == @census.workload(@lines + [line], area, @holders.size)
-      and @pinned[area] == @census.pinned(@lines + [line], area, @holders.size)
+      and @found.pinned[area] == @census.pinned(@lines + [line], area, @holders.size)
   } by {
     census.a_line_moves_one_building(@census, @lines, line, area, @holders.size)
   }
@@ -163,9 +151,9 @@ fn Ledger.claimants_of(self, building: Size) -> List<Size> {
 
   if @holders[building] is some(area) { return [area] }
 
-  prove @first_miscounts.is_partitioned(miscount => miscount.building < building)
-  position = @first_miscounts.partition_point(miscount => miscount.building < building)
-  @first_miscounts[position].claimants
+  prove @found.miscounts.is_partitioned(miscount => miscount.building < building)
+  position = @found.miscounts.partition_point(miscount => miscount.building < building)
+  @found.miscounts[position].claimants
 }
 
 // Whether a line is good, given its building's claimants.
@@ -184,22 +172,17 @@ fn Ledger.allows(self, line: Assignment, listed: [Size]) -> Bool {
 }
 
 pub fn Ledger.into_findings(take self) -> Findings {
-  claim result.has_counts(old @census, old @lines) and identical(result.outlines, old @outlines)
+  claim result.has_counts(old @census, old @lines)
+    and identical(result.outlines, old @found.outlines)
 
-  Findings {
-    miscounts: @miscounts(),
-    outlines: take @outlines,
-    workloads: take @workloads,
-    pinned: take @pinned,
-    bad_assignments: take @bad_assignments,
-    good_assignments: @good_assignments,
-  }
+  miscounts = @miscounts_left()
+  Findings { ..take @found, miscounts }
 }
 
-fn Ledger.miscounts(self) -> List<Miscount> {
+fn Ledger.miscounts_left(self) -> List<Miscount> {
   claim @census.has_miscounts(@lines, result)
 
-  left = @first_miscounts.filter(miscount => @holders[miscount.building] is none)
+  left = @found.miscounts.filter(miscount => @holders[miscount.building] is none)
   prove every miscount in left {
     miscount.is_true_of(@census.areas, @census.points)
       and @census.assignee(@lines, miscount.building) is none
@@ -212,10 +195,10 @@ fn Ledger.miscounts(self) -> List<Miscount> {
     }
   } by {
     prove @holders[building] is none
-    prove @first_miscounts.any(miscount => miscount.building == building)
+    prove @found.miscounts.any(miscount => miscount.building == building)
   }
 
-  proof what_is_left_stays_in_order(@first_miscounts, @holders)
+  proof what_is_left_stays_in_order(@found.miscounts, @holders)
   left
 }
 

@@ -13,7 +13,7 @@ pub data Row { area: Size?, building: Size }
 // A row for each building, in order of area and then of building. Those with no area come last.
 pub fn rows(counts: Ledger) -> List<Row> {
   spec facts = counts.census
-  spec area_total = counts.workloads.size
+  spec area_total = counts.found.workloads.size
 
   // Every building is listed exactly once.
   claim result.size == facts.points.size and result.all_distinct(row => row.building)
@@ -31,7 +31,7 @@ pub fn rows(counts: Ledger) -> List<Row> {
     (result[at - 1].area else area_total) <= (result[at].area else area_total)
   }
 
-  (holders, area_count) = (counts.holders[..], counts.workloads.size)
+  (holders, area_count) = (counts.holders[..], counts.found.workloads.size)
   var listed = List.filled_by(holders.size, building => Row { area: holders[building], building })
   parallel.sort_by_int(edit listed, row => row.area else area_count)
   prove every row in listed {

@@ -24,7 +24,7 @@ pub fn Picker.new(areas: [Area], sites: [Point], limit: Size, counts: Ledger) ->
   var unassigned = List.filled(areas.size, List<Size>())
   for building, holder in counts.holders {
     area = holder else continue
-    if counts.workloads[area] > limit and not counts.has_line[building] {
+    if counts.found.workloads[area] > limit and not counts.has_line[building] {
       unassigned[area].push(building)
     }
   }
@@ -38,7 +38,7 @@ pub fn Picker.new(areas: [Area], sites: [Point], limit: Size, counts: Ledger) ->
 // first round, which has most of the work, each guesses that it goes first. A guess that still fits
 // when its turn comes is just what the giver would pick then.
 pub fn Picker.pick(edit self, moves: [Transfer], counts: Ledger) -> Picks {
-  var rooms = counts.workloads.map(workload => @limit - workload), picks: Picks = []
+  var rooms = counts.found.workloads.map(workload => @limit - workload), picks: Picks = []
   runs = moves.chunks_by(move => move.giver)
   guesses = parallel.map(runs, run => @guess(run, rooms))
   for position, guess in take guesses {

@@ -12,7 +12,7 @@ import ./transfers { Transfer }
 // Whether one ledger is the other with these lines added, and all of them are good.
 spec fn adds_good_lines(was: Ledger, now: Ledger, lines: [Assignment]) -> Bool {
   identical(now.census, was.census)
-    and identical(now.outlines, was.outlines)
+    and identical(now.found.outlines, was.found.outlines)
     and now.lines == was.lines + lines
     and every line in lines { was.census.is_good(line) }
 }
@@ -27,7 +27,8 @@ pub fn make(
 ) -> List<Assignment> {
   claim adds_good_lines(old counts, counts, result)
 
-  var lines = settle(Settler(map.areas, index, counts.outlines.tangles, reach), limit, edit counts)
+  var lines =
+    settle(Settler(map.areas, index, counts.found.outlines.tangles, reach), limit, edit counts)
   lines.append(relieve(map.areas, map.buildings.sites(), limit, edit counts))
   lines
 }
@@ -40,10 +41,10 @@ fn settle(settler: Settler, limit: Size, edit counts: Ledger) -> List<Assignment
   var lines = List<Assignment>()
   for position, choice in choices {
     invariant adds_good_lines(old counts, counts, lines)
-    invariant counts.first_miscounts == (old counts).first_miscounts
+    invariant counts.found.miscounts == (old counts).found.miscounts
 
     area = choice else continue
-    miscount = counts.first_miscounts[position]
+    miscount = counts.found.miscounts[position]
     line = Assignment { building: miscount.building, at: miscount.at, area }
     counts.add(line)
     lines.push(line)
@@ -54,8 +55,10 @@ fn settle(settler: Settler, limit: Size, edit counts: Ledger) -> List<Assignment
 
 // Whether every area that has gained buildings is within the limit.
 spec fn overloads_nobody(was: Ledger, now: Ledger, limit: Size) -> Bool {
-  now.workloads.size == was.workloads.size
-    and every area, workload in now.workloads { workload <= max(was.workloads[area], limit) }
+  now.found.workloads.size == was.found.workloads.size
+    and every area, workload in now.found.workloads {
+      workload <= max(was.found.workloads[area], limit)
+    }
 }
 
 // Whole compounds can leave a giver with room, or still over the limit, so one round of transfers
@@ -69,8 +72,9 @@ fn relieve(areas: [Area], sites: [Point], limit: Size, edit counts: Ledger) -> L
     invariant adds_good_lines(old counts, counts, lines)
     invariant overloads_nobody(old counts, counts, limit)
 
-    moves =
-      transfers.suggest_unpinned(counts.workloads, counts.pinned, counts.outlines.pairs, limit)
+    moves = transfers.suggest_unpinned(
+      counts.found.workloads, counts.found.pinned, counts.found.outlines.pairs, limit,
+    )
     picks = chooser.pick(moves, counts)
     if picks.all(buildings => buildings.is_empty()) { return lines }
 
@@ -92,8 +96,8 @@ fn carry_out(
   limit: Size,
   edit counts: Ledger,
 ) -> List<Assignment> {
-  require counts.workloads[move.taker] + buildings.size <= limit
-  proved require lists_neighbors(counts.outlines.pairs, move.giver, move.taker)
+  require counts.found.workloads[move.taker] + buildings.size <= limit
+  proved require lists_neighbors(counts.found.outlines.pairs, move.giver, move.taker)
   claim adds_good_lines(old counts, counts, result)
   claim has_moved(old counts, counts, move, buildings.size)
 
@@ -105,7 +109,7 @@ fn carry_out(
 
     line = Assignment { building, at: sites[building], area: move.taker }
     starts_a_compound = lines.last()?.at != line.at
-    if starts_a_compound and counts.workloads[move.giver] <= limit {
+    if starts_a_compound and counts.found.workloads[move.giver] <= limit {
       panic("only an overloaded area gives a compound")
     }
 
@@ -117,8 +121,9 @@ fn carry_out(
 }
 
 spec fn has_moved(was: Ledger, now: Ledger, move: Transfer, count: Int) -> Bool {
-  now.workloads.size == was.workloads.size and every area, workload in now.workloads {
-    workload == was.workloads[area] + transfers.shifted(move.giver, move.taker, count, area)
-      and now.pinned[area] >= was.pinned[area]
-  }
+  now.found.workloads.size == was.found.workloads.size
+    and every area, workload in now.found.workloads {
+      workload == was.found.workloads[area] + transfers.shifted(move.giver, move.taker, count, area)
+        and now.found.pinned[area] >= was.found.pinned[area]
+    }
 }

@@ -173,12 +173,13 @@ test "a plan gives all of a compound to one area, or leaves all of it alone" (se
 test "no transfer that a plan leaves could be given a whole compound" (seed: u32) {
   trial = Trial(seed)
   after = trial.after()
-  left =
-    transfers.suggest_unpinned(after.workloads, after.pinned, after.outlines.pairs, trial.limit)
+  left = transfers.suggest_unpinned(
+    after.found.workloads, after.found.pinned, after.found.outlines.pairs, trial.limit,
+  )
   for move in left {
     for _, compound in trial.compounds {
       if after.holders[compound[0]] == move.giver and not after.has_line[compound[0]] {
-        expect after.workloads[move.taker] + compound.size > trial.limit
+        expect after.found.workloads[move.taker] + compound.size > trial.limit
       }
     }
   }
@@ -189,8 +190,8 @@ test "a compound leaves only an overloaded area, and overloads no taker" (seed: 
   var counts = copy trial.before
   for compound in trial.lines.chunks_by(line => line.at) {
     if counts.holders[compound[0].building] is some(giver) {
-      expect counts.workloads[giver] > trial.limit
-      expect counts.workloads[compound[0].area] + compound.size <= trial.limit
+      expect counts.found.workloads[giver] > trial.limit
+      expect counts.found.workloads[compound[0].area] + compound.size <= trial.limit
     }
 
     for line in compound { counts.add(line) }
@@ -199,7 +200,7 @@ test "a compound leaves only an overloaded area, and overloads no taker" (seed: 
 
 test "a disputed compound overloads a claimant only if it would overload any" (seed: u32) {
   trial = Trial(seed)
-  claimants = Map.of(trial.before.first_miscounts, miscount => (miscount.at, miscount.claimants))
+  claimants = Map.of(trial.before.found.miscounts, miscount => (miscount.at, miscount.claimants))
   settled = trial.lines.filter(line => claimants.has(line.at))
   var counts = copy trial.before
   for line in settled.filter(line => claimants[line.at].is_empty()) { counts.add(line) }
@@ -214,5 +215,5 @@ test "a disputed compound overloads a claimant only if it would overload any" (s
     for line in compound { counts.add(line) }
   }
 
-  expect counts.first_miscounts.all(miscount => counts.has_line[miscount.building])
+  expect counts.found.miscounts.all(miscount => counts.has_line[miscount.building])
 }

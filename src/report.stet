@@ -3,6 +3,7 @@ import cores
 import parallel
 import ./boundaries { Pair }
 import ./census
+import ./checks
 import ./district { Area, Assignment, District }
 import ./findings { Findings }
 import ./tally { Miscount }
@@ -19,7 +20,7 @@ pub data Settings { limit: Size, lists_workloads: Bool = false }
 
 pub fn Report.new(map: District, settings: Settings) -> Report {
   areas = map.areas[..]
-  found = Findings(map, settings.limit)
+  found = checks.run(map, settings.limit)
   outlines = found.outlines
   (overloads, mistakes) = take parallel.both_complete(
     () => {

@@ -27,13 +27,13 @@ pub fn Settler.new(areas: [Area], index: Atlas, knots: [(Size, Tangle)], reach: 
   }
 }
 
-// For each of a ledger's first miscounts, an area, or none if the building is to be left.
+// For each of a ledger's miscounts, an area, or none if the building is to be left.
 pub type Choices = List<Size?>
 
 // Whether every building that's claimed twice is left, or goes to one of its claimants.
 pub spec fn are_allowed(choices: [Size?], counts: Ledger) -> Bool {
-  choices.size == counts.first_miscounts.size
-    and every position, miscount in counts.first_miscounts {
+  choices.size == counts.found.miscounts.size
+    and every position, miscount in counts.found.miscounts {
       if choices[position] is some(area) {
         miscount.claimants.is_empty() or miscount.claimants.has(area)
       }
@@ -51,7 +51,7 @@ pub fn Settler.choose(self, counts: Ledger, limit: Size) -> Choices {
 fn Settler.choose_for_missed(self, counts: Ledger) -> Choices {
   claim are_allowed(result, counts)
 
-  miscounts = counts.first_miscounts[..]
+  miscounts = counts.found.miscounts[..]
   needs_area = parallel.map(miscounts, miscount => {
     miscount.claimants.is_empty()
       and not counts.has_line[miscount.building]
@@ -81,14 +81,14 @@ fn Settler.choose_for_disputed(self, counts: Ledger, limit: Size, edit choices: 
   proved require are_allowed(choices, counts)
   claim are_allowed(choices, counts)
 
-  var rooms = List.filled(counts.workloads.size, Int(limit)), disputes = Map<Point, Dispute>()
+  var rooms = List.filled(counts.found.workloads.size, Int(limit)), disputes = Map<Point, Dispute>()
   use_up(edit rooms, counts.holders)
   use_up(edit rooms, choices)
-  for miscount in counts.first_miscounts {
+  for miscount in counts.found.miscounts {
     if is_disputed(miscount, counts) { disputes.get_or_insert(miscount.at, Dispute {}).size += 1 }
   }
 
-  for position, miscount in counts.first_miscounts {
+  for position, miscount in counts.found.miscounts {
     invariant are_allowed(choices, counts)
     invariant every at, dispute in disputes {
       if dispute.area is some(area) { claims(counts.census.areas, area, at) }
@@ -99,7 +99,7 @@ fn Settler.choose_for_disputed(self, counts: Ledger, limit: Size, edit choices: 
     edit dispute = disputes[miscount.at]
     if dispute.area is none {
       untangled = miscount.claimants.filter(area => not @is_tangled[area])
-      area = best_claimant(untangled, dispute.size, rooms, counts.workloads) else continue
+      area = best_claimant(untangled, dispute.size, rooms, counts.found.workloads) else continue
       rooms[area] -= dispute.size
       dispute.area = area
     }
