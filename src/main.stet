@@ -6,12 +6,14 @@ import parallel
 import system
 import tasks
 import ./atlas { Atlas }
+import ./checks
 import ./district { BadLine, BadReference, District, EmptyFile, NameClash }
+import ./findings { Findings }
 import ./ledger { Ledger }
 import ./lists
 import ./nearest { Reach }
 import ./plan
-import ./report { Report, Settings }
+import ./report { Settings }
 import ./sample { Recipe }
 import ./source { Source }
 
@@ -84,14 +86,16 @@ fn read_map(files: [cli.FileOrDash]) -> District {
 
 fn check(files: [cli.FileOrDash], options: CheckOptions) -> u8 {
   map = read_map(files)
-  findings = Report(map, Settings { limit: options.limit, lists_workloads: options.workloads })
-  io.with_stdout(add => add(findings.text))
-  quit_after(findings)
+  found = checks.run(map, options.limit)
+  text =
+    report.of(map, found, Settings { limit: options.limit, lists_workloads: options.workloads })
+  io.with_stdout(add => add(text))
+  quit_after(found, options.limit)
 }
 
 // Returning would free every area's memory, one by one.
-fn quit_after(findings: Report) -> never {
-  tasks.quit(if findings.problems == 0 { exit_clean } else { exit_problems_found })
+fn quit_after(found: Findings, limit: Size) -> never {
+  tasks.quit(if found.problems(limit) == 0 { exit_clean } else { exit_problems_found })
 }
 
 fn print_plan(files: [cli.FileOrDash], options: PlanOptions) -> u8 {
@@ -140,9 +144,9 @@ fn print_lines<T: Plain>(header: Str, items: [T], write: pure fn(T, edit Text)) 
 }
 
 fn sum_up(map: District, take counts: Ledger, limit: Size) -> never {
-  summary = Report.summary(map, counts.into_findings(), limit)
-  io.print_error(summary.text.trim_end())
-  quit_after(summary)
+  found = counts.into_findings()
+  io.print_error(report.summary(map, found, limit))
+  quit_after(found, limit)
 }
 
 fn run(command: Command) -> u8 {

@@ -3,7 +3,6 @@ import cores
 import parallel
 import ./boundaries { Pair }
 import ./census
-import ./checks
 import ./district { Area, Assignment, District }
 import ./findings { Findings }
 import ./tally { Miscount }
@@ -13,37 +12,34 @@ import ./relation
 
 const lines_per_job = 512
 
-// A line for each finding, which starts with its kind, and then a summary.
-pub type Report { pub readonly text: Text = "", pub readonly problems: Int = 0 }
-
 pub data Settings { limit: Size, lists_workloads: Bool = false }
 
-pub fn Report.new(map: District, settings: Settings) -> Report {
-  areas = map.areas[..]
-  found = checks.run(map, settings.limit)
+// A line for each finding, which starts with its kind, and then a summary.
+pub fn of(map: District, found: Findings, settings: Settings) -> Text {
+  proved require found.outlines.is_true_of(map.areas) and has_the_counts(found, map)
+  proved require found.has_neighbors(map.areas, :for_transfers(settings.limit))
+
   outlines = found.outlines
+  limit = settings.limit
   (overloads, mistakes) = take parallel.both_complete(
     () => {
-      var section = Report {}
-      moves =
-        transfers.suggest_unpinned(found.workloads, found.pinned, outlines.pairs, settings.limit)
-      section.list_overloads(map, found, moves, settings.limit)
-      section
+      moves = transfers.suggest_unpinned(found.workloads, found.pinned, outlines.pairs, limit)
+      overload_lines(map, found, moves, limit)
     },
     () => {
-      var section = Report {}
-      section.list_tangles(areas, outlines.tangles)
-      section.list_overlaps(areas, outlines.pairs)
-      section
+      var text = ""
+      add_tangles(map.areas, outlines.tangles, edit text)
+      add_overlaps(map.areas, outlines.pairs, edit text)
+      text
     },
   )
 
-  var report = mistakes
-  report.list_buildings(map, found)
-  report.append(overloads)
-  if settings.lists_workloads { report.list_workloads(map, found) }
-  report.append(Report.summary(map, found, settings.limit))
-  report
+  var text = mistakes
+  add_buildings(map, found, edit text)
+  text.add(overloads)
+  if settings.lists_workloads { add_workloads(map, found, edit text) }
+  text.add("{summary(map, found, limit)}\n")
+  text
 }
 
 // Numbers have no commas in them, which would make them look like points.
@@ -53,23 +49,16 @@ fn quantity(count: Int, noun: Str) -> Text {
 
 fn buildings(count: Int) -> Text { quantity(count, "building") }
 
-fn Report.add_problem(edit self, line: Str) { @text.add("{line}\n") }
-
-fn Report.append(edit self, later: Report) {
-  @text.add(later.text)
-  @problems += later.problems
-}
-
-fn Report.list_tangles(edit self, areas: [Area], tangles: [(Size, Tangle)]) {
+fn add_tangles(areas: [Area], tangles: [(Size, Tangle)], edit text: Text) {
   proved require boundaries.are_the_tangles(tangles, areas)
 
   for (area, tangle) in tangles {
     edges = "edge {tangle.first} meets its edge {tangle.second}"
-    @add_problem("tangled: {areas[area].name} isn't compared with other areas, as its {edges}")
+    text.add("tangled: {areas[area].name} isn't compared with other areas, as its {edges}\n")
   }
 }
 
-fn Report.list_overlaps(edit self, areas: [Area], pairs: [Pair]) {
+fn add_overlaps(areas: [Area], pairs: [Pair], edit text: Text) {
   proved require every pair in pairs { pair.is_true_of(areas) }
   proved require boundaries.has_every_overlap(pairs, areas)
 
@@ -77,10 +66,10 @@ fn Report.list_overlaps(edit self, areas: [Area], pairs: [Pair]) {
     (first, second) = (areas[pair.first].name, areas[pair.second].name)
     match pair.relation {
       :apart | :neighbors => {}
-      :crossing(edge) => @add_problem("crossing: {first} enters {second} on its edge {edge}")
-      :first_inside => @add_problem("nested: {first} lies inside {second}")
-      :second_inside => @add_problem("nested: {second} lies inside {first}")
-      :same_ground => @add_problem("nested: {first} covers the same ground as {second}")
+      :crossing(edge) => text.add("crossing: {first} enters {second} on its edge {edge}\n")
+      :first_inside => text.add("nested: {first} lies inside {second}\n")
+      :second_inside => text.add("nested: {second} lies inside {first}\n")
+      :same_ground => text.add("nested: {first} covers the same ground as {second}\n")
     }
   }
 }
@@ -90,7 +79,7 @@ spec fn has_the_counts(found: Findings, map: District) -> Bool {
   found.has_counts(census.of(map, found.outlines.pairs), map.assignments)
 }
 
-fn Report.list_buildings(edit self, map: District, found: Findings) {
+fn add_buildings(map: District, found: Findings, edit text: Text) {
   proved require has_the_counts(found, map)
 
   (bad, miscounts) = (found.bad_assignments[..], found.miscounts[..])
@@ -106,53 +95,47 @@ fn Report.list_buildings(edit self, map: District, found: Findings) {
     )
   )
 
-  self = cores.fold(
+  text = cores.fold(
     List.filled_by(starts.size - 1, job => (starts[job], starts[job + 1])),
     :in_order,
-    replace(edit self, Report {}),
-    ((start, end)) => Report.of_buildings(map, bad[start.0..end.0], miscounts[start.1..end.1]),
-    (edit so_far, take section) => so_far.append(section),
+    replace(edit text, ""),
+    ((start, end)) => building_lines(map, bad[start.0..end.0], miscounts[start.1..end.1]),
+    (edit so_far, take section) => so_far.add(section),
   )
 }
 
 // Merges the two lists. A building that's in both has its bad assignment first.
-fn Report.of_buildings(map: District, bad: [Assignment], miscounts: [Miscount]) -> Report {
+fn building_lines(map: District, bad: [Assignment], miscounts: [Miscount]) -> Text {
   bad_names = map.names.look_up(bad.map(line => (line.building, line.at)))
   names = map.names.look_up(miscounts.map(miscount => (miscount.building, miscount.at)))
-  var section = Report {}, next = 0
+  var text = "", next = 0
   for index, line in bad {
     while miscounts.get(next) is some(miscount) and miscount.building < line.building {
-      section.add_miscount(map.areas, miscount, names[next])
+      add_miscount(map.areas, miscount, names[next], edit text)
       next += 1
     }
 
     area = map.areas[line.area].name
-    section.add_problem("bad assignment: {bad_names[index]} at {line.at} can't go to {area}")
+    text.add("bad assignment: {bad_names[index]} at {line.at} can't go to {area}\n")
   }
 
   for index in next..miscounts.size {
-    section.add_miscount(map.areas, miscounts[index], names[index])
+    add_miscount(map.areas, miscounts[index], names[index], edit text)
   }
 
-  section
+  text
 }
 
-fn Report.add_miscount(edit self, areas: [Area], miscount: Miscount, name: Str) {
+fn add_miscount(areas: [Area], miscount: Miscount, name: Str, edit text: Text) {
   if miscount.claimants.is_empty() {
-    @add_problem("never claimed: {name} at {miscount.at}")
+    text.add("never claimed: {name} at {miscount.at}\n")
   } else {
     names = miscount.claimants.map(area => areas[area].name[..]).join(", ")
-    @add_problem("claimed twice: {name} at {miscount.at} by {names}")
+    text.add("claimed twice: {name} at {miscount.at} by {names}\n")
   }
 }
 
-fn Report.list_overloads(
-  edit self,
-  map: District,
-  found: Findings,
-  moves: [Transfer],
-  limit: Size,
-) {
+fn overload_lines(map: District, found: Findings, moves: [Transfer], limit: Size) -> Text {
   proved require has_the_counts(found, map)
 
   // Whatever is suggested is between areas that share a length of border, and overloads nobody.
@@ -181,35 +164,37 @@ fn Report.list_overloads(
 
   proved require every at in 1..moves.size { moves[at - 1].giver <= moves[at].giver }
 
-  var next = 0
+  var text = "", next = 0
   for area, workload in found.workloads {
     if workload <= limit { continue }
     name = map.areas[area].name
     var excess = workload - limit
-    @add_problem("overloaded: {name} has {buildings(workload)}, {excess} over the limit of {limit}")
+    text.add("overloaded: {name} has {buildings(workload)}, {excess} over the limit of {limit}\n")
     while moves.get(next) is some(move) and move.giver == area {
       taker = map.areas[move.taker].name
-      @text.add("  transfer: {taker} could take {buildings(move.buildings)} from {name}\n")
+      text.add("  transfer: {taker} could take {buildings(move.buildings)} from {name}\n")
       excess -= move.buildings
       next += 1
     }
 
     if excess > 0 {
-      @text.add("  no room: {name} would still have {buildings(excess)} too many\n")
+      text.add("  no room: {name} would still have {buildings(excess)} too many\n")
     }
   }
+
+  text
 }
 
-fn Report.list_workloads(edit self, map: District, found: Findings) {
+fn add_workloads(map: District, found: Findings, edit text: Text) {
   proved require has_the_counts(found, map)
 
   for area, workload in found.workloads {
-    @text.add("workload: {map.areas[area].name} has {buildings(workload)}\n")
+    text.add("workload: {map.areas[area].name} has {buildings(workload)}\n")
   }
 }
 
-// A report's last line, by itself.
-pub fn Report.summary(map: District, found: Findings, limit: Size) -> Report {
+// A report's last line, with no line break.
+pub fn summary(map: District, found: Findings, limit: Size) -> Text {
   areas = quantity(map.areas.size, "area")
   var counted =
     "{map.names.size - found.miscounts.size} of {buildings(map.names.size)} counted once"
@@ -217,6 +202,5 @@ pub fn Report.summary(map: District, found: Findings, limit: Size) -> Report {
     counted.add(", {found.good_assignments} assigned")
   }
 
-  problems = found.problems(limit)
-  Report { text: "summary: {areas}, {counted}, {quantity(problems, "problem")}\n", problems }
+  "summary: {areas}, {counted}, {quantity(found.problems(limit), "problem")}"
 }

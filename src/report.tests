@@ -1,3 +1,4 @@
+import ./checks
 import ./maps { read_text }
 
 test "findings about buildings keep their order from one job to the next" {
@@ -14,7 +15,8 @@ test "findings about buildings keep their order from one job to the next" {
     if at == "2,2" { expected.add("claimed twice: h{i} at 2,2 by a, b\n") }
   }
 
-  report = Report(read_text(file), Settings { limit: 9999 })
-  expect report.text.cut_text("summary: ").0 == expected
-  expect report.problems == expected.lines().size
+  map = read_text(file)
+  found = checks.run(map, 9999)
+  expect of(map, found, Settings { limit: 9999 }).cut_text("summary: ").0 == expected
+  expect found.problems(9999) == expected.lines().size
 }

@@ -1,9 +1,10 @@
 import ./atlas { Atlas }
 import ./boundaries
+import ./checks
 import ./map_file
 import ./maps { read_text }
 import ./plain
-import ./report { Report, Settings }
+import ./report { Settings }
 import ./tally
 
 fn made_up(recipe: Recipe) -> List<u8> {
@@ -14,12 +15,12 @@ fn made_up(recipe: Recipe) -> List<u8> {
 
 test "a district with no mistakes has no problems, for all its shared borders" (seed: Int) {
   file = made_up(Recipe { areas: 10, buildings: 10, mistakes: 0, seed })
-  expect Report(read_text(file), Settings { limit: 15 }).problems == 0
+  expect checks.run(read_text(file), 15).problems(15) == 0
 }
 
 test "the mistakes bring out every kind of finding" {
-  file = made_up(Recipe { areas: 36, mistakes: 60 })
-  text = Report(read_text(file), Settings { limit: 150 }).text
+  map = read_text(made_up(Recipe { areas: 36, mistakes: 60 }))
+  text = report.of(map, checks.run(map, 150), Settings { limit: 150 })
   for kind in [
     "tangled", "crossing", "nested", "claimed twice", "never claimed", "overloaded", "transfer",
   ] {
