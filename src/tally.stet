@@ -133,23 +133,52 @@ simd fn claimants_in(
 
   strip = buildings.collect(number) else return []
 
-  // Disputing every slot that's seen lists all the sightings.
   sight = Sight(areas, index, strip)
-  (seen, _) = take sight.mark(areas, strip)
-  (_, sightings) = take sight.count_undisputed(areas, strip, seen, seen)
   var firsts = List.filled<Size?>(strip.size, none)
-  for at, (slot, sighting) in sightings {
-    invariant firsts.size == strip.size and every other, first in firsts {
-      if first is some(area) { covers(areas, area, strip, other) }
+  for position, area in sight.near {
+    invariant firsts.size == strip.size and every slot, first in firsts {
+      if first is some(other) { covers(areas, other, strip, slot) }
     }
 
-    invariant every done in sightings[..at] { firsts[done.0] is some(area) and area <= done.1.area }
+    invariant every slot, first in firsts {
+      every done in sight.near[..position] {
+        if covers(areas, done, strip, slot) { first is some(other) and other <= done }
+      }
+    }
 
-    firsts[slot] = min(sighting.area, firsts[slot] else sighting.area)
+    spans = sight.spans[sight.starts[position]..sight.starts[position + 1]]
+    keep_first(spans, areas, area, strip, edit firsts)
   }
 
   prove every slot, first in firsts { is_any_claimant(first, areas, strip.points[slot]) }
   List.filled_by(strip.size, slot => (strip.building(slot), firsts[slot]))
+}
+
+// Gives an area each slot that it covers, unless an earlier area has it.
+inline fn keep_first(spans: [Span], areas: [Area], area: Size, strip: Strip, edit firsts: [Size?]) {
+  proved require area < areas.size and locates(spans, areas[area].outline, strip)
+  proved require firsts.size == strip.size
+  claim has_kept_first(old firsts, firsts, areas, area, strip, strip.size)
+
+  for at, found in spans {
+    invariant has_kept_first(old firsts, firsts, areas, area, strip, reach(spans, at))
+
+    proof a_span_covers(spans, at, areas, area, strip)
+    var left = found.covered()
+    spec var next: Int = found.start
+    while left != 0 {
+      invariant found.start <= next <= found.start + span
+        and has_kept_first(old firsts, firsts, areas, area, strip, next)
+      invariant every slot in found.start..found.start + span {
+        has_bit(left, slot - found.start) == (slot >= next and covers(areas, area, strip, slot))
+      }
+
+      slot = found.start + first_set_bit(left)
+      firsts[slot] = min(area, firsts[slot] else area)
+      left = clear_first_set_bit(left)
+      spec next = slot + 1
+    }
+  }
 }
 
 // An area may be listed several times, each with some of its buildings.

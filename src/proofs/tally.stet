@@ -133,6 +133,24 @@ proof fn a_span_covers(spans: [Span], at: Int, areas: [Area], area: Int, strip: 
   }
 }
 
+// Whether the area has taken just the slots before `end` that it covers, and no earlier area had.
+spec fn has_kept_first(
+  was: [Size?],
+  now: [Size?],
+  areas: [Area],
+  area: Size,
+  strip: Strip,
+  end: Int,
+) -> Bool {
+  now.size == was.size and every slot, first in now {
+    if slot < end and covers(areas, area, strip, slot) {
+      first == min(area, was[slot] else area)
+    } else {
+      first == was[slot]
+    }
+  }
+}
+
 // Whether a slot is seen just if some area covers it, and is disputed if two do.
 spec fn is_marked(
   seen: SlotSet,
