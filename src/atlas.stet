@@ -2,7 +2,8 @@
 import parallel
 import ./box_tree { BoxTree }
 import ./district { Area }
-import ./geometry { Bounds, max_coordinate }
+import ./geometry { Bounds }
+import ./hilbert
 
 const neighborhood_size = 128
 
@@ -29,18 +30,9 @@ pub spec fn Atlas.is_of(self, areas: [Area]) -> Bool {
 pub fn Atlas.new(areas: [Area]) -> Atlas {
   claim result.is_of(areas)
 
-  var stops = parallel.filled_by(
-    areas.size,
-    area => (hilbert_distance(areas[area].outline.bounds), Size(area)),
-  )
-  parallel.sort_by_int(edit stops, ((distance, _)) => distance)
-
-  boxes = parallel.map(stops, ((_, area)) => areas[area].outline.bounds)
-  Atlas {
-    tree: BoxTree(boxes),
-    order: stops.map(((_, area)) => area),
-    boxes: proof_only(areas.map(area => area.outline.bounds)),
-  }
+  order = hilbert.order(areas.size, area => areas[area].outline.bounds.middle())
+  boxes = parallel.map(order, area => areas[area].outline.bounds)
+  Atlas { tree: BoxTree(boxes), order, boxes: proof_only(areas.map(area => area.outline.bounds)) }
 }
 
 // All the areas, in groups that lie close together.
@@ -70,22 +62,4 @@ pub inline fn look_up(edit positions: [Size], areas: [Size]) {
   claim every at, position in old positions { areas.get(position) == positions[at] }
 
   for at in 0..positions.size { positions[at] = areas[positions[at]] }
-}
-
-// How far the box's center is along a Hilbert curve, which visits nearby places one after another.
-pub fn hilbert_distance(box: Bounds) -> Int {
-  var x = (Int(box.west) + box.east) / 2 + max_coordinate
-  var y = (Int(box.south) + box.north) / 2 + max_coordinate
-  var distance = 0
-  for bit in reverse 0..31 {
-    (east, north) = ((x >> bit) & 1, (y >> bit) & 1)
-    distance = 4 * distance + ((3 * east) ^ north)
-
-    // The southern quarters are mirrored. Masks do that without a branch that's hard to predict.
-    swapped = (x ^ y) & (north - 1)
-    flipped = -east & (north - 1)
-    (x, y) = (x ^ swapped ^ flipped, y ^ swapped ^ flipped)
-  }
-
-  distance
 }

@@ -4,11 +4,11 @@
 // from far off, thousands of boxes are nearer than the nearest edge. Homes that are close together
 // then share one search, for the *rivals*: the edges that could be the nearest to any of them.
 import parallel
-import ./atlas { hilbert_distance }
 import ./box_tree { BoxTree }
 import ./distance { Distance }
 import ./district { Area }
 import ./geometry { Bounds, Edge, Gap, Point, max_gap }
+import ./hilbert
 import ./horizon { Horizon }
 import ./outline { Search }
 
@@ -46,18 +46,17 @@ pub fn Finder.new(areas: [Area], take among: List<Size>, reach: Reach?) -> Finde
 
 // Gives none for a home that has no area within reach.
 pub fn Finder.areas_for(self, homes: [Point]) -> List<Size?> {
-  var stops = parallel.filled_by(homes.size, home => (hilbert_distance(homes[home].bounds()), home))
-  parallel.sort_by_int(edit stops, ((along, _)) => along)
-  groups = stops.chunks(stops.size / jobs + 1).list()
+  order = hilbert.order(homes.size, home => homes[home])
+  groups = order.chunks(order.size / jobs + 1).list()
   answers = parallel.map(groups, group => {
     var found = List<Size?>()
-    @search_for(group.map(((_, home)) => homes[home]), edit found)
+    @search_for(group.map(home => homes[home]), edit found)
     found
   })
 
   var areas = List.filled<Size?>(homes.size, none)
   for job, group in groups {
-    for at, (_, home) in group { areas[home] = answers[job][at] }
+    for at, home in group { areas[home] = answers[job][at] }
   }
 
   areas

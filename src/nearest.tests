@@ -37,10 +37,10 @@ test "sharing rivals loses no nearest area, with ties or over the whole grid" (s
 
   width = spread / [1, 4, 30][rng.below(3)]
   middle = random_point(edit rng, spread - width)
-  homes = List
+  scattered = List
     .filled_by(rng.between(1, 3 * few_homes), _ => random_point(edit rng, width))
     .map(step => point(middle.x + step.x, middle.y + step.y))
-    .sorted_by(home => hilbert_distance(home.bounds()))
+  homes = hilbert.order(scattered.size, home => scattered[home]).map(home => scattered[home])
   reach: Reach? = if rng.chance(0.5) { rng.below(spread) } else { none }
 
   var found = List<Size?>()

@@ -1,9 +1,8 @@
 // The compounds that an area could still give away. An area may have millions, and thousands of
 // neighbors, so they're kept in a tree, and only the groups that are near a taker are measured.
-import parallel
-import ./atlas { hilbert_distance }
 import ./distance { Distance }
 import ./geometry { Bounds, Point }
+import ./hilbert
 import ./outline { Outline }
 
 const branches = 8
@@ -26,25 +25,21 @@ pub data Request { count: Size, room: Size }
 
 // The buildings have to be in order of number.
 pub fn Pool.new(buildings: [Size], sites: [Point]) -> Pool {
-  var stops =
-    parallel.map(buildings, building => (hilbert_distance(sites[building].bounds()), building))
-  parallel.sort_by_int(edit stops, ((along, _)) => along)
-
-  // No two points are equally far along the curve.
+  stops = hilbert.order(buildings.size, at => sites[buildings[at]]).map(at => buildings[at])
   var ends = List<Size>()
   for end in 1..=stops.size {
-    if end == stops.size or stops[end].0 != stops[end - 1].0 { ends.push(end) }
+    if end == stops.size or sites[stops[end]] != sites[stops[end - 1]] { ends.push(end) }
   }
 
   first_leaf = ends.size / (branches - 1) + 1
   var nodes = List.filled<Group?>(branches * first_leaf + 1, none), start = 0
   for leaf, end in ends {
-    (_, first) = stops[start]
+    first = stops[start]
     nodes[first_leaf + leaf] = Group { bounds: sites[first].bounds(), first, smallest: end - start }
     start = end
   }
 
-  var pool = Pool { nodes, first_leaf, buildings: stops.map(((_, building)) => building), ends }
+  var pool = Pool { nodes, first_leaf, buildings: stops, ends }
   for node in reverse 0..first_leaf { pool.nodes[node] = pool.group_under(node) }
 
   pool
