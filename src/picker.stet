@@ -1,13 +1,14 @@
-// Chooses the buildings for a plan's transfers, a round at a time.
+// Chooses the compounds for a plan's transfers, a round at a time.
 import parallel
+import ./compounds { Compounds }
 import ./district { Area }
 import ./geometry { Point }
 import ./ledger { Ledger }
 import ./pool { Pool, Request }
 import ./transfers { Transfer }
 
-// The buildings for each of some transfers.
-pub type Picks = List<List<Size>>
+// The compounds for each of some transfers.
+pub type Picks = List<Compounds>
 
 pub type Picker {
   areas: [Area],
@@ -50,7 +51,7 @@ pub fn Picker.pick(edit self, moves: [Transfer], counts: Ledger) -> Picks {
       take_whole(edit @pools[run[0].giver], run, @areas, rooms)
     }
 
-    for at, move in run { rooms[move.taker] -= chosen[at].size }
+    for at, move in run { rooms[move.taker] -= chosen[at].building_count() }
     picks.append(chosen)
   }
 
@@ -60,13 +61,14 @@ pub fn Picker.pick(edit self, moves: [Transfer], counts: Ledger) -> Picks {
 
 fn Picker.guess(self, run: [Transfer], rooms: [Int]) -> Picks? {
   if not @is_first_round { return none }
-  var pool = Pool(@unassigned[run[0].giver], @sites)
+  var pool = Pool(Compounds.of(@unassigned[run[0].giver], @sites))
   take_whole(edit pool, run, @areas, rooms)
 }
 
 fn Picker.keep_pool(edit self, giver: Size, counts: Ledger) {
   if @pools.has(giver) { return }
-  @pools[giver] = Pool(@unassigned[giver].filter(building => not counts.has_line[building]), @sites)
+  @pools[giver] =
+    Pool(Compounds.of(@unassigned[giver].filter(building => not counts.has_line[building]), @sites))
 }
 
 // A run is one giver's transfers, and each has a different taker. An overloaded area's room is
@@ -74,18 +76,18 @@ fn Picker.keep_pool(edit self, giver: Size, counts: Ledger) {
 fn take_whole(edit pool: Pool, run: [Transfer], areas: [Area], rooms: [Int]) -> Picks {
   var excess = -rooms[run[0].giver]
   run.map(move => {
-    if excess <= 0 { return List<Size>() }
+    if excess <= 0 { return Compounds() }
 
     request = Request { count: min(move.buildings, excess), room: rooms[move.taker] }
     taken = pool.take_nearest(areas[move.taker].outline, request)
-    excess -= taken.size
+    excess -= taken.building_count()
     taken
   })
 }
 
 fn fits(picks: Picks, run: [Transfer], rooms: [Int]) -> Bool {
   for at, move in run {
-    if picks[at].size > rooms[move.taker] { return false }
+    if picks[at].building_count() > rooms[move.taker] { return false }
   }
 
   true

@@ -1,6 +1,7 @@
 // Makes the assign lines that settle a map's miscounted buildings, and carry out its transfers.
 import ./atlas { Atlas }
 import ./boundaries { lists_neighbors }
+import ./compounds { Compound }
 import ./district { Area, Assignment, District }
 import ./geometry { Point }
 import ./ledger { Ledger }
@@ -76,43 +77,43 @@ fn relieve(areas: [Area], sites: [Point], limit: Size, edit counts: Ledger) -> L
       counts.found.workloads, counts.found.pinned, counts.found.outlines.pairs, limit,
     )
     picks = chooser.pick(moves, counts)
-    if picks.all(buildings => buildings.is_empty()) { return lines }
+    if picks.all(picked => picked.count() == 0) { return lines }
 
     for position, move in moves {
       invariant adds_good_lines(old counts, counts, lines)
       invariant overloads_nobody(old counts, counts, limit)
 
-      lines.append(carry_out(move, picks[position], sites, limit, edit counts))
+      for index in 0..picks[position].count() {
+        invariant adds_good_lines(old counts, counts, lines)
+        invariant overloads_nobody(old counts, counts, limit)
+
+        lines.append(hand_over(picks[position].get(index), move, limit, edit counts))
+      }
     }
   }
 }
 
-// The search that picked the buildings isn't proved, so this checks that the giver has them to
-// give and is still overloaded, and that the taker has room.
-fn carry_out(
+// The search that picked the compound isn't proved, so this checks that the giver has it to give
+// and is still overloaded, and that the taker has room.
+fn hand_over(
+  compound: Compound,
   move: Transfer,
-  buildings: [Size],
-  sites: [Point],
   limit: Size,
   edit counts: Ledger,
 ) -> List<Assignment> {
-  require counts.found.workloads[move.taker] + buildings.size <= limit
+  require counts.found.workloads[move.giver] > limit
+  require counts.found.workloads[move.taker] + compound.size() <= limit
   proved require lists_neighbors(counts.found.outlines.pairs, move.giver, move.taker)
   claim adds_good_lines(old counts, counts, result)
-  claim has_moved(old counts, counts, move, buildings.size)
+  claim has_moved(old counts, counts, move, compound.size())
 
   var lines = List<Assignment>()
-  for building in buildings {
+  for building in compound.buildings {
     if counts.holders[building] != move.giver {
       panic("a transfer moves only its giver's buildings")
     }
 
-    line = Assignment { building, at: sites[building], area: move.taker }
-    starts_a_compound = lines.last()?.at != line.at
-    if starts_a_compound and counts.found.workloads[move.giver] <= limit {
-      panic("only an overloaded area gives a compound")
-    }
-
+    line = Assignment { building, at: compound.at, area: move.taker }
     counts.add(line)
     lines.push(line)
   }

@@ -1,8 +1,8 @@
 // The compounds that an area could still give away. An area may have millions, and thousands of
 // neighbors, so they're kept in a tree, and only the groups that are near a taker are measured.
+import ./compounds { Compound, Compounds }
 import ./distance { Distance }
-import ./geometry { Bounds, Point }
-import ./hilbert
+import ./geometry { Bounds }
 import ./outline { Outline }
 
 const branches = 8
@@ -11,35 +11,27 @@ const branches = 8
 // size.
 data Group { bounds: Bounds, first: Size, smallest: Size }
 
-// The tree is laid out like a heap, and each leaf is one compound. A node is none once all the
-// buildings under it have been taken.
-pub type Pool {
-  nodes: List<Group?>,
-  first_leaf: Size,
-  buildings: List<Size>,  // In order of leaf, and then of number.
-  ends: List<Size>,       // For each leaf, where its buildings end in that list.
+fn Group.of(compound: Compound) -> Group {
+  Group {
+    bounds: compound.at.bounds(),
+    first: compound.first_building(),
+    smallest: compound.size(),
+  }
 }
+
+// The tree is laid out like a heap, and each leaf is one compound. A node is none once all the
+// compounds under it have been taken.
+pub type Pool { nodes: List<Group?>, first_leaf: Size, leaves: Compounds }
 
 // What a taker asks for: at least `count` buildings, and at most `room`.
 pub data Request { count: Size, room: Size }
 
-// The buildings have to be in order of number.
-pub fn Pool.new(buildings: [Size], sites: [Point]) -> Pool {
-  stops = hilbert.order(buildings.size, at => sites[buildings[at]]).map(at => buildings[at])
-  var ends = List<Size>()
-  for end in 1..=stops.size {
-    if end == stops.size or sites[stops[end]] != sites[stops[end - 1]] { ends.push(end) }
-  }
+pub fn Pool.new(take leaves: Compounds) -> Pool {
+  first_leaf = leaves.count() / (branches - 1) + 1
+  var nodes = List.filled<Group?>(branches * first_leaf + 1, none)
+  for leaf in 0..leaves.count() { nodes[first_leaf + leaf] = Group.of(leaves.get(leaf)) }
 
-  first_leaf = ends.size / (branches - 1) + 1
-  var nodes = List.filled<Group?>(branches * first_leaf + 1, none), start = 0
-  for leaf, end in ends {
-    first = stops[start]
-    nodes[first_leaf + leaf] = Group { bounds: sites[first].bounds(), first, smallest: end - start }
-    start = end
-  }
-
-  var pool = Pool { nodes, first_leaf, buildings: stops, ends }
+  var pool = Pool { nodes, first_leaf, leaves }
   for node in reverse 0..first_leaf { pool.nodes[node] = pool.group_under(node) }
 
   pool
@@ -67,19 +59,21 @@ fn comes_before(a: Candidate, b: Candidate) -> Bool {
   a.distance.is_less(b.distance) or (a.first < b.first and not b.distance.is_less(a.distance))
 }
 
-// Removes compounds until the request is met or none fits, and returns their buildings. The nearest
-// to the outline go first, and of those, the one with the lowest number in it. One that doesn't fit
-// is passed over.
-pub fn Pool.take_nearest(edit self, taker: Outline, request: Request) -> List<Size> {
-  var taken = List<Size>(), waiting = Heap<Candidate>()
+// Removes compounds until the request is met or none fits, and returns them. The nearest to the
+// outline go first, and of those, the one whose first building is earliest. One that doesn't fit is
+// passed over.
+pub fn Pool.take_nearest(edit self, taker: Outline, request: Request) -> Compounds {
+  var taken = Compounds(), buildings = 0, waiting = Heap<Candidate>()
   @offer(0, taker, edit waiting)
-  while taken.size < request.count and waiting.pop(comes_before) is some(next) {
+  while buildings < request.count and waiting.pop(comes_before) is some(next) {
     group = @nodes[next.node] else panic("nothing is taken from a group that's waiting")
-    if taken.size + group.smallest > request.room { continue }
+    if buildings + group.smallest > request.room { continue }
     if next.node < @first_leaf {
       for branch in 1..=branches { @offer(branches * next.node + branch, taker, edit waiting) }
     } else {
-      taken.extend(@buildings[..@ends[next.node - @first_leaf]].last_items(group.smallest))
+      compound = @leaves.get(next.node - @first_leaf)
+      taken.push(compound)
+      buildings += compound.size()
       @remove_leaf(next.node)
     }
   }
