@@ -6,7 +6,7 @@ import ./district { Area, Assignment, District }
 import ./geometry { Point }
 import ./ledger { Ledger }
 import ./nearest { Reach }
-import ./picker { Picker }
+import ./picker { Picker, Picks }
 import ./settling { Settler }
 import ./transfers { Transfer }
 
@@ -69,28 +69,59 @@ fn relieve(areas: [Area], sites: [Point], limit: Size, edit counts: Ledger) -> L
   claim overloads_nobody(old counts, counts, limit)
 
   var chooser = Picker(areas, sites, limit, counts), lines = List<Assignment>()
-  loop {
+  var moves = suggested(counts, limit)
+  var picks = chooser.pick_in_parallel(moves, counts)
+  while picks.any(picked => picked.count() > 0) {
+    invariant adds_good_lines(old counts, counts, lines)
+    invariant overloads_nobody(old counts, counts, limit)
+    invariant are_between_neighbors(moves, counts)
+
+    lines.append(carry_out(moves, picks, limit, edit counts))
+    moves = suggested(counts, limit)
+    picks = chooser.pick(moves, counts)
+  }
+
+  lines
+}
+
+spec fn are_between_neighbors(moves: [Transfer], counts: Ledger) -> Bool {
+  every move in moves {
+    lists_neighbors(counts.found.outlines.pairs, move.giver, move.taker)
+  }
+}
+
+// The transfers that `check` would suggest now.
+fn suggested(counts: Ledger, limit: Size) -> List<Transfer> {
+  claim are_between_neighbors(result, counts)
+
+  found = counts.found
+  transfers.suggest_unpinned(found.workloads, found.pinned, found.outlines.pairs, limit)
+}
+
+fn carry_out(
+  moves: [Transfer],
+  picks: Picks,
+  limit: Size,
+  edit counts: Ledger,
+) -> List<Assignment> {
+  proved require are_between_neighbors(moves, counts)
+  claim adds_good_lines(old counts, counts, result)
+  claim overloads_nobody(old counts, counts, limit)
+
+  var lines = List<Assignment>()
+  for position, move in moves {
     invariant adds_good_lines(old counts, counts, lines)
     invariant overloads_nobody(old counts, counts, limit)
 
-    moves = transfers.suggest_unpinned(
-      counts.found.workloads, counts.found.pinned, counts.found.outlines.pairs, limit,
-    )
-    picks = chooser.pick(moves, counts)
-    if picks.all(picked => picked.count() == 0) { return lines }
-
-    for position, move in moves {
+    for index in 0..picks[position].count() {
       invariant adds_good_lines(old counts, counts, lines)
       invariant overloads_nobody(old counts, counts, limit)
 
-      for index in 0..picks[position].count() {
-        invariant adds_good_lines(old counts, counts, lines)
-        invariant overloads_nobody(old counts, counts, limit)
-
-        lines.append(hand_over(picks[position].get(index), move, limit, edit counts))
-      }
+      lines.append(hand_over(picks[position].get(index), move, limit, edit counts))
     }
   }
+
+  lines
 }
 
 // The search that picked the compound isn't proved, so this checks that the giver has it to give
