@@ -10,9 +10,12 @@ test "a compound has all the given buildings on its point, in order" (seed: u32)
   var rng = random.new(seed)
   sites = List.filled_by(rng.below(60), _ => random_point(edit rng, 2))
   given = List.filled_by(sites.size, number => Size(number)).filter(_ => rng.chance(0.8))
-  found = Compounds.of(given, sites)
-  expect members(found).sorted() == given.group_by(building => sites[building]).values()
-  for index in 0..found.count() {
-    expect found.get(index).at == sites[found.get(index).first_building()]
+  expected = given.group_by(building => sites[building]).values()
+  (in_order, nearby) =
+    (Compounds.in_input_order(given, sites), Compounds.in_map_order(given, sites))
+  expect members(in_order) == expected and members(nearby).sorted() == expected
+  for index in 0..expected.size {
+    expect in_order.get(index).at == sites[in_order.get(index).first_building()]
+    expect nearby.get(index).at == sites[nearby.get(index).first_building()]
   }
 }

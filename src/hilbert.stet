@@ -7,7 +7,7 @@ import ./geometry { Point, max_coordinate }
 pub inline fn order(count: Size, point_of: pure fn(Size) -> Point) -> List<Size> {
   var stops = parallel.filled_by(count, number => (step_at(point_of(number)), Size(number)))
   parallel.sort_by_int(edit stops, ((step, _)) => step)
-  parallel.map(stops, ((_, number)) => number)
+  stops.map(((_, number)) => number)
 }
 
 // How far along the curve a point is. No two are equally far.

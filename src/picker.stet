@@ -71,7 +71,7 @@ fn Picker.take_turn(edit self, run: [Transfer], rooms: [Int], counts: Ledger) ->
 
 fn Picker.pool_of(self, giver: Size, counts: Ledger) -> Pool {
   left = @unassigned[giver].filter(building => not counts.has_line[building])
-  Pool(Compounds.of(left, @sites))
+  Pool(Compounds.in_map_order(left, @sites))
 }
 
 // A run is one giver's transfers, and each has a different taker. An overloaded area's room is

@@ -8,7 +8,7 @@ test "gives compounds in the order that sorting what's left would" (seed: u32) {
   reach = [2, 20, max_coordinate][rng.below(3)]
   sites = List.filled_by(rng.below(120), _ => random_point(edit rng, reach))
   var left = List.filled_by(sites.size, number => Size(number)).filter(_ => rng.chance(0.8))
-  var pool = Pool(Compounds.of(left, sites))
+  var pool = Pool(Compounds.in_map_order(left, sites))
   while not left.is_empty() {
     (taker, count) = (scribble(edit rng, 3, reach), rng.between(1, left.size + 1))
     request = Request { count, room: count + rng.below(4) }

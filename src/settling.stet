@@ -3,6 +3,7 @@ import parallel
 import ./atlas { Atlas }
 import ./box_tree { BoxTree }
 import ./claimants { claims }
+import ./compounds { Compounds }
 import ./district { Area }
 import ./geometry { Point }
 import ./ledger { Ledger }
@@ -74,42 +75,47 @@ fn Settler.choose_for_missed(self, counts: Ledger) -> Choices {
   choices
 }
 
-// A compound that's claimed twice, and the area that it's been given.
-data Dispute { size: Size = 0, area: Size? = none }
-
 fn Settler.choose_for_disputed(self, counts: Ledger, limit: Size, edit choices: Choices) {
   proved require are_allowed(choices, counts)
   claim are_allowed(choices, counts)
 
-  var rooms = List.filled(counts.found.workloads.size, Int(limit)), disputes = Map<Point, Dispute>()
+  var rooms = List.filled(counts.found.workloads.size, Int(limit))
   use_up(edit rooms, counts.holders)
   use_up(edit rooms, choices)
-  for miscount in counts.found.miscounts {
-    if is_disputed(miscount, counts) { disputes.get_or_insert(miscount.at, Dispute {}).size += 1 }
-  }
-
-  for position, miscount in counts.found.miscounts {
+  disputed = disputed_compounds(counts)
+  for index in 0..disputed.count() {
     invariant are_allowed(choices, counts)
-    invariant every at, dispute in disputes {
-      if dispute.area is some(area) { claims(counts.census.areas, area, at) }
+
+    compound = disputed.get(index)
+    first = counts.found.miscounts[compound.first_building()]
+    untangled = first.claimants.filter(area => not @is_tangled[area])
+    area = best_claimant(untangled, compound.size(), rooms, counts.found.workloads) else continue
+    rooms[area] -= compound.size()
+
+    // The rest stand where the first does, so they have the same claimants.
+    prove claims(counts.census.areas, area, compound.at)
+    for position in compound.buildings {
+      invariant are_allowed(choices, counts)
+
+      choices[position] = area
     }
-
-    if not is_disputed(miscount, counts) { continue }
-
-    edit dispute = disputes[miscount.at]
-    if dispute.area is none {
-      untangled = miscount.claimants.filter(area => not @is_tangled[area])
-      area = best_claimant(untangled, dispute.size, rooms, counts.found.workloads) else continue
-      rooms[area] -= dispute.size
-      dispute.area = area
-    }
-
-    choices[position] = dispute.area
   }
 }
 
-fn is_disputed(miscount: Miscount, counts: Ledger) -> Bool {
-  not miscount.claimants.is_empty() and not counts.has_line[miscount.building]
+// The compounds that are claimed twice. As with choices, their buildings are numbered by their
+// positions among the miscounts.
+fn disputed_compounds(counts: Ledger) -> Compounds {
+  claim result.stand_on(counts.found.miscounts.map(miscount => miscount.at))
+
+  miscounts = counts.found.miscounts[..]
+  var positions = List<Size>()
+  for position, miscount in miscounts {
+    if not miscount.claimants.is_empty() and not counts.has_line[miscount.building] {
+      positions.push(position)
+    }
+  }
+
+  Compounds.in_input_order(positions, parallel.map(miscounts, miscount => miscount.at))
 }
 
 fn use_up(edit rooms: [Int], holders: [Size?]) {
