@@ -76,7 +76,7 @@ fn relieve(areas: [Area], sites: [Point], limit: Size, edit counts: Ledger) -> L
     invariant overloads_nobody(old counts, counts, limit)
     invariant are_between_neighbors(moves, counts)
 
-    lines.append(carry_out(moves, picks, limit, edit counts))
+    carry_out(moves, picks, limit, edit counts, edit lines)
     moves = suggested(counts, limit)
     picks = chooser.pick(moves, counts)
   }
@@ -98,30 +98,35 @@ fn suggested(counts: Ledger, limit: Size) -> List<Transfer> {
   transfers.suggest_unpinned(found.workloads, found.pinned, found.outlines.pairs, limit)
 }
 
+// Whether a plan has only grown, and by just the good lines that the ledger has gained.
+spec fn keeps_pace(was: Ledger, now: Ledger, before: [Assignment], after: [Assignment]) -> Bool {
+  before.size <= after.size
+    and after[..before.size] == before
+    and adds_good_lines(was, now, after[before.size..])
+}
+
 fn carry_out(
   moves: [Transfer],
   picks: Picks,
   limit: Size,
   edit counts: Ledger,
-) -> List<Assignment> {
+  edit lines: List<Assignment>,
+) {
   proved require are_between_neighbors(moves, counts)
-  claim adds_good_lines(old counts, counts, result)
+  claim keeps_pace(old counts, counts, old lines, lines)
   claim overloads_nobody(old counts, counts, limit)
 
-  var lines = List<Assignment>()
   for position, move in moves {
-    invariant adds_good_lines(old counts, counts, lines)
+    invariant keeps_pace(old counts, counts, old lines, lines)
     invariant overloads_nobody(old counts, counts, limit)
 
     for index in 0..picks[position].count() {
-      invariant adds_good_lines(old counts, counts, lines)
+      invariant keeps_pace(old counts, counts, old lines, lines)
       invariant overloads_nobody(old counts, counts, limit)
 
-      lines.append(hand_over(picks[position].get(index), move, limit, edit counts))
+      hand_over(picks[position].get(index), move, limit, edit counts, edit lines)
     }
   }
-
-  lines
 }
 
 // The search that picked the compound isn't proved, so this checks that the giver has it to give
@@ -131,14 +136,14 @@ fn hand_over(
   move: Transfer,
   limit: Size,
   edit counts: Ledger,
-) -> List<Assignment> {
+  edit lines: List<Assignment>,
+) {
   require counts.found.workloads[move.giver] > limit
   require counts.found.workloads[move.taker] + compound.size() <= limit
   proved require lists_neighbors(counts.found.outlines.pairs, move.giver, move.taker)
-  claim adds_good_lines(old counts, counts, result)
+  claim keeps_pace(old counts, counts, old lines, lines)
   claim has_moved(old counts, counts, move, compound.size())
 
-  var lines = List<Assignment>()
   for building in compound.buildings {
     if counts.holders[building] != move.giver {
       panic("a transfer moves only its giver's buildings")
@@ -148,8 +153,6 @@ fn hand_over(
     counts.add(line)
     lines.push(line)
   }
-
-  lines
 }
 
 spec fn has_moved(was: Ledger, now: Ledger, move: Transfer, count: Int) -> Bool {
