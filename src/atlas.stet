@@ -30,7 +30,8 @@ pub spec fn Atlas.is_of(self, areas: [Area]) -> Bool {
 pub fn Atlas.new(areas: [Area]) -> Atlas {
   claim result.is_of(areas)
 
-  order = hilbert.order(areas.size, area => areas[area].outline.bounds.middle())
+  var order = List.filled_by(areas.size, area => Size(area))
+  hilbert.sort(edit order, area => areas[area].outline.bounds.middle())
   boxes = parallel.map(order, area => areas[area].outline.bounds)
   Atlas { tree: BoxTree(boxes), order, boxes: proof_only(areas.map(area => area.outline.bounds)) }
 }

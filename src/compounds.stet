@@ -50,9 +50,9 @@ pub fn Compounds.in_input_order(take buildings: List<Size>, sites: [Point]) -> C
 }
 
 // The same compounds, in an order that keeps nearby ones together.
-pub fn Compounds.in_map_order(buildings: [Size], sites: [Point]) -> Compounds {
-  order = hilbert.order(buildings.size, position => sites[buildings[position]])
-  Compounds.split(order.map(position => buildings[position]), sites)
+pub fn Compounds.in_map_order(take buildings: List<Size>, sites: [Point]) -> Compounds {
+  hilbert.sort(edit buildings, building => sites[building])
+  Compounds.split(buildings, sites)
 }
 
 // The buildings that are on one point have to be together.

@@ -2,12 +2,12 @@
 import parallel
 import ./geometry { Point, max_coordinate }
 
-// The numbers from 0 up to `count`, in the order that the curve comes to their points. Those on one
-// point are together, and in rising order.
-pub inline fn order(count: Size, point_of: pure fn(Size) -> Point) -> List<Size> {
-  var stops = parallel.filled_by(count, number => (step_at(point_of(number)), Size(number)))
+// Puts the numbers in the order that the curve comes to their points. Those on one point end up
+// together, in the order that they had.
+pub inline fn sort(edit numbers: [Size], point_of: pure fn(Size) -> Point) {
+  var stops = parallel.map(numbers, number => (step_at(point_of(number)), number))
   parallel.sort_by_int(edit stops, ((step, _)) => step)
-  stops.map(((_, number)) => number)
+  for position, (_, number) in stops { numbers[position] = number }
 }
 
 // How far along the curve a point is. No two are equally far.

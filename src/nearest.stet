@@ -46,7 +46,8 @@ pub fn Finder.new(areas: [Area], take among: List<Size>, reach: Reach?) -> Finde
 
 // Gives none for a home that has no area within reach.
 pub fn Finder.areas_for(self, homes: [Point]) -> List<Size?> {
-  order = hilbert.order(homes.size, home => homes[home])
+  var order = parallel.filled_by(homes.size, home => Size(home))
+  hilbert.sort(edit order, home => homes[home])
   groups = order.chunks(order.size / jobs + 1).list()
   answers = parallel.map(groups, group => {
     var found = List<Size?>()

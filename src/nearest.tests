@@ -40,7 +40,9 @@ test "sharing rivals loses no nearest area, with ties or over the whole grid" (s
   scattered = List
     .filled_by(rng.between(1, 3 * few_homes), _ => random_point(edit rng, width))
     .map(step => point(middle.x + step.x, middle.y + step.y))
-  homes = hilbert.order(scattered.size, home => scattered[home]).map(home => scattered[home])
+  var order = List.filled_by(scattered.size, home => Size(home))
+  hilbert.sort(edit order, home => scattered[home])
+  homes = order.map(home => scattered[home])
   reach: Reach? = if rng.chance(0.5) { rng.below(spread) } else { none }
 
   var found = List<Size?>()
