@@ -32,9 +32,7 @@ fn from_point(point: Point, edge: Edge) -> Distance {
   claim result.is_between(point, edge)
   claim never panics
 
-  (run, rise) = (Int(edge.to.x) - edge.from.x, Int(edge.to.y) - edge.from.y)
-  length = run * run + rise * rise
-  along = run * (point.x - edge.from.x) + rise * (point.y - edge.from.y)
+  (along, length) = (edge.along(point), edge.along(edge.to))
   if along <= 0 {
     return Distance { whole: point.bounds().gap_to(edge.from.bounds()) }
   }

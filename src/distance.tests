@@ -1,8 +1,8 @@
 import random
 import ./geometry { max_coordinate }
-import ./shapes { point, random_point, scribble }
+import ./shapes { point, random_point }
 
-fn is_same(a: Distance, b: Distance) -> Bool { not a.is_less(b) and not b.is_less(a) }
+pub fn is_same(a: Distance, b: Distance) -> Bool { not a.is_less(b) and not b.is_less(a) }
 
 fn to_edge(at: Point, from: Point, to: Point) -> Distance {
   Distance(at.bounds(), Edge { from, to })
@@ -49,17 +49,5 @@ test "a box is as near as the nearest of its sides, unless the edge starts in it
 
     expect is_same(Distance(box, edge), least)
     expect edge.least_gap_to(box) <= least.whole
-  }
-}
-
-test "an outline is as near as the nearest of its edges" (seed: u32) {
-  var rng = random.new(seed)
-  reach = [20, max_coordinate][rng.below(2)]
-  shape = scribble(edit rng, [3, 16, 17, 256, 300][rng.below(5)], reach / 2)
-  at = random_point(edit rng, reach)
-  for box in [at.bounds(), at.bounds().union(random_point(edit rng, reach).bounds())] {
-    var least = Distance.farthest()
-    for index in 0..shape.edge_count { least = least.lesser(Distance(box, shape.edge(index))) }
-    expect is_same(shape.distance_from(box), least)
   }
 }

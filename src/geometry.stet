@@ -105,6 +105,14 @@ pub inline fn Edge.side(self, point: Point) -> Int {
   Int(run) * Int(up) - Int(rise) * Int(across)
 }
 
+// How far along the edge's line a point is, times the edge's length.
+pub inline fn Edge.along(self, point: Point) -> Int {
+  claim never panics
+  claim result == (@to.x - @from.x) * (point.x - @from.x) + (@to.y - @from.y) * (point.y - @from.y)
+
+  Int(@to.x - @from.x) * (point.x - @from.x) + Int(@to.y - @from.y) * (point.y - @from.y)
+}
+
 pub inline fn Edge.has(self, point: Point) -> Bool {
   (@side(point) == 0) & @bounds().meets(point.bounds())
 }

@@ -19,16 +19,10 @@ pub type Horizon = List<Circle>
 pub fn of(box: Bounds, edge: Edge) -> Horizon {
   require edge.from != edge.to
 
-  length = along(edge, edge.to)
-  landmark = along(edge, box.middle()).clamp(0, length)
+  length = edge.along(edge.to)
+  landmark = edge.along(box.middle()).clamp(0, length)
   box.corners().map(corner => {
-    (ahead, aside) = (i128(along(edge, corner)) - landmark, i128(edge.side(corner)))
+    (ahead, aside) = (i128(edge.along(corner)) - landmark, i128(edge.side(corner)))
     Circle { center: corner, gap: Gap((ahead * ahead + aside * aside) / length) }
   })
-}
-
-// How far along the edge's line a point is, times the edge's length.
-fn along(edge: Edge, point: Point) -> Int {
-  Int(edge.to.x - edge.from.x) * (point.x - edge.from.x)
-    + Int(edge.to.y - edge.from.y) * (point.y - edge.from.y)
 }

@@ -7,10 +7,10 @@ import parallel
 import ./box_tree { BoxTree }
 import ./distance { Distance }
 import ./district { Area }
+import ./edge_search { EdgeSearch, look_no_farther }
 import ./geometry { Bounds, Edge, Gap, Point, max_gap }
 import ./hilbert
 import ./horizon { Horizon }
-import ./outline { Search }
 
 // Enough to keep the cores busy. More would leave fewer homes to share a search.
 const jobs = 32
@@ -67,7 +67,7 @@ pub fn Finder.areas_for(self, homes: [Point]) -> List<Size?> {
 fn Finder.search_for(self, homes: [Point], edit found: List<Size?>) {
   if homes.size <= few_homes {
     for home in homes {
-      var search = Search { box: home.bounds(), most: @gap_past_reach(0) }
+      var search = EdgeSearch(home.bounds(), @reach_gap())
       found.push(@area_in_reach(@nearest(edit search)))
     }
 
@@ -76,7 +76,7 @@ fn Finder.search_for(self, homes: [Point], edit found: List<Size?>) {
 
   box = box_around(homes)
   span = Int(box.east - box.west) + (box.north - box.south)
-  var trial = Search { box: box.middle().bounds(), most: @gap_past_reach(span) }
+  var trial = EdgeSearch(box.middle().bounds(), @reach_gap(margin: span))
   best = @nearest(edit trial) else return found.grow_by(homes.size, none)
 
   most_rivals = trial.steps * homes.size.isqrt() / sharing_cost
@@ -91,13 +91,13 @@ fn Finder.search_for(self, homes: [Point], edit found: List<Size?>) {
 fn Finder.rivals_within(self, circles: Horizon, most: Size) -> List<Border>? {
   var rivals = List<Border>()
   for done, circle in circles {
-    var search = Search { box: circle.center.bounds(), most: circle.gap }
+    var search = EdgeSearch(circle.center.bounds(), circle.gap)
     @visit_near(edit search, border => {
       if circle.meets(border.edge) and not circles[..done].any(other => other.meets(border.edge)) {
         rivals.push(border)
       }
 
-      if rivals.size > most { 0 } else { circle.gap }
+      if rivals.size > most { look_no_farther } else { circle.gap }
     })
 
     if rivals.size > most { return none }
@@ -112,7 +112,7 @@ fn Finder.choose_among(self, rivals: [Border], homes: [Point], edit found: List<
   best = nearest_of(rivals, box.middle()) else panic("a home's nearest edge is a rival")
   circles = horizon.of(box, best.border.edge)
   left = rivals.filter(rival => circles.any(circle => circle.meets(rival.edge)))
-  are_all_in_reach = circles.all(circle => circle.gap < @gap_past_reach(0))
+  are_all_in_reach = circles.all(circle => circle.gap < @reach_gap())
   if are_all_in_reach and left.all(rival => rival.area == best.border.area) {
     found.grow_by(homes.size, best.border.area)
   } else if homes.size <= few_homes {
@@ -137,9 +137,10 @@ fn nearest_of(borders: [Border], at: Point) -> Match? {
   best
 }
 
-fn Finder.gap_past_reach(self, extra: Size) -> Gap {
+// The square of the reach. A search that's made for all the homes around a point adds a margin.
+fn Finder.reach_gap(self, margin: Size = 0) -> Gap {
   reach = @reach else return max_gap
-  length = i128(reach) + extra
+  length = i128(reach) + margin
   Gap(min(length * length, max_gap))
 }
 
@@ -149,7 +150,7 @@ fn Finder.area_in_reach(self, best: Match?) -> Size? {
   found.border.area
 }
 
-fn Finder.nearest(self, edit search: Search) -> Match? {
+fn Finder.nearest(self, edit search: EdgeSearch) -> Match? {
   box = search.box
   var best: Match? = none
   @visit_near(edit search, border => {
@@ -172,11 +173,9 @@ fn Match.or_nearer(self, so_far: Match?) -> Match {
   }
 }
 
-fn Finder.visit_near(self, edit search: Search, visit: fn(Border) -> Gap) {
-  (box, most) = (search.box, search.most)
-  @boxes.visit_nearest(box, most, position => {
+fn Finder.visit_near(self, edit search: EdgeSearch, visit: fn(Border) -> Gap) {
+  search.visit_boxes(@boxes, (edit inside, position) => {
     area = @owners[position]
-    @areas[area].outline.visit_near(edit search, edge => visit(Border { area, edge }))
-    search.most
+    inside.visit_edges(@areas[area].outline, edge => visit(Border { area, edge }))
   })
 }

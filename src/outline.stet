@@ -4,8 +4,7 @@ part proofs/outline, proofs/rays
 import masks { bitmask_x16 }
 import ./bit_counts { bits_below }
 import ./box_tree { BoxTree, is_rising }
-import ./distance { Distance }
-import ./geometry { Bounds, Coordinate, Edge, Gap, Point, max_coordinate, max_gap }
+import ./geometry { Bounds, Coordinate, Edge, Point, max_coordinate }
 import ./lanes {
   BoxBlock, EdgeBlock, Row, box_in, first_lanes, point_in, row_at, row_back_from, take_first, width,
 }
@@ -22,7 +21,7 @@ pub type Outline {
   pub readonly bounds: Bounds,
   pub readonly is_clockwise: Bool = false,  // This means nothing if the outline is tangled.
   table: List<Coordinate>,
-  groups: Box<BoxTree>?,  // The box around every 16 blocks, if there are more than that.
+  pub readonly groups: Box<BoxTree>?,  // The box around every 16 blocks, if there are more.
   pub readonly edges: ProofOnly<List<Edge>>,
   pub readonly boxes: ProofOnly<List<Bounds>>,
 }
@@ -409,7 +408,12 @@ inline fn Outline.group_meeting(self, group: Size, box: Bounds) -> u16 {
     has_bit(result, lane) == (@boxes.get(group * width + lane) is some(other) and other.meets(box))
   }
 
-  BoxBlock.load(@table, group * width, @block_count(), @block_count() - group * width).meeting(box)
+  @group(group).meeting(box)
+}
+
+// The boxes of a group's blocks.
+pub inline fn Outline.group(self, group: Size) -> BoxBlock {
+  BoxBlock.load(@table, group * width, @block_count(), @block_count() - group * width)
 }
 
 // Which of a block's edges meet this one. Call it from a `simd fn`.
@@ -460,48 +464,6 @@ pub simd fn Outline.locate(self, point: Point) -> Place {
   proof misses_blocks(self, point, done, @boxes.size)
   proof place_after_all(@edges, point, @boxes.size * width)
   if touched != 0 { :border } else if crossed.count_ones() % 2 == 1 { :inside } else { :outside }
-}
-
-// The distance from a box to the nearest point on any edge.
-pub fn Outline.distance_from(self, box: Bounds) -> Distance {
-  var search = Search { box }, least = Distance.farthest()
-  @visit_near(edit search, edge => {
-    least = least.lesser(Distance(box, edge))
-    least.whole
-  })
-
-  least
-}
-
-// A search for the edges that are near a box.
-pub data Search {
-  box: Bounds,
-  most: Gap = max_gap,  // The largest gap that's still of interest.
-  steps: Size = 0,      // How many blocks and edges it has looked at.
-}
-
-// Visits the edges that may be near enough, the nearest mostly first. Each visit returns a gap
-// to narrow the search to.
-pub fn Outline.visit_near(self, edit search: Search, visit: fn(Edge) -> Gap) {
-  some(tree) = @groups else return @visit_group(0, edit search, visit)
-  (box, most) = (search.box, search.most)
-  tree.visit_nearest(box, most, group => {
-    @visit_group(group, edit search, visit)
-    search.most
-  })
-}
-
-simd fn Outline.visit_group(self, group: Size, edit search: Search, visit: fn(Edge) -> Gap) {
-  first = group * width
-  var blocks = BoxBlock.load(@table, first, @block_count(), @block_count() - first).gaps(search.box)
-  while blocks.take_nearest(search.most) is some(block) {
-    search.steps += 1
-    var edges = @block(first + block).gaps(search.box)
-    while edges.take_nearest(search.most) is some(lane) {
-      search.steps += 1
-      search.most = min(search.most, visit(@edge((first + block) * width + lane)))
-    }
-  }
 }
 
 // Given that edge `ours` is the other's edge `theirs`, counts how many edges in a row the two have

@@ -2,6 +2,7 @@
 // neighbors, so they're kept in a tree, and only the groups that are near a taker are measured.
 import ./compounds { Compound, Compounds }
 import ./distance { Distance }
+import ./edge_search { distance_between }
 import ./geometry { Bounds }
 import ./outline { Outline }
 
@@ -83,7 +84,7 @@ pub fn Pool.take_nearest(edit self, taker: Outline, request: Request) -> Compoun
 
 fn Pool.offer(self, node: Size, taker: Outline, edit waiting: Heap<Candidate>) {
   group = @nodes[node] else return
-  distance = taker.distance_from(group.bounds)
+  distance = distance_between(group.bounds, taker)
   waiting.push(Candidate { node, distance, first: group.first }, comes_before)
 }
 

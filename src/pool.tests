@@ -12,7 +12,7 @@ test "gives compounds in the order that sorting what's left would" (seed: u32) {
   while not left.is_empty() {
     (taker, count) = (scribble(edit rng, 3, reach), rng.between(1, left.size + 1))
     request = Request { count, room: count + rng.below(4) }
-    distances = sites.map(at => taker.distance_from(at.bounds()))
+    distances = sites.map(at => distance_between(at.bounds(), taker))
     var nearest_first = left.group_by(building => sites[building]).values()
     var expected = List<List<Size>>()
     nearest_first.sort_with((a, b) => distances[a[0]].is_less(distances[b[0]]))
