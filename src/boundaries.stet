@@ -112,7 +112,7 @@ pub fn check(areas: [Area], index: Atlas, wants_neighbors: [Bool]) -> Boundaries
     if knot is some(tangle) { tangled.push((area, tangle)) }
   }
 
-  search = Search {
+  pairing = Pairing {
     areas,
     index,
     is_tangled,
@@ -121,9 +121,9 @@ pub fn check(areas: [Area], index: Atlas, wants_neighbors: [Bool]) -> Boundaries
   }
 
   groups = index.neighborhoods()
-  lists = parallel.map(groups, group => search.pairs_from(group))
+  lists = parallel.map(groups, group => pairing.pairs_from(group))
   prove every area in 0..areas.size {
-    any at, group in groups { group.has(area) and search.has_listed(area, lists[at]) }
+    any at, group in groups { group.has(area) and pairing.has_listed(area, lists[at]) }
   }
 
   var pairs = lists.flatten()
@@ -131,11 +131,11 @@ pub fn check(areas: [Area], index: Atlas, wants_neighbors: [Bool]) -> Boundaries
     every pair in list { pairs.has(pair) }
   }
 
-  prove every area in 0..areas.size { search.has_listed(area, pairs) }
+  prove every area in 0..areas.size { pairing.has_listed(area, pairs) }
   spec unsorted = pairs
   parallel.sort_by_int(edit pairs, pair => pair.first * areas.size + pair.second)
-  prove every area in 0..areas.size { search.has_listed(area, pairs) } by {
-    stays_listed(search, area, unsorted, pairs)
+  prove every area in 0..areas.size { pairing.has_listed(area, pairs) } by {
+    stays_listed(pairing, area, unsorted, pairs)
   }
 
   prove every area, is_wanted in wants_neighbors {
@@ -148,7 +148,7 @@ pub fn check(areas: [Area], index: Atlas, wants_neighbors: [Bool]) -> Boundaries
     prove are_neighbors(areas, other, area) and other != area
 
     // Whichever of the two is wanted, it falls to one of them to list the pair.
-    prove search.has_to_join(area, other) or search.has_to_join(other, area)
+    prove pairing.has_to_join(area, other) or pairing.has_to_join(other, area)
   }
 
   Boundaries { tangles: tangled, pairs }
@@ -166,7 +166,8 @@ fn find_tangles(areas: [Area]) -> List<Tangle?> {
   })
 }
 
-type Search {
+// What it takes to decide which areas to compare with each other.
+type Pairing {
   areas: [Area],
   index: read Atlas,
   is_tangled: [Bool],
@@ -182,12 +183,12 @@ type Search {
     @is_suspect[area] or @is_tangled[area] or seams.is_cleared(@areas, @is_tangled, area)
   }
 
-fn Search.asks_about(self, area: Size, other: Size) -> Bool {
+fn Pairing.asks_about(self, area: Size, other: Size) -> Bool {
   @wants_neighbors[area] or (@is_suspect[area] and @is_suspect[other])
 }
 
 // Whether two areas are untangled suspects that overlap.
-spec fn Search.has_to_list(self, first: Int, second: Int) -> Bool {
+spec fn Pairing.has_to_list(self, first: Int, second: Int) -> Bool {
   0 <= first < second < @areas.size
     and not @is_tangled[first]
     and not @is_tangled[second]
@@ -197,7 +198,7 @@ spec fn Search.has_to_list(self, first: Int, second: Int) -> Bool {
 }
 
 // Whether two areas are neighbors that are wanted, and it falls to this one to list them.
-spec fn Search.has_to_join(self, area: Int, other: Int) -> Bool {
+spec fn Pairing.has_to_join(self, area: Int, other: Int) -> Bool {
   0 <= min(area, other)
     and max(area, other) < @areas.size
     and (@wants_neighbors[area] or @wants_neighbors[other])
@@ -206,22 +207,22 @@ spec fn Search.has_to_join(self, area: Int, other: Int) -> Bool {
     and are_neighbors(@areas, area, other)
 }
 
-spec fn Search.has_dealt_with(self, area: Int, other: Int, pairs: [Pair]) -> Bool {
+spec fn Pairing.has_dealt_with(self, area: Int, other: Int, pairs: [Pair]) -> Bool {
   (if @has_to_list(area, other) { lists_overlap(pairs, area, other) })
     and (if @has_to_join(area, other) { lists_neighbors(pairs, area, other) })
 }
 
-spec fn Search.has_listed(self, area: Int, pairs: [Pair]) -> Bool {
+spec fn Pairing.has_listed(self, area: Int, pairs: [Pair]) -> Bool {
   every other in 0..@areas.size { @has_dealt_with(area, other, pairs) }
 }
 
-proof fn stays_listed(search: Search, area: Int, was: [Pair], now: [Pair]) {
-  require search.has_listed(area, was) and every pair in was { now.has(pair) }
+proof fn stays_listed(pairing: Pairing, area: Int, was: [Pair], now: [Pair]) {
+  require pairing.has_listed(area, was) and every pair in was { now.has(pair) }
 
-  claim search.has_listed(area, now)
+  claim pairing.has_listed(area, now)
 }
 
-simd fn Search.pairs_from(self, group: [Size]) -> List<Pair> {
+simd fn Pairing.pairs_from(self, group: [Size]) -> List<Pair> {
   claim every pair in result { pair.is_true_of(@areas) }
   claim every area in group { @has_listed(area, result) }
 
@@ -229,7 +230,7 @@ simd fn Search.pairs_from(self, group: [Size]) -> List<Pair> {
   for area in group {
     if @is_tangled[area] or not (@wants_neighbors[area] or @is_suspect[area]) { continue }
     @index.find_near(@areas[area].outline.bounds, edit near)
-    seams.keep_rivals(edit near, area, @is_tangled)
+    seams.keep_other_untangled(edit near, area, @is_tangled)
     @add_pairs(area, near, edit pairs)
   }
 
@@ -237,7 +238,7 @@ simd fn Search.pairs_from(self, group: [Size]) -> List<Pair> {
 }
 
 // Relates an area to those that it asks about. If two ask about each other, the first does it.
-inline fn Search.add_pairs(self, area: Size, near: [Size], edit pairs: List<Pair>) {
+inline fn Pairing.add_pairs(self, area: Size, near: [Size], edit pairs: List<Pair>) {
   proved require seams.are_near(@areas, @is_tangled, area, near) and not @is_tangled[area]
   proved require every pair in pairs { pair.is_true_of(@areas) }
   claim every pair in pairs { pair.is_true_of(@areas) }
@@ -295,7 +296,7 @@ inline fn Search.add_pairs(self, area: Size, near: [Size], edit pairs: List<Pair
   }
 }
 
-fn Search.lists(self, pair: Pair) -> Bool {
+fn Pairing.lists(self, pair: Pair) -> Bool {
   match pair.relation {
     :apart => false
     :neighbors => @wants_neighbors[pair.first] or @wants_neighbors[pair.second]

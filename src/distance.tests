@@ -31,9 +31,9 @@ test "the least difference counts, across the whole grid" {
 
 test "a box is as near as the nearest of its sides, unless the edge starts in it" (seed: u32) {
   var rng = random.new(seed)
-  for reach in [3, 30, max_coordinate] {
-    box = Edge { from: random_point(edit rng, reach), to: random_point(edit rng, reach) }.bounds()
-    edge = Edge { from: random_point(edit rng, reach), to: random_point(edit rng, reach) }
+  for spread in [3, 30, max_coordinate] {
+    box = Edge { from: random_point(edit rng, spread), to: random_point(edit rng, spread) }.bounds()
+    edge = Edge { from: random_point(edit rng, spread), to: random_point(edit rng, spread) }
     var least = if box.contains(edge.from.bounds()) {
       Distance { whole: 0 }
     } else {

@@ -17,9 +17,9 @@ test "a building is inside, outside or on the border" {
 
 test "locates buildings as the plain check does" (seed: u32) {
   var rng = random.new(seed)
-  for reach in [3, 40, max_coordinate] {
-    shape = scribble(edit rng, rng.between(3, 40), reach)
-    for building in List.filled_by(20, _ => random_point(edit rng, reach)) + shape.corners() {
+  for spread in [3, 40, max_coordinate] {
+    shape = scribble(edit rng, rng.between(3, 40), spread)
+    for building in List.filled_by(20, _ => random_point(edit rng, spread)) + shape.corners() {
       expect shape.locate(building) == plain.locate(shape.corners(), building)
     }
   }

@@ -5,12 +5,12 @@ import ./shapes { random_point, scribble }
 
 test "gives compounds in the order that sorting what's left would" (seed: u32) {
   var rng = random.new(seed)
-  reach = [2, 20, max_coordinate][rng.below(3)]
-  sites = List.filled_by(rng.below(120), _ => random_point(edit rng, reach))
+  spread = [2, 20, max_coordinate][rng.below(3)]
+  sites = List.filled_by(rng.below(120), _ => random_point(edit rng, spread))
   var left = List.filled_by(sites.size, number => Size(number)).filter(_ => rng.chance(0.8))
   var pool = Pool(Compounds.in_map_order(left, sites))
   while not left.is_empty() {
-    (taker, count) = (scribble(edit rng, 3, reach), rng.between(1, left.size + 1))
+    (taker, count) = (scribble(edit rng, 3, spread), rng.between(1, left.size + 1))
     request = Request { count, room: count + rng.below(4) }
     distances = sites.map(at => distance_between(at.bounds(), taker))
     var nearest_first = left.group_by(building => sites[building]).values()

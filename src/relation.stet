@@ -110,13 +110,13 @@ fn Route.note(edit self, edge: Edge, place: Place) {
 }
 
 // Whether the areas cross, wherever else the outline goes.
-fn Route.is_settled(self) -> Bool { @goes_outside and @entry is not none }
+fn Route.is_decided(self) -> Bool { @goes_outside and @entry is not none }
 
 simd fn follow(path: Outline, area: Outline) -> Route {
   proved require not is_tangled(area.edges)
   claim result.saw(:inside) == reaches(path, area, :inside)
     and result.saw(:outside) == reaches(path, area, :outside)
-  claim result.is_settled() or if goes(path, area, :border) { result.follows_border }
+  claim result.is_decided() or if goes(path, area, :border) { result.follows_border }
   claim if result.goes_outside {
     result.is_true_of(path, area) or not (result.saw(:inside) or result.saw(:border))
   }
@@ -127,11 +127,11 @@ simd fn follow(path: Outline, area: Outline) -> Route {
     invariant done == _rest.reached
       and _rest.is_for(path, area.bounds)
       and route.is_true_of(path, area)
-    invariant route.is_settled() or route.has_noted(path, area, max(next, done * width))
+    invariant route.is_decided() or route.has_noted(path, area, max(next, done * width))
 
     proof far_blocks_go_nowhere(path, area, done, block)
     spec done = block + 1
-    if (block + 1) * width <= next or route.is_settled() { continue }
+    if (block + 1) * width <= next or route.is_decided() { continue }
     var near = edges_near(path, block, area)
     while near != 0 {
       invariant route.is_true_of(path, area)
@@ -146,7 +146,7 @@ simd fn follow(path: Outline, area: Outline) -> Route {
   }
 
   proof far_blocks_go_nowhere(path, area, done, path.boxes.size)
-  prove route.is_settled() or route.has_noted(path, area, path.edge_count)
+  prove route.is_decided() or route.has_noted(path, area, path.edge_count)
 
   // If the outlines never meet, any corner stands for the whole path.
   if route == Route {} { route.note(path.edge(0), area.locate(path.corner(0))) }

@@ -22,8 +22,8 @@ test "two dense towns that are far apart are each divided" {
 
 test "each point is grouped once, with its own part" (seed: u32) {
   var rng = random.new(seed)
-  for reach in [0, 5, max_coordinate] {
-    points = List.filled_by(rng.between(1, 90), _ => random_point(edit rng, reach))
+  for spread in [0, 5, max_coordinate] {
+    points = List.filled_by(rng.between(1, 90), _ => random_point(edit rng, spread))
     marks = Ruler(points.first_items(20).map(at => Int(at.y)), rng.between(1, 30))
     sorting = marks.sorting(points.map(at => at.y))
     var positions = List<Int>()

@@ -24,7 +24,7 @@ pub spec fn sews(other: Outline, shape: Outline, edge: Edge) -> Bool {
   other.edges.has(if other.is_clockwise == shape.is_clockwise { edge.reversed() } else { edge })
 }
 
-spec fn is_rival(is_tangled: [Bool], area: Int, other: Int) -> Bool {
+spec fn is_other_untangled(is_tangled: [Bool], area: Int, other: Int) -> Bool {
   0 <= other < is_tangled.size and other != area and not is_tangled[other]
 }
 
@@ -38,7 +38,7 @@ spec fn is_clear_of(areas: [Area], is_tangled: [Bool], area: Int, other: Int) ->
   every edge in shape.edges {
     if edge.bounds().meets(areas[area].outline.bounds) {
       any partner in 0..areas.size {
-        is_rival(is_tangled, other, partner) and sews(areas[partner].outline, shape, edge)
+        is_other_untangled(is_tangled, other, partner) and sews(areas[partner].outline, shape, edge)
       }
     }
   }
@@ -60,10 +60,10 @@ spec fn has_ground_to_itself(areas: [Area], is_tangled: [Bool], area: Int) -> Bo
   shape = areas[area].outline
   any partner in 0..areas.size {
     any corner in 0..shape.edges.size {
-      is_rival(is_tangled, area, partner)
+      is_other_untangled(is_tangled, area, partner)
         and is_mid_seam(shape, corner, areas[partner].outline)
         and every other in 0..areas.size {
-          if is_rival(is_tangled, area, other) and other != partner {
+          if is_other_untangled(is_tangled, area, other) and other != partner {
             place_among(areas[other].outline.edges, shape.edges[corner].from) is :outside
           }
         }
@@ -76,7 +76,7 @@ pub spec fn is_cleared(areas: [Area], is_tangled: [Bool], area: Int) -> Bool {
   require 0 <= area < areas.size
 
   has_ground_to_itself(areas, is_tangled, area) and every other in 0..areas.size {
-    if is_rival(is_tangled, area, other) { is_clear_of(areas, is_tangled, area, other) }
+    if is_other_untangled(is_tangled, area, other) { is_clear_of(areas, is_tangled, area, other) }
   }
 }
 
@@ -91,7 +91,7 @@ pub spec fn shuts_out(areas: [Area], is_tangled: [Bool], area: Int, other: Int) 
   is_cleared(areas, is_tangled, other) and every edge in shape.edges {
     any third in 0..areas.size {
       third != other
-        and is_rival(is_tangled, area, third)
+        and is_other_untangled(is_tangled, area, third)
         and sews(areas[third].outline, shape, edge)
     }
   }
@@ -133,7 +133,7 @@ pub fn suspects(areas: [Area], index: Atlas, is_tangled: [Bool]) -> List<Bool> {
 
   prove every area in 0..areas.size {
     every other in 0..areas.size {
-      if is_rival(is_tangled, area, other) and not is_tangled[area] {
+      if is_other_untangled(is_tangled, area, other) and not is_tangled[area] {
         is_suspect[area] or is_clear_of(areas, is_tangled, area, other)
       }
     }
@@ -146,9 +146,9 @@ pub fn suspects(areas: [Area], index: Atlas, is_tangled: [Bool]) -> List<Bool> {
 pub spec fn are_near(areas: [Area], is_tangled: [Bool], area: Int, near: [Size]) -> Bool {
   0 <= area < areas.size
     and is_tangled.size == areas.size
-    and (every other in near { is_rival(is_tangled, area, other) })
+    and (every other in near { is_other_untangled(is_tangled, area, other) })
     and every other in 0..areas.size {
-      if is_rival(is_tangled, area, other)
+      if is_other_untangled(is_tangled, area, other)
           and areas[other].outline.bounds.meets(areas[area].outline.bounds) {
         near.has(other)
       }
@@ -156,11 +156,14 @@ pub spec fn are_near(areas: [Area], is_tangled: [Bool], area: Int, near: [Size])
 }
 
 // Takes the area itself out of a list, and those that are tangled.
-pub inline fn keep_rivals(edit near: List<Size>, area: Size, is_tangled: [Bool]) {
+pub inline fn keep_other_untangled(edit near: List<Size>, area: Size, is_tangled: [Bool]) {
   proved require every other in near { other < is_tangled.size }
-  claim every other in near { is_rival(is_tangled, area, other) and (old near).has(other) }
+  claim every other in near {
+    is_other_untangled(is_tangled, area, other) and (old near).has(other)
+  }
+
   claim every other in old near {
-    if is_rival(is_tangled, area, other) { near.has(other) }
+    if is_other_untangled(is_tangled, area, other) { near.has(other) }
   }
 
   near.retain(other => other != area and not is_tangled[other])
@@ -207,7 +210,7 @@ simd fn suspects_from(
       }
     }
 
-    keep_rivals(edit near, area, is_tangled)
+    keep_other_untangled(edit near, area, is_tangled)
     add_doubts(area, areas, near, proof_only(is_tangled), edit found)
   }
 

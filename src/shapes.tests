@@ -21,22 +21,22 @@ pub fn joined(corners: [Point]) -> Outline { Outline.of(corners) else panic("too
 
 pub fn drawn(text: Str) -> Outline { joined(points(text)) }
 
-pub fn random_point(edit rng: Rng, reach: Int) -> Point {
-  point(rng.between(-reach, reach), rng.between(-reach, reach))
+pub fn random_point(edit rng: Rng, spread: Int) -> Point {
+  point(rng.between(-spread, spread), rng.between(-spread, spread))
 }
 
 // Joins random points, so it may cross itself.
-pub fn scribble(edit rng: Rng, corners: Size, reach: Int) -> Outline {
+pub fn scribble(edit rng: Rng, corners: Size, spread: Int) -> Outline {
   loop {
-    scattered = List.filled_by(corners, _ => random_point(edit rng, reach))
+    scattered = List.filled_by(corners, _ => random_point(edit rng, spread))
     if Outline.of(scattered) is some(shape) { return shape }
   }
 }
 
-pub fn untangled(edit rng: Rng, reach: Int) -> Outline {
+pub fn untangled(edit rng: Rng, spread: Int) -> Outline {
   corners = rng.between(3, 6)
   loop {
-    shape = scribble(edit rng, corners, reach)
+    shape = scribble(edit rng, corners, spread)
     if first_tangle(shape) is none { return shape }
   }
 }
@@ -54,7 +54,7 @@ pub fn areas_drawn(texts: [Str]) -> List<Area> {
 }
 
 // Small areas that are dropped close together, of which a few are tangled.
-pub fn strewn_areas(edit rng: Rng, count: Size, reach: Int) -> List<Area> {
+pub fn strewn_areas(edit rng: Rng, count: Size, spread: Int) -> List<Area> {
   List.filled_by(count, _ => {
     shape = if rng.below(8) == 0 {
       scribble(edit rng, 5, 2)
@@ -62,7 +62,7 @@ pub fn strewn_areas(edit rng: Rng, count: Size, reach: Int) -> List<Area> {
       untangled(edit rng, rng.between(1, 2))
     }
 
-    Area { name: "area", outline: moved(shape, random_point(edit rng, reach)) }
+    Area { name: "area", outline: moved(shape, random_point(edit rng, spread)) }
   })
 }
 

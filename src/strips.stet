@@ -87,11 +87,12 @@ pub type Strips {
   batches: List<Batch>,
   first_numbers: List<Size>,
   columns: Ruler,
-  pub readonly points: ProofOnly<List<Point>>,  // Where each building stands,
-  pub readonly homes: ProofOnly<List<u16>>,     // and which strip it's in.
+  pub readonly points: ProofOnly<List<Point>>,       // Where each building stands,
+  pub readonly strip_numbers: ProofOnly<List<u16>>,  // and which strip it's in.
 }
-  claim @homes.size == @points.size and every home in @homes { home < @count }
-  claim are_joined(@batches, @first_numbers, @points, @homes)
+  claim @strip_numbers.size == @points.size
+    and every its_strip in @strip_numbers { its_strip < @count }
+  claim are_joined(@batches, @first_numbers, @points, @strip_numbers)
     and @first_numbers.size == @batches.size + 1
 
 // The batches have to have been sorted by these rows.
@@ -100,16 +101,17 @@ pub fn Strips.new(rows: Ruler, take batches: List<Batch>) -> Strips {
 
   var first_numbers: List<Size> = [0], total = 0
   spec var points: List<Point> = []
-  spec var homes: List<u16> = []
+  spec var strip_numbers: List<u16> = []
   for index, batch in batches {
     invariant points == batches[..index].flat_map(done => done.points) and total == points.size
-    invariant homes.size == points.size and every home in homes { home < rows.part_count() }
+    invariant strip_numbers.size == points.size
+      and every its_strip in strip_numbers { its_strip < rows.part_count() }
 
     if batch.starts.size != rows.part_count() + 1 { panic("a batch was sorted by other rows") }
     total += batch.size()
     first_numbers.push(total)
     spec points = points + batch.points
-    spec homes = homes + batch.sorting.parts
+    spec strip_numbers = strip_numbers + batch.sorting.parts
   }
 
   column_count = (total / (rows.part_count() * buildings_per_column)).clamp(1, max_parts)
@@ -126,7 +128,7 @@ pub fn Strips.new(rows: Ruler, take batches: List<Batch>) -> Strips {
     first_numbers,
     columns: Ruler(sample, column_count),
     points: proof_only(points),
-    homes: proof_only(homes),
+    strip_numbers: proof_only(strip_numbers),
   }
 }
 
@@ -186,10 +188,10 @@ pub type Strip {
 // Whether a list has just the buildings of a strip that are numbered below `end`, once each.
 pub spec fn Strips.has_listed(self, number: Int, end: Int, listed: [Int]) -> Bool {
   (every building in listed {
-    0 <= building < min(end, @homes.size) and @homes[building] == number
+    0 <= building < min(end, @strip_numbers.size) and @strip_numbers[building] == number
   })
-    and (every building in 0..min(end, @homes.size) {
-      if @homes[building] == number { listed.has(building) }
+    and (every building in 0..min(end, @strip_numbers.size) {
+      if @strip_numbers[building] == number { listed.has(building) }
     })
     and listed.all_distinct(building => building)
 }
@@ -199,7 +201,7 @@ pub simd fn Strips.collect(self, number: Size) -> Strip? {
   claim if result is some(strip) {
     identical(strip.source, self) and @has_listed(number, @points.size, strip.buildings)
   } else {
-    every home in @homes { home != number }
+    every its_strip in @strip_numbers { its_strip != number }
   }
 
   (xs, ys, batch_ends, collected) = take @gather(number)

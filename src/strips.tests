@@ -5,8 +5,8 @@ test "with no buildings, a strip is empty" { expect in_strips([], 3).collect(eac
 
 test "every building is in one strip, where a search for it looks" (seed: u32) {
   var rng = random.new(seed)
-  for reach in [0, 5, max_coordinate] {
-    points = List.filled_by(rng.below(150), _ => random_point(edit rng, reach))
+  for spread in [0, 5, max_coordinate] {
+    points = List.filled_by(rng.below(150), _ => random_point(edit rng, spread))
     all = in_strips(points, rng.between(1, 5), rng.between(1, 60))
     expect all.sites() == points
     var found = List<Size>()

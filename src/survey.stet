@@ -56,7 +56,7 @@ pub spec fn place_in(shape: Outline, strip: Strip, slot: Int) -> Place {
 }
 
 // Where the first so many spans end.
-pub spec fn reach(spans: [Span], count: Int) -> Int {
+pub spec fn end_of_spans(spans: [Span], count: Int) -> Int {
   if spans.get(count - 1) is some(last) { last.start + span } else { 0 }
 }
 
@@ -65,13 +65,15 @@ pub spec fn reach(spans: [Span], count: Int) -> Int {
 pub spec fn locates(spans: [Span], shape: Outline, strip: Strip) -> Bool {
   opaque
   (every at, found in spans {
-    reach(spans, at) <= found.start < strip.size
-      and (every slot in reach(spans, at)..found.start { place_in(shape, strip, slot) is :outside })
+    end_of_spans(spans, at) <= found.start < strip.size
+      and (every slot in end_of_spans(spans, at)..found.start {
+        place_in(shape, strip, slot) is :outside
+      })
       and every slot in found.start..found.start + span {
         found.place_at(slot - found.start) == place_in(shape, strip, slot)
       }
   })
-    and every slot in reach(spans, spans.size)..strip.size {
+    and every slot in end_of_spans(spans, spans.size)..strip.size {
       place_in(shape, strip, slot) is :outside
     }
 }

@@ -12,7 +12,7 @@ import ./district { Area }
 import ./geometry { Point }
 import ./slot_set { SlotSet }
 import ./strips { Strip, Strips, span }
-import ./survey { Span, first_slots, locate_all, locates, place_in, reach }
+import ./survey { Span, first_slots, locate_all, locates, place_in, end_of_spans }
 import ./outline
 
 // A building that no area claims, or that several do.
@@ -103,7 +103,7 @@ pub fn find_claimants(areas: [Area], index: Atlas, buildings: Strips) -> List<Si
   for number, part in parts {
     for at, (building, area) in part {
       invariant found.size == buildings.points.size and every other, point in buildings.points {
-        if buildings.homes[other] < number or part[..at].any(done => done.0 == other) {
+        if buildings.strip_numbers[other] < number or part[..at].any(done => done.0 == other) {
           is_any_claimant(found[other], areas, point)
         }
       }
@@ -127,8 +127,8 @@ simd fn claimants_in(
     buildings.points.get(found.0) is some(point) and is_any_claimant(found.1, areas, point)
   }
 
-  claim every building, home in buildings.homes {
-    home != number or result.any(found => found.0 == building)
+  claim every building, its_strip in buildings.strip_numbers {
+    its_strip != number or result.any(found => found.0 == building)
   }
 
   strip = buildings.collect(number) else return []
@@ -161,7 +161,7 @@ inline fn keep_first(spans: [Span], areas: [Area], area: Size, strip: Strip, edi
   claim has_kept_first(old firsts, firsts, areas, area, strip, strip.size)
 
   for at, found in spans {
-    invariant has_kept_first(old firsts, firsts, areas, area, strip, reach(spans, at))
+    invariant has_kept_first(old firsts, firsts, areas, area, strip, end_of_spans(spans, at))
 
     proof a_span_covers(spans, at, areas, area, strip)
     var left = found.covered()
@@ -190,12 +190,12 @@ simd fn count_strip(areas: [Area], index: Atlas, strip: Strip) -> StripTally {
   claim result.is_right(areas, strip, range_list(0, strip.size).map(_ => true))
 
   sight = Sight(areas, index, strip)
-  (seen, disputed) = take sight.mark(areas, strip)
-  var (tally, disputes) = take sight.count_undisputed(areas, strip, seen, disputed)
-  disputes.sort_by_int(((slot, _)) => slot)
-  prove are_disputes(disputes, areas, strip, disputed)
-  tally.settle_disputed(areas, strip, seen, disputed, disputes)
-  tally.settle_unseen(areas, strip, seen)
+  (seen, seen_again) = take sight.mark(areas, strip)
+  var (tally, entries) = take sight.count_seen_once(areas, strip, seen, seen_again)
+  entries.sort_by_int(((slot, _)) => slot)
+  prove has_all_sightings(entries, areas, strip, seen_again)
+  tally.count_seen_again(areas, strip, seen, seen_again, entries)
+  tally.count_unseen(areas, strip, seen)
   tally
 }
 
@@ -236,10 +236,10 @@ inline fn Sight.mark(self, areas: [Area], strip: Strip) -> (SlotSet, SlotSet) {
   proved require @is_of(areas, strip)
   claim every slot in 0..strip.size { is_marked(result.0, result.1, areas, strip, slot) }
 
-  var seen = SlotSet(strip.size), disputed = SlotSet(strip.size)
+  var seen = SlotSet(strip.size), seen_again = SlotSet(strip.size)
   for position, area in @near {
     invariant every slot in 0..strip.size {
-      (if disputed.has(slot) { seen.has(slot) })
+      (if seen_again.has(slot) { seen.has(slot) })
         and (if seen.has(slot) {
           any other in 0..areas.size { covers(areas, other, strip, slot) }
         })
@@ -256,7 +256,7 @@ inline fn Sight.mark(self, areas: [Area], strip: Strip) -> (SlotSet, SlotSet) {
         every earlier in 0..done {
           if covers(areas, @near[done], strip, slot)
               and covers(areas, @near[earlier], strip, slot) {
-            disputed.has(slot)
+            seen_again.has(slot)
           }
         }
       }
@@ -268,11 +268,11 @@ inline fn Sight.mark(self, areas: [Area], strip: Strip) -> (SlotSet, SlotSet) {
       area,
       strip,
       edit seen,
-      edit disputed,
+      edit seen_again,
     )
   }
 
-  (seen, disputed)
+  (seen, seen_again)
 }
 
 inline fn mark_area(
@@ -281,23 +281,24 @@ inline fn mark_area(
   area: Size,
   strip: Strip,
   edit seen: SlotSet,
-  edit disputed: SlotSet,
+  edit seen_again: SlotSet,
 ) {
   proved require area < areas.size and locates(spans, areas[area].outline, strip)
   claim every slot in 0..strip.size {
     seen.has(slot) == ((old seen).has(slot) or covers(areas, area, strip, slot))
-      and disputed.has(slot)
-        == ((old disputed).has(slot) or ((old seen).has(slot) and covers(areas, area, strip, slot)))
+      and seen_again.has(slot)
+        == ((old seen_again).has(slot)
+          or ((old seen).has(slot) and covers(areas, area, strip, slot)))
   }
 
   for at, found in spans {
     invariant every slot in 0..strip.size {
       seen.has(slot)
           == ((old seen).has(slot)
-            or (slot < reach(spans, at) and covers(areas, area, strip, slot)))
-        and disputed.has(slot)
-          == ((old disputed).has(slot)
-            or (slot < reach(spans, at)
+            or (slot < end_of_spans(spans, at) and covers(areas, area, strip, slot)))
+        and seen_again.has(slot)
+          == ((old seen_again).has(slot)
+            or (slot < end_of_spans(spans, at)
               and (old seen).has(slot)
               and covers(areas, area, strip, slot)))
     }
@@ -306,42 +307,42 @@ inline fn mark_area(
     covered = found.covered()
     again = seen.span_at(found.start) & covered
 
-    disputed.add(found.start, again)
+    seen_again.add(found.start, again)
     seen.add(found.start, covered)
   }
 }
 
 // A slot that several areas cover, as seen from one of them.
-type Dispute = (Size, Sighting)
+type SlotSighting = (Size, Sighting)
 
 // Counts the buildings that just one area covers, and lists each area's sightings of the others.
-inline fn Sight.count_undisputed(
+inline fn Sight.count_seen_once(
   self,
   areas: [Area],
   strip: Strip,
   seen: SlotSet,
-  disputed: SlotSet,
-) -> (StripTally, List<Dispute>) {
+  seen_again: SlotSet,
+) -> (StripTally, List<SlotSighting>) {
   proved require @is_of(areas, strip)
-    and every slot in 0..strip.size { is_marked(seen, disputed, areas, strip, slot) }
-  claim result.0.is_right(areas, strip, settled(strip, seen, disputed, 0))
-  claim are_disputes(result.1, areas, strip, disputed)
+    and every slot in 0..strip.size { is_marked(seen, seen_again, areas, strip, slot) }
+  claim result.0.is_right(areas, strip, counted_slots(strip, seen, seen_again, 0))
+  claim has_all_sightings(result.1, areas, strip, seen_again)
 
-  var tally = StripTally {}, disputes = List<Dispute>()
+  var tally = StripTally {}, entries = List<SlotSighting>()
   for position, area in @near {
     invariant every other in 0..areas.size {
       credited(tally.claims, other)
         == if @near[..position].has(other) {
-          held_alone(areas, other, strip, disputed, strip.size)
+          held_alone(areas, other, strip, seen_again, strip.size)
         } else {
           0
         }
     }
 
-    invariant are_true(disputes, areas, strip, disputed)
-      and every dispute in disputes { @near[..position].has(dispute.1.area) }
+    invariant are_true(entries, areas, strip, seen_again)
+      and every entry in entries { @near[..position].has(entry.1.area) }
     invariant every done in 0..position {
-      has_disputes(disputes, areas, @near[done], strip, disputed, strip.size)
+      has_sightings(entries, areas, @near[done], strip, seen_again, strip.size)
     }
 
     claimed = count_area(
@@ -349,20 +350,20 @@ inline fn Sight.count_undisputed(
       areas,
       area,
       strip,
-      disputed,
-      edit disputes,
+      seen_again,
+      edit entries,
     )
     if claimed > 0 { tally.claims.push((area, claimed)) }
   }
 
   prove every area in 0..areas.size {
-    credited(tally.claims, area) == held_alone(areas, area, strip, disputed, strip.size)
+    credited(tally.claims, area) == held_alone(areas, area, strip, seen_again, strip.size)
   } by {
-    if not @near.has(area) { holds_none(areas, area, strip, disputed, 0, strip.size) }
+    if not @near.has(area) { holds_none(areas, area, strip, seen_again, 0, strip.size) }
   }
 
-  proof undisputed_are_settled(tally, areas, strip, seen, disputed)
-  (tally, disputes)
+  proof seen_once_are_counted(tally, areas, strip, seen, seen_again)
+  (tally, entries)
 }
 
 inline fn count_area(
@@ -370,46 +371,54 @@ inline fn count_area(
   areas: [Area],
   area: Size,
   strip: Strip,
-  disputed: SlotSet,
-  edit disputes: List<Dispute>,
+  seen_again: SlotSet,
+  edit entries: List<SlotSighting>,
 ) -> Int {
   proved require area < areas.size and locates(spans, areas[area].outline, strip)
-  proved require are_true(disputes, areas, strip, disputed)
-    and every dispute in disputes { dispute.1.area != area }
-  claim result == held_alone(areas, area, strip, disputed, strip.size)
-  claim adds_disputes(old disputes, disputes, areas, area, strip, disputed, strip.size)
+  proved require are_true(entries, areas, strip, seen_again)
+    and every entry in entries { entry.1.area != area }
+  claim result == held_alone(areas, area, strip, seen_again, strip.size)
+  claim adds_sightings(old entries, entries, areas, area, strip, seen_again, strip.size)
 
   var claimed = 0
   for at, found in spans {
-    invariant claimed == held_alone(areas, area, strip, disputed, reach(spans, at))
-    invariant adds_disputes(old disputes, disputes, areas, area, strip, disputed, reach(spans, at))
+    invariant claimed == held_alone(areas, area, strip, seen_again, end_of_spans(spans, at))
+    invariant adds_sightings(
+      old entries,
+      entries,
+      areas,
+      area,
+      strip,
+      seen_again,
+      end_of_spans(spans, at),
+    )
 
     proof a_span_covers(spans, at, areas, area, strip)
-    var shared = found.covered() & disputed.span_at(found.start)
+    var shared = found.covered() & seen_again.span_at(found.start)
     alone = found.covered() ^ shared
     prove every slot in found.start..found.start + span {
       has_bit(shared, slot - found.start)
-          == (covers(areas, area, strip, slot) and disputed.has(slot))
+          == (covers(areas, area, strip, slot) and seen_again.has(slot))
         and has_bit(alone, slot - found.start)
-          == (covers(areas, area, strip, slot) and not disputed.has(slot))
+          == (covers(areas, area, strip, slot) and not seen_again.has(slot))
     }
 
-    proof holds_none(areas, area, strip, disputed, reach(spans, at), found.start)
-    proof holds_a_span(areas, area, strip, disputed, found.start, alone)
+    proof holds_none(areas, area, strip, seen_again, end_of_spans(spans, at), found.start)
+    proof holds_a_span(areas, area, strip, seen_again, found.start, alone)
     claimed += alone.count_ones()
     spec var next: Int = found.start
     while shared != 0 {
       invariant found.start <= next <= found.start + span
-        and adds_disputes(old disputes, disputes, areas, area, strip, disputed, next)
+        and adds_sightings(old entries, entries, areas, area, strip, seen_again, next)
       invariant every slot in found.start..found.start + span {
         has_bit(shared, slot - found.start)
-          == (slot >= next and covers(areas, area, strip, slot) and disputed.has(slot))
+          == (slot >= next and covers(areas, area, strip, slot) and seen_again.has(slot))
       }
 
       lane = first_set_bit(shared)
-      dispute: Dispute = (found.start + lane, Sighting { area, place: found.place(lane) })
-      proof adds_a_dispute(old disputes, disputes, areas, strip, disputed, next, dispute)
-      disputes.push(dispute)
+      entry: SlotSighting = (found.start + lane, Sighting { area, place: found.place(lane) })
+      proof adds_a_sighting(old entries, entries, areas, strip, seen_again, next, entry)
+      entries.push(entry)
       shared = clear_first_set_bit(shared)
       spec next = found.start + lane + 1
     }
@@ -419,51 +428,51 @@ inline fn count_area(
     areas,
     area,
     strip,
-    disputed,
-    min(reach(spans, spans.size), strip.size),
-    max(reach(spans, spans.size), strip.size),
+    seen_again,
+    min(end_of_spans(spans, spans.size), strip.size),
+    max(end_of_spans(spans, spans.size), strip.size),
   )
   claimed
 }
 
-inline fn StripTally.settle_disputed(
+inline fn StripTally.count_seen_again(
   edit self,
   areas: [Area],
   strip: Strip,
   seen: SlotSet,
-  disputed: SlotSet,
-  disputes: [Dispute],
+  seen_again: SlotSet,
+  entries: [SlotSighting],
 ) {
-  proved require every slot in 0..strip.size { is_marked(seen, disputed, areas, strip, slot) }
-  proved require are_disputes(disputes, areas, strip, disputed) and are_in_order(disputes)
-  proved require @is_right(areas, strip, settled(strip, seen, disputed, 0))
+  proved require every slot in 0..strip.size { is_marked(seen, seen_again, areas, strip, slot) }
+  proved require has_all_sightings(entries, areas, strip, seen_again) and are_in_order(entries)
+  proved require @is_right(areas, strip, counted_slots(strip, seen, seen_again, 0))
   claim @is_right(areas, strip, seen_or_before(strip, seen, 0))
 
-  proof no_dispute_is_passed(disputes, 0, 0, areas, strip, seen, disputed)
+  proof no_slot_is_passed(entries, 0, 0, areas, strip, seen, seen_again)
   var start = 0
-  while start < disputes.size {
+  while start < entries.size {
     invariant @is_right(
       areas,
       strip,
-      settled(strip, seen, disputed, slot_at(disputes, start, strip)),
+      counted_slots(strip, seen, seen_again, slot_at(entries, start, strip)),
     )
 
-    slot = disputes[start].0
+    slot = entries[start].0
     end = start
-      + (disputes[start..].find_where(((other, _)) => other != slot) else disputes.size - start)
-    proof a_run_is_one_dispute(disputes, start, end, areas, strip, seen, disputed)
-    @settle(
+      + (entries[start..].find_where(((other, _)) => other != slot) else entries.size - start)
+    proof a_run_is_one_slot(entries, start, end, areas, strip, seen, seen_again)
+    @count_slot(
       areas,
       strip,
       slot,
-      disputes[start..end].map(((_, sighting)) => sighting),
-      proof_only(settled(strip, seen, disputed, slot)),
+      entries[start..end].map(((_, sighting)) => sighting),
+      proof_only(counted_slots(strip, seen, seen_again, slot)),
     )
     start = end
   }
 }
 
-inline fn StripTally.settle_unseen(edit self, areas: [Area], strip: Strip, seen: SlotSet) {
+inline fn StripTally.count_unseen(edit self, areas: [Area], strip: Strip, seen: SlotSet) {
   proved require every slot in 0..strip.size {
     seen.has(slot) or every area in 0..areas.size { not covers(areas, area, strip, slot) }
   }
@@ -489,7 +498,7 @@ inline fn StripTally.settle_unseen(edit self, areas: [Area], strip: Strip, seen:
       slot = start + first_set_bit(missing)
       prove seen_or_before(strip, seen, next).with_item_at(slot, true)
         == seen_or_before(strip, seen, slot + 1)
-      @settle(areas, strip, slot, [], proof_only(seen_or_before(strip, seen, next)))
+      @count_slot(areas, strip, slot, [], proof_only(seen_or_before(strip, seen, next)))
       missing = clear_first_set_bit(missing)
       spec next = slot + 1
     }
@@ -498,7 +507,7 @@ inline fn StripTally.settle_unseen(edit self, areas: [Area], strip: Strip, seen:
   }
 }
 
-fn StripTally.settle(
+fn StripTally.count_slot(
   edit self,
   areas: [Area],
   strip: Strip,
@@ -526,5 +535,5 @@ fn StripTally.settle(
     @miscounts.push(Miscount { building: strip.building(slot), at, claimants: listed })
   }
 
-  proof settles_a_slot(old self, self, areas, strip, is_done, slot)
+  proof counts_a_slot(old self, self, areas, strip, is_done, slot)
 }

@@ -47,13 +47,13 @@ test "counts as the plain check does" (seed: u32) {
 
 test "counts many buildings in long outlines as the plain check does" (seed: u32) {
   var rng = random.new(seed)
-  reach = [4, 30, max_coordinate][rng.below(3)]
+  spread = [4, 30, max_coordinate][rng.below(3)]
   areas = List.filled_by(2, _ => {
-    Area { name: "area", outline: scribble(edit rng, rng.between(3, 40), reach) }
+    Area { name: "area", outline: scribble(edit rng, rng.between(3, 40), spread) }
   })
 
   buildings =
-    List.filled_by(rng.below(200), _ => random_point(edit rng, reach)) + areas[0].outline.corners()
+    List.filled_by(rng.below(200), _ => random_point(edit rng, spread)) + areas[0].outline.corners()
   sorted = in_strips(buildings, rng.between(1, 4))
   expect count(areas, Atlas(areas), sorted) == plain.count(areas, buildings)
 }

@@ -124,12 +124,12 @@ inline fn strays_into_block(shape: Outline, block: Size, edges: EdgeBlock, later
   }
 
   theirs = shape.block(later).near(shape.box(block))
-  reach = (later - block - 1) * width + (theirs >> 1).bit_width()
+  lane_count = (later - block - 1) * width + (theirs >> 1).bit_width()
   prove every lane in 0..width {
     if has_bit(theirs, lane) { lane <= (theirs >> 1).bit_width() }
   }
 
-  var ours = edges.near(shape.box(later)) & first_lanes(reach)
+  var ours = edges.near(shape.box(later)) & first_lanes(lane_count)
   prove every index in block * width..(block + 1) * width {
     every other in max(index + width + 1, later * width)..min(
       (later + 1) * width,

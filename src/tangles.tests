@@ -21,9 +21,9 @@ test "a corner in the middle of a straight side isn't a tangle" {
 
 test "finds the tangle that the plain check does" (seed: u32) {
   var rng = random.new(seed)
-  for reach in [2, max_coordinate] {
+  for spread in [2, max_coordinate] {
     for corners in [3, 4, 5, 6, 40] {
-      shape = scribble(edit rng, corners, reach)
+      shape = scribble(edit rng, corners, spread)
       expect first_tangle(shape) == plain.tangle(shape.corners())
     }
   }

@@ -11,7 +11,7 @@ spec fn casts_doubt(areas: [Area], is_tangled: [Bool], area: Int, found: [Size])
   if is_tangled[area] { return true }
   (found.has(area) or has_ground_to_itself(areas, is_tangled, area))
     and every other in 0..areas.size {
-      if is_rival(is_tangled, area, other) {
+      if is_other_untangled(is_tangled, area, other) {
         found.has(other) or is_clear_of(areas, is_tangled, other, area)
       }
     }
@@ -56,7 +56,7 @@ proof fn a_seam_clears(areas: [Area], is_tangled: [Bool], area: Int, near: [Size
 
   claim if has_lone_corner(shape, areas, near) { has_ground_to_itself(areas, is_tangled, area) }
   claim every other in 0..areas.size {
-    if is_rival(is_tangled, area, other) {
+    if is_other_untangled(is_tangled, area, other) {
       is_clear_of(areas, is_tangled, other, area)
         or (near.has(other) and seam.loose is some(box) and areas[other].outline.bounds.meets(box))
     }
@@ -64,7 +64,7 @@ proof fn a_seam_clears(areas: [Area], is_tangled: [Bool], area: Int, near: [Size
 
   prove every other in 0..areas.size {
     every edge in shape.edges {
-      if is_rival(is_tangled, area, other) and not near.has(other) {
+      if is_other_untangled(is_tangled, area, other) and not near.has(other) {
         place_among(areas[other].outline.edges, edge.from) is :outside
       }
     }

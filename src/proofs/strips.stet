@@ -13,7 +13,12 @@ spec fn is_order(order: [Int], sorting: Sorting) -> Bool {
 }
 
 // Whether the buildings are those of the first batches, which start at these numbers.
-spec fn are_joined(batches: [Batch], firsts: [Size], points: [Point], homes: [u16]) -> Bool {
+spec fn are_joined(
+  batches: [Batch],
+  firsts: [Size],
+  points: [Point],
+  strip_numbers: [u16],
+) -> Bool {
   1 <= firsts.size <= batches.size + 1
     and firsts[0] == 0
     and firsts[firsts.size - 1] == points.size
@@ -22,7 +27,7 @@ spec fn are_joined(batches: [Batch], firsts: [Size], points: [Point], homes: [u1
         and firsts[index + 1] <= points.size
         and every number in firsts[index]..firsts[index + 1] {
           points[number] == batches[index].points[number - firsts[index]]
-            and homes.get(number) == batches[index].sorting.parts[number - firsts[index]]
+            and strip_numbers.get(number) == batches[index].sorting.parts[number - firsts[index]]
         }
     }
 }
@@ -76,11 +81,11 @@ proof fn lists_a_share(all: Strips, strip: Int, index: Int) {
     and share.size == batch.starts[strip + 1] - batch.starts[strip]
   claim every at, building in share { building == first + batch.numbers[batch.starts[strip] + at] }
   claim every building in share {
-    first <= building < all.first_numbers[index + 1] and all.homes.get(building) == strip
+    first <= building < all.first_numbers[index + 1] and all.strip_numbers.get(building) == strip
   }
 
   claim every building in first..all.first_numbers[index + 1] {
-    if all.homes.get(building) == strip { share.has(building) }
+    if all.strip_numbers.get(building) == strip { share.has(building) }
   }
 
   claim share.all_distinct(building => building)
@@ -88,7 +93,7 @@ proof fn lists_a_share(all: Strips, strip: Int, index: Int) {
   ruler.sorts_by_part(batch.sorting)
 
   prove every building in first..all.first_numbers[index + 1] {
-    if all.homes.get(building) == strip {
+    if all.strip_numbers.get(building) == strip {
       share.get(batch.sorting.position_of(building - first) - batch.starts[strip]) == building
     }
   }

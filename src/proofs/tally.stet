@@ -56,7 +56,7 @@ proof fn claims_one_more(
   if end > 0 { claims_one_more(areas, area, points, is_done, slot, end - 1) }
 }
 
-proof fn settles_a_slot(
+proof fn counts_a_slot(
   was: StripTally,
   now: StripTally,
   areas: [Area],
@@ -122,8 +122,8 @@ proof fn a_span_covers(spans: [Span], at: Int, areas: [Area], area: Int, strip: 
     and locates(spans, areas[area].outline, strip)
 
   spec start = spans[at].start
-  claim 0 <= reach(spans, at) <= start
-    and every slot in reach(spans, at)..start { not covers(areas, area, strip, slot) }
+  claim 0 <= end_of_spans(spans, at) <= start
+    and every slot in end_of_spans(spans, at)..start { not covers(areas, area, strip, slot) }
   claim every slot in start..start + span {
     (spans[at].place_at(slot - start) is not :outside) == covers(areas, area, strip, slot)
   }
@@ -151,16 +151,16 @@ spec fn has_kept_first(
   }
 }
 
-// Whether a slot is seen just if some area covers it, and is disputed if two do.
+// Whether a slot is seen just if some area covers it, and is seen again if two do.
 spec fn is_marked(
   seen: SlotSet,
-  disputed: SlotSet,
+  seen_again: SlotSet,
   areas: [Area],
   strip: Strip,
   slot: Int,
 ) -> Bool {
   seen.has(slot) == (any area in 0..areas.size { covers(areas, area, strip, slot) })
-    and if disputed.has(slot) {
+    and if seen_again.has(slot) {
       seen.has(slot)
     } else {
       every area in 0..areas.size {
@@ -171,160 +171,169 @@ spec fn is_marked(
     }
 }
 
-// How many of the slots before `end` the area covers without dispute.
-spec fn held_alone(areas: [Area], area: Int, strip: Strip, disputed: SlotSet, end: Int) -> Int {
+// How many of the slots before `end` the area is the only one to cover.
+spec fn held_alone(areas: [Area], area: Int, strip: Strip, seen_again: SlotSet, end: Int) -> Int {
   claim result >= 0
 
   if end <= 0 { return 0 }
-  held_alone(areas, area, strip, disputed, end - 1)
-    + Int(covers(areas, area, strip, end - 1) and not disputed.has(end - 1))
+  held_alone(areas, area, strip, seen_again, end - 1)
+    + Int(covers(areas, area, strip, end - 1) and not seen_again.has(end - 1))
 }
 
 proof fn holds_none(
   areas: [Area],
   area: Int,
   strip: Strip,
-  disputed: SlotSet,
+  seen_again: SlotSet,
   start: Int,
   end: Int,
 ) {
   require 0 <= start <= end and every slot in start..end { not covers(areas, area, strip, slot) }
   decreases end - start
 
-  claim held_alone(areas, area, strip, disputed, end)
-    == held_alone(areas, area, strip, disputed, start)
+  claim held_alone(areas, area, strip, seen_again, end)
+    == held_alone(areas, area, strip, seen_again, start)
 
-  if start < end { holds_none(areas, area, strip, disputed, start, end - 1) }
+  if start < end { holds_none(areas, area, strip, seen_again, start, end - 1) }
 }
 
 proof fn holds_a_span(
   areas: [Area],
   area: Int,
   strip: Strip,
-  disputed: SlotSet,
+  seen_again: SlotSet,
   start: Int,
   alone: u64,
 ) {
   require start >= 0 and every slot in start..start + span {
-    has_bit(alone, slot - start) == (covers(areas, area, strip, slot) and not disputed.has(slot))
+    has_bit(alone, slot - start) == (covers(areas, area, strip, slot) and not seen_again.has(slot))
   }
 
-  claim held_alone(areas, area, strip, disputed, start + span)
-    == held_alone(areas, area, strip, disputed, start) + alone.count_ones()
+  claim held_alone(areas, area, strip, seen_again, start + span)
+    == held_alone(areas, area, strip, seen_again, start) + alone.count_ones()
 
   prove every slot in start..=start + span {
-    held_alone(areas, area, strip, disputed, slot)
-      == held_alone(areas, area, strip, disputed, start) + bits_below(alone, slot - start)
+    held_alone(areas, area, strip, seen_again, slot)
+      == held_alone(areas, area, strip, seen_again, start) + bits_below(alone, slot - start)
   }
 }
 
-spec fn is_true(dispute: Dispute, areas: [Area], strip: Strip, disputed: SlotSet) -> Bool {
-  (slot, seen) = dispute
+spec fn is_true(entry: SlotSighting, areas: [Area], strip: Strip, seen_again: SlotSet) -> Bool {
+  (slot, seen) = entry
   slot < strip.size
-    and disputed.has(slot)
+    and seen_again.has(slot)
     and seen.place is not :outside
     and seen.place == place_of(areas, seen.area, strip.points[slot])
 }
 
-spec fn are_true(disputes: [Dispute], areas: [Area], strip: Strip, disputed: SlotSet) -> Bool {
-  (every dispute in disputes { is_true(dispute, areas, strip, disputed) })
-    and every later in 0..disputes.size {
+spec fn are_true(
+  entries: [SlotSighting],
+  areas: [Area],
+  strip: Strip,
+  seen_again: SlotSet,
+) -> Bool {
+  (every entry in entries { is_true(entry, areas, strip, seen_again) })
+    and every later in 0..entries.size {
       every earlier in 0..later {
-        disputes[earlier].0 != disputes[later].0
-          or disputes[earlier].1.area != disputes[later].1.area
+        entries[earlier].0 != entries[later].0 or entries[earlier].1.area != entries[later].1.area
       }
     }
 }
 
-// Whether the list has an area's sightings of the disputed slots before `end`.
-spec fn has_disputes(
-  disputes: [Dispute],
+// Whether the list has an area's sightings of the slots before `end` that are seen again.
+spec fn has_sightings(
+  entries: [SlotSighting],
   areas: [Area],
   area: Int,
   strip: Strip,
-  disputed: SlotSet,
+  seen_again: SlotSet,
   end: Int,
 ) -> Bool {
   every slot in 0..end {
-    if disputed.has(slot) and covers(areas, area, strip, slot) {
-      any dispute in disputes { dispute.0 == slot and dispute.1.area == area }
+    if seen_again.has(slot) and covers(areas, area, strip, slot) {
+      any entry in entries { entry.0 == slot and entry.1.area == area }
     }
   }
 }
 
-spec fn are_disputes(disputes: [Dispute], areas: [Area], strip: Strip, disputed: SlotSet) -> Bool {
-  are_true(disputes, areas, strip, disputed) and every area in 0..areas.size {
-    has_disputes(disputes, areas, area, strip, disputed, strip.size)
+spec fn has_all_sightings(
+  entries: [SlotSighting],
+  areas: [Area],
+  strip: Strip,
+  seen_again: SlotSet,
+) -> Bool {
+  are_true(entries, areas, strip, seen_again) and every area in 0..areas.size {
+    has_sightings(entries, areas, area, strip, seen_again, strip.size)
   }
 }
 
-spec fn adds_disputes(
-  was: [Dispute],
-  now: [Dispute],
+spec fn adds_sightings(
+  was: [SlotSighting],
+  now: [SlotSighting],
   areas: [Area],
   area: Int,
   strip: Strip,
-  disputed: SlotSet,
+  seen_again: SlotSet,
   end: Int,
 ) -> Bool {
-  are_true(now, areas, strip, disputed)
-    and has_disputes(now, areas, area, strip, disputed, end)
-    and (every dispute in was { now.has(dispute) })
-    and every dispute in now {
-      if dispute.1.area == area { dispute.0 < end } else { was.has(dispute) }
+  are_true(now, areas, strip, seen_again)
+    and has_sightings(now, areas, area, strip, seen_again, end)
+    and (every entry in was { now.has(entry) })
+    and every entry in now {
+      if entry.1.area == area { entry.0 < end } else { was.has(entry) }
     }
 }
 
-proof fn adds_a_dispute(
-  was: [Dispute],
-  now: [Dispute],
+proof fn adds_a_sighting(
+  was: [SlotSighting],
+  now: [SlotSighting],
   areas: [Area],
   strip: Strip,
-  disputed: SlotSet,
+  seen_again: SlotSet,
   next: Int,
-  dispute: Dispute,
+  entry: SlotSighting,
 ) {
-  spec area = dispute.1.area
+  spec area = entry.1.area
 
-  require adds_disputes(was, now, areas, area, strip, disputed, next)
-    and is_true(dispute, areas, strip, disputed)
-    and next <= dispute.0
-  require every slot in next..dispute.0 {
-    not (covers(areas, area, strip, slot) and disputed.has(slot))
+  require adds_sightings(was, now, areas, area, strip, seen_again, next)
+    and is_true(entry, areas, strip, seen_again)
+    and next <= entry.0
+  require every slot in next..entry.0 {
+    not (covers(areas, area, strip, slot) and seen_again.has(slot))
   }
 
-  claim adds_disputes(was, now + [dispute], areas, area, strip, disputed, dispute.0 + 1)
+  claim adds_sightings(was, now + [entry], areas, area, strip, seen_again, entry.0 + 1)
 }
 
-// The slots that one area covers, and the disputed ones before `end`.
-spec fn settled(strip: Strip, seen: SlotSet, disputed: SlotSet, end: Int) -> List<Bool> {
-  range_list(0, strip.size).map(slot => seen.has(slot) and (slot < end or not disputed.has(slot)))
+// The slots that one area covers, and those before `end` that several do.
+spec fn counted_slots(strip: Strip, seen: SlotSet, seen_again: SlotSet, end: Int) -> List<Bool> {
+  range_list(0, strip.size).map(slot => seen.has(slot) and (slot < end or not seen_again.has(slot)))
 }
 
 spec fn seen_or_before(strip: Strip, seen: SlotSet, end: Int) -> List<Bool> {
   range_list(0, strip.size).map(slot => slot < end or seen.has(slot))
 }
 
-proof fn undisputed_are_settled(
+proof fn seen_once_are_counted(
   tally: StripTally,
   areas: [Area],
   strip: Strip,
   seen: SlotSet,
-  disputed: SlotSet,
+  seen_again: SlotSet,
 ) {
   require tally.miscounts.is_empty()
-    and every slot in 0..strip.size { is_marked(seen, disputed, areas, strip, slot) }
+    and every slot in 0..strip.size { is_marked(seen, seen_again, areas, strip, slot) }
   require every area in 0..areas.size {
-    credited(tally.claims, area) == held_alone(areas, area, strip, disputed, strip.size)
+    credited(tally.claims, area) == held_alone(areas, area, strip, seen_again, strip.size)
   }
 
-  spec is_done = settled(strip, seen, disputed, 0)
+  spec is_done = counted_slots(strip, seen, seen_again, 0)
   claim tally.is_right(areas, strip, is_done)
 
   prove every slot in 0..strip.size {
     every area in 0..areas.size {
       (is_done[slot] and claims(areas, area, strip.points[slot]))
-        == (covers(areas, area, strip, slot) and not disputed.has(slot))
+        == (covers(areas, area, strip, slot) and not seen_again.has(slot))
     }
   }
 
@@ -333,73 +342,73 @@ proof fn undisputed_are_settled(
   }
 }
 
-spec fn are_in_order(disputes: [Dispute]) -> Bool {
-  every later in 0..disputes.size {
-    every earlier in 0..later { disputes[earlier].0 <= disputes[later].0 }
+spec fn are_in_order(entries: [SlotSighting]) -> Bool {
+  every later in 0..entries.size {
+    every earlier in 0..later { entries[earlier].0 <= entries[later].0 }
   }
 }
 
-spec fn starts_a_run(disputes: [Dispute], at: Int) -> Bool {
-  not (0 < at < disputes.size) or disputes[at - 1].0 < disputes[at].0
+spec fn starts_a_run(entries: [SlotSighting], at: Int) -> Bool {
+  not (0 < at < entries.size) or entries[at - 1].0 < entries[at].0
 }
 
-spec fn slot_at(disputes: [Dispute], at: Int, strip: Strip) -> Int {
-  if 0 <= at < disputes.size { disputes[at].0 } else { strip.size }
+spec fn slot_at(entries: [SlotSighting], at: Int, strip: Strip) -> Int {
+  if 0 <= at < entries.size { entries[at].0 } else { strip.size }
 }
 
-// There's no disputed slot between one run of the list and the next.
-proof fn no_dispute_is_passed(
-  disputes: [Dispute],
+// No slot between one run of the list and the next is seen again.
+proof fn no_slot_is_passed(
+  entries: [SlotSighting],
   at: Int,
   first: Int,
   areas: [Area],
   strip: Strip,
   seen: SlotSet,
-  disputed: SlotSet,
+  seen_again: SlotSet,
 ) {
-  require every slot in 0..strip.size { is_marked(seen, disputed, areas, strip, slot) }
-  require are_disputes(disputes, areas, strip, disputed) and are_in_order(disputes)
-  require 0 <= at <= disputes.size
-    and 0 <= first <= slot_at(disputes, at, strip)
-    and (at == 0 or disputes[at - 1].0 < first)
+  require every slot in 0..strip.size { is_marked(seen, seen_again, areas, strip, slot) }
+  require has_all_sightings(entries, areas, strip, seen_again) and are_in_order(entries)
+  require 0 <= at <= entries.size
+    and 0 <= first <= slot_at(entries, at, strip)
+    and (at == 0 or entries[at - 1].0 < first)
 
-  claim settled(strip, seen, disputed, first)
-    == settled(strip, seen, disputed, slot_at(disputes, at, strip))
+  claim counted_slots(strip, seen, seen_again, first)
+    == counted_slots(strip, seen, seen_again, slot_at(entries, at, strip))
 
   prove every slot in 0..strip.size {
-    if disputed.has(slot) {
-      any dispute in disputes { dispute.0 == slot }
+    if seen_again.has(slot) {
+      any entry in entries { entry.0 == slot }
     }
   }
 }
 
-proof fn a_run_is_one_dispute(
-  disputes: [Dispute],
+proof fn a_run_is_one_slot(
+  entries: [SlotSighting],
   start: Int,
   end: Int,
   areas: [Area],
   strip: Strip,
   seen: SlotSet,
-  disputed: SlotSet,
+  seen_again: SlotSet,
 ) {
-  require every other in 0..strip.size { is_marked(seen, disputed, areas, strip, other) }
-  require are_disputes(disputes, areas, strip, disputed) and are_in_order(disputes)
-  require 0 <= start < end <= disputes.size
-    and starts_a_run(disputes, start)
-    and starts_a_run(disputes, end)
-  require every at in start..end { disputes[at].0 == disputes[start].0 }
+  require every other in 0..strip.size { is_marked(seen, seen_again, areas, strip, other) }
+  require has_all_sightings(entries, areas, strip, seen_again) and are_in_order(entries)
+  require 0 <= start < end <= entries.size
+    and starts_a_run(entries, start)
+    and starts_a_run(entries, end)
+  require every at in start..end { entries[at].0 == entries[start].0 }
 
-  spec slot = disputes[start].0
-  spec sightings = disputes[start..end].map(((_, sighting)) => sighting)
+  spec slot = entries[start].0
+  spec sightings = entries[start..end].map(((_, sighting)) => sighting)
   claim slot < strip.size
     and are_sightings(sightings, areas, strip.points[slot])
-    and not settled(strip, seen, disputed, slot)[slot]
-  claim settled(strip, seen, disputed, slot).with_item_at(slot, true)
-    == settled(strip, seen, disputed, slot_at(disputes, end, strip))
+    and not counted_slots(strip, seen, seen_again, slot)[slot]
+  claim counted_slots(strip, seen, seen_again, slot).with_item_at(slot, true)
+    == counted_slots(strip, seen, seen_again, slot_at(entries, end, strip))
 
-  prove every at, dispute in disputes {
-    if dispute.0 == slot { start <= at < end and sightings[at - start] == dispute.1 }
+  prove every at, entry in entries {
+    if entry.0 == slot { start <= at < end and sightings[at - start] == entry.1 }
   }
 
-  no_dispute_is_passed(disputes, end, slot + 1, areas, strip, seen, disputed)
+  no_slot_is_passed(entries, end, slot + 1, areas, strip, seen, seen_again)
 }

@@ -7,7 +7,7 @@ spec fn claimed_in(areas: [Area], area: Int, all: Strips, first: Int, last: Int,
 
   if end <= 0 { return 0 }
   claimed_in(areas, area, all, first, last, end - 1)
-    + Int(first <= all.homes[end - 1] < last and claims(areas, area, all.points[end - 1]))
+    + Int(first <= all.strip_numbers[end - 1] < last and claims(areas, area, all.points[end - 1]))
 }
 
 // Whether the list has just the miscounts of the strips from `first` up to `last`, once each.
@@ -19,11 +19,11 @@ spec fn are_miscounts(
   last: Int,
 ) -> Bool {
   (every miscount in listed {
-    miscount.is_true_of(areas, all.points) and first <= all.homes[miscount.building] < last
+    miscount.is_true_of(areas, all.points) and first <= all.strip_numbers[miscount.building] < last
   })
     and listed.all_distinct(miscount => miscount.building)
     and every building, point in all.points {
-      if first <= all.homes[building] < last and not is_counted_once(areas, point) {
+      if first <= all.strip_numbers[building] < last and not is_counted_once(areas, point) {
         listed.any(miscount => miscount.building == building)
       }
     }
