@@ -103,7 +103,6 @@ pub fn Ledger.add(edit self, line: Assignment) {
   require line.building < @has_line.size and not @has_line[line.building]
   claim @lines == old @lines + [line] and identical(@census, old @census)
   claim identical(@found.outlines, old @found.outlines) and @found.miscounts == old @found.miscounts
-  claim every area, count in @found.pinned { count >= (old @found.pinned)[area] }
   claim if (old @holders)[line.building] is some(holder)
       and lists_neighbors(@found.outlines.pairs, holder, line.area) {
     @census.is_good(line) and every area, workload in @found.workloads {

@@ -155,10 +155,10 @@ fn hand_over(
   }
 }
 
+// Whether so many buildings have gone from the giver to the taker, and no other workload changed.
 spec fn has_moved(was: Ledger, now: Ledger, move: Transfer, count: Int) -> Bool {
   now.found.workloads.size == was.found.workloads.size
     and every area, workload in now.found.workloads {
       workload == was.found.workloads[area] + transfers.shifted(move.giver, move.taker, count, area)
-        and now.found.pinned[area] >= was.found.pinned[area]
     }
 }

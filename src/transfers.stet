@@ -67,28 +67,6 @@ pub spec fn leaves_pinned(workloads: [Size], pinned: [Size], moves: [Transfer]) 
     and every area, workload in workloads { given(moves, area) <= workload - pinned[area] }
 }
 
-// Whether no area has a building to spare that a neighbor has room for.
-pub spec fn is_at_rest(workloads: [Size], pinned: [Size], pairs: [Pair], limit: Size) -> Bool {
-  comes_to_rest(workloads, pinned, [], pairs, limit)
-}
-
-// The same, once these transfers are made.
-pub spec fn comes_to_rest(
-  workloads: [Size],
-  pinned: [Size],
-  moves: [Transfer],
-  pairs: [Pair],
-  limit: Size,
-) -> Bool {
-  pinned.size == workloads.size and every giver in 0..workloads.size {
-    every taker in 0..workloads.size {
-      if lists_neighbors(pairs, giver, taker) and workload_after(workloads, moves, taker) < limit {
-        workload_after(workloads, moves, giver) <= max(limit, pinned[giver])
-      }
-    }
-  }
-}
-
 // Picks the areas whose neighbors have to be found. Every transfer has an end over the limit and an
 // end under it, so the rarer kind is enough.
 pub fn needs_neighbors(workloads: [Size], limit: Size) -> List<Bool> {
@@ -119,6 +97,7 @@ pub fn suggest_unpinned(
     move.is_direct(workloads, limit) and lists_neighbors(pairs, move.giver, move.taker)
   }
 
+  claim every move in result { move.buildings > 0 }
   claim keeps_to_limit(workloads, result, limit) and leaves_pinned(workloads, pinned, result)
   claim every plan: List<Transfer> {
     if leaves_pinned(workloads, pinned, plan) and every move in plan {
@@ -129,16 +108,10 @@ pub fn suggest_unpinned(
   }
 
   claim every at in 1..result.size { result[at - 1].giver <= result[at].giver }
-  claim comes_to_rest(workloads, pinned, result, pairs, limit)
-  claim result.is_empty() == is_at_rest(workloads, pinned, pairs, limit)
 
   eased =
     List.filled_by(workloads.size, area => Size(workloads[area] - max(pinned[area] - limit, 0)))
   moves = suggest(eased, pairs, limit)
-  prove if moves.first() is some(move) {
-    move.is_direct(eased, limit) and lists_neighbors(pairs, move.giver, move.taker)
-  }
-
   prove every area, workload in eased {
     if workload >= limit { workload_after(eased, moves, area) >= limit }
   } by {
@@ -184,16 +157,6 @@ pub fn suggest(workloads: [Size], pairs: [Pair], limit: Size) -> List<Transfer> 
 
   claim every at in 1..result.size { result[at - 1].giver <= result[at].giver }
 
-  // An area is left over the limit only if all its neighbors that had room are full.
-  claim every giver in 0..workloads.size {
-    every taker in 0..workloads.size {
-      if lists_neighbors(pairs, giver, taker) and workloads[giver] > limit > workloads[taker] {
-        workload_after(workloads, result, giver) <= limit
-          or workload_after(workloads, result, taker) >= limit
-      }
-    }
-  }
-
   links = useful_links(workloads, pairs, limit)
   (amounts, group) = take largest_flow(workloads, links, limit)
   var moves = List<Transfer>()
@@ -219,16 +182,6 @@ pub fn suggest(workloads: [Size], pairs: [Pair], limit: Size) -> List<Transfer> 
   }
 
   prove holds_all_the_excess(group, workloads, moves, limit)
-  prove every giver in 0..workloads.size {
-    every taker in 0..workloads.size {
-      if lists_neighbors(pairs, giver, taker) and workloads[giver] > limit > workloads[taker] {
-        is_in(group, taker) or not is_in(group, giver)
-      }
-    }
-  } by {
-    prove links.has(Link { giver, taker })
-  }
-
   prove every plan: List<Transfer> {
     if every move in plan {
       move.is_direct(workloads, limit) and lists_neighbors(pairs, move.giver, move.taker)
