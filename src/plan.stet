@@ -95,7 +95,7 @@ fn suggested(counts: Ledger, limit: Size) -> List<Transfer> {
   claim are_between_neighbors(result, counts)
 
   found = counts.found
-  transfers.suggest_unpinned(found.workloads, found.pinned, found.outlines.pairs, limit)
+  transfers.suggest(found.workloads, found.pinned, found.outlines.pairs, limit)
 }
 
 // Whether a plan has only grown, and by just the good lines that the ledger has gained.

@@ -173,7 +173,7 @@ test "a plan gives all of a compound to one area, or leaves all of it alone" (se
 test "no transfer that a plan leaves could be given a whole compound" (seed: u32) {
   trial = Trial(seed)
   after = trial.after()
-  left = transfers.suggest_unpinned(
+  left = transfers.suggest(
     after.found.workloads, after.found.pinned, after.found.outlines.pairs, trial.limit,
   )
   for move in left {

@@ -23,7 +23,7 @@ pub fn of(map: District, found: Findings, settings: Settings) -> Text {
   limit = settings.limit
   (overloads, mistakes) = take parallel.both_complete(
     () => {
-      moves = transfers.suggest_unpinned(found.workloads, found.pinned, outlines.pairs, limit)
+      moves = transfers.suggest(found.workloads, found.pinned, outlines.pairs, limit)
       overload_lines(map, found, moves, limit)
     },
     () => {
@@ -151,14 +151,15 @@ fn overload_lines(map: District, found: Findings, moves: [Transfer], limit: Size
   proved require transfers.keeps_to_limit(found.workloads, moves, limit)
   proved require transfers.leaves_pinned(found.workloads, found.pinned, moves)
 
-  // "No room" is true: no plan of direct transfers between the map's neighbors does any better,
-  // unless it moves a building that has an assign line.
-  proved require every plan: List<Transfer> {
-    if transfers.leaves_pinned(found.workloads, found.pinned, plan) and every move in plan {
-      move.is_direct(found.workloads, limit)
-        and boundaries.are_neighbors(map.areas, move.giver, move.taker)
-    } {
-      transfers.is_as_good(found.workloads, moves, plan, limit)
+  // "No room" is true: no other direct transfers between the map's neighbors do any better,
+  // unless they move a building that has an assign line.
+  proved require every alternative: List<Transfer> {
+    if transfers.leaves_pinned(found.workloads, found.pinned, alternative)
+        and every move in alternative {
+          move.is_direct(found.workloads, limit)
+            and boundaries.are_neighbors(map.areas, move.giver, move.taker)
+        } {
+      transfers.is_as_good(found.workloads, moves, alternative, limit)
     }
   }
 

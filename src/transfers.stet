@@ -37,15 +37,15 @@ spec fn left_over(workloads: [Size], moves: [Transfer], limit: Size, count: Int)
     + max(workload_after(workloads, moves, count - 1) - limit, 0)
 }
 
-// Whether these transfers leave no more buildings without room than another plan does.
+// Whether these transfers leave no more buildings without room than some others do.
 pub spec fn is_as_good(
   workloads: [Size],
   moves: [Transfer],
-  plan: [Transfer],
+  alternative: [Transfer],
   limit: Size,
 ) -> Bool {
   left_over(workloads, moves, limit, workloads.size)
-    <= left_over(workloads, plan, limit, workloads.size)
+    <= left_over(workloads, alternative, limit, workloads.size)
 }
 
 // Whether a transfer goes from an area over the limit to one under it.
@@ -84,14 +84,10 @@ pub fn needs_neighbors(workloads: [Size], limit: Size) -> List<Bool> {
   }
 }
 
-// Suggests transfers that leave so many pinned buildings in each area. Those that are over the
-// limit by themselves can't be helped, so they're left out of the workloads that `suggest` sees.
-pub fn suggest_unpinned(
-  workloads: [Size],
-  pinned: [Size],
-  pairs: [Pair],
-  limit: Size,
-) -> List<Transfer> {
+// Moves as many of the extra buildings as the neighbors have room for, but leaves so many pinned
+// ones in each area. The transfers are in order of giver, and then start with the taker that has
+// the most room.
+pub fn suggest(workloads: [Size], pinned: [Size], pairs: [Pair], limit: Size) -> List<Transfer> {
   proved require are_within(pinned, workloads)
   claim every move in result {
     move.is_direct(workloads, limit) and lists_neighbors(pairs, move.giver, move.taker)
@@ -99,19 +95,20 @@ pub fn suggest_unpinned(
 
   claim every move in result { move.buildings > 0 }
   claim keeps_to_limit(workloads, result, limit) and leaves_pinned(workloads, pinned, result)
-  claim every plan: List<Transfer> {
-    if leaves_pinned(workloads, pinned, plan) and every move in plan {
+  claim every alternative: List<Transfer> {
+    if leaves_pinned(workloads, pinned, alternative) and every move in alternative {
       move.is_direct(workloads, limit) and lists_neighbors(pairs, move.giver, move.taker)
     } {
-      is_as_good(workloads, result, plan, limit)
+      is_as_good(workloads, result, alternative, limit)
     }
   }
 
   claim every at in 1..result.size { result[at - 1].giver <= result[at].giver }
 
+  // Pinned buildings that are over the limit by themselves can't be helped, so they're left out.
   eased =
     List.filled_by(workloads.size, area => Size(workloads[area] - max(pinned[area] - limit, 0)))
-  moves = suggest(eased, pairs, limit)
+  moves = suggest_freely(eased, pairs, limit)
   prove every area, workload in eased {
     if workload >= limit { workload_after(eased, moves, area) >= limit }
   } by {
@@ -122,36 +119,38 @@ pub fn suggest_unpinned(
     direct_moves_go_one_way(eased, moves, limit, area)
   }
 
-  prove every plan: List<Transfer> {
-    if leaves_pinned(workloads, pinned, plan) and every move in plan {
+  prove every alternative: List<Transfer> {
+    if leaves_pinned(workloads, pinned, alternative) and every move in alternative {
       move.is_direct(workloads, limit) and lists_neighbors(pairs, move.giver, move.taker)
     } {
-      is_as_good(workloads, moves, plan, limit)
+      is_as_good(workloads, moves, alternative, limit)
     }
   } by {
     // An area that's wholly pinned isn't over the limit once it's eased, but it can give nothing.
-    spec real = plan.filter(move => move.buildings > 0)
-    prove every move in real { move.is_direct(eased, limit) } by { gives_its_moves(plan, move) }
+    spec real = alternative.filter(move => move.buildings > 0)
+    prove every move in real { move.is_direct(eased, limit) } by {
+      gives_its_moves(alternative, move)
+    }
+
     prove is_as_good(eased, moves, real, limit)
-    empty_moves_leave_as_much(eased, plan, limit, eased.size)
-    easing_favors_no_plan(eased, workloads, pinned, moves, plan, limit, workloads.size)
+    empty_moves_leave_as_much(eased, alternative, limit, eased.size)
+    easing_favors_neither(eased, workloads, pinned, moves, alternative, limit, workloads.size)
   }
 
   moves
 }
 
-// Moves as many of the extra buildings as the neighbors have room for. The transfers are in order
-// of giver, and then start with the taker that has the most room.
-pub fn suggest(workloads: [Size], pairs: [Pair], limit: Size) -> List<Transfer> {
+// The same, where no building is pinned.
+fn suggest_freely(workloads: [Size], pairs: [Pair], limit: Size) -> List<Transfer> {
   claim every move in result { lists_neighbors(pairs, move.giver, move.taker) }
   claim every move in result { move.is_direct(workloads, limit) and move.buildings > 0 }
 
   claim keeps_to_limit(workloads, result, limit)
-  claim every plan: List<Transfer> {
-    if every move in plan {
+  claim every alternative: List<Transfer> {
+    if every move in alternative {
       move.is_direct(workloads, limit) and lists_neighbors(pairs, move.giver, move.taker)
     } {
-      is_as_good(workloads, result, plan, limit)
+      is_as_good(workloads, result, alternative, limit)
     }
   }
 
@@ -182,15 +181,15 @@ pub fn suggest(workloads: [Size], pairs: [Pair], limit: Size) -> List<Transfer> 
   }
 
   prove holds_all_the_excess(group, workloads, moves, limit)
-  prove every plan: List<Transfer> {
-    if every move in plan {
+  prove every alternative: List<Transfer> {
+    if every move in alternative {
       move.is_direct(workloads, limit) and lists_neighbors(pairs, move.giver, move.taker)
     } {
-      is_as_good(workloads, moves, plan, limit)
+      is_as_good(workloads, moves, alternative, limit)
     }
   } by {
-    prove every move in plan { links.has(Link { giver: move.giver, taker: move.taker }) }
-    no_plan_beats_a_bottleneck(group, workloads, moves, plan, limit)
+    prove every move in alternative { links.has(Link { giver: move.giver, taker: move.taker }) }
+    nothing_beats_a_bottleneck(group, workloads, moves, alternative, limit)
   }
 
   moves

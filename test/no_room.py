@@ -2,7 +2,7 @@
 """Checks the transfers and each "no room" that the built program prints for districts of real size.
 
 Every area is a block of a lattice's cells, so its neighbors and its workload are known with no
-geometry. The workloads are made from a plan that uses all the room there is, so a neighbor that's
+geometry. The workloads are made from transfers that use all the room there is, so a neighbor that's
 missed, or a search that gives up early, leaves buildings that could have been moved.
 """
 import os
@@ -63,7 +63,7 @@ def neighbors_among(cells):
 
 
 def tight_workloads(rng, areas, neighbors, limit, crowded):
-    """Undoes a plan that would leave every area at the limit, and then moves a few off it."""
+    """Undoes transfers that would leave every area at the limit, and then moves a few off it."""
     gives = {area: rng.random() < crowded for area in areas}
     workloads = dict.fromkeys(areas, limit)
     most = rng.choice([1, limit // 4])

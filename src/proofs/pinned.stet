@@ -22,25 +22,25 @@ proof fn direct_moves_go_one_way(workloads: [Size], moves: [Transfer], limit: Si
   }
 }
 
-// What's left out is left over by any plan that moves no pinned building, so it favors none.
-proof fn easing_favors_no_plan(
+// What's left out is left over by any transfers that move no pinned building, so it favors none.
+proof fn easing_favors_neither(
   eased: [Size],
   workloads: [Size],
   pinned: [Size],
   moves: [Transfer],
-  plan: [Transfer],
+  alternative: [Transfer],
   limit: Size,
   count: Int,
 ) {
   require are_eased(eased, workloads, pinned, limit) and 0 <= count <= workloads.size
-  require leaves_pinned(workloads, pinned, moves) and leaves_pinned(workloads, pinned, plan)
+  require leaves_pinned(workloads, pinned, moves) and leaves_pinned(workloads, pinned, alternative)
   decreases count
 
   claim left_over(workloads, moves, limit, count) - left_over(eased, moves, limit, count)
-    == left_over(workloads, plan, limit, count) - left_over(eased, plan, limit, count)
+    == left_over(workloads, alternative, limit, count) - left_over(eased, alternative, limit, count)
 
   if count > 0 {
-    easing_favors_no_plan(eased, workloads, pinned, moves, plan, limit, count - 1)
+    easing_favors_neither(eased, workloads, pinned, moves, alternative, limit, count - 1)
   }
 }
 

@@ -1,8 +1,8 @@
-// Why no plan does better than the flow that's found.
+// Why no other transfers do better than the flow that's found.
 //
 // The searches that fail leave a group of areas marked. It has every area that's still over the
 // limit, and none with room. No transfer could leave it, and none of the flow's enters it. So
-// whatever the plan, the group has at least as many buildings too many as the flow leaves it with.
+// whatever is moved, the group has at least as many buildings too many as the flow leaves it with.
 part of transfers
 
 // Whether the group has the far end of a link, if a search could go there from this area.
@@ -142,11 +142,11 @@ spec fn holds_all_the_excess(
   }
 }
 
-proof fn no_plan_beats_a_bottleneck(
+proof fn nothing_beats_a_bottleneck(
   group: [Bool],
   workloads: [Size],
   moves: [Transfer],
-  plan: [Transfer],
+  alternative: [Transfer],
   limit: Size,
 ) {
   require holds_all_the_excess(group, workloads, moves, limit)
@@ -155,18 +155,18 @@ proof fn no_plan_beats_a_bottleneck(
       and is_in(group, move.giver) == is_in(group, move.taker)
   }
 
-  require every move in plan {
+  require every move in alternative {
     max(move.giver, move.taker) < workloads.size
       and if is_in(group, move.giver) { is_in(group, move.taker) }
   }
 
-  claim is_as_good(workloads, moves, plan, limit)
+  claim is_as_good(workloads, moves, alternative, limit)
 
-  // What these moves leave over is the group's surplus, which the plan can't lower.
+  // What these moves leave over is the group's surplus, which the alternative can't lower.
   only_leaving_lowers_the_surplus(group, workloads, moves, limit)
-  only_leaving_lowers_the_surplus(group, workloads, plan, limit)
+  only_leaving_lowers_the_surplus(group, workloads, alternative, limit)
   the_surplus_is_left_over(group, workloads, moves, limit, workloads.size)
 
-  // And the plan leaves at least its own surplus over.
-  the_surplus_is_left_over(group, workloads, plan, limit, workloads.size)
+  // And the alternative leaves at least its own surplus over.
+  the_surplus_is_left_over(group, workloads, alternative, limit, workloads.size)
 }
