@@ -15,7 +15,6 @@ const bytes_per_page = 2_500_000
 const usual_line_bytes = 36
 
 pub data Area { name: Text, outline: Outline }
-pub data Building { name: Text, at: Point }
 
 // An assign line, with its names looked up. It may be good or bad.
 pub data Assignment { building: Size, at: Point, area: Size }

@@ -10,7 +10,7 @@ part vector_reader, proofs/lines, proofs/regular_lines
 
 import masks { bitmask_x16 }
 import cpu/simd
-import ./district { Area, Building }
+import ./district { Area }
 import ./fingerprints { Fingerprint, print_of }
 import ./geometry { Coordinate, Point }
 import ./lanes { width }
@@ -103,37 +103,10 @@ fn blame(line: [u8], mistake: Mistake) -> Mistake {
   if line.utf8() is some(text) and has_odd_break(text) { :odd_break } else { mistake }
 }
 
-// Returns the name of the building on a line that has been accepted before, if there is one.
-pub fn building_name(line: [u8]) -> [u8]? {
-  rest = try line.trim_start().strip_prefix("building")
-  rest.words().first()
-}
+pub type Line = nothing | area(Str, Columns) | building(Str, Point) | assign(Str, Str)
+pub type Columns { xs: List<Coordinate> = [], ys: List<Coordinate> = [] }
 
-// Passes over that many buildings, in lines that have been accepted before, and reads the next.
-pub fn building_after(text: [u8], edit at: Int, skipped: Size) -> Building? {
-  var left = skipped
-  while at < text.size {
-    line = text[at..at + text[at..].find_or_end('\n')]
-    at += line.size + 1
-    if not line.trim_start().starts_with("building") { continue }
-    if left == 0 { return building_on(line) }
-    left -= 1
-  }
-
-  none
-}
-
-// Returns none if the line is wrong, or isn't a building's.
-pub fn building_on(line: [u8]) -> Building? {
-  if not line.trim_start().starts_with("building") { return none }
-  :building(name, at) = (parse_line(line) catch _ { return none }) else return none
-  Building { name, at }
-}
-
-type Line = nothing | area(Str, Columns) | building(Str, Point) | assign(Str, Str)
-type Columns { xs: List<Coordinate> = [], ys: List<Coordinate> = [] }
-
-fn parse_line(line: [u8]) -> Line {
+pub fn parse_line(line: [u8]) -> Line {
   claim if building_of(line) is some((point, print)) {
     succeeds and result is :building(name, at) and at == point and print_of(name) == print
   }

@@ -1,7 +1,7 @@
 // Looks at a few lines from all over the map files, to plan how to read them. A wrong guess costs
 // time, and changes no answer.
 import random
-import ./map_file
+import ./building_lines { BuildingLines }
 import ./ruler { Ruler }
 import ./source { Extent, Source }
 import ./strips
@@ -26,8 +26,8 @@ pub fn Preview.new(files: [Source]) -> Preview {
     for stretch in stretches {
       start = rng.between(stretch.start, stretch.end - 1)
       file.each_chunk(Extent { start, end: min(start + bytes_per_look, file.size) }, (text, _) => {
-        for line in text.split('\n') {
-          if map_file.building_on(line) is some(building) { ys.push(building.at.y) }
+        for line in BuildingLines(text) {
+          if line.parse() is some(building) { ys.push(building.at.y) }
         }
       })
     }

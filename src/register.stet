@@ -1,6 +1,7 @@
 // Remembers where in the map files the buildings are listed, and reads the names that are needed
 // from there again.
 import cores
+import ./building_lines { BuildingLines }
 import ./fingerprints { Fingerprint, Fingerprints }
 import ./geometry { Point }
 import ./map_file { buildings_per_bookmark }
@@ -28,9 +29,11 @@ pub fn Register.look_up(self, wanted: [(Size, Point)]) -> List<Text> {
       end = min(next + buildings_per_bookmark, page.first_building + page.size)
     }
 
-    building = map_file.building_after(text, edit at, number - next) else fail file.changed()
+    var lines = BuildingLines(text, at)
+    for _ in next..number { _ = lines.next() }
+    building = lines.next()?.parse() else fail file.changed()
     if building.at != site { fail file.changed() }
-    next = number + 1
+    (at, next) = (lines.at, number + 1)
     take building.name
   })
 }
@@ -94,8 +97,8 @@ fn Register.each_name(self, page: Page, sites: [Point], visit: fn(Size, Str)) {
   (file, end) = (@files[page.part.file], page.first_building + page.size)
   var number = page.first_building
   file.each_chunk(page.part.extent, (text, _) => {
-    for line in text.split('\n') {
-      building = map_file.building_on(line) else continue
+    for line in BuildingLines(text) {
+      building = line.parse() else continue
       if number == end or building.at != sites[number] { fail file.changed() }
       visit(number, building.name)
       number += 1
@@ -132,8 +135,8 @@ pub fn repeated_name(files: [Source], parts: [Part], prints: [Fingerprints]) -> 
 fn names_with(prints: Set<Fingerprint>, file: Source, extent: Extent) -> List<Text> {
   var names = List<Text>()
   file.each_chunk(extent, (text, _) => {
-    for line in text.split('\n') {
-      name = map_file.building_name(line) else continue
+    for line in BuildingLines(text) {
+      name = line.name() else continue
       if prints.has(fingerprints.of(name)) { names.push(name.utf8_lossy()) }
     }
   })

@@ -1,7 +1,7 @@
 import ./atlas { Atlas }
 import ./boundaries
+import ./building_lines { BuildingLines }
 import ./checks
-import ./map_file
 import ./maps { read_text }
 import ./plain
 import ./report { Settings }
@@ -36,7 +36,7 @@ test "a faulty district's findings match the plain check" (seed: Int) {
     expect boundaries.check(map.areas, index, wanted) == plain.check_boundaries(map.areas, wanted)
   }
 
-  sites = file.split('\n').filter_map(map_file.building_on).map(building => building.at)
+  sites = BuildingLines(file).filter_map(line => line.parse()).map(building => building.at)
   expect tally.count(map.areas, index, map.buildings) == plain.count(map.areas, sites)
 }
 
