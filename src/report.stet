@@ -99,13 +99,13 @@ fn add_buildings(map: District, found: Findings, edit text: Text) {
     List.filled_by(starts.size - 1, job => (starts[job], starts[job + 1])),
     :in_order,
     replace(edit text, ""),
-    ((start, end)) => building_lines(map, bad[start.0..end.0], miscounts[start.1..end.1]),
+    ((start, end)) => merged_lines(map, bad[start.0..end.0], miscounts[start.1..end.1]),
     (edit so_far, take section) => so_far.add(section),
   )
 }
 
 // Merges the two lists. A building that's in both has its bad assignment first.
-fn building_lines(map: District, bad: [Assignment], miscounts: [Miscount]) -> Text {
+fn merged_lines(map: District, bad: [Assignment], miscounts: [Miscount]) -> Text {
   bad_names = map.names.look_up(bad.map(line => (line.building, line.at)))
   names = map.names.look_up(miscounts.map(miscount => (miscount.building, miscount.at)))
   var text = "", next = 0
