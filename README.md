@@ -1,11 +1,20 @@
 # Every Building Counted Once
 
-`counted` checks a district's census enumeration areas against each other and against its
-buildings. It lists crossing boundaries, nested areas, buildings claimed twice or never, and areas
-with too many buildings for one worker, along with the neighbors that could take some. It can also
-plan which area each of those buildings should go to, and print every worker's list.
+Before a census, cartographers divide a district into enumeration areas, each small enough for one
+worker to visit. `counted` checks those areas against each other and against the district's
+buildings. It lists crossing boundaries, nested areas, buildings that are claimed twice or never,
+and areas that have too many buildings. It can then plan which area each of those buildings should
+go to, and print every worker's list.
 
-## Running it
+It's proved that every building is either counted for exactly one area or listed as a problem, and
+that no transfer overloads the area that takes it. Some other jobs are only tested, such as telling
+a shared border from an overlap, and choosing which buildings a plan moves.
+[The last section](#whats-proved-and-whats-tested) says exactly which are which.
+
+## An example
+
+The file examples/ward.txt is a map of five areas and ten buildings. Build the program, and check
+that map for workers who can each visit three buildings:
 
     stet build -o tmp/counted
     tmp/counted check examples/ward.txt --limit 3
@@ -21,28 +30,99 @@ overloaded: Market has 6 buildings, 3 over the limit of 3
 summary: 5 areas, 8 of 10 buildings counted once, 5 problems
 ```
 
-`--limit` is the most buildings that one worker can visit, and is 150 by default. `--workloads`
-also lists every area's count. The exit code is 0 if there are no problems, 1 if there are, and 2
-if the check couldn't be made.
-
-`sample` makes up a district, with mistakes in the given percentage of its areas:
-
-    tmp/counted sample --areas 50 --buildings 100 --mistakes 20 --seed 7 | tmp/counted check -
-
-## Assignments, plans and lists
-
-A line such as `assign B4 River`, anywhere in a map file, records a decision. It's good if, by the
-outlines alone, that area claims the building, or no area does, or just one does and the named area
-is its neighbor. The building then counts once, for that area alone. Any other is listed as a `bad
-assignment`, and changes no count. Transfers never move a building that has a line, good or bad.
-
-`plan` prints new assign lines for you to read, edit and add to the map:
+The first two problems are in the outlines, which a cartographer has to redraw. For the rest, ask
+for a plan. It's a list of decisions that you can read, edit and add to the map:
 
     tmp/counted plan examples/ward.txt --limit 3 > tmp/decisions.txt
-    tmp/counted lists examples/ward.txt tmp/decisions.txt --limit 3 > tmp/lists.csv
+    cat tmp/decisions.txt
 
-A *compound* is all the buildings on one point that have no assign line, even if that's just one. A
-plan has two steps:
+```
+summary: 5 areas, 10 of 10 buildings counted once, 5 assigned, 2 problems
+assign B8 School
+assign B10 Mosque
+assign B4 River
+assign B2 River
+assign B6 Mosque
+```
+
+Then print the workers' lists, from the map and those decisions:
+
+    tmp/counted lists examples/ward.txt tmp/decisions.txt --limit 3
+
+```
+area,building,x,y
+Market,B1,5,5
+Market,B3,25,8
+Market,B5,20,15
+Mosque,B6,40,10
+Mosque,B7,60,10
+Mosque,B10,90,15
+River,B2,12,20
+River,B4,33,25
+River,B9,30,40
+School,B8,68,28
+summary: 5 areas, 10 of 10 buildings counted once, 5 assigned, 2 problems
+```
+
+## Map files
+
+    # A comment has a line to itself.
+    area Market 0,0 40,0 40,30 0,30
+    building B1 5,5
+    assign B1 Market
+
+An area has a name and three or more corners, in either direction. A building has a name and a
+point. An assign line records a decision to give a building to an area. A name is one word with no
+commas, and a coordinate is a whole number from -1,000,000,000 to 1,000,000,000. Lines end with LF
+or CR LF.
+
+A command reads all the files that you name as one map, and `-` is standard input. Each has to have
+an area, a building or an assign line in it, so an empty export is refused. So is an assign line
+that names something unknown, or is a building's second.
+
+Nothing marks the end of a map, so a file that was cut short is checked as far as it goes, even if
+that's partway through a number. Compare the summary's counts with what you exported.
+
+A file that changes while it's still needed stops the run. But a change that keeps both its size and
+its time can go unnoticed, and the answer may then mix two versions.
+
+Names are compared byte by byte, so two that look alike may differ, such as a Yoruba letter in two
+encodings, or a name with a no-break space after it. The lists don't alter them.
+
+## How a map is counted
+
+An area *claims* the buildings inside its outline. A building on a border belongs to the area whose
+name sorts first, of those that have that border. A building is *miscounted* if it's claimed twice,
+or is *missed* by every area.
+
+An area's *workload* is the number of buildings that count for it. The area is *overloaded* if
+that's more than `--limit`, which is the most that one worker can visit, and is 150 by default.
+
+An outline that crosses or touches itself is *tangled*. Mend those first, since they aren't compared
+with other areas. Two untangled areas are *neighbors* if they have a length of border in common, and
+don't overlap.
+
+An assign line is *good* if, by the outlines alone, its area claims the building, or no area does,
+or just one does and the named area is its neighbor. The building then counts once, for that area
+alone. Any other line is listed as a `bad assignment`, and changes no count.
+
+A *transfer* moves some buildings from an overloaded area, the giver, to a neighbor that has room,
+the taker. Transfers never move a building that has an assign line, good or bad.
+
+## The commands
+
+`check`, `plan` and `lists` exit with 0 if the map has no problems, with 1 if it has some, and with
+2 if the check couldn't be made. `plan` and `lists` write `check`'s summary to standard error. For
+`plan`, the summary and the exit code are as if its lines had been added.
+
+### check
+`check` prints a line for each problem, and suggests transfers for the overloaded areas. Each says
+how many buildings could move, and leaves the choice of which to you or to `plan`. With
+`--workloads`, it also lists every area's workload.
+
+### plan
+`plan` prints new assign lines. It goes by *compounds*, each of which is all the buildings on one
+point that have no assign line, even if that's just one. A plan has two steps:
 
 1. It settles the miscounted buildings that have no line yet, and prints them in the input's order.
    Ties go to the first name.
@@ -52,7 +132,7 @@ plan has two steps:
      untangled claimant that one would take over the limit is passed over, unless they all would be.
      Of the rest, it goes to the one with the smallest workload before the plan. Toward the limit,
      an area has the buildings that `check` counts once for it, all the missed homes that this plan
-     gives it, and the disputed compounds that it's been given so far.
+     gives it, and those of these compounds that it's been given so far.
 2. It takes the transfers that `check` would then suggest. Each gets whole compounds of the giver's,
    nearest to the taker's outline first, until at least its number of buildings has gone or the giver
    is within the limit. It's skipped if the giver already is. Ties go to the compound whose first
@@ -68,58 +148,46 @@ split a compound by hand, with assign lines.
 
 A plan with nothing to do is empty, so don't name its file as part of the map.
 
+### lists
 `lists` prints CSV with the columns `area,building,x,y`, in order of area and then of the input.
 Buildings that aren't counted once come last, with no area. Names aren't altered, so import them
 into a spreadsheet as text.
 
-Both commands write `check`'s summary to standard error, and exit with its code. For `plan`, those
-are as if its lines had been added.
+### sample
+`sample` makes up a district, with mistakes in the given percentage of its areas:
 
-## Map files
-
-    # A comment has a line to itself.
-    area Market 0,0 40,0 40,30 0,30
-    building B1 5,5
-    assign B1 Market
-
-An area has a name and three or more corners, in either direction. A building has a name and a
-point. A name is one word with no commas, and a coordinate is a whole number within a billion of
-zero. Lines end with LF or CR LF. `check` reads all the files that you name as one map, and `-` is
-standard input. Each has to have an area, a building or an assign line in it, so an empty export is
-refused. So is an assign line that names something unknown, or is a building's second.
-
-Nothing marks the end of a map, so a file that was cut short is checked as far as it goes, even if
-that's partway through a number. Compare the summary's counts with what you exported.
-
-A file that changes while it's still needed stops the run. But a change that keeps both its size and
-its time can go unnoticed, and the answer may then mix two versions.
-
-Names are compared byte by byte, so two that look alike may differ, such as a Yoruba letter in two
-encodings, or a name with a no-break space after it. The lists don't alter them.
-
-A building on a border belongs to the area whose name sorts first, of those that have that border.
-An outline that crosses or touches itself is listed as `tangled`. Mend those first, since they
-aren't compared with other areas.
+    tmp/counted sample --areas 50 --buildings 100 --mistakes 20 --seed 7 | tmp/counted check -
 
 ## How it works
 
 The kernels in src/lanes.stet test 16 boxes, edges or buildings at once with SIMD instructions. The
 geometry is all in integers, so nothing is rounded.
 
-- Files are read on every core, and their numbers 16 at a time (src/scanner.stet). A building's name
-  isn't kept: five bytes of a hash find those that might be repeated, and the names that the report
-  needs are read again. So saving a file during a check may stop it, with no report. A pipe is held
-  in memory, and so is every file after the first hundred.
+- A plain reader defines the format (src/map_file.stet). Files are read on every core, and a vector
+  reader takes their numbers 16 at a time (src/vector_reader.stet).
+- A building's name isn't kept. Five bytes of a hash find those that might be repeated, and the
+  names that the report needs are read again (src/register.stet). So saving a file during a check
+  may stop it, with no report. A pipe is held in memory, and so is every file after the first
+  hundred.
 - Buildings are sorted into strips (src/strips.stet), so their order in the file hardly matters.
   Each outline then takes its part of a strip, 64 buildings at a time (src/survey.stet).
 - Most areas are cleared of overlapping by matching their edges with their neighbors'
   (src/seams.stet). For the rest, src/relation.stet tells a shared border from an overlap.
-- A map with no assign lines is checked by totals alone. Otherwise, and for `plan` and `lists`, a
-  ledger keeps each building's area (src/ledger.stet), and all the names are read again.
-- Distances are exact fractions (src/distance.stet). Trees of boxes find the nearest area to a home
-  (src/nearest.stet), and the nearest compounds to an area (src/pool.stet). Homes that are far off
-  share one search, for the few edges that could be nearest to any of them (src/horizon.stet).
-  src/picker.stet shares out each taker's room.
+- A map with no assign lines is checked by totals alone (src/findings.stet). Otherwise, and for
+  `plan` and `lists`, a ledger also keeps each building's area (src/ledger.stet), and all the names
+  are read again.
+- A plan groups buildings into compounds (src/compounds.stet). Its first step is in
+  src/settling.stet, and in the second, src/picker.stet shares out each taker's room.
+- Distances are exact fractions (src/distance.stet). One search for near edges
+  (src/edge_search.stet) finds both the nearest area to a home (src/nearest.stet) and the nearest
+  compounds to an area (src/pool.stet). Homes that are far off share a search, for the few edges
+  that could be nearest to any of them (src/horizon.stet).
+
+A module's tests are beside it. Those in src/commands/ and src/main.tests run the whole program on a
+simulated machine, and the scripts in test/ run the built one. To check everything, run
+`stet prove --thorough` and then `stet test --thorough --scripts`.
+
+## Speed and memory
 
 These times for `check` include reading the files, on four cores with AVX-512:
 
@@ -154,7 +222,7 @@ findings are put into words. They cover the runs that finish, and don't rule out
 lemmas are in src/proofs/, and `stet prove --list-claims` lists the claims.
 
 ### Buildings
-Proved:
+These are proved:
 - Every building is counted for exactly one area, or is listed once with just the areas that claim
   it. Each workload is the number of buildings that count for its area: those with a good assignment
   to it, and those that it claims which have no good assignment.
@@ -163,7 +231,7 @@ Proved:
 - A building that's on a border, and strictly inside no area, is counted exactly once.
 
 ### Outlines
-Proved:
+These are proved:
 - An area is listed as tangled just when two of its edges meet, other than at a corner that joins
   them. Which two the report names is only tested.
 - Two areas are listed as crossing or nested only if a plain comparison says so. That tries every
@@ -185,55 +253,54 @@ The proofs stop short of two rules, which are only tested:
   argues but doesn't prove.
 
 ### Neighbors
-Neighbors are two untangled areas that have a length of border in common, and don't overlap.
-
-Proved:
+These are proved:
 - Areas that are taken for neighbors are untangled, and have a length of border in common. A corner
   isn't enough.
 - No neighbor that a transfer or an assignment needs is overlooked, with one exception: a cleared
   area, paired with one that shares every edge with areas other than it.
 
-Only tested: that such a pair never has a length of border in common, and that areas which are taken
-for neighbors don't also overlap. What's proved below of transfers, assignments and plans has these
-two gaps.
+It's only tested that such a pair never has a length of border in common, and that areas which are
+taken for neighbors don't also overlap. What's proved below of transfers, assignments and plans has
+these two gaps.
 
 ### The transfers that `check` suggests
-Proved:
+These are proved:
 - A transfer goes from an area over the limit to a neighbor that's under it.
 - Moving just the suggested numbers takes no area over the limit, and none that was over it below
   it. No area is asked for more buildings than it has without an assign line.
 - No other set of such transfers leaves fewer buildings without room, unless it moves one that has
   an assign line.
 
-Only tested: working out the "no room" lines from the list of transfers.
+Working out the "no room" lines from the list of transfers is only tested.
 
 `plan` moves whole compounds, so it may move more or fewer than those numbers. It can take a giver
 below the limit, and leave an area overloaded that `check` found room for.
 
 ### Assignments, plans and lists
-Proved:
+These are proved:
 - An assignment is listed as bad just when the rule above says so, and the rest are counted as good.
 - Every building is in the lists exactly once, and under an area just when it counts for that area
   and no other. Each area's rows are together, and those with no area come last.
-- Given a disputed compound's size and its untangled claimants' room, the one that's chosen has room
-  for it if any has. Working out those numbers, and using the choice, are only tested.
+- Given the size of a compound that's claimed twice, and its untangled claimants' room, the one
+  that's chosen has room for it if any has. Working out those numbers, and using the choice, are
+  only tested.
 
-Checked on every run, by checks that are proved to stop `plan` before it could break these:
+These are checked on every run, and it's proved that `plan` stops before it could break them:
 - Every line of a plan is good, and no building gets a second line.
 - A plan's transfers never take an area over the limit. Settling a missed home still may.
 
-Also checked on every run, but with no proof: a transfer takes a compound only from an area that's
-over the limit at that moment.
+It's also checked on every run, with no proof, that a transfer takes a compound only from an area
+that's over the limit at that moment.
 
-Only tested:
-- That `plan` finishes, and that those checks never stop it.
-- Which buildings a plan settles or moves, where to, and in what order.
-- That a plan keeps every compound whole, and leaves no transfer that could be given one.
-- That a printed plan reads back as it was made.
-- The order of the rows within an area.
+These are only tested:
+- `plan` finishes, and those checks never stop it.
+- A plan settles and moves the right buildings, to the right areas, and in the right order.
+- A plan keeps every compound whole, and leaves no transfer that could be given one.
+- A printed plan reads back as it was made.
+- An area's rows are in the input's order.
 
 ### The tests on points, boxes and edges
-Proved:
+These are proved:
 - Working out which side of an edge a point is on is exact, and never overflows.
 - A point is said to be on an edge just when it's some fraction of the way along. A ray is said to
   cross an edge just when the edge is east of it at that level. Neither depends on which way the
@@ -245,24 +312,24 @@ Proved:
 - The SIMD kernels give, in every lane, the answer of the same test on a single box, edge or
   building. The one that clears an outline of tangles passes over none.
 
-Only tested: the distance to a whole outline or from a box, and the kernels and searches that find
-what's nearest.
+The distance to a whole outline or from a box is only tested, and so are the kernels and searches
+that find what's nearest.
 
 ### Reading
-Proved: given the same lines, the vector reader finds the same areas, buildings and assign lines as
-the plain one, and refuses the same line for the same reason.
+It's proved that, given the same lines, the vector reader finds the same areas, buildings and assign
+lines as the plain one, and refuses the same line for the same reason.
 
-Only tested:
-- That the plain reader follows the format, that a file's parts are joined with no line lost, and
-  that repeated corners are dropped.
-- Sorting the areas by name. That decides which one gets a building on a border, and their order in
-  the lists.
-- Printing the right name for each building, and looking up the names in assign lines.
-- Refusing a repeated name, an empty file or a file that has changed. The last goes by its size and
-  time, so it can miss a change which keeps both.
+These are only tested:
+- The plain reader follows the format, a file's parts are joined with no line lost, and repeated
+  corners are dropped.
+- The areas are sorted by name. That decides which one gets a building on a border, and their order
+  in the lists.
+- The right name is printed for each building, and the names in assign lines are looked up rightly.
+- A repeated name, an empty file or a file that has changed is refused. The last goes by its size
+  and time, so it can miss a change which keeps both.
 
 ### The whole program
-Only tested:
+These are only tested:
 - The findings match a plain check that tries everything against everything (src/plain.tests). The
   built program matches a second one, which measures overlaps in exact fractions
   (test/plain_check.py), and finds the mistakes planted in a large map (test/slipped_corners.py).
@@ -274,6 +341,6 @@ Only tested:
   the plan (test/plain_plan.py). test/large_compounds.sh plans for compounds at full size.
 - Plans for missed homes in seven layouts, at random angles and distances, take a bounded multiple
   of the lists' time (test/far_homes.py). test/swapped_homes.sh plans for ten million.
-- Making samples, wording the findings, the summary's counts and the exit code.
+- The samples, the findings' wording, the summary's counts and the exit code are right.
 
-Checked on every run: each part of the input sorted its buildings into the same number of strips.
+Every run checks that each part of the input sorted its buildings into the same number of strips.
