@@ -7,8 +7,8 @@ and areas that have too many buildings. It can then plan which area each of thos
 go to, and print every worker's list.
 
 It's proved that every building is either counted for exactly one area or listed as a problem, and
-that no transfer overloads the area that takes it. Some other jobs are only tested, such as telling
-a shared border from an overlap, and choosing which buildings a plan moves.
+that moving the numbers of buildings that `check` suggests overloads no area. Some other jobs are
+only tested, such as telling a shared border from an overlap, and choosing what a plan moves.
 [The last section](#whats-proved-and-whats-tested) says exactly which are which.
 
 ## An example
@@ -127,12 +127,12 @@ point that have no assign line, even if that's just one. A plan has two steps:
 1. It settles the miscounted buildings that have no line yet, and prints them in the input's order.
    Ties go to the first name.
    - A missed one goes to the nearest untangled area, even if that overloads it. It's left if that's
-     farther than `--reach`, or if it's in or on a tangled area's bounding box.
+     farther than any `--reach` that you give, or if it's in or on a tangled area's bounding box.
    - Compounds that are claimed twice are decided whole, in the order of their first buildings. An
      untangled claimant that one would take over the limit is passed over, unless they all would be.
      Of the rest, it goes to the one with the smallest workload before the plan. Toward the limit,
      an area has the buildings that `check` counts once for it, all the missed homes that this plan
-     gives it, and those of these compounds that it's been given so far.
+     gives it, and the twice-claimed compounds that it's been given so far.
 2. It takes the transfers that `check` would then suggest. Each gets whole compounds of the giver's,
    nearest to the taker's outline first, until at least its number of buildings has gone or the giver
    is within the limit. It's skipped if the giver already is. Ties go to the compound whose first
