@@ -61,6 +61,7 @@ fn Compounds.split(take buildings: List<Size>, sites: [Point]) -> Compounds {
 
   var entries = List<Entry>()
   for position, building in buildings {
+    // The finished compounds are right, and the buildings since then are on the next one's point.
     invariant are_runs(entries, buildings, sites) and start_of(entries, entries.size) <= position
     invariant every earlier in start_of(entries, entries.size)..position {
       buildings.get(position) is some(next) and sites.get(next) == sites.get(buildings[earlier])

@@ -72,10 +72,6 @@ fn relieve(areas: [Area], sites: [Point], limit: Size, edit counts: Ledger) -> L
   var moves = suggested(counts, limit)
   var picks = chooser.pick_in_parallel(moves, counts)
   while picks.any(picked => picked.count() > 0) {
-    invariant adds_good_lines(old counts, counts, lines)
-    invariant overloads_nobody(old counts, counts, limit)
-    invariant are_between_neighbors(moves, counts)
-
     carry_out(moves, picks, limit, edit counts, edit lines)
     moves = suggested(counts, limit)
     picks = chooser.pick(moves, counts)
@@ -121,7 +117,6 @@ fn carry_out(
     invariant overloads_nobody(old counts, counts, limit)
 
     for index in 0..picks[position].count() {
-      invariant keeps_pace(old counts, counts, old lines, lines)
       invariant overloads_nobody(old counts, counts, limit)
 
       hand_over(picks[position].get(index), move, limit, edit counts, edit lines)

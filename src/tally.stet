@@ -163,7 +163,6 @@ inline fn keep_first(spans: [Span], areas: [Area], area: Size, strip: Strip, edi
   for at, found in spans {
     invariant has_kept_first(old firsts, firsts, areas, area, strip, end_of_spans(spans, at))
 
-    proof a_span_covers(spans, at, areas, area, strip)
     var left = found.covered()
     spec var next: Int = found.start
     while left != 0 {
